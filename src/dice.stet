@@ -1,0 +1,47 @@
+// One battle's dice. The generator is xoshiro128++, which needs only 32-bit sums, shifts and xors,
+// so each vector lane can run its own copy.
+
+pub const max_sides = 1000
+pub type Sides = Int where 1 <= it <= max_sides
+
+pub data Dice { a: u32, b: u32, c: u32, d: u32 }
+
+const golden_gamma: u64 = 0x9e37_79b9_7f4a_7c15
+
+// SplitMix64's finalizer. No two inputs give the same output.
+fn scramble(word: u64) -> u64 {
+  first = (word ^ (word >> 30)) *% 0xbf58_476d_1ce4_e5b9
+  second = (first ^ (first >> 27)) *% 0x94d0_49bb_1331_11eb
+  second ^ (second >> 31)
+}
+
+// Each battle takes its own two words of the seed's SplitMix64 sequence. Those two differ, so the
+// state is never all zeros, where xoshiro would be stuck.
+pub fn Dice.new(seed: u64, battle: Int) -> Dice {
+  require battle >= 0
+
+  start = scramble(seed) +% u64(battle) *% 2 *% golden_gamma
+  low = scramble(start +% golden_gamma)
+  high = scramble(start +% golden_gamma +% golden_gamma)
+  Dice { a: u32.wrap(low), b: u32(low >> 32), c: u32.wrap(high), d: u32(high >> 32) }
+}
+
+fn Dice.next(edit self) -> u32 {
+  bits = (@a +% @d).rotate_left(7) +% @a
+  shifted = @b <<% 9
+  @c ^= @a
+  @d ^= @b
+  @b ^= @c
+  @a ^= @d
+  @c ^= shifted
+  @d = @d.rotate_left(11)
+  bits
+}
+
+// A roll always takes one word, so that lanes never have to retry. That makes some faces likelier
+// than others by one chance in 2^32, which no run is long enough to show.
+pub fn Dice.roll(edit self, sides: Sides) -> Int {
+  claim 1 <= result <= sides
+
+  Int(@next()) * sides / (1 << 32) + 1
+}
