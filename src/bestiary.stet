@@ -32,3 +32,11 @@ pub type Condition =
   | negated(Condition)
   | both(Condition, Condition)
   | either(Condition, Condition)
+
+pub type Action =
+  | let(Number)  // Takes the next slot until its block ends.
+  | damage(Who, amount: Number, KindId?)
+  | heal(Who, amount: Number)
+  | apply(EffectId, Who, turns: Number)
+  | remove(EffectId, Who)
+  | branch(Condition, then: List<Action>, otherwise: List<Action>)

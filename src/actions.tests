@@ -1,0 +1,59 @@
+import ./bestiary { Condition }
+import ./names { Names }
+
+const declared = Names(Tokens("damage fire, cold\neffect held \{}").all)
+
+fn parsed(lines: Str) -> List<Action> {
+  var input = Tokens("\{{lines}}")
+  block(edit input, Scope { names: declared, has_target: true })
+}
+
+fn mistake_in(lines: Str) -> Text {
+  _ = parsed(lines) catch mistake { return mistake.message }
+  "no mistake"
+}
+
+test "each kind of line" {
+  expect parsed("damage target 2d6 cold; damage self 1\n\nheal self d4") == [
+    :damage(:target, :dice(2, 6), 1),
+    :damage(:actor, :literal(1), none),
+    :heal(:actor, :dice(1, 4)),
+  ]
+  expect parsed("apply held to target for round\nremove held from self\n")
+    == [:apply(0, :target, :round), :remove(0, :actor)]
+}
+
+test "`else` may be on the next line, and may hold another `if`" {
+  held = Condition.has(:actor, 0)
+  expect parsed(
+    "if self has held \{ heal self 1 }\nelse if self has held \{} else \{ heal self 2 }"
+  )
+    == [
+      :branch(
+        held,
+        [:heal(:actor, :literal(1))],
+        [:branch(held, [], [:heal(:actor, :literal(2))])],
+      ),
+    ]
+}
+
+test "a `let` lasts until its block ends" {
+  expect parsed("if hits \{ let a = 1 }; let b = 2; let a = b; heal self a")[2..]
+    == [Action.let(:local(0)), :heal(:actor, :local(1))]
+  expect mistake_in("if hits \{ let a = 1 }; heal self a") == "no `let` names `a`"
+  expect mistake_in("let a = a") == "no `let` names `a`"
+  expect mistake_in("let a = 1; if hits \{ let a = 2 }") == "`a` already means something here"
+  expect mistake_in("let round = 1") == "`round` already means something here"
+}
+
+test "mistakes in lines" {
+  expect mistake_in("hurt self 1")
+    == "expected damage, heal, apply, remove, let or if, but found `hurt`"
+  expect mistake_in("damage 3") == "expected `self` or `target`, but found `3`"
+  expect mistake_in("damage self 3 held") == "expected a kind of damage, but `held` is an effect"
+  expect mistake_in("heal self 1 2") == "expected the end of the line, but found `2`"
+  expect mistake_in("apply held to self") == "expected `for`, but found `}`"
+  expect mistake_in("if hits \{") == "expected `}`, but found the end of the file"
+  expect mistake_in(each("if hits \{", "if hits \{} else ").repeat(101))
+    == "`if` and `else if` can nest at most 100 deep"
+}
