@@ -8,6 +8,8 @@ pub const max_number = 1_000_000_000
 // Each of these is a position among the file's declarations of that sort.
 pub type KindId = Size
 pub type EffectId = Size
+pub type AbilityId = Size
+pub type FighterId = Size
 
 // `actor` is the fighter whose turn it is, which the language calls `self`.
 pub type Who = actor | target
@@ -40,3 +42,64 @@ pub type Action =
   | apply(EffectId, Who, turns: Number)
   | remove(EffectId, Who)
   | branch(Condition, then: List<Action>, otherwise: List<Action>)
+
+// What a fighter has by nature, or what an effect gives it while the effect lasts.
+pub data Traits {
+  armor: Int = 0,
+  attack: Int = 0,
+  power: Int = 0,
+  resists: List<KindId> = [],
+  weak_to: List<KindId> = [],
+  immune_to: List<KindId> = [],
+  wards_off: List<EffectId> = [],
+  skips_turn: Bool = false,
+  each_turn: List<Action> = [],
+}
+
+// Traits add to armor, attack and power only.
+pub fn Traits.bonus(self, stat: Stat) -> Int {
+  match stat {
+    :armor => @armor
+    :attack => @attack
+    :power => @power
+    :hp | :max_hp => 0
+  }
+}
+
+pub data Effect { name: Text, traits: Traits }
+
+pub type Pick = first | last | weakest | strongest | random | every
+pub data Aim { pick: Pick, team: Team }
+
+pub data Ability {
+  name: Text,
+  is_basic: Bool = false,  // The search for combinations never takes a basic ability away.
+  aim: Aim? = none,
+  when: Condition? = none,  // This never rolls dice.
+  uses: Int? = none,
+  cooldown: Number? = none,
+  actions: List<Action> = [],
+}
+
+pub data Fighter {
+  name: Text,
+  max_hp: Int,
+  initiative: Int = 0,
+  traits: Traits = Traits {},
+  abilities: List<AbilityId> = [],  // The fighter uses the first that it can.
+}
+
+pub data Encounter {
+  name: Text,
+  heroes: List<FighterId>,
+  monsters: List<FighterId>,
+  round_limit: Int,
+}
+
+pub data Bestiary {
+  kinds: List<Text> = [],
+  effects: List<Effect> = [],
+  abilities: List<Ability> = [],
+  fighters: List<Fighter> = [],
+  encounters: List<Encounter> = [],
+}

@@ -165,9 +165,7 @@ fn roll(token: Token, scope: Scope) -> Number {
 // `hits` is short for `d20 + self.attack >= target.armor`.
 fn attack_roll(token: Token, scope: Scope) -> Condition {
   check_may_roll(token, scope)
-  if not scope.has_target {
-    fail token.mistake("`hits` needs a target, and there's none here")
-  }
+  if not scope.has_target { fail token.mistake("`hits` needs a `target` line above it") }
 
   total = Number.arithmetic(:add, :dice(1, 20), :stat(:actor, :attack), token.offset)
   :compare(:at_least, total, :stat(:target, :armor))
@@ -176,7 +174,7 @@ fn attack_roll(token: Token, scope: Scope) -> Condition {
 pub fn who(token: Token, scope: Scope) -> Who {
   if token.text == "self" { return :actor }
   if token.text != "target" { fail token.unexpected("`self` or `target`") }
-  if not scope.has_target { fail token.mistake("there's no target here, only `self`") }
+  if not scope.has_target { fail token.mistake("there's no `target` line above this") }
   :target
 }
 

@@ -56,8 +56,8 @@ test "names have to mean the right thing" {
   expect parsed("claw > 1") == "0: no `let` names `claw`"
   expect parsed("self.luck > 1")
     == "5: expected hp, max_hp, armor, attack or power, but found `luck`"
-  expect parsed("target.hp > 1", has_target: false) == "0: there's no target here, only `self`"
-  expect parsed("hits", has_target: false) == "0: `hits` needs a target, and there's none here"
+  expect parsed("target.hp > 1", has_target: false) == "0: there's no `target` line above this"
+  expect parsed("hits", has_target: false) == "0: `hits` needs a `target` line above it"
 }
 
 test "a `when` can't roll" {

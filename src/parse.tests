@@ -1,0 +1,67 @@
+const sample: Str = embed "../test/rules/unordered.rules"
+
+test "declarations come in any order" {
+  book = bestiary(sample)
+  expect book.kinds == ["fire", "cold"]
+  expect book.effects == [Effect { name: "held", traits: Traits { skips_turn: true, power: -4 } }]
+  expect book.abilities[1] == Ability {
+    name: "shove",
+    is_basic: true,
+    aim: Aim { pick: :weakest, team: :enemies },
+    when: :has(:target, 0),
+    uses: 2,
+    cooldown: :dice(1, 4),
+    actions: [:remove(0, :target)],
+  }
+
+  expect book.fighters[0] == Fighter {
+    name: "knight",
+    max_hp: 30,
+    initiative: -1,
+    traits: Traits { armor: 16, attack: 5 },
+    abilities: [1, 0],
+  }
+
+  expect book.fighters[1].traits == Traits {
+    resists: [1],
+    weak_to: [0, 1],
+    immune_to: [0],
+    wards_off: [0],
+    each_turn: [:heal(:actor, :literal(5))],
+  }
+
+  expect book.encounters == [
+    Encounter { name: "ford", heroes: [0, 0], monsters: [1, 2, 2], round_limit: 30 },
+    Encounter { name: "brawl", heroes: [2], monsters: [0, 0, 0, 0], round_limit: 7 },
+  ]
+}
+
+fn mistake_in(source: Str) -> Text {
+  _ = bestiary(source) catch mistake { return "{mistake.offset}: {mistake.message}" }
+  "no mistake"
+}
+
+test "mistakes in declarations" {
+  expect mistake_in(`spell a {}`).starts_with("0: expected damage, effect, ability, hero,")
+  expect mistake_in(`hero 3 {}`) == "5: expected a name, but found `3`"
+  expect mistake_in(`hero a {}`) == "5: `a` needs an `hp` line"
+  expect mistake_in(`hero a { hp 0 }`) == "12: this has to be at least 1"
+  expect mistake_in(`hero a { hp 1; hp 2 }`) == "15: `hp` is given twice"
+  expect mistake_in(`damage a; effect a {}`) == "17: `a` is already the name of a kind of damage"
+  expect mistake_in(`damage a; effect b { weak a, a }`) == "29: `a` is listed twice"
+  expect mistake_in(`effect a { hp 1 }`).starts_with("11: expected armor, attack, power,")
+  expect mistake_in(`ability a { when d6 > 4 }`).starts_with("17: a `when` can't roll dice")
+  expect mistake_in(`ability a { target every foe }`).starts_with("25: expected `enemy` or `ally`")
+  expect mistake_in(`party a { a }`) == "10: expected a hero or a monster, but `a` is a party"
+}
+
+test "a side has 1 to 100 fighters" {
+  start = "hero a \{ hp 1 }; party p \{ 50 a }; encounter e \{ a vs "
+  expect mistake_in("{start}2 p }") == "no mistake"
+  for roster in ["2 p, a", "101 a", "1000000000 p"] {
+    expect mistake_in("{start}{roster} }").ends_with("a side can have at most 100 fighters")
+  }
+
+  expect mistake_in("{start}0 a }").ends_with("this has to be at least 1")
+  expect mistake_in("{start}}").ends_with("but found `}`")
+}
