@@ -5,6 +5,9 @@ import ./dice { Sides }
 // No number in a battle is further from 0 than this, so twice one still fits a 32-bit lane.
 pub const max_number = 1_000_000_000
 
+// A matchup compiles to steps for each fighter against each other, so its size is their square.
+pub const max_side = 100
+
 // Each of these is a position among the file's declarations of that sort.
 pub type KindId = Size
 pub type EffectId = Size
@@ -66,7 +69,7 @@ pub fn Traits.bonus(self, stat: Stat) -> Int {
   }
 }
 
-pub data Effect { name: Text, traits: Traits }
+pub data Effect { name: Text, offset: Size, traits: Traits }
 
 pub type Pick = first | last | weakest | strongest | random | every
 pub data Aim { pick: Pick, team: Team }

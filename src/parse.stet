@@ -1,16 +1,14 @@
 // Parses a whole rule file.
 import ./actions { end_line, has_line }
 import ./bestiary {
-  Ability, Aim, Bestiary, Effect, Encounter, Fighter, FighterId, Pick, Team, Traits,
+  Ability, Aim, Bestiary, Effect, Encounter, Fighter, FighterId, Pick, Team, Traits, max_side,
 }
 import ./formulas { Scope }
 import ./names { Names }
+import ./ranges
 import ./tokens { Token, Tokens }
 
 pub const default_round_limit = 30
-
-// A matchup compiles to steps for each fighter against each other, so its size is their square.
-pub const max_side = 100
 
 // A roster may name a party that's declared later, so rosters are filled in at the end.
 type Entry { name: Token, count: Int, is_party: Bool, id: Size }
@@ -21,7 +19,9 @@ type Parser { input: Tokens, names: Names }
 pub fn bestiary(source: Str) -> Bestiary {
   input = Tokens(source)
   var parser = Parser { names: Names(input.all), input }
-  parser.file()
+  book = parser.file()
+  ranges.check(book)
+  book
 }
 
 fn Parser.file(edit self) -> Bestiary {
@@ -132,7 +132,7 @@ fn Parser.effect(edit self, name: Token) -> Effect {
     end_line(@input)
   }
 
-  Effect { name: name.text, traits }
+  Effect { name: name.text, offset: name.offset, traits }
 }
 
 fn Parser.fighter(edit self, name: Token) -> Fighter {

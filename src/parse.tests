@@ -3,7 +3,7 @@ const sample: Str = embed "../test/rules/unordered.rules"
 test "declarations come in any order" {
   book = bestiary(sample)
   expect book.kinds == ["fire", "cold"]
-  expect book.effects == [Effect { name: "held", traits: Traits { skips_turn: true, power: -4 } }]
+  expect book.effects.map(effect => effect.traits) == [Traits { skips_turn: true, power: -4 }]
   expect book.abilities[1] == Ability {
     name: "shove",
     is_basic: true,
