@@ -1,0 +1,267 @@
+// The plain interpreter, which fights one battle at a time. It defines the combat rules, and the
+// vector engine is checked against it, so keep it obvious and share no rule between the two.
+import ./bestiary {
+  Ability, Action, Aim, Condition, EffectId, KindId, Number, Stat, Team, Traits, Who,
+}
+import ./dice { Dice }
+import ./matchup { Ending, Lingering, Matchup, Outcome, Seat, Side }
+
+// `effects` has the turns that are left of every effect in the file. The other two lists go with
+// the fighter's own list of abilities.
+type Body { hp: Int, effects: List<Int>, times_used: List<Int>, ready_in_round: List<Int> }
+
+type Battle { matchup: read Matchup, dice: Dice, bodies: List<Body>, round: Int = 0 }
+
+// Who is acting on whom. Where there's no target, the parser has made sure that none is named.
+type Scene { actor: Seat, target: Seat, locals: List<Int> = [] }
+
+fn Scene.seat(self, who: Who) -> Seat {
+  if who is :actor { @actor } else { @target }
+}
+
+pub fn fight(matchup: Matchup, dice: Dice) -> Ending {
+  bodies = matchup.fighters.map(fighter => Body {
+    hp: fighter.max_hp,
+    effects: List.filled(matchup.book.effects.size, 0),
+    times_used: List.filled(fighter.abilities.size, 0),
+    ready_in_round: List.filled(fighter.abilities.size, 0),
+  })
+
+  var battle = Battle { matchup, dice, bodies }
+  outcome = battle.play()
+  battle.ending(outcome)
+}
+
+fn Battle.play(edit self) -> Outcome {
+  first = @roll_initiative()
+  order = @matchup.seats(first) + @matchup.seats(first.other())
+  while @round < @matchup.round_limit {
+    @round += 1
+    for seat in order {
+      if @is_standing(seat) { @take_turn(seat) }
+      match (@standing(:heroes) > 0, @standing(:monsters) > 0) {
+        (true, true) => {}
+        (true, false) => return :heroes_win
+        (false, true) => return :monsters_win
+        (false, false) => return :draw
+      }
+    }
+  }
+
+  :draw
+}
+
+fn Battle.ending(self, outcome: Outcome) -> Ending {
+  var effects = List<Lingering>()
+  for seat, body in @bodies {
+    for effect, turns in body.effects {
+      if turns > 0 { effects.push(Lingering { seat, effect, turns }) }
+    }
+  }
+
+  Ending { outcome, rounds: @round, hp: @bodies.map(body => body.hp), effects, dice: @dice }
+}
+
+fn Battle.roll_initiative(edit self) -> Side {
+  heroes = @dice.roll(20) + @best_initiative(:heroes)
+  monsters = @dice.roll(20) + @best_initiative(:monsters)
+  if heroes > monsters or (heroes == monsters and @dice.roll(2) == 1) { :heroes } else { :monsters }
+}
+
+fn Battle.best_initiative(self, side: Side) -> Int {
+  @matchup.seats(side).map(seat => @matchup.fighters[seat].initiative).max()
+    else panic("the parser gives each side a fighter")
+}
+
+fn Battle.is_standing(self, seat: Seat) -> Bool { @bodies[seat].hp > 0 }
+fn Battle.has(self, seat: Seat, effect: EffectId) -> Bool { @bodies[seat].effects[effect] > 0 }
+
+fn Battle.standing(self, side: Side) -> Int {
+  var count = 0
+  for seat, body in @bodies { count += Int(body.hp > 0 and @matchup.side_of(seat) == side) }
+  count
+}
+
+fn Battle.side(self, actor: Seat, team: Team) -> Side {
+  if team is :allies { @matchup.side_of(actor) } else { @matchup.side_of(actor).other() }
+}
+
+// Adds up something over a fighter's own traits and those of the effects that are on it.
+fn Battle.total(self, seat: Seat, amount: fn(Traits) -> Int) -> Int {
+  var total = amount(@matchup.fighters[seat].traits)
+  for id, effect in @matchup.book.effects {
+    if @has(seat, id) { total += amount(effect.traits) }
+  }
+
+  total
+}
+
+fn Battle.has_trait(self, seat: Seat, holds: fn(Traits) -> Bool) -> Bool {
+  @total(seat, traits => Int(holds(traits))) > 0
+}
+
+fn Battle.take_turn(edit self, actor: Seat) {
+  matchup = @matchup
+  scene = Scene { actor, target: actor }
+  @perform(matchup.fighters[actor].traits.each_turn, scene)
+  for id, effect in matchup.book.effects {
+    if @is_standing(actor) and @has(actor, id) { @perform(effect.traits.each_turn, scene) }
+  }
+
+  if @is_standing(actor) and not @has_trait(actor, traits => traits.skips_turn) { @act(actor) }
+
+  for edit turns in @bodies[actor].effects { turns = max(turns - 1, 0) }
+}
+
+// Uses the first ability that's ready and has a target that meets its condition.
+fn Battle.act(edit self, actor: Seat) {
+  matchup = @matchup
+  for slot, id in matchup.fighters[actor].abilities {
+    ability = matchup.book.abilities[id]
+    if ability.uses is some(uses) and @bodies[actor].times_used[slot] >= uses { continue }
+    if @round < @bodies[actor].ready_in_round[slot] { continue }
+    candidates = @candidates(actor, ability)
+    if candidates.is_empty() { continue }
+
+    targets = if ability.aim is some(aim) { @pick(aim, candidates) } else { candidates }
+    @bodies[actor].times_used[slot] += 1
+    if ability.cooldown is some(formula) {
+      turns = @number(formula, Scene { actor, target: actor })
+      @bodies[actor].ready_in_round[slot] = @round + turns + 1
+    }
+
+    for target in targets { @perform(ability.actions, Scene { actor, target }) }
+    return
+  }
+}
+
+fn Battle.candidates(edit self, actor: Seat, ability: Ability) -> List<Seat> {
+  seats: List<Seat> = if ability.aim is some(aim) {
+    @matchup.seats(@side(actor, aim.team))
+  } else {
+    [actor]
+  }
+
+  var candidates = List<Seat>()
+  for target in seats {
+    if not @is_standing(target) { continue }
+    if ability.when is some(when) and not @holds(when, Scene { actor, target }) { continue }
+    candidates.push(target)
+  }
+
+  candidates
+}
+
+// A tie goes to whoever is listed first.
+fn Battle.pick(edit self, aim: Aim, candidates: [Seat]) -> List<Seat> {
+  position = match aim.pick {
+    :every => return candidates
+    :first => 0
+    :last => candidates.size - 1
+    :random => @dice.roll(candidates.size) - 1
+    :weakest => candidates.find_min_by(seat => @bodies[seat].hp) else panic("there's a candidate")
+    :strongest =>
+      candidates.find_min_by(seat => -@bodies[seat].hp) else panic("there's a candidate")
+  }
+
+  [candidates[position]]
+}
+
+fn Battle.perform(edit self, actions: [Action], outer: Scene) {
+  var scene = copy outer
+  for action in actions {
+    match action {
+      :let(value) => scene.locals.push(@number(value, scene))
+      :damage(who, amount, kind) => @damage(scene.seat(who), @number(amount, scene), kind)
+      :heal(who, amount) => @heal(scene.seat(who), @number(amount, scene))
+      :apply(effect, who, turns) =>
+        @apply(scene.seat(who), effect, @number(turns, scene), scene.actor)
+      :remove(effect, who) => @bodies[scene.seat(who)].effects[effect] = 0
+      :branch(condition, then, otherwise) =>
+        @perform(if @holds(condition, scene) { then } else { otherwise }, scene)
+    }
+  }
+}
+
+fn Battle.damage(edit self, seat: Seat, rolled: Int, kind: KindId?) {
+  if not @is_standing(seat) { return }
+  var amount = max(rolled, 0)
+  if kind is some(id) {
+    if @has_trait(seat, traits => traits.immune_to.has(id)) { amount = 0 }
+    if @has_trait(seat, traits => traits.weak_to.has(id)) { amount *= 2 }
+    if @has_trait(seat, traits => traits.resists.has(id)) { amount /= 2 }
+  }
+
+  @bodies[seat].hp = max(@bodies[seat].hp - amount, 0)
+}
+
+fn Battle.heal(edit self, seat: Seat, rolled: Int) {
+  if not @is_standing(seat) { return }
+  amount = rolled.clamp(0, @matchup.fighters[seat].max_hp - @bodies[seat].hp)
+  @bodies[seat].hp += amount
+}
+
+fn Battle.apply(edit self, seat: Seat, effect: EffectId, turns: Int, actor: Seat) {
+  if turns < 1 or not @is_standing(seat) { return }
+  if @has_trait(seat, traits => traits.wards_off.has(effect)) { return }
+
+  // The turn that's in progress doesn't count, though its end takes one off.
+  edit left = @bodies[seat].effects[effect]
+  left = max(left, turns + Int(seat == actor))
+}
+
+fn Battle.holds(edit self, condition: Condition, scene: Scene) -> Bool {
+  match condition {
+    :has(who, effect) => @has(scene.seat(who), effect)
+    :negated(inner) => not @holds(inner, scene)
+    :both(left, right) => @holds(left, scene) and @holds(right, scene)
+    :either(left, right) => @holds(left, scene) or @holds(right, scene)
+    :compare(comparison, left, right) => {
+      x = @number(left, scene)
+      y = @number(right, scene)
+      match comparison {
+        :less => x < y
+        :at_most => x <= y
+        :equal => x == y
+        :unequal => x != y
+        :at_least => x >= y
+        :greater => x > y
+      }
+    }
+  }
+}
+
+fn Battle.number(edit self, number: Number, scene: Scene) -> Int {
+  match number {
+    :literal(value) => value
+    :local(slot) => scene.locals[slot]
+    :round => @round
+    :standing(team) => @standing(@side(scene.actor, team))
+    :stat(who, stat) => @stat(scene.seat(who), stat)
+    :dice(count, sides) => {
+      var total = 0
+      for _ in 0..count { total += @dice.roll(sides) }
+      total
+    }
+    :arithmetic(operator, left, right, _) => {
+      x = @number(left, scene)
+      y = @number(right, scene)
+      match operator {
+        :add => x + y
+        :subtract => x - y
+        :multiply => x * y
+        :divide => x.floor_div(y)
+        :min => min(x, y)
+        :max => max(x, y)
+      }
+    }
+  }
+}
+
+fn Battle.stat(self, seat: Seat, stat: Stat) -> Int {
+  match stat {
+    :hp => @bodies[seat].hp
+    :max_hp => @matchup.fighters[seat].max_hp
+    :armor | :attack | :power => @total(seat, traits => traits.bonus(stat))
+  }
+}
