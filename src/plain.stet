@@ -5,12 +5,19 @@ import ./bestiary {
 }
 import ./dice { Dice }
 import ./matchup { Ending, Lingering, Matchup, Outcome, Seat, Side }
+import ./story { Event }
 
 // `effects` has the turns that are left of every effect in the file. The other two lists go with
 // the fighter's own list of abilities.
 type Body { hp: Int, effects: List<Int>, times_used: List<Int>, ready_in_round: List<Int> }
 
-type Battle { matchup: read Matchup, dice: Dice, bodies: List<Body>, round: Int = 0 }
+type Battle {
+  matchup: read Matchup,
+  dice: Dice,
+  bodies: List<Body>,
+  round: Int = 0,
+  events: List<Event>? = none,  // These are only kept for a replay.
+}
 
 // Who is acting on whom. Where there's no target, the parser has made sure that none is named.
 type Scene { actor: Seat, target: Seat, locals: List<Int> = [] }
@@ -20,6 +27,18 @@ fn Scene.seat(self, who: Who) -> Seat {
 }
 
 pub fn fight(matchup: Matchup, dice: Dice) -> Ending {
+  var battle = Battle(matchup, dice)
+  outcome = battle.play()
+  battle.ending(outcome)
+}
+
+pub fn replay(matchup: Matchup, dice: Dice) -> (List<Event>, Ending) {
+  var battle = Battle { ..Battle(matchup, dice), events: [] }
+  outcome = battle.play()
+  (battle.events else [], battle.ending(outcome))
+}
+
+fn Battle.new(matchup: Matchup, dice: Dice) -> Battle {
   bodies = matchup.fighters.map(fighter => Body {
     hp: fighter.max_hp,
     effects: List.filled(matchup.book.effects.size, 0),
@@ -27,16 +46,20 @@ pub fn fight(matchup: Matchup, dice: Dice) -> Ending {
     ready_in_round: List.filled(fighter.abilities.size, 0),
   })
 
-  var battle = Battle { matchup, dice, bodies }
-  outcome = battle.play()
-  battle.ending(outcome)
+  Battle { matchup, dice, bodies }
+}
+
+fn Battle.note(edit self, event: Event) {
+  if edit @events is some(events) { events.push(event) }
 }
 
 fn Battle.play(edit self) -> Outcome {
   first = @roll_initiative()
+  @note(:initiative(first))
   order = @matchup.seats(first) + @matchup.seats(first.other())
   while @round < @matchup.round_limit {
     @round += 1
+    @note(:round(@round))
     for seat in order {
       if @is_standing(seat) { @take_turn(seat) }
       match (@standing(:heroes) > 0, @standing(:monsters) > 0) {
@@ -103,12 +126,17 @@ fn Battle.has_trait(self, seat: Seat, holds: fn(Traits) -> Bool) -> Bool {
 fn Battle.take_turn(edit self, actor: Seat) {
   matchup = @matchup
   scene = Scene { actor, target: actor }
+  @note(:each_turn(actor, none))
   @perform(matchup.fighters[actor].traits.each_turn, scene)
   for id, effect in matchup.book.effects {
-    if @is_standing(actor) and @has(actor, id) { @perform(effect.traits.each_turn, scene) }
+    if not @is_standing(actor) or not @has(actor, id) { continue }
+    @note(:each_turn(actor, id))
+    @perform(effect.traits.each_turn, scene)
   }
 
-  if @is_standing(actor) and not @has_trait(actor, traits => traits.skips_turn) { @act(actor) }
+  if @is_standing(actor) {
+    if @has_trait(actor, traits => traits.skips_turn) { @note(:skips(actor)) } else { @act(actor) }
+  }
 
   for edit turns in @bodies[actor].effects { turns = max(turns - 1, 0) }
 }
@@ -130,9 +158,15 @@ fn Battle.act(edit self, actor: Seat) {
       @bodies[actor].ready_in_round[slot] = @round + turns + 1
     }
 
-    for target in targets { @perform(ability.actions, Scene { actor, target }) }
+    for target in targets {
+      @note(:uses(actor, id, target))
+      @perform(ability.actions, Scene { actor, target })
+    }
+
     return
   }
+
+  @note(:waits(actor))
 }
 
 fn Battle.candidates(edit self, actor: Seat, ability: Ability) -> List<Seat> {
@@ -176,7 +210,7 @@ fn Battle.perform(edit self, actions: [Action], outer: Scene) {
       :heal(who, amount) => @heal(scene.seat(who), @number(amount, scene))
       :apply(effect, who, turns) =>
         @apply(scene.seat(who), effect, @number(turns, scene), scene.actor)
-      :remove(effect, who) => @bodies[scene.seat(who)].effects[effect] = 0
+      :remove(effect, who) => @remove(scene.seat(who), effect)
       :branch(condition, then, otherwise) =>
         @perform(if @holds(condition, scene) { then } else { otherwise }, scene)
     }
@@ -193,12 +227,14 @@ fn Battle.damage(edit self, seat: Seat, rolled: Int, kind: KindId?) {
   }
 
   @bodies[seat].hp = max(@bodies[seat].hp - amount, 0)
+  @note(:damaged(seat, amount, kind, @bodies[seat].hp))
 }
 
 fn Battle.heal(edit self, seat: Seat, rolled: Int) {
   if not @is_standing(seat) { return }
   amount = rolled.clamp(0, @matchup.fighters[seat].max_hp - @bodies[seat].hp)
   @bodies[seat].hp += amount
+  if amount > 0 { @note(:healed(seat, amount, @bodies[seat].hp)) }
 }
 
 fn Battle.apply(edit self, seat: Seat, effect: EffectId, turns: Int, actor: Seat) {
@@ -208,6 +244,12 @@ fn Battle.apply(edit self, seat: Seat, effect: EffectId, turns: Int, actor: Seat
   // The turn that's in progress doesn't count, though its end takes one off.
   edit left = @bodies[seat].effects[effect]
   left = max(left, turns + Int(seat == actor))
+  @note(:gains(seat, effect, turns))
+}
+
+fn Battle.remove(edit self, seat: Seat, effect: EffectId) {
+  if @has(seat, effect) { @note(:loses(seat, effect)) }
+  @bodies[seat].effects[effect] = 0
 }
 
 fn Battle.holds(edit self, condition: Condition, scene: Scene) -> Bool {
