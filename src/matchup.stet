@@ -1,5 +1,5 @@
 // Who fights whom, and how a battle ended. This is all that the two engines have in common.
-import ./bestiary { Bestiary, EffectId, Encounter, Fighter }
+import ./bestiary { Bestiary, EffectId, Encounter, Fighter, Team }
 import ./dice { Dice }
 
 pub type Side = heroes | monsters
@@ -29,6 +29,10 @@ pub fn Matchup.side_of(self, seat: Seat) -> Side {
 
 pub fn Matchup.seats(self, side: Side) -> List<Seat> {
   List.filled_by(@fighters.size, seat => Seat(seat)).filter(seat => @side_of(seat) == side)
+}
+
+pub fn Matchup.team_of(self, seat: Seat, team: Team) -> List<Seat> {
+  @seats(if team is :allies { @side_of(seat) } else { @side_of(seat).other() })
 }
 
 pub type Outcome = heroes_win | monsters_win | draw
