@@ -1,9 +1,15 @@
 // Fights a batch of battles side by side, and reads their endings out of the lanes.
+import parallel
 import ./compiler { Compiled }
+import ./dice { Dice }
 import ./machine { Machine }
-import ./matchup { Ending, Lingering, Outcome }
+import ./matchup { Ending, Lingering, Matchup, Outcome }
+import ./plain
 
 pub const size = machine.width
+
+// A run's batches are dealt into this many shares for the cores, whatever their number.
+const shares = 64
 
 pub type Batch { compiled: read Compiled, machine: Machine }
 
@@ -48,4 +54,24 @@ pub fn Batch.ending(self, lane: Int) -> Ending {
     effects,
     dice: @machine.dice_of(lane),
   }
+}
+
+// Fights battles 1 to `battles` in both engines, and returns the first that they end differently.
+pub fn first_difference(matchup: Matchup, compiled: Compiled, seed: u64, battles: Int) -> Int? {
+  nothing_yet: Int? = none
+  parallel.fold(
+    battles.ceil_div(size),
+    shares,
+    nothing_yet,
+    (edit found, index) => {
+      first = index * size + 1
+      batch = fight(compiled, seed, first)
+      for lane in 0..min(size, battles - index * size) {
+        if found is none and batch.ending(lane) != plain.fight(matchup, Dice(seed, first + lane)) {
+          found = first + lane
+        }
+      }
+    },
+    (edit found, take later) => { found = found else later },
+  )
 }

@@ -1,8 +1,7 @@
+import random
 import ./cases
-import ./dice { Dice }
-import ./matchup { Matchup }
 import ./parse
-import ./plain
+import ./random_rules
 
 test "battles end as they were worked out by hand" {
   case = each(cases.all())
@@ -12,4 +11,74 @@ test "battles end as they were worked out by hand" {
   ending = fight(compiled, 1, 1).ending(5)
   expect (ending.outcome, ending.rounds, ending.hp) == (case.outcome, case.rounds, case.hp)
   expect ending == plain.fight(matchup, Dice(1, 6))
+}
+
+fn difference_in(source: Str, seed: u64, battles: Int) -> Int? {
+  book = parse.bestiary(source)
+  matchup = Matchup(book, book.encounters[0])
+  first_difference(matchup, compiler.compile(matchup), seed, battles)
+}
+
+test "every battle of a made-up file ends as it does in the plain interpreter" (seed: u64) {
+  var rng = random.new(seed)
+  expect difference_in(random_rules.file(edit rng), seed, size) is none
+}
+
+test "the engines agree on numbers at the very limit" {
+  source = `damage fire; effect huge { power 1000000000 }; `
+    + `ability blast { target random enemy; cooldown 1000000000 * (d2 - 1); `
+    + `apply huge to self for 1000000000; damage target self.power / d3 fire; heal target 1000000000 }; `
+    + `ability drain { target strongest enemy; damage target -(-target.hp / 1000d1000) }; `
+    + `hero titan { hp 1000000000; initiative 1000000000; weak fire; abilities blast, drain }; `
+    + `encounter e { 2 titan vs 2 titan; rounds 3 }`
+  expect difference_in(source, 1, size) is none
+}
+
+test "a difference is noticed" {
+  book = parse.bestiary(`hero a { hp 1 }; encounter e { a vs a; rounds 2 }`)
+  matchup = Matchup(book, book.encounters[0])
+  shorter = compiler.compile(Matchup { ..matchup, round_limit: 1 })
+  expect first_difference(matchup, shorter, 1, 3 * size) == 1
+}
+
+fn endings(matchup: Matchup, seed: u64) -> List<Ending> {
+  compiled = compiler.compile(matchup)
+  batch = fight(compiled, seed, 1)
+  List.filled_by(size, lane => batch.ending(lane))
+}
+
+test "an ability whose condition is false changes nothing, not even the dice" (seed: u64) {
+  var rng = random.new(seed)
+
+  // The compiler can't tell that this condition is always false.
+  source = random_rules.file(edit rng) + random_rules.ability(edit rng, "dud", "self.hp < 0")
+  book = parse.bestiary(source)
+  without = Matchup(book, book.encounters[0])
+  var armed = copy without
+  for edit fighter in armed.fighters {
+    fighter.abilities.insert(rng.below(fighter.abilities.size), book.abilities.size - 1)
+  }
+
+  expect endings(armed, seed) == endings(without, seed)
+  expect plain.fight(armed, Dice(seed, 1)) == plain.fight(without, Dice(seed, 1))
+}
+
+test "a battle isn't touched by an ability that only its neighbors use" {
+  // `smite` needs a luck roll of 6, which about a sixth of the lanes get.
+  book = parse.bestiary(
+    `effect lucky {}; ability jab { target random enemy; damage target d6 }; `
+      + `ability smite { target every enemy; when self has lucky; cooldown d2; damage target 3d6 }; `
+      + `hero ann { hp 20; abilities smite, jab; `
+      + `each turn { if round == 1 and d6 == 6 { apply lucky to self for 99 } } }; `
+      + `monster orc { hp 9; abilities jab }; encounter e { ann vs 2 orc }`
+  )
+  armed = Matchup(book, book.encounters[0])
+  var without = copy armed
+  _ = without.fighters[0].abilities.remove(0)
+  (with_smite, without_smite) = (endings(armed, 1), endings(without, 1))
+  for lane, ending in with_smite {
+    expect (ending == without_smite[lane]) == ending.effects.is_empty()
+  }
+
+  expect 0 < with_smite.count(ending => ending.effects.is_empty()) < size
 }
