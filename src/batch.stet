@@ -9,7 +9,7 @@ import ./plain
 pub const size = machine.width
 
 // A run's batches are dealt into this many shares for the cores, whatever their number.
-const shares = 64
+pub const shares = 64
 
 pub type Batch { compiled: read Compiled, machine: Machine }
 
@@ -24,6 +24,10 @@ pub fn Batch.rounds(self, lane: Int) -> Int { @machine.rows[@compiled.round][lan
 
 fn Batch.standing(self, lane: Int, bodies: [compiler.Body]) -> Int {
   bodies.count(body => @machine.rows[body.hp][lane] > 0)
+}
+
+pub fn Batch.has_fallen_hero(self, lane: Int) -> Bool {
+  @standing(lane, @compiled.bodies[..@compiled.hero_count]) < @compiled.hero_count
 }
 
 pub fn Batch.outcome(self, lane: Int) -> Outcome {

@@ -1,0 +1,43 @@
+import random
+import ./dice { Dice }
+import ./parse
+import ./plain
+import ./random_rules
+
+test "a tally is what fighting the battles one by one would give" (seed: u64, extra: u8) {
+  var rng = random.new(seed)
+  book = parse.bestiary(random_rules.file(edit rng))
+  matchup = Matchup(book, book.encounters[0])
+  endings = List.filled_by(1 + Int(extra), at => plain.fight(matchup, Dice(seed, at + 1)))
+  expect of(matchup, seed, endings.size) == Tally {
+    battles: endings.size,
+    hero_wins: endings.count(ending => ending.outcome is :heroes_win),
+    monster_wins: endings.count(ending => ending.outcome is :monsters_win),
+    draws: endings.count(ending => ending.outcome is :draw),
+    rounds: endings.sum(ending => ending.rounds),
+    costly: endings.count(ending => ending.hp[..matchup.hero_count].has(0)),
+  }
+}
+
+fn duel(ann: Str, bo: Str) -> Tally {
+  book = parse.bestiary(
+    `ability kill { target first enemy; damage target 1 }; encounter e { ann vs bo; rounds 1 }; `
+      + `ability swing { target first enemy; if hits { damage target 1 } }; `
+      + "hero ann \{ hp 1; {ann} }; monster bo \{ hp 1; {bo} }"
+  )
+  of(Matchup(book, book.encounters[0]), 3, 20_000)
+}
+
+// Each of these allows three standard errors.
+test "rates match odds that can be worked out on paper" {
+  mirror = duel("abilities kill", "abilities kill")
+  expect (mirror.hero_wins - 10_000).abs() < 212 and mirror.draws == 0
+
+  // d20 + 4 reaches 18 on 7 faces of 20, and a miss is a draw at the limit.
+  swings = duel("attack 4; abilities swing", "armor 18")
+  expect (swings.hero_wins - 7000).abs() < 202 and swings.monster_wins == 0
+
+  // With 10 more initiative, 45 of 400 pairs of rolls lose, and 10 tie.
+  quick = duel("initiative 10; abilities kill", "abilities kill")
+  expect (quick.monster_wins - 2500).abs() < 140
+}
