@@ -6,11 +6,20 @@ import ./dice { Dice }
 import ./matchup { Matchup }
 import ./parse
 import ./plain
+import ./report
 import ./story
+import ./tally
 
 // Plays out battles between the heroes and monsters of a rule file.
 type Command =
+  | report(file: cli.File, Report)                   // report each encounter's win rates
   | replay(file: cli.File, encounter: Text, Replay)  // tell one battle blow by blow
+
+data Report {
+  encounter: Text?,            // report only this encounter
+  battles: Positive = 10_000,  // how many battles to fight in each matchup
+  seed: u64 = 1,               // what the dice start from
+}
 
 data Replay {
   battle: Positive = 1,  // which battle to tell
@@ -20,6 +29,11 @@ data Replay {
 type Positive = Int where it >= 1
 
 Command is cli.Cli
+
+Report is cli.Cli {
+  encounter as "-e --encounter NAME", battles as "-n --battles"
+}
+
 Replay is cli.Cli
 
 table Trouble | exit_code: u8 {
@@ -59,7 +73,15 @@ fn print(text: Str) {
   io.with_stdout(add => add(text)) catch e { fail failure(:lost_output, "output was lost: {e}") }
 }
 
-fn replay(book: Bestiary, name: Str, options: Replay) {
+fn print_report(book: Bestiary, options: Report) {
+  for at, encounter in choose(book, options.encounter) {
+    if at > 0 { print("\n") }
+    matchup = Matchup(book, encounter)
+    print(report.summary(encounter.name, matchup, tally.of(matchup, options.seed, options.battles)))
+  }
+}
+
+fn print_replay(book: Bestiary, name: Str, options: Replay) {
   matchup = Matchup(book, choose(book, name)[0])
   (events, ending) = plain.replay(matchup, Dice(options.seed, options.battle))
   print(story.tell(matchup, events, ending))
@@ -67,7 +89,8 @@ fn replay(book: Bestiary, name: Str, options: Replay) {
 
 fn run(command: Command) {
   match command {
-    :replay(file, name, options) => replay(load(file), name, options)
+    :report(file, options) => print_report(load(file), options)
+    :replay(file, name, options) => print_replay(load(file), name, options)
   }
 }
 

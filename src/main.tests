@@ -27,6 +27,31 @@ test "a replay tells the battle" with scenarios {
   })
 }
 
+test "a report covers each encounter" with scenarios {
+  with_tool(() => {
+    expect run_command("report cellar.rules -n 100").stdout.lines() == [
+      "cellar: a pushover",
+      "  ann vs 2 rat",
+      "  100 battles, lasting 3.0 rounds on average (the limit is 30)",
+      "",
+      "  heroes win    100.0%  ±3.7",
+      "  monsters win    0.0%  ±3.7",
+      "  draw            0.0%  ±3.7",
+      "  a hero falls    0.0%  ±3.7",
+      "",
+      "practice: a stalemate",
+      "  ann vs post",
+      "  100 battles, lasting 2.0 rounds on average (the limit is 2)",
+      "",
+      "  heroes win      0.0%  ±3.7",
+      "  monsters win    0.0%  ±3.7",
+      "  draw          100.0%  ±3.7",
+      "  a hero falls    0.0%  ±3.7",
+    ]
+    expect run_command("report cellar.rules -n 1 -e practice").stdout.starts_with("practice: ")
+  })
+}
+
 test "each trouble has its message and its exit code" with scenarios {
   with_tool(() => {
     write_file("typo.rules", "\u{feff}hero ann \{\r\n  hp 9\r\n  abilities kik\r\n}\r\n")

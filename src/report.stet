@@ -1,0 +1,55 @@
+// Words the results of an encounter.
+import unicode
+import ./matchup { Matchup, Side }
+import ./rates { Rate, margin_text, percent }
+import ./tally { Tally }
+
+// Lists a side as the file would, as in "troll, 2 rat".
+fn roster(matchup: Matchup, side: Side) -> Text {
+  var runs = List<(Text, Int)>()
+  for seat in matchup.seats(side) {
+    name = matchup.fighters[seat].name
+    if edit runs.last() is some(run) and run.0 == name { run.1 += 1 } else { runs.push((name, 1)) }
+  }
+
+  runs.map(((name, count)) => if count == 1 { name } else { "{count} {name}" }).join(", ")
+}
+
+// Judges a fight by the heroes' share of the battles that somebody won.
+fn verdict(hero_wins: Int, monster_wins: Int, draws: Int) -> Str {
+  decided = hero_wins + monster_wins
+  if draws >= decided { return "a stalemate" }
+  lead = (hero_wins - monster_wins).abs() * 100
+  if lead <= 30 * decided { return "a fair fight" }
+  match (hero_wins > monster_wins, lead > 80 * decided) {
+    (true, true) => "a pushover"
+    (true, false) => "the heroes are favored"
+    (false, false) => "the monsters are favored"
+    (false, true) => "a massacre"
+  }
+}
+
+fn indented_table(rows: [List<Text>], alignments: [unicode.Align]) -> Text {
+  unicode.format_table(rows, alignments).lines().map(line => "  {line}\n").join("")
+}
+
+pub fn summary(name: Str, matchup: Matchup, tally: Tally) -> Text {
+  counts = [
+    ("heroes win", tally.hero_wins),
+    ("monsters win", tally.monster_wins),
+    ("draw", tally.draws),
+    ("a hero falls", tally.costly),
+  ]
+
+  rows: List<List<Text>> = counts.map(((label, count)) => {
+    rate = Rate(count, tally.battles)
+    [label, percent(rate.value), margin_text(rate.margin())]
+  })
+
+  mean_rounds = (F64(tally.rounds) / F64(tally.battles)).to_fixed(1)
+  "{name}: {verdict(tally.hero_wins, tally.monster_wins, tally.draws)}\n"
+    + "  {roster(matchup, :heroes)} vs {roster(matchup, :monsters)}\n"
+    + "  {tally.battles.with_noun("battle")}, lasting {mean_rounds} rounds on average"
+    + " (the limit is {matchup.round_limit.with_commas()})\n\n"
+    + indented_table(rows, [:left, :right, :right])
+}
