@@ -1,0 +1,52 @@
+// Decides whether two abilities do much better together than their parts suggest.
+import ./rates { Rate }
+
+// A side's win rates with neither ability, with each alone and with both.
+pub data Trial { neither: Rate, first: Rate, second: Rate, both: Rate }
+
+fn normal_below(x: F64) -> F64 { 0.5 * (-x / 2.0.sqrt()).erfc() }
+
+// A side that never wins may be just short of it or hopeless, and no count can tell which. So rates
+// nearer to 0 or 1 than this are all taken to be the same.
+const rarest = 0.001
+
+// Returns how many standard deviations ahead a side has to be to win this often.
+fn lead(rate: F64) -> F64 {
+  wanted = rate.clamp(rarest, 1.0 - rarest)
+  var low = -4.0, high = 4.0
+  for _ in 0..50 {
+    middle = (low + high) / 2.0
+    if normal_below(middle) < wanted { low = middle } else { high = middle }
+  }
+
+  low
+}
+
+// Returns the most that could be expected of two abilities that don't help each other. Adding their
+// gains isn't enough, because win rates follow an S-curve: two unrelated boosts that each lift a
+// side from 2% to 16% lift it to 50% together. So this also tries adding them along that curve.
+fn expected(neither: F64, first: F64, second: F64) -> F64 {
+  added = min(first + second - neither, 1.0)
+  curved = normal_below(lead(first) + lead(second) - lead(neither))
+  max(max(added, curved), max(first, second))
+}
+
+pub fn Trial.suggested(self) -> F64 {
+  max(expected(@neither.value, @first.value, @second.value), @neither.value)
+}
+
+pub fn Trial.gain(self) -> F64 { @both.value - @suggested() }
+
+// Some of a gain has to be left with all four rates at the least favorable end of their intervals.
+// That's strict enough for the many pairs of one report, and for runs that share their dice.
+fn Trial.is_beyond_luck(self) -> Bool {
+  @both.low > max(expected(@neither.low, @first.high, @second.high), @neither.high)
+}
+
+pub fn Trial.is_flagged(self, threshold: F64) -> Bool { @gain() >= threshold and @is_beyond_luck() }
+
+// No pair is expected to do worse than one of its parts. So an ability can only be in a flagged
+// pair if the side does at least `threshold` worse without it.
+pub fn could_be_flagged(with_it: Rate, without: Rate, threshold: F64) -> Bool {
+  with_it.value - without.value >= threshold
+}

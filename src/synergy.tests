@@ -1,0 +1,48 @@
+import arrays
+import random
+
+fn trial(percents: [Int; 4], battles: Int = 10_000) -> Trial {
+  [neither, first, second, both] =
+    arrays.map(percents, percent => Rate(percent * battles / 100, battles))
+  Trial { neither, first, second, both }
+}
+
+expect lead(0.975).to_fixed(3) == "1.960" and lead(0.1).to_fixed(3) == "-1.282"
+
+test "abilities that need each other are flagged" {
+  expect trial(each([40, 42, 45, 90], [0, 0, 0, 60], [50, 30, 55, 80], [1, 2, 3, 40]))
+    .is_flagged(0.1)
+}
+
+test "abilities that are each just good, or just bad, aren't" {
+  expect not trial(each([30, 50, 50, 70], [2, 16, 16, 52], [50, 95, 95, 100], [80, 20, 20, 82]))
+    .is_flagged(0.1)
+  expect not trial(each([0, 0, 0, 0], [100, 100, 100, 100])).is_flagged(0.01)
+}
+
+test "a gain has to reach the threshold, and be measured on enough battles" {
+  expect trial([40, 40, 40, 48]).is_flagged(0.05) and not trial([40, 40, 40, 48]).is_flagged(0.1)
+  expect trial([40, 40, 40, 70]).is_flagged(0.1)
+    and not trial([40, 40, 40, 70], 100).is_flagged(0.1)
+}
+
+test "luck alone flags fewer than one pair in 500, even with no threshold" {
+  var rng = random.new(1), flagged = 0
+  for _ in 0..1000 {
+    [neither, first, second, both] = arrays.map([0.3, 0.4, 0.5, 0.61], odds => {
+      Rate(List.filled_by(200, _ => rng.chance(odds)).count(won => won), 200)
+    })
+
+    flagged += Int(Trial { neither, first, second, both }.is_flagged(0.0))
+  }
+
+  expect flagged < 2
+}
+
+test "the shortcut drops no flagged pair" (wins: [u8; 4], points: u8) {
+  [neither, first, second, both] = arrays.map(wins, count => Rate(Int(count) * 100, 25_500))
+  threshold = F64(points % 30) / 100.0
+  if Trial { neither, first, second, both }.is_flagged(threshold) {
+    expect could_be_flagged(both, first, threshold) and could_be_flagged(both, second, threshold)
+  }
+}
