@@ -3,22 +3,26 @@ import cli
 import io
 import ./bestiary { Bestiary, Encounter }
 import ./dice { Dice }
-import ./matchup { Matchup }
+import ./matchup { Matchup, Side }
 import ./parse
 import ./plain
+import ./rates { Rate }
 import ./report
 import ./story
+import ./study { Plan }
 import ./tally
 
 // Plays out battles between the heroes and monsters of a rule file.
 type Command =
-  | report(file: cli.File, Report)                   // report each encounter's win rates
+  | report(file: cli.File, Report)                   // report win rates and overpowered pairs
   | replay(file: cli.File, encounter: Text, Replay)  // tell one battle blow by blow
 
 data Report {
   encounter: Text?,            // report only this encounter
   battles: Positive = 10_000,  // how many battles to fight in each matchup
   seed: u64 = 1,               // what the dice start from
+  threshold: Points = 10,      // flag a pair that beats its parts by N points
+  no_combos: Bool,             // report only the win rates
 }
 
 data Replay {
@@ -27,6 +31,7 @@ data Replay {
 }
 
 type Positive = Int where it >= 1
+type Points = Int where 0 <= it <= 100
 
 Command is cli.Cli
 
@@ -74,10 +79,21 @@ fn print(text: Str) {
 }
 
 fn print_report(book: Bestiary, options: Report) {
+  plan = Plan {
+    seed: options.seed,
+    battles: options.battles,
+    threshold: F64(options.threshold) / 100.0,
+  }
+
   for at, encounter in choose(book, options.encounter) {
     if at > 0 { print("\n") }
     matchup = Matchup(book, encounter)
-    print(report.summary(encounter.name, matchup, tally.of(matchup, options.seed, options.battles)))
+    full = tally.of(matchup, plan.seed, plan.battles)
+    print(report.summary(encounter.name, matchup, full))
+    if options.no_combos { continue }
+    studies =
+      Side.all.map(side => study.of(matchup, side, Rate(full.wins(side), full.battles), plan))
+    print(report.abilities(book, studies))
   }
 }
 

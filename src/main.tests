@@ -29,7 +29,7 @@ test "a replay tells the battle" with scenarios {
 
 test "a report covers each encounter" with scenarios {
   with_tool(() => {
-    expect run_command("report cellar.rules -n 100").stdout.lines() == [
+    expect run_command("report cellar.rules -n 100 --no-combos").stdout.lines() == [
       "cellar: a pushover",
       "  ann vs 2 rat",
       "  100 battles, lasting 3.0 rounds on average (the limit is 30)",
@@ -49,6 +49,33 @@ test "a report covers each encounter" with scenarios {
       "  a hero falls    0.0%  ±3.7",
     ]
     expect run_command("report cellar.rules -n 1 -e practice").stdout.starts_with("practice: ")
+  })
+}
+
+test "a report flags a pair that's lost without either half" with scenarios {
+  with_tool(() => {
+    write_file(
+      "pair.rules",
+      `effect wet {}; ability soak { target first enemy; uses 1; apply wet to target for 9 }; `
+        + `ability zap { target first enemy; if target has wet { damage target 5 } }; `
+        + `ability gloat { when round > 99 }; monster eel { hp 9 }; `
+        + `hero ann { hp 9; abilities gloat, soak, zap }; encounter pool { ann vs eel }`,
+    )
+    expect run_command("report pair.rules -n 100").stdout.lines()[8..] == [
+      "",
+      "  heroes' ability  wins without it   worth",
+      "  soak                        0.0%  +100.0  ±7.4",
+      "  zap                         0.0%  +100.0  ±7.4",
+      "  gloat                     100.0%    +0.0  ±7.4",
+      "",
+      "  OVERPOWERED? soak + zap: +99.9 points for the heroes",
+      "    They win 100.0% with both, where the parts suggest 0.1%:",
+      "    0.0% with just soak, 0.0% with just zap, 0.0% with neither.",
+    ]
+    for options in ["-n 3", "-n 100 --threshold 100"] {
+      expect run_command("report pair.rules {options}").stdout
+        .ends_with("No combination stands out.\n")
+    }
   })
 }
 

@@ -21,8 +21,8 @@ pub fn Rate.margin(self) -> F64 { max(@value - @low, @high - @value) }
 
 // A rate is only shown as 0.0% or 100.0% if it's exactly that.
 pub fn percent(fraction: F64) -> Text {
-  if 0.0 < fraction < 0.001 { return "<0.1%" }
-  if 0.999 < fraction < 1.0 { return ">99.9%" }
+  if 0.0 < fraction < 0.0005 { return "<0.1%" }
+  if 0.9995 <= fraction < 1.0 { return ">99.9%" }
   "{(fraction * 100.0).to_fixed(1)}%"
 }
 

@@ -1,7 +1,9 @@
 // Words the results of an encounter.
 import unicode
+import ./bestiary { Bestiary }
 import ./matchup { Matchup, Side }
 import ./rates { Rate, margin_text, percent }
+import ./study { Combination, Study }
 import ./tally { Tally }
 
 // Lists a side as the file would, as in "troll, 2 rat".
@@ -52,4 +54,49 @@ pub fn summary(name: Str, matchup: Matchup, tally: Tally) -> Text {
     + "  {tally.battles.with_noun("battle")}, lasting {mean_rounds} rounds on average"
     + " (the limit is {matchup.round_limit.with_commas()})\n\n"
     + indented_table(rows, [:left, :right, :right])
+}
+
+fn points(difference: F64) -> Text {
+  size = (difference.abs() * 100.0).to_fixed(1)
+  if difference < 0.0 and size != "0.0" { "-{size}" } else { "+{size}" }
+}
+
+fn worth_table(book: Bestiary, study: Study) -> Text {
+  var rows: List<List<Text>> = [["{study.side.name}' ability", "wins without it", "worth"]]
+  for worth in study.worths {
+    rows.push([
+      book.abilities[worth.ability].name,
+      percent(worth.without.value),
+      points(study.full.value - worth.without.value),
+      margin_text(study.full.margin() + worth.without.margin()),
+    ])
+  }
+
+  indented_table(rows, [:left, :right, :right, :right])
+}
+
+fn warning(book: Bestiary, side: Side, combination: Combination) -> Text {
+  (first, second) =
+    (book.abilities[combination.first].name, book.abilities[combination.second].name)
+  trial = combination.trial
+  "  OVERPOWERED? {first} + {second}: {points(trial.gain())} points for the {side.name}\n"
+    + "    They win {percent(trial.both.value)} with both,"
+    + " where the parts suggest {percent(trial.suggested())}:\n"
+    + "    {percent(trial.first.value)} with just {first},"
+    + " {percent(trial.second.value)} with just {second},"
+    + " {percent(trial.neither.value)} with neither.\n"
+}
+
+pub fn abilities(book: Bestiary, studies: [Study]) -> Text {
+  var text = ""
+  for study in studies {
+    if not study.worths.is_empty() { text += "\n" + worth_table(book, study) }
+  }
+
+  for study in studies {
+    for combination in study.flagged { text += "\n" + warning(book, study.side, combination) }
+  }
+
+  if studies.all(study => study.flagged.is_empty()) { text += "\n  No combination stands out.\n" }
+  text
 }

@@ -1,0 +1,39 @@
+import ./parse
+
+const source: Str = embed "../test/rules/pairs.rules"
+const book = parse.bestiary(source)
+
+fn studied(encounter: Int, side: Side) -> Study {
+  matchup = Matchup(book, book.encounters[encounter])
+  plan = Plan { seed: 1, battles: 2000, threshold: 0.1 }
+  of(matchup, side, win_rate_without(matchup, side, [], plan), plan)
+}
+
+fn Study.pairs(self) -> List<Text> {
+  @flagged.map(pair => "{book.abilities[pair.first].name} + {book.abilities[pair.second].name}")
+}
+
+test "a planted combination is found, on either side" {
+  expect studied(0, :heroes).pairs() == ["oil + spark"]
+  expect studied(2, :monsters).pairs() == ["oil + spark"]
+  expect studied(0, :monsters).worths.is_empty()
+}
+
+test "two unrelated boosts aren't flagged, though their gains more than add up" {
+  study = studied(1, :heroes)
+  [one, other] = study.worths else panic("a basic ability is never taken away")
+  expect study.full.value > one.without.value + other.without.value + 0.1
+  expect study.flagged.is_empty()
+}
+
+test "an ability is only taken from the side that's studied" {
+  mirror = Matchup {
+    ..Matchup(book, book.encounters[0]),
+    fighters: [book.fighters[0], book.fighters[0]],
+  }
+
+  plan = Plan { seed: 1, battles: 64, threshold: 0.1 }
+  expect win_rate_without(mirror, :heroes, [0, 1, 2], plan).value == 0.0
+  expect win_rate_without(mirror, :monsters, [0, 1, 2], plan).value == 0.0
+  expect 0.0 < win_rate_without(mirror, :heroes, [], plan).value < 1.0
+}
