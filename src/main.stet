@@ -1,7 +1,9 @@
 // The `balance` command: its arguments, its one input file and its exit codes.
 import cli
 import io
+import ./batch
 import ./bestiary { Bestiary, Encounter }
+import ./compiler
 import ./dice { Dice }
 import ./matchup { Matchup, Side }
 import ./parse
@@ -14,8 +16,9 @@ import ./tally
 
 // Plays out battles between the heroes and monsters of a rule file.
 type Command =
-  | report(file: cli.File, Report)                   // report win rates and overpowered pairs
+  | report(file: cli.File, Report)  // report win rates and overpowered pairs
   | replay(file: cli.File, encounter: Text, Replay)  // tell one battle blow by blow
+  | verify(file: cli.File, Verify)  // check the vector engine against the plain interpreter
 
 data Report {
   encounter: Text?,            // report only this encounter
@@ -30,6 +33,11 @@ data Replay {
   seed: u64 = 1,         // what the dice start from
 }
 
+data Verify {
+  battles: Positive = 10_000,  // how many battles to compare in each encounter
+  seed: u64 = 1,               // what the dice start from
+}
+
 type Positive = Int where it >= 1
 type Points = Int where 0 <= it <= 100
 
@@ -40,11 +48,13 @@ Report is cli.Cli {
 }
 
 Replay is cli.Cli
+Verify is cli.Cli { battles as "-n --battles" }
 
-table Trouble | exit_code: u8 {
-  mistake     | 1
-  usage       | 2
-  lost_output | 3
+table Trouble  | exit_code: u8 {
+  mistake      | 1
+  usage        | 2
+  lost_output  | 3
+  disagreement | 4
 }
 
 type Failure { trouble: Trouble, message: Text }
@@ -103,10 +113,23 @@ fn print_replay(book: Bestiary, name: Str, options: Replay) {
   print(story.tell(matchup, events, ending))
 }
 
+fn verify(book: Bestiary, options: Verify) {
+  for encounter in choose(book, none) {
+    matchup = Matchup(book, encounter)
+    compiled = compiler.compile(matchup)
+    if batch.first_difference(matchup, compiled, options.seed, options.battles) is some(battle) {
+      fail failure(:disagreement, "the engines end battle {battle} of {encounter.name} differently")
+    }
+
+    print("{encounter.name}: both engines agree on {options.battles.with_noun("battle")}\n")
+  }
+}
+
 fn run(command: Command) {
   match command {
     :report(file, options) => print_report(load(file), options)
     :replay(file, name, options) => print_replay(load(file), name, options)
+    :verify(file, options) => verify(load(file), options)
   }
 }
 

@@ -2,9 +2,15 @@
 import server/scenarios { CommandResult, run_command, start_command, write_file }
 
 const cellar: Str = embed "../test/rules/cellar.rules"
+const swamp: Str = embed "../examples/swamp.rules"
 
 fn with_tool(scene: fn()) {
-  scenarios.run(main, autostart: false, files: [("cellar.rules", cellar)], scene)
+  scenarios.run(
+    main,
+    autostart: false,
+    files: [("cellar.rules", cellar), ("swamp.rules", swamp)],
+    scene,
+  )
 }
 
 test "a replay tells the battle" with scenarios {
@@ -76,6 +82,16 @@ test "a report flags a pair that's lost without either half" with scenarios {
       expect run_command("report pair.rules {options}").stdout
         .ends_with("No combination stands out.\n")
     }
+  })
+}
+
+test "the engines agree on the example bestiary" with scenarios {
+  with_tool(() => {
+    agreed = ["troll_bridge", "troll_in_the_rain", "rat_nest", "hag_hut"].map(
+      name => "{name}: both engines agree on 70 battles\n"
+    )
+    expect run_command("verify swamp.rules -n 70 --seed 9")
+      == CommandResult { stdout: agreed.join("") }
   })
 }
 
