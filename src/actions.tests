@@ -49,6 +49,8 @@ test "a `let` lasts until its block ends" {
 test "mistakes in lines" {
   expect mistake_in("hurt self 1")
     == "expected damage, heal, apply, remove, let or if, but found `hurt`"
+  expect mistake_in("heal self 1; uses 2")
+    == "`uses` belongs at the top of an ability, before its actions"
   expect mistake_in("damage 3") == "expected `self` or `target`, but found `3`"
   expect mistake_in("damage self 3 held") == "expected a kind of damage, but `held` is an effect"
   expect mistake_in("heal self 1 2") == "expected the end of the line, but found `2`"
