@@ -82,3 +82,26 @@ test "a battle isn't touched by an ability that only its neighbors use" {
 
   expect 0 < with_smite.count(ending => ending.effects.is_empty()) < size
 }
+
+const swamp: Str = embed "../examples/swamp.rules"
+
+test "a file with a slip in it is refused with a place, or fought correctly" (seed: u64) {
+  spaced = swamp.replace("\n", " \n ")
+  var rng = random.new(seed), words = spaced.split(' ').list()
+  (here, there) = (rng.below(words.size), rng.below(words.size))
+  match rng.below(3) {
+    0 => words[here] = ""
+    1 => words[here] = words[there]
+    else => words.truncate(here)
+  }
+
+  source = words.join(" ")
+  book = parse.bestiary(source) catch mistake {
+    expect mistake.explain("swamp", source).lines().size == 3
+    return
+  }
+
+  encounter = rng.choice(book.encounters) else return
+  matchup = Matchup(book, encounter)
+  expect first_difference(matchup, compiler.compile(matchup), seed, 4) is none
+}
