@@ -126,6 +126,8 @@ pub fn Token.unexpected(self, expected: Str) -> Mistake {
 
 // Returns the message with its place, and then the line with a mark under that place.
 pub fn Mistake.explain(self, file_name: Str, source: Str) -> Text {
+  require @offset <= source.size
+
   place = scan.position(source, @offset)
   (earlier, later) = source[..@offset].cut_last('\n')
   before = later else earlier
