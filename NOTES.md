@@ -16,3 +16,21 @@
 5. The dice are fair, and no number in a battle overflows or stops being whole.
 6. Luck, or two abilities that are each just good, isn't reported as a combination.
 7. A mistake in my file gets a message that says where it is, and never a crash or a report.
+
+## Other rules that a user would notice
+- Battle N of a seed starts with the same dice in every encounter and with any abilities taken away.
+  So adding or reordering encounters changes no other encounter's results.
+- Damage or healing below 0 counts as 0, healing stops at `hp`, and an effect for less than 1 turn
+  isn't applied. The fallen can't be healed, hurt or given effects.
+- A block of actions runs to its end, and `every` goes through all the targets that it began with,
+  even if someone falls partway. A fighter who falls to an `each turn` does nothing more.
+- An effect that a fighter puts on itself also covers the rest of the turn in progress. `immune`
+  stops an effect from being applied, but doesn't remove one that's there.
+- Dice are rolled from left to right, and `and` and `or` skip their right side when they can. A random
+  target is rolled first, then the cooldown, then the actions.
+- The overflow check allows for any fighter under all of the file's effects at once, and ignores
+  conditions. So it can refuse a formula that no battle would break. `min` and `max` get past that.
+- A worth's margin is the sum of its two rates' margins, which errs on the wide side. Rates within
+  0.1% of never or always count as 0.1% or 99.9% on the S-curve.
+- Only the first mistake in a file is reported, and a file with no encounters is a mistake.
+- `replay` holds its whole story in memory, at a few hundred bytes a round or more.
