@@ -1,10 +1,11 @@
-import arrays
 import random
 
+fn trial_of(rates: [Rate]) -> Trial {
+  Trial { neither: rates[0], first: rates[1], second: rates[2], both: rates[3] }
+}
+
 fn trial(percents: [Int; 4], battles: Int = 10_000) -> Trial {
-  [neither, first, second, both] =
-    arrays.map(percents, percent => Rate(percent * battles / 100, battles))
-  Trial { neither, first, second, both }
+  trial_of(percents.map(percent => Rate(percent * battles / 100, battles)))
 }
 
 expect lead(0.975).to_fixed(3) == "1.960" and lead(0.1).to_fixed(3) == "-1.282"
@@ -29,20 +30,21 @@ test "a gain has to reach the threshold, and be measured on enough battles" {
 test "luck alone flags fewer than one pair in 500, even with no threshold" {
   var rng = random.new(1), flagged = 0
   for _ in 0..1000 {
-    [neither, first, second, both] = arrays.map([0.3, 0.4, 0.5, 0.61], odds => {
+    rates = [0.3, 0.4, 0.5, 0.61].map(odds => {
       Rate(List.filled_by(200, _ => rng.chance(odds)).count(won => won), 200)
     })
 
-    flagged += Int(Trial { neither, first, second, both }.is_flagged(0.0))
+    flagged += Int(trial_of(rates).is_flagged(0.0))
   }
 
   expect flagged < 2
 }
 
 test "the shortcut drops no flagged pair" (wins: [u8; 4], points: u8) {
-  [neither, first, second, both] = arrays.map(wins, count => Rate(Int(count) * 100, 25_500))
+  rates = wins.map(count => Rate(Int(count) * 100, 25_500))
   threshold = F64(points % 30) / 100.0
-  if Trial { neither, first, second, both }.is_flagged(threshold) {
-    expect could_be_flagged(both, first, threshold) and could_be_flagged(both, second, threshold)
+  if trial_of(rates).is_flagged(threshold) {
+    expect could_be_flagged(rates[3], rates[1], threshold)
+      and could_be_flagged(rates[3], rates[2], threshold)
   }
 }
