@@ -1,0 +1,11 @@
+#!/bin/sh
+# Runs the built program on the campaign that it's timed on. It runs in an empty folder.
+set -eu
+campaign=$(dirname "$0")/../examples/campaign.rules
+
+# Designers keep their seeds, so tuning mustn't change a report. The first engine printed this one.
+"$PROGRAM" report "$campaign" > report
+[ "$(cksum < report)" = '2540996332 22236' ] || { echo 'the report has changed'; exit 1; }
+
+"$PROGRAM" verify "$campaign" -n 3000 > agreed
+[ "$(grep -c 'both engines agree' agreed)" = 24 ]
