@@ -1,0 +1,110 @@
+// A row holds one bit for each of many battles, in that battle's lane. A number takes a row for
+// each of its bits, so small numbers cost little, and one vector instruction serves 512 battles.
+
+pub const words = 32
+
+// Wider rows spread the cost of decoding a step, but then the dice outgrow the nearest cache.
+pub const width = 32 * words
+
+pub type Word = Int where 0 <= it < words
+pub type Lane = Int where 0 <= it < width
+
+// Lane n is bit `n / words` of word `n % words`.
+pub type Row = [u32; words]
+
+// A position in a list of rows.
+pub type Place = u32
+
+pub const off: Row = [0; words]
+pub const on: Row = [0xffff_ffff; words]
+
+pub inline fn of(word: fn(Word) -> u32) -> Row {
+  var row = [u32(0); words]
+  for k in 0..words { row[k] = word(k) }
+  row
+}
+
+pub inline fn both(x: Row, y: Row) -> Row { of(k => x[k] & y[k]) }
+pub inline fn either(x: Row, y: Row) -> Row { of(k => x[k] | y[k]) }
+pub inline fn unless(x: Row, y: Row) -> Row { of(k => x[k] & ~y[k]) }
+pub inline fn differ(x: Row, y: Row) -> Row { of(k => x[k] ^ y[k]) }
+pub inline fn inverse(x: Row) -> Row { of(k => ~x[k]) }
+
+pub inline fn select(mask: Row, if_on: Row, if_off: Row) -> Row {
+  of(k => (mask[k] & if_on[k]) | (~mask[k] & if_off[k]))
+}
+
+// These two are the low and the high bit of x + y + z.
+pub inline fn parity(x: Row, y: Row, z: Row) -> Row { of(k => x[k] ^ y[k] ^ z[k]) }
+
+pub inline fn majority(x: Row, y: Row, z: Row) -> Row {
+  of(k => (x[k] & y[k]) | (z[k] & (x[k] | y[k])))
+}
+
+pub inline fn is_any_on(row: Row) -> Bool {
+  var union: u32 = 0
+  for k in 0..words { union |= row[k] }
+  union != 0
+}
+
+pub simd fn count(row: Row) -> Int {
+  var total = 0
+  for k in 0..words { total += row[k].count_ones() }
+  total
+}
+
+pub fn is_on(row: Row, lane: Lane) -> Bool { (row[lane % words] >> (lane / words)) & 1 == 1 }
+
+// Returns a row that's on in its first `lanes` lanes.
+pub fn first_lanes(lanes: Int) -> Row {
+  require 0 <= lanes <= width
+
+  of(k => u32((1 << ((lanes - k + words - 1) / words)) - 1))
+}
+
+pub inline fn each_lane(row: Row, visit: fn(Lane)) {
+  for k in 0..words {
+    var left = row[k]
+    while left != 0 {
+      visit(left.trailing_zeros() % 32 * words + k)
+      left &= left - 1
+    }
+  }
+}
+
+// Reads one lane's number, whose lowest bit is in the first row.
+pub fn number(bits: [Row], lane: Lane) -> Int {
+  var value = 0
+  for row in reverse bits { value = 2 * value + Int(is_on(row, lane)) }
+  value
+}
+
+// Swaps the high `size` bits of each pair of such groups in x with the low ones in y.
+inline fn exchange(edit x: Row, edit y: Row, size: Int, low: u32) {
+  (from_x, from_y) = (of(k => x[k] >> size), of(k => y[k] <<% size))
+  x = select([low; words], x, from_y)
+  y = select([low; words], from_x, y)
+}
+
+// Turns 32 rows into a word for each lane, at `rows[lane / words][lane % words]`, or back again.
+pub simd fn transpose(edit rows: [Row]) {
+  require rows.size == 32
+
+  for first in 0..8 {
+    var a = rows[first], b = rows[first + 8], c = rows[first + 16], d = rows[first + 24]
+    exchange(edit a, edit c, 16, 0x0000_ffff)
+    exchange(edit b, edit d, 16, 0x0000_ffff)
+    exchange(edit a, edit b, 8, 0x00ff_00ff)
+    exchange(edit c, edit d, 8, 0x00ff_00ff)
+    (rows[first], rows[first + 8], rows[first + 16], rows[first + 24]) = (a, b, c, d)
+  }
+
+  for first in 0..32 by 8 {
+    var part = [off; 8]
+    for i in 0..8 { part[i] = rows[first + i] }
+    for i in 0..4 { exchange(edit part[i], edit part[i + 4], 4, 0x0f0f_0f0f) }
+    for i in [0, 1, 4, 5] { exchange(edit part[i], edit part[i + 2], 2, 0x3333_3333) }
+    for i in [0, 2, 4, 6] { exchange(edit part[i], edit part[i + 1], 1, 0x5555_5555) }
+    for i in 0..8 { rows[first + i] = part[i] }
+  }
+}

@@ -1,0 +1,24 @@
+import random { Rng }
+
+pub fn any(edit rng: Rng) -> Row { of(_ => u32(rng.below(1 << 32))) }
+
+test "a transpose gives each lane its number, and a second one undoes it" (seed: u64) {
+  var rng = random.new(seed)
+  bits = List.filled_by(32, _ => any(edit rng))
+  var turned = copy bits
+  transpose(edit turned)
+  for lane in 0..width {
+    expect turned[lane / words][lane % words] == number(bits, lane)
+  }
+
+  transpose(edit turned)
+  expect turned == bits
+}
+
+test "lanes are counted and visited" {
+  lanes = each(0, 1, 31, 32, 33, width - 1, width)
+  var visited = List<Int>()
+  each_lane(first_lanes(lanes), lane => visited.push(lane))
+  expect visited.sorted() == List.filled_by(lanes, lane => lane)
+  expect count(first_lanes(lanes)) == lanes and is_any_on(first_lanes(lanes)) == (lanes > 0)
+}
