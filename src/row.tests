@@ -1,10 +1,9 @@
-import random { Rng }
-
-pub fn any(edit rng: Rng) -> Row { of(_ => u32(rng.below(1 << 32))) }
+import random
+import ./random_rows
 
 test "a transpose gives each lane its number, and a second one undoes it" (seed: u64) {
   var rng = random.new(seed)
-  bits = List.filled_by(32, _ => any(edit rng))
+  bits = random_rows.list(edit rng, 32)
   var turned = copy bits
   transpose(edit turned)
   for lane in 0..width {
