@@ -1,0 +1,206 @@
+// Picks a target in each lane, and moves rows to and from it. A team has a mask for each of its
+// fighters, at `masks`. Those start as the candidates, and a pick leaves one on in each lane.
+import ./lane_dice
+import ./row { Place, Row }
+
+// The same rows of each of a run of fighters.
+pub data Column { first: Place, stride: u32, fighters: u32 }
+
+inline fn Column.at(self, fighter: Int) -> Int { Int(@first) + fighter * @stride }
+
+// The loops keep this many of a fighter's rows in registers. Their size has to be a literal for
+// that, so each function that's `sized` gets a copy for each size.
+pub const most_rows = 10
+
+inline fn sized(size: Int, work: fn(Int)) {
+  match size {
+    1 => work(1)
+    2 => work(2)
+    3 => work(3)
+    4 => work(4)
+    5 => work(5)
+    6 => work(6)
+    7 => work(7)
+    8 => work(8)
+    9 => work(9)
+    10 => work(10)
+    else => panic("callers keep to most_rows")
+  }
+}
+
+// Returns the lanes in which any of the fighters' first rows is on.
+pub simd fn any(edit rows: [Row], out: Place, mask: Place, column: Column) {
+  var found = row.off
+  for fighter in 0..column.fighters { found = row.either(found, rows[column.at(fighter)]) }
+  rows[out] = row.both(found, rows[mask])
+}
+
+// Copies the target's rows to `out`.
+pub simd fn gather(edit rows: [Row], out: Place, masks: Place, column: Column, size: Int) {
+  sized(size, n => {
+    var found = [row.off; most_rows]
+    for fighter in 0..column.fighters {
+      (mask, first) = (rows[masks + fighter], column.at(fighter))
+      own = rows[first..first + n]
+      for i in 0..n { found[i] = row.either(found[i], row.both(own[i], mask)) }
+    }
+
+    edit answer = rows[out..Int(out) + n]
+    for i in 0..n { answer[i] = found[i] }
+  })
+}
+
+// Copies the rows at `from` to the target, in the lanes where `when` is on.
+pub simd fn scatter(
+  edit rows: [Row],
+  column: Column,
+  size: Int,
+  masks: Place,
+  when: Place,
+  from: Place,
+) {
+  changed = copy rows[when]
+  if not row.is_any_on(changed) { return }
+  sized(size, n => {
+    var values = [row.off; most_rows]
+    for i in 0..n { values[i] = rows[from + i] }
+    for fighter in 0..column.fighters {
+      (mask, first) = (row.both(rows[masks + fighter], changed), column.at(fighter))
+      edit own = rows[first..first + n]
+      for i in 0..n { own[i] = row.select(mask, values[i], own[i]) }
+    }
+  })
+}
+
+// The rest of these only change the masks in the lanes of `group`.
+
+// Makes candidates of the fighters whose first row is on.
+pub simd fn offer(edit rows: [Row], masks: Place, group: Place, column: Column) {
+  mask = copy rows[group]
+  for fighter in 0..column.fighters {
+    rows[masks + fighter] = row.select(mask, rows[column.at(fighter)], rows[masks + fighter])
+  }
+}
+
+inline fn keep_unless_seen(edit candidate: Row, edit seen: Row, group: Row) {
+  was = copy candidate
+  candidate = row.unless(was, seen)
+  seen = row.either(seen, row.both(was, group))
+}
+
+pub simd fn keep_first(edit rows: [Row], masks: Place, group: Place, fighters: u32) {
+  var seen = row.off
+  mask = copy rows[group]
+  for edit candidate in rows[masks..Int(masks) + fighters] {
+    keep_unless_seen(edit candidate, edit seen, mask)
+  }
+}
+
+pub simd fn keep_last(edit rows: [Row], masks: Place, group: Place, fighters: u32) {
+  var seen = row.off
+  mask = copy rows[group]
+  edit candidates = rows[masks..Int(masks) + fighters]
+  for at in reverse 0..candidates.size { keep_unless_seen(edit candidates[at], edit seen, mask) }
+}
+
+// Keeps the candidates whose bit is on, or off, unless that leaves none.
+pub simd fn prefer(edit rows: [Row], masks: Place, group: Place, column: Column, is_on: Bool) {
+  flip = if is_on { row.off } else { row.on }
+  var found = row.off
+  for fighter in 0..column.fighters {
+    found =
+      row.either(found, row.both(rows[masks + fighter], row.differ(rows[column.at(fighter)], flip)))
+  }
+
+  found = row.both(found, rows[group])
+  for fighter in 0..column.fighters {
+    dropped = row.unless(found, row.differ(rows[column.at(fighter)], flip))
+    rows[masks + fighter] = row.unless(rows[masks + fighter], dropped)
+  }
+}
+
+// Keeps the first of the candidates that have the least, or the most, of a number of `size` bits.
+pub simd fn keep_extreme(
+  edit rows: [Row],
+  masks: Place,
+  group: Place,
+  column: Column,
+  size: Int,
+  wants_most: Bool,
+) {
+  if wants_most {
+    sized(size, n => keep_records(edit rows, masks, group, column, n, true))
+  } else {
+    sized(size, n => keep_records(edit rows, masks, group, column, n, false))
+  }
+
+  keep_first(edit rows, masks, group, column.fighters)
+}
+
+// Keeps each candidate that's at least as good as all of the later ones.
+inline fn keep_records(
+  edit rows: [Row],
+  masks: Place,
+  group: Place,
+  column: Column,
+  size: Int,
+  wants_most: Bool,
+) {
+  var best = [if wants_most { row.off } else { row.on }; most_rows]
+  for fighter in reverse 0..column.fighters {
+    first = column.at(fighter)
+    own = rows[first..first + size]
+    var is_good = row.on
+    for i in 0..size {
+      (high, low) = if wants_most { (own[i], best[i]) } else { (best[i], own[i]) }
+      is_good = row.majority(high, row.inverse(low), is_good)
+    }
+
+    kept = row.both(rows[masks + fighter], row.either(is_good, row.inverse(rows[group])))
+    for i in 0..size { best[i] = row.select(kept, own[i], best[i]) }
+    rows[masks + fighter] = kept
+  }
+}
+
+// Counts the fighters whose first row is on. The count takes `fighters.bit_width()` rows at `out`,
+// and the `fighters / 2` rows after those are overwritten.
+pub simd fn count(edit rows: [Row], out: Place, column: Column) {
+  bits = column.fighters.bit_width()
+  carries = out + u32(bits)
+  var ones = column
+  for bit in 0..bits {
+    var sum = if ones.fighters % 2 == 1 { rows[ones.at(ones.fighters - 1)] } else { row.off }
+    for pair in 0..ones.fighters / 2 {
+      (x, y) = (copy rows[ones.at(2 * pair)], copy rows[ones.at(2 * pair + 1)])
+      rows[carries + pair] = row.majority(x, y, sum)
+      sum = row.parity(x, y, sum)
+    }
+
+    rows[out + bit] = sum
+    ones = Column { first: carries, stride: 1, fighters: ones.fighters / 2 }
+  }
+}
+
+// Returns how many rows `count` writes to.
+pub fn count_size(fighters: Int) -> Int { fighters.bit_width() + fighters / 2 }
+
+// Rolls a die with a side for each candidate. It overwrites `count_size` rows at `spare`.
+pub simd fn keep_random(edit rows: [Row], masks: Place, group: Place, fighters: u32, spare: Place) {
+  require fighters >= 2
+
+  mask = copy rows[group]
+  bits = fighters.bit_width()
+  count(edit rows, spare, Column { first: masks, stride: 1, fighters })
+  lane_dice.draw(edit rows, mask)
+  face = lane_dice.face_of_own_die(edit rows, spare, bits)
+
+  // Each bit of the face drops every other candidate, and says whether the first is dropped.
+  for bit in 0..(fighters - 1).bit_width() {
+    var drops = row.both(rows[face + bit], mask)
+    for edit candidate in rows[masks..Int(masks) + fighters] {
+      was = copy candidate
+      candidate = row.unless(was, drops)
+      drops = row.differ(drops, row.both(was, mask))
+    }
+  }
+}
