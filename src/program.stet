@@ -1,0 +1,108 @@
+// Runs masked steps on many battles side by side. Each step is some vector instructions over whole
+// rows, and a row has one bit for each battle.
+import ./dice { Sides }
+import ./lane_dice
+import ./row { Place, Row }
+import ./targets { Column }
+
+// Sets `out` to `((a ^ b) & c) ^ d`. With rows that are all on or all off, that gives and, or, xor,
+// not and select, so a run of gates needs no branches. Loads are what a gate costs, so its places
+// are read two at a time.
+pub type Gate { a_and_b: u64, c_and_d: u64, out: Place }
+
+pub fn Gate.new(out: Place, a: Place, b: Place, c: Place, d: Place) -> Gate {
+  Gate { a_and_b: u64(a) | (u64(b) << 32), c_and_d: u64(c) | (u64(d) << 32), out }
+}
+
+inline fn Gate.a(self) -> Int { Int(@a_and_b & 0xffff_ffff) }
+inline fn Gate.b(self) -> Int { Int(@a_and_b >> 32) }
+inline fn Gate.c(self) -> Int { Int(@c_and_d & 0xffff_ffff) }
+inline fn Gate.d(self) -> Int { Int(@c_and_d >> 32) }
+
+pub fn Gate.fits(self, rows: Int) -> Bool {
+  @out < rows and @a() < rows and @b() < rows and @c() < rows and @d() < rows
+}
+
+// The first two name a run of the program's gates. `add` takes them as the columns of a sum: each
+// sets `out` to that bit of `a + (b ^ d) + c`, where c and d are the first column's. The steps from
+// `draw` to `keep_random` are the functions of those names in lane_dice and targets.
+pub type Step =
+  | gates(from: u32, to: u32)
+  | add(from: u32, to: u32)
+  | draw(mask: Place)
+  | face(out: Place, sides: u16)
+  | total(out: Place, mask: Place, count: u16, sides: u16)
+  | any(out: Place, mask: Place, Column)
+  | count(out: Place, Column)
+  | gather(out: Place, masks: Place, Column, size: u8)
+  | scatter(Column, size: u8, masks: Place, when: Place, from: Place)
+  | offer(masks: Place, group: Place, Column)
+  | keep_first(masks: Place, group: Place, fighters: u32)
+  | keep_last(masks: Place, group: Place, fighters: u32)
+  | prefer(masks: Place, group: Place, Column, is_on: Bool)
+  | keep_extreme(masks: Place, group: Place, Column, size: u8, wants_most: Bool)
+  | keep_random(masks: Place, group: Place, fighters: u32, spare: Place)
+  | skip_unless_both(Place, Place, to: u32)
+
+// `rows` is how many it needs. The gates are checked against that here, and not each time they run.
+pub data Program { rows: Size, gates: List<Gate>, steps: List<Step> }
+  where every at in 0..gates.size { gates[at].fits(rows) }
+
+// Runs the steps from `from` up to `to`.
+pub simd fn Program.run(self, edit rows: [Row], from: Int, to: Int) {
+  require rows.size >= @rows, rows.size >= lane_dice.size
+
+  var at = from
+  while at < to {
+    step = @steps[at]
+    at += 1
+    match step {
+      :gates(first, end) => @run_gates(edit rows, first, end)
+      :add(first, end) => @add(edit rows, first, end)
+      :draw(mask) => if row.is_any_on(rows[mask]) { lane_dice.draw(edit rows, rows[mask]) }
+      :face(out, sides) => lane_dice.face(edit rows, out, Sides(sides))
+      :total(out, mask, count, sides) => if row.is_any_on(rows[mask]) {
+        lane_dice.total(edit rows, out, rows[mask], count, Sides(sides))
+      }
+      :any(out, mask, column) => targets.any(edit rows, out, mask, column)
+      :count(out, column) => targets.count(edit rows, out, column)
+      :gather(out, masks, column, size) => targets.gather(edit rows, out, masks, column, size)
+      :scatter(column, size, masks, when, values) =>
+        targets.scatter(edit rows, column, size, masks, when, values)
+      :offer(masks, group, column) => targets.offer(edit rows, masks, group, column)
+      :keep_first(masks, group, fighters) => targets.keep_first(edit rows, masks, group, fighters)
+      :keep_last(masks, group, fighters) => targets.keep_last(edit rows, masks, group, fighters)
+      :prefer(masks, group, column, is_on) => targets.prefer(edit rows, masks, group, column, is_on)
+      :keep_extreme(masks, group, column, size, wants_most) => if row.is_any_on(rows[group]) {
+        targets.keep_extreme(edit rows, masks, group, column, size, wants_most)
+      }
+      :keep_random(masks, group, fighters, spare) => if row.is_any_on(rows[group]) {
+        targets.keep_random(edit rows, masks, group, fighters, spare)
+      }
+      :skip_unless_both(x, y, end) => if not row.is_any_on(row.both(rows[x], rows[y])) { at = end }
+    }
+  }
+}
+
+inline fn Program.run_gates(self, edit rows: [Row], from: Int, to: Int) {
+  require rows.size >= @rows, 0 <= from <= to <= @gates.size
+
+  for at in from..to {
+    gate = @gates[at]
+    (a, b, c, d) = (rows[gate.a()], rows[gate.b()], rows[gate.c()], rows[gate.d()])
+    rows[gate.out] = row.differ(row.both(row.differ(a, b), c), d)
+  }
+}
+
+inline fn Program.add(self, edit rows: [Row], from: Int, to: Int) {
+  require rows.size >= @rows, 0 <= from < to <= @gates.size
+
+  var carry = rows[@gates[from].c()]
+  flip = copy rows[@gates[from].d()]
+  for at in from..to {
+    column = @gates[at]
+    (x, y) = (copy rows[column.a()], row.differ(rows[column.b()], flip))
+    rows[column.out] = row.parity(x, y, carry)
+    carry = row.majority(x, y, carry)
+  }
+}
