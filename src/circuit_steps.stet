@@ -1,0 +1,227 @@
+// Turns each block into steps, and gives its wires rows. Wires share rows where they can, so that
+// the rows stay in the processor's nearest cache.
+part of circuit
+
+import arrays
+
+// Ends the block, and adds a step after it.
+pub fn Circuit.step(edit self, step: Step) {
+  @end_block()
+  @steps.push(step)
+}
+
+// Ends the block, and jumps over the steps up to `end_skip` if no lane has both rows on. They still
+// have to be masked.
+pub fn Circuit.skip_unless(edit self, x: Place, y: Place) -> Size {
+  @step(:skip_unless_both(x, y, 0))
+  @steps.size - 1
+}
+
+pub fn Circuit.end_skip(edit self, skip: Size) {
+  :skip_unless_both(x, y, _) = @steps[skip] else panic("this comes from skip_unless")
+  end = @here()
+  @steps[skip] = :skip_unless_both(x, y, u32(end))
+}
+
+// Ends the block, and returns the position of the next step.
+pub fn Circuit.here(edit self) -> Size {
+  @end_block()
+  @steps.size
+}
+
+pub fn Circuit.finish(take self) -> Program {
+  @end_block()
+
+  // allow(slow-guard): checking each gate once here spares the checks when it runs.
+  Program { rows: @rows, gates: @gates, steps: @steps }
+}
+
+fn Circuit.begin_block(edit self) {
+  @rows = max(@rows, Int(@free))
+  @free = @kept
+  @nodes.clear()
+  for place in [@constants, @always()] { @nodes.push(Node { kind: :held, place }) }
+  @known_gates.clear()
+  @known_sums.clear()
+  @reads.clear()
+  @writes.clear()
+  @fetches.clear()
+  @draws.clear()
+}
+
+// What's known of a node once the block is complete. Positions count from 1.
+data Fate { is_needed: Bool = false, last_read: Int = 0, written_to: Place? = none }
+
+pub fn Circuit.end_block(edit self) {
+  if not @writes.is_empty() or not @draws.is_empty() {
+    rolls = @add_rolls()
+    var fates = @fates()
+    order = @order(edit fates)
+    @add_fetches(fates)
+    @add_steps(order, fates, rolls)
+  }
+
+  @begin_block()
+}
+
+// Makes a node for each step that rolls, and returns those steps, each with the faces that it
+// shows.
+fn Circuit.add_rolls(edit self) -> Map<Wire, List<Step>> {
+  var rolls = Map<Wire, List<Step>>()
+  for earlier, draw in copy @draws {
+    faces = draw.faces.filter(face => face.0 > 1).map(face => Step.face(face.1, u16(face.0)))
+    var all = draw.totals.map(((mask, step)) => (mask, List.filled(1, step)))
+    all.push((draw.mask, [Step.draw(0)] + faces))
+    for (mask, steps) in take all {
+      if mask == off { continue }
+      node = Node { kind: :roll, inputs: [mask, off, off, off], rank: (u32(earlier + 1), 0, 0) }
+      rolls[@new_wire(node)] = steps
+    }
+  }
+
+  rolls
+}
+
+// Gives each write a node of its own that computes it, and finds all that those and the rolls need.
+fn Circuit.fates(edit self) -> List<Fate> {
+  var fates = List.filled(@nodes.size, Fate {})
+  for place, wire in copy @writes {
+    is_held = @nodes[wire].kind is :held
+    if is_held and @nodes[wire].place == place { continue }
+    if is_held or fates[wire].written_to is not none {
+      (draws, sums, gates) = @nodes[wire].rank
+      @nodes.push(Node {
+        kind: :gate,
+        inputs: [off, off, off, wire],
+        rank: (draws, sums, gates + 1),
+      })
+
+      fates.push(Fate { written_to: place })
+    } else {
+      fates[wire].written_to = place
+    }
+  }
+
+  for wire in reverse 0..@nodes.size {
+    edit node = @nodes[wire]
+    if not fates[wire].is_needed {
+      if node.kind is not :roll and fates[wire].written_to is none { continue }
+
+      // A gate that's only written out goes last, when the row's old value is likely done with.
+      if node.kind is :gate {
+        node.rank = (u32.max_value(), 0, u32.max_value() - u32(wire))
+      }
+    }
+
+    fates[wire].is_needed = true
+    for input in node.inputs { fates[input].is_needed = true }
+  }
+
+  fates
+}
+
+fn Circuit.order(self, edit fates: [Fate]) -> List<Wire> {
+  var order = List<Wire>()
+  for wire, node in @nodes {
+    if fates[wire].is_needed and node.kind is not :held { order.push(u32(wire)) }
+  }
+
+  order.sort_by(wire => @nodes[wire].rank)
+  for at, wire in order {
+    for input in @nodes[wire].rows_read() { fates[input].last_read = at + 1 }
+  }
+
+  order
+}
+
+// A later column gets its carry from a register.
+fn Node.rows_read(self) -> [Wire; 4] {
+  if @kind is :column { [@inputs[0], @inputs[1], off, off] } else { @inputs }
+}
+
+// Returns the last position at which the block reads what the row had, or 0 if it doesn't.
+fn Circuit.last_read(self, place: Place, fates: [Fate]) -> Int {
+  if @reads.get(place) is some(wire) { fates[wire].last_read } else { 0 }
+}
+
+fn Circuit.add_fetches(edit self, fates: [Fate]) {
+  for fetch, out in copy @fetches {
+    rows = List.filled_by(fetch.size(), at => out + u32(at))
+    first = rows.find_where(place => @last_read(place, fates) > 0) else continue
+    last = rows.find_last_where(place => @last_read(place, fates) > 0) else first
+    match fetch {
+      :any(column) => @steps.push(:any(out, @always(), column))
+      :count(column) => @steps.push(:count(out, column))
+      :gather(masks, column, _) => for at in first..last + 1 by targets.most_rows {
+        part = Column { ..column, first: column.first + u32(at) }
+        @steps.push(:gather(rows[at], masks, part, u8(min(last + 1 - at, targets.most_rows))))
+      }
+    }
+  }
+}
+
+fn Circuit.add_steps(edit self, order: [Wire], fates: [Fate], rolls: Map<Wire, List<Step>>) {
+  start = @steps.size
+  var unused = List<Place>(), copies = List<(Place, Place)>()
+  for at, wire in order {
+    inputs = @nodes[wire].rows_read()
+    for index, input in inputs {
+      is_scratch = @nodes[input].kind is not :held and fates[input].written_to is none
+      if is_scratch and fates[input].last_read == at + 1 and inputs.find(input) == index {
+        unused.push(@nodes[input].place)
+      }
+    }
+
+    [a, b, c, d] = arrays.map(inputs, input => @nodes[input].place)
+    if rolls.get(wire) is some(steps) {
+      for step in steps {
+        @steps.push(match step {
+          :draw(_) => :draw(a)
+          :total(out, _, count, sides) => :total(out, a, count, sides)
+          else => step
+        })
+      }
+
+      continue
+    }
+
+    fate = fates[wire]
+    is_in_place = fate.written_to is some(place) and @last_read(place, fates) <= at + 1
+    out = if is_in_place and fate.written_to is some(place) {
+      place
+    } else {
+      unused.pop() else @spare(1)
+    }
+
+    if fate.written_to is some(place) {
+      if not is_in_place { copies.push((place, out)) }
+    } else if fate.last_read == 0 {
+      unused.push(out)
+    }
+
+    @nodes[wire].place = out
+    @add_gate(@nodes[wire].kind, Gate(out, a, b, c, d), start)
+  }
+
+  zero = @constants
+  for (to, from) in copies { @add_gate(:gate, Gate(to, zero, zero, zero, from), start) }
+}
+
+// Lengthens the last step's run if it can. Steps before `start` may be jumped over, so they can't.
+fn Circuit.add_gate(edit self, kind: Kind, gate: Gate, start: Int) {
+  @gates.push(gate)
+  end = u32(@gates.size)
+  if @steps.size > start and edit @steps.last() is some(last) {
+    if kind is :gate and last is :gates(from, _) {
+      last = :gates(from, end)
+      return
+    }
+
+    if kind is :column and last is :add(from, _) {
+      last = :add(from, end)
+      return
+    }
+  }
+
+  @steps.push(if kind is :gate { :gates(end - 1, end) } else { :add(end - 1, end) })
+}
