@@ -29,7 +29,7 @@ pub fn compile(matchup: Matchup) -> Compiled {
   var code = Assembler(), bodies = List<Body>()
   for seat, possible in reach.possible_effects(matchup) {
     var effects = Map<EffectId, Row>()
-    for effect in possible { effects[effect] = code.state(0) }
+    for effect, _ in possible { effects[effect] = code.state(0) }
     bodies.push(Body { hp: code.state(matchup.fighters[seat].max_hp), effects })
   }
 

@@ -83,7 +83,7 @@ fn Compiler.heal(edit self, subject: Choice, amount: Row) {
 }
 
 fn Compiler.apply(edit self, subject: Choice, effect: EffectId, turns: Row) {
-  row = @bodies[subject.seat].effects.get(effect) else panic("reach finds every `apply`")
+  row = @bodies[subject.seat].effects.get(effect) else return
   is_warded = @has_trait(subject.seat, traits => traits.wards_off.has(effect))
   mask = @unless(@both(subject.mask, @is_standing(subject.seat)), is_warded)
   @code.store(row, mask, @code.compute(:max, row, turns))

@@ -1,6 +1,8 @@
 // Works out how large each formula could get in any battle of a file, and refuses the file if one
 // could overflow or divide by zero. That's why the vector lanes need no checks of their own.
-import ./bestiary { Action, Bestiary, Condition, Number, Operator, Stat, max_number, max_side }
+import ./bestiary {
+  Action, Bestiary, Condition, EffectId, Number, Operator, Stat, Who, max_number, max_side,
+}
 import ./tokens { Mistake }
 
 data Range { low: Int, high: Int }
@@ -112,14 +114,42 @@ fn stat_range(book: Bestiary, stat: Stat) -> Range {
   range
 }
 
-type Checker { stats: List<Range>, last_round: Int, locals: List<Range> = [] }
+// An `apply`, and the most turns that it could give.
+pub data Applied { effect: EffectId, who: Who, turns: Int }
 
-pub fn check(book: Bestiary) {
-  var checker = Checker {
+pub type Checker {
+  stats: List<Range>,
+  last_round: Int,
+  locals: List<Range> = [],
+  applied: List<Applied> = [],
+}
+
+fn Checker.new(book: Bestiary) -> Checker {
+  Checker {
     stats: Stat.all.map(stat => stat_range(book, stat)),
     last_round: book.encounters.map(encounter => encounter.round_limit).max() else 1,
   }
+}
 
+const was_checked = "the parser has checked this file"
+
+// This and the next two are for a file that has passed `check`.
+pub fn of(book: Bestiary) -> Checker {
+  Checker(book) catch _ { panic(was_checked) }
+}
+
+pub fn Checker.most(self, number: Number) -> Int {
+  @number(number).high catch _ { panic(was_checked) }
+}
+
+// Returns every `apply`, whatever the conditions around it.
+pub fn Checker.applied_by(edit self, actions: [Action]) -> List<Applied> {
+  @block(actions) catch _ { panic(was_checked) }
+  replace(edit @applied, [])
+}
+
+pub fn check(book: Bestiary) {
+  var checker = Checker(book)
   for effect in book.effects { checker.block(effect.traits.each_turn) }
   for fighter in book.fighters { checker.block(fighter.traits.each_turn) }
   for ability in book.abilities {
@@ -134,7 +164,9 @@ fn Checker.block(edit self, actions: [Action]) {
   for action in actions {
     match action {
       :let(value) => @locals.push(@number(value))
-      :damage(_, amount, _) | :heal(_, amount) | :apply(_, _, amount) => _ = @number(amount)
+      :damage(_, amount, _) | :heal(_, amount) => _ = @number(amount)
+      :apply(effect, who, turns) =>
+        @applied.push(Applied { effect, who, turns: @number(turns).high })
       :remove(_, _) => {}
       :branch(condition, then, otherwise) => {
         @condition(condition)

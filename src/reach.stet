@@ -1,46 +1,54 @@
-// Finds the effects that each fighter of a matchup could ever have, so that the rest of a large
-// bestiary costs no rows and no steps.
-import ./bestiary { Action, EffectId, Who }
+// Finds the effects that each fighter of a matchup could ever have, and for how long, so that the
+// rest of a large bestiary costs no rows and no steps.
+import ./bestiary { EffectId, Fighter }
 import ./matchup { Matchup }
+import ./ranges { Applied }
 
-// Calls `found` for every `apply`, whatever the conditions around it.
-fn each_applied(actions: [Action], found: fn(EffectId, Who)) {
-  for action in actions {
-    if action is :apply(effect, who, _) { found(effect, who) }
-    if action is :branch(_, then, otherwise) {
-      each_applied(then, found)
-      each_applied(otherwise, found)
-    }
-  }
+// The most turns that could be left of each effect.
+pub type Reach = Map<EffectId, Int>
+
+fn add(edit reach: Reach, bearer: Fighter, applied: Applied, is_own: Bool) {
+  if applied.turns < 1 or bearer.traits.wards_off.has(applied.effect) { return }
+  edit longest = reach.get_or_insert(applied.effect, 0)
+  longest = max(longest, applied.turns + Int(is_own))
 }
 
-// Returns a sorted list for each seat.
-pub fn possible_effects(matchup: Matchup) -> List<List<EffectId>> {
-  var possible = List.filled(matchup.fighters.size, List<EffectId>())
-  for actor, fighter in matchup.fighters {
-    each_applied(fighter.traits.each_turn, (effect, _) => _ = possible[actor].push_unique(effect))
+// Returns each seat's effects, in the file's order.
+pub fn possible_effects(matchup: Matchup) -> List<Reach> {
+  (book, fighters) = (matchup.book, matchup.fighters)
+  var checker = ranges.of(book), possible = List.filled(fighters.size, Reach())
+  for actor, fighter in fighters {
+    for applied in checker.applied_by(fighter.traits.each_turn) {
+      add(edit possible[actor], fighter, applied, true)
+    }
+
     for id in fighter.abilities {
-      ability = matchup.book.abilities[id]
-      each_applied(ability.actions, (effect, who) => {
-        if who is :target and ability.aim is some(aim) {
-          for seat in matchup.team_of(actor, aim.team) { _ = possible[seat].push_unique(effect) }
+      ability = book.abilities[id]
+      for applied in checker.applied_by(ability.actions) {
+        if applied.who is :target and ability.aim is some(aim) {
+          for seat in matchup.team_of(actor, aim.team) {
+            add(edit possible[seat], fighters[seat], applied, seat == actor)
+          }
         } else {
-          _ = possible[actor].push_unique(effect)
+          add(edit possible[actor], fighter, applied, true)
         }
-      })
+      }
     }
   }
 
   // An effect can bring others onto whoever has it.
-  for edit effects in possible {
-    var at = 0
-    while at < effects.size {
-      each_turn = matchup.book.effects[effects[at]].traits.each_turn
-      each_applied(each_turn, (effect, _) => _ = effects.push_unique(effect))
+  for seat, edit reach in possible {
+    var found = reach.keys(), at = 0
+    while at < found.size {
+      for applied in checker.applied_by(book.effects[found[at]].traits.each_turn) {
+        add(edit reach, fighters[seat], applied, true)
+        if reach.size > found.size { found.push(applied.effect) }
+      }
+
       at += 1
     }
 
-    effects.sort()
+    reach = Map.of_pairs(reach.map((id, turns) => (id, turns)).sorted())
   }
 
   possible
