@@ -1,81 +1,154 @@
-// Fights a batch of battles side by side, and reads their endings out of the lanes.
+// Fights a run of battles a batch at a time, side by side, and reads their endings out of the
+// lanes.
 import parallel
 import ./compiler { Compiled }
 import ./dice { Dice }
-import ./machine { Machine }
-import ./matchup { Ending, Lingering, Matchup, Outcome }
+import ./lane_dice
+import ./layout { Layout }
+import ./matchup { Ending, Lingering, Matchup, Side }
 import ./plain
+import ./row { Lane, Row }
 
-pub const size = machine.width
+pub const size = row.width
 
-// A run's batches are dealt into this many shares for the cores, whatever their number.
-pub const shares = 64
+// A lane's tag has to fit in 32 bits.
+pub type RunSize = Int where 0 <= it <= 1 << 32
 
-pub type Batch { compiled: read Compiled, machine: Machine }
+// A lane's tag says how far its battle is from `first`.
+pub type Batch { compiled: read Compiled, rows: List<Row>, first: Int }
 
-// Lane k has battle `first + k`.
-pub fn fight(compiled: Compiled, seed: u64, first: Int) -> Batch {
-  var machine = Machine(compiled.program, seed, first)
-  machine.run(compiled.program.steps)
-  Batch { compiled, machine }
+fn Batch.new(compiled: Compiled, first: Int) -> Batch {
+  var rows = List.filled(compiled.program.rows, row.off)
+  rows[compiled.always] = row.on
+  Batch { compiled, rows, first }
 }
 
-pub fn Batch.rounds(self, lane: Int) -> Int { @machine.rows[@compiled.round][lane] }
-
-fn Batch.standing(self, lane: Int, bodies: [compiler.Body]) -> Int {
-  bodies.count(body => @machine.rows[body.hp][lane] > 0)
-}
-
-pub fn Batch.has_fallen_hero(self, lane: Int) -> Bool {
-  @standing(lane, @compiled.bodies[..@compiled.hero_count]) < @compiled.hero_count
-}
-
-pub fn Batch.outcome(self, lane: Int) -> Outcome {
-  heroes = @standing(lane, @compiled.bodies[..@compiled.hero_count])
-  monsters = @standing(lane, @compiled.bodies[@compiled.hero_count..])
-  if (heroes > 0) == (monsters > 0) {
-    :draw
-  } else if heroes > 0 {
-    :heroes_win
-  } else {
-    :monsters_win
+// Fights `count` battles from number `first` on, and calls `ended` as the lanes in that row end.
+pub fn fight(compiled: Compiled, seed: u64, first: Int, count: RunSize, ended: fn(Batch, Row)) {
+  var batch = Batch(compiled, first)
+  for done in 0..count by size {
+    batch.start(seed, done, min(size, count - done))
+    while row.is_any_on(batch.running()) {
+      before = batch.running()
+      compiled.program.run(edit batch.rows, compiled.lap, compiled.program.steps.size)
+      ended(batch, row.unless(before, batch.running()))
+    }
   }
 }
 
-pub fn Batch.ending(self, lane: Int) -> Ending {
+fn Batch.running(self) -> Row { @rows[@compiled.layout.running] }
+
+fn Batch.start(edit self, seed: u64, done: Int, count: Int) {
+  compiled = @compiled
+  lane_dice.seed(edit @rows, seed, @first + done)
+  for j in 0..32 {
+    @rows[layout.tags + j] = row.of(k => u32.wrap(done + j * row.words + k))
+  }
+
+  for group in lane_dice.state..layout.tags + 32 by 32 {
+    row.transpose(edit @rows[group..group + 32])
+  }
+
+  @rows[layout.tags + 32..compiled.layout.end].fill(row.off)
+  for place in compiled.layout.starts_on { @rows[place] = row.on }
+  @rows[compiled.layout.running] = row.first_lanes(count)
+  compiled.program.run(edit @rows, 0, compiled.lap)
+}
+
+// Returns the lanes in which any of the side is standing, and those in which all of it is.
+pub simd fn Batch.standing(self, side: Side) -> (Row, Row) {
+  var any = row.off, all = row.on
+  for seat in @compiled.layout.lineup(side).seats {
+    is_standing = @rows[@compiled.layout.bodies[seat].hp.first]
+    (any, all) = (row.either(any, is_standing), row.both(all, is_standing))
+  }
+
+  (any, all)
+}
+
+// Returns the lanes in which only this side has somebody standing.
+pub fn Batch.wins(self, side: Side) -> Row {
+  row.unless(@standing(side).0, @standing(side.other()).0)
+}
+
+fn Batch.round_bits(self) -> [Row] {
+  layout = @compiled.layout
+  @rows[layout.round..layout.round + layout.round_bits]
+}
+
+pub fn Batch.total_rounds(self, lanes: Row) -> Int {
+  var total = 0
+  for bit in reverse @round_bits() { total = 2 * total + row.count(row.both(bit, lanes)) }
+  total
+}
+
+pub fn Batch.battle(self, lane: Lane) -> Int {
+  @first + row.number(@rows[layout.tags..layout.tags + 32], lane)
+}
+
+pub fn Batch.ending(self, lane: Lane) -> Ending {
+  bodies = @compiled.layout.bodies
   var effects = List<Lingering>()
-  for seat, body in @compiled.bodies {
-    for effect, row in body.effects {
-      turns = @machine.rows[row][lane]
+  for seat, body in bodies {
+    for effect, gauge in body.effects {
+      turns = gauge.read(@rows, lane)
       if turns != 0 { effects.push(Lingering { seat, effect, turns }) }
     }
   }
 
   Ending {
-    outcome: @outcome(lane),
-    rounds: @rounds(lane),
-    hp: @compiled.bodies.map(body => Int(@machine.rows[body.hp][lane])),
+    outcome: if row.is_on(@wins(:heroes), lane) {
+      :heroes_win
+    } else if row.is_on(@wins(:monsters), lane) {
+      :monsters_win
+    } else {
+      :draw
+    },
+    rounds: row.number(@round_bits(), lane),
+    hp: bodies.map(body => body.hp.read(@rows, lane)),
     effects,
-    dice: @machine.dice_of(lane),
+    dice: lane_dice.of(@rows, lane),
   }
+}
+
+// Splits battles 1 to `battles` into runs of at most `run_size`, and folds those on all cores.
+pub inline fn fold_runs<T: Owned + Copy>(
+  battles: Int,
+  run_size: RunSize,
+  nothing: T,
+  add: pure fn(edit T, Int, RunSize),
+  join: pure fn(edit T, take T),
+) -> T {
+  runs = battles.ceil_div(run_size)
+  parallel.fold(
+    runs,
+    64,
+    nothing,
+    (edit total, run) => add(
+      edit total,
+      run * run_size + 1,
+      min(run_size, battles - run * run_size),
+    ),
+    join,
+  )
 }
 
 // Fights battles 1 to `battles` in both engines, and returns the first that they end differently.
 pub fn first_difference(matchup: Matchup, compiled: Compiled, seed: u64, battles: Int) -> Int? {
   nothing_yet: Int? = none
-  parallel.fold(
-    battles.ceil_div(size),
-    shares,
+  fold_runs(
+    battles,
+    size,
     nothing_yet,
-    (edit found, index) => {
-      first = index * size + 1
-      batch = fight(compiled, seed, first)
-      for lane in 0..min(size, battles - index * size) {
-        if found is none and batch.ending(lane) != plain.fight(matchup, Dice(seed, first + lane)) {
-          found = first + lane
+    (edit found, first, count) => fight(compiled, seed, first, count, (batch, lanes) => {
+      row.each_lane(lanes, lane => {
+        battle = batch.battle(lane)
+        is_earlier = battle < (found else Int.max_value())
+        if is_earlier and batch.ending(lane) != plain.fight(matchup, Dice(seed, battle)) {
+          found = battle
         }
-      }
-    },
+      })
+    }),
     (edit found, take later) => { found = found else later },
   )
 }

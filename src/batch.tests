@@ -3,12 +3,26 @@ import ./cases
 import ./parse
 import ./random_rules
 
+// The plain interpreter is slow, so most tests only fight this many battles.
+const few = 64
+
+// Returns the endings of battles 1 to `battles`.
+fn endings(matchup: Matchup, seed: u64, battles: Int = few) -> List<Ending> {
+  var found = List<(Int, Ending)>()
+  fight(compiler.compile(matchup), seed, 1, battles, (batch, lanes) => {
+    row.each_lane(lanes, lane => found.push((batch.battle(lane), batch.ending(lane))))
+  })
+
+  found.sort_by(pair => pair.0)
+  expect found.map(pair => pair.0) == List.filled_by(battles, at => at + 1)
+  found.map(pair => pair.1)
+}
+
 test "battles end as they were worked out by hand" {
   case = each(cases.all())
   book = parse.bestiary(case.source)
   matchup = Matchup(book, book.encounters[0])
-  compiled = compiler.compile(matchup)
-  ending = fight(compiled, 1, 1).ending(5)
+  ending = endings(matchup, 1)[5]
   expect (ending.outcome, ending.rounds, ending.hp) == (case.outcome, case.rounds, case.hp)
   expect ending == plain.fight(matchup, Dice(1, 6))
 }
@@ -21,7 +35,7 @@ fn difference_in(source: Str, seed: u64, battles: Int) -> Int? {
 
 test "every battle of a made-up file ends as it does in the plain interpreter" (seed: u64) {
   var rng = random.new(seed)
-  expect difference_in(random_rules.file(edit rng), seed, size) is none
+  expect difference_in(random_rules.file(edit rng), seed, few) is none
 }
 
 test "the engines agree on numbers at the very limit" {
@@ -31,7 +45,14 @@ test "the engines agree on numbers at the very limit" {
     + `ability drain { target strongest enemy; damage target -(-target.hp / 1000d1000) }; `
     + `hero titan { hp 1000000000; initiative 1000000000; weak fire; abilities blast, drain }; `
     + `encounter e { 2 titan vs 2 titan; rounds 3 }`
-  expect difference_in(source, 1, size) is none
+  expect difference_in(source, 1, few) is none
+}
+
+test "a bit of the target's hit points that no damage can change is kept" {
+  source = `ability even { target weakest enemy; damage target 3d3 * 2 }; `
+    + `hero small { hp 8 }; hero large { hp 45 }; monster orc { hp 8; abilities even }; `
+    + `encounter e { small, large vs orc; rounds 1 }`
+  expect difference_in(source, 1, few) is none
 }
 
 test "a difference is noticed" {
@@ -39,12 +60,6 @@ test "a difference is noticed" {
   matchup = Matchup(book, book.encounters[0])
   shorter = compiler.compile(Matchup { ..matchup, round_limit: 1 })
   expect first_difference(matchup, shorter, 1, 3 * size) == 1
-}
-
-fn endings(matchup: Matchup, seed: u64) -> List<Ending> {
-  compiled = compiler.compile(matchup)
-  batch = fight(compiled, seed, 1)
-  List.filled_by(size, lane => batch.ending(lane))
 }
 
 test "an ability whose condition is false changes nothing, not even the dice" (seed: u64) {
@@ -80,7 +95,7 @@ test "a battle isn't touched by an ability that only its neighbors use" {
     expect (ending == without_smite[lane]) == ending.effects.is_empty()
   }
 
-  expect 0 < with_smite.count(ending => ending.effects.is_empty()) < size
+  expect 0 < with_smite.count(ending => ending.effects.is_empty()) < few
 }
 
 const swamp: Str = embed "../examples/swamp.rules"

@@ -33,7 +33,7 @@ pub fn Binary.known(self) -> Int? {
 }
 
 fn Binary.plus(self, amount: Int) -> Binary {
-  Binary { base: @base + amount, bits: @bits, low: @low + amount, high: @high + amount }
+  Binary { base: @base + amount, bits: copy @bits, low: @low + amount, high: @high + amount }
 }
 
 fn padded(bits: [Wire], size: Int) -> List<Wire> {

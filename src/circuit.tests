@@ -1,5 +1,4 @@
 import random
-import ./dice { Dice }
 import ./random_rows
 import ./row { Row }
 

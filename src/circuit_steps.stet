@@ -87,8 +87,9 @@ fn Circuit.fates(edit self) -> List<Fate> {
   var fates = List.filled(@nodes.size, Fate {})
   for place, wire in copy @writes {
     is_held = @nodes[wire].kind is :held
-    if is_held and @nodes[wire].place == place { continue }
-    if is_held or fates[wire].written_to is not none {
+    if is_held and @nodes[wire].place == place {
+      fates[wire].last_read = 1  // It needs no gate, but it may have to be fetched.
+    } else if is_held or fates[wire].written_to is not none {
       (draws, sums, gates) = @nodes[wire].rank
       @nodes.push(Node {
         kind: :gate,

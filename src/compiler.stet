@@ -1,226 +1,349 @@
-// Compiles a matchup's whole battle to masked steps. Where the plain interpreter decides whether to
-// do something, this works out a mask of the battles that do it.
-part compiler_actions
+// Compiles a matchup to masked steps. Where the plain interpreter decides whether to do something,
+// this works out a mask of the battles that do it.
+part compiler_actions, compiler_paths
 
-import ./assembler { Assembler }
-import ./bestiary { Ability, Action, Condition, EffectId, KindId, Number, Pick, Stat, Traits, Who }
-import ./machine { Operation, Program, Row, off, on }
+import ./bestiary {
+  Ability, Action, Aim, Condition, EffectId, Fighter, KindId, Number, Pick, Stat, Team, Traits, Who,
+}
+import ./binary { Binary }
+import ./circuit { Circuit, Wire, off, on }
+import ./layout { Gauge, Layout, Track }
 import ./matchup { Matchup, Seat, Side }
-import ./reach
+import ./program { Program }
+import ./row { Place }
+import ./targets { Column }
 
-// `effects` has the turns that are left of each effect that the fighter could have, in file order.
-pub data Body { hp: Row, effects: Map<EffectId, Row> }
-
-// A program, and the rows in which it leaves each battle's ending.
-pub data Compiled { program: Program, round: Row, bodies: List<Body>, hero_count: Size }
+// The steps before `lap` roll initiative. The rest are a lap: each hero's turn, then each
+// monster's. The row `always` has to be turned on before they run.
+pub data Compiled { program: Program, lap: Size, always: Place, layout: Layout }
 
 type Compiler {
   matchup: read Matchup,
-  code: Assembler,
-  bodies: List<Body>,
-  everywhere: Row,
-  nowhere: Row,
-  round: Row,
-  running: Row,    // The battles that haven't ended.
-  undecided: Row,  // The battles in which the fighter whose turn it is hasn't yet found an ability.
+  layout: read Layout,
+  code: Circuit,
+  waiting: Place,         // The battles that sit out the heroes' part of their first lap.
+  playing: Place,         // The battles in which the fighter whose turn it is began it standing.
+  undecided: Place,       // Those of them in which it hasn't yet found an ability.
+  used: Place,            // For each of its abilities, the battles in which it uses that one.
+  masks: Place,           // For each seat, the battles in which that fighter is a target.
+  hurt: List<Side> = [],  // The sides that could have been hurt in this turn.
 }
 
 pub fn compile(matchup: Matchup) -> Compiled {
-  var code = Assembler(), bodies = List<Body>()
-  for seat, possible in reach.possible_effects(matchup) {
-    var effects = Map<EffectId, Row>()
-    for effect, _ in possible { effects[effect] = code.state(0) }
-    bodies.push(Body { hp: code.state(matchup.fighters[seat].max_hp), effects })
+  layout = Layout(matchup)
+  var code = Circuit(layout.end)
+  var compiler = Compiler {
+    matchup,
+    layout,
+    waiting: code.keep(1),
+    playing: code.keep(1),
+    undecided: code.keep(1),
+    used: code.keep(matchup.fighters.map(fighter => fighter.abilities.size).max() else 0),
+    masks: code.keep(matchup.fighters.size),
+    code,
   }
 
-  (everywhere, nowhere) = (code.constant(on), code.constant(off))
-  (round, running, undecided) = (code.state(0), code.state(on), code.state(off))
-  var compiler = Compiler { matchup, code, bodies, everywhere, nowhere, round, running, undecided }
-  compiler.battle()
+  compiler.roll_initiative()
+  (lap, always) = (compiler.code.here(), compiler.code.always())
+  compiler.lap()
+  program = compiler.code.finish()
+  Compiled { program, lap, always, layout }
+}
 
-  (program, places) = compiler.code.finish()
-  for edit body in compiler.bodies {
-    body.hp = places[body.hp]
-    for _, edit row in body.effects { row = places[row] }
+fn Compiler.roll_initiative(edit self) {
+  running = @code.read(@layout.running)
+  var path = Path { mask: running }
+  [heroes, monsters] = Side.all.map(side => {
+    best = @matchup.seats(side).map(seat => @matchup.fighters[seat].initiative).max()
+      else panic("the parser gives each side a fighter")
+    binary.add(edit @code, @roll(edit path, running, 1, 20), binary.constant(best))
+  }) else panic("there are two sides")
+
+  tied = binary.equal(edit @code, heroes, monsters)
+  coin = @roll(edit path, @code.both(running, tied), 1, 2)
+  wins_toss = binary.equal(edit @code, coin, binary.constant(1))
+  first = @code.select(tied, wins_toss, binary.less(edit @code, monsters, heroes))
+  @code.write(@layout.heroes_first, first)
+}
+
+// The sides alternate in every battle, so all lanes share one lap. Where the monsters go first, the
+// heroes sit out the first one, and rounds begin halfway through.
+fn Compiler.lap(edit self) {
+  (running, heroes_first) = (@layout.running, @layout.heroes_first)
+  has_begun = binary.less(edit @code, binary.constant(0), @round(0))
+  is_held = @code.inverse(@code.either(has_begun, @code.read(heroes_first)))
+  @code.write(@waiting, @code.both(@code.read(running), is_held))
+  @code.write(running, @code.unless(@code.read(running), is_held))
+  @begin_round(@code.read(heroes_first))
+  for seat in @layout.lineup(:heroes).seats { @turn(seat) }
+
+  @code.write(running, @code.either(@code.read(running), @code.read(@waiting)))
+  @begin_round(@code.inverse(@code.read(heroes_first)))
+  for seat in @layout.lineup(:monsters).seats { @turn(seat) }
+}
+
+fn Compiler.round(edit self, earliest: Int) -> Binary {
+  binary.of(0, @code.read_bits(@layout.round, @layout.round_bits), earliest, @matchup.round_limit)
+}
+
+fn Compiler.begin_round(edit self, mask: Wire) {
+  at_limit = binary.at_most(edit @code, binary.constant(@matchup.round_limit), @round(0))
+  running = @code.unless(@code.read(@layout.running), @code.both(mask, at_limit))
+  @code.write(@layout.running, running)
+  bits = @code.read_bits(@layout.round, @layout.round_bits)
+  next = @code.sum(bits, List.filled(bits.size, off), @code.both(running, mask))
+  for at in 0..bits.size { @code.write(@layout.round + u32(at), next[at]) }
+}
+
+fn Compiler.turn(edit self, actor: Seat) {
+  (matchup, layout) = (@matchup, @layout)
+  body = layout.bodies[actor]
+  skip = @code.skip_unless(layout.running, body.hp.first)
+  @code.write(@playing, @code.both(@code.read(layout.running), @code.read(body.hp.first)))
+  @each_turn(actor, matchup.fighters[actor].traits.each_turn, @playing)
+  for effect, turns in body.effects {
+    @each_turn(actor, matchup.book.effects[effect].traits.each_turn, turns.first)
   }
 
-  Compiled {
-    program,
-    round: places[round],
-    bodies: compiler.bodies,
-    hero_count: matchup.hero_count,
-  }
-}
-
-fn Compiler.both(edit self, left: Row, right: Row) -> Row { @code.compute(:both, left, right) }
-fn Compiler.either(edit self, left: Row, right: Row) -> Row { @code.compute(:either, left, right) }
-fn Compiler.unless(edit self, left: Row, right: Row) -> Row { @code.compute(:unless, left, right) }
-fn Compiler.is_positive(edit self, row: Row) -> Row { @code.compute(:less, @code.constant(0), row) }
-fn Compiler.is_standing(edit self, seat: Seat) -> Row { @is_positive(@bodies[seat].hp) }
-
-// The sides alternate in every battle, so all lanes share one loop of heroes and then monsters.
-// Where the monsters go first, the heroes sit out the first pass, and rounds begin halfway through.
-fn Compiler.battle(edit self) {
-  heroes_first = @code.state(off)
-  @code.store(heroes_first, @everywhere, @roll_initiative())
-
-  start = @code.here()
-  @begin_round(@both(@running, heroes_first))
-  has_begun = @is_positive(@round)
-  for seat in @matchup.seats(:heroes) { @turn(seat, @both(@running, has_begun)) }
-  @begin_round(@unless(@running, heroes_first))
-  for seat in @matchup.seats(:monsters) { @turn(seat, @running) }
-  @code.repeat_while(@running, start)
-}
-
-// Returns the battles in which the heroes go first.
-fn Compiler.roll_initiative(edit self) -> Row {
-  heroes = @initiative(:heroes)
-  monsters = @initiative(:monsters)
-  tied = @code.compute(:equal, heroes, monsters)
-  coin = @code.roll(tied, 1, @code.constant(2))
-  @code.select(tied, @code.compute_with(:equal, coin, 1), @code.compute(:less, monsters, heroes))
-}
-
-fn Compiler.initiative(edit self, side: Side) -> Row {
-  best = @matchup.seats(side).map(seat => @matchup.fighters[seat].initiative).max()
-    else panic("the parser gives each side a fighter")
-  @code.compute_with(:add, @code.roll(@everywhere, 1, @code.constant(20)), best)
-}
-
-fn Compiler.begin_round(edit self, mask: Row) {
-  at_limit = @both(mask, @code.compute_with(:equal, @round, @matchup.round_limit))
-  @code.store(@round, @unless(mask, at_limit), @code.compute_with(:add, @round, 1))
-  @code.store(@running, at_limit, @nowhere)
-}
-
-fn Compiler.turn(edit self, actor: Seat, playing: Row) {
-  matchup = @matchup
-  mask = @both(playing, @is_standing(actor))
-  skip = @code.skip_unless(mask)
-  scene = alone(actor)
-  @perform(matchup.fighters[actor].traits.each_turn, scene, mask)
-  effects = @bodies[actor].effects
-  for effect, turns in effects {
-    actions = matchup.book.effects[effect].traits.each_turn
-    if actions.is_empty() { continue }
-    @perform(actions, scene, @both(mask, @both(@is_standing(actor), @is_positive(turns))))
+  choices = @decide(actor)
+  for rest in body.rests {
+    if rest is some(turns) { @count_down(turns, @playing) }
   }
 
-  able = @unless(@is_standing(actor), @has_trait(actor, traits => traits.skips_turn))
-  @code.store(@undecided, @everywhere, @both(mask, able))
-  for id in matchup.fighters[actor].abilities { @try_ability(actor, matchup.book.abilities[id]) }
-
-  // A mask that's on is -1.
-  for _, turns in effects {
-    @code.store(turns, mask, @code.compute(:add, turns, @is_positive(turns)))
+  for choice in choices {
+    if body.uses[choice.slot] is some(uses) { @count_down(uses, choice.used) }
   }
 
-  @code.store(@running, mask, @both(@is_side_standing(:heroes), @is_side_standing(:monsters)))
+  @pick_targets(choices)
+  @act(actor, choices)
+  for _, turns in body.effects { @count_down(turns, @playing) }
+  for side in replace(edit @hurt, []) {
+    @code.step(:any(layout.running, layout.running, layout.lineup(side).hp.column))
+  }
+
   @code.end_skip(skip)
 }
 
-fn Compiler.is_side_standing(edit self, side: Side) -> Row {
-  var any_hp = @nowhere
-  for seat in @matchup.seats(side) { any_hp = @either(any_hp, @bodies[seat].hp) }
-  @is_positive(any_hp)
-}
-
-fn Compiler.try_ability(edit self, actor: Seat, ability: Ability) {
-  var ready = @undecided
-  uses_left = ability.uses.map(uses => @code.state(uses))
-  if uses_left is some(row) { ready = @both(ready, @is_positive(row)) }
-  resting_until = ability.cooldown.map(_ => @code.state(0))
-  if resting_until is some(row) { ready = @both(ready, @code.compute(:less, row, @round)) }
-
-  skip = @code.skip_unless(ready)
-  candidates = @candidates(actor, ability, ready)
-  var used = @nowhere
-  for candidate in candidates { used = @either(used, candidate.mask) }
-
-  // From here on, every store and roll is under `used` or a part of it.
-  skip_use = @code.skip_unless(used)
-  pick = ability.aim?.pick else Pick.every
-  targets = @pick(pick, candidates, used)
-  if uses_left is some(row) {
-    @code.store(row, used, @code.compute_with(:subtract, row, 1))
-  }
-
-  if ability.cooldown is some(turns) and resting_until is some(row) {
-    @code.store(row, used, @code.compute(:add, @round, @number(turns, alone(actor), used)))
-  }
-
-  if pick is :every {
-    for target in targets {
-      @perform(ability.actions, @against(actor, target.seat), target.mask)
-    }
-  } else {
-    @perform(ability.actions, Scene { actor, targets }, used)
-  }
-
-  // This comes last, since `used` may be the very row that it changes.
-  @code.store(@undecided, used, @nowhere)
-  @code.end_skip(skip_use)
+fn Compiler.each_turn(edit self, actor: Seat, actions: [Action], has_it: Place) {
+  if actions.is_empty() { return }
+  skip = @code.skip_unless(@playing, has_it)
+  standing = @code.both(@code.read(@playing), @code.read(@layout.bodies[actor].hp.first))
+  var path = Path { mask: @code.both(standing, @code.read(has_it)) }
+  @perform(actions, alone(actor), edit path)
+  @commit([path])
   @code.end_skip(skip)
 }
 
-fn Compiler.candidates(edit self, actor: Seat, ability: Ability, ready: Row) -> List<Choice> {
-  seats: List<Seat> = if ability.aim is some(aim) {
-    @matchup.team_of(actor, aim.team)
+fn Compiler.count_down(edit self, gauge: Gauge, mask: Place) {
+  var borrow = @code.read(mask)
+  for place in gauge.first + 1..gauge.first + u32(gauge.size()) {
+    bit = @code.read(place)
+    @code.write(place, @code.differ(bit, borrow))
+    borrow = @code.unless(borrow, bit)
+  }
+
+  @code.write(gauge.first, @code.unless(@code.read(gauge.first), borrow))
+}
+
+// An ability that some battles may use. `pick` is none if there's only one fighter that it could be
+// aimed at. `has_candidates` says that its condition has already chosen those.
+type Choice {
+  slot: Size,
+  ability: read Ability,
+  used: Place,
+  side: Side,
+  target: Subject,
+  pick: Pick?,
+  has_candidates: Bool,
+}
+
+fn side_of(matchup: Matchup, actor: Seat, team: Team) -> Side {
+  if team is :allies { matchup.side_of(actor) } else { matchup.side_of(actor).other() }
+}
+
+fn Compiler.masks_of(self, side: Side) -> Column {
+  seats = @layout.lineup(side).seats
+  Column { first: @masks + u32(seats[0]), stride: 1, fighters: u32(seats.size) }
+}
+
+// Finds the ability that each battle uses. No battle uses two.
+fn Compiler.decide(edit self, actor: Seat) -> List<Choice> {
+  (matchup, layout) = (@matchup, @layout)
+  body = layout.bodies[actor]
+  skips = @has_trait(:seat(actor), Path {}, traits => traits.skips_turn)
+  var undecided = @code.unless(@code.both(@code.read(@playing), @code.read(body.hp.first)), skips)
+  var choices = List<Choice>()
+  for slot in 0..body.uses.size {
+    var ready = undecided
+    if body.uses[slot] is some(uses) { ready = @code.both(ready, @code.read(uses.first)) }
+    if body.rests[slot] is some(rest) { ready = @code.unless(ready, @code.read(rest.first)) }
+    if ready == off { continue }
+
+    choice = choice_of(matchup, actor, slot, @used + u32(slot))
+    if choice.has_candidates {
+      @code.write(choice.used, ready)
+      @code.write(@undecided, undecided)
+      @find_candidates(
+        actor,
+        choice,
+        choices.any(earlier => earlier.has_candidates and earlier.side == choice.side),
+      )
+      undecided = @code.read(@undecided)
+    } else {
+      // Both sides have somebody standing, so there's always a target.
+      scene = Scene { actor, target: choice.target }
+      @code.write(choice.used, @code.both(ready, @when(choice.ability, scene)))
+    }
+
+    undecided = @code.unless(undecided, @code.read(choice.used))
+    choices.push(choice)
+  }
+
+  choices
+}
+
+fn choice_of(matchup: Matchup, actor: Seat, slot: Size, used: Place) -> Choice {
+  ability = matchup.book.abilities[matchup.fighters[actor].abilities[slot]]
+  side = side_of(matchup, actor, ability.aim?.team else Team.allies)
+  seats: List<Seat> = if ability.aim is none { [actor] } else { matchup.seats(side) }
+  is_open = seats.size > 1
+  Choice {
+    slot,
+    ability,
+    used,
+    side,
+    target: if is_open { :picked(side) } else { :seat(seats[0]) },
+    pick: if is_open { ability.aim?.pick } else { none },
+    has_candidates: is_open and ability.when is some(when) and is_about_target(when),
+  }
+}
+
+fn Compiler.when(edit self, ability: Ability, scene: Scene) -> Wire {
+  var path = Path {}
+  if ability.when is some(when) { @condition(when, scene, edit path, on) } else { on }
+}
+
+// Sets the side's masks where `used` is on, and turns that off where there's no candidate.
+fn Compiler.find_candidates(edit self, actor: Seat, choice: Choice, are_masks_taken: Bool) {
+  layout = @layout
+  skip = @code.skip_unless(choice.used, choice.used)
+  ready = if are_masks_taken { @code.read(choice.used) } else { on }
+  for seat in layout.lineup(choice.side).seats {
+    meets = @when(choice.ability, Scene { actor, target: :seat(seat) })
+    is_candidate = @code.both(@code.read(layout.bodies[seat].hp.first), meets)
+    mask = @masks + u32(seat)
+    @code.write(mask, @code.select(ready, is_candidate, @code.read(mask)))
+  }
+
+  @code.step(:any(choice.used, choice.used, @masks_of(choice.side)))
+  @code.end_skip(skip)
+}
+
+// Returns a row with the battles that use any of these, which lasts until the next block.
+fn Compiler.group(edit self, choices: [Choice]) -> Place? {
+  if choices.size <= 1 { return choices.first()?.used }
+  var union = off
+  for choice in choices { union = @code.either(union, @code.read(choice.used)) }
+  place = @code.spare(1)
+  @code.write(place, union)
+  place
+}
+
+// Narrows the masks, so that each lane has one target unless its pick is `every`.
+fn Compiler.pick_targets(edit self, choices: [Choice]) {
+  var steps = List<program.Step>()
+  for side in Side.all {
+    aimed = choices.filter(choice => choice.side == side and choice.pick is not none)
+    Column { first: masks, fighters, .. } = @masks_of(side)
+    hp = @layout.lineup(side).hp.column
+    if @group(aimed.filter(choice => not choice.has_candidates)) is some(group) {
+      steps.push(:offer(masks, group, hp))
+    }
+
+    for pick in Pick.all {
+      if pick is :every { continue }
+      group = @group(aimed.filter(choice => choice.pick == pick)) else continue
+      match pick {
+        :weakest | :strongest if hp.stride > 1 =>
+          steps.append(by_hp(masks, group, hp, pick is :strongest))
+        :random => {
+          spare = @code.spare(targets.count_size(fighters))
+          steps.push(:keep_random(masks, group, fighters, spare))
+        }
+        :last => steps.push(:keep_last(masks, group, fighters))
+        else => steps.push(:keep_first(masks, group, fighters))
+      }
+    }
+  }
+
+  @code.end_block()
+  for step in steps { @code.step(step) }
+}
+
+fn by_hp(masks: Place, group: Place, hp: Column, wants_most: Bool) -> List<program.Step> {
+  bits = hp.stride - 1
+  low_bits = min(bits, targets.most_rows)
+  var steps = List<program.Step>()
+  for bit in reverse low_bits..bits {
+    steps.push(:prefer(masks, group, Column { ..hp, first: hp.first + 1 + bit }, wants_most))
+  }
+
+  low = Column { ..hp, first: hp.first + 1 }
+  steps + [:keep_extreme(masks, group, low, u8(low_bits), wants_most)]
+}
+
+// The abilities that have one target share a block, and so their draws and the target's rows.
+fn Compiler.act(edit self, actor: Seat, choices: [Choice]) {
+  singles = choices.filter(choice => choice.pick != Pick.every)
+  skip = if singles.size < choices.size and @group(singles) is some(group) {
+    @code.skip_unless(group, group)
   } else {
-    [actor]
+    none
   }
 
-  seats.map(seat => {
-    var mask = if seat == actor { ready } else { @both(ready, @is_standing(seat)) }
-    if ability.when is some(when) {
-      mask = @both(mask, @condition(when, @against(actor, seat), mask))
+  @commit(singles.map(choice => {
+    var path = Path { mask: @code.read(choice.used) }
+
+    // A lone candidate still takes a roll.
+    if choice.pick is none and choice.ability.aim?.pick == Pick.random {
+      _ = @roll(edit path, path.mask, 1, 1)
     }
 
-    Choice { seat, mask }
-  })
-}
+    @rest(actor, choice, edit path)
+    @perform(choice.ability.actions, Scene { actor, target: choice.target }, edit path)
+    path
+  }))
 
-// Narrows the candidates' masks, so that each lane has one target unless the pick is `every`.
-fn Compiler.pick(edit self, pick: Pick, candidates: [Choice], used: Row) -> List<Choice> {
-  match pick {
-    :every => candidates
-    :first => @first_of(candidates)
-    :last => @first_of(candidates.reversed())
-    :weakest => @first_of(@by_hp(candidates, :min, bestiary.max_number))
-    :strongest => @first_of(@by_hp(candidates, :max, 0))
-    :random => {
-      var count = @code.constant(0)
-      for candidate in candidates { count = @code.compute(:subtract, count, candidate.mask) }
-      var left = @code.roll(used, 1, count)
-      candidates.map(candidate => {
-        left = @code.compute(:add, left, candidate.mask)
-        Choice { ..candidate, mask: @both(candidate.mask, @code.compute_with(:equal, left, 0)) }
-      })
-    }
+  if skip is some(start) { @code.end_skip(start) }
+  for choice in choices {
+    if choice.pick == Pick.every { @act_on_every(actor, choice) }
   }
 }
 
-fn Compiler.first_of(edit self, candidates: [Choice]) -> List<Choice> {
-  var earlier = @nowhere
-  candidates.map(candidate => {
-    mask = @unless(candidate.mask, earlier)
-    earlier = @either(earlier, candidate.mask)
-    Choice { ..candidate, mask }
-  })
-}
-
-// Keeps the candidates with the least or the most hit points.
-fn Compiler.by_hp(edit self, candidates: [Choice], extreme: Operation, start: Int) -> List<Choice> {
-  if candidates.size == 1 { return candidates }
-  var best = @code.constant(start)
-  for candidate in candidates {
-    best =
-      @code.select(candidate.mask, @code.compute(extreme, best, @bodies[candidate.seat].hp), best)
+fn Compiler.act_on_every(edit self, actor: Seat, choice: Choice) {
+  layout = @layout
+  skip = @code.skip_unless(choice.used, choice.used)
+  var resting = Path { mask: @code.read(choice.used) }
+  @rest(actor, choice, edit resting)
+  @commit([resting])
+  for seat in layout.lineup(choice.side).seats {
+    mask = @masks + u32(seat)
+    skip_target = @code.skip_unless(choice.used, mask)
+    var path = Path { mask: @code.both(@code.read(choice.used), @code.read(mask)) }
+    scene = Scene { actor, target: :seat(seat), may_have_fallen: true }
+    @perform(choice.ability.actions, scene, edit path)
+    @commit([path])
+    @code.end_skip(skip_target)
   }
 
-  candidates.map(candidate => {
-    is_best = @code.compute(:equal, @bodies[candidate.seat].hp, best)
-    Choice { ..candidate, mask: @both(candidate.mask, is_best) }
-  })
+  @code.end_skip(skip)
+}
+
+fn Compiler.rest(edit self, actor: Seat, choice: Choice, edit path: Path) {
+  formula = choice.ability.cooldown else return
+  turns = @number(formula, alone(actor), edit path, path.mask)
+  gauge = @layout.bodies[actor].rests[choice.slot] else return
+  is_resting = binary.less(edit @code, binary.constant(0), turns)
+  change = Change { mask: on, is_on: is_resting, value: turns.within(1, gauge.most) }
+  @record(edit path, Cell { subject: :seat(actor), part: :rest(choice.slot) }, change)
 }

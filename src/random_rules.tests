@@ -29,6 +29,7 @@ fn number(edit rng: Rng, place: Place, depth: Int = 2) -> Text {
   }
 
   match rng.below(6) {
+    0 if place.may_roll and rng.chance(0.1) => "{rng.between(1, 6)}d{rng.between(1, 20)}"
     0 | 1 if place.may_roll => "{rng.between(1, 3)}d{rng.between(1, 6)}"
     2 => "{who(edit rng, place)}.{one_of(edit rng, ["hp", "max_hp", "armor", "attack", "power"])}"
     3 => one_of(edit rng, ["round", "allies", "enemies"])
@@ -123,7 +124,8 @@ pub fn ability(edit rng: Rng, name: Str, also_when: Str? = none) -> Text {
 }
 
 fn roster(edit rng: Rng) -> Text {
-  List.filled_by(rng.between(1, 3), _ => "f{rng.below(4)}").join(", ")
+  most = if rng.chance(0.1) { 9 } else { 3 }
+  List.filled_by(rng.between(1, most), _ => "f{rng.below(4)}").join(", ")
 }
 
 // Returns a file with one encounter.
@@ -133,7 +135,13 @@ pub fn file(edit rng: Rng) -> Text {
   names = List.filled_by(6, id => "a{id}")
   for name in names { source += ability(edit rng, name) }
   for id in 0..4 {
-    source += "hero f{id} \{\nhp {one_of(edit rng, ["8", "20", "20", "45"])}\n"
+    hp = if rng.chance(0.1) {
+      one_of(edit rng, ["1", "1025", "4100"])
+    } else {
+      one_of(edit rng, ["8", "20", "20", "45"])
+    }
+
+    source += "hero f{id} \{\nhp {hp}\n"
     source += "initiative {rng.between(-3, 3)}\nabilities {rng.sample(names, 3).join(", ")}\n"
     source += "{traits(edit rng, 0.03)}\n}\n"
   }

@@ -1,8 +1,8 @@
 // Fights many battles of one matchup, on all cores, and counts how they end.
-import parallel
-import ./batch
+import ./batch { Batch }
 import ./compiler
-import ./matchup { Matchup, Outcome, Side }
+import ./matchup { Matchup, Side }
+import ./row { Row }
 
 pub type Tally {
   pub readonly battles: Int = 0,
@@ -18,18 +18,19 @@ pub fn Tally.wins(self, side: Side) -> Int {
   if side is :heroes { @hero_wins } else { @monster_wins }
 }
 
-fn Tally.count(edit self, outcome: Outcome, rounds: Int, is_costly: Bool) {
-  claim @battles == old @battles + 1
-
-  @battles += 1
-  match outcome {
-    :heroes_win => @hero_wins += 1
-    :monsters_win => @monster_wins += 1
-    :draw => @draws += 1
-  }
-
-  @rounds += rounds
-  @costly += Int(is_costly)
+// Counts the battles that have ended in these lanes.
+fn Tally.count(edit self, batch: Batch, lanes: Row) {
+  battles = row.count(lanes)
+  hero_wins = row.count(row.both(lanes, batch.wins(:heroes)))
+  monster_wins = row.count(row.both(lanes, batch.wins(:monsters)))
+  self = @plus(Tally {
+    battles,
+    hero_wins,
+    monster_wins,
+    draws: battles - hero_wins - monster_wins,
+    rounds: batch.total_rounds(lanes),
+    costly: row.count(row.unless(lanes, batch.standing(:heroes).1)),
+  })
 }
 
 fn Tally.plus(self, other: Tally) -> Tally {
@@ -46,17 +47,17 @@ fn Tally.plus(self, other: Tally) -> Tally {
 // Counts battles 1 to `battles`.
 pub fn of(matchup: Matchup, seed: u64, battles: Int) -> Tally {
   compiled = compiler.compile(matchup)
-  parallel.fold(
-    battles.ceil_div(batch.size),
-    batch.shares,
+  batch.fold_runs(
+    battles,
+    4 * batch.size,
     Tally {},
-    (edit tally, index) => {
-      done = index * batch.size
-      fought = batch.fight(compiled, seed, done + 1)
-      for lane in 0..min(batch.size, battles - done) {
-        tally.count(fought.outcome(lane), fought.rounds(lane), fought.has_fallen_hero(lane))
-      }
-    },
+    (edit tally, first, count) => batch.fight(
+      compiled,
+      seed,
+      first,
+      count,
+      (fought, lanes) => tally.count(fought, lanes),
+    ),
     (edit tally, take share) => { tally = tally.plus(share) },
   )
 }

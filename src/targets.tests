@@ -1,5 +1,4 @@
 import random { Rng }
-import ./dice { Dice }
 import ./random_rows
 
 // The dice's rows are followed by these, which all start with made-up bits.
