@@ -1,6 +1,7 @@
 // Fights a run of battles a batch at a time, side by side, and reads their endings out of the
 // lanes.
 import parallel
+import ./bench { Bench }
 import ./compiler { Compiled }
 import ./dice { Dice }
 import ./lane_dice
@@ -23,16 +24,33 @@ fn Batch.new(compiled: Compiled, first: Int) -> Batch {
   Batch { compiled, rows, first }
 }
 
+// A step costs the same however many lanes are idle. So once only this many of a batch's battles
+// are left, they wait on the bench for others to fill a batch with.
+const thinned = size * 5 / 8
+
 // Fights `count` battles from number `first` on, and calls `ended` as the lanes in that row end.
 pub fn fight(compiled: Compiled, seed: u64, first: Int, count: RunSize, ended: fn(Batch, Row)) {
-  var batch = Batch(compiled, first)
-  for done in 0..count by size {
-    batch.start(seed, done, min(size, count - done))
-    while row.is_any_on(batch.running()) {
+  var batch = Batch(compiled, first), bench = Bench(size + thinned), begun = 0
+  (state, end) = (lane_dice.state, compiled.layout.end)
+  while begun < count or bench.size > 0 {
+    if begun < count and bench.size < size {
+      batch.start(seed, begun, min(size, count - begun))
+      begun = min(begun + size, count)
+    } else {
+      resumed = bench.give_to(edit batch.rows[state..end])
+      batch.rows[compiled.layout.running] = row.first_lanes(resumed)
+    }
+
+    fewest = if begun < count or bench.size > 0 { thinned } else { 0 }
+    loop {
       before = batch.running()
       compiled.program.run(edit batch.rows, compiled.lap, compiled.program.steps.size)
-      ended(batch, row.unless(before, batch.running()))
+      if batch.running() != before { ended(batch, row.unless(before, batch.running())) }
+      if row.count(batch.running()) <= fewest { break }
     }
+
+    running = batch.running()
+    if row.is_any_on(running) { bench.take_from(edit batch.rows[state..end], running) }
   }
 }
 
@@ -138,7 +156,7 @@ pub fn first_difference(matchup: Matchup, compiled: Compiled, seed: u64, battles
   nothing_yet: Int? = none
   fold_runs(
     battles,
-    size,
+    2 * size,
     nothing_yet,
     (edit found, first, count) => fight(compiled, seed, first, count, (batch, lanes) => {
       row.each_lane(lanes, lane => {

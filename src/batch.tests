@@ -55,6 +55,19 @@ test "a bit of the target's hit points that no damage can change is kept" {
   expect difference_in(source, 1, few) is none
 }
 
+test "battles that wait on the bench end as they would have, and each just once" {
+  book = parse.bestiary(
+    `effect sore { each turn { damage self d2 } }; `
+      + `ability cut { target random enemy; uses 2; cooldown d2; apply sore to target for d3 }; `
+      + `ability jab { target weakest enemy; if hits { damage target d6 } }; `
+      + `hero ann { hp 9; armor 9; abilities cut, jab }; encounter e { ann vs 2 ann; rounds 6 }`
+  )
+  matchup = Matchup(book, book.encounters[0])
+  battles = each(size + 1, 4 * size - 7)
+  expect endings(matchup, 1, battles)
+    == List.filled_by(battles, at => plain.fight(matchup, Dice(1, at + 1)))
+}
+
 test "a difference is noticed" {
   book = parse.bestiary(`hero a { hp 1 }; encounter e { a vs a; rounds 2 }`)
   matchup = Matchup(book, book.encounters[0])

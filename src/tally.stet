@@ -49,7 +49,7 @@ pub fn of(matchup: Matchup, seed: u64, battles: Int) -> Tally {
   compiled = compiler.compile(matchup)
   batch.fold_runs(
     battles,
-    4 * batch.size,
+    25 * batch.size,
     Tally {},
     (edit tally, first, count) => batch.fight(
       compiled,
