@@ -1,6 +1,7 @@
 // The `balance` command: its arguments, its one input file and its exit codes.
 import cli
 import io
+import parallel
 import ./batch
 import ./bestiary { Bestiary, Encounter }
 import ./compiler
@@ -101,8 +102,10 @@ fn print_report(book: Bestiary, options: Report) {
     full = tally.of(matchup, plan.seed, plan.battles)
     print(report.summary(encounter.name, matchup, full))
     if options.no_combos { continue }
-    studies =
-      Side.all.map(side => study.of(matchup, side, Rate(full.wins(side), full.battles), plan))
+    studies = parallel.map(
+      Side.all,
+      side => study.of(matchup, side, Rate(full.wins(side), full.battles), plan),
+    )
     print(report.abilities(book, studies))
   }
 }

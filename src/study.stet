@@ -1,4 +1,5 @@
 // Measures what a side's abilities are worth, alone and in pairs, by fighting without them.
+import parallel
 import ./bestiary { AbilityId }
 import ./matchup { Matchup, Side }
 import ./rates { Rate }
@@ -30,21 +31,24 @@ fn win_rate_without(matchup: Matchup, side: Side, removed: [AbilityId], plan: Pl
 
 // `full` is the side's win rate with all that it has.
 pub fn of(matchup: Matchup, side: Side, full: Rate, plan: Plan) -> Study {
-  worths = optional_abilities(matchup, side)
-    .map(ability => Worth { ability, without: win_rate_without(matchup, side, [ability], plan) })
+  worths = parallel.map(optional_abilities(matchup, side), ability => Worth {
+    ability,
+    without: win_rate_without(matchup, side, [ability], plan),
+  })
 
   suspects = worths.filter(worth => synergy.could_be_flagged(full, worth.without, plan.threshold))
-  var flagged = List<Combination>()
+  var pairs = List<(Worth, Worth)>()
   for at, first in suspects {
-    for second in suspects[at + 1..] {
-      neither = win_rate_without(matchup, side, [first.ability, second.ability], plan)
-      trial = Trial { neither, first: second.without, second: first.without, both: full }
-      if trial.is_flagged(plan.threshold) {
-        flagged.push(Combination { first: first.ability, second: second.ability, trial })
-      }
-    }
+    for second in suspects[at + 1..] { pairs.push((first, second)) }
   }
 
+  tried = parallel.map(pairs, ((first, second)) => {
+    neither = win_rate_without(matchup, side, [first.ability, second.ability], plan)
+    trial = Trial { neither, first: second.without, second: first.without, both: full }
+    Combination { first: first.ability, second: second.ability, trial }
+  })
+
+  var flagged = tried.filter(combination => combination.trial.is_flagged(plan.threshold))
   flagged.sort_by(combination => -combination.trial.gain())
   Study { side, full, worths: worths.sorted_by(worth => worth.without.value), flagged }
 }
