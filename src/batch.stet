@@ -129,24 +129,21 @@ pub fn Batch.ending(self, lane: Lane) -> Ending {
   }
 }
 
-// Splits battles 1 to `battles` into runs of at most `run_size`, and folds those on all cores.
+// Splits the battles into even runs of at most `longest`, and folds those on all cores. `add` gets
+// how many battles come before its run, and how many are in it.
 pub inline fn fold_runs<T: Owned + Copy>(
   battles: Int,
-  run_size: RunSize,
+  longest: RunSize,
   nothing: T,
   add: pure fn(edit T, Int, RunSize),
   join: pure fn(edit T, take T),
 ) -> T {
-  runs = battles.ceil_div(run_size)
+  length = battles.ceil_div(battles.ceil_div(longest)).round_up(size)
   parallel.fold(
-    runs,
-    64,
+    battles.ceil_div(length),
+    256,
     nothing,
-    (edit total, run) => add(
-      edit total,
-      run * run_size + 1,
-      min(run_size, battles - run * run_size),
-    ),
+    (edit total, run) => add(edit total, run * length, min(length, battles - run * length)),
     join,
   )
 }
@@ -158,7 +155,7 @@ pub fn first_difference(matchup: Matchup, compiled: Compiled, seed: u64, battles
     battles,
     2 * size,
     nothing_yet,
-    (edit found, first, count) => fight(compiled, seed, first, count, (batch, lanes) => {
+    (edit found, skipped, count) => fight(compiled, seed, skipped + 1, count, (batch, lanes) => {
       row.each_lane(lanes, lane => {
         battle = batch.battle(lane)
         is_earlier = battle < (found else Int.max_value())

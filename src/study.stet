@@ -20,13 +20,36 @@ fn optional_abilities(matchup: Matchup, side: Side) -> List<AbilityId> {
   known.filter(id => not matchup.book.abilities[id].is_basic).keys()
 }
 
-fn win_rate_without(matchup: Matchup, side: Side, removed: [AbilityId], plan: Plan) -> Rate {
+fn without(matchup: Matchup, side: Side, removed: [AbilityId]) -> Matchup {
   var reduced = copy matchup
   for seat in matchup.seats(side) {
     reduced.fighters[seat].abilities.retain(id => not removed.has(id))
   }
 
-  Rate(tally.of(reduced, plan.seed, plan.battles).wins(side), plan.battles)
+  reduced
+}
+
+fn win_rate_without(matchup: Matchup, side: Side, removed: [AbilityId], plan: Plan) -> Rate {
+  Rate(tally.of(without(matchup, side, removed), plan.seed, plan.battles).wins(side), plan.battles)
+}
+
+// Returns the pair if it's flagged. The report says nothing of the others, so their battles are
+// only fought until it's certain that they won't be.
+fn flag(
+  matchup: Matchup,
+  side: Side,
+  full: Rate,
+  one: Worth,
+  other: Worth,
+  plan: Plan,
+) -> Combination? {
+  (first, second) = (other.without, one.without)
+  fewest = synergy.fewest_wins_to_flag(first, second, full, plan.threshold, plan.battles)
+  reduced = without(matchup, side, [one.ability, other.ability])
+  wins = try tally.wins_if_at_least(reduced, side, fewest, plan.seed, plan.battles)
+  trial = Trial { neither: Rate(wins, plan.battles), first, second, both: full }
+  if not trial.is_flagged(plan.threshold) { return none }
+  Combination { first: one.ability, second: other.ability, trial }
 }
 
 // `full` is the side's win rate with all that it has.
@@ -42,13 +65,9 @@ pub fn of(matchup: Matchup, side: Side, full: Rate, plan: Plan) -> Study {
     for second in suspects[at + 1..] { pairs.push((first, second)) }
   }
 
-  tried = parallel.map(pairs, ((first, second)) => {
-    neither = win_rate_without(matchup, side, [first.ability, second.ability], plan)
-    trial = Trial { neither, first: second.without, second: first.without, both: full }
-    Combination { first: first.ability, second: second.ability, trial }
-  })
-
-  var flagged = tried.filter(combination => combination.trial.is_flagged(plan.threshold))
+  var flagged = parallel
+    .map(pairs, ((one, other)) => flag(matchup, side, full, one, other, plan))
+    .filter_map(combination => combination)
   flagged.sort_by(combination => -combination.trial.gain())
   Study { side, full, worths: worths.sorted_by(worth => worth.without.value), flagged }
 }

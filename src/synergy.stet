@@ -50,3 +50,22 @@ pub fn Trial.is_flagged(self, threshold: F64) -> Bool { @gain() >= threshold and
 pub fn could_be_flagged(with_it: Rate, without: Rate, threshold: F64) -> Bool {
   with_it.value - without.value >= threshold
 }
+
+// The fewer battles a side wins with neither ability, the more is expected of it with both. So this
+// returns a count of wins below which the pair can't be flagged. It leaves room for rounding.
+pub fn fewest_wins_to_flag(
+  first: Rate,
+  second: Rate,
+  both: Rate,
+  threshold: F64,
+  battles: Int,
+) -> Int {
+  var low = 0, high = battles
+  while low < high {
+    middle = low + (high - low) / 2
+    gain = both.value - expected(F64(middle) / F64(battles), first.value, second.value)
+    if gain < threshold - 1e-9 { low = middle + 1 } else { high = middle }
+  }
+
+  low
+}

@@ -48,3 +48,26 @@ test "the shortcut drops no flagged pair" (wins: [u8; 4], points: u8) {
       and could_be_flagged(rates[3], rates[2], threshold)
   }
 }
+
+test "no pair is flagged with fewer than the fewest wins" (
+  first: u8,
+  second: u8,
+  both: u8,
+  points: u8,
+) {
+  threshold = F64(points % 30) / 100.0
+  rate = Trial {
+    neither: Rate(0, 255),
+    first: Rate(first, 255),
+    second: Rate(second, 255),
+    both: Rate(both, 255),
+  }
+
+  fewest = fewest_wins_to_flag(rate.first, rate.second, rate.both, threshold, 255)
+  for wins in 0..fewest {
+    expect Trial { ..rate, neither: Rate(wins, 255) }.gain() < threshold
+  }
+}
+
+// Halves that each win 60% would win 75% together if the side won 45% with neither.
+expect fewest_wins_to_flag(Rate(60, 100), Rate(60, 100), Rate(85, 100), 0.1, 100) == 45

@@ -1,6 +1,6 @@
 // Fights many battles of one matchup, on all cores, and counts how they end.
 import ./batch { Batch }
-import ./compiler
+import ./compiler { Compiled }
 import ./matchup { Matchup, Side }
 import ./row { Row }
 
@@ -44,20 +44,51 @@ fn Tally.plus(self, other: Tally) -> Tally {
   }
 }
 
-// Counts battles 1 to `battles`.
-pub fn of(matchup: Matchup, seed: u64, battles: Int) -> Tally {
-  compiled = compiler.compile(matchup)
+// Each run ends with a few laps that have hardly any battles, so runs shouldn't be short.
+const longest_run = 32 * batch.size
+
+// Counts `battles` battles, from number `first` on.
+fn of_some(compiled: Compiled, seed: u64, first: Int, battles: Int) -> Tally {
   batch.fold_runs(
     battles,
-    25 * batch.size,
+    longest_run,
     Tally {},
-    (edit tally, first, count) => batch.fight(
+    (edit tally, skipped, count) => batch.fight(
       compiled,
       seed,
-      first,
+      first + skipped,
       count,
       (fought, lanes) => tally.count(fought, lanes),
     ),
     (edit tally, take share) => { tally = tally.plus(share) },
   )
+}
+
+// Counts battles 1 to `battles`.
+pub fn of(matchup: Matchup, seed: u64, battles: Int) -> Tally {
+  of_some(compiler.compile(matchup), seed, 1, battles)
+}
+
+// Returns how many of battles 1 to `battles` the side wins, or none if that's fewer than `fewest`.
+// It stops as soon as winning all the rest wouldn't be enough.
+pub fn wins_if_at_least(
+  matchup: Matchup,
+  side: Side,
+  fewest: Int,
+  seed: u64,
+  battles: Int,
+) -> Int? {
+  compiled = compiler.compile(matchup)
+  var tally = Tally {}
+  loop {
+    (wins, left) = (tally.wins(side), battles - tally.battles)
+    if wins + left < fewest { return none }
+    if left == 0 { return wins }
+
+    // This is a little more than it should take to rule `fewest` out, going by the battles so far.
+    pace = F64(tally.battles + 1) / F64(tally.battles - wins + 1)
+    guess = (F64(wins + left - fewest + 1) * pace * 1.02).to_int_clamped(1, left)
+    count = min(guess.round_up(batch.size), left)
+    tally = tally.plus(of_some(compiled, seed, tally.battles + 1, count))
+  }
 }

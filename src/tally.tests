@@ -41,3 +41,15 @@ test "rates match odds that can be worked out on paper" {
   quick = duel("initiative 10; abilities kill", "abilities kill")
   expect (quick.monster_wins - 2500).abs() < 140
 }
+
+test "wins are counted in full, unless there are too few" {
+  book = parse.bestiary(
+    `ability kill { target first enemy; damage target 1 }; hero ann { hp 1; abilities kill }; `
+      + `encounter e { ann vs ann }`
+  )
+  (matchup, battles) = (Matchup(book, book.encounters[0]), each(1, 5000))
+  wins = of(matchup, 1, battles).monster_wins
+  fewest = each(0, wins - 1, wins, wins + 1, battles * 3 / 4, battles)
+  expect wins_if_at_least(matchup, :monsters, fewest, 1, battles)
+    == if wins >= fewest { wins } else { none }
+}
