@@ -59,14 +59,9 @@ fn Batch.running(self) -> Row { @rows[@compiled.layout.running] }
 fn Batch.start(edit self, seed: u64, done: Int, count: Int) {
   compiled = @compiled
   lane_dice.seed(edit @rows, seed, @first + done)
-  for j in 0..32 {
-    @rows[layout.tags + j] = row.of(k => u32.wrap(done + j * row.words + k))
-  }
-
-  for group in lane_dice.state..layout.tags + 32 by 32 {
-    row.transpose(edit @rows[group..group + 32])
-  }
-
+  edit tags = @rows[layout.tags..layout.tags + 32]
+  for j in 0..32 { tags[j] = row.of(k => u32.wrap(done + j * row.words + k)) }
+  row.transpose(edit tags)
   @rows[layout.tags + 32..compiled.layout.end].fill(row.off)
   for place in compiled.layout.starts_on { @rows[place] = row.on }
   @rows[compiled.layout.running] = row.first_lanes(count)

@@ -64,14 +64,20 @@ pub fn Circuit.end_block(edit self) {
   @begin_block()
 }
 
-// Makes a node for each step that rolls, and returns those steps, each with the faces that it
-// shows.
+// Makes a node for each draw or total, and returns its steps. Their mask has no row yet.
 fn Circuit.add_rolls(edit self) -> Map<Wire, List<Step>> {
   var rolls = Map<Wire, List<Step>>()
   for earlier, draw in copy @draws {
-    faces = draw.faces.filter(face => face.0 > 1).map(face => Step.face(face.1, u16(face.0)))
     var all = draw.totals.map(((mask, step)) => (mask, List.filled(1, step)))
-    all.push((draw.mask, [Step.draw(0)] + faces))
+    all.push(
+      (
+        draw.mask,
+        List.filled_by(draw.faces.size, at => {
+          (sides, out) = draw.faces[at]
+          Step.face(out, 0, u16(sides), at == 0, at + 1 == draw.faces.size)
+        }),
+      )
+    )
     for (mask, steps) in take all {
       if mask == off { continue }
       node = Node { kind: :roll, inputs: [mask, off, off, off], rank: (u32(earlier + 1), 0, 0) }
@@ -177,7 +183,7 @@ fn Circuit.add_steps(edit self, order: [Wire], fates: [Fate], rolls: Map<Wire, L
     if rolls.get(wire) is some(steps) {
       for step in steps {
         @steps.push(match step {
-          :draw(_) => :draw(a)
+          :face(out, _, sides, is_first, is_last) => :face(out, a, sides, is_first, is_last)
           :total(out, _, count, sides) => :total(out, a, count, sides)
           else => step
         })

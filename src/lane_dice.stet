@@ -1,43 +1,72 @@
 // Every lane's `Dice`, with a row for each of their 128 bits. They take up a machine's first rows.
+//
+// A face hardly ever depends on the low bits of the word that's drawn. So it's first worked out
+// from the high bits alone, and only if that leaves any lane in doubt is it done again with all of
+// them.
+import hint
 import ./dice { Dice, Sides }
 import ./row { Lane, Place, Row }
 
-// `drawn` has the last word that each lane drew, and `product` has 33 bits of a multiple of it.
-// Each is followed by rows that stay off, so that reading from further along shifts it right.
+// `drawn` has the word that each lane would draw next, and `product` has 33 bits of a multiple of
+// it. Each is followed by rows that stay off, so that reading from further along shifts it right.
 const drawn = 0
 const product = drawn + 32 + spare
 const spare = 10
 
-// The dice's four words. These are the last rows here, so that a battle's other state can follow.
+// The dice's four words, except that `c_and_a` has c ^ a, which takes less work to move on than c.
+// These are the last rows here, so that a battle's other state can follow.
 pub const state = product + 33 + spare
 const a = state
 const b = state + 32
-const c = state + 64
+const c_and_a = state + 64
 const d = state + 96
 pub const size = state + 128
 
-// Gives lane n the dice of battle `first + n`, as words that are yet to be transposed.
+// Puts the dice in their lane, as words that are yet to be transposed.
+inline fn put(edit rows: [Row], j: row.Word, k: row.Word, own: Dice) {
+  require rows.size >= size
+
+  (rows[a + j][k], rows[b + j][k]) = (own.a, own.b)
+  (rows[c_and_a + j][k], rows[d + j][k]) = (own.c ^ own.a, own.d)
+}
+
+// Gives lane n the dice of battle `first + n`.
 pub simd fn seed(edit rows: [Row], seed: u64, first: Int) {
   require rows.size >= size, 0 <= first <= Int.max_value() - row.width
 
   for j in 0..32 {
-    for k in 0..row.words {
-      own = Dice(seed, first + j * row.words + k)
-      (rows[a + j][k], rows[b + j][k]) = (own.a, own.b)
-      (rows[c + j][k], rows[d + j][k]) = (own.c, own.d)
-    }
+    for k in 0..row.words { put(edit rows, j, k, Dice(seed, first + j * row.words + k)) }
   }
+
+  for word in state..size by 32 { row.transpose(edit rows[word..word + 32]) }
 }
 
 pub fn of(rows: [Row], lane: Lane) -> Dice {
-  words = [a, b, c, d].map(first => u32(row.number(rows[first..first + 32], lane)))
-  Dice { a: words[0], b: words[1], c: words[2], d: words[3] }
+  words = [a, b, c_and_a, d].map(first => u32(row.number(rows[first..first + 32], lane)))
+  Dice { a: words[0], b: words[1], c: words[2] ^ words[0], d: words[3] }
 }
 
-// Works out every lane's next word, but only moves the dice on where the mask is on.
-pub simd fn draw(edit rows: [Row], take mask: Row) {
+// A guess leaves out this many low bits. About one in 25 then has to be done again.
+const rough = 12
+
+// Works out the high bits of each lane's word, without the two carries from the low ones.
+pub simd fn guess_word(edit rows: [Row]) {
   require rows.size >= size
 
+  var inner = row.off, outer = row.off
+  for bit in rough..32 {
+    (x, y, z) = (copy rows[a + bit - 7], copy rows[d + bit - 7], copy rows[a + bit])
+    sum = row.parity(x, y, inner)
+    inner = row.majority(x, y, inner)
+    rows[drawn + bit] = row.parity(sum, z, outer)
+    outer = row.majority(sum, z, outer)
+  }
+}
+
+simd fn exact_word(edit rows: [Row]) {
+  require rows.size >= size
+
+  hint.no_inline()
   var carry = row.off
   for bit in 0..32 {
     (x, y) = (copy rows[a + bit], copy rows[d + bit])
@@ -51,18 +80,19 @@ pub simd fn draw(edit rows: [Row], take mask: Row) {
     rows[drawn + bit] = row.parity(x, y, carry)
     carry = row.majority(x, y, carry)
   }
-
-  advance(edit rows, mask)
 }
 
-// This goes through the bits 11 at a time, since that's how far d rotates. The bit of b that's
-// shifted up by 9 then comes five steps later, so only the first five have to be kept.
-inline fn advance(edit rows: [Row], mask: Row) {
-  var early = [row.off; 5], old_d = rows[d]
-  for step in 0..5 { early[step] = rows[b + step * 11 % 32] }
+// Moves the dice on where the mask is on. This goes through the bits 11 at a time, since that's how
+// far d rotates. The bit of b that's shifted up by 9 then comes five steps later, so only the first
+// five have to be kept.
+pub simd fn advance(edit rows: [Row], take mask: Row) {
+  require rows.size >= size
+
+  var early = [row.off; 5], mixed = row.both(row.differ(rows[d + 21], rows[b + 21]), mask)
   for step in 0..32 {
-    (bit, next) = (step * 11 % 32, (step + 1) * 11 % 32)
-    (old_a, old_b, old_c) = (copy rows[a + bit], copy rows[b + bit], copy rows[c + bit])
+    bit = step * 11 % 32
+    (old_b, old_c, old_d) = (copy rows[b + bit], copy rows[c_and_a + bit], copy rows[d + bit])
+    if step < 5 { early[step] = old_b }
     shifted = if bit < 9 {
       row.off
     } else if step < 27 {
@@ -71,27 +101,36 @@ inline fn advance(edit rows: [Row], mask: Row) {
       early[step - 27]
     }
 
+    rows[d + bit] = row.either(row.unless(old_d, mask), mixed)
     mixed = row.both(row.differ(old_d, old_b), mask)
-    rows[a + bit] = row.differ(old_a, mixed)
-    rows[b + bit] = row.differ(old_b, row.both(row.differ(old_c, old_a), mask))
-    rows[c + bit] = row.differ(old_c, row.both(row.differ(old_a, shifted), mask))
-    old_d = rows[d + next]
-    rows[d + next] = row.either(row.unless(old_d, mask), mixed)
+    new_a = row.differ(rows[a + bit], mixed)
+    rows[a + bit] = new_a
+    rows[b + bit] = row.differ(old_b, row.both(old_c, mask))
+    rows[c_and_a + bit] = row.differ(old_c, row.both(row.differ(new_a, shifted), mask))
   }
 }
 
 // Returns how many rows a face needs, when faces are counted from 0.
 pub fn face_bits(sides: Sides) -> Int { (sides - 1).bit_width() }
 
-// Sets `product` to the number at `from`, plus the drawn word where the mask is on. The rows below
-// `lowest` aren't written.
+// A guessed word is under 3 too low, in units of its lowest bit. Scaling it at most doubles that,
+// and drops under 2 more. So a face is sure unless all the bits from here up to it are on.
+const lowest_sure = rough + 3
+
+inline fn is_in_doubt(rows: [Row], scaled: Int, face: Int, mask: Row) -> Bool {
+  var doubt = mask
+  for at in scaled + lowest_sure..face { doubt = row.both(doubt, rows[at]) }
+  row.is_any_on(doubt)
+}
+
+// Sets `product` to the number at `from`, plus the drawn word where the mask is on.
 inline fn add_drawn(edit rows: [Row], from: Int, mask: Row, lowest: Int) {
   require rows.size >= size, 0 <= from <= product + spare
 
   var carry = row.off
-  for bit in 0..32 {
+  for bit in lowest..32 {
     (x, y) = (copy rows[from + bit], row.both(rows[drawn + bit], mask))
-    if bit >= lowest { rows[product + bit] = row.parity(x, y, carry) }
+    rows[product + bit] = row.parity(x, y, carry)
     carry = row.majority(x, y, carry)
   }
 
@@ -99,29 +138,75 @@ inline fn add_drawn(edit rows: [Row], from: Int, mask: Row, lowest: Int) {
 }
 
 // Multiplies the drawn word by the number of sides, a set bit at a time, dropping low bits as it
-// goes. Returns where the face begins, which is counted from 0.
-inline fn scale(edit rows: [Row], sides: Sides) -> Int {
+// goes. Returns where the 33 bits of the answer begin. The face is at their top.
+inline fn scale(edit rows: [Row], sides: Sides, lowest: Int) -> Int {
   var left = sides >> sides.trailing_zeros(), from = drawn
   while left > 1 {
     gap = (left - 1).trailing_zeros()
     left >>= gap
-    if left > 1 {
-      add_drawn(edit rows, from + gap, row.on, 0)
-    } else {
-      add_drawn(edit rows, from + gap, row.on, 33 - spare)
-    }
-
+    add_drawn(edit rows, from + gap, row.on, lowest)
     from = product
   }
 
-  from + 33 - sides.bit_width()
+  from
 }
 
-// Writes the face that the drawn word shows on such a die.
-pub simd fn face(edit rows: [Row], out: Place, sides: Sides) {
+// Returns where the face's rows begin. This and `face` come after `guess_word`.
+simd fn find_face(edit rows: [Row], take mask: Row, sides: Sides) -> Int {
   require rows.size >= size
 
-  first = scale(edit rows, sides)
+  hint.no_inline()
+  scaled = scale(edit rows, sides, rough)
+  first = scaled + 33 - sides.bit_width()
+  if is_in_doubt(rows, scaled, first, mask) {
+    exact_word(edit rows)
+    _ = scale(edit rows, sides, 0)
+  }
+
+  first
+}
+
+// This is a quicker try for a die whose sides have one set bit, or two that are `gap` apart. It
+// keeps the product in registers. Returns whether it's sure.
+inline fn try_face(edit rows: [Row], out: Place, mask: Row, bits: Int, gap: Int?) -> Bool {
+  require rows.size >= size
+
+  var carry = row.off, doubt = mask, found = [row.off; 5]
+  first = if gap is none { 32 - bits } else { 33 - bits }
+  for bit in rough..first + bits {
+    (x, y) =
+      (copy rows[drawn + bit], if gap is some(by) { copy rows[drawn + bit + by] } else { row.off })
+    sum = row.parity(x, y, carry)
+    carry = row.majority(x, y, carry)
+    if bit >= first {
+      found[bit - first] = sum
+    } else if bit >= lowest_sure {
+      doubt = row.both(doubt, sum)
+    }
+  }
+
+  edit answer = rows[out..Int(out) + bits]
+  for bit in 0..bits { answer[bit] = found[bit] }
+  not row.is_any_on(doubt)
+}
+
+// Writes the face that such a die would show next, counted from 0, in the lanes where the mask is
+// on.
+pub simd fn face(edit rows: [Row], out: Place, take mask: Row, sides: Sides) {
+  require rows.size >= size
+
+  is_done = match sides {
+    4 => try_face(edit rows, out, mask, 2, none)
+    6 => try_face(edit rows, out, mask, 3, 1)
+    8 => try_face(edit rows, out, mask, 3, none)
+    10 => try_face(edit rows, out, mask, 4, 2)
+    12 => try_face(edit rows, out, mask, 4, 1)
+    20 => try_face(edit rows, out, mask, 5, 2)
+    else => false
+  }
+
+  if is_done { return }
+  first = find_face(edit rows, mask, sides)
   for bit in 0..face_bits(sides) { rows[out + bit] = rows[first + bit] }
 }
 
@@ -135,8 +220,8 @@ pub simd fn total(edit rows: [Row], out: Place, take mask: Row, count: Int, side
   bits = total_bits(count, sides)
   rows[out..out + bits].fill(row.off)
   for _ in 0..count {
-    draw(edit rows, mask)
-    first = scale(edit rows, sides)
+    guess_word(edit rows)
+    first = find_face(edit rows, mask, sides)
     var carry = row.off
     for bit in 0..bits {
       x = copy rows[out + bit]
@@ -144,18 +229,35 @@ pub simd fn total(edit rows: [Row], out: Place, take mask: Row, count: Int, side
       rows[out + bit] = row.parity(x, y, carry)
       carry = row.majority(x, y, carry)
     }
+
+    advance(edit rows, mask)
   }
 }
 
-// This is `face` for a die whose number of sides differs from lane to lane. Returns where the
-// face's rows begin, and there are as many of them as `sides` has.
-pub simd fn face_of_own_die(edit rows: [Row], sides: Place, bits: Int) -> Int {
-  require rows.size >= size, 2 <= bits <= spare
+inline fn scale_by_own(edit rows: [Row], sides: Place, bits: Int, lowest: Int) {
+  require rows.size >= size
 
-  lowest = copy rows[sides]
-  for bit in 1..32 { rows[product + bit] = row.both(rows[drawn + bit], lowest) }
+  ones = copy rows[sides]
+  for bit in lowest..32 { rows[product + bit] = row.both(rows[drawn + bit], ones) }
   rows[product + 32] = row.off
-  for bit in 1..bits - 1 { add_drawn(edit rows, product + 1, copy rows[sides + bit], 0) }
-  add_drawn(edit rows, product + 1, copy rows[sides + bits - 1], 33 - spare)
-  product + 33 - bits
+  for bit in 1..bits {
+    add_drawn(edit rows, product + 1, copy rows[sides + bit], lowest)
+  }
+}
+
+// Rolls a die whose number of sides differs from lane to lane. Returns where the face's rows begin,
+// and there are as many of them as `sides` has.
+pub simd fn roll_own_die(edit rows: [Row], take mask: Row, sides: Place, bits: Int) -> Int {
+  require rows.size >= size, 1 <= bits <= spare
+
+  guess_word(edit rows)
+  scale_by_own(edit rows, sides, bits, rough)
+  first = product + 33 - bits
+  if is_in_doubt(rows, product, first, mask) {
+    exact_word(edit rows)
+    scale_by_own(edit rows, sides, bits, 0)
+  }
+
+  advance(edit rows, mask)
+  first
 }

@@ -1,22 +1,23 @@
-import random
+import random { Rng }
 import ./random_rows
 
 // The rows from `size` on are free.
 fn seeded(from: u64, first: Int) -> List<Row> {
   var rows = List.filled(size + 20, row.off)
   seed(edit rows, from, first)
-  for word in [a, b, c, d] { row.transpose(edit rows[word..word + 32]) }
   rows
 }
 
 test "each lane rolls its own battle's dice, and only where the mask is on" (
   from: u64,
-  sides: Sides,
+  any: Sides,
 ) {
   var rng = random.new(from), rows = seeded(from, 10)
+  sides = rng.choice([4, 6, 8, 10, 12, 20, any, any, any]) else any
   (first, second) = (random_rows.one(edit rng), random_rows.one(edit rng))
-  draw(edit rows, first)
-  face(edit rows, size, sides)
+  guess_word(edit rows)
+  face(edit rows, size, first, sides)
+  advance(edit rows, first)
   total(edit rows, size + 10, second, 1, 20)
   for lane in random_rows.lanes {
     var own = Dice(from, 10 + lane)
@@ -43,36 +44,55 @@ test "several dice are added up" {
   }
 }
 
-// Made-up dice would almost never draw a word whose face depends on its lowest bit.
-test "every die changes its face at exactly the right word" {
-  for sides in 1..=dice.max_sides {
-    words = List.filled_by(
-      row.width,
-      lane => max(((lane / 2 * 7 % sides) << 32).ceil_div(sides) - lane % 2, 0),
-    )
-    var rows = List.filled(size + 20, row.off)
-    for lane, word in words { rows[drawn + lane / row.words][lane % row.words] = u32(word) }
-    row.transpose(edit rows[drawn..drawn + 32])
-    face(edit rows, size, sides)
-    for bit in 0..10 {
-      if (sides >> bit) & 1 == 1 { rows[size + 10 + bit] = row.on }
-    }
+// Gives the lanes dice that will draw words near where a face changes, and tries a lane at a time.
+// Otherwise one lane's doubt would cover for another's wrong guess.
+fn try_near_edges(edit rng: Rng, sides: Sides, tries: Int) {
+  var rows = List.filled(size + 20, row.off), words = List<Int>()
+  for lane in 0..tries {
+    edge = (rng.below(sides) << 32).ceil_div(sides)
+    word = u32.wrap(edge + if lane < 2 { lane - 1 } else { rng.between(-1 << rough, 8 << rough) })
+    first = u32(rng.below(1 << 32))
+    put(edit rows, 0, lane, Dice {
+      a: first,
+      b: 0,
+      c: 0,
+      d: (word -% first).rotate_right(7) -% first,
+    })
 
-    bits = max(sides.bit_width(), 2)
-    first = face_of_own_die(edit rows, size + 10, bits)
-    for lane in random_rows.lanes {
-      expect row.number(rows[size..size + 10], lane) == (words[lane] * sides) >> 32
-      expect row.number(rows[first..first + bits], lane) == (words[lane] * sides) >> 32
-    }
+    words.push(word)
   }
+
+  for word in state..size by 32 { row.transpose(edit rows[word..word + 32]) }
+  for bit in 0..10 {
+    if (sides >> bit) & 1 == 1 { rows[size + 10 + bit] = row.on }
+  }
+
+  for lane, word in words {
+    (mask, bits) = (row.of(k => u32(Int(k == lane))), sides.bit_width())
+    guess_word(edit rows)
+    face(edit rows, size, mask, sides)
+    expect row.number(rows[size..size + 10], lane) == (word * sides) >> 32
+    first = roll_own_die(edit rows, mask, size + 10, bits)
+    expect row.number(rows[first..first + bits], lane) == (word * sides) >> 32
+  }
+}
+
+// Made-up dice would almost never draw a word whose face depends on its low bits.
+test "every die changes its face at exactly the right word" {
+  var rng = random.new(1)
+  for sides in 1..=dice.max_sides { try_near_edges(edit rng, sides, 4) }
+}
+
+test "a guess is never sure of the wrong face" (from: u64) {
+  var rng = random.new(from)
+  try_near_edges(edit rng, rng.between(1, 31), 32)
 }
 
 test "each lane can have its own die" (from: u64) {
   var rng = random.new(from), rows = seeded(from, 1)
   bits = rng.between(2, 7)
   for bit in 0..bits { rows[size + bit] = random_rows.one(edit rng) }
-  draw(edit rows, row.on)
-  first = face_of_own_die(edit rows, size, bits)
+  first = roll_own_die(edit rows, row.on, size, bits)
   for lane in random_rows.lanes {
     sides = Sides.of(row.number(rows[size..], lane)) else continue
     var own = Dice(from, 1 + lane)

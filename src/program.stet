@@ -25,12 +25,12 @@ pub fn Gate.fits(self, rows: Int) -> Bool {
 
 // The first two name a run of the program's gates. `add` takes them as the columns of a sum: each
 // sets `out` to that bit of `a + (b ^ d) + c`, where c and d are the first column's. The steps from
-// `draw` to `keep_random` are the functions of those names in lane_dice and targets.
+// `face` to `keep_random` are the functions of those names in lane_dice and targets. A draw is a
+// run of faces, which all come from the same word, and only the last moves the dice on.
 pub type Step =
   | gates(from: u32, to: u32)
   | add(from: u32, to: u32)
-  | draw(mask: Place)
-  | face(out: Place, sides: u16)
+  | face(out: Place, mask: Place, sides: u16, is_first: Bool, is_last: Bool)
   | total(out: Place, mask: Place, count: u16, sides: u16)
   | any(out: Place, mask: Place, Column)
   | count(out: Place, Column)
@@ -59,8 +59,11 @@ pub simd fn Program.run(self, edit rows: [Row], from: Int, to: Int) {
     match step {
       :gates(first, end) => @run_gates(edit rows, first, end)
       :add(first, end) => @add(edit rows, first, end)
-      :draw(mask) => if row.is_any_on(rows[mask]) { lane_dice.draw(edit rows, rows[mask]) }
-      :face(out, sides) => lane_dice.face(edit rows, out, Sides(sides))
+      :face(out, mask, sides, is_first, is_last) => if row.is_any_on(rows[mask]) {
+        if is_first { lane_dice.guess_word(edit rows) }
+        lane_dice.face(edit rows, out, rows[mask], Sides(sides))
+        if is_last { lane_dice.advance(edit rows, rows[mask]) }
+      }
       :total(out, mask, count, sides) => if row.is_any_on(rows[mask]) {
         lane_dice.total(edit rows, out, rows[mask], count, Sides(sides))
       }

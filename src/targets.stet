@@ -186,13 +186,10 @@ pub fn count_size(fighters: Int) -> Int { fighters.bit_width() + fighters / 2 }
 
 // Rolls a die with a side for each candidate. It overwrites `count_size` rows at `spare`.
 pub simd fn keep_random(edit rows: [Row], masks: Place, group: Place, fighters: u32, spare: Place) {
-  require fighters >= 2
-
   mask = copy rows[group]
   bits = fighters.bit_width()
   count(edit rows, spare, Column { first: masks, stride: 1, fighters })
-  lane_dice.draw(edit rows, mask)
-  face = lane_dice.face_of_own_die(edit rows, spare, bits)
+  face = lane_dice.roll_own_die(edit rows, mask, spare, bits)
 
   // Each bit of the face drops every other candidate, and says whether the first is dropped.
   for bit in 0..(fighters - 1).bit_width() {
