@@ -26,7 +26,7 @@ fn Batch.new(compiled: Compiled, first: Int) -> Batch {
 
 // A step costs the same however many lanes are idle. So once only this many of a batch's battles
 // are left, they wait on the bench for others to fill a batch with.
-const thinned = size * 5 / 8
+const thinned = size / 2
 
 // Fights `count` battles from number `first` on, and calls `ended` as the lanes in that row end.
 pub fn fight(compiled: Compiled, seed: u64, first: Int, count: RunSize, ended: fn(Batch, Row)) {

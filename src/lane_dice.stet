@@ -23,7 +23,7 @@ const d = state + 96
 pub const size = state + 128
 
 // Puts the dice in their lane, as words that are yet to be transposed.
-inline fn put(edit rows: [Row], j: row.Word, k: row.Word, own: Dice) {
+inline fn put(edit rows: [Row], j: Int, k: row.Word, own: Dice) {
   require rows.size >= size
 
   (rows[a + j][k], rows[b + j][k]) = (own.a, own.b)

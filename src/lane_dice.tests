@@ -85,7 +85,7 @@ test "every die changes its face at exactly the right word" {
 
 test "a guess is never sure of the wrong face" (from: u64) {
   var rng = random.new(from)
-  try_near_edges(edit rng, rng.between(1, 31), 32)
+  try_near_edges(edit rng, rng.between(1, 31), row.words)
 }
 
 test "each lane can have its own die" (from: u64) {

@@ -1,9 +1,9 @@
 // A row holds one bit for each of many battles, in that battle's lane. A number takes a row for
 // each of its bits, so small numbers cost little, and one vector instruction serves 512 battles.
+import masks
 
-pub const words = 32
-
-// Wider rows spread the cost of decoding a step, but then the dice outgrow the nearest cache.
+// Rows twice as wide spread the cost of decoding a step, but lose as much by outgrowing the cache.
+pub const words = 16
 pub const width = 32 * words
 
 pub type Word = Int where 0 <= it < words
@@ -41,11 +41,7 @@ pub inline fn majority(x: Row, y: Row, z: Row) -> Row {
   of(k => (x[k] & y[k]) | (z[k] & (x[k] | y[k])))
 }
 
-pub inline fn is_any_on(row: Row) -> Bool {
-  var union: u32 = 0
-  for k in 0..words { union |= row[k] }
-  union != 0
-}
+pub inline fn is_any_on(row: Row) -> Bool { masks.bitmask_x16(k => row[k] != 0) != 0 }
 
 pub simd fn count(row: Row) -> Int {
   var total = 0

@@ -45,7 +45,7 @@ fn Tally.plus(self, other: Tally) -> Tally {
 }
 
 // Each run ends with a few laps that have hardly any battles, so runs shouldn't be short.
-const longest_run = 32 * batch.size
+const longest_run = 64 * batch.size
 
 // Counts `battles` battles, from number `first` on.
 fn of_some(compiled: Compiled, seed: u64, first: Int, battles: Int) -> Tally {
