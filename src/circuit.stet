@@ -4,7 +4,7 @@
 part circuit_steps
 
 import ./dice { Sides }
-import ./lane_dice
+import ./lane_dice { Common }
 import ./program { Gate, Program, Step }
 import ./row { Place }
 import ./targets { Column }
@@ -32,7 +32,13 @@ pub type Fetch = gather(masks: Place, Column, size: Int) | any(Column) | count(C
 // Each lane's nth roll in a block comes from the block's nth draw, whichever branch it's in.
 // Drawing costs the same for one lane as for all, so that saves a draw for each branch but the
 // longest.
-type Draw { mask: Wire = off, faces: List<(Sides, Place)> = [], totals: List<(Wire, Step)> = [] }
+type Draw {
+  mask: Wire = off,
+  common: Place? = none,
+  wanted: [Bool; 3] = [false; 3],
+  others: Map<Sides, Place> = Map(),
+  totals: List<(Wire, Step)> = [],
+}
 
 pub type Circuit {
   constants: Place,  // The row that's off, which is followed by the one that's on.
@@ -116,12 +122,17 @@ pub fn Circuit.roll(edit self, earlier: Int, mask: Wire, sides: Sides) -> List<W
   @draws.grow_to(earlier + 1, Draw {})
   @draws[earlier].mask = @either(@draws[earlier].mask, mask)
   bits = lane_dice.face_bits(sides)
-  if not @draws[earlier].faces.any(face => face.0 == sides) {
-    place = @spare(bits)
-    @draws[earlier].faces.push((sides, place))
+  first = if Common.covering(sides) is some(die) {
+    common = @draws[earlier].common else @spare(lane_dice.common_rows)
+    @draws[earlier].common = common
+    if bits > 0 { @draws[earlier].wanted[Int(die)] = true }
+    common + die.first + u32(lane_dice.face_bits(die.sides) - bits)
+  } else {
+    own = @draws[earlier].others.get(sides) else @spare(bits)
+    @draws[earlier].others[sides] = own
+    own
   }
 
-  (_, first) = @draws[earlier].faces.first_where(face => face.0 == sides) else panic("it was added")
   List.filled_by(bits, bit => @held(first + u32(bit), (u32(earlier + 1), 0, 0)))
 }
 

@@ -88,7 +88,7 @@ test "branches share their draws, and each lane rolls only its own dice" (seed: 
   many = code.roll_many(1, right, 3, 6)
   for at, wire in d6 + d8 + many { code.write(out + u32(at), wire) }
   code.end_block()
-  expect code.steps.count(step => step is :face(_, _, _, _, true)) == 2
+  expect code.steps.count(step => step is :draw(_, _, _)) == 2
 
   rows = after(code, before)
   for lane in random_rows.lanes {

@@ -69,15 +69,9 @@ fn Circuit.add_rolls(edit self) -> Map<Wire, List<Step>> {
   var rolls = Map<Wire, List<Step>>()
   for earlier, draw in copy @draws {
     var all = draw.totals.map(((mask, step)) => (mask, List.filled(1, step)))
-    all.push(
-      (
-        draw.mask,
-        List.filled_by(draw.faces.size, at => {
-          (sides, out) = draw.faces[at]
-          Step.face(out, 0, u16(sides), at == 0, at + 1 == draw.faces.size)
-        }),
-      )
-    )
+    faces = draw.others.map((sides, out) => Step.face(out, 0, u16(sides)))
+    common = draw.common else @spare(lane_dice.common_rows)
+    all.push((draw.mask, faces + [Step.draw(common, 0, draw.wanted)]))
     for (mask, steps) in take all {
       if mask == off { continue }
       node = Node { kind: :roll, inputs: [mask, off, off, off], rank: (u32(earlier + 1), 0, 0) }
@@ -183,7 +177,8 @@ fn Circuit.add_steps(edit self, order: [Wire], fates: [Fate], rolls: Map<Wire, L
     if rolls.get(wire) is some(steps) {
       for step in steps {
         @steps.push(match step {
-          :face(out, _, sides, is_first, is_last) => :face(out, a, sides, is_first, is_last)
+          :face(out, _, sides) => :face(out, a, sides)
+          :draw(out, _, wanted) => :draw(out, a, wanted)
           :total(out, _, count, sides) => :total(out, a, count, sides)
           else => step
         })

@@ -49,43 +49,44 @@ pub fn of(rows: [Row], lane: Lane) -> Dice {
 // A guess leaves out this many low bits. About one in 25 then has to be done again.
 const rough = 12
 
-// Works out the high bits of each lane's word, without the two carries from the low ones.
-pub simd fn guess_word(edit rows: [Row]) {
+// Returns the high bits of each lane's word, without the two carries from the low ones.
+inline fn guess(rows: [Row]) -> [Row; 32 - rough] {
   require rows.size >= size
 
-  var inner = row.off, outer = row.off
+  var high = [row.off; 32 - rough], inner = row.off, outer = row.off
   for bit in rough..32 {
-    (x, y, z) = (copy rows[a + bit - 7], copy rows[d + bit - 7], copy rows[a + bit])
-    sum = row.parity(x, y, inner)
-    inner = row.majority(x, y, inner)
-    rows[drawn + bit] = row.parity(sum, z, outer)
-    outer = row.majority(sum, z, outer)
+    sum = row.add(rows[a + bit - 7], rows[d + bit - 7], edit inner)
+    high[bit - rough] = row.add(rows[a + bit], sum, edit outer)
   }
+
+  high
+}
+
+inline fn guess_word(edit rows: [Row]) {
+  require rows.size >= size
+
+  high = guess(rows)
+  for bit in rough..32 { rows[drawn + bit] = high[bit - rough] }
 }
 
 simd fn exact_word(edit rows: [Row]) {
   require rows.size >= size
 
   hint.no_inline()
-  var carry = row.off
+  var inner = row.off, outer = row.off
   for bit in 0..32 {
-    (x, y) = (copy rows[a + bit], copy rows[d + bit])
-    rows[drawn + (bit + 7) % 32] = row.parity(x, y, carry)
-    carry = row.majority(x, y, carry)
+    rows[drawn + (bit + 7) % 32] = row.add(rows[a + bit], rows[d + bit], edit inner)
   }
 
-  carry = row.off
   for bit in 0..32 {
-    (x, y) = (copy rows[a + bit], copy rows[drawn + bit])
-    rows[drawn + bit] = row.parity(x, y, carry)
-    carry = row.majority(x, y, carry)
+    rows[drawn + bit] = row.add(rows[a + bit], rows[drawn + bit], edit outer)
   }
 }
 
 // Moves the dice on where the mask is on. This goes through the bits 11 at a time, since that's how
 // far d rotates. The bit of b that's shifted up by 9 then comes five steps later, so only the first
 // five have to be kept.
-pub simd fn advance(edit rows: [Row], take mask: Row) {
+simd fn advance(edit rows: [Row], take mask: Row) {
   require rows.size >= size
 
   var early = [row.off; 5], mixed = row.both(row.differ(rows[d + 21], rows[b + 21]), mask)
@@ -129,9 +130,7 @@ inline fn add_drawn(edit rows: [Row], from: Int, mask: Row, lowest: Int) {
 
   var carry = row.off
   for bit in lowest..32 {
-    (x, y) = (copy rows[from + bit], row.both(rows[drawn + bit], mask))
-    rows[product + bit] = row.parity(x, y, carry)
-    carry = row.majority(x, y, carry)
+    rows[product + bit] = row.add(rows[from + bit], row.both(rows[drawn + bit], mask), edit carry)
   }
 
   rows[product + 32] = carry
@@ -151,11 +150,12 @@ inline fn scale(edit rows: [Row], sides: Sides, lowest: Int) -> Int {
   from
 }
 
-// Returns where the face's rows begin. This and `face` come after `guess_word`.
+// Returns where the rows of the next face begin.
 simd fn find_face(edit rows: [Row], take mask: Row, sides: Sides) -> Int {
   require rows.size >= size
 
   hint.no_inline()
+  guess_word(edit rows)
   scaled = scale(edit rows, sides, rough)
   first = scaled + 33 - sides.bit_width()
   if is_in_doubt(rows, scaled, first, mask) {
@@ -166,48 +166,75 @@ simd fn find_face(edit rows: [Row], take mask: Row, sides: Sides) -> Int {
   first
 }
 
-// This is a quicker try for a die whose sides have one set bit, or two that are `gap` apart. It
-// keeps the product in registers. Returns whether it's sure.
-inline fn try_face(edit rows: [Row], out: Place, mask: Row, bits: Int, gap: Int?) -> Bool {
-  require rows.size >= size
+// Writes the face that such a die would show next, counted from 0, in the lanes where the mask is
+// on.
+pub fn face(edit rows: [Row], out: Place, mask: Row, sides: Sides) {
+  first = find_face(edit rows, mask, sides)
+  for bit in 0..face_bits(sides) { rows[out + bit] = rows[first + bit] }
+}
 
-  var carry = row.off, doubt = mask, found = [row.off; 5]
-  first = if gap is none { 32 - bits } else { 33 - bits }
-  for bit in rough..first + bits {
-    (x, y) =
-      (copy rows[drawn + bit], if gap is some(by) { copy rows[drawn + bit + by] } else { row.off })
-    sum = row.parity(x, y, carry)
-    carry = row.majority(x, y, carry)
+// A draw can show these dice without the word leaving the registers. Halving a face gives that of a
+// die with half the sides, so they cover all the usual ones. `first` is where each goes in its
+// rows.
+pub table Common | sides: Sides | first: Place {
+  d8             | 8            | 0
+  d12            | 12           | 3
+  d20            | 20           | 7
+}
+
+pub const common_rows = 12
+
+// Returns the die that shows this one's face in its high bits.
+pub fn Common.covering(sides: Sides) -> Common? {
+  Common.all.first_where(die => die.sides % sides == 0 and (die.sides / sides).is_power_of_two())
+}
+
+// Writes the high bits of the guessed word plus itself shifted right by `gap`, which is a face of a
+// die whose sides have two set bits that far apart. Returns the lanes in which it's in doubt.
+inline fn try_face(edit out: [Row], high: [Row; 32 - rough], gap: Int) -> Row {
+  var carry = row.off, doubt = row.on
+  first = high.size + 1 - out.size
+  for bit in 0..high.size {
+    sum = row.add(high[bit], high.get(bit + gap) else row.off, edit carry)
     if bit >= first {
-      found[bit - first] = sum
-    } else if bit >= lowest_sure {
+      out[bit - first] = sum
+    } else if rough + bit >= lowest_sure {
       doubt = row.both(doubt, sum)
     }
   }
 
-  edit answer = rows[out..Int(out) + bits]
-  for bit in 0..bits { answer[bit] = found[bit] }
-  not row.is_any_on(doubt)
+  out[out.size - 1] = carry
+  doubt
 }
 
-// Writes the face that such a die would show next, counted from 0, in the lanes where the mask is
-// on.
-pub simd fn face(edit rows: [Row], out: Place, take mask: Row, sides: Sides) {
+// Writes the faces of the common dice that are wanted, and moves the dice on where the mask is on.
+pub simd fn draw(edit rows: [Row], out: Place, take mask: Row, wanted: [Bool; 3]) {
   require rows.size >= size
 
-  is_done = match sides {
-    4 => try_face(edit rows, out, mask, 2, none)
-    6 => try_face(edit rows, out, mask, 3, 1)
-    8 => try_face(edit rows, out, mask, 3, none)
-    10 => try_face(edit rows, out, mask, 4, 2)
-    12 => try_face(edit rows, out, mask, 4, 1)
-    20 => try_face(edit rows, out, mask, 5, 2)
-    else => false
+  high = guess(rows)
+  edit faces = rows[out..Int(out) + common_rows]
+  var doubt = row.off
+  if wanted[0] {
+    doubt = row.on
+    for bit in lowest_sure - rough..high.size - 3 { doubt = row.both(doubt, high[bit]) }
+    for bit in 0..3 { faces[bit] = high[high.size - 3 + bit] }
   }
 
-  if is_done { return }
-  first = find_face(edit rows, mask, sides)
-  for bit in 0..face_bits(sides) { rows[out + bit] = rows[first + bit] }
+  if wanted[1] {
+    doubt = row.either(doubt, try_face(edit faces[3..7], high, 1))
+  }
+
+  if wanted[2] {
+    doubt = row.either(doubt, try_face(edit faces[7..12], high, 2))
+  }
+
+  if row.is_any_on(row.both(doubt, mask)) {
+    for at, die in Common.all {
+      if wanted[at] { face(edit rows, out + die.first, mask, die.sides) }
+    }
+  }
+
+  advance(edit rows, mask)
 }
 
 // Returns how many rows the total of several faces needs.
@@ -220,14 +247,11 @@ pub simd fn total(edit rows: [Row], out: Place, take mask: Row, count: Int, side
   bits = total_bits(count, sides)
   rows[out..out + bits].fill(row.off)
   for _ in 0..count {
-    guess_word(edit rows)
     first = find_face(edit rows, mask, sides)
     var carry = row.off
     for bit in 0..bits {
-      x = copy rows[out + bit]
       y = if bit < face_bits(sides) { copy rows[first + bit] } else { row.off }
-      rows[out + bit] = row.parity(x, y, carry)
-      carry = row.majority(x, y, carry)
+      rows[out + bit] = row.add(y, rows[out + bit], edit carry)
     }
 
     advance(edit rows, mask)

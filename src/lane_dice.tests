@@ -1,23 +1,22 @@
+import arrays
 import random { Rng }
 import ./random_rows
 
 // The rows from `size` on are free.
 fn seeded(from: u64, first: Int) -> List<Row> {
-  var rows = List.filled(size + 20, row.off)
+  var rows = List.filled(size + 20 + common_rows, row.off)
   seed(edit rows, from, first)
   rows
 }
 
 test "each lane rolls its own battle's dice, and only where the mask is on" (
   from: u64,
-  any: Sides,
+  sides: Sides,
 ) {
   var rng = random.new(from), rows = seeded(from, 10)
-  sides = rng.choice([4, 6, 8, 10, 12, 20, any, any, any]) else any
   (first, second) = (random_rows.one(edit rng), random_rows.one(edit rng))
-  guess_word(edit rows)
   face(edit rows, size, first, sides)
-  advance(edit rows, first)
+  draw(edit rows, size + 20, first, [false; 3])
   total(edit rows, size + 10, second, 1, 20)
   for lane in random_rows.lanes {
     var own = Dice(from, 10 + lane)
@@ -26,7 +25,7 @@ test "each lane rolls its own battle's dice, and only where the mask is on" (
     }
 
     if row.is_on(second, lane) {
-      expect row.number(rows[size + 10..], lane) + 1 == own.roll(20)
+      expect row.number(rows[size + 10..size + 20], lane) + 1 == own.roll(20)
     }
 
     expect of(rows, lane) == own
@@ -47,7 +46,7 @@ test "several dice are added up" {
 // Gives the lanes dice that will draw words near where a face changes, and tries a lane at a time.
 // Otherwise one lane's doubt would cover for another's wrong guess.
 fn try_near_edges(edit rng: Rng, sides: Sides, tries: Int) {
-  var rows = List.filled(size + 20, row.off), words = List<Int>()
+  var rows = List.filled(size + 20 + common_rows, row.off), words = List<Int>()
   for lane in 0..tries {
     edge = (rng.below(sides) << 32).ceil_div(sides)
     word = u32.wrap(edge + if lane < 2 { lane - 1 } else { rng.between(-1 << rough, 8 << rough) })
@@ -69,9 +68,15 @@ fn try_near_edges(edit rng: Rng, sides: Sides, tries: Int) {
 
   for lane, word in words {
     (mask, bits) = (row.of(k => u32(Int(k == lane))), sides.bit_width())
-    guess_word(edit rows)
     face(edit rows, size, mask, sides)
     expect row.number(rows[size..size + 10], lane) == (word * sides) >> 32
+    if Common.covering(sides) is some(die) {
+      var after = copy rows
+      draw(edit after, size + 20, mask, arrays.map([0, 1, 2], at => at == Int(die)))
+      end = size + 20 + die.first + face_bits(die.sides)
+      expect row.number(after[end - face_bits(sides)..end], lane) == (word * sides) >> 32
+    }
+
     first = roll_own_die(edit rows, mask, size + 10, bits)
     expect row.number(rows[first..first + bits], lane) == (word * sides) >> 32
   }

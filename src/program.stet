@@ -25,12 +25,12 @@ pub fn Gate.fits(self, rows: Int) -> Bool {
 
 // The first two name a run of the program's gates. `add` takes them as the columns of a sum: each
 // sets `out` to that bit of `a + (b ^ d) + c`, where c and d are the first column's. The steps from
-// `face` to `keep_random` are the functions of those names in lane_dice and targets. A draw is a
-// run of faces, which all come from the same word, and only the last moves the dice on.
+// `face` to `keep_random` are the functions of those names in lane_dice and targets.
 pub type Step =
   | gates(from: u32, to: u32)
   | add(from: u32, to: u32)
-  | face(out: Place, mask: Place, sides: u16, is_first: Bool, is_last: Bool)
+  | face(out: Place, mask: Place, sides: u16)
+  | draw(out: Place, mask: Place, wanted: [Bool; 3])
   | total(out: Place, mask: Place, count: u16, sides: u16)
   | any(out: Place, mask: Place, Column)
   | count(out: Place, Column)
@@ -59,10 +59,9 @@ pub simd fn Program.run(self, edit rows: [Row], from: Int, to: Int) {
     match step {
       :gates(first, end) => @run_gates(edit rows, first, end)
       :add(first, end) => @add(edit rows, first, end)
-      :face(out, mask, sides, is_first, is_last) => if row.is_any_on(rows[mask]) {
-        if is_first { lane_dice.guess_word(edit rows) }
-        lane_dice.face(edit rows, out, rows[mask], Sides(sides))
-        if is_last { lane_dice.advance(edit rows, rows[mask]) }
+      :face(out, mask, sides) => lane_dice.face(edit rows, out, rows[mask], Sides(sides))
+      :draw(out, mask, wanted) => if row.is_any_on(rows[mask]) {
+        lane_dice.draw(edit rows, out, rows[mask], wanted)
       }
       :total(out, mask, count, sides) => if row.is_any_on(rows[mask]) {
         lane_dice.total(edit rows, out, rows[mask], count, Sides(sides))
@@ -100,12 +99,10 @@ inline fn Program.run_gates(self, edit rows: [Row], from: Int, to: Int) {
 inline fn Program.add(self, edit rows: [Row], from: Int, to: Int) {
   require rows.size >= @rows, 0 <= from < to <= @gates.size
 
-  var carry = rows[@gates[from].c()]
+  var carry = copy rows[@gates[from].c()]
   flip = copy rows[@gates[from].d()]
   for at in from..to {
     column = @gates[at]
-    (x, y) = (copy rows[column.a()], row.differ(rows[column.b()], flip))
-    rows[column.out] = row.parity(x, y, carry)
-    carry = row.majority(x, y, carry)
+    rows[column.out] = row.add(rows[column.a()], row.differ(rows[column.b()], flip), edit carry)
   }
 }

@@ -41,6 +41,14 @@ pub inline fn majority(x: Row, y: Row, z: Row) -> Row {
   of(k => (x[k] & y[k]) | (z[k] & (x[k] | y[k])))
 }
 
+// Returns that bit of `x + y + carry`, and moves the carry on. It gets the carry from the answer,
+// so that y's register is free to be overwritten.
+pub inline fn add(x: Row, y: Row, edit carry: Row) -> Row {
+  sum = parity(x, y, carry)
+  carry = of(k => (x[k] & carry[k]) | (~sum[k] & (x[k] | carry[k])))
+  sum
+}
+
 pub inline fn is_any_on(row: Row) -> Bool { masks.bitmask_x16(k => row[k] != 0) != 0 }
 
 pub simd fn count(row: Row) -> Int {
