@@ -12,8 +12,8 @@ import ./row { Lane, Row }
 
 pub const size = row.width
 
-// A lane's tag has to fit in 32 bits.
-pub type RunSize = Int where 0 <= it <= 1 << 32
+// A run lists its battles as 16-bit numbers.
+pub type RunSize = Int where 0 <= it <= 1 << 16
 
 // A lane's tag says how far its battle is from `first`.
 pub type Batch { compiled: read Compiled, rows: List<Row>, first: Int }
@@ -32,9 +32,10 @@ const thinned = size / 2
 pub fn fight(compiled: Compiled, seed: u64, first: Int, count: RunSize, ended: fn(Batch, Row)) {
   var batch = Batch(compiled, first), bench = Bench(size + thinned), begun = 0
   (state, end) = (lane_dice.state, compiled.layout.end)
+  order = by_initiative(compiled.initiative_lead.clamp(-20, 20), seed, first, count)
   while begun < count or bench.size > 0 {
     if begun < count and bench.size < size {
-      batch.start(seed, begun, min(size, count - begun))
+      batch.start(seed, order[begun..].first_items(size))
       begun = min(begun + size, count)
     } else {
       resumed = bench.give_to(edit batch.rows[state..end])
@@ -56,15 +57,43 @@ pub fn fight(compiled: Compiled, seed: u64, first: Int, count: RunSize, ended: f
 
 fn Batch.running(self) -> Row { @rows[@compiled.layout.running] }
 
-fn Batch.start(edit self, seed: u64, done: Int, count: Int) {
+// Lists a run's battles, as distances from `first`, with those that the heroes will begin before
+// the rest. Battles that begin alike need the same steps, so more can be skipped. This only decides
+// which are fought side by side, so a slip here couldn't change how any of them ends.
+simd fn by_initiative(lead: Int, seed: u64, first: Int, count: RunSize) -> List<u16> {
+  require 0 <= first <= Int.max_value() - (1 << 32), -20 <= lead <= 20
+
+  var order = List.filled(count, u16(0)), front = 0
+  for from in 0..count by row.words {
+    is_early = row.of(k => {
+      var dice = Dice(seed, first + from + k)
+      margin = lead + dice.roll(20) - dice.roll(20)
+      u32(Int(2 * margin >= dice.roll(2) - 1))
+    })
+
+    // Both ends are written, and only one is kept, since a branch here would be a toss of a coin.
+    for at in from..min(from + row.words, count) {
+      (order[front], order[count - 1 - (at - front)]) = (u16(at), u16(at))
+      front += is_early[at - from]
+    }
+  }
+
+  order
+}
+
+simd fn Batch.start(edit self, seed: u64, battles: [u16]) {
   compiled = @compiled
-  lane_dice.seed(edit @rows, seed, @first + done)
-  edit tags = @rows[layout.tags..layout.tags + 32]
-  for j in 0..32 { tags[j] = row.of(k => u32.wrap(done + j * row.words + k)) }
+  var tags = [row.off; 32]
+  for j in 0..battles.size.ceil_div(row.words) {
+    for k, tag in battles[j * row.words..].first_items(row.words) { tags[j][k] = tag }
+  }
+
+  lane_dice.seed(edit @rows, seed, @first, tags)
   row.transpose(edit tags)
+  @rows[layout.tags..layout.tags + 32].copy_from(tags)
   @rows[layout.tags + 32..compiled.layout.end].fill(row.off)
   for place in compiled.layout.starts_on { @rows[place] = row.on }
-  @rows[compiled.layout.running] = row.first_lanes(count)
+  @rows[compiled.layout.running] = row.first_lanes(battles.size)
   compiled.program.run(edit @rows, 0, compiled.lap)
 }
 

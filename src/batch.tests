@@ -68,6 +68,17 @@ test "battles that wait on the bench end as they would have, and each just once"
     == List.filled_by(battles, at => plain.fight(matchup, Dice(1, at + 1)))
 }
 
+test "a run is ordered by who will go first" {
+  (lead, count) = (each(-20, -3, 0, 20), each(0, 1, 700))
+  book = parse.bestiary(
+    "hero a \{ hp 1; initiative {lead} }; hero b \{ hp 1 }; encounter e \{ a vs b; rounds 1 }"
+  )
+  order = by_initiative(lead, 7, 3, count)
+  firsts = order.map(at => plain.replay(Matchup(book, book.encounters[0]), Dice(7, 3 + at)).0[0])
+  expect order.sorted() == List.filled_by(count, at => u16(at))
+  expect firsts.map(event => event is :initiative(:monsters)).is_sorted()
+}
+
 test "a difference is noticed" {
   book = parse.bestiary(`hero a { hp 1 }; encounter e { a vs a; rounds 2 }`)
   matchup = Matchup(book, book.encounters[0])

@@ -1,6 +1,8 @@
 // Holds battles that were taken out of a batch partway, until there are enough to fill one.
 import ./row { Lane, Row }
 
+type ShortLane = u16 where it < row.width
+
 // A battle's state is a word for each group of 32 rows. Each group has `capacity` words here.
 pub type Bench { capacity: Size, words: List<u32> = [], pub readonly size: Size = 0 }
 
@@ -8,7 +10,7 @@ pub fn Bench.new(capacity: Size) -> Bench { Bench { capacity } }
 
 // Takes the battles in these lanes, and leaves the rows scrambled.
 pub fn Bench.take_from(edit self, edit rows: [Row], take lanes: Row) {
-  var taken = List<u16>()
+  var taken = List<ShortLane>()
   taken.reserve(row.width)
   row.each_lane(lanes, lane => taken.push(u16(lane)))
   if @size + taken.size > @capacity { panic("the caller empties the bench in time") }
@@ -24,7 +26,7 @@ pub fn Bench.take_from(edit self, edit rows: [Row], take lanes: Row) {
   @size += taken.size
 }
 
-fn copy_lanes(turned: [Row], lanes: [u16], edit words: [u32]) {
+fn copy_lanes(turned: [Row], lanes: [ShortLane], edit words: [u32]) {
   require turned.size == 32, words.size == lanes.size
 
   for at, lane in lanes { words[at] = turned[lane / row.words][lane % row.words] }

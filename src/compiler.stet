@@ -15,7 +15,13 @@ import ./targets { Column }
 
 // The steps before `lap` roll initiative. The rest are a lap: each hero's turn, then each
 // monster's. The row `always` has to be turned on before they run.
-pub data Compiled { program: Program, lap: Size, always: Place, layout: Layout }
+pub data Compiled {
+  program: Program,
+  lap: Size,
+  always: Place,
+  layout: Layout,
+  initiative_lead: Int,  // What the heroes add to their roll, less what the monsters do.
+}
 
 type Compiler {
   matchup: read Matchup,
@@ -47,18 +53,25 @@ pub fn compile(matchup: Matchup) -> Compiled {
   (lap, always) = (compiler.code.here(), compiler.code.always())
   compiler.lap()
   program = compiler.code.finish()
-  Compiled { program, lap, always, layout }
+  initiative_lead = best_initiative(matchup, :heroes) - best_initiative(matchup, :monsters)
+  Compiled { program, lap, always, layout, initiative_lead }
+}
+
+fn best_initiative(matchup: Matchup, side: Side) -> Int {
+  matchup.seats(side).map(seat => matchup.fighters[seat].initiative).max()
+    else panic("the parser gives each side a fighter")
+}
+
+fn Compiler.initiative(edit self, side: Side, edit path: Path) -> Binary {
+  best = binary.constant(best_initiative(@matchup, side))
+  binary.add(edit @code, @roll(edit path, path.mask, 1, 20), best)
 }
 
 fn Compiler.roll_initiative(edit self) {
   running = @code.read(@layout.running)
   var path = Path { mask: running }
-  [heroes, monsters] = Side.all.map(side => {
-    best = @matchup.seats(side).map(seat => @matchup.fighters[seat].initiative).max()
-      else panic("the parser gives each side a fighter")
-    binary.add(edit @code, @roll(edit path, running, 1, 20), binary.constant(best))
-  }) else panic("there are two sides")
-
+  heroes = @initiative(:heroes, edit path)
+  monsters = @initiative(:monsters, edit path)
   tied = binary.equal(edit @code, heroes, monsters)
   coin = @roll(edit path, @code.both(running, tied), 1, 2)
   wins_toss = binary.equal(edit @code, coin, binary.constant(1))

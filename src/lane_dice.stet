@@ -30,12 +30,12 @@ inline fn put(edit rows: [Row], j: Int, k: row.Word, own: Dice) {
   (rows[c_and_a + j][k], rows[d + j][k]) = (own.c ^ own.a, own.d)
 }
 
-// Gives lane n the dice of battle `first + n`.
-pub simd fn seed(edit rows: [Row], seed: u64, first: Int) {
-  require rows.size >= size, 0 <= first <= Int.max_value() - row.width
+// Gives each lane the dice of battle `first` plus its tag. The tags are words yet to be transposed.
+pub simd fn seed(edit rows: [Row], seed: u64, first: Int, tags: [Row; 32]) {
+  require rows.size >= size, 0 <= first <= Int.max_value() - (1 << 32)
 
   for j in 0..32 {
-    for k in 0..row.words { put(edit rows, j, k, Dice(seed, first + j * row.words + k)) }
+    for k in 0..row.words { put(edit rows, j, k, Dice(seed, first + tags[j][k])) }
   }
 
   for word in state..size by 32 { row.transpose(edit rows[word..word + 32]) }

@@ -5,7 +5,7 @@ import ./random_rows
 // The rows from `size` on are free.
 fn seeded(from: u64, first: Int) -> List<Row> {
   var rows = List.filled(size + 20 + common_rows, row.off)
-  seed(edit rows, from, first)
+  seed(edit rows, from, first, arrays.filled_by(j => row.of(k => u32(j * row.words + k))))
   rows
 }
 
