@@ -89,6 +89,10 @@ fn print(text: Str) {
   io.with_stdout(add => add(text)) catch e { fail failure(:lost_output, "output was lost: {e}") }
 }
 
+// Encounters are fought side by side, so that no core waits for another. But a long report should
+// be printed as it goes, so their own matchups only add up to this many battles at a time.
+const battles_at_once = 4_000_000
+
 fn print_report(book: Bestiary, options: Report) {
   plan = Plan {
     seed: options.seed,
@@ -96,18 +100,24 @@ fn print_report(book: Bestiary, options: Report) {
     threshold: F64(options.threshold) / 100.0,
   }
 
-  for at, encounter in choose(book, options.encounter) {
-    if at > 0 { print("\n") }
-    matchup = Matchup(book, encounter)
-    full = tally.of(matchup, plan.seed, plan.battles)
-    print(report.summary(encounter.name, matchup, full))
-    if options.no_combos { continue }
-    studies = parallel.map(
-      Side.all,
-      side => study.of(matchup, side, Rate(full.wins(side), full.battles), plan),
-    )
-    print(report.abilities(book, studies))
+  var separator = ""
+  for group in choose(book, options.encounter).chunks(max(battles_at_once / plan.battles, 1)) {
+    reports = parallel.map(group, encounter => report_on(book, encounter, plan, options.no_combos))
+    print(separator + reports.join("\n"))
+    separator = "\n"
   }
+}
+
+fn report_on(book: Bestiary, encounter: Encounter, plan: Plan, no_combos: Bool) -> Text {
+  matchup = Matchup(book, encounter)
+  full = tally.of(matchup, plan.seed, plan.battles)
+  summary = report.summary(encounter.name, matchup, full)
+  if no_combos { return summary }
+  studies = parallel.map(
+    Side.all,
+    side => study.of(matchup, side, Rate(full.wins(side), full.battles), plan),
+  )
+  summary + report.abilities(book, studies)
 }
 
 fn print_replay(book: Bestiary, name: Str, options: Replay) {
