@@ -177,16 +177,19 @@ pub fn first_difference(matchup: Matchup, compiled: Compiled, seed: u64, battles
   nothing_yet: Int? = none
   fold_runs(
     battles,
-    2 * size,
+    4 * size,
     nothing_yet,
-    (edit found, skipped, count) => fight(compiled, seed, skipped + 1, count, (batch, lanes) => {
-      row.each_lane(lanes, lane => {
-        battle = batch.battle(lane)
-        is_earlier = battle < (found else Int.max_value())
-        if is_earlier and batch.ending(lane) != plain.fight(matchup, Dice(seed, battle)) {
-          found = battle
-        }
-      })
+    (edit found, skipped, count) => fight(compiled, seed, skipped + 1, count, (batch, ended) => {
+      var lanes = List<Lane>()
+      row.each_lane(ended, lane => lanes.push(lane))
+      differs = parallel.map(
+        lanes,
+        lane => batch.ending(lane) != plain.fight(matchup, Dice(seed, batch.battle(lane))),
+      )
+
+      for at, lane in lanes {
+        if differs[at] { found = min(batch.battle(lane), found else Int.max_value()) }
+      }
     }),
     (edit found, take later) => { found = found else later },
   )
