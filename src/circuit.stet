@@ -47,6 +47,7 @@ pub type Circuit {
   rows: Size = 0,
   gates: List<Gate> = [],
   steps: List<Step> = [],
+  known_blocks: Map<u64, u32> = Map(),  // Where each block's gates begin, by their hash.
   // The rest is the block that's being built.
   nodes: List<Node> = [],
   known_gates: Map<[Wire; 4], Wire> = Map(),

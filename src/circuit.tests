@@ -120,3 +120,15 @@ test "blocks are skipped if no lane needs them" {
   before = made_up(1)
   expect after(code, before)[first + 2..first + 5] == [before[first + 2], row.on, row.on]
 }
+
+test "blocks that have the same gates share them" {
+  var code = new_circuit()
+  for _ in 0..3 {
+    code.write(first, code.differ(code.read(first), code.read(first + 1)))
+    code.end_block()
+  }
+
+  before = made_up(1)
+  expect code.gates.size == 1
+  expect after(code, before)[first] == row.differ(before[first], before[first + 1])
+}

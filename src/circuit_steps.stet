@@ -58,7 +58,9 @@ pub fn Circuit.end_block(edit self) {
     var fates = @fates()
     order = @order(edit fates)
     @add_fetches(fates)
+    (first_gate, first_step) = (@gates.size, @steps.size)
     @add_steps(order, fates, rolls)
+    @share_gates(first_gate, first_step)
   }
 
   @begin_block()
@@ -226,4 +228,23 @@ fn Circuit.add_gate(edit self, kind: Kind, gate: Gate, start: Int) {
   }
 
   @steps.push(if kind is :gate { :gates(end - 1, end) } else { :add(end - 1, end) })
+}
+
+// Drops this block's gates if an earlier block has the same ones. Fighters of one kind mostly do,
+// and an ability that's aimed at every enemy has a block for each of them.
+fn Circuit.share_gates(edit self, first_gate: Size, first_step: Size) {
+  size = @gates.size - first_gate
+  var hash: u64 = 0
+  for gate in @gates[first_gate..] { hash = gate.mixed_into(hash) }
+  earlier = @known_blocks.get_or_insert(hash, u32(first_gate))
+  if earlier + size > first_gate or @gates[earlier..earlier + size] != @gates[first_gate..] {
+    return
+  }
+
+  @gates.truncate(first_gate)
+  back = u32(first_gate) - earlier
+  for edit step in @steps[first_step..] {
+    if step is :gates(from, to) { step = :gates(from - back, to - back) }
+    if step is :add(from, to) { step = :add(from - back, to - back) }
+  }
 }

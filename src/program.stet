@@ -19,6 +19,15 @@ inline fn Gate.b(self) -> Int { Int(@a_and_b >> 32) }
 inline fn Gate.c(self) -> Int { Int(@c_and_d & 0xffff_ffff) }
 inline fn Gate.d(self) -> Int { Int(@c_and_d >> 32) }
 
+pub fn Gate.mixed_into(self, hash: u64) -> u64 {
+  var mixed = hash
+  for word in [@a_and_b, @c_and_d, u64(@out)] {
+    mixed = (mixed.rotate_left(23) ^ word) *% 0x9e37_79b9_7f4a_7c15
+  }
+
+  mixed
+}
+
 pub fn Gate.fits(self, rows: Int) -> Bool {
   @out < rows and @a() < rows and @b() < rows and @c() < rows and @d() < rows
 }
