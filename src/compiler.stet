@@ -205,7 +205,9 @@ fn Compiler.decide(edit self, actor: Seat) -> List<Choice> {
     } else {
       // Both sides have somebody standing, so there's always a target.
       scene = Scene { actor, target: choice.target }
-      @code.write(choice.used, @code.both(ready, @when(choice.ability, scene)))
+      used = @code.both(ready, @when(choice.ability, scene))
+      if used == off { continue }
+      @code.write(choice.used, used)
     }
 
     undecided = @code.unless(undecided, @code.read(choice.used))
@@ -305,32 +307,40 @@ fn by_hp(masks: Place, group: Place, hp: Column, wants_most: Bool) -> List<progr
   steps + [:keep_extreme(masks, group, low, u8(low_bits), wants_most)]
 }
 
-// The abilities that have one target share a block, and so their draws and the target's rows.
+// The abilities that have one target share a block, and so their draws and the target's rows. The
+// last is usually all that a fighter has left, so it also has a cheaper block to itself.
 fn Compiler.act(edit self, actor: Seat, choices: [Choice]) {
   singles = choices.filter(choice => choice.pick != Pick.every)
-  skip = if singles.size < choices.size and @group(singles) is some(group) {
-    @code.skip_unless(group, group)
-  } else {
-    none
-  }
-
-  @commit(singles.map(choice => {
-    var path = Path { mask: @code.read(choice.used) }
-
-    // A lone candidate still takes a roll.
-    if choice.pick is none and choice.ability.aim?.pick == Pick.random {
-      _ = @roll(edit path, path.mask, 1, 1)
+  if singles.last() is some(last) {
+    if @group(singles[..singles.size - 1]) is some(others) {
+      skip = @code.skip_unless(others, others)
+      paths = singles.map(choice => @use(actor, choice))
+      @code.write(last.used, off)
+      @commit(paths)
+      @code.end_skip(skip)
     }
 
-    @rest(actor, choice, edit path)
-    @perform(choice.ability.actions, Scene { actor, target: choice.target }, edit path)
-    path
-  }))
+    skip = @code.skip_unless(last.used, last.used)
+    @commit([@use(actor, last)])
+    @code.end_skip(skip)
+  }
 
-  if skip is some(start) { @code.end_skip(start) }
   for choice in choices {
     if choice.pick == Pick.every { @act_on_every(actor, choice) }
   }
+}
+
+fn Compiler.use(edit self, actor: Seat, choice: Choice) -> Path {
+  var path = Path { mask: @code.read(choice.used) }
+
+  // A lone candidate still takes a roll.
+  if choice.pick is none and choice.ability.aim?.pick == Pick.random {
+    _ = @roll(edit path, path.mask, 1, 1)
+  }
+
+  @rest(actor, choice, edit path)
+  @perform(choice.ability.actions, Scene { actor, target: choice.target }, edit path)
+  path
 }
 
 fn Compiler.act_on_every(edit self, actor: Seat, choice: Choice) {
