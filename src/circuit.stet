@@ -61,6 +61,11 @@ pub type Circuit {
 // The circuit takes its own rows from `first` on. The second of them has to be turned on.
 pub fn Circuit.new(first: Place) -> Circuit {
   var circuit = Circuit { constants: first, kept: first + 2, free: first + 2 }
+
+  // This is room for about 20 fighters a side. Memory that's never written costs nothing, while
+  // growing would leave each smaller copy behind.
+  circuit.gates.reserve(20_000)
+  circuit.steps.reserve(5000)
   circuit.begin_block()
   circuit
 }
