@@ -111,7 +111,7 @@ fn Fetch.size(self) -> Int {
   match self {
     :gather(_, _, size) => size
     :any(_) => 1
-    :count(column) => targets.count_size(column.fighters)
+    :count(column) => column.fighters.bit_width()
   }
 }
 

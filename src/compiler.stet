@@ -282,7 +282,7 @@ fn Compiler.pick_targets(edit self, choices: [Choice]) {
         :weakest | :strongest if hp.stride > 1 =>
           steps.append(by_hp(masks, group, hp, pick is :strongest))
         :random => {
-          spare = @code.spare(targets.count_size(fighters))
+          spare = @code.spare(fighters.bit_width())
           steps.push(:keep_random(masks, group, fighters, spare))
         }
         :last => steps.push(:keep_last(masks, group, fighters))

@@ -162,42 +162,38 @@ inline fn keep_records(
   }
 }
 
-// Counts the fighters whose first row is on. The count takes `fighters.bit_width()` rows at `out`,
-// and the `fighters / 2` rows after those are overwritten.
+// Counts the fighters whose first row is on, in `fighters.bit_width()` rows.
 pub simd fn count(edit rows: [Row], out: Place, column: Column) {
-  bits = column.fighters.bit_width()
-  carries = out + u32(bits)
-  var ones = column
-  for bit in 0..bits {
-    var sum = if ones.fighters % 2 == 1 { rows[ones.at(ones.fighters - 1)] } else { row.off }
-    for pair in 0..ones.fighters / 2 {
-      (x, y) = (copy rows[ones.at(2 * pair)], copy rows[ones.at(2 * pair + 1)])
-      rows[carries + pair] = row.majority(x, y, sum)
-      sum = row.parity(x, y, sum)
+  sized(column.fighters.bit_width(), bits => {
+    var total = [row.off; most_rows]
+    for fighter in 0..column.fighters {
+      var carry = copy rows[column.at(fighter)]
+      for bit in 0..bits { total[bit] = row.add(row.off, total[bit], edit carry) }
     }
 
-    rows[out + bit] = sum
-    ones = Column { first: carries, stride: 1, fighters: ones.fighters / 2 }
-  }
+    edit answer = rows[out..Int(out) + bits]
+    for bit in 0..bits { answer[bit] = total[bit] }
+  })
 }
 
-// Returns how many rows `count` writes to.
-pub fn count_size(fighters: Int) -> Int { fighters.bit_width() + fighters / 2 }
-
-// Rolls a die with a side for each candidate. It overwrites `count_size` rows at `spare`.
+// Rolls a die with a side for each candidate. It counts those at `spare`.
 pub simd fn keep_random(edit rows: [Row], masks: Place, group: Place, fighters: u32, spare: Place) {
   mask = copy rows[group]
-  bits = fighters.bit_width()
   count(edit rows, spare, Column { first: masks, stride: 1, fighters })
-  face = lane_dice.roll_own_die(edit rows, mask, spare, bits)
+  face = lane_dice.roll_own_die(edit rows, mask, spare, fighters.bit_width())
 
-  // Each bit of the face drops every other candidate, and says whether the first is dropped.
-  for bit in 0..(fighters - 1).bit_width() {
-    var drops = row.both(rows[face + bit], mask)
+  // Each candidate takes 1 from the face, and the one that takes it below 0 is kept.
+  sized(fighters.bit_width(), bits => {
+    var left = [row.off; most_rows]
+    for bit in 0..bits { left[bit] = rows[face + bit] }
     for edit candidate in rows[masks..Int(masks) + fighters] {
-      was = copy candidate
-      candidate = row.unless(was, drops)
-      drops = row.differ(drops, row.both(was, mask))
+      var borrow = copy candidate
+      for bit in 0..bits {
+        left[bit] = row.differ(left[bit], borrow)
+        borrow = row.both(borrow, left[bit])
+      }
+
+      candidate = row.select(mask, borrow, candidate)
     }
-  }
+  })
 }
