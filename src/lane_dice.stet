@@ -83,14 +83,24 @@ simd fn exact_word(edit rows: [Row]) {
   }
 }
 
-// Moves the dice on where the mask is on. This goes through the bits 11 at a time, since that's how
-// far d rotates. The bit of b that's shifted up by 9 then comes five steps later, so only the first
-// five have to be kept.
-simd fn advance(edit rows: [Row], take mask: Row) {
+// Moves the dice on where the row at `lanes` is on. This goes through the bits 11 at a time, since
+// that's how far d rotates. The bit of b that's shifted up by 9 then comes five steps later, so
+// only the first five have to be kept.
+simd fn advance(edit rows: [Row], lanes: Place) {
   require rows.size >= size
 
-  var early = [row.off; 5], mixed = row.both(row.differ(rows[d + 21], rows[b + 21]), mask)
+  // It changes nothing in the other battles.
+  claim rows.size == (old rows).size
+  claim every at in 0..rows.size {
+    row.agree_outside((old rows)[lanes], rows[at], (old rows)[at])
+  }
+
+  hint.no_inline()
+  mask = copy rows[lanes]
+  var early = [row.off; 5], mixed = row.differ(rows[d + 21], rows[b + 21])
   for step in 0..32 {
+    invariant every at in 0..rows.size { row.agree_outside(mask, rows[at], (old rows)[at]) }
+
     bit = step * 11 % 32
     (old_b, old_c, old_d) = (copy rows[b + bit], copy rows[c_and_a + bit], copy rows[d + bit])
     if step < 5 { early[step] = old_b }
@@ -102,12 +112,12 @@ simd fn advance(edit rows: [Row], take mask: Row) {
       early[step - 27]
     }
 
-    rows[d + bit] = row.either(row.unless(old_d, mask), mixed)
-    mixed = row.both(row.differ(old_d, old_b), mask)
-    new_a = row.differ(rows[a + bit], mixed)
+    row.store(edit rows[d + bit], mixed, mask)
+    mixed = row.differ(old_d, old_b)
+    new_a = row.flipped(rows[a + bit], mixed, mask)
     rows[a + bit] = new_a
-    rows[b + bit] = row.differ(old_b, row.both(old_c, mask))
-    rows[c_and_a + bit] = row.differ(old_c, row.both(row.differ(new_a, shifted), mask))
+    rows[b + bit] = row.flipped(old_b, old_c, mask)
+    rows[c_and_a + bit] = row.flipped(old_c, row.differ(new_a, shifted), mask)
   }
 }
 
@@ -118,8 +128,8 @@ pub fn face_bits(sides: Sides) -> Int { (sides - 1).bit_width() }
 // and drops under 2 more. So a face is sure unless all the bits from here up to it are on.
 const lowest_sure = rough + 3
 
-inline fn is_in_doubt(rows: [Row], scaled: Int, face: Int, mask: Row) -> Bool {
-  var doubt = mask
+inline fn is_in_doubt(rows: [Row], scaled: Int, face: Int, mask: Place) -> Bool {
+  var doubt = rows[mask]
   for at in scaled + lowest_sure..face { doubt = row.both(doubt, rows[at]) }
   row.is_any_on(doubt)
 }
@@ -151,7 +161,7 @@ inline fn scale(edit rows: [Row], sides: Sides, lowest: Int) -> Int {
 }
 
 // Returns where the rows of the next face begin.
-simd fn find_face(edit rows: [Row], take mask: Row, sides: Sides) -> Int {
+simd fn find_face(edit rows: [Row], mask: Place, sides: Sides) -> Int {
   require rows.size >= size
 
   hint.no_inline()
@@ -168,7 +178,7 @@ simd fn find_face(edit rows: [Row], take mask: Row, sides: Sides) -> Int {
 
 // Writes the face that such a die would show next, counted from 0, in the lanes where the mask is
 // on.
-pub fn face(edit rows: [Row], out: Place, mask: Row, sides: Sides) {
+pub fn face(edit rows: [Row], out: Place, mask: Place, sides: Sides) {
   first = find_face(edit rows, mask, sides)
   for bit in 0..face_bits(sides) { rows[out + bit] = rows[first + bit] }
 }
@@ -208,7 +218,7 @@ inline fn try_face(edit out: [Row], high: [Row; 32 - rough], gap: Int) -> Row {
 }
 
 // Writes the faces of the common dice that are wanted, and moves the dice on where the mask is on.
-pub simd fn draw(edit rows: [Row], out: Place, take mask: Row, wanted: [Bool; 3]) {
+pub simd fn draw(edit rows: [Row], out: Place, mask: Place, wanted: [Bool; 3]) {
   require rows.size >= size
 
   high = guess(rows)
@@ -228,7 +238,7 @@ pub simd fn draw(edit rows: [Row], out: Place, take mask: Row, wanted: [Bool; 3]
     doubt = row.either(doubt, try_face(edit faces[7..12], high, 2))
   }
 
-  if row.is_any_on(row.both(doubt, mask)) {
+  if row.is_any_on(row.both(doubt, rows[mask])) {
     for at, die in Common.all {
       if wanted[at] { face(edit rows, out + die.first, mask, die.sides) }
     }
@@ -241,7 +251,7 @@ pub simd fn draw(edit rows: [Row], out: Place, take mask: Row, wanted: [Bool; 3]
 pub fn total_bits(count: Int, sides: Sides) -> Int { (count * (sides - 1)).bit_width() }
 
 // Rolls several dice where the mask is on, and adds up their faces.
-pub simd fn total(edit rows: [Row], out: Place, take mask: Row, count: Int, sides: Sides) {
+pub simd fn total(edit rows: [Row], out: Place, mask: Place, count: Int, sides: Sides) {
   require rows.size >= size
 
   bits = total_bits(count, sides)
@@ -271,7 +281,7 @@ inline fn scale_by_own(edit rows: [Row], sides: Place, bits: Int, lowest: Int) {
 
 // Rolls a die whose number of sides differs from lane to lane. Returns where the face's rows begin,
 // and there are as many of them as `sides` has.
-pub simd fn roll_own_die(edit rows: [Row], take mask: Row, sides: Place, bits: Int) -> Int {
+pub simd fn roll_own_die(edit rows: [Row], mask: Place, sides: Place, bits: Int) -> Int {
   require rows.size >= size, 1 <= bits <= spare
 
   guess_word(edit rows)

@@ -2,9 +2,14 @@ import arrays
 import random { Rng }
 import ./random_rows
 
-// The rows from `size` on are free.
+// The rows from `size` up to these two masks are free. The second is on in every lane.
+const mask = size + 20 + common_rows
+const all = mask + 1
+
+fn blank() -> List<Row> { List.filled(all, row.off) + [row.on] }
+
 fn seeded(from: u64, first: Int) -> List<Row> {
-  var rows = List.filled(size + 20 + common_rows, row.off)
+  var rows = blank()
   seed(edit rows, from, first, arrays.filled_by(j => row.of(k => u32(j * row.words + k))))
   rows
 }
@@ -15,9 +20,11 @@ test "each lane rolls its own battle's dice, and only where the mask is on" (
 ) {
   var rng = random.new(from), rows = seeded(from, 10)
   (first, second) = (random_rows.one(edit rng), random_rows.one(edit rng))
-  face(edit rows, size, first, sides)
-  draw(edit rows, size + 20, first, [false; 3])
-  total(edit rows, size + 10, second, 1, 20)
+  rows[mask] = first
+  face(edit rows, size, mask, sides)
+  draw(edit rows, size + 20, mask, [false; 3])
+  rows[mask] = second
+  total(edit rows, size + 10, mask, 1, 20)
   for lane in random_rows.lanes {
     var own = Dice(from, 10 + lane)
     if row.is_on(first, lane) {
@@ -35,18 +42,18 @@ test "each lane rolls its own battle's dice, and only where the mask is on" (
 test "several dice are added up" {
   (count, sides) = each((9, 6), (3, 1), (5, 2), (30, 1000))
   var rows = seeded(1, 1)
-  total(edit rows, size, row.on, count, sides)
+  total(edit rows, size, all, count, sides)
   for lane in random_rows.lanes {
     var own = Dice(1, 1 + lane), expected = 0
     for _ in 0..count { expected += own.roll(sides) }
-    expect row.number(rows[size..], lane) + count == expected and of(rows, lane) == own
+    expect row.number(rows[size..mask], lane) + count == expected and of(rows, lane) == own
   }
 }
 
 // Gives the lanes dice that will draw words near where a face changes, and tries a lane at a time.
 // Otherwise one lane's doubt would cover for another's wrong guess.
 fn try_near_edges(edit rng: Rng, sides: Sides, tries: Int) {
-  var rows = List.filled(size + 20 + common_rows, row.off), words = List<Int>()
+  var rows = blank(), words = List<Int>()
   for lane in 0..tries {
     edge = (rng.below(sides) << 32).ceil_div(sides)
     word = u32.wrap(edge + if lane < 2 { lane - 1 } else { rng.between(-1 << rough, 8 << rough) })
@@ -67,7 +74,8 @@ fn try_near_edges(edit rng: Rng, sides: Sides, tries: Int) {
   }
 
   for lane, word in words {
-    (mask, bits) = (row.of(k => u32(Int(k == lane))), sides.bit_width())
+    rows[mask] = row.of(k => u32(Int(k == lane)))
+    bits = sides.bit_width()
     face(edit rows, size, mask, sides)
     expect row.number(rows[size..size + 10], lane) == (word * sides) >> 32
     if Common.covering(sides) is some(die) {
@@ -97,9 +105,9 @@ test "each lane can have its own die" (from: u64) {
   var rng = random.new(from), rows = seeded(from, 1)
   bits = rng.between(2, 7)
   for bit in 0..bits { rows[size + bit] = random_rows.one(edit rng) }
-  first = roll_own_die(edit rows, row.on, size, bits)
+  first = roll_own_die(edit rows, all, size, bits)
   for lane in random_rows.lanes {
-    sides = Sides.of(row.number(rows[size..], lane)) else continue
+    sides = Sides.of(row.number(rows[size..mask], lane)) else continue
     var own = Dice(from, 1 + lane)
     expect row.number(rows[first..first + bits], lane) + 1 == own.roll(sides)
   }

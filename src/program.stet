@@ -68,12 +68,12 @@ pub simd fn Program.run(self, edit rows: [Row], from: Int, to: Int) {
     match step {
       :gates(first, end) => @run_gates(edit rows, first, end)
       :add(first, end) => @add(edit rows, first, end)
-      :face(out, mask, sides) => lane_dice.face(edit rows, out, rows[mask], Sides(sides))
+      :face(out, mask, sides) => lane_dice.face(edit rows, out, mask, Sides(sides))
       :draw(out, mask, wanted) => if row.is_any_on(rows[mask]) {
-        lane_dice.draw(edit rows, out, rows[mask], wanted)
+        lane_dice.draw(edit rows, out, mask, wanted)
       }
       :total(out, mask, count, sides) => if row.is_any_on(rows[mask]) {
-        lane_dice.total(edit rows, out, rows[mask], count, Sides(sides))
+        lane_dice.total(edit rows, out, mask, count, Sides(sides))
       }
       :any(out, mask, column) => targets.any(edit rows, out, mask, column)
       :count(out, column) => targets.count(edit rows, out, column)

@@ -30,8 +30,27 @@ pub inline fn unless(x: Row, y: Row) -> Row { of(k => x[k] & ~y[k]) }
 pub inline fn differ(x: Row, y: Row) -> Row { of(k => x[k] ^ y[k]) }
 pub inline fn inverse(x: Row) -> Row { of(k => ~x[k]) }
 
+// Says that the rows are the same in every lane where the mask is off.
+pub spec fn agree_outside(mask: Row, x: Row, y: Row) -> Bool {
+  every k in 0..words { x[k] & ~mask[k] == y[k] & ~mask[k] }
+}
+
 pub inline fn select(mask: Row, if_on: Row, if_off: Row) -> Row {
   of(k => (mask[k] & if_on[k]) | (~mask[k] & if_off[k]))
+}
+
+// Flips the row's bits in the lanes where both `change` and the mask are on.
+pub inline fn flipped(row: Row, change: Row, mask: Row) -> Row {
+  claim agree_outside(mask, result, row)
+
+  of(k => row[k] ^ (change[k] & mask[k]))
+}
+
+// Sets the row's bits in the lanes where the mask is on, and `also` is.
+pub inline fn store(edit row: Row, value: Row, mask: Row, also: Row = on) {
+  claim agree_outside(mask, row, old row)
+
+  row = select(both(mask, also), value, row)
 }
 
 // These two are the low and the high bit of x + y + z.

@@ -20,6 +20,8 @@ pub fn Tally.wins(self, side: Side) -> Int {
 
 // Counts the battles that have ended in these lanes.
 fn Tally.count(edit self, batch: Batch, lanes: Row) {
+  claim @battles == old @battles + row.count(lanes)
+
   battles = row.count(lanes)
   hero_wins = row.count(row.both(lanes, batch.wins(:heroes)))
   monster_wins = row.count(row.both(lanes, batch.wins(:monsters)))

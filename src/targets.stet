@@ -59,15 +59,34 @@ pub simd fn scatter(
   when: Place,
   from: Place,
 ) {
+  // It changes nothing in the other battles, and only this column's rows in any.
+  claim rows.size == (old rows).size
+  claim every at in 0..rows.size {
+    row.agree_outside((old rows)[when], rows[at], (old rows)[at])
+  }
+
+  claim every at in 0..rows.size {
+    if at < column.first or at >= column.at(Int(column.fighters) - 1) + size {
+      rows[at] == (old rows)[at]
+    }
+  }
+
   changed = copy rows[when]
   if not row.is_any_on(changed) { return }
   sized(size, n => {
     var values = [row.off; most_rows]
     for i in 0..n { values[i] = rows[from + i] }
     for fighter in 0..column.fighters {
-      (mask, first) = (row.both(rows[masks + fighter], changed), column.at(fighter))
+      invariant every at in 0..rows.size { row.agree_outside(changed, rows[at], (old rows)[at]) }
+
+      (is_target, first) = (copy rows[masks + fighter], column.at(fighter))
       edit own = rows[first..first + n]
-      for i in 0..n { own[i] = row.select(mask, values[i], own[i]) }
+      spec before = own
+      for i in 0..n {
+        invariant every at in 0..n { row.agree_outside(changed, own[at], before[at]) }
+
+        row.store(edit own[i], values[i], changed, is_target)
+      }
     }
   })
 }
@@ -180,7 +199,7 @@ pub simd fn count(edit rows: [Row], out: Place, column: Column) {
 pub simd fn keep_random(edit rows: [Row], masks: Place, group: Place, fighters: u32, spare: Place) {
   mask = copy rows[group]
   count(edit rows, spare, Column { first: masks, stride: 1, fighters })
-  face = lane_dice.roll_own_die(edit rows, mask, spare, fighters.bit_width())
+  face = lane_dice.roll_own_die(edit rows, group, spare, fighters.bit_width())
 
   // Each candidate takes 1 from the face, and the one that takes it below 0 is kept.
   sized(fighters.bit_width(), bits => {
