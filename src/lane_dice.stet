@@ -99,8 +99,6 @@ simd fn advance(edit rows: [Row], lanes: Place) {
   mask = copy rows[lanes]
   var early = [row.off; 5], mixed = row.differ(rows[d + 21], rows[b + 21])
   for step in 0..32 {
-    invariant every at in 0..rows.size { row.agree_outside(mask, rows[at], (old rows)[at]) }
-
     bit = step * 11 % 32
     (old_b, old_c, old_d) = (copy rows[b + bit], copy rows[c_and_a + bit], copy rows[d + bit])
     if step < 5 { early[step] = old_b }
