@@ -16,8 +16,7 @@ pub const off: Wire = 0
 pub const on: Wire = 1
 
 // A `gate` and the columns of a sum are as in program. A later column's c is the one before it. A
-// `draw` or `total` is the step for a roll, and its a is the mask. A `held` bit is already in a
-// row.
+// `roll` stands for the steps of a draw, and its a is their mask. A `held` bit is already in a row.
 type Kind = held | gate | first_column | column | roll
 
 // Nodes run in this order: after so many draws, then so many sums, and then so many gates. That

@@ -153,8 +153,9 @@ fn Compiler.natural(edit self, subject: Subject, amount: fn(Fighter) -> Int) -> 
   binary.of(low, bits, low, high)
 }
 
-// Calls `visit` with where the fighter has each effect that gives it some of a trait, and how much.
-fn Compiler.each_boost(
+// Returns, for each effect that gives some of a trait, where the fighter has it and how much it
+// gives.
+fn Compiler.boosts(
   edit self,
   subject: Subject,
   path: Path,
@@ -180,7 +181,7 @@ fn Compiler.each_boost(
 fn Compiler.has_trait(edit self, subject: Subject, path: Path, holds: fn(Traits) -> Bool) -> Wire {
   by_nature = @natural(subject, fighter => Int(holds(fighter.traits)))
   var mask = binary.bits_above(edit @code, by_nature, 0, 1)[0]
-  for (has_it, _) in @each_boost(subject, path, traits => Int(holds(traits))) {
+  for (has_it, _) in @boosts(subject, path, traits => Int(holds(traits))) {
     mask = @code.either(mask, has_it)
   }
 
@@ -196,7 +197,7 @@ fn Compiler.stat(edit self, subject: Subject, stat: Stat, scene: Scene, path: Pa
     :max_hp => @natural(subject, fighter => fighter.max_hp)
     :armor | :attack | :power => {
       var total = @natural(subject, fighter => fighter.traits.bonus(stat))
-      for (has_it, bonus) in @each_boost(subject, path, traits => traits.bonus(stat)) {
+      for (has_it, bonus) in @boosts(subject, path, traits => traits.bonus(stat)) {
         boost = binary.select(edit @code, has_it, binary.constant(bonus), binary.constant(0))
         total = binary.add(edit @code, total, boost)
       }

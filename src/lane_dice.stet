@@ -1,4 +1,4 @@
-// Every lane's `Dice`, with a row for each of their 128 bits. They take up a machine's first rows.
+// Every lane's `Dice`, with a row for each of their 128 bits. They take up a batch's first rows.
 //
 // A face hardly ever depends on the low bits of the word that's drawn. So it's first worked out
 // from the high bits alone, and only if that leaves any lane in doubt is it done again with all of

@@ -7,5 +7,9 @@ campaign=$(dirname "$0")/../examples/campaign.rules
 "$PROGRAM" report "$campaign" > report
 [ "$(cksum < report)" = '2540996332 22236' ] || { echo 'the report has changed'; exit 1; }
 
+# This many battles take several runs, and most of its pairs are given up partway.
+"$PROGRAM" report "$campaign" -n 100000 -e haunted_keep > report
+[ "$(cksum < report)" = '894450676 1156' ] || { echo 'the long report has changed'; exit 1; }
+
 "$PROGRAM" verify "$campaign" -n 3000 > agreed
 [ "$(grep -c 'both engines agree' agreed)" = 24 ]

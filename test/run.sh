@@ -27,6 +27,12 @@ END
 expect_exit 0 "$PROGRAM" replay duel.rules duel
 expect_text out 'The heroes win after 3 rounds.'
 
+# A report this long is printed an encounter at a time, and has to read the same.
+echo 'encounter rematch { ann vs ann }' >> duel.rules
+for name in duel rematch; do "$PROGRAM" report duel.rules -n 2100000 --no-combos -e $name > $name; done
+expect_exit 0 "$PROGRAM" report duel.rules -n 2100000 --no-combos
+{ cat duel; echo; cat rematch; } | diff - out
+
 expect_exit 2 "$PROGRAM" replay missing duel
 expect_text err 'no such file or folder'
 
