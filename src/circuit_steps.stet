@@ -2,8 +2,6 @@
 // the rows stay in the processor's nearest cache.
 part of circuit
 
-import arrays
-
 // Ends the block, and adds a step after it.
 pub fn Circuit.step(edit self, step: Step) {
   @end_block()
@@ -175,7 +173,8 @@ fn Circuit.add_steps(edit self, order: [Wire], fates: [Fate], rolls: Map<Wire, L
       }
     }
 
-    [a, b, c, d] = arrays.map(inputs, input => @nodes[input].place)
+    (a, b) = (@nodes[inputs[0]].place, @nodes[inputs[1]].place)
+    (c, d) = (@nodes[inputs[2]].place, @nodes[inputs[3]].place)
     if rolls.get(wire) is some(steps) {
       for step in steps {
         @steps.push(match step {

@@ -2,8 +2,6 @@
 // So branches don't depend on each other, and their rolls can share draws.
 part of compiler
 
-import arrays
-
 // A `picked` fighter differs from lane to lane. Its rows are gathered before the block, and
 // scattered after it.
 type Subject = seat(Seat) | picked(Side)
@@ -183,8 +181,8 @@ fn Compiler.commit(edit self, paths: [Path]) {
 
 // These two return the lanes in which a gauge has changed, and what to write to its rows.
 fn Compiler.new_health(edit self, subject: Subject, gauge: Gauge, all: Path) -> (Wire, List<Wire>) {
-  [healed, harmed] =
-    arrays.map([Part.hp, Part.harm], part => all.changes.get(Cell { subject, part })?.mask else off)
+  healed = all.changes.get(Cell { subject, part: :hp })?.mask else off
+  harmed = all.changes.get(Cell { subject, part: :harm })?.mask else off
   if harmed != off { _ = @hurt.push_unique(@side(subject)) }
   (is_standing, hp) = @health(subject, all)
   was_standing = if subject is :seat(_) { @code.read(gauge.first) } else { on }

@@ -3,7 +3,6 @@
 // A face hardly ever depends on the low bits of the word that's drawn. So it's first worked out
 // from the high bits alone, and only if that leaves any lane in doubt is it done again with all of
 // them.
-import hint
 import ./dice { Dice, Sides }
 import ./row { Lane, Place, Row }
 
@@ -72,7 +71,6 @@ inline fn guess_word(edit rows: [Row]) {
 simd fn exact_word(edit rows: [Row]) {
   require rows.size >= size
 
-  hint.no_inline()
   var inner = row.off, outer = row.off
   for bit in 0..32 {
     rows[drawn + (bit + 7) % 32] = row.add(rows[a + bit], rows[d + bit], edit inner)
@@ -95,7 +93,6 @@ simd fn advance(edit rows: [Row], lanes: Place) {
     row.agree_outside((old rows)[lanes], rows[at], (old rows)[at])
   }
 
-  hint.no_inline()
   mask = copy rows[lanes]
   var early = [row.off; 5], mixed = row.differ(rows[d + 21], rows[b + 21])
   for step in 0..32 {
@@ -162,7 +159,6 @@ inline fn scale(edit rows: [Row], sides: Sides, lowest: Int) -> Int {
 simd fn find_face(edit rows: [Row], mask: Place, sides: Sides) -> Int {
   require rows.size >= size
 
-  hint.no_inline()
   guess_word(edit rows)
   scaled = scale(edit rows, sides, rough)
   first = scaled + 33 - sides.bit_width()

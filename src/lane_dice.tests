@@ -1,4 +1,3 @@
-import arrays
 import random { Rng }
 import ./random_rows
 
@@ -10,7 +9,9 @@ fn blank() -> List<Row> { List.filled(all, row.off) + [row.on] }
 
 fn seeded(from: u64, first: Int) -> List<Row> {
   var rows = blank()
-  seed(edit rows, from, first, arrays.filled_by(j => row.of(k => u32(j * row.words + k))))
+  var tags = [row.off; 32]
+  for j, edit tag in tags { tag = row.of(k => u32(j * row.words + k)) }
+  seed(edit rows, from, first, tags)
   rows
 }
 
@@ -80,7 +81,7 @@ fn try_near_edges(edit rng: Rng, sides: Sides, tries: Int) {
     expect row.number(rows[size..size + 10], lane) == (word * sides) >> 32
     if Common.covering(sides) is some(die) {
       var after = copy rows
-      draw(edit after, size + 20, mask, arrays.map([0, 1, 2], at => at == Int(die)))
+      draw(edit after, size + 20, mask, [die is :d8, die is :d12, die is :d20])
       end = size + 20 + die.first + face_bits(die.sides)
       expect row.number(after[end - face_bits(sides)..end], lane) == (word * sides) >> 32
     }
