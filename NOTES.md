@@ -6,6 +6,8 @@
   parts suggest. README.md has the arithmetic. Three abilities that need each other show up as pairs.
 - SPEC.md says that an ability whose condition is false changes nothing. A condition that rolled
   dice would change the battle's later rolls, so the language refuses dice in a `when`.
+- SPEC.md says that finished battles sit idle. Here they do until half of their batch has ended, and
+  then the others are regrouped into full batches. I read that as allowed, and it changes no result.
 
 ## Rules that must always hold
 1. A battle ends exactly as it would if it were fought alone, by the plain interpreter, whichever
@@ -34,3 +36,5 @@
   0.1% of never or always count as 0.1% or 99.9% on the S-curve.
 - Only the first mistake in a file is reported, and a file with no encounters is a mistake.
 - `replay` holds its whole story in memory, at a few hundred bytes a round or more.
+- `report` prints its encounters in groups, when a whole group is done. That's 40 at a time at 100,000
+  battles, and one at a time above 2 million.

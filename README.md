@@ -122,21 +122,37 @@ with it, nothing can show, so test a pair in a close fight.
 
 ## How it works
 
-src/compiler.stet turns a matchup into masked steps, which src/machine.stet runs on 64 battles at a
-time, one in each vector lane, until the last has ended. src/plain.stet is the plain interpreter. On
-one AVX-512 core, 400,000 of the example's battles take about 0.4 s, against about 7 s in the
-interpreter, and batches are spread over all cores.
+src/compiler.stet turns a matchup into masked steps, which src/program.stet runs on 512 battles at a
+time. src/plain.stet is the plain interpreter.
+
+- **A row holds one bit of each battle** (src/row.stet), and a number gets only the rows that its
+  range needs. So formulas compile to logic gates (src/binary.stet and src/circuit.stet).
+- **Dice cost the most,** and as much for one battle as for all. So branches that exclude each other
+  share their draws, and a face is worked out from a word's high bits, and only again from all of
+  them if it's in doubt (src/lane_dice.stet).
+- **Finished battles sit idle** until half of a batch has ended. The rest then wait for others to
+  fill a batch with (src/bench.stet).
+- **Matchups are spread over all cores,** and a pair's is stopped once no result could get it
+  flagged.
+
+examples/campaign.rules is the load for timing. Its full report at `-n 100000` fights some 30
+million battles, and takes about 2.5 s and 7 MB on four AVX-512 cores, or about twice as long with
+AVX2 only. On one core, 400,000 of the swamp's battles take about 0.05 s, against about 7 s in the
+interpreter. Up to 512 battles cost about as much as one, so a handful of very long ones gain
+nothing.
 
 ## What's proved, and what's tested
 
 Proved:
-- A masked store changes only its own row, and only in the battles where its mask is on. A masked
-  roll leaves the other battles' dice alone. That the compiler picks the right masks is only tested.
+- The step that writes to a picked target changes nothing in the battles where its mask is off, and
+  no row outside the run that it's given. Moving the dice on leaves the other battles' dice alone.
+  That these two do their jobs, that the compiler picks the right masks, and that the gates which
+  make every other change keep to them, is only tested.
 - The plain interpreter's dice always show a face from 1 to their number of sides.
 - For each arithmetic operator, the range that the overflow check works out holds every possible
   answer. The ranges of stats, and the walk over a file's formulas, are only tested.
-- A tally's wins, losses and draws add up to its count of battles. That this is the count you asked
-  for is only tested.
+- A tally's wins, losses and draws add up to its count of battles, since a draw is whatever isn't a
+  win. That the wins are right, and that this is the count you asked for, is only tested.
 
 Only tested:
 - Both engines end each battle alike, in outcome, rounds, hit points, effects and dice. That's tried
@@ -144,5 +160,7 @@ Only tested:
 - An ability whose condition is false changes nothing, and the combat rules give the endings that
   were worked out by hand, draws at the limit among them.
 - The dice are fair, the margins match published ones, and the number of cores changes nothing.
-- Planted pairs are flagged, while luck and unrelated boosts aren't.
+- Planted pairs are flagged, while luck and unrelated boosts aren't. A pair that's given up partway
+  couldn't have been flagged.
+- The campaign's report is the one that the first, simpler engine printed.
 - Mistakes get a message with their place.
