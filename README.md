@@ -138,8 +138,8 @@ time. src/plain.stet is the plain interpreter.
 examples/campaign.rules is the load for timing. Its full report at `-n 100000` fights some 30
 million battles, and takes about 2.5 s and 7 MB on four AVX-512 cores, or about twice as long with
 AVX2 only. On one core, 400,000 of the swamp's battles take about 0.05 s, against about 7 s in the
-interpreter. Up to 512 battles cost about as much as one, so a handful of very long ones gain
-nothing.
+interpreter. Up to 512 battles cost about as much as one, so a lone battle of a million rounds
+takes most of a second.
 
 ## What's proved, and what's tested
 
