@@ -35,7 +35,7 @@ troll_in_the_rain: a pushover
 |-|-|
 | `report FILE` | Reports every encounter, or one with `-e NAME`. `-n` sets the battles per matchup (10,000), `--threshold` the points that flag a pair (10), and `--no-combos` leaves out the abilities. |
 | `replay FILE ENCOUNTER` | Tells one of the report's battles blow by blow. `--battle N` says which. |
-| `verify FILE` | Fights `-n` battles of each encounter in both engines, and compares their endings. |
+| `verify FILE` | Fights `-n` battles of each encounter in both engines, and checks that each ends just once, and alike. |
 
 Each takes `--seed N`. The exit code is 1 for a mistake in the file, 2 for a wrong argument or a file
 that can't be read, 3 if output was lost, and 4 if `verify` finds a difference.

@@ -172,25 +172,55 @@ pub inline fn fold_runs<T: Owned + Copy>(
   )
 }
 
-// Fights battles 1 to `battles` in both engines, and returns the first that they end differently.
-pub fn first_difference(matchup: Matchup, compiled: Compiled, seed: u64, battles: Int) -> Int? {
-  nothing_yet: Int? = none
+pub type Fault = ends_differently | dropped | fought_too_often
+pub data Difference { battle: Int, fault: Fault }
+
+// Fights battles 1 to `battles` in both engines, and returns the first that the vector engine
+// doesn't end exactly once, and as the plain one does.
+pub fn first_difference(
+  matchup: Matchup,
+  compiled: Compiled,
+  seed: u64,
+  battles: Int,
+) -> Difference? {
+  nothing_yet: Difference? = none
   fold_runs(
     battles,
     4 * size,
     nothing_yet,
-    (edit found, skipped, count) => fight(compiled, seed, skipped + 1, count, (batch, ended) => {
-      var lanes = List<Lane>()
-      row.each_lane(ended, lane => lanes.push(lane))
-      differs = parallel.map(
-        lanes,
-        lane => batch.ending(lane) != plain.fight(matchup, Dice(seed, batch.battle(lane))),
-      )
-
-      for at, lane in lanes {
-        if differs[at] { found = min(batch.battle(lane), found else Int.max_value()) }
-      }
-    }),
+    (edit found, skipped, count) => {
+      found = found else difference_in_run(matchup, compiled, seed, skipped + 1, count)
+    },
     (edit found, take later) => { found = found else later },
   )
+}
+
+fn difference_in_run(
+  matchup: Matchup,
+  compiled: Compiled,
+  seed: u64,
+  first: Int,
+  count: RunSize,
+) -> Difference? {
+  var found = List<Difference>(), awaited = Set.of(List.filled_by(count, at => first + at))
+  fight(compiled, seed, first, count, (batch, ended) => {
+    var lanes = List<Lane>()
+    row.each_lane(ended, lane => lanes.push(lane))
+    differs = parallel.map(
+      lanes,
+      lane => batch.ending(lane) != plain.fight(matchup, Dice(seed, batch.battle(lane))),
+    )
+
+    for at, lane in lanes {
+      battle = batch.battle(lane)
+      if not awaited.swap_remove(battle) {
+        found.push(Difference { battle, fault: :fought_too_often })
+      } else if differs[at] {
+        found.push(Difference { battle, fault: :ends_differently })
+      }
+    }
+  })
+
+  for battle in awaited { found.push(Difference { battle, fault: :dropped }) }
+  found.min_by(difference => difference.battle)
 }

@@ -2,6 +2,7 @@ import random
 import ./cases
 import ./parse
 import ./random_rules
+import ./targets
 
 // The plain interpreter is slow, so most tests only fight this many battles.
 const few = 64
@@ -27,7 +28,7 @@ test "battles end as they were worked out by hand" {
   expect ending == plain.fight(matchup, Dice(1, 6))
 }
 
-fn difference_in(source: Str, seed: u64, battles: Int) -> Int? {
+fn difference_in(source: Str, seed: u64, battles: Int) -> Difference? {
   book = parse.bestiary(source)
   matchup = Matchup(book, book.encounters[0])
   first_difference(matchup, compiler.compile(matchup), seed, battles)
@@ -83,7 +84,36 @@ test "a difference is noticed" {
   book = parse.bestiary(`hero a { hp 1 }; encounter e { a vs a; rounds 2 }`)
   matchup = Matchup(book, book.encounters[0])
   shorter = compiler.compile(Matchup { ..matchup, round_limit: 1 })
-  expect first_difference(matchup, shorter, 1, 3 * size) == 1
+  expect first_difference(matchup, shorter, 1, 3 * size)
+    == Difference { battle: 1, fault: :ends_differently }
+}
+
+// Compares the engines on a duel, with one more step that copies a row as each batch starts.
+fn difference_if_copied(battles: Int, to_and_from: fn(Compiled) -> (u32, u32)) -> Difference? {
+  book = parse.bestiary(`hero a { hp 1 }; encounter e { a vs a; rounds 2 }`)
+  matchup = Matchup(book, book.encounters[0])
+  var compiled = compiler.compile(matchup)
+  (to, from) = to_and_from(compiled)
+  source = targets.Column { first: from, stride: 1, fighters: 1 }
+  compiled.program.steps.insert(0, :any(to, compiled.always, source))
+  compiled.lap += 1
+  for edit step in compiled.program.steps {
+    if step is :skip_unless_both(x, y, end) { step = :skip_unless_both(x, y, end + 1) }
+  }
+
+  first_difference(matchup, compiled, 1, battles)
+}
+
+test "a battle that's dropped or fought twice is noticed, though every ending is right" {
+  expect difference_if_copied(9, code => (code.layout.running, code.layout.running)) is none
+
+  // Only the lanes that have an odd tag run.
+  expect difference_if_copied(9, code => (code.layout.running, u32(layout.tags)))
+    == Difference { battle: 1, fault: :dropped }
+
+  // The spare lanes run too, and they have the first battle's dice.
+  expect difference_if_copied(9, code => (code.layout.running, code.always))
+    == Difference { battle: 1, fault: :fought_too_often }
 }
 
 test "an ability whose condition is false changes nothing, not even the dice" (seed: u64) {

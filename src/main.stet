@@ -126,12 +126,21 @@ fn print_replay(book: Bestiary, name: Str, options: Replay) {
   print(story.tell(matchup, events, ending))
 }
 
+fn complaint(difference: batch.Difference, encounter: Str) -> Text {
+  battle = "battle {difference.battle} of {encounter}"
+  match difference.fault {
+    :ends_differently => "the engines end {battle} differently"
+    :dropped => "the vector engine never ends {battle}"
+    :fought_too_often => "the vector engine fights {battle} too often"
+  }
+}
+
 fn verify(book: Bestiary, options: Verify) {
   for encounter in choose(book, none) {
     matchup = Matchup(book, encounter)
     compiled = compiler.compile(matchup)
-    if batch.first_difference(matchup, compiled, options.seed, options.battles) is some(battle) {
-      fail failure(:disagreement, "the engines end battle {battle} of {encounter.name} differently")
+    if batch.first_difference(matchup, compiled, options.seed, options.battles) is some(found) {
+      fail failure(:disagreement, complaint(found, encounter.name))
     }
 
     print("{encounter.name}: both engines agree on {options.battles.with_noun("battle")}\n")

@@ -95,6 +95,14 @@ test "the engines agree on the example bestiary" with scenarios {
   })
 }
 
+test "verify says what went wrong with a battle" {
+  expect batch.Fault.all.map(fault => complaint(batch.Difference { battle: 7, fault }, "ford")) == [
+    "the engines end battle 7 of ford differently",
+    "the vector engine never ends battle 7 of ford",
+    "the vector engine fights battle 7 of ford too often",
+  ]
+}
+
 test "each trouble has its message and its exit code" with scenarios {
   with_tool(() => {
     write_file("typo.rules", "\u{feff}hero ann \{\r\n  hp 9\r\n  abilities kik\r\n}\r\n")
