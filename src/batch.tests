@@ -7,15 +7,15 @@ import ./targets
 // The plain interpreter is slow, so most tests only fight this many battles.
 const few = 64
 
-// Returns the endings of battles 1 to `battles`.
-fn endings(matchup: Matchup, seed: u64, battles: Int = few) -> List<Ending> {
+// Returns the battles' endings in order, and expects each battle to have just one.
+fn endings(matchup: Matchup, seed: u64, battles: Int = few, first: Int = 1) -> List<Ending> {
   var found = List<(Int, Ending)>()
-  fight(compiler.compile(matchup), seed, 1, battles, (batch, lanes) => {
+  fight(compiler.compile(matchup), seed, first, battles, (batch, lanes) => {
     row.each_lane(lanes, lane => found.push((batch.battle(lane), batch.ending(lane))))
   })
 
   found.sort_by(pair => pair.0)
-  expect found.map(pair => pair.0) == List.filled_by(battles, at => at + 1)
+  expect found.map(pair => pair.0) == List.filled_by(battles, at => first + at)
   found.map(pair => pair.1)
 }
 
@@ -49,6 +49,42 @@ test "the engines agree on numbers at the very limit" {
   expect difference_in(source, 1, few) is none
 }
 
+// Each formula comes to 9, and could come to no more. That takes a bit more than 8 would.
+test "a cooldown or an effect can last as long as its formula could make it" {
+  formula = each(
+    "9",
+    "9d1",
+    "self.hp",
+    "self.max_hp",
+    "self.armor",
+    "self.attack",
+    "self.power",
+    "min(allies, 9)",
+    "allies / 11",
+    "4 + 5d1",
+    "8 - -1",
+    "-3 * -3",
+    "19 / 2",
+    "max(2, 9)",
+    "min(9, 50)",
+  )
+  heroes = if formula.contains("allies") { "ann, 99 post" } else { "ann" }
+  source =
+    `effect strong { armor 7; attack 9; power 10 }; effect sore { each turn { damage self 1 } }; `
+      + `hero post { hp 9; power -1 }; monster wall { hp 9; power -1; each turn { heal self 1 } }; `
+      + `hero ann { hp 9; armor 2; power -1; abilities hex; each turn { apply strong to self for 1 } }; `
+      + "ability hex \{ target first enemy; cooldown {formula}; apply sore to target for {formula} }; "
+      + "encounter e \{ {heroes} vs wall; rounds 13 }"
+  book = parse.bestiary(source)
+
+  // She hexes in rounds 1 and 11, so the wall has had two or three turns since.
+  for ending in endings(Matchup(book, book.encounters[0]), 1, 4) {
+    expect ending.effects.last()?.turns is some(6 | 7)
+  }
+
+  expect difference_in(source, 1, 4) is none
+}
+
 test "a bit of the target's hit points that no damage can change is kept" {
   source = `ability even { target weakest enemy; damage target 3d3 * 2 }; `
     + `hero small { hp 8 }; hero large { hp 45 }; monster orc { hp 8; abilities even }; `
@@ -67,6 +103,48 @@ test "battles that wait on the bench end as they would have, and each just once"
   battles = each(size + 1, 4 * size - 7)
   expect endings(matchup, 1, battles)
     == List.filled_by(battles, at => plain.fight(matchup, Dice(1, at + 1)))
+}
+
+test "a made-up file's battles end the same if they have to wait on the bench" (seed: u64) {
+  var rng = random.new(seed)
+  book = parse.bestiary(random_rules.file(edit rng) + random_rules.sudden_end)
+  var matchup = Matchup(book, book.encounters[0])
+  if rng.chance(0.5) {
+    matchup.fighters.insert(0, book.fighters[book.fighters.size - 1])
+    matchup.hero_count = 1
+  }
+
+  extra = rng.between(1, size)
+
+  // A run of one batch never uses the bench.
+  together = endings(matchup, seed, 2 * size + extra)
+  expect together
+    == endings(matchup, seed, size)
+      + endings(matchup, seed, size, size + 1)
+      + endings(matchup, seed, extra, 2 * size + 1)
+
+  longest = together.find_max_by(ending => ending.rounds) else 0
+  expect together[longest] == plain.fight(matchup, Dice(seed, longest + 1))
+}
+
+test "runs follow each other, and cover just the battles that were asked for" {
+  longest = each(size, 4 * size, 64 * size)
+  battles = each(1, 2, 3, 257, 1000) * longest + each(1 - longest, -size + 1, -1, 0, 1)
+  runs = fold_runs(
+    battles,
+    longest,
+    List<(Int, Int)>(),
+    (edit all, skipped, count) => all.push((skipped, count)),
+    (edit all, take later) => all.append(later),
+  )
+
+  var next = 0
+  for (skipped, count) in runs {
+    expect skipped == next and 1 <= count <= longest
+    next += count
+  }
+
+  expect next == battles
 }
 
 test "a run is ordered by who will go first" {

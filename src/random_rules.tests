@@ -149,3 +149,7 @@ pub fn file(edit rng: Rng) -> Text {
   source
     + "encounter e \{ {roster(edit rng)} vs {roster(edit rng)}; rounds {rng.between(1, 12)} }\n"
 }
+
+// A fighter that falls in a third of its turns. On a side of its own, it makes a batch thin out.
+pub const sudden_end =
+  `hero frail { hp 60; abilities a0, a1; each turn { if d3 == 1 { damage self 60 } } }`

@@ -42,6 +42,22 @@ test "rates match odds that can be worked out on paper" {
   expect (quick.monster_wins - 2500).abs() < 140
 }
 
+test "a tally of several runs is that of its batches, fought one at a time" {
+  book = parse.bestiary(
+    `ability jab { target first enemy; damage target d4 - 1 }; hero ann { hp 3; abilities jab }; `
+      + `encounter e { ann vs ann; rounds 3 }`
+  )
+  compiled = compiler.compile(Matchup(book, book.encounters[0]))
+  battles = 2 * longest_run + 77
+  var expected = Tally {}
+  for skipped in 0..battles by batch.size {
+    expected = expected.plus(of_some(compiled, 1, 5 + skipped, min(batch.size, battles - skipped)))
+  }
+
+  expect of_some(compiled, 1, 5, battles) == expected
+  expect expected.battles == battles and expected.draws > 0
+}
+
 test "wins are counted in full, unless there are too few" {
   book = parse.bestiary(
     `ability kill { target first enemy; damage target 1 }; hero ann { hp 1; abilities kill }; `
