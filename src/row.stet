@@ -24,11 +24,57 @@ pub inline fn of(word: fn(Word) -> u32) -> Row {
   row
 }
 
-pub inline fn both(x: Row, y: Row) -> Row { of(k => x[k] & y[k]) }
-pub inline fn either(x: Row, y: Row) -> Row { of(k => x[k] | y[k]) }
-pub inline fn unless(x: Row, y: Row) -> Row { of(k => x[k] & ~y[k]) }
-pub inline fn differ(x: Row, y: Row) -> Row { of(k => x[k] ^ y[k]) }
-pub inline fn inverse(x: Row) -> Row { of(k => ~x[k]) }
+// The claims are about one battle at a time. This is its bit of a row.
+pub spec fn bit(row: Row, lane: Lane) -> Bool {
+  opaque
+  (row[lane % words] >> (lane / words)) & 1 == 1
+}
+
+pub spec fn digit(row: Row, lane: Lane) -> Int { Int(bit(row, lane)) }
+
+pub spec fn bit_at(rows: [Row], place: Int, lane: Lane) -> Bool {
+  0 <= place < rows.size and bit(rows[place], lane)
+}
+
+// Says that only these rows may have changed.
+pub spec fn same_but(now: [Row], was: [Row], first: Int, size: Int) -> Bool {
+  now.size == was.size
+    and every at in 0..was.size { first <= at < first + size or now[at] == was[at] }
+}
+
+pub proof fn constants() {
+  claim every lane: Lane { bit(on, lane) and not bit(off, lane) }
+}
+
+pub inline fn both(x: Row, y: Row) -> Row {
+  claim every lane: Lane { bit(result, lane) == (bit(x, lane) and bit(y, lane)) }
+
+  of(k => x[k] & y[k])
+}
+
+pub inline fn either(x: Row, y: Row) -> Row {
+  claim every lane: Lane { bit(result, lane) == (bit(x, lane) or bit(y, lane)) }
+
+  of(k => x[k] | y[k])
+}
+
+pub inline fn unless(x: Row, y: Row) -> Row {
+  claim every lane: Lane { bit(result, lane) == (bit(x, lane) and not bit(y, lane)) }
+
+  of(k => x[k] & ~y[k])
+}
+
+pub inline fn differ(x: Row, y: Row) -> Row {
+  claim every lane: Lane { bit(result, lane) == (bit(x, lane) != bit(y, lane)) }
+
+  of(k => x[k] ^ y[k])
+}
+
+pub inline fn inverse(x: Row) -> Row {
+  claim every lane: Lane { bit(result, lane) != bit(x, lane) }
+
+  of(k => ~x[k])
+}
 
 // Says that the rows are the same in every lane where the mask is off.
 pub spec fn agree_outside(mask: Row, x: Row, y: Row) -> Bool {
@@ -36,12 +82,19 @@ pub spec fn agree_outside(mask: Row, x: Row, y: Row) -> Bool {
 }
 
 pub inline fn select(mask: Row, if_on: Row, if_off: Row) -> Row {
+  claim every lane: Lane {
+    bit(result, lane) == if bit(mask, lane) { bit(if_on, lane) } else { bit(if_off, lane) }
+  }
+
   of(k => (mask[k] & if_on[k]) | (~mask[k] & if_off[k]))
 }
 
 // Flips the row's bits in the lanes where both `change` and the mask are on.
 pub inline fn flipped(row: Row, change: Row, mask: Row) -> Row {
   claim agree_outside(mask, result, row)
+  claim every lane: Lane {
+    (bit(result, lane) != bit(row, lane)) == (bit(change, lane) and bit(mask, lane))
+  }
 
   of(k => row[k] ^ (change[k] & mask[k]))
 }
@@ -49,26 +102,49 @@ pub inline fn flipped(row: Row, change: Row, mask: Row) -> Row {
 // Sets the row's bits in the lanes where the mask is on, and `also` is.
 pub inline fn store(edit row: Row, value: Row, mask: Row, also: Row = on) {
   claim agree_outside(mask, row, old row)
+  claim every lane: Lane {
+    bit(row, lane)
+      == if bit(mask, lane) and bit(also, lane) { bit(value, lane) } else { bit(old row, lane) }
+  }
 
   row = select(both(mask, also), value, row)
 }
 
 // These two are the low and the high bit of x + y + z.
-pub inline fn parity(x: Row, y: Row, z: Row) -> Row { of(k => x[k] ^ y[k] ^ z[k]) }
+pub inline fn parity(x: Row, y: Row, z: Row) -> Row {
+  claim every lane: Lane {
+    bit(result, lane) == ((bit(x, lane) != bit(y, lane)) != bit(z, lane))
+  }
+
+  of(k => x[k] ^ y[k] ^ z[k])
+}
 
 pub inline fn majority(x: Row, y: Row, z: Row) -> Row {
+  claim every lane: Lane {
+    bit(result, lane) == (digit(x, lane) + digit(y, lane) + digit(z, lane) >= 2)
+  }
+
   of(k => (x[k] & y[k]) | (z[k] & (x[k] | y[k])))
 }
 
 // Returns that bit of `x + y + carry`, and moves the carry on. It gets the carry from the answer,
 // so that y's register is free to be overwritten.
 pub inline fn add(x: Row, y: Row, edit carry: Row) -> Row {
+  claim every lane: Lane {
+    digit(result, lane) + 2 * digit(carry, lane)
+      == digit(x, lane) + digit(y, lane) + digit(old carry, lane)
+  }
+
   sum = parity(x, y, carry)
   carry = of(k => (x[k] & carry[k]) | (~sum[k] & (x[k] | carry[k])))
   sum
 }
 
-pub inline fn is_any_on(row: Row) -> Bool { masks.bitmask_x16(k => row[k] != 0) != 0 }
+pub inline fn is_any_on(row: Row) -> Bool {
+  claim result or every lane: Lane { not bit(row, lane) }
+
+  masks.bitmask_x16(k => row[k] != 0) != 0
+}
 
 pub simd fn count(row: Row) -> Int {
   var total = 0
@@ -76,7 +152,11 @@ pub simd fn count(row: Row) -> Int {
   total
 }
 
-pub fn is_on(row: Row, lane: Lane) -> Bool { (row[lane % words] >> (lane / words)) & 1 == 1 }
+pub fn is_on(row: Row, lane: Lane) -> Bool {
+  claim result == bit(row, lane)
+
+  (row[lane % words] >> (lane / words)) & 1 == 1
+}
 
 // Returns a row that's on in its first `lanes` lanes.
 pub fn first_lanes(lanes: Int) -> Row {

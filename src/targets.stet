@@ -1,12 +1,24 @@
 // Picks a target in each lane, and moves rows to and from it. A team has a mask for each of its
 // fighters, at `masks`. Those start as the candidates, and a pick leaves one on in each lane.
 import ./lane_dice
-import ./row { Place, Row }
+import ./row { Lane, Place, Row, bit_at, same_but }
 
 // The same rows of each of a run of fighters.
 pub data Column { first: Place, stride: u32, fighters: u32 }
 
 inline fn Column.at(self, fighter: Int) -> Int { Int(@first) + fighter * @stride }
+
+// Says that `size` rows of each fighter overlap neither each other nor the team's masks.
+inline fn Column.is_apart(self, size: Int, masks: Place) -> Bool {
+  size <= @stride and (@at(Int(@fighters) - 1) + size <= masks or Int(masks) + @fighters <= @first)
+}
+
+spec fn Column.place(self, fighter: Int, i: Int) -> Int { @first + fighter * @stride + i }
+
+// Says that the masks have picked this fighter in this battle, and no other.
+spec fn is_only(rows: [Row], masks: Int, fighters: Int, target: Int, lane: Lane) -> Bool {
+  every fighter in 0..fighters { bit_at(rows, masks + fighter, lane) == (fighter == target) }
+}
 
 // The loops keep this many of a fighter's rows in registers. Their size has to be a literal for
 // that, so each function that's `sized` gets a copy for each size.
@@ -30,24 +42,82 @@ inline fn sized(size: Int, work: fn(Int)) {
 
 // Returns the lanes in which any of the fighters' first rows is on.
 pub simd fn any(edit rows: [Row], out: Place, mask: Place, column: Column) {
+  claim same_but(rows, old rows, out, 1)
+  claim every lane: Lane {
+    bit_at(rows, out, lane)
+      == (bit_at(old rows, mask, lane)
+        and any fighter in 0..column.fighters { bit_at(old rows, column.place(fighter, 0), lane) })
+  }
+
+  proof row.constants()
   var found = row.off
-  for fighter in 0..column.fighters { found = row.either(found, rows[column.at(fighter)]) }
+  for fighter in 0..column.fighters {
+    invariant every lane: Lane {
+      row.bit(found, lane) == any other in 0..fighter { bit_at(rows, column.place(other, 0), lane) }
+    }
+
+    found = row.either(found, rows[column.at(fighter)])
+  }
+
   rows[out] = row.both(found, rows[mask])
 }
 
 // Copies the target's rows to `out`.
 pub simd fn gather(edit rows: [Row], out: Place, masks: Place, column: Column, size: Int) {
-  sized(size, n => {
-    var found = [row.off; most_rows]
-    for fighter in 0..column.fighters {
-      (mask, first) = (rows[masks + fighter], column.at(fighter))
-      own = rows[first..first + n]
-      for i in 0..n { found[i] = row.either(found[i], row.both(own[i], mask)) }
+  claim same_but(rows, old rows, out, size)
+  claim every lane: Lane {
+    every target in 0..column.fighters {
+      every i in 0..size {
+        if is_only(old rows, masks, column.fighters, target, lane) {
+          bit_at(rows, out + i, lane) == bit_at(old rows, column.place(target, i), lane)
+        }
+      }
+    }
+  }
+
+  sized(size, n => gather_sized(edit rows, out, masks, column, n))
+}
+
+inline fn gather_sized(edit rows: [Row], out: Place, masks: Place, column: Column, n: Int) {
+  require 1 <= n <= most_rows
+  claim same_but(rows, old rows, out, n)
+  claim every lane: Lane {
+    every i in 0..n {
+      bit_at(rows, out + i, lane) == any other in 0..column.fighters {
+        bit_at(old rows, masks + other, lane) and bit_at(old rows, column.place(other, i), lane)
+      }
+    }
+  }
+
+  proof row.constants()
+  var found = [row.off; most_rows]
+  for fighter in 0..column.fighters {
+    invariant every lane: Lane {
+      every i in 0..n {
+        row.bit(found[i], lane) == any other in 0..fighter {
+          bit_at(rows, masks + other, lane) and bit_at(rows, column.place(other, i), lane)
+        }
+      }
     }
 
-    edit answer = rows[out..Int(out) + n]
-    for i in 0..n { answer[i] = found[i] }
-  })
+    (mask, first) = (rows[masks + fighter], column.at(fighter))
+    own = rows[first..first + n]
+    spec before = found
+    for i in 0..n {
+      invariant every j in i..n { found[j] == before[j] }
+      invariant every lane: Lane {
+        every j in 0..i {
+          row.bit(found[j], lane)
+            == (row.bit(before[j], lane) or (row.bit(mask, lane) and bit_at(rows, first + j, lane)))
+        }
+      }
+
+      found[i] = row.either(found[i], row.both(own[i], mask))
+    }
+  }
+
+  edit answer = rows[out..Int(out) + n]
+  for i in 0..n { answer[i] = found[i] }
 }
 
 // Copies the rows at `from` to the target, in the lanes where `when` is on.
@@ -59,36 +129,118 @@ pub simd fn scatter(
   when: Place,
   from: Place,
 ) {
-  // It changes nothing in the other battles, and only this column's rows in any.
-  claim rows.size == (old rows).size
-  claim every at in 0..rows.size {
-    row.agree_outside((old rows)[when], rows[at], (old rows)[at])
-  }
+  require column.is_apart(size, masks)
 
-  claim every at in 0..rows.size {
-    if at < column.first or at >= column.at(Int(column.fighters) - 1) + size {
-      rows[at] == (old rows)[at]
-    }
-  }
+  // The target gets the value in its own battles, and nothing else changes in any battle.
+  claim is_scattered(rows, old rows, column, size, masks, (old rows)[when], from, column.fighters)
 
   changed = copy rows[when]
   if not row.is_any_on(changed) { return }
-  sized(size, n => {
-    var values = [row.off; most_rows]
-    for i in 0..n { values[i] = rows[from + i] }
-    for fighter in 0..column.fighters {
-      invariant every at in 0..rows.size { row.agree_outside(changed, rows[at], (old rows)[at]) }
+  sized(size, n => scatter_sized(edit rows, column, n, masks, changed, from))
+}
 
-      (is_target, first) = (copy rows[masks + fighter], column.at(fighter))
-      edit own = rows[first..first + n]
-      spec before = own
-      for i in 0..n {
-        invariant every at in 0..n { row.agree_outside(changed, own[at], before[at]) }
-
-        row.store(edit own[i], values[i], changed, is_target)
+// Where `when` is on, each target among the first `done` fighters has the new value. Every other
+// bit of every battle is as it was.
+spec fn is_scattered(
+  now: [Row],
+  was: [Row],
+  column: Column,
+  size: Int,
+  masks: Int,
+  when: Row,
+  from: Int,
+  done: Int,
+) -> Bool {
+  now.size == was.size
+    and (every lane: Lane {
+      every fighter in 0..done {
+        every i in 0..size {
+          if row.bit(when, lane) and bit_at(was, masks + fighter, lane) {
+            bit_at(now, column.place(fighter, i), lane) == bit_at(was, from + i, lane)
+          }
+        }
+      }
+    })
+    and every lane: Lane {
+      every at in 0..was.size {
+        bit_at(now, at, lane) == bit_at(was, at, lane)
+          or (row.bit(when, lane) and any fighter in 0..done {
+            bit_at(was, masks + fighter, lane)
+              and column.place(fighter, 0) <= at < column.place(fighter, size)
+          })
       }
     }
-  })
+}
+
+inline fn scatter_sized(
+  edit rows: [Row],
+  column: Column,
+  n: Int,
+  masks: Place,
+  changed: Row,
+  from: Place,
+) {
+  proved require 1 <= n <= most_rows, column.is_apart(n, masks)
+  claim is_scattered(rows, old rows, column, n, masks, changed, from, column.fighters)
+
+  var values = [row.off; most_rows]
+  for i in 0..n {
+    invariant every j in 0..i { from + j < rows.size and values[j] == rows[from + j] }
+
+    values[i] = rows[from + i]
+  }
+
+  for fighter in 0..column.fighters {
+    invariant is_scattered(rows, old rows, column, n, masks, changed, from, fighter)
+    invariant every at in 0..rows.size {
+      if masks <= at < masks + column.fighters { rows[at] == (old rows)[at] }
+    }
+
+    (is_target, first) = (copy rows[masks + fighter], column.at(fighter))
+    prove every other in 0..fighter { column.place(other, n) <= first }
+    prove column.first <= first <= column.place(column.fighters - 1, 0)
+    store_all(edit rows, first, n, values, changed, is_target)
+  }
+}
+
+inline fn store_all(
+  edit rows: [Row],
+  first: Int,
+  n: Int,
+  values: [Row; most_rows],
+  mask: Row,
+  also: Row,
+) {
+  claim same_but(rows, old rows, first, n)
+  claim 0 <= first, first + n <= rows.size
+  claim every lane: Lane {
+    every at in first..first + n {
+      bit_at(rows, at, lane)
+        == if row.bit(mask, lane) and row.bit(also, lane) {
+          bit_at(values, at - first, lane)
+        } else {
+          bit_at(old rows, at, lane)
+        }
+    }
+  }
+
+  edit own = rows[first..first + n]
+  spec before = own
+  for i in 0..n {
+    invariant every j in i..n { own[j] == before[j] }
+    invariant every lane: Lane {
+      every j in 0..i {
+        row.bit(own[j], lane)
+          == if row.bit(mask, lane) and row.bit(also, lane) {
+            bit_at(values, j, lane)
+          } else {
+            row.bit(before[j], lane)
+          }
+      }
+    }
+
+    row.store(edit own[i], values[i], mask, also)
+  }
 }
 
 // The rest of these only change the masks in the lanes of `group`.
