@@ -36,6 +36,38 @@ pub spec fn bit_at(rows: [Row], place: Int, lane: Lane) -> Bool {
   0 <= place < rows.size and bit(rows[place], lane)
 }
 
+// The battle's number in `size` rows, whose lowest bit is at `first`.
+pub spec fn value(rows: [Row], first: Int, size: Int, lane: Lane) -> Int {
+  claim 0 <= result < 1 << max(size, 0)
+
+  if size <= 0 { return 0 }
+  value(rows, first, size - 1, lane) + worth(bit_at(rows, first + size - 1, lane), size - 1)
+}
+
+pub spec fn worth(is_set: Bool, position: Int) -> Int {
+  if is_set and position >= 0 { 1 << position } else { 0 }
+}
+
+pub proof fn same_value(xs: [Row], x: Int, ys: [Row], y: Int, size: Int, lane: Lane) {
+  about value(xs, x, size, lane), value(ys, y, size, lane)
+  claim if every i in 0..size { bit_at(xs, x + i, lane) == bit_at(ys, y + i, lane) } {
+    value(xs, x, size, lane) == value(ys, y, size, lane)
+  }
+}
+
+pub proof fn zero_value(rows: [Row], first: Int, size: Int, lane: Lane) {
+  claim if every i in 0..size { not bit_at(rows, first + i, lane) } {
+    value(rows, first, size, lane) == 0
+  }
+}
+
+pub proof fn full_value(rows: [Row], first: Int, size: Int, lane: Lane) {
+  require size >= 0
+  claim if every i in 0..size { bit_at(rows, first + i, lane) } {
+    value(rows, first, size, lane) == (1 << size) - 1
+  }
+}
+
 // Says that only these rows may have changed.
 pub spec fn same_but(now: [Row], was: [Row], first: Int, size: Int) -> Bool {
   now.size == was.size
@@ -100,14 +132,14 @@ pub inline fn flipped(row: Row, change: Row, mask: Row) -> Row {
 }
 
 // Sets the row's bits in the lanes where the mask is on, and `also` is.
-pub inline fn store(edit row: Row, value: Row, mask: Row, also: Row = on) {
+pub inline fn store(edit row: Row, bits: Row, mask: Row, also: Row = on) {
   claim agree_outside(mask, row, old row)
   claim every lane: Lane {
     bit(row, lane)
-      == if bit(mask, lane) and bit(also, lane) { bit(value, lane) } else { bit(old row, lane) }
+      == if bit(mask, lane) and bit(also, lane) { bit(bits, lane) } else { bit(old row, lane) }
   }
 
-  row = select(both(mask, also), value, row)
+  row = select(both(mask, also), bits, row)
 }
 
 // These two are the low and the high bit of x + y + z.
@@ -177,9 +209,9 @@ pub inline fn each_lane(row: Row, visit: fn(Lane)) {
 
 // Reads one lane's number, whose lowest bit is in the first row.
 pub fn number(bits: [Row], lane: Lane) -> Int {
-  var value = 0
-  for row in reverse bits { value = 2 * value + Int(is_on(row, lane)) }
-  value
+  var total = 0
+  for row in reverse bits { total = 2 * total + Int(is_on(row, lane)) }
+  total
 }
 
 // Swaps the high `size` bits of each pair of such groups in x with the low ones in y.

@@ -247,8 +247,32 @@ inline fn store_all(
 
 // Makes candidates of the fighters whose first row is on.
 pub simd fn offer(edit rows: [Row], masks: Place, group: Place, column: Column) {
+  require column.is_apart(1, masks)
+  claim same_but(rows, old rows, masks, column.fighters)
+  claim every lane: Lane {
+    every fighter in 0..column.fighters {
+      bit_at(rows, masks + fighter, lane) == bit_at(
+        old rows,
+        if bit_at(old rows, group, lane) { column.place(fighter, 0) } else { masks + fighter },
+        lane,
+      )
+    }
+  }
+
   mask = copy rows[group]
   for fighter in 0..column.fighters {
+    invariant same_but(rows, old rows, masks, fighter)
+    invariant every lane: Lane {
+      every done in 0..fighter {
+        bit_at(rows, masks + done, lane) == bit_at(
+          old rows,
+          if row.bit(mask, lane) { column.place(done, 0) } else { masks + done },
+          lane,
+        )
+      }
+    }
+
+    prove column.first <= column.place(fighter, 0) <= column.place(column.fighters - 1, 0)
     rows[masks + fighter] = row.select(mask, rows[column.at(fighter)], rows[masks + fighter])
   }
 }
@@ -259,35 +283,176 @@ inline fn keep_unless_seen(edit candidate: Row, edit seen: Row, group: Row) {
   seen = row.either(seen, row.both(was, group))
 }
 
+spec fn is_any_in(rows: [Row], from: Int, to: Int, lane: Lane) -> Bool {
+  any at in from..to { bit_at(rows, at, lane) }
+}
+
+// Says that the mask at `at` was a candidate, and in a lane of the group, none from `from` up to
+// `to` was.
+spec fn is_unrivaled(was: [Row], group: Int, at: Int, from: Int, to: Int, lane: Lane) -> Bool {
+  bit_at(was, at, lane) and not (bit_at(was, group, lane) and is_any_in(was, from, to, lane))
+}
+
 pub simd fn keep_first(edit rows: [Row], masks: Place, group: Place, fighters: u32) {
+  claim same_but(rows, old rows, masks, fighters)
+  claim every lane: Lane {
+    every at in masks..masks + fighters {
+      bit_at(rows, at, lane) == is_unrivaled(old rows, group, at, masks, at, lane)
+    }
+  }
+
+  proof row.constants()
   var seen = row.off
   mask = copy rows[group]
-  for edit candidate in rows[masks..Int(masks) + fighters] {
-    keep_unless_seen(edit candidate, edit seen, mask)
+  for next in Int(masks)..Int(masks) + fighters {
+    invariant same_but(rows, old rows, masks, next - masks)
+    invariant every lane: Lane {
+      row.bit(seen, lane) == (row.bit(mask, lane) and is_any_in(old rows, masks, next, lane))
+    }
+
+    invariant every lane: Lane {
+      every at in masks..next {
+        bit_at(rows, at, lane) == is_unrivaled(old rows, group, at, masks, at, lane)
+      }
+    }
+
+    keep_unless_seen(edit rows[next], edit seen, mask)
   }
 }
 
 pub simd fn keep_last(edit rows: [Row], masks: Place, group: Place, fighters: u32) {
+  claim same_but(rows, old rows, masks, fighters)
+  claim every lane: Lane {
+    every at in masks..masks + fighters {
+      bit_at(rows, at, lane) == is_unrivaled(old rows, group, at, at + 1, masks + fighters, lane)
+    }
+  }
+
+  proof row.constants()
   var seen = row.off
-  mask = copy rows[group]
-  edit candidates = rows[masks..Int(masks) + fighters]
-  for at in reverse 0..candidates.size { keep_unless_seen(edit candidates[at], edit seen, mask) }
+  (mask, end) = (copy rows[group], Int(masks) + fighters)
+  for next in reverse Int(masks)..end {
+    invariant same_but(rows, old rows, next, end - next)
+    invariant every lane: Lane {
+      row.bit(seen, lane) == (row.bit(mask, lane) and is_any_in(old rows, next, end, lane))
+    }
+
+    invariant every lane: Lane {
+      every at in next..end {
+        bit_at(rows, at, lane) == is_unrivaled(old rows, group, at, at + 1, end, lane)
+      }
+    }
+
+    keep_unless_seen(edit rows[next], edit seen, mask)
+  }
+}
+
+// Says that one of the first `fighters` is a candidate whose bit is on, or off.
+spec fn has_preferred(
+  rows: [Row],
+  masks: Int,
+  column: Column,
+  is_on: Bool,
+  fighters: Int,
+  lane: Lane,
+) -> Bool {
+  any fighter in 0..fighters {
+    bit_at(rows, masks + fighter, lane) and bit_at(rows, column.place(fighter, 0), lane) == is_on
+  }
 }
 
 // Keeps the candidates whose bit is on, or off, unless that leaves none.
 pub simd fn prefer(edit rows: [Row], masks: Place, group: Place, column: Column, is_on: Bool) {
+  require column.is_apart(1, masks)
+  claim same_but(rows, old rows, masks, column.fighters)
+  claim every lane: Lane {
+    is_choosy = bit_at(old rows, group, lane)
+      and has_preferred(old rows, masks, column, is_on, column.fighters, lane)
+    every fighter in 0..column.fighters {
+      bit_at(rows, masks + fighter, lane)
+        == (bit_at(old rows, masks + fighter, lane)
+          and (not is_choosy or bit_at(old rows, column.place(fighter, 0), lane) == is_on))
+    }
+  }
+
+  proof row.constants()
   flip = if is_on { row.off } else { row.on }
   var found = row.off
   for fighter in 0..column.fighters {
+    invariant every lane: Lane {
+      row.bit(found, lane) == has_preferred(rows, masks, column, is_on, fighter, lane)
+    }
+
     found =
       row.either(found, row.both(rows[masks + fighter], row.differ(rows[column.at(fighter)], flip)))
   }
 
   found = row.both(found, rows[group])
   for fighter in 0..column.fighters {
+    invariant same_but(rows, old rows, masks, fighter)
+    invariant every lane: Lane {
+      every done in 0..fighter {
+        bit_at(rows, masks + done, lane)
+          == (bit_at(old rows, masks + done, lane)
+            and (not row.bit(found, lane)
+              or bit_at(old rows, column.place(done, 0), lane) == is_on))
+      }
+    }
+
+    prove column.first <= column.place(fighter, 0) <= column.place(column.fighters - 1, 0)
     dropped = row.unless(found, row.differ(rows[column.at(fighter)], flip))
     rows[masks + fighter] = row.unless(rows[masks + fighter], dropped)
   }
+}
+
+// A team's candidates and their numbers, before a pick.
+spec data Contest {
+  rows: List<Row>,
+  masks: Int,
+  group: Int,
+  column: Column,
+  size: Int,
+  wants_most: Bool,
+}
+
+// More is better.
+spec fn Contest.score(self, fighter: Int, lane: Lane) -> Int {
+  signed(row.value(@rows, @column.place(fighter, 0), @size, lane), @wants_most)
+}
+
+spec fn signed(number: Int, wants_most: Bool) -> Int {
+  if wants_most { number } else { -number }
+}
+
+spec fn Contest.has(self, fighter: Int, lane: Lane) -> Bool {
+  bit_at(@rows, @masks + fighter, lane)
+}
+
+// Says that no later candidate is better than this one.
+spec fn Contest.is_record(self, fighter: Int, lane: Lane) -> Bool {
+  @has(fighter, lane) and every later in fighter + 1..@column.fighters {
+    if @has(later, lane) { @score(later, lane) <= @score(fighter, lane) }
+  }
+}
+
+// Says that every earlier candidate is worse, too.
+spec fn Contest.is_winner(self, fighter: Int, lane: Lane) -> Bool {
+  @is_record(fighter, lane) and every earlier in 0..fighter {
+    if @has(earlier, lane) { @score(earlier, lane) < @score(fighter, lane) }
+  }
+}
+
+proof fn first_record_wins(contest: Contest, fighter: Int, from: Int, lane: Lane) {
+  require 0 <= from <= fighter < contest.column.fighters
+  decreases fighter - from
+  claim if contest.is_record(fighter, lane)
+      and every earlier in from..fighter { not contest.is_record(earlier, lane) } {
+    every earlier in from..fighter {
+      if contest.has(earlier, lane) { contest.score(earlier, lane) < contest.score(fighter, lane) }
+    }
+  }
+
+  if from < fighter { first_record_wins(contest, fighter, from + 1, lane) }
 }
 
 // Keeps the first of the candidates that have the least, or the most, of a number of `size` bits.
@@ -299,13 +464,39 @@ pub simd fn keep_extreme(
   size: Int,
   wants_most: Bool,
 ) {
+  spec contest = Contest { rows: old rows, masks, group, column, size, wants_most }
+  require column.is_apart(size, masks), not (masks <= group < Int(masks) + column.fighters)
+  claim same_but(rows, old rows, masks, column.fighters)
+  claim every lane: Lane {
+    every fighter in 0..column.fighters {
+      bit_at(rows, masks + fighter, lane)
+        == if bit_at(old rows, group, lane) {
+          contest.is_winner(fighter, lane)
+        } else {
+          contest.has(fighter, lane)
+        }
+    }
+  } by {
+    first_record_wins(contest, fighter, 0, lane)
+  }
+
   if wants_most {
     sized(size, n => keep_records(edit rows, masks, group, column, n, true))
   } else {
     sized(size, n => keep_records(edit rows, masks, group, column, n, false))
   }
 
+  prove contest.has_kept_records(rows, 0) and same_but(rows, old rows, masks, column.fighters)
   keep_first(edit rows, masks, group, column.fighters)
+}
+
+spec fn Contest.has_kept_records(self, now: [Row], from: Int) -> Bool {
+  every lane: Lane {
+    every fighter in from..@column.fighters {
+      bit_at(now, @masks + fighter, lane)
+        == if bit_at(@rows, @group, lane) { @is_record(fighter, lane) } else { @has(fighter, lane) }
+    }
+  }
 }
 
 // Keeps each candidate that's at least as good as all of the later ones.
@@ -317,34 +508,156 @@ inline fn keep_records(
   size: Int,
   wants_most: Bool,
 ) {
+  spec contest = Contest { rows: old rows, masks, group, column, size, wants_most }
+  proved require 1 <= size <= most_rows
+  proved require column.is_apart(size, masks), not (masks <= group < Int(masks) + column.fighters)
+  claim same_but(rows, old rows, masks, column.fighters)
+  claim contest.has_kept_records(rows, 0)
+
+  proof row.constants()
   var best = [if wants_most { row.off } else { row.on }; most_rows]
+  spec worst = if wants_most { 0 } else { 1 - (1 << size) }
+  prove every lane: Lane { signed(row.value(best, 0, size, lane), wants_most) == worst } by {
+    row.zero_value(best, 0, size, lane)
+    row.full_value(best, 0, size, lane)
+  }
+
   for fighter in reverse 0..column.fighters {
-    first = column.at(fighter)
-    own = rows[first..first + size]
-    var is_good = row.on
-    for i in 0..size {
-      (high, low) = if wants_most { (own[i], best[i]) } else { (best[i], own[i]) }
-      is_good = row.majority(high, row.inverse(low), is_good)
+    invariant same_but(rows, old rows, masks + fighter, column.fighters - fighter)
+    invariant contest.has_kept_records(rows, fighter)
+    invariant every lane: Lane {
+      every later in fighter..column.fighters {
+        if contest.has(later, lane) and bit_at(old rows, group, lane) {
+          contest.score(later, lane) <= signed(row.value(best, 0, size, lane), wants_most)
+        }
+      }
     }
 
+    invariant every lane: Lane {
+      top = signed(row.value(best, 0, size, lane), wants_most)
+      top == worst or any later in fighter..column.fighters {
+        contest.has(later, lane) and contest.score(later, lane) == top
+      }
+    }
+
+    first = column.at(fighter)
+    prove column.first <= first <= column.place(column.fighters - 1, 0)
+    own = rows[first..first + size]
+    prove every lane: Lane {
+      row.value(own, 0, size, lane) == row.value(old rows, first, size, lane)
+    }
+
+    is_good = if wants_most { is_at_least(own, best, size) } else { is_at_least(best, own, size) }
     kept = row.both(rows[masks + fighter], row.either(is_good, row.inverse(rows[group])))
-    for i in 0..size { best[i] = row.select(kept, own[i], best[i]) }
+    prove every lane: Lane {
+      row.bit(kept, lane)
+        == if bit_at(old rows, group, lane) {
+          contest.is_record(fighter, lane)
+        } else {
+          contest.has(fighter, lane)
+        }
+    }
+
+    replace_where(kept, edit best, own, size)
     rows[masks + fighter] = kept
   }
 }
 
-// Counts the fighters whose first row is on, in `fighters.bit_width()` rows.
-pub simd fn count(edit rows: [Row], out: Place, column: Column) {
-  sized(column.fighters.bit_width(), bits => {
-    var total = [row.off; most_rows]
-    for fighter in 0..column.fighters {
-      var carry = copy rows[column.at(fighter)]
-      for bit in 0..bits { total[bit] = row.add(row.off, total[bit], edit carry) }
+inline fn is_at_least(xs: [Row], ys: [Row], size: Int) -> Row {
+  claim every lane: Lane {
+    row.bit(result, lane) == (row.value(xs, 0, size, lane) >= row.value(ys, 0, size, lane))
+  }
+
+  proof row.constants()
+  var so_far = row.on
+  for i in 0..size {
+    invariant every lane: Lane {
+      row.bit(so_far, lane) == (row.value(xs, 0, i, lane) >= row.value(ys, 0, i, lane))
     }
 
-    edit answer = rows[out..Int(out) + bits]
-    for bit in 0..bits { answer[bit] = total[bit] }
-  })
+    so_far = row.majority(xs[i], row.inverse(ys[i]), so_far)
+  }
+
+  so_far
+}
+
+inline fn replace_where(mask: Row, edit number: [Row; most_rows], other: [Row], size: Int) {
+  claim every lane: Lane {
+    row.value(number, 0, size, lane)
+      == if row.bit(mask, lane) {
+        row.value(other, 0, size, lane)
+      } else {
+        row.value(old number, 0, size, lane)
+      }
+  }
+
+  for i in 0..size {
+    invariant same_but(number, old number, 0, i)
+    invariant every lane: Lane {
+      every j in 0..i {
+        bit_at(number, j, lane)
+          == if row.bit(mask, lane) { bit_at(other, j, lane) } else { bit_at(old number, j, lane) }
+      }
+    }
+
+    number[i] = row.select(mask, other[i], number[i])
+  }
+}
+
+// How many of the column's first `fighters` have their first row on.
+spec fn how_many(rows: [Row], column: Column, fighters: Int, lane: Lane) -> Int {
+  claim 0 <= result <= max(fighters, 0)
+
+  if fighters <= 0 { return 0 }
+  how_many(rows, column, fighters - 1, lane)
+    + Int(bit_at(rows, column.place(fighters - 1, 0), lane))
+}
+
+// Counts the fighters whose first row is on, in `fighters.bit_width()` rows.
+pub simd fn count(edit rows: [Row], out: Place, column: Column) {
+  claim same_but(rows, old rows, out, column.fighters.bit_width())
+  claim every lane: Lane {
+    row.value(rows, out, column.fighters.bit_width(), lane)
+      == how_many(old rows, column, column.fighters, lane)
+  }
+
+  sized(column.fighters.bit_width(), bits => count_sized(edit rows, out, column, bits))
+}
+
+inline fn count_sized(edit rows: [Row], out: Place, column: Column, bits: Int) {
+  proved require 1 <= bits <= most_rows, column.fighters < 1 << bits
+  claim same_but(rows, old rows, out, bits)
+  claim every lane: Lane {
+    row.value(rows, out, bits, lane) == how_many(old rows, column, column.fighters, lane)
+  }
+
+  proof row.constants()
+  var total = [row.off; most_rows]
+  prove every lane: Lane { row.value(total, 0, bits, lane) == 0 } by {
+    row.zero_value(total, 0, bits, lane)
+  }
+
+  for fighter in 0..column.fighters {
+    invariant every lane: Lane {
+      row.value(total, 0, bits, lane) == how_many(rows, column, fighter, lane)
+    }
+
+    var carry = copy rows[column.at(fighter)]
+    spec before = total
+    spec one = carry
+    for bit in 0..bits {
+      invariant same_but(total, before, 0, bit)
+      invariant every lane: Lane {
+        row.value(total, 0, bit, lane) + row.worth(row.bit(carry, lane), bit)
+          == row.value(before, 0, bit, lane) + row.digit(one, lane)
+      }
+
+      total[bit] = row.add(row.off, total[bit], edit carry)
+    }
+  }
+
+  edit answer = rows[out..Int(out) + bits]
+  for bit in 0..bits { answer[bit] = total[bit] }
 }
 
 // Rolls a die with a side for each candidate. It counts those at `spare`.
