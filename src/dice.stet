@@ -38,10 +38,35 @@ fn Dice.next(edit self) -> u32 {
   bits
 }
 
+// These three say what the next roll will do. A face is counted from 0.
+pub spec fn Dice.word(self) -> u32 {
+  var dice = self
+  dice.next()
+}
+
+pub spec fn Dice.face(self, sides: Int) -> Int { @word() * sides / (1 << 32) }
+
+pub spec fn Dice.moved_on(self) -> Dice {
+  var dice = self
+  _ = dice.next()
+  dice
+}
+
 // A roll always takes one word, so that lanes never have to retry. That makes some faces likelier
 // than others by one chance in 2^32, which no run is long enough to show.
 pub fn Dice.roll(edit self, sides: Sides) -> Int {
   claim 1 <= result <= sides
+  claim result == (old self).face(sides) + 1, self == (old self).moved_on()
 
   Int(@next()) * sides / (1 << 32) + 1
+}
+
+spec fn first_word(face: Int, sides: Sides) -> Int { (face << 32).ceil_div(sides) }
+
+// Each face has its own run of words, and its share of them is off by less than one word.
+pub proof fn faces_are_even(dice: Dice, sides: Sides, face: Int) {
+  require 0 <= face < sides
+  claim (dice.face(sides) == face)
+    == (first_word(face, sides) <= dice.word() < first_word(face + 1, sides))
+  claim -sides < (first_word(face + 1, sides) - first_word(face, sides)) * sides - (1 << 32) < sides
 }

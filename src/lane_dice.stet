@@ -3,8 +3,10 @@
 // A face hardly ever depends on the low bits of the word that's drawn. So it's first worked out
 // from the high bits alone, and only if that leaves any lane in doubt is it done again with all of
 // them.
+part proofs/moving_dice
+
 import ./dice { Dice, Sides }
-import ./row { Lane, Place, Row }
+import ./row { Lane, Place, Row, bit_at, same_but, value }
 
 // `drawn` has the word that each lane would draw next, and `product` has 33 bits of a multiple of
 // it. Each is followed by rows that stay off, so that reading from further along shifts it right.
@@ -20,6 +22,27 @@ const b = state + 32
 const c_and_a = state + 64
 const d = state + 96
 pub const size = state + 128
+
+spec fn word_at(rows: [Row], first: Int, lane: Lane) -> u32 { u32(value(rows, first, 32, lane)) }
+
+// The plain dice that a lane's rows stand for.
+pub spec fn dice_in(rows: [Row], lane: Lane) -> Dice {
+  opaque
+  Dice {
+    a: word_at(rows, a, lane),
+    b: word_at(rows, b, lane),
+    c: word_at(rows, c_and_a, lane) ^ word_at(rows, a, lane),
+    d: word_at(rows, d, lane),
+  }
+}
+
+// Says that the dice have made one roll where the mask was on, and none in the other battles.
+pub spec fn has_rolled(now: [Row], was: [Row], mask: Int) -> Bool {
+  every lane: Lane {
+    dice_in(now, lane)
+      == if bit_at(was, mask, lane) { dice_in(was, lane).moved_on() } else { dice_in(was, lane) }
+  }
+}
 
 // Puts the dice in their lane, as words that are yet to be transposed.
 inline fn put(edit rows: [Row], j: Int, k: row.Word, own: Dice) {
@@ -41,8 +64,16 @@ pub simd fn seed(edit rows: [Row], seed: u64, first: Int, tags: [Row; 32]) {
 }
 
 pub fn of(rows: [Row], lane: Lane) -> Dice {
-  words = [a, b, c_and_a, d].map(first => u32(row.number(rows[first..first + 32], lane)))
+  claim result == dice_in(rows, lane)
+
+  words = [a, b, c_and_a, d].map(first => read_word(rows, first, lane))
   Dice { a: words[0], b: words[1], c: words[2] ^ words[0], d: words[3] }
+}
+
+fn read_word(rows: [Row], first: Int, lane: Lane) -> u32 {
+  claim result == word_at(rows, first, lane)
+
+  u32(row.number(rows[first..first + 32], lane))
 }
 
 // A guess leaves out this many low bits. About one in 25 then has to be done again.
@@ -86,17 +117,30 @@ simd fn exact_word(edit rows: [Row]) {
 // only the first five have to be kept.
 simd fn advance(edit rows: [Row], lanes: Place) {
   require rows.size >= size
+  claim same_but(rows, old rows, state, 128), has_rolled(rows, old rows, lanes)
 
-  // It changes nothing in the other battles.
-  claim rows.size == (old rows).size
-  claim every at in 0..rows.size {
-    row.agree_outside((old rows)[lanes], rows[at], (old rows)[at])
-  }
-
+  proof row.constants()
   mask = copy rows[lanes]
   var early = [row.off; 5], mixed = row.differ(rows[d + 21], rows[b + 21])
   for step in 0..32 {
+    invariant same_but(rows, old rows, state, 128)
+    invariant every i in 0..32 {
+      if step_of(i) < step {
+        is_bit_moved(rows, old rows, mask, i)
+      } else {
+        is_bit_kept(rows, old rows, i)
+      }
+    }
+
+    invariant every done in 0..min(step, 5) { early[done] == (old rows)[b + done * 11 % 32] }
+    invariant every lane: Lane {
+      row.bit(mixed, lane) == is_mixed(old rows, (step * 11 + 21) % 32, lane)
+    }
+
     bit = step * 11 % 32
+    proof order_of_bits(step)
+    prove is_bit_kept(rows, old rows, bit)
+    prove if bit >= 9 and step < 27 { is_bit_kept(rows, old rows, bit - 9) }
     (old_b, old_c, old_d) = (copy rows[b + bit], copy rows[c_and_a + bit], copy rows[d + bit])
     if step < 5 { early[step] = old_b }
     shifted = if bit < 9 {
@@ -113,7 +157,10 @@ simd fn advance(edit rows: [Row], lanes: Place) {
     rows[a + bit] = new_a
     rows[b + bit] = row.flipped(old_b, old_c, mask)
     rows[c_and_a + bit] = row.flipped(old_c, row.differ(new_a, shifted), mask)
+    prove is_bit_moved(rows, old rows, mask, bit)
   }
+
+  proof bits_make_a_roll(rows, old rows, lanes)
 }
 
 // Returns how many rows a face needs, when faces are counted from 0.

@@ -68,6 +68,17 @@ pub proof fn full_value(rows: [Row], first: Int, size: Int, lane: Lane) {
   }
 }
 
+pub proof fn split_value(rows: [Row], first: Int, low: Int, high: Int, lane: Lane) {
+  require low >= 0, high >= 0
+  claim value(rows, first, low + high, lane)
+    == value(rows, first, low, lane) + value(rows, first + low, high, lane) * (1 << low)
+
+  if high > 0 {
+    split_value(rows, first, low, high - 1, lane)
+    shift_of_sum(low, high - 1)
+  }
+}
+
 // Says that only these rows may have changed.
 pub spec fn same_but(now: [Row], was: [Row], first: Int, size: Int) -> Bool {
   now.size == was.size
@@ -108,11 +119,6 @@ pub inline fn inverse(x: Row) -> Row {
   of(k => ~x[k])
 }
 
-// Says that the rows are the same in every lane where the mask is off.
-pub spec fn agree_outside(mask: Row, x: Row, y: Row) -> Bool {
-  every k in 0..words { x[k] & ~mask[k] == y[k] & ~mask[k] }
-}
-
 pub inline fn select(mask: Row, if_on: Row, if_off: Row) -> Row {
   claim every lane: Lane {
     bit(result, lane) == if bit(mask, lane) { bit(if_on, lane) } else { bit(if_off, lane) }
@@ -123,7 +129,6 @@ pub inline fn select(mask: Row, if_on: Row, if_off: Row) -> Row {
 
 // Flips the row's bits in the lanes where both `change` and the mask are on.
 pub inline fn flipped(row: Row, change: Row, mask: Row) -> Row {
-  claim agree_outside(mask, result, row)
   claim every lane: Lane {
     (bit(result, lane) != bit(row, lane)) == (bit(change, lane) and bit(mask, lane))
   }
@@ -133,7 +138,6 @@ pub inline fn flipped(row: Row, change: Row, mask: Row) -> Row {
 
 // Sets the row's bits in the lanes where the mask is on, and `also` is.
 pub inline fn store(edit row: Row, bits: Row, mask: Row, also: Row = on) {
-  claim agree_outside(mask, row, old row)
   claim every lane: Lane {
     bit(row, lane)
       == if bit(mask, lane) and bit(also, lane) { bit(bits, lane) } else { bit(old row, lane) }
@@ -209,8 +213,16 @@ pub inline fn each_lane(row: Row, visit: fn(Lane)) {
 
 // Reads one lane's number, whose lowest bit is in the first row.
 pub fn number(bits: [Row], lane: Lane) -> Int {
+  claim result == value(bits, 0, bits.size, lane)
+
   var total = 0
-  for row in reverse bits { total = 2 * total + Int(is_on(row, lane)) }
+  for at, row in reverse bits {
+    invariant total == value(bits, at, bits.size - at, lane)
+
+    proof split_value(bits, at, 1, bits.size - at - 1, lane)
+    total = 2 * total + Int(is_on(row, lane))
+  }
+
   total
 }
 
