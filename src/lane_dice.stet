@@ -3,7 +3,7 @@
 // A face hardly ever depends on the low bits of the word that's drawn. So it's first worked out
 // from the high bits alone, and only if that leaves any lane in doubt is it done again with all of
 // them.
-part proofs/moving_dice
+part proofs/moving_dice, proofs/drawn_words
 
 import ./dice { Dice, Sides }
 import ./row { Lane, Place, Row, bit_at, same_but, value }
@@ -82,11 +82,28 @@ const rough = 12
 // Returns the high bits of each lane's word, without the two carries from the low ones.
 inline fn guess(rows: [Row]) -> [Row; 32 - rough] {
   require rows.size >= size
+  claim every lane: Lane {
+    is_guess(value(result, 0, 32 - rough, lane), dice_in(rows, lane).word())
+  }
 
+  proof row.constants()
   var high = [row.off; 32 - rough], inner = row.off, outer = row.off
+  spec var sums = high
   for bit in rough..32 {
+    spec done = bit - rough
+
+    invariant is_sum_of(sums, 0, inner, rows, a + rough - 7, rows, d + rough - 7, done)
+    invariant is_sum_of(high, 0, outer, rows, a + rough, sums, 0, done)
+
     sum = row.add(rows[a + bit - 7], rows[d + bit - 7], edit inner)
+    spec sums[bit - rough] = sum
     high[bit - rough] = row.add(rows[a + bit], sum, edit outer)
+  }
+
+  prove every lane: Lane {
+    is_guess(value(high, 0, 32 - rough, lane), dice_in(rows, lane).word())
+  } by {
+    sums_make_a_guess(rows, sums, high, inner, outer, lane)
   }
 
   high
@@ -94,21 +111,45 @@ inline fn guess(rows: [Row]) -> [Row; 32 - rough] {
 
 inline fn guess_word(edit rows: [Row]) {
   require rows.size >= size
+  claim same_but(rows, old rows, drawn, 32)
+  claim every lane: Lane {
+    is_guess(drawn_from(rows, rough, lane), dice_in(old rows, lane).word())
+  }
 
   high = guess(rows)
   for bit in rough..32 { rows[drawn + bit] = high[bit - rough] }
+  prove every lane: Lane {
+    drawn_from(rows, rough, lane) == value(high, 0, 32 - rough, lane)
+  }
 }
 
 simd fn exact_word(edit rows: [Row]) {
   require rows.size >= size
+  claim same_but(rows, old rows, drawn, 32)
+  claim every lane: Lane { drawn_from(rows, 0, lane) == dice_in(old rows, lane).word() }
 
+  proof row.constants()
   var inner = row.off, outer = row.off
+  spec var sums = [row.off; 32]
   for bit in 0..32 {
+    invariant same_but(rows, old rows, drawn, 32)
+    invariant is_sum_of(sums, 0, inner, old rows, a, old rows, d, bit)
+    invariant every done in 0..bit { rows[drawn + (done + 7) % 32] == sums[done] }
+
     rows[drawn + (bit + 7) % 32] = row.add(rows[a + bit], rows[d + bit], edit inner)
+    spec sums[bit] = rows[drawn + (bit + 7) % 32]
   }
 
+  spec turned = rows
   for bit in 0..32 {
+    invariant same_but(rows, turned, drawn, bit)
+    invariant is_sum_of(rows, drawn, outer, old rows, a, turned, drawn, bit)
+
     rows[drawn + bit] = row.add(rows[a + bit], rows[drawn + bit], edit outer)
+  }
+
+  prove every lane: Lane { drawn_from(rows, 0, lane) == dice_in(old rows, lane).word() } by {
+    sums_make_the_word(old rows, sums, turned, rows, inner, outer, lane)
   }
 }
 

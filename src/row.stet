@@ -79,6 +79,11 @@ pub proof fn split_value(rows: [Row], first: Int, low: Int, high: Int, lane: Lan
   }
 }
 
+// Says that the first `size` bits of a sum, and what they carry, come to `total`.
+pub spec fn is_sum(rows: [Row], first: Int, size: Int, carry: Row, total: Int, lane: Lane) -> Bool {
+  value(rows, first, size, lane) + worth(bit(carry, lane), size) == total
+}
+
 // Says that only these rows may have changed.
 pub spec fn same_but(now: [Row], was: [Row], first: Int, size: Int) -> Bool {
   now.size == was.size

@@ -648,8 +648,14 @@ inline fn count_sized(edit rows: [Row], out: Place, column: Column, bits: Int) {
     for bit in 0..bits {
       invariant same_but(total, before, 0, bit)
       invariant every lane: Lane {
-        row.value(total, 0, bit, lane) + row.worth(row.bit(carry, lane), bit)
-          == row.value(before, 0, bit, lane) + row.digit(one, lane)
+        row.is_sum(
+          total,
+          0,
+          bit,
+          carry,
+          row.value(before, 0, bit, lane) + row.digit(one, lane),
+          lane,
+        )
       }
 
       total[bit] = row.add(row.off, total[bit], edit carry)
