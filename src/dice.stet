@@ -40,6 +40,7 @@ fn Dice.next(edit self) -> u32 {
 
 // These three say what the next roll will do. A face is counted from 0.
 pub spec fn Dice.word(self) -> u32 {
+  opaque
   var dice = self
   dice.next()
 }
@@ -47,9 +48,18 @@ pub spec fn Dice.word(self) -> u32 {
 pub spec fn Dice.face(self, sides: Int) -> Int { @word() * sides / (1 << 32) }
 
 pub spec fn Dice.moved_on(self) -> Dice {
+  opaque
   var dice = self
   _ = dice.next()
   dice
+}
+
+pub spec fn Dice.after(self, rolls: Int) -> Dice {
+  if rolls <= 0 { self } else { @after(rolls - 1).moved_on() }
+}
+
+pub spec fn Dice.total(self, rolls: Int, sides: Int) -> Int {
+  if rolls <= 0 { 0 } else { @total(rolls - 1, sides) + @after(rolls - 1).face(sides) }
 }
 
 // A roll always takes one word, so that lanes never have to retry. That makes some faces likelier

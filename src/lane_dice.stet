@@ -3,7 +3,7 @@
 // A face hardly ever depends on the low bits of the word that's drawn. So it's first worked out
 // from the high bits alone, and only if that leaves any lane in doubt is it done again with all of
 // them.
-part proofs/moving_dice, proofs/drawn_words
+part proofs/moving_dice, proofs/drawn_words, proofs/sure_faces
 
 import ./dice { Dice, Sides }
 import ./row { Lane, Place, Row, bit_at, same_but, value }
@@ -33,6 +33,33 @@ pub spec fn dice_in(rows: [Row], lane: Lane) -> Dice {
     b: word_at(rows, b, lane),
     c: word_at(rows, c_and_a, lane) ^ word_at(rows, a, lane),
     d: word_at(rows, d, lane),
+  }
+}
+
+pub spec fn is_padded(rows: [Row]) -> Bool {
+  rows.size >= size
+    and every at in drawn + 32..state { product <= at < product + 33 or rows[at] == row.off }
+}
+
+// Says that an answer at `out` overlaps neither the dice nor the mask.
+inline fn is_room(out: Place, bits: Int, mask: Place) -> Bool {
+  min(out, mask) >= size and not (out <= mask < Int(out) + bits)
+}
+
+// Says that from row `first` on, only an answer's rows have changed.
+pub spec fn keeps_from(first: Int, now: [Row], was: [Row], out: Int, bits: Int) -> Bool {
+  is_padded(now)
+    and now.size == was.size
+    and every at in 0..was.size { at < first or out <= at < out + bits or now[at] == was[at] }
+}
+
+// Says that the rows at `out` have the face that the plain dice would show next, wherever the mask
+// was on.
+spec fn shows(now: [Row], out: Int, bits: Int, was: [Row], mask: Int, sides: Int) -> Bool {
+  every lane: Lane {
+    if bit_at(was, mask, lane) {
+      value(now, out, bits, lane) == dice_in(was, lane).face(sides)
+    }
   }
 }
 
@@ -207,22 +234,52 @@ simd fn advance(edit rows: [Row], lanes: Place) {
 // Returns how many rows a face needs, when faces are counted from 0.
 pub fn face_bits(sides: Sides) -> Int { (sides - 1).bit_width() }
 
-// A guessed word is under 3 too low, in units of its lowest bit. Scaling it at most doubles that,
-// and drops under 2 more. So a face is sure unless all the bits from here up to it are on.
+// A face is sure unless all the bits from here up to it are on. `guess_is_sure` proves that.
 const lowest_sure = rough + 3
 
 inline fn is_in_doubt(rows: [Row], scaled: Int, face: Int, mask: Place) -> Bool {
+  claim result or every lane: Lane {
+    not (bit_at(rows, mask, lane) and are_all_on(rows, scaled + lowest_sure, face, lane))
+  }
+
   var doubt = rows[mask]
-  for at in scaled + lowest_sure..face { doubt = row.both(doubt, rows[at]) }
+  for at in scaled + lowest_sure..face {
+    invariant every lane: Lane {
+      row.bit(doubt, lane)
+        == (bit_at(rows, mask, lane) and are_all_on(rows, scaled + lowest_sure, at, lane))
+    }
+
+    doubt = row.both(doubt, rows[at])
+  }
+
   row.is_any_on(doubt)
 }
 
 // Sets `product` to the number at `from`, plus the drawn word where the mask is on.
 inline fn add_drawn(edit rows: [Row], from: Int, mask: Row, lowest: Int) {
   require rows.size >= size, 0 <= from <= product + spare
+  proved require 0 <= lowest <= rough, from + 32 <= product or from > product
+  claim same_but(rows, old rows, product, 33)
+  claim every lane: Lane {
+    value(rows, product + lowest, 33 - lowest, lane)
+      == sum_with_drawn(old rows, from, mask, lowest, 32 - lowest, lane)
+  }
 
+  proof row.constants()
   var carry = row.off
   for bit in lowest..32 {
+    invariant same_but(rows, old rows, product, bit)
+    invariant every lane: Lane {
+      row.is_sum(
+        rows,
+        product + lowest,
+        bit - lowest,
+        carry,
+        sum_with_drawn(old rows, from, mask, lowest, bit - lowest, lane),
+        lane,
+      )
+    }
+
     rows[product + bit] = row.add(rows[from + bit], row.both(rows[drawn + bit], mask), edit carry)
   }
 
@@ -232,27 +289,98 @@ inline fn add_drawn(edit rows: [Row], from: Int, mask: Row, lowest: Int) {
 // Multiplies the drawn word by the number of sides, a set bit at a time, dropping low bits as it
 // goes. Returns where the 33 bits of the answer begin. The face is at their top.
 inline fn scale(edit rows: [Row], sides: Sides, lowest: Int) -> Int {
+  proved require is_padded(rows), 0 <= lowest <= rough
+  claim same_but(rows, old rows, product, 33),
+    result == if sides >> sides.trailing_zeros() > 1 { product } else { drawn }
+  claim every lane: Lane {
+    is_scaled(rows, result, old rows, lowest, sides, sides.bit_width() - 1, lane)
+  }
+
   var left = sides >> sides.trailing_zeros(), from = drawn
+  spec var shift = sides.trailing_zeros()
+  spec var done = 1 << shift
+  proof first_set_bit(sides)
+  prove every lane: Lane { is_scaled(rows, from, rows, lowest, done, shift, lane) } by {
+    unscaled(rows, lowest, shift, lane)
+  }
+
   while left > 1 {
+    invariant same_but(rows, old rows, product, 33)
+    invariant if from == drawn {
+      left == sides >> sides.trailing_zeros()
+    } else {
+      from == product and sides >> sides.trailing_zeros() > 1
+    }
+
+    invariant is_split(sides, left, done, shift)
+    invariant every lane: Lane { is_scaled(rows, from, old rows, lowest, done, shift, lane) }
+
     gap = (left - 1).trailing_zeros()
+    proof next_set_bit(sides, left, done, shift)
     left >>= gap
+    spec before = rows
     add_drawn(edit rows, from + gap, row.on, lowest)
+    prove every lane: Lane {
+      is_scaled(rows, product, old rows, lowest, done + (1 << (shift + gap)), shift + gap, lane)
+    } by {
+      row.constants()
+      scaled_further(rows, before, old rows, from, lowest, done, shift, gap, row.on, lane)
+    }
+
+    spec shift += gap
+    spec done += 1 << shift
     from = product
   }
 
+  proof last_set_bit(sides, left, done, shift)
   from
 }
 
 // Returns where the rows of the next face begin.
 simd fn find_face(edit rows: [Row], mask: Place, sides: Sides) -> Int {
   require rows.size >= size
+  proved require is_padded(rows), mask >= size
+  claim keeps_from(state, rows, old rows, 0, 0), 0 <= result <= state - spare
+  claim shows(rows, result, face_bits(sides), old rows, mask, sides)
 
   guess_word(edit rows)
+  spec guessed = rows
   scaled = scale(edit rows, sides, rough)
   first = scaled + 33 - sides.bit_width()
   if is_in_doubt(rows, scaled, first, mask) {
+    proof dice_are_kept(rows, old rows)
     exact_word(edit rows)
+    spec exact = rows
     _ = scale(edit rows, sides, 0)
+    prove every lane: Lane {
+      value(rows, first, sides.bit_width(), lane) == dice_in(old rows, lane).face(sides)
+    } by {
+      exact_face(rows, scaled, exact, sides, sides.bit_width(), lane)
+    }
+  } else {
+    prove every lane: Lane {
+      if bit_at(old rows, mask, lane) {
+        value(rows, first, sides.bit_width(), lane) == dice_in(old rows, lane).face(sides)
+      }
+    } by {
+      guess_is_sure(
+        rows,
+        scaled + rough,
+        drawn_from(guessed, rough, lane),
+        dice_in(old rows, lane),
+        sides,
+        sides.bit_width(),
+        lane,
+      )
+    }
+  }
+
+  prove every lane: Lane {
+    if bit_at(old rows, mask, lane) {
+      value(rows, first, face_bits(sides), lane) == dice_in(old rows, lane).face(sides)
+    }
+  } by {
+    face_fits(rows, first, dice_in(old rows, lane), sides, lane)
   }
 
   first
@@ -261,8 +389,19 @@ simd fn find_face(edit rows: [Row], mask: Place, sides: Sides) -> Int {
 // Writes the face that such a die would show next, counted from 0, in the lanes where the mask is
 // on.
 pub fn face(edit rows: [Row], out: Place, mask: Place, sides: Sides) {
+  require out >= size, mask >= size
+  proved require is_padded(rows)
+  claim keeps_from(state, rows, old rows, out, face_bits(sides))
+  claim shows(rows, out, face_bits(sides), old rows, mask, sides)
+
   first = find_face(edit rows, mask, sides)
-  for bit in 0..face_bits(sides) { rows[out + bit] = rows[first + bit] }
+  spec found = rows
+  for bit in 0..face_bits(sides) {
+    invariant same_but(rows, found, out, bit)
+    invariant every done in 0..bit { rows.get(out + done) == found[first + done] }
+
+    rows[out + bit] = rows[first + bit]
+  }
 }
 
 // A draw can show these dice without the word leaving the registers. Halving a face gives that of a

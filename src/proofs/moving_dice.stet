@@ -145,3 +145,8 @@ proof fn bits_make_a_roll(now: [Row], was: [Row], mask: Int) {
     lane_is_moved(now, was, was[mask], lane)
   }
 }
+
+pub proof fn dice_are_kept(now: [Row], was: [Row]) {
+  require every at in state..size { now.get(at) == was.get(at) }
+  claim every lane: Lane { dice_in(now, lane) == dice_in(was, lane) }
+}
