@@ -45,7 +45,13 @@ pub spec fn Dice.word(self) -> u32 {
   dice.next()
 }
 
-pub spec fn Dice.face(self, sides: Int) -> Int { @word() * sides / (1 << 32) }
+pub spec fn Dice.face(self, sides: Int) -> Int {
+  opaque
+
+  claim if sides > 0 { 0 <= result < sides }
+
+  @word() * sides / (1 << 32)
+}
 
 pub spec fn Dice.moved_on(self) -> Dice {
   opaque
@@ -58,7 +64,9 @@ pub spec fn Dice.after(self, rolls: Int) -> Dice {
   if rolls <= 0 { self } else { @after(rolls - 1).moved_on() }
 }
 
-pub spec fn Dice.total(self, rolls: Int, sides: Int) -> Int {
+pub spec fn Dice.total(self, rolls: Int, sides: Sides) -> Int {
+  claim 0 <= result <= max(rolls, 0) * (sides - 1)
+
   if rolls <= 0 { 0 } else { @total(rolls - 1, sides) + @after(rolls - 1).face(sides) }
 }
 

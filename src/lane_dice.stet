@@ -420,13 +420,58 @@ pub fn Common.covering(sides: Sides) -> Common? {
   Common.all.first_where(die => die.sides % sides == 0 and (die.sides / sides).is_power_of_two())
 }
 
-// Writes the high bits of the guessed word plus itself shifted right by `gap`, which is a face of a
-// die whose sides have two set bits that far apart. Returns the lanes in which it's in doubt.
+// Says that the rows at `out` have the face of any word that this guess could be of, unless the
+// lane is in doubt.
+spec fn is_sure(rows: [Row], out: Int, high: [Row], doubt: Row, die: Common) -> Bool {
+  every lane: Lane {
+    every dice: Dice {
+      if is_guess(value(high, 0, 32 - rough, lane), dice.word()) and not row.bit(doubt, lane) {
+        value(rows, out, face_bits(die.sides), lane) == dice.face(die.sides)
+      }
+    }
+  }
+}
+
+// Writes the guessed word's top bits, which are a d8's face. Returns the lanes in which it's in
+// doubt.
+inline fn try_d8(edit out: [Row], high: [Row; 32 - rough]) -> Row {
+  proved require out.size == 3
+  claim is_sure(out, 0, high, result, :d8)
+
+  proof row.constants()
+  var doubt = row.on
+  for bit in lowest_sure - rough..high.size - 3 {
+    invariant every lane: Lane {
+      row.bit(doubt, lane) == are_all_on(high, lowest_sure - rough, bit, lane)
+    }
+
+    doubt = row.both(doubt, high[bit])
+  }
+
+  for bit in 0..3 { out[bit] = high[high.size - 3 + bit] }
+  proof common_is_sure(out, high, high, doubt, :d8)
+  doubt
+}
+
+// Does that for a die whose sides have two set bits, `gap` apart. Its face is the high bits of the
+// guessed word plus itself shifted right that far.
 inline fn try_face(edit out: [Row], high: [Row; 32 - rough], gap: Int) -> Row {
+  proved require 1 <= gap <= 2, out.size == 3 + gap
+  claim is_sure(out, 0, high, result, if gap == 1 { :d12 } else { :d20 })
+
+  proof row.constants()
   var carry = row.off, doubt = row.on
+  spec var sums = [row.off; 33 - rough]
   first = high.size + 1 - out.size
   for bit in 0..high.size {
+    invariant is_sum_of(sums, 0, carry, high, 0, high, gap, bit)
+    invariant every done in first..bit { out[done - first] == sums[done] }
+    invariant every lane: Lane {
+      row.bit(doubt, lane) == are_all_on(sums, lowest_sure - rough, min(bit, first), lane)
+    }
+
     sum = row.add(high[bit], high.get(bit + gap) else row.off, edit carry)
+    spec sums[bit] = sum
     if bit >= first {
       out[bit - first] = sum
     } else if rough + bit >= lowest_sure {
@@ -435,22 +480,39 @@ inline fn try_face(edit out: [Row], high: [Row; 32 - rough], gap: Int) -> Row {
   }
 
   out[out.size - 1] = carry
+  spec sums[32 - rough] = carry
+  prove every lane: Lane {
+    value(sums, 0, 33 - rough, lane)
+      == value(high, 0, 32 - rough, lane) + value(high, gap, 32 - rough, lane)
+  }
+
+  proof common_is_sure(out, sums, high, doubt, if gap == 1 { :d12 } else { :d20 })
   doubt
 }
 
-// Writes the faces of the common dice that are wanted, and moves the dice on where the mask is on.
-pub simd fn draw(edit rows: [Row], out: Place, mask: Place, wanted: [Bool; 3]) {
-  require rows.size >= size
+// Says that the first `done` of the common dice show their faces, if they're wanted.
+spec fn shows_common(
+  now: [Row],
+  out: Int,
+  was: [Row],
+  mask: Int,
+  wanted: [Bool; 3],
+  done: Int,
+) -> Bool {
+  (done < 1 or not wanted[0] or shows(now, out + Common.d8.first, 3, was, mask, 8))
+    and (done < 2 or not wanted[1] or shows(now, out + Common.d12.first, 4, was, mask, 12))
+    and (done < 3 or not wanted[2] or shows(now, out + Common.d20.first, 5, was, mask, 20))
+}
 
-  high = guess(rows)
-  edit faces = rows[out..Int(out) + common_rows]
+// Returns the lanes in which any of the faces is in doubt.
+inline fn try_common(edit faces: [Row], high: [Row; 32 - rough], wanted: [Bool; 3]) -> Row {
+  proved require faces.size == common_rows
+  claim if wanted[0] { is_sure(faces, 0, high, result, :d8) }
+  claim if wanted[1] { is_sure(faces, 3, high, result, :d12) }
+  claim if wanted[2] { is_sure(faces, 7, high, result, :d20) }
+
   var doubt = row.off
-  if wanted[0] {
-    doubt = row.on
-    for bit in lowest_sure - rough..high.size - 3 { doubt = row.both(doubt, high[bit]) }
-    for bit in 0..3 { faces[bit] = high[high.size - 3 + bit] }
-  }
-
+  if wanted[0] { doubt = try_d8(edit faces[..3], high) }
   if wanted[1] {
     doubt = row.either(doubt, try_face(edit faces[3..7], high, 1))
   }
@@ -459,12 +521,30 @@ pub simd fn draw(edit rows: [Row], out: Place, mask: Place, wanted: [Bool; 3]) {
     doubt = row.either(doubt, try_face(edit faces[7..12], high, 2))
   }
 
+  doubt
+}
+
+// Writes the faces of the common dice that are wanted, and moves the dice on where the mask is on.
+pub simd fn draw(edit rows: [Row], out: Place, mask: Place, wanted: [Bool; 3]) {
+  require rows.size >= size, is_room(out, common_rows, mask)
+  proved require is_padded(rows)
+  claim keeps_from(size, rows, old rows, out, common_rows), has_rolled(rows, old rows, mask)
+  claim shows_common(rows, out, old rows, mask, wanted, 3)
+
+  high = guess(rows)
+  doubt = try_common(edit rows[out..Int(out) + common_rows], high, wanted)
   if row.is_any_on(row.both(doubt, rows[mask])) {
     for at, die in Common.all {
+      invariant keeps_from(state, rows, old rows, out, common_rows)
+      invariant shows_common(rows, out, old rows, mask, wanted, at)
+
+      proof dice_are_kept(rows, old rows)
       if wanted[at] { face(edit rows, out + die.first, mask, die.sides) }
     }
   }
 
+  prove shows_common(rows, out, old rows, mask, wanted, 3)
+  proof dice_are_kept(rows, old rows)
   advance(edit rows, mask)
 }
 
@@ -473,46 +553,206 @@ pub fn total_bits(count: Int, sides: Sides) -> Int { (count * (sides - 1)).bit_w
 
 // Rolls several dice where the mask is on, and adds up their faces.
 pub simd fn total(edit rows: [Row], out: Place, mask: Place, count: Int, sides: Sides) {
-  require rows.size >= size
+  require rows.size >= size, 0 <= count < 1 << 16, is_room(out, total_bits(count, sides), mask)
+  proved require is_padded(rows)
+  claim keeps_from(size, rows, old rows, out, total_bits(count, sides))
+  claim has_totaled(rows, out, total_bits(count, sides), old rows, mask, count, sides)
 
   bits = total_bits(count, sides)
   rows[out..out + bits].fill(row.off)
-  for _ in 0..count {
-    first = find_face(edit rows, mask, sides)
-    var carry = row.off
-    for bit in 0..bits {
-      y = if bit < face_bits(sides) { copy rows[first + bit] } else { row.off }
-      rows[out + bit] = row.add(y, rows[out + bit], edit carry)
+  proof dice_are_kept(rows, old rows)
+  prove every lane: Lane { value(rows, out, bits, lane) == 0 } by {
+    row.constants()
+    row.zero_value(rows, out, bits, lane)
+  }
+
+  for _done in 0..count {
+    invariant keeps_from(size, rows, old rows, out, bits)
+    invariant has_totaled(rows, out, bits, old rows, mask, _done, sides)
+
+    spec before = rows
+    prove (_done + 1) * (sides - 1) < 1 << bits, face_bits(sides) <= bits by {
+      total_fits(_done, count, sides)
     }
 
+    first = find_face(edit rows, mask, sides)
+    prove every lane: Lane {
+      value(rows, out, bits, lane) == value(before, out, bits, lane)
+    }
+
+    add_face(edit rows, out, bits, first, face_bits(sides))
+    prove every lane: Lane {
+      if bit_at(old rows, mask, lane) {
+        value(rows, out, bits, lane) == dice_in(old rows, lane).total(_done + 1, sides)
+      }
+    }
+
+    proof dice_are_kept(rows, before)
     advance(edit rows, mask)
+  }
+}
+
+// Says that the dice have made these rolls where the mask was on, and none elsewhere, and that
+// their total is at `out`.
+spec fn has_totaled(
+  now: [Row],
+  out: Int,
+  bits: Int,
+  was: [Row],
+  mask: Int,
+  rolls: Int,
+  sides: Sides,
+) -> Bool {
+  every lane: Lane {
+    own = dice_in(was, lane)
+    if bit_at(was, mask, lane) {
+      dice_in(now, lane) == own.after(rolls)
+        and value(now, out, bits, lane) == own.total(rolls, sides)
+    } else {
+      dice_in(now, lane) == own
+    }
+  }
+}
+
+inline fn add_face(edit rows: [Row], out: Place, bits: Int, face: Int, face_size: Int) {
+  proved require 0 <= face_size <= bits, face + face_size <= out
+  claim same_but(rows, old rows, out, bits)
+  claim every lane: Lane {
+    sum = value(old rows, out, bits, lane) + value(old rows, face, face_size, lane)
+    if sum < 1 << bits { value(rows, out, bits, lane) == sum }
+  }
+
+  proof row.constants()
+  var carry = row.off
+  for bit in 0..bits {
+    invariant same_but(rows, old rows, out, bit)
+    invariant every lane: Lane {
+      row.is_sum(
+        rows,
+        out,
+        bit,
+        carry,
+        value(old rows, out, bit, lane) + value(old rows, face, min(bit, face_size), lane),
+        lane,
+      )
+    }
+
+    y = if bit < face_size { copy rows[face + bit] } else { row.off }
+    rows[out + bit] = row.add(y, rows[out + bit], edit carry)
   }
 }
 
 inline fn scale_by_own(edit rows: [Row], sides: Place, bits: Int, lowest: Int) {
   require rows.size >= size
+  proved require is_padded(rows), 0 <= lowest <= rough, sides >= size, bits >= 1
+  claim same_but(rows, old rows, product, 33)
+  claim every lane: Lane {
+    is_scaled(rows, product, old rows, lowest, value(old rows, sides, bits, lane), bits - 1, lane)
+  }
 
   ones = copy rows[sides]
-  for bit in lowest..32 { rows[product + bit] = row.both(rows[drawn + bit], ones) }
+  for bit in lowest..32 {
+    invariant same_but(rows, old rows, product, bit)
+    invariant every lane: Lane {
+      value(rows, product + lowest, bit - lowest, lane)
+        == if row.bit(ones, lane) { value(old rows, drawn + lowest, bit - lowest, lane) } else { 0 }
+    }
+
+    rows[product + bit] = row.both(rows[drawn + bit], ones)
+  }
+
+  proof row.constants()
   rows[product + 32] = row.off
   for bit in 1..bits {
-    add_drawn(edit rows, product + 1, copy rows[sides + bit], lowest)
+    invariant same_but(rows, old rows, product, 33)
+    invariant every lane: Lane {
+      is_scaled(rows, product, old rows, lowest, value(old rows, sides, bit, lane), bit - 1, lane)
+    }
+
+    spec before = rows
+    mask = copy rows[sides + bit]
+    add_drawn(edit rows, product + 1, mask, lowest)
+    prove every lane: Lane {
+      is_scaled(rows, product, old rows, lowest, value(old rows, sides, bit + 1, lane), bit, lane)
+    } by {
+      scaled_further(
+        rows,
+        before,
+        old rows,
+        product,
+        lowest,
+        value(old rows, sides, bit, lane),
+        bit - 1,
+        1,
+        mask,
+        lane,
+      )
+    }
   }
 }
 
 // Rolls a die whose number of sides differs from lane to lane. Returns where the face's rows begin,
 // and there are as many of them as `sides` has.
 pub simd fn roll_own_die(edit rows: [Row], mask: Place, sides: Place, bits: Int) -> Int {
-  require rows.size >= size, 1 <= bits <= spare
+  require rows.size >= size, 1 <= bits <= spare, mask >= size, sides >= size
+  proved require is_padded(rows)
+  claim keeps_from(size, rows, old rows, 0, 0), has_rolled(rows, old rows, mask)
+  claim shows_own(rows, result, bits, old rows, mask, sides)
 
   guess_word(edit rows)
+  spec guessed = rows
+  prove every lane: Lane {
+    value(guessed, sides, bits, lane) == value(old rows, sides, bits, lane)
+  }
+
   scale_by_own(edit rows, sides, bits, rough)
   first = product + 33 - bits
   if is_in_doubt(rows, product, first, mask) {
+    proof dice_are_kept(rows, old rows)
     exact_word(edit rows)
+    spec exact = rows
+    prove every lane: Lane {
+      value(exact, sides, bits, lane) == value(old rows, sides, bits, lane)
+    }
+
     scale_by_own(edit rows, sides, bits, 0)
+    prove every lane: Lane {
+      value(rows, first, bits, lane) == own_face(old rows, sides, bits, lane)
+    } by {
+      exact_face(rows, product, exact, value(old rows, sides, bits, lane), bits, lane)
+    }
+  } else {
+    prove every lane: Lane {
+      if bit_at(old rows, mask, lane) {
+        value(rows, first, bits, lane) == own_face(old rows, sides, bits, lane)
+      }
+    } by {
+      guess_is_sure(
+        rows,
+        product + rough,
+        drawn_from(guessed, rough, lane),
+        dice_in(old rows, lane),
+        value(old rows, sides, bits, lane),
+        bits,
+        lane,
+      )
+    }
   }
 
+  prove shows_own(rows, first, bits, old rows, mask, sides)
+  proof dice_are_kept(rows, old rows)
   advance(edit rows, mask)
   first
+}
+
+spec fn own_face(rows: [Row], sides: Int, bits: Int, lane: Lane) -> Int {
+  dice_in(rows, lane).face(value(rows, sides, bits, lane))
+}
+
+spec fn shows_own(now: [Row], out: Int, bits: Int, was: [Row], mask: Int, sides: Int) -> Bool {
+  every lane: Lane {
+    if bit_at(was, mask, lane) {
+      value(now, out, bits, lane) == own_face(was, sides, bits, lane)
+    }
+  }
 }

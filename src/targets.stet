@@ -604,13 +604,13 @@ inline fn replace_where(mask: Row, edit number: [Row; most_rows], other: [Row], 
   }
 }
 
-// How many of the column's first `fighters` have their first row on.
-spec fn how_many(rows: [Row], column: Column, fighters: Int, lane: Lane) -> Int {
+// How many of a column's first `fighters` have their first row on.
+spec fn how_many(rows: [Row], first: Int, stride: Int, fighters: Int, lane: Lane) -> Int {
   claim 0 <= result <= max(fighters, 0)
 
   if fighters <= 0 { return 0 }
-  how_many(rows, column, fighters - 1, lane)
-    + Int(bit_at(rows, column.place(fighters - 1, 0), lane))
+  how_many(rows, first, stride, fighters - 1, lane)
+    + Int(bit_at(rows, first + (fighters - 1) * stride, lane))
 }
 
 // Counts the fighters whose first row is on, in `fighters.bit_width()` rows.
@@ -618,7 +618,7 @@ pub simd fn count(edit rows: [Row], out: Place, column: Column) {
   claim same_but(rows, old rows, out, column.fighters.bit_width())
   claim every lane: Lane {
     row.value(rows, out, column.fighters.bit_width(), lane)
-      == how_many(old rows, column, column.fighters, lane)
+      == how_many(old rows, column.first, column.stride, column.fighters, lane)
   }
 
   sized(column.fighters.bit_width(), bits => count_sized(edit rows, out, column, bits))
@@ -628,7 +628,8 @@ inline fn count_sized(edit rows: [Row], out: Place, column: Column, bits: Int) {
   proved require 1 <= bits <= most_rows, column.fighters < 1 << bits
   claim same_but(rows, old rows, out, bits)
   claim every lane: Lane {
-    row.value(rows, out, bits, lane) == how_many(old rows, column, column.fighters, lane)
+    row.value(rows, out, bits, lane)
+      == how_many(old rows, column.first, column.stride, column.fighters, lane)
   }
 
   proof row.constants()
@@ -639,7 +640,7 @@ inline fn count_sized(edit rows: [Row], out: Place, column: Column, bits: Int) {
 
   for fighter in 0..column.fighters {
     invariant every lane: Lane {
-      row.value(total, 0, bits, lane) == how_many(rows, column, fighter, lane)
+      row.value(total, 0, bits, lane) == how_many(rows, column.first, column.stride, fighter, lane)
     }
 
     var carry = copy rows[column.at(fighter)]
@@ -666,24 +667,142 @@ inline fn count_sized(edit rows: [Row], out: Place, column: Column, bits: Int) {
   for bit in 0..bits { answer[bit] = total[bit] }
 }
 
+spec fn candidates_before(rows: [Row], masks: Place, fighter: Int, lane: Lane) -> Int {
+  how_many(rows, masks, 1, fighter, lane)
+}
+
+// Says that the mask is on for a candidate that has `place` others before it.
+spec fn is_nth(rows: [Row], masks: Place, fighter: Int, place: Int, lane: Lane) -> Bool {
+  bit_at(rows, masks + fighter, lane) and candidates_before(rows, masks, fighter, lane) == place
+}
+
+proof fn same_candidates(now: [Row], was: [Row], masks: Place, fighters: Int, lane: Lane) {
+  require every at in masks..masks + fighters { now.get(at) == was.get(at) }
+  claim candidates_before(now, masks, fighters, lane)
+    == candidates_before(was, masks, fighters, lane)
+}
+
 // Rolls a die with a side for each candidate. It counts those at `spare`.
 pub simd fn keep_random(edit rows: [Row], masks: Place, group: Place, fighters: u32, spare: Place) {
+  require lane_dice.size <= masks, Int(masks) + fighters <= spare, lane_dice.size <= group < spare
+  proved require lane_dice.is_padded(rows)
+  claim lane_dice.is_padded(rows), lane_dice.has_rolled(rows, old rows, group)
+  claim every at in lane_dice.size..rows.size {
+    masks <= at < masks + fighters
+      or spare <= at < spare + fighters.bit_width()
+      or rows[at] == (old rows)[at]
+  }
+
+  claim every lane: Lane {
+    face =
+      lane_dice.dice_in(old rows, lane).face(candidates_before(old rows, masks, fighters, lane))
+    every fighter in 0..fighters {
+      bit_at(rows, masks + fighter, lane)
+        == if bit_at(old rows, group, lane) {
+          is_nth(old rows, masks, fighter, face, lane)
+        } else {
+          bit_at(old rows, masks + fighter, lane)
+        }
+    }
+  }
+
   mask = copy rows[group]
   count(edit rows, spare, Column { first: masks, stride: 1, fighters })
+  proof lane_dice.dice_are_kept(rows, old rows)
   face = lane_dice.roll_own_die(edit rows, group, spare, fighters.bit_width())
-
-  // Each candidate takes 1 from the face, and the one that takes it below 0 is kept.
-  sized(fighters.bit_width(), bits => {
-    var left = [row.off; most_rows]
-    for bit in 0..bits { left[bit] = rows[face + bit] }
-    for edit candidate in rows[masks..Int(masks) + fighters] {
-      var borrow = copy candidate
-      for bit in 0..bits {
-        left[bit] = row.differ(left[bit], borrow)
-        borrow = row.both(borrow, left[bit])
-      }
-
-      candidate = row.select(mask, borrow, candidate)
+  spec rolled = rows
+  prove every lane: Lane {
+    every fighter in 0..fighters {
+      candidates_before(rows, masks, fighter, lane)
+        == candidates_before(old rows, masks, fighter, lane)
     }
-  })
+  } by {
+    same_candidates(rows, old rows, masks, fighter, lane)
+  }
+
+  sized(fighters.bit_width(), bits => keep_nth(edit rows, masks, mask, fighters, face, bits))
+  proof lane_dice.dice_are_kept(rows, rolled)
+}
+
+// Each candidate takes 1 from the face, and the one that takes it below 0 is kept.
+inline fn keep_nth(edit rows: [Row], masks: Place, mask: Row, fighters: u32, face: Int, bits: Int) {
+  proved require 1 <= bits <= most_rows, fighters < 1 << bits
+  claim same_but(rows, old rows, masks, fighters)
+  claim has_kept_nth(rows, old rows, masks, mask, fighters, face, bits)
+
+  var left = [row.off; most_rows]
+  for bit in 0..bits {
+    invariant every done in 0..bit { rows.get(face + done) == left[done] }
+
+    left[bit] = rows[face + bit]
+  }
+
+  for fighter in 0..fighters {
+    invariant same_but(rows, old rows, masks, fighter)
+    invariant has_kept_nth(rows, old rows, masks, mask, fighter, face, bits)
+    invariant every lane: Lane {
+      to_go =
+        row.value(old rows, face, bits, lane) - candidates_before(old rows, masks, fighter, lane)
+      row.value(left, 0, bits, lane) == to_go + row.worth(to_go < 0, bits)
+    }
+
+    candidate = copy rows[masks + fighter]
+    rows[masks + fighter] = row.select(mask, take_one(edit left, bits, candidate), candidate)
+  }
+}
+
+spec fn has_kept_nth(
+  now: [Row],
+  was: [Row],
+  masks: Place,
+  mask: Row,
+  done: Int,
+  face: Int,
+  bits: Int,
+) -> Bool {
+  every lane: Lane {
+    every fighter in 0..done {
+      bit_at(now, masks + fighter, lane)
+        == if row.bit(mask, lane) {
+          is_nth(was, masks, fighter, row.value(was, face, bits, lane), lane)
+        } else {
+          bit_at(was, masks + fighter, lane)
+        }
+    }
+  }
+}
+
+// Takes 1 from the number where the mask is on, and returns the lanes in which it wraps around.
+inline fn take_one(edit number: [Row; most_rows], bits: Int, mask: Row) -> Row {
+  proved require bits >= 0
+  claim every lane: Lane {
+    row.is_sum(
+      old number,
+      0,
+      bits,
+      result,
+      row.value(number, 0, bits, lane) + row.digit(mask, lane),
+      lane,
+    )
+  }
+
+  var borrow = mask
+  for bit in 0..bits {
+    invariant same_but(number, old number, 0, bit)
+    invariant every lane: Lane {
+      row.is_sum(
+        old number,
+        0,
+        bit,
+        borrow,
+        row.value(number, 0, bit, lane) + row.digit(mask, lane),
+        lane,
+      )
+    }
+
+    number[bit] = row.differ(number[bit], borrow)
+    borrow = row.both(borrow, number[bit])
+  }
+
+  borrow
 }

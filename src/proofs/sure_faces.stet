@@ -211,3 +211,62 @@ proof fn face_fits(rows: [Row], first: Int, dice: Dice, sides: Sides, lane: Lane
   prove dice.face(sides) < sides <= 1 << face_bits(sides)
   prove 0 <= sides.bit_width() - face_bits(sides) <= 1
 }
+
+proof fn total_fits(done: Int, count: Int, sides: Sides) {
+  require 0 <= done < count < 1 << 16
+  claim (done + 1) * (sides - 1) < 1 << total_bits(count, sides)
+  claim face_bits(sides) <= total_bits(count, sides)
+
+  prove sides - 1 <= (done + 1) * (sides - 1) <= count * (sides - 1)
+}
+
+spec fn is_common_sum(sums: [Row], high: [Row], die: Common, lane: Lane) -> Bool {
+  shifted = if die is :d8 { 0 } else { value(high, Int(die), 32 - rough, lane) }
+  value(sums, 0, 33 - rough, lane) == value(high, 0, 32 - rough, lane) + shifted
+}
+
+proof fn common_sum_is_scaled(sums: [Row], high: [Row], die: Common, lane: Lane) {
+  require high.size == 32 - rough, is_common_sum(sums, high, die, lane)
+  claim value(sums, 0, 33 - rough, lane)
+      == scaled_by(value(high, 0, 32 - rough, lane), die.sides, die.sides.bit_width() - 1) by {
+    cases die
+  }
+
+  prove value(high, 0, Int(die) + 32 - rough, lane) == value(high, 0, 32 - rough, lane) by {
+    cases die
+  }
+
+  high_part(high, 0, Int(die), 32 - rough, lane)
+}
+
+proof fn common_is_sure(out: [Row], sums: [Row], high: [Row], doubt: Row, die: Common) {
+  spec first = 33 - rough - die.sides.bit_width()
+
+  require high.size == 32 - rough, every lane: Lane { is_common_sum(sums, high, die, lane) }
+  require every i in 0..face_bits(die.sides) { out.get(i) == sums.get(first + i) }
+  require every lane: Lane {
+    row.bit(doubt, lane) == are_all_on(sums, lowest_sure - rough, first, lane)
+  }
+
+  claim is_sure(out, 0, high, doubt, die)
+
+  prove every lane: Lane {
+    every dice: Dice {
+      if is_guess(value(high, 0, 32 - rough, lane), dice.word()) and not row.bit(doubt, lane) {
+        value(sums, first, face_bits(die.sides), lane) == dice.face(die.sides)
+      }
+    }
+  } by {
+    common_sum_is_scaled(sums, high, die, lane)
+    guess_is_sure(
+      sums,
+      0,
+      value(high, 0, 32 - rough, lane),
+      dice,
+      die.sides,
+      die.sides.bit_width(),
+      lane,
+    )
+    face_fits(sums, first, dice, die.sides, lane)
+  }
+}
