@@ -17,8 +17,11 @@ pub type RunSize = Int where 0 <= it <= 1 << 16
 
 // A lane's tag says how far its battle is from `first`.
 pub type Batch { compiled: read Compiled, rows: List<Row>, first: Int }
+  claim lane_dice.is_padded(@rows)
 
 fn Batch.new(compiled: Compiled, first: Int) -> Batch {
+  require compiled.always >= lane_dice.size
+
   var rows = List.filled(compiled.program.rows, row.off)
   rows[compiled.always] = row.on
   Batch { compiled, rows, first }
@@ -39,7 +42,7 @@ pub fn fight(compiled: Compiled, seed: u64, first: Int, count: RunSize, ended: f
       begun = min(begun + size, count)
     } else {
       resumed = bench.give_to(edit batch.rows[state..end])
-      batch.rows[compiled.layout.running] = row.first_lanes(resumed)
+      batch.set(compiled.layout.running, row.first_lanes(resumed))
     }
 
     fewest = if begun < count or bench.size > 0 { thinned } else { 0 }
@@ -53,6 +56,12 @@ pub fn fight(compiled: Compiled, seed: u64, first: Int, count: RunSize, ended: f
     running = batch.running()
     if row.is_any_on(running) { bench.take_from(edit batch.rows[state..end], running) }
   }
+}
+
+inline fn Batch.set(edit self, place: row.Place, bits: Row) {
+  require place >= lane_dice.size
+
+  @rows[place] = bits
 }
 
 fn Batch.running(self) -> Row { @rows[@compiled.layout.running] }
@@ -92,8 +101,8 @@ simd fn Batch.start(edit self, seed: u64, battles: [u16]) {
   row.transpose(edit tags)
   @rows[layout.tags..layout.tags + 32].copy_from(tags)
   @rows[layout.tags + 32..compiled.layout.end].fill(row.off)
-  for place in compiled.layout.starts_on { @rows[place] = row.on }
-  @rows[compiled.layout.running] = row.first_lanes(battles.size)
+  for place in compiled.layout.starts_on { @set(place, row.on) }
+  @set(compiled.layout.running, row.first_lanes(battles.size))
   compiled.program.run(edit @rows, 0, compiled.lap)
 }
 

@@ -1,8 +1,8 @@
 // Runs masked steps on many battles side by side. Each step is some vector instructions over whole
 // rows, and a row has one bit for each battle.
 import ./dice { Sides }
-import ./lane_dice
-import ./row { Place, Row }
+import ./lane_dice { is_padded }
+import ./row { Lane, Place, Row, bit_at }
 import ./targets { Column }
 
 // Sets `out` to `((a ^ b) & c) ^ d`. With rows that are all on or all off, that gives and, or, xor,
@@ -11,6 +11,8 @@ import ./targets { Column }
 pub type Gate { a_and_b: u64, c_and_d: u64, out: Place }
 
 pub fn Gate.new(out: Place, a: Place, b: Place, c: Place, d: Place) -> Gate {
+  claim result.out == out, result.a() == a, result.b() == b, result.c() == c, result.d() == d
+
   Gate { a_and_b: u64(a) | (u64(b) << 32), c_and_d: u64(c) | (u64(d) << 32), out }
 }
 
@@ -29,7 +31,7 @@ pub fn Gate.mixed_into(self, hash: u64) -> u64 {
 }
 
 pub fn Gate.fits(self, rows: Int) -> Bool {
-  @out < rows and @a() < rows and @b() < rows and @c() < rows and @d() < rows
+  lane_dice.size <= @out < rows and @a() < rows and @b() < rows and @c() < rows and @d() < rows
 }
 
 // The first two name a run of the program's gates. `add` takes them as the columns of a sum: each
@@ -53,16 +55,33 @@ pub type Step =
   | keep_random(masks: Place, group: Place, fighters: u32, spare: Place)
   | skip_unless_both(Place, Place, to: u32)
 
+// Only a roll may write to the dice's rows, and the steps that roll check their own places.
+fn Step.spares_dice(self) -> Bool {
+  match self {
+    :any(out, _, _) | :count(out, _) | :gather(out, _, _, _) => out >= lane_dice.size
+    :scatter(column, _, _, _, _) => column.first >= lane_dice.size
+    :offer(masks, _, _) | :prefer(masks, _, _, _) | :keep_extreme(masks, _, _, _, _) =>
+      masks >= lane_dice.size
+    :keep_first(masks, _, _) | :keep_last(masks, _, _) => masks >= lane_dice.size
+    else => true
+  }
+}
+
 // `rows` is how many it needs. The gates are checked against that here, and not each time they run.
 pub data Program { rows: Size, gates: List<Gate>, steps: List<Step> }
-  where every at in 0..gates.size { gates[at].fits(rows) }
+  where every at in 0..gates.size { gates[at].fits(rows) },
+    every at in 0..steps.size { steps[at].spares_dice() }
 
 // Runs the steps from `from` up to `to`.
 pub simd fn Program.run(self, edit rows: [Row], from: Int, to: Int) {
   require rows.size >= @rows, rows.size >= lane_dice.size
+  proved require is_padded(rows)
+  claim is_padded(rows)
 
   var at = from
   while at < to {
+    invariant is_padded(rows)
+
     step = @steps[at]
     at += 1
     match step {
@@ -95,10 +114,42 @@ pub simd fn Program.run(self, edit rows: [Row], from: Int, to: Int) {
   }
 }
 
+// A battle's bit of a row after these gates, which depends on no other battle.
+spec fn bit_after(gates: [Gate], from: Int, to: Int, rows: [Row], place: Int, lane: Lane) -> Bool {
+  decreases max(to - from, 0)
+
+  if to <= from { return bit_at(rows, place, lane) }
+  if gates.get(to - 1) is some(gate) and gate.out == place {
+    return gate_of(
+      bit_after(gates, from, to - 1, rows, gate.a(), lane),
+      bit_after(gates, from, to - 1, rows, gate.b(), lane),
+      bit_after(gates, from, to - 1, rows, gate.c(), lane),
+      bit_after(gates, from, to - 1, rows, gate.d(), lane),
+    )
+  }
+
+  bit_after(gates, from, to - 1, rows, place, lane)
+}
+
+pub spec fn gate_of(a: Bool, b: Bool, c: Bool, d: Bool) -> Bool { (a != b and c) != d }
+
 inline fn Program.run_gates(self, edit rows: [Row], from: Int, to: Int) {
   require rows.size >= @rows, 0 <= from <= to <= @gates.size
+  claim row.same_but(rows, old rows, lane_dice.size, rows.size)
+  claim every lane: Lane {
+    every place in 0..rows.size {
+      bit_at(rows, place, lane) == bit_after(@gates, from, to, old rows, place, lane)
+    }
+  }
 
   for at in from..to {
+    invariant row.same_but(rows, old rows, lane_dice.size, rows.size)
+    invariant every lane: Lane {
+      every place in 0..rows.size {
+        bit_at(rows, place, lane) == bit_after(@gates, from, at, old rows, place, lane)
+      }
+    }
+
     gate = @gates[at]
     (a, b, c, d) = (rows[gate.a()], rows[gate.b()], rows[gate.c()], rows[gate.d()])
     rows[gate.out] = row.differ(row.both(row.differ(a, b), c), d)
@@ -107,6 +158,7 @@ inline fn Program.run_gates(self, edit rows: [Row], from: Int, to: Int) {
 
 inline fn Program.add(self, edit rows: [Row], from: Int, to: Int) {
   require rows.size >= @rows, 0 <= from < to <= @gates.size
+  claim row.same_but(rows, old rows, lane_dice.size, rows.size)
 
   var carry = copy rows[@gates[from].c()]
   flip = copy rows[@gates[from].d()]

@@ -133,6 +133,7 @@ pub simd fn scatter(
 
   // The target gets the value in its own battles, and nothing else changes in any battle.
   claim is_scattered(rows, old rows, column, size, masks, (old rows)[when], from, column.fighters)
+  claim same_but(rows, old rows, column.first, rows.size)
 
   changed = copy rows[when]
   if not row.is_any_on(changed) { return }
@@ -182,6 +183,7 @@ inline fn scatter_sized(
 ) {
   proved require 1 <= n <= most_rows, column.is_apart(n, masks)
   claim is_scattered(rows, old rows, column, n, masks, changed, from, column.fighters)
+  claim same_but(rows, old rows, column.first, rows.size)
 
   var values = [row.off; most_rows]
   for i in 0..n {
@@ -192,6 +194,7 @@ inline fn scatter_sized(
 
   for fighter in 0..column.fighters {
     invariant is_scattered(rows, old rows, column, n, masks, changed, from, fighter)
+    invariant same_but(rows, old rows, column.first, rows.size)
     invariant every at in 0..rows.size {
       if masks <= at < masks + column.fighters { rows[at] == (old rows)[at] }
     }
