@@ -38,6 +38,23 @@ pub type Condition =
   | both(Condition, Condition)
   | either(Condition, Condition)
 
+pub spec fn Number.rolls(self) -> Bool {
+  match self {
+    :dice(_, _) => true
+    :arithmetic(_, left, right, _) => left.rolls() or right.rolls()
+    else => false
+  }
+}
+
+pub spec fn Condition.rolls(self) -> Bool {
+  match self {
+    :compare(_, left, right) => left.rolls() or right.rolls()
+    :has(_, _) => false
+    :negated(inner) => inner.rolls()
+    :both(left, right) | :either(left, right) => left.rolls() or right.rolls()
+  }
+}
+
 pub type Action =
   | let(Number)  // Takes the next slot until its block ends.
   | damage(Who, amount: Number, KindId?)
@@ -78,11 +95,13 @@ pub data Ability {
   name: Text,
   is_basic: Bool = false,  // The search for combinations never takes a basic ability away.
   aim: Aim? = none,
-  when: Condition? = none,  // This never rolls dice.
+  when: Condition? = none,
   uses: Int? = none,
   cooldown: Number? = none,
   actions: List<Action> = [],
 }
+
+pub spec fn Ability.rolls_to_decide(self) -> Bool { @when is some(when) and when.rolls() }
 
 pub data Fighter {
   name: Text,

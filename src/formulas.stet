@@ -26,6 +26,13 @@ pub const reserved: List<Text> = [
 type Value = number(Number) | condition(Condition)
 type Formula { value: Value, offset: Size }
 
+spec fn Value.rolls(self) -> Bool {
+  match self {
+    :number(inner) => inner.rolls()
+    :condition(inner) => inner.rolls()
+  }
+}
+
 fn Formula.number(take self) -> Number {
   :number(number) = take @value
     else fail Mistake { offset: @offset, message: "expected a number, but this is a condition" }
@@ -66,12 +73,16 @@ pub fn number(edit input: Tokens, scope: Scope) -> Number {
 }
 
 pub fn condition(edit input: Tokens, scope: Scope) -> Condition {
+  claim if succeeds { scope.may_roll or not result.rolls() }
+
   var terms = 0
   formula(edit input, scope, 0, edit terms).condition()
 }
 
 // Reads as far as the first operator whose rank isn't above `floor`.
 fn formula(edit input: Tokens, scope: Scope, floor: Int, edit terms: Int) -> Formula {
+  claim if succeeds { scope.may_roll or not result.value.rolls() }
+
   terms += 1
   if terms > max_terms {
     fail input.peek().mistake("a formula can have at most {max_terms} terms")
@@ -80,6 +91,8 @@ fn formula(edit input: Tokens, scope: Scope, floor: Int, edit terms: Int) -> For
   offset = input.peek().offset
   var left = Formula { value: term(edit input, scope, edit terms), offset }
   while infix(input.peek().text) is some((rank, meaning)) and rank > floor {
+    invariant scope.may_roll or not left.value.rolls()
+
     symbol = input.next()
     right = formula(edit input, scope, rank, edit terms)
     value: Value = match meaning {
@@ -96,6 +109,8 @@ fn formula(edit input: Tokens, scope: Scope, floor: Int, edit terms: Int) -> For
 }
 
 fn term(edit input: Tokens, scope: Scope, edit terms: Int) -> Value {
+  claim if succeeds { scope.may_roll or not result.rolls() }
+
   token = input.next()
   if token.kind is :number { return :number(:literal(literal(token))) }
   if token.kind is :dice { return :number(roll(token, scope)) }

@@ -17,6 +17,10 @@ type Draft { name: Text, heroes: List<Entry>, monsters: List<Entry>, round_limit
 type Parser { input: Tokens, names: Names }
 
 pub fn bestiary(source: Str) -> Bestiary {
+  claim if succeeds {
+    every ability in result.abilities { not ability.rolls_to_decide() }
+  }
+
   input = Tokens(source)
   var parser = Parser { names: Names(input.all), input }
   book = parser.file()
@@ -28,6 +32,8 @@ fn Parser.file(edit self) -> Bestiary {
   var book = Bestiary {}, parties = List<List<Entry>>(), drafts = List<Draft>()
   @input.skip_line_ends()
   while @input.peek().kind is not :file_end {
+    invariant every ability in book.abilities { not ability.rolls_to_decide() }
+
     keyword = @input.next()
     sort = names.declared_by(keyword.text)
       else fail keyword.unexpected("damage, effect, ability, hero, monster, party or encounter")
@@ -156,9 +162,13 @@ fn Parser.fighter(edit self, name: Token) -> Fighter {
 }
 
 fn Parser.ability(edit self, name: Token) -> Ability {
+  claim if succeeds { not result.rolls_to_decide() }
+
   var ability = Ability { name: name.text }, seen = Set<Text>()
   @input.skip_line_ends()
   while @input.peek().text is "basic" | "target" | "when" | "uses" | "cooldown" {
+    invariant not ability.rolls_to_decide()
+
     match @keyword(edit seen).text {
       "basic" => ability.is_basic = true
       "target" => ability.aim = @aim()

@@ -1,7 +1,7 @@
 // The plain interpreter, which fights one battle at a time. It defines the combat rules, and the
 // vector engine is checked against it, so keep it obvious and share no rule between the two.
 import ./bestiary {
-  Ability, Action, Aim, Condition, EffectId, KindId, Number, Stat, Team, Traits, Who,
+  Ability, AbilityId, Action, Aim, Condition, EffectId, KindId, Number, Stat, Team, Traits, Who,
 }
 import ./dice { Dice }
 import ./matchup { Ending, Lingering, Matchup, Outcome, Seat, Side }
@@ -26,13 +26,38 @@ fn Scene.seat(self, who: Who) -> Seat {
   if who is :actor { @actor } else { @target }
 }
 
+spec fn has_survivor(matchup: Matchup, hp: [Int], side: Side) -> Bool {
+  any seat in 0..hp.size {
+    hp[seat] > 0 and (seat < matchup.hero_count) == (side is :heroes)
+  }
+}
+
+// Only the last side standing wins. If both stand, it's a draw, and the limit has just been
+// reached.
+spec fn is_fair_end(matchup: Matchup, outcome: Outcome, rounds: Int, hp: [Int]) -> Bool {
+  limit = matchup.round_limit
+  rounds <= limit
+    and match (has_survivor(matchup, hp, :heroes), has_survivor(matchup, hp, :monsters)) {
+      (true, true) => outcome is :draw and rounds == limit
+      (true, false) => outcome is :heroes_win
+      (false, true) => outcome is :monsters_win
+      (false, false) => outcome is :draw
+    }
+}
+
 pub fn fight(matchup: Matchup, dice: Dice) -> Ending {
+  require matchup.round_limit >= 1
+  claim is_fair_end(matchup, result.outcome, result.rounds, result.hp)
+
   var battle = Battle(matchup, dice)
   outcome = battle.play()
   battle.ending(outcome)
 }
 
 pub fn replay(matchup: Matchup, dice: Dice) -> (List<Event>, Ending) {
+  require matchup.round_limit >= 1
+  claim is_fair_end(matchup, result.1.outcome, result.1.rounds, result.1.hp)
+
   var battle = Battle { ..Battle(matchup, dice), events: [] }
   outcome = battle.play()
   (battle.events else [], battle.ending(outcome))
@@ -54,13 +79,21 @@ fn Battle.note(edit self, event: Event) {
 }
 
 fn Battle.play(edit self) -> Outcome {
+  proved require @round < @matchup.round_limit
+  claim is_fair_end(old @matchup, result, @round, @bodies.map(body => body.hp))
+
   first = @roll_initiative()
   @note(:initiative(first))
   order = @matchup.seats(first) + @matchup.seats(first.other())
+  prove order.has(0)
   while @round < @matchup.round_limit {
+    invariant @round <= @matchup.round_limit and (@round == old @round or @is_undecided())
+
     @round += 1
     @note(:round(@round))
-    for seat in order {
+    for _done, seat in order {
+      invariant _done == 0 or @is_undecided()
+
       if @is_standing(seat) { @take_turn(seat) }
       match (@standing(:heroes) > 0, @standing(:monsters) > 0) {
         (true, true) => {}
@@ -72,6 +105,12 @@ fn Battle.play(edit self) -> Outcome {
   }
 
   :draw
+}
+
+spec fn Battle.is_undecided(self) -> Bool { @stands(:heroes) and @stands(:monsters) }
+
+spec fn Battle.stands(self, side: Side) -> Bool {
+  has_survivor(@matchup, @bodies.map(body => body.hp), side)
 }
 
 fn Battle.ending(self, outcome: Outcome) -> Ending {
@@ -100,8 +139,16 @@ fn Battle.is_standing(self, seat: Seat) -> Bool { @bodies[seat].hp > 0 }
 fn Battle.has(self, seat: Seat, effect: EffectId) -> Bool { @bodies[seat].effects[effect] > 0 }
 
 fn Battle.standing(self, side: Side) -> Int {
+  claim (result > 0) == @stands(side)
+
   var count = 0
-  for seat, body in @bodies { count += Int(body.hp > 0 and @matchup.side_of(seat) == side) }
+  for seat, body in @bodies {
+    invariant (count > 0)
+      == any done in 0..seat { @bodies[done].hp > 0 and @matchup.side_of(done) == side }
+
+    count += Int(body.hp > 0 and @matchup.side_of(seat) == side)
+  }
+
   count
 }
 
@@ -145,39 +192,85 @@ fn Battle.take_turn(edit self, actor: Seat) {
 fn Battle.act(edit self, actor: Seat) {
   matchup = @matchup
   for slot, id in matchup.fighters[actor].abilities {
-    ability = matchup.book.abilities[id]
-    if ability.uses is some(uses) and @bodies[actor].times_used[slot] >= uses { continue }
-    if @round < @bodies[actor].ready_in_round[slot] { continue }
-    candidates = @candidates(actor, ability)
-    if candidates.is_empty() { continue }
-
-    targets = if ability.aim is some(aim) { @pick(aim, candidates) } else { candidates }
-    @bodies[actor].times_used[slot] += 1
-    if ability.cooldown is some(formula) {
-      turns = @number(formula, Scene { actor, target: actor })
-      @bodies[actor].ready_in_round[slot] = @round + turns + 1
-    }
-
-    for target in targets {
-      @note(:uses(actor, id, target))
-      @perform(ability.actions, Scene { actor, target })
-    }
-
-    return
+    if @try_to_use(actor, slot, id) { return }
   }
 
   @note(:waits(actor))
 }
 
-fn Battle.candidates(edit self, actor: Seat, ability: Ability) -> List<Seat> {
-  seats: List<Seat> = if ability.aim is some(aim) {
-    @matchup.seats(@side(actor, aim.team))
-  } else {
-    [actor]
+fn Battle.try_to_use(edit self, actor: Seat, slot: Size, id: AbilityId) -> Bool {
+  spec tried = (old @matchup).book.abilities[id]
+
+  // An ability whose condition is false isn't used, and then changes nothing, not even the dice.
+  claim tried.rolls_to_decide()
+    or result
+      == ((old self).is_ready(actor, slot, tried)
+        and any target: Seat { (old self).is_candidate(actor, tried, target) })
+  claim result or tried.rolls_to_decide() or identical(self, old self)
+
+  matchup = @matchup
+  ability = matchup.book.abilities[id]
+  if not @is_ready(actor, slot, ability) { return false }
+  candidates = @candidates(actor, ability)
+  if candidates.is_empty() { return false }
+
+  prove candidates.has(candidates[0])
+  targets = if ability.aim is some(aim) { @pick(aim, candidates) } else { candidates }
+  @bodies[actor].times_used[slot] += 1
+  if ability.cooldown is some(formula) {
+    turns = @number(formula, Scene { actor, target: actor })
+    @bodies[actor].ready_in_round[slot] = @round + turns + 1
   }
 
+  for target in targets {
+    @note(:uses(actor, id, target))
+    @perform(ability.actions, Scene { actor, target })
+  }
+
+  true
+}
+
+fn Battle.is_ready(self, actor: Seat, slot: Size, ability: Ability) -> Bool {
+  if ability.uses is some(uses) and @bodies[actor].times_used[slot] >= uses { return false }
+  @round >= @bodies[actor].ready_in_round[slot]
+}
+
+fn Battle.in_reach(self, actor: Seat, ability: Ability) -> List<Seat> {
+  claim every target: Seat { result.has(target) == @is_in_reach(actor, ability, target) }
+
+  if ability.aim is some(aim) { @matchup.seats(@side(actor, aim.team)) } else { [actor] }
+}
+
+spec fn Battle.is_in_reach(self, actor: Seat, ability: Ability, target: Seat) -> Bool {
+  aim = ability.aim else return target == actor
+  is_ally = @matchup.side_of(target) == @matchup.side_of(actor)
+  target < @matchup.fighters.size and is_ally == (aim.team is :allies)
+}
+
+spec fn Battle.is_candidate(self, actor: Seat, ability: Ability, target: Seat) -> Bool {
+  if not @is_in_reach(actor, ability, target) or not @is_standing(target) { return false }
+  when = ability.when else return true
+  var trial = self
+  trial.holds(when, Scene { actor, target })
+}
+
+fn Battle.candidates(edit self, actor: Seat, ability: Ability) -> List<Seat> {
+  claim if not ability.rolls_to_decide() {
+    identical(self, old self) and every target: Seat {
+      result.has(target) == (old self).is_candidate(actor, ability, target)
+    }
+  }
+
+  seats = @in_reach(actor, ability)
   var candidates = List<Seat>()
-  for target in seats {
+  for _done, target in seats {
+    invariant if not ability.rolls_to_decide() {
+      identical(self, old self) and every seat: Seat {
+        candidates.has(seat)
+          == (seats[.._done].has(seat) and (old self).is_candidate(actor, ability, seat))
+      }
+    }
+
     if not @is_standing(target) { continue }
     if ability.when is some(when) and not @holds(when, Scene { actor, target }) { continue }
     candidates.push(target)
@@ -253,6 +346,8 @@ fn Battle.remove(edit self, seat: Seat, effect: EffectId) {
 }
 
 fn Battle.holds(edit self, condition: Condition, scene: Scene) -> Bool {
+  claim condition.rolls() or identical(self, old self)
+
   match condition {
     :has(who, effect) => @has(scene.seat(who), effect)
     :negated(inner) => not @holds(inner, scene)
@@ -274,6 +369,8 @@ fn Battle.holds(edit self, condition: Condition, scene: Scene) -> Bool {
 }
 
 fn Battle.number(edit self, number: Number, scene: Scene) -> Int {
+  claim number.rolls() or identical(self, old self)
+
   match number {
     :literal(value) => value
     :local(slot) => scene.locals[slot]
