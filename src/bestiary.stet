@@ -24,7 +24,7 @@ pub type Comparison = less | at_most | equal | unequal | at_least | greater
 
 pub type Number =
   | literal(Int)
-  | dice(count: Int, sides: Sides)
+  | dice(count: Size, sides: Sides)
   | local(slot: Size)  // The slot counts the `let`s that were already in scope.
   | stat(Who, Stat)
   | round

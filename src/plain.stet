@@ -5,6 +5,7 @@ import ./bestiary {
 }
 import ./dice { Dice }
 import ./matchup { Ending, Lingering, Matchup, Outcome, Seat, Side }
+import ./ranges { Checker }
 import ./story { Event }
 
 // `effects` has the turns that are left of every effect in the file. The other two lists go with
@@ -140,9 +141,18 @@ fn Battle.has(self, seat: Seat, effect: EffectId) -> Bool { @bodies[seat].effect
 
 fn Battle.standing(self, side: Side) -> Int {
   claim (result > 0) == @stands(side)
+  claim 0 <= result <= max(@matchup.hero_count, @bodies.size - @matchup.hero_count)
 
   var count = 0
   for seat, body in @bodies {
+    invariant 0
+      <= count
+      <= if side is :heroes {
+        min(seat, @matchup.hero_count)
+      } else {
+        max(seat - @matchup.hero_count, 0)
+      }
+
     invariant (count > 0)
       == any done in 0..seat { @bodies[done].hp > 0 and @matchup.side_of(done) == side }
 
@@ -164,6 +174,20 @@ fn Battle.total(self, seat: Seat, amount: fn(Traits) -> Int) -> Int {
   }
 
   total
+}
+
+fn Battle.boosted(self, seat: Seat, stat: Stat) -> Int {
+  claim if seat < @bodies.size {
+    result == ranges.boosted(
+      @matchup.book,
+      @matchup.fighters[seat],
+      stat,
+      @bodies[seat].effects,
+      @matchup.book.effects.size,
+    )
+  }
+
+  @total(seat, traits => traits.bonus(stat))
 }
 
 fn Battle.has_trait(self, seat: Seat, holds: fn(Traits) -> Bool) -> Bool {
@@ -368,8 +392,31 @@ fn Battle.holds(edit self, condition: Condition, scene: Scene) -> Bool {
   }
 }
 
+spec fn Battle.is_within(self, checker: Checker, scene: Scene) -> Bool {
+  is_in_bounds(@matchup, @bodies, @round)
+    and checker.is_for(@matchup.book)
+    and checker.knows(scene.locals)
+}
+
+// What the ranges take for granted about a battle.
+spec fn is_in_bounds(matchup: Matchup, bodies: [Body], round: Int) -> Bool {
+  bodies.size == matchup.fighters.size
+    and max(matchup.hero_count, bodies.size - matchup.hero_count) <= bestiary.max_side
+    and (any encounter in matchup.book.encounters { 1 <= round <= encounter.round_limit })
+    and every seat, fighter in matchup.fighters {
+      matchup.book.fighters.has(fighter)
+        and fighter.max_hp >= 1
+        and 0 <= bodies[seat].hp <= fighter.max_hp
+    }
+}
+
 fn Battle.number(edit self, number: Number, scene: Scene) -> Int {
   claim number.rolls() or identical(self, old self)
+
+  // The ranges that size the vector engine's timers allow for this answer.
+  claim every checker: Checker {
+    if (old self).is_within(checker, scene) { checker.allows(number, result) }
+  }
 
   match number {
     :literal(value) => value
@@ -379,7 +426,12 @@ fn Battle.number(edit self, number: Number, scene: Scene) -> Int {
     :stat(who, stat) => @stat(scene.seat(who), stat)
     :dice(count, sides) => {
       var total = 0
-      for _ in 0..count { total += @dice.roll(sides) }
+      for _done in 0..count {
+        invariant _done <= total <= _done * sides
+
+        total += @dice.roll(sides)
+      }
+
       total
     }
     :arithmetic(operator, left, right, _) => {
@@ -398,9 +450,15 @@ fn Battle.number(edit self, number: Number, scene: Scene) -> Int {
 }
 
 fn Battle.stat(self, seat: Seat, stat: Stat) -> Int {
+  claim every checker: Checker {
+    if is_in_bounds(@matchup, @bodies, @round) and checker.is_for(@matchup.book) {
+      checker.allows(:stat(:actor, stat), result)
+    }
+  }
+
   match stat {
     :hp => @bodies[seat].hp
     :max_hp => @matchup.fighters[seat].max_hp
-    :armor | :attack | :power => @total(seat, traits => traits.bonus(stat))
+    :armor | :attack | :power => @boosted(seat, stat)
   }
 }

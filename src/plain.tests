@@ -1,5 +1,8 @@
+import random
 import ./cases
+import ./layout { Layout }
 import ./parse
+import ./random_rules
 
 test "battles end as they were worked out by hand" {
   case = each(cases.all())
@@ -19,4 +22,37 @@ test "`and` and `or` only roll if they have to" {
   )
 
   expect dice_after.map(dice => dice == dice_after[0]) == [true, true, true, false]
+}
+
+// A range that's 1 too narrow seldom costs a bit, so comparing the engines would seldom show it.
+test "no hit points, effect or cooldown outgrow the room that the vector engine has for them" (
+  seed: u64,
+) {
+  var rng = random.new(seed)
+  book = parse.bestiary(random_rules.file(edit rng))
+  matchup = Matchup(book, book.encounters[0])
+  rooms = Layout(matchup).bodies
+  for number in 1..=8 {
+    var battle = Battle(matchup, Dice(seed, number))
+    for round in 1..=matchup.round_limit {
+      battle.round = round
+      for actor in 0..rooms.size {
+        if not battle.is_standing(actor) { continue }
+        battle.take_turn(actor)
+        for seat, body in battle.bodies {
+          room = rooms[seat]
+          expect 0 <= body.hp <= room.hp.most
+          for effect, turns in body.effects {
+            // The actor's effects have just lost a turn.
+            expect turns == 0
+              or turns + Int(seat == actor) <= (room.effects.get(effect)?.most else 0)
+          }
+
+          for slot, ready in body.ready_in_round {
+            expect ready - round - 1 <= (room.rests[slot]?.most else 0)
+          }
+        }
+      }
+    }
+  }
 }

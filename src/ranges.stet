@@ -1,13 +1,15 @@
 // Works out how large each formula could get in any battle of a file, and refuses the file if one
 // could overflow or divide by zero. That's why the vector lanes need no checks of their own.
 import ./bestiary {
-  Action, Bestiary, Condition, EffectId, Number, Operator, Stat, Who, max_number, max_side,
+  Action, Bestiary, Condition, EffectId, Fighter, Number, Operator, Stat, Who, max_number, max_side,
 }
 import ./tokens { Mistake }
 
-data Range { low: Int, high: Int }
+pub data Range { low: Int, high: Int }
 
 fn Range.fits(self) -> Bool { -max_number <= @low and @high <= max_number }
+
+pub spec fn Range.has(self, value: Int) -> Bool { @low <= value <= @high }
 
 fn Range.too_large(self, what: Str, offset: Size) -> Mistake {
   extreme = if @high > max_number { @high } else { @low }
@@ -95,15 +97,42 @@ fn combined(operator: Operator, left: Range, right: Range) -> Range {
   }
 }
 
+// A fighter's stat, with the bonuses of those of the file's first `done` effects that have turns
+// left.
+pub spec fn boosted(book: Bestiary, fighter: Fighter, stat: Stat, turns: [Int], done: Int) -> Int {
+  if done <= 0 { return fighter.traits.bonus(stat) }
+  bonus = if book.effects.get(done - 1) is some(effect) and (turns.get(done - 1) else 0) > 0 {
+    effect.traits.bonus(stat)
+  } else {
+    0
+  }
+
+  boosted(book, fighter, stat, turns, done - 1) + bonus
+}
+
+spec fn Range.covers(self, book: Bestiary, stat: Stat, effects: Int) -> Bool {
+  every fighter in book.fighters {
+    match stat {
+      :hp => @low <= 0 and fighter.max_hp <= @high
+      :max_hp => @low <= 1 and fighter.max_hp <= @high
+      else => every turns: List<Int> { @has(boosted(book, fighter, stat, turns, effects)) }
+    }
+  }
+}
+
 // The stat's range for any fighter under any mix of effects.
 fn stat_range(book: Bestiary, stat: Stat) -> Range {
+  claim if succeeds { result.covers(book, stat, book.effects.size) }
+
   most_hp = book.fighters.map(fighter => fighter.max_hp).max() else 1
   if stat is :hp { return Range { low: 0, high: most_hp } }
   if stat is :max_hp { return Range { low: 1, high: most_hp } }
 
   natural = book.fighters.map(fighter => fighter.traits.bonus(stat))
   var range = Range { low: natural.min() else 0, high: natural.max() else 0 }
-  for effect in book.effects {
+  for _done, effect in book.effects {
+    invariant range.covers(book, stat, _done)
+
     range.low += min(effect.traits.bonus(stat), 0)
     range.high += max(effect.traits.bonus(stat), 0)
     if not range.fits() {
@@ -124,7 +153,39 @@ pub type Checker {
   applied: List<Applied> = [],
 }
 
+// Says that it allows for any of the file's fighters under any effects, and any encounter's rounds.
+pub spec fn Checker.is_for(self, book: Bestiary) -> Bool {
+  (every stat: Stat {
+    @stats.get(Int(stat)) is some(range) and range.covers(book, stat, book.effects.size)
+  }) and every encounter in book.encounters { encounter.round_limit <= @last_round }
+}
+
+pub spec fn Checker.knows(self, locals: [Int]) -> Bool {
+  every slot, value in locals { @locals.get(slot) is some(range) and range.has(value) }
+}
+
+// Says that the formula could come to this, if all that it reads is in range.
+pub spec fn Checker.allows(self, number: Number, value: Int) -> Bool {
+  match number {
+    :literal(own) => value == own
+    :dice(count, sides) => count <= value <= count * sides
+    :local(slot) => @locals.get(slot) is some(range) and range.has(value)
+    :stat(_, stat) => @stats.get(Int(stat)) is some(range) and range.has(value)
+    :round => 1 <= value <= @last_round
+    :standing(_) => 0 <= value <= max_side
+    :arithmetic(operator, left, right, _) => any x: Int {
+      any y: Int {
+        @allows(left, x)
+          and @allows(right, y)
+          and (value == exact(operator, x, y) or (operator is :divide and y < 1))
+      }
+    }
+  }
+}
+
 fn Checker.new(book: Bestiary) -> Checker {
+  claim if succeeds { result.is_for(book) }
+
   Checker {
     stats: Stat.all.map(stat => stat_range(book, stat)),
     last_round: book.encounters.map(encounter => encounter.round_limit).max() else 1,
@@ -135,10 +196,16 @@ const was_checked = "the parser has checked this file"
 
 // This and the next two are for a file that has passed `check`.
 pub fn of(book: Bestiary) -> Checker {
+  claim result.is_for(book)
+
   Checker(book) catch _ { panic(was_checked) }
 }
 
 pub fn Checker.most(self, number: Number) -> Int {
+  claim every value: Int {
+    if @allows(number, value) { value <= result }
+  }
+
   @number(number).high catch _ { panic(was_checked) }
 }
 
@@ -191,7 +258,28 @@ fn Checker.condition(self, condition: Condition) {
   }
 }
 
+// Says that no operator in the formula could divide by less than 1, or give too large an answer.
+spec fn Checker.is_safe(self, number: Number) -> Bool {
+  :arithmetic(operator, left, right, _) = number else return true
+  @is_safe(left)
+    and @is_safe(right)
+    and (every value: Int {
+      if @allows(number, value) { -max_number <= value <= max_number }
+    })
+    and every divisor: Int {
+      if operator is :divide and @allows(right, divisor) { divisor >= 1 }
+    }
+}
+
 fn Checker.number(self, number: Number) -> Range {
+  claim if succeeds {
+    every value: Int {
+      if @allows(number, value) { result.has(value) }
+    }
+  }
+
+  claim if succeeds { @is_safe(number) }
+
   match number {
     :literal(value) => Range { low: value, high: value }
     :dice(count, sides) => Range { low: count, high: count * sides }
