@@ -6,7 +6,7 @@ import ./compiler { Compiled }
 import ./dice { Dice }
 import ./lane_dice
 import ./layout { Layout }
-import ./matchup { Ending, Lingering, Matchup, Side }
+import ./matchup { Ending, Lingering, Matchup, Outcome, Side }
 import ./plain
 import ./row { Lane, Row }
 
@@ -68,12 +68,17 @@ fn Batch.running(self) -> Row { @rows[@compiled.layout.running] }
 
 // Lists a run's battles, as distances from `first`, with those that the heroes will begin before
 // the rest. Battles that begin alike need the same steps, so more can be skipped. This only decides
-// which are fought side by side, so a slip here couldn't change how any of them ends.
+// which are fought side by side, so a wrong order couldn't change how any of them ends.
 simd fn by_initiative(lead: Int, seed: u64, first: Int, count: RunSize) -> List<u16> {
   require 0 <= first <= Int.max_value() - (1 << 32), -20 <= lead <= 20
 
+  // Each battle is listed just once.
+  claim result.size == count, every battle in 0..count { result.has(u16(battle)) }
+
   var order = List.filled(count, u16(0)), front = 0
   for from in 0..count by row.words {
+    invariant is_listed(order, count, front, min(from, count))
+
     is_early = row.of(k => {
       var dice = Dice(seed, first + from + k)
       margin = lead + dice.roll(20) - dice.roll(20)
@@ -82,12 +87,23 @@ simd fn by_initiative(lead: Int, seed: u64, first: Int, count: RunSize) -> List<
 
     // Both ends are written, and only one is kept, since a branch here would be a toss of a coin.
     for at in from..min(from + row.words, count) {
+      invariant is_listed(order, count, front, at)
+
       (order[front], order[count - 1 - (at - front)]) = (u16(at), u16(at))
       front += is_early[at - from]
     }
   }
 
   order
+}
+
+// Says that the first `done` battles are at the two ends of the list.
+spec fn is_listed(order: [u16], count: Int, front: Int, done: Int) -> Bool {
+  order.size == count and 0 <= front <= done and every battle in 0..done {
+    any at in 0..count {
+      order[at] == battle and (at < front or at >= count - (done - front))
+    }
+  }
 }
 
 simd fn Batch.start(edit self, seed: u64, battles: [u16]) {
@@ -106,10 +122,35 @@ simd fn Batch.start(edit self, seed: u64, battles: [u16]) {
   compiled.program.run(edit @rows, 0, compiled.lap)
 }
 
+spec fn Batch.has_survivor(self, seats: [Size], lane: Lane) -> Bool {
+  any seat in seats {
+    @compiled.layout.bodies.get(seat) is some(body) and row.bit_at(@rows, body.hp.first, lane)
+  }
+}
+
+spec fn Batch.stands(self, side: Side, lane: Lane) -> Bool {
+  @compiled.layout.lineups.get(Int(side)) is some(lineup) and @has_survivor(lineup.seats, lane)
+}
+
+// A battle that has ended with both sides standing is a draw.
+pub spec fn Batch.outcome(self, lane: Lane) -> Outcome {
+  match (@stands(:heroes, lane), @stands(:monsters, lane)) {
+    (true, false) => :heroes_win
+    (false, true) => :monsters_win
+    else => :draw
+  }
+}
+
 // Returns the lanes in which any of the side is standing, and those in which all of it is.
 pub simd fn Batch.standing(self, side: Side) -> (Row, Row) {
+  claim every lane: Lane { row.bit(result.0, lane) == @stands(side, lane) }
+
+  proof row.constants()
   var any = row.off, all = row.on
-  for seat in @compiled.layout.lineup(side).seats {
+  seats = @compiled.layout.lineup(side).seats
+  for _done, seat in seats {
+    invariant every lane: Lane { row.bit(any, lane) == @has_survivor(seats[.._done], lane) }
+
     is_standing = @rows[@compiled.layout.bodies[seat].hp.first]
     (any, all) = (row.either(any, is_standing), row.both(all, is_standing))
   }
@@ -117,9 +158,22 @@ pub simd fn Batch.standing(self, side: Side) -> (Row, Row) {
   (any, all)
 }
 
-// Returns the lanes in which only this side has somebody standing.
-pub fn Batch.wins(self, side: Side) -> Row {
-  row.unless(@standing(side).0, @standing(side.other()).0)
+pub data Outcomes { hero_wins: Row, monster_wins: Row, draws: Row }
+
+// Returns the lanes whose battles have each outcome, if they've ended.
+pub fn Batch.outcomes(self) -> Outcomes {
+  claim every lane: Lane {
+    row.bit(result.hero_wins, lane) == (@outcome(lane) is :heroes_win)
+      and row.bit(result.monster_wins, lane) == (@outcome(lane) is :monsters_win)
+      and row.bit(result.draws, lane) == (@outcome(lane) is :draw)
+  }
+
+  (heroes, monsters) = (@standing(:heroes).0, @standing(:monsters).0)
+  Outcomes {
+    hero_wins: row.unless(heroes, monsters),
+    monster_wins: row.unless(monsters, heroes),
+    draws: row.inverse(row.differ(heroes, monsters)),
+  }
 }
 
 fn Batch.round_bits(self) -> [Row] {
@@ -138,6 +192,8 @@ pub fn Batch.battle(self, lane: Lane) -> Int {
 }
 
 pub fn Batch.ending(self, lane: Lane) -> Ending {
+  claim result.outcome == @outcome(lane)
+
   bodies = @compiled.layout.bodies
   var effects = List<Lingering>()
   for seat, body in bodies {
@@ -147,10 +203,11 @@ pub fn Batch.ending(self, lane: Lane) -> Ending {
     }
   }
 
+  outcomes = @outcomes()
   Ending {
-    outcome: if row.is_on(@wins(:heroes), lane) {
+    outcome: if row.is_on(outcomes.hero_wins, lane) {
       :heroes_win
-    } else if row.is_on(@wins(:monsters), lane) {
+    } else if row.is_on(outcomes.monster_wins, lane) {
       :monsters_win
     } else {
       :draw

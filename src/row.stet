@@ -187,9 +187,74 @@ pub inline fn is_any_on(row: Row) -> Bool {
   masks.bitmask_x16(k => row[k] != 0) != 0
 }
 
+// The lanes in the first `size` bits of word k, and those of the words before it.
+spec fn lanes_up_to(k: Int, size: Int) -> [Lane] {
+  decreases (max(k, 0), max(size, 0))
+
+  if k < 0 or k >= words or size > 32 { return [] }
+  if size > 0 {
+    return lanes_up_to(k, size - 1) + [Lane((size - 1) * words + k)]
+  }
+
+  if k == 0 { [] } else { lanes_up_to(k - 1, 32) }
+}
+
+pub spec fn all_lanes() -> [Lane] {
+  opaque
+
+  claim every lane: Lane { result.count_of(lane) == 1 } by { listed_once(words - 1, 32, lane) }
+
+  lanes_up_to(words - 1, 32)
+}
+
+proof fn listed_once(k: Word, size: Int, lane: Lane) {
+  require 0 <= size <= 32
+  decreases (k, size)
+  claim lanes_up_to(k, size).count_of(lane)
+    == Int(lane % words < k or (lane % words == k and lane / words < size))
+
+  if size > 0 { listed_once(k, size - 1, lane) }
+  if size == 0 and k > 0 { listed_once(k - 1, 32, lane) }
+}
+
+spec fn ones_below(word: u32, size: Int) -> Int {
+  if size <= 0 {
+    0
+  } else if size >= 32 {
+    word.count_ones()
+  } else {
+    (word & u32((1 << size) - 1)).count_ones()
+  }
+}
+
+proof fn one_more_bit(word: u32, at: Int) {
+  require 0 <= at < 32
+  claim ones_below(word, at + 1) == ones_below(word, at) + ((word >> at) & 1) by { cases at }
+}
+
+proof fn word_is_counted(row: Row, k: Word, size: Int) {
+  require 0 <= size <= 32
+  claim lanes_up_to(k, size).count(lane => bit(row, lane))
+    == lanes_up_to(k, 0).count(lane => bit(row, lane)) + ones_below(row[k], size)
+
+  if size > 0 {
+    word_is_counted(row, k, size - 1)
+    one_more_bit(row[k], size - 1)
+    prove digit(row, (size - 1) * words + k) == (row[k] >> (size - 1)) & 1
+  }
+}
+
 pub simd fn count(row: Row) -> Int {
+  claim result == all_lanes().count(lane => bit(row, lane))
+
   var total = 0
-  for k in 0..words { total += row[k].count_ones() }
+  for k in 0..words {
+    invariant total == lanes_up_to(k - 1, 32).count(lane => bit(row, lane))
+
+    proof word_is_counted(row, k, 32)
+    total += row[k].count_ones()
+  }
+
   total
 }
 

@@ -1,7 +1,7 @@
 // Fights many battles of one matchup, on all cores, and counts how they end.
 import ./batch { Batch }
 import ./compiler { Compiled }
-import ./matchup { Matchup, Side }
+import ./matchup { Matchup, Outcome, Side }
 import ./row { Row }
 
 pub type Tally {
@@ -18,18 +18,25 @@ pub fn Tally.wins(self, side: Side) -> Int {
   if side is :heroes { @hero_wins } else { @monster_wins }
 }
 
+spec fn ended_as(outcome: Outcome, batch: Batch, lanes: Row) -> Int {
+  row.all_lanes().count(lane => row.bit(lanes, lane) and batch.outcome(lane) == outcome)
+}
+
 // Counts the battles that have ended in these lanes.
 fn Tally.count(edit self, batch: Batch, lanes: Row) {
   claim @battles == old @battles + row.count(lanes)
 
-  battles = row.count(lanes)
-  hero_wins = row.count(row.both(lanes, batch.wins(:heroes)))
-  monster_wins = row.count(row.both(lanes, batch.wins(:monsters)))
+  // Each is counted once, under its own outcome.
+  claim @hero_wins == old @hero_wins + ended_as(:heroes_win, batch, lanes)
+  claim @monster_wins == old @monster_wins + ended_as(:monsters_win, batch, lanes)
+  claim @draws == old @draws + ended_as(:draw, batch, lanes)
+
+  outcomes = batch.outcomes()
   self = @plus(Tally {
-    battles,
-    hero_wins,
-    monster_wins,
-    draws: battles - hero_wins - monster_wins,
+    battles: row.count(lanes),
+    hero_wins: row.count(row.both(lanes, outcomes.hero_wins)),
+    monster_wins: row.count(row.both(lanes, outcomes.monster_wins)),
+    draws: row.count(row.both(lanes, outcomes.draws)),
     rounds: batch.total_rounds(lanes),
     costly: row.count(row.unless(lanes, batch.standing(:heroes).1)),
   })
@@ -49,21 +56,27 @@ fn Tally.plus(self, other: Tally) -> Tally {
 // Each run ends with a few laps that have hardly any battles, so runs shouldn't be short.
 const longest_run = 64 * batch.size
 
+fn of_run(compiled: Compiled, seed: u64, first: Int, count: batch.RunSize) -> Tally {
+  var tally = Tally {}
+  batch.fight(compiled, seed, first, count, (fought, lanes) => tally.count(fought, lanes))
+  if tally.battles != count { panic("each of a run's battles ends once") }
+  tally
+}
+
 // Counts `battles` battles, from number `first` on.
 fn of_some(compiled: Compiled, seed: u64, first: Int, battles: Int) -> Tally {
-  batch.fold_runs(
+  total = batch.fold_runs(
     battles,
     longest_run,
     Tally {},
-    (edit tally, skipped, count) => batch.fight(
-      compiled,
-      seed,
-      first + skipped,
-      count,
-      (fought, lanes) => tally.count(fought, lanes),
-    ),
+    (edit tally, skipped, count) => {
+      tally = tally.plus(of_run(compiled, seed, first + skipped, count))
+    },
     (edit tally, take share) => { tally = tally.plus(share) },
   )
+
+  if total.battles != battles { panic("each battle is in one run") }
+  total
 }
 
 // Counts battles 1 to `battles`.
