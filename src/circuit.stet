@@ -1,12 +1,13 @@
 // Builds a program a block at a time. A block is a circuit of gates and dice, which reads rows as
 // they were when it began, and writes some when it ends. Gates with known answers or duplicates are
 // never made, and those that no write or roll depends on are dropped.
-part circuit_steps
+part circuit_steps, proofs/wires
 
 import ./dice { Sides }
 import ./lane_dice { Common }
 import ./program { Gate, Program, Step }
 import ./row { Place }
+import ./signals { Signals }
 import ./targets { Column }
 
 // One bit in every lane. It only means something until its block ends.
@@ -56,6 +57,35 @@ pub type Circuit {
   fetches: Map<Fetch, Place> = Map(),
   draws: List<Draw> = [],
 }
+  // What's remembered of the block is true.
+  claim every inputs, wire in @known_gates { has_node(@nodes, wire, :gate, inputs) }
+  claim every inputs, first in @known_sums { has_sum(@nodes, first, inputs) }
+  claim every place, wire in @reads {
+    @nodes.get(wire) is some(node) and node.kind is :held and node.place == place
+  }
+
+// Says that the block's nodes would give a battle these signals.
+pub spec fn Circuit.gives(self, lane: Signals) -> Bool { obeys_all(lane, @nodes) }
+
+// Says that the earlier wires still mean what they did, and that nothing more is written.
+pub spec fn Circuit.extends(self, was: Circuit) -> Bool {
+  identical(@writes, was.writes) and @follows(was)
+}
+
+pub spec fn Circuit.follows(self, was: Circuit) -> Bool {
+  every lane: Signals {
+    if @gives(lane) { was.gives(lane) }
+  }
+}
+
+// The battle's bit of a row, if the block were to end now.
+pub spec fn Circuit.leaves(self, lane: Signals, place: Int) -> Bool {
+  if 0 <= place < 1 << 32 and @writes.get(u32(place)) is some(wire) {
+    lane.at(wire)
+  } else {
+    lane.row(place)
+  }
+}
 
 // The circuit takes its own rows from `first` on. The second of them has to be turned on.
 pub fn Circuit.new(first: Place) -> Circuit {
@@ -91,6 +121,11 @@ fn Circuit.new_wire(edit self, node: Node) -> Wire {
 }
 
 fn Circuit.held(edit self, place: Place, rank: Rank = (0, 0, 0)) -> Wire {
+  claim @extends(old self)
+  claim every lane: Signals {
+    if @gives(lane) { lane.at(result) == lane.row(place) }
+  }
+
   if @reads.get(place) is some(wire) { return wire }
   wire = @new_wire(Node { kind: :held, rank, place })
   @reads[place] = wire
@@ -98,7 +133,14 @@ fn Circuit.held(edit self, place: Place, rank: Rank = (0, 0, 0)) -> Wire {
 }
 
 // Returns what this block has written to the row, or else what the row had.
-pub fn Circuit.read(edit self, place: Place) -> Wire { @writes.get(place) else @held(place) }
+pub fn Circuit.read(edit self, place: Place) -> Wire {
+  claim @extends(old self)
+  claim every lane: Signals {
+    if @gives(lane) { lane.at(result) == @leaves(lane, place) }
+  }
+
+  @writes.get(place) else @held(place)
+}
 
 pub fn Circuit.read_bits(edit self, first: Place, size: Int) -> List<Wire> {
   List.filled_by(size, bit => @read(first + u32(bit)))
@@ -167,6 +209,13 @@ fn Circuit.last_rank(self, wires: [Wire]) -> Rank {
 
 // Returns `((a ^ b) & c) ^ d`.
 fn Circuit.gate(edit self, a: Wire, b: Wire, c: Wire, d: Wire) -> Wire {
+  claim @extends(old self)
+  claim every lane: Signals {
+    if @gives(lane) {
+      lane.at(result) == program.gate_of(lane.at(a), lane.at(b), lane.at(c), lane.at(d))
+    }
+  }
+
   (low, high) = (min(a, b), max(a, b))
   if c == off or a == b or (low == on and high == c) { return d }
   if c == on and (d == a or d == b) { return a ^ b ^ d }
@@ -182,19 +231,39 @@ fn Circuit.gate(edit self, a: Wire, b: Wire, c: Wire, d: Wire) -> Wire {
 
 // Returns two wires that differ where this one is on. A gate can take those in its place for free.
 fn Circuit.halves(self, wire: Wire) -> (Wire, Wire) {
+  claim every lane: Signals {
+    if @gives(lane) { lane.at(wire) == (lane.at(result.0) != lane.at(result.1)) }
+  }
+
   node = @nodes[wire]
   [a, b, c, d] = node.inputs
   if node.kind is :gate and c == on and d == off { (a, b) } else { (wire, off) }
 }
 
 fn Circuit.inverse_of(self, wire: Wire) -> Wire? {
+  claim every lane: Signals {
+    if @gives(lane) and result is some(other) { lane.at(other) != lane.at(wire) }
+  }
+
   if wire <= on { return wire ^ on }
   if @halves(wire) is (inner, 1) { inner } else { none }
 }
 
-pub fn Circuit.inverse(edit self, x: Wire) -> Wire { @inverse_of(x) else @gate(x, on, on, off) }
+pub fn Circuit.inverse(edit self, x: Wire) -> Wire {
+  claim @extends(old self)
+  claim every lane: Signals {
+    if @gives(lane) { lane.at(result) != lane.at(x) }
+  }
+
+  @inverse_of(x) else @gate(x, on, on, off)
+}
 
 pub fn Circuit.both(edit self, x: Wire, y: Wire) -> Wire {
+  claim @extends(old self)
+  claim every lane: Signals {
+    if @gives(lane) { lane.at(result) == (lane.at(x) and lane.at(y)) }
+  }
+
   (first, second) = (min(x, y), max(x, y))
   if first <= on or x == y {
     return if first == off { off } else { second }
@@ -206,10 +275,20 @@ pub fn Circuit.both(edit self, x: Wire, y: Wire) -> Wire {
 }
 
 pub fn Circuit.unless(edit self, x: Wire, y: Wire) -> Wire {
+  claim @extends(old self)
+  claim every lane: Signals {
+    if @gives(lane) { lane.at(result) == (lane.at(x) and not lane.at(y)) }
+  }
+
   if @inverse_of(y) is some(inverse) { @both(x, inverse) } else { @gate(y, on, x, off) }
 }
 
 pub fn Circuit.either(edit self, x: Wire, y: Wire) -> Wire {
+  claim @extends(old self)
+  claim every lane: Signals {
+    if @gives(lane) { lane.at(result) == (lane.at(x) or lane.at(y)) }
+  }
+
   (first, second) = (min(x, y), max(x, y))
   if first <= on or x == y {
     return if first == on { on } else { second }
@@ -221,6 +300,11 @@ pub fn Circuit.either(edit self, x: Wire, y: Wire) -> Wire {
 }
 
 pub fn Circuit.differ(edit self, x: Wire, y: Wire) -> Wire {
+  claim @extends(old self)
+  claim every lane: Signals {
+    if @gives(lane) { lane.at(result) == (lane.at(x) != lane.at(y)) }
+  }
+
   (first, second) = (min(x, y), max(x, y))
   if first == off or x == y { return x ^ y }
   if first == on and @inverse_of(second) is some(inverse) { return inverse }
@@ -233,6 +317,13 @@ pub fn Circuit.differ(edit self, x: Wire, y: Wire) -> Wire {
 }
 
 pub fn Circuit.select(edit self, mask: Wire, if_on: Wire, if_off: Wire) -> Wire {
+  claim @extends(old self)
+  claim every lane: Signals {
+    if @gives(lane) {
+      lane.at(result) == lane.at(if lane.at(mask) { if_on } else { if_off })
+    }
+  }
+
   if mask == on or if_on == if_off { return if_on }
   if mask == off { return if_off }
   if @inverse_of(mask) is some(inverse) { return @select(inverse, if_off, if_on) }
@@ -244,12 +335,33 @@ pub fn Circuit.select(edit self, mask: Wire, if_on: Wire, if_off: Wire) -> Wire 
 }
 
 fn Circuit.majority(edit self, x: Wire, y: Wire, z: Wire) -> Wire {
+  claim @extends(old self)
+  claim every lane: Signals {
+    if @gives(lane) {
+      lane.at(result) == (Int(lane.at(x)) + Int(lane.at(y)) + Int(lane.at(z)) >= 2)
+    }
+  }
+
   for (known, one, other) in [(x, y, z), (y, x, z), (z, x, y)] {
     if known == off { return @both(one, other) }
     if known == on { return @either(one, other) }
   }
 
   @select(@differ(x, y), z, x)
+}
+
+// The last bit is what's carried out. In a comparison, the others may be anything.
+pub spec fn is_sum(
+  lane: Signals,
+  bits: [Wire],
+  xs: [Wire],
+  ys: [Wire],
+  carry: Wire,
+  is_comparison: Bool,
+) -> Bool {
+  total = lane.number(xs) + lane.number(ys) + Int(lane.at(carry))
+  lane.bit(bits, xs.size) == (total >= 1 << xs.size)
+    and (is_comparison or lane.number(bits) == total)
 }
 
 // A step that adds costs about this many gates, and half a gate more for each column.
@@ -265,6 +377,10 @@ pub fn Circuit.sum(
   is_comparison: Bool = false,
 ) -> List<Wire> {
   require xs.size == ys.size
+  claim @extends(old self), result.size == xs.size + 1
+  claim every lane: Signals {
+    if @gives(lane) { is_sum(lane, result, xs, ys, carry, is_comparison) }
+  }
 
   // Counts the gates that it would take. Low columns that need none are always done with gates.
   var gates = 0, easy = 0, is_carry_known = carry <= on
@@ -278,6 +394,11 @@ pub fn Circuit.sum(
   by_gates = if gates > gates_per_sum + (xs.size - easy) / 2 { easy } else { xs.size }
   var bits = List<Wire>(), carried = carry
   for bit in 0..by_gates {
+    invariant @extends(old self) and bits.size == bit
+    invariant every lane: Signals {
+      if @gives(lane) { is_begun(lane, bits, carried, xs, ys, carry, is_comparison) }
+    }
+
     bits.push(if is_comparison { off } else { @differ(@differ(xs[bit], ys[bit]), carried) })
     carried = @majority(xs[bit], ys[bit], carried)
   }
@@ -285,21 +406,39 @@ pub fn Circuit.sum(
   if by_gates == xs.size {
     bits.push(carried)
   } else {
-    bits.append(@columns(xs[by_gates..], ys[by_gates..], carried))
+    high = @columns(xs[by_gates..], ys[by_gates..], carried)
+    spec low = bits
+    spec top = high
+    bits.append(high)
+    prove every lane: Signals {
+      if @gives(lane) { is_sum(lane, bits, xs, ys, carry, is_comparison) }
+    } by {
+      sums_join(lane, low, top, xs, ys, carry, carried, is_comparison)
+    }
   }
 
   bits
 }
 
 fn Circuit.columns(edit self, xs: [Wire], ys: [Wire], carry: Wire) -> List<Wire> {
+  proved require xs.size == ys.size
+  claim @extends(old self), result.size == xs.size + 1
+  claim every lane: Signals {
+    if @gives(lane) { is_sum(lane, result, xs, ys, carry, false) }
+  }
+
   // The step can invert its second number for free.
   if @inverses(xs) is not none and @inverses(ys) is none { return @columns(ys, xs, carry) }
   (flip, seconds) = if @inverses(ys) is some(plain) { (on, plain) } else { (off, copy ys) }
   inputs = xs + seconds + [carry, flip]
+  spec key = inputs
   first = @known_sums.get(inputs) else u32(@nodes.size)
   if first == @nodes.size {
     (draws, sums, _) = @last_rank(inputs)
-    for bit in 0..=xs.size {
+    for bit in 0..xs.size + 1 {
+      invariant @nodes.size == first + bit and (old @nodes).is_prefix_of(@nodes)
+      invariant every done in 0..bit { has_column(@nodes, first, inputs, done) }
+
       (x, y) = if bit < xs.size { (xs[bit], seconds[bit]) } else { (off, flip) }
       @nodes.push(Node {
         kind: if bit == 0 { :first_column } else { :column },
@@ -311,10 +450,26 @@ fn Circuit.columns(edit self, xs: [Wire], ys: [Wire], carry: Wire) -> List<Wire>
     @known_sums[inputs] = first
   }
 
-  List.filled_by(xs.size + 1, bit => first + u32(bit))
+  bits = List.filled_by(xs.size + 1, bit => first + u32(bit))
+  prove @extends(old self) and has_sum(@nodes, first, key)
+  prove every lane: Signals {
+    if @gives(lane) { is_sum(lane, bits, xs, ys, carry, false) }
+  } by {
+    columns_add(lane, @nodes, key, bits, first, xs, ys, xs.size + 1)
+  }
+
+  bits
 }
 
 fn Circuit.inverses(self, wires: [Wire]) -> List<Wire>? {
-  inverses = wires.filter_map(wire => @inverse_of(wire))
-  if inverses.size == wires.size { inverses } else { none }
+  claim if result is some(others) { others.size == wires.size and @are_inverses(others, wires) }
+
+  var inverses = List<Wire>()
+  for _done, wire in wires {
+    invariant inverses.size == _done and @are_inverses(inverses, wires)
+
+    inverses.push(try @inverse_of(wire))
+  }
+
+  inverses
 }

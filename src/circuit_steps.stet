@@ -37,14 +37,14 @@ pub fn Circuit.finish(take self) -> Program {
 fn Circuit.begin_block(edit self) {
   @rows = max(@rows, Int(@free))
   @free = @kept
-  @nodes.clear()
-  for place in [@constants, @always()] { @nodes.push(Node { kind: :held, place }) }
   @known_gates.clear()
   @known_sums.clear()
   @reads.clear()
   @writes.clear()
   @fetches.clear()
   @draws.clear()
+  @nodes.clear()
+  for place in [@constants, @always()] { @nodes.push(Node { kind: :held, place }) }
 }
 
 // What's known of a node once the block is complete. Positions count from 1.
@@ -121,7 +121,13 @@ fn Circuit.fates(edit self) -> List<Fate> {
   fates
 }
 
+spec fn are_computed(nodes: [Node], wires: [Wire]) -> Bool {
+  every wire in wires { nodes.get(wire) is some(node) and node.kind is not :held }
+}
+
 fn Circuit.order(self, edit fates: [Fate]) -> List<Wire> {
+  claim are_computed(@nodes, result)
+
   var order = List<Wire>()
   for wire, node in @nodes {
     if fates[wire].is_needed and node.kind is not :held { order.push(u32(wire)) }
@@ -162,9 +168,13 @@ fn Circuit.add_fetches(edit self, fates: [Fate]) {
 }
 
 fn Circuit.add_steps(edit self, order: [Wire], fates: [Fate], rolls: Map<Wire, List<Step>>) {
+  proved require are_computed(@nodes, order)
+
   start = @steps.size
   var unused = List<Place>(), copies = List<(Place, Place)>()
   for at, wire in order {
+    invariant are_computed(@nodes, order)
+
     inputs = @nodes[wire].rows_read()
     for index, input in inputs {
       is_scratch = @nodes[input].kind is not :held and fates[input].written_to is none
