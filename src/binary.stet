@@ -1,18 +1,62 @@
 // Whole numbers as wires. Each knows its range, so it takes only as many bits as that needs.
+part proofs/wrapping
+
 import ./circuit { Circuit, Wire, off, on }
+import ./signals { Signals }
 
 // The number is `base` plus its bits, lowest first, so adding a constant takes no gates. It's from
 // `low` to `high` in the lanes that are in play. Other lanes may hold anything.
 pub data Binary { base: Int, bits: List<Wire>, low: Int, high: Int }
 
+pub spec fn Binary.value(self, lane: Signals) -> Int { @base + lane.number(@bits) }
+pub spec fn Binary.fits(self, lane: Signals) -> Bool { @low <= @value(lane) <= @high }
+
+// Says that in this battle it's that number, which is within its range.
+pub spec fn Binary.shows(self, lane: Signals, number: Int) -> Bool {
+  @value(lane) == number and @fits(lane)
+}
+
+// The low `size` bits of a number, in two's complement.
+pub spec fn wrap(number: Int, size: Int) -> Int {
+  opaque
+
+  claim 0 <= result < 1 << max(size, 0)
+  claim if 0 <= number < 1 << max(size, 0) { result == number }
+
+  number.floor_mod(1 << max(size, 0))
+}
+
 pub fn constant(value: Int) -> Binary { Binary { base: value, bits: [], low: value, high: value } }
+
+fn trim(edit bits: List<Wire>) {
+  claim every lane: Signals { lane.number(bits) == lane.number(old bits) }
+
+  while bits.last() == off {
+    invariant every lane: Signals { lane.number(bits) == lane.number(old bits) }
+
+    _ = bits.pop()
+  }
+}
 
 // The caller knows that the number is in this range, in the lanes where it will be used.
 pub fn of(base: Int, take bits: List<Wire>, low: Int, high: Int) -> Binary {
+  claim if low <= high { low <= result.low <= result.high <= high }
+  claim every lane: Signals {
+    if low <= base + lane.number(bits) <= high { result.shows(lane, base + lane.number(bits)) }
+  }
+
   var least = base, most = base
   bits.truncate(max(high - base, 0).bit_width())
-  while bits.last() == off { _ = bits.pop() }
+  prove every lane: Signals {
+    lane.number(bits) == wrap(lane.number(old bits), max(high - base, 0).bit_width())
+  } by {
+    same_low_bits(lane, old bits, bits, max(high - base, 0).bit_width())
+  }
+
+  trim(edit bits)
   for at, bit in bits {
+    invariant every lane: Signals { least <= base + lane.low(bits, at) <= most }
+
     if bit == on { least += 1 << at }
     if bit != off { most += 1 << at }
   }
@@ -37,23 +81,106 @@ fn Binary.plus(self, amount: Int) -> Binary {
 }
 
 fn padded(bits: [Wire], size: Int) -> List<Wire> {
-  List.filled_by(size, at => bits.get(at) else off)
+  claim result.size == size
+  claim every lane: Signals { lane.number(result) == wrap(lane.number(bits), size) }
+
+  kept = List.filled_by(size, at => bits.get(at) else off)
+  prove every lane: Signals { lane.number(kept) == wrap(lane.number(bits), size) } by {
+    same_low_bits(lane, bits, kept, size)
+  }
+
+  kept
 }
 
 fn constant_bits(value: Int, size: Int) -> List<Wire> {
-  List.filled_by(size, at => if (value >> at) & 1 == 1 { on } else { off })
+  require size < 64
+  claim result.size == size
+  claim every lane: Signals { lane.number(result) == wrap(value, size) }
+
+  bits = List.filled_by(size, at => if (value >> at) & 1 == 1 { on } else { off })
+  prove every lane: Signals { lane.number(bits) == wrap(value, size) } by {
+    spelled(lane, bits, value, size)
+  }
+
+  bits
 }
 
-fn inverted(edit code: Circuit, bits: [Wire]) -> List<Wire> { bits.map(bit => code.inverse(bit)) }
+fn inverted(edit code: Circuit, bits: [Wire]) -> List<Wire> {
+  claim code.extends(old code), result.size == bits.size
+  claim every lane: Signals {
+    if code.gives(lane) {
+      lane.number(result) == (1 << bits.size) - 1 - lane.number(bits)
+    }
+  }
+
+  var inverses = List.filled(bits.size, off)
+  for at, bit in bits {
+    invariant code.extends(old code) and inverses.size == bits.size
+    invariant every lane: Signals {
+      if code.gives(lane) { lane.low(inverses, at) == (1 << at) - 1 - lane.low(bits, at) }
+    }
+
+    inverses[at] = code.inverse(bit)
+  }
+
+  inverses
+}
+
+fn select_bits(edit code: Circuit, mask: Wire, yes: [Wire], no: [Wire]) -> List<Wire> {
+  proved require yes.size == no.size
+  claim code.extends(old code), result.size == yes.size
+  claim every lane: Signals {
+    if code.gives(lane) {
+      lane.number(result) == if lane.at(mask) { lane.number(yes) } else { lane.number(no) }
+    }
+  }
+
+  var bits = List.filled(yes.size, off)
+  for at in 0..yes.size {
+    invariant code.extends(old code) and bits.size == yes.size
+    invariant every lane: Signals {
+      if code.gives(lane) {
+        lane.low(bits, at) == if lane.at(mask) { lane.low(yes, at) } else { lane.low(no, at) }
+      }
+    }
+
+    bits[at] = code.select(mask, yes[at], no[at])
+  }
+
+  bits
+}
 
 // Returns the low `size` bits of the sum.
 fn add_bits(edit code: Circuit, xs: [Wire], ys: [Wire], size: Int) -> List<Wire> {
+  claim code.extends(old code), result.size == size
+  claim every lane: Signals {
+    if code.gives(lane) {
+      lane.number(result) == wrap(lane.number(xs) + lane.number(ys), size)
+    }
+  }
+
   columns = min(max(xs.size, ys.size), size)
+  prove every lane: Signals {
+    wrap(wrap(lane.number(xs), columns) + wrap(lane.number(ys), columns), size)
+      == wrap(lane.number(xs) + lane.number(ys), size)
+  } by {
+    wrapped_sum(lane.number(xs), lane.number(ys), size)
+    if columns < size {
+      has_room(lane, xs, columns)
+      has_room(lane, ys, columns)
+    }
+  }
+
   padded(code.sum(padded(xs, columns), padded(ys, columns), off), size)
 }
 
 // Returns the low `size` bits of `x - base`, in two's complement.
 pub fn bits_above(edit code: Circuit, x: Binary, base: Int, size: Int) -> List<Wire> {
+  claim code.extends(old code), result.size == size
+  claim every lane: Signals {
+    if code.gives(lane) { lane.number(result) == wrap(x.value(lane) - base, size) }
+  }
+
   shift = x.base - base
   if x.bits.is_empty() { return constant_bits(shift, size) }
 
@@ -62,12 +189,22 @@ pub fn bits_above(edit code: Circuit, x: Binary, base: Int, size: Int) -> List<W
   if x.bits.all(bit => bit <= on or bit == wire) {
     var if_off = shift, if_on = shift
     for at, bit in x.bits {
+      invariant every lane: Signals {
+        shift + lane.low(x.bits, at) == if lane.at(wire) { if_on } else { if_off }
+      }
+
       if bit == on { if_off += 1 << at }
       if bit != off { if_on += 1 << at }
     }
 
     (yes, no) = (constant_bits(if_on, size), constant_bits(if_off, size))
-    return List.filled_by(size, at => code.select(wire, yes[at], no[at]))
+    return select_bits(edit code, wire, yes, no)
+  }
+
+  prove every lane: Signals {
+    wrap(lane.number(x.bits) + wrap(shift, size), size) == wrap(lane.number(x.bits) + shift, size)
+  } by {
+    wrapped_sum(lane.number(x.bits), shift, size)
   }
 
   add_bits(
@@ -80,11 +217,22 @@ pub fn bits_above(edit code: Circuit, x: Binary, base: Int, size: Int) -> List<W
 
 pub fn rebased(edit code: Circuit, x: Binary, base: Int) -> Binary {
   require base <= x.low
+  claim code.extends(old code), result.base == base, result.low == x.low, result.high == x.high
+  claim every lane: Signals {
+    if code.gives(lane) and x.fits(lane) { result.shows(lane, x.value(lane)) }
+  }
 
   Binary { ..x, base, bits: bits_above(edit code, x, base, (x.high - base).bit_width()) }
 }
 
 pub fn add(edit code: Circuit, x: Binary, y: Binary) -> Binary {
+  claim code.extends(old code)
+  claim every lane: Signals {
+    if code.gives(lane) and x.fits(lane) and y.fits(lane) {
+      result.shows(lane, x.value(lane) + y.value(lane))
+    }
+  }
+
   if y.known() is some(amount) { return x.plus(amount) }
   if x.known() is some(amount) { return y.plus(amount) }
   (base, high) = (x.base + y.base, x.high + y.high)
@@ -92,6 +240,11 @@ pub fn add(edit code: Circuit, x: Binary, y: Binary) -> Binary {
 }
 
 pub fn negated(edit code: Circuit, x: Binary) -> Binary {
+  claim code.extends(old code)
+  claim every lane: Signals {
+    if code.gives(lane) and x.fits(lane) { result.shows(lane, -x.value(lane)) }
+  }
+
   // Each negation can leave the base further below the range, which would add a bit each time.
   tight = if x.low - x.base > 2 * (x.high - x.low) { rebased(edit code, x, x.low) } else { x }
   base = -tight.base - ((1 << tight.bits.size) - 1)
@@ -99,11 +252,26 @@ pub fn negated(edit code: Circuit, x: Binary) -> Binary {
 }
 
 pub fn subtract(edit code: Circuit, x: Binary, y: Binary) -> Binary {
+  claim code.extends(old code)
+  claim every lane: Signals {
+    if code.gives(lane) and x.fits(lane) and y.fits(lane) {
+      result.shows(lane, x.value(lane) - y.value(lane))
+    }
+  }
+
   add(edit code, x, negated(edit code, y))
 }
 
 // Returns the bits of both numbers, above the same base.
 fn aligned(edit code: Circuit, x: Binary, y: Binary) -> (Int, List<Wire>, List<Wire>) {
+  claim code.extends(old code), result.1.size == result.2.size
+  claim every lane: Signals {
+    if code.gives(lane) {
+      (not x.fits(lane) or result.0 + lane.number(result.1) == x.value(lane))
+        and (not y.fits(lane) or result.0 + lane.number(result.2) == y.value(lane))
+    }
+  }
+
   base = min(x.base, y.base)
   size = (max(x.high, y.high) - base).bit_width()
   (xs, ys) = (rebased(edit code, x, base).bits, rebased(edit code, y, base).bits)
@@ -111,6 +279,13 @@ fn aligned(edit code: Circuit, x: Binary, y: Binary) -> (Int, List<Wire>, List<W
 }
 
 pub fn less(edit code: Circuit, x: Binary, y: Binary) -> Wire {
+  claim code.extends(old code)
+  claim every lane: Signals {
+    if code.gives(lane) and x.fits(lane) and y.fits(lane) {
+      lane.at(result) == (x.value(lane) < y.value(lane))
+    }
+  }
+
   if x.high < y.low { return on }
   if x.low >= y.high { return off }
   (_, xs, ys) = aligned(edit code, x, y)
@@ -118,6 +293,13 @@ pub fn less(edit code: Circuit, x: Binary, y: Binary) -> Wire {
 }
 
 pub fn at_most(edit code: Circuit, x: Binary, y: Binary) -> Wire {
+  claim code.extends(old code)
+  claim every lane: Signals {
+    if code.gives(lane) and x.fits(lane) and y.fits(lane) {
+      lane.at(result) == (x.value(lane) <= y.value(lane))
+    }
+  }
+
   if x.high <= y.low { return on }
   if x.low > y.high { return off }
   (_, xs, ys) = aligned(edit code, x, y)
@@ -125,10 +307,23 @@ pub fn at_most(edit code: Circuit, x: Binary, y: Binary) -> Wire {
 }
 
 pub fn equal(edit code: Circuit, x: Binary, y: Binary) -> Wire {
+  claim code.extends(old code)
+  claim every lane: Signals {
+    if code.gives(lane) and x.fits(lane) and y.fits(lane) {
+      lane.at(result) == (x.value(lane) == y.value(lane))
+    }
+  }
+
   if x.high < y.low or y.high < x.low { return off }
   (_, xs, ys) = aligned(edit code, x, y)
   var same = on
+  spec start = code
   for at, bit in xs {
+    invariant code.extends(start)
+    invariant every lane: Signals {
+      if code.gives(lane) { lane.at(same) == (lane.low(xs, at) == lane.low(ys, at)) }
+    }
+
     different = code.differ(bit, ys[at])
     same = code.unless(same, different)
   }
@@ -137,20 +332,40 @@ pub fn equal(edit code: Circuit, x: Binary, y: Binary) -> Wire {
 }
 
 pub fn select(edit code: Circuit, mask: Wire, if_on: Binary, if_off: Binary) -> Binary {
+  claim code.extends(old code)
+  claim every lane: Signals {
+    chosen = if lane.at(mask) { if_on } else { if_off }
+    if code.gives(lane) and chosen.fits(lane) { result.shows(lane, chosen.value(lane)) }
+  }
+
   if mask == on or if_on == if_off { return if_on }
   if mask == off { return if_off }
   (base, yes, no) = aligned(edit code, if_on, if_off)
-  bits = List.filled_by(yes.size, at => code.select(mask, yes[at], no[at]))
+  bits = select_bits(edit code, mask, yes, no)
   of(base, bits, min(if_on.low, if_off.low), max(if_on.high, if_off.high))
 }
 
 pub fn least(edit code: Circuit, x: Binary, y: Binary) -> Binary {
+  claim code.extends(old code)
+  claim every lane: Signals {
+    if code.gives(lane) and x.fits(lane) and y.fits(lane) {
+      result.shows(lane, min(x.value(lane), y.value(lane)))
+    }
+  }
+
   if x.high <= y.low { return x }
   if y.high <= x.low { return y }
   select(edit code, less(edit code, x, y), x.within(x.low, y.high), y.within(y.low, x.high))
 }
 
 pub fn most(edit code: Circuit, x: Binary, y: Binary) -> Binary {
+  claim code.extends(old code)
+  claim every lane: Signals {
+    if code.gives(lane) and x.fits(lane) and y.fits(lane) {
+      result.shows(lane, max(x.value(lane), y.value(lane)))
+    }
+  }
+
   if x.low >= y.high { return x }
   if y.low >= x.high { return y }
   select(edit code, less(edit code, x, y), y.within(x.low, y.high), x.within(y.low, x.high))
@@ -162,7 +377,7 @@ fn multiply_bits(edit code: Circuit, xs: [Wire], ys: [Wire], size: Int) -> List<
   for shift, y in ys.first_items(size) {
     if y == off { continue }
     total = add_bits(edit code, total, List.filled(shift, off) + xs.map(x => code.both(x, y)), size)
-    while total.last() == off { _ = total.pop() }
+    trim(edit total)
   }
 
   total
@@ -234,6 +449,16 @@ pub fn divide(edit code: Circuit, x: Binary, y: Binary) -> Binary {
 // Takes `loss` from a number that's at least 1. Returns whether anything is left, and if so what.
 pub fn reduced(edit code: Circuit, x: Binary, loss: Binary) -> (Wire, Binary) {
   require x.low >= 1, loss.low >= 0
+  claim code.extends(old code)
+  claim every lane: Signals {
+    if code.gives(lane) and x.fits(lane) and loss.fits(lane) {
+      if x.value(lane) > loss.value(lane) {
+        lane.at(result.0) and result.1.shows(lane, x.value(lane) - loss.value(lane))
+      } else {
+        not lane.at(result.0)
+      }
+    }
+  }
 
   if loss.high == 0 { return (on, x) }
   size = max(x.high - 1, loss.high).bit_width()
