@@ -1,7 +1,8 @@
 // Whole numbers as wires. Each knows its range, so it takes only as many bits as that needs.
-part proofs/wrapping
+part proofs/wrapping, proofs/products
 
 import ./circuit { Circuit, Wire, off, on }
+import ./ranges
 import ./signals { Signals }
 
 // The number is `base` plus its bits, lowest first, so adding a constant takes no gates. It's from
@@ -24,6 +25,12 @@ pub spec fn wrap(number: Int, size: Int) -> Int {
   claim if 0 <= number < 1 << max(size, 0) { result == number }
 
   number.floor_mod(1 << max(size, 0))
+}
+
+// The quotient, rounded down.
+pub spec fn over(number: Int, divisor: Int) -> Int {
+  opaque
+  number.floor_div(max(divisor, 1))
 }
 
 pub fn constant(value: Int) -> Binary { Binary { base: value, bits: [], low: value, high: value } }
@@ -373,17 +380,68 @@ pub fn most(edit code: Circuit, x: Binary, y: Binary) -> Binary {
 
 // Returns the low `size` bits of the product.
 fn multiply_bits(edit code: Circuit, xs: [Wire], ys: [Wire], size: Int) -> List<Wire> {
+  proved require ys.size == size
+  claim code.extends(old code)
+  claim every lane: Signals {
+    if code.gives(lane) {
+      lane.number(result) == wrap(lane.number(xs) * lane.number(ys), size)
+    }
+  }
+
   var total = List<Wire>()
-  for shift, y in ys.first_items(size) {
+  for shift, y in ys {
+    invariant code.extends(old code)
+    invariant every lane: Signals {
+      if code.gives(lane) { lane.number(total) == partial_product(lane, xs, ys, shift) }
+    }
+
+    prove every lane: Signals { is_next_product(lane, xs, ys, shift) } by {
+      next_product(lane, xs, ys, shift)
+    }
+
     if y == off { continue }
-    total = add_bits(edit code, total, List.filled(shift, off) + xs.map(x => code.both(x, y)), size)
+    part = shifted_up(select_bits(edit code, y, xs, zeros(xs.size)), shift)
+    prove every lane: Signals {
+      if code.gives(lane) {
+        lane.number(part) == if lane.bit(ys, shift) { doubled(lane.number(xs), shift) } else { 0 }
+      }
+    }
+
+    total = add_bits(edit code, total, part, size)
     trim(edit total)
   }
 
   total
 }
 
+fn zeros(size: Size) -> List<Wire> {
+  claim result.size == size
+  claim every lane: Signals { lane.number(result) == 0 } by { all_off(lane, result, size) }
+
+  List.filled(size, off)
+}
+
+fn shifted_up(bits: [Wire], shift: Size) -> List<Wire> {
+  claim every lane: Signals { lane.number(result) == doubled(lane.number(bits), shift) }
+
+  moved = List.filled(shift, off) + bits
+  prove every lane: Signals { lane.number(moved) == doubled(lane.number(bits), shift) } by {
+    signals.split(lane, moved, shift, bits.size)
+    all_off(lane, moved, shift)
+    prove moved[shift..] == bits
+  }
+
+  moved
+}
+
 pub fn multiply(edit code: Circuit, x: Binary, y: Binary) -> Binary {
+  claim code.extends(old code)
+  claim every lane: Signals {
+    if code.gives(lane) and x.fits(lane) and y.fits(lane) {
+      result.shows(lane, x.value(lane) * y.value(lane))
+    }
+  }
+
   if x.known() is not none and y.known() is none { return multiply(edit code, y, x) }
   if y.known() is some(factor) and factor < 0 {
     return negated(edit code, multiply(edit code, x, constant(-factor)))
@@ -392,58 +450,210 @@ pub fn multiply(edit code: Circuit, x: Binary, y: Binary) -> Binary {
   corners = [x.low * y.low, x.low * y.high, x.high * y.low, x.high * y.high]
   (low, high) = (corners.min() else 0, corners.max() else 0)
   size = (high - low).bit_width()
+  prove every at in 0..4 { low <= corners[at] <= high }
+  prove every lane: Signals {
+    if x.fits(lane) and y.fits(lane) { low <= x.value(lane) * y.value(lane) <= high }
+  } by {
+    product_is_between(x, y, lane)
+  }
+
   if y.known() is some(factor) {
+    prove if x.low <= x.high { low == x.low * factor }
+    prove every lane: Signals {
+      if x.fits(lane) {
+        wrap((x.value(lane) - x.low) * wrap(factor, size), size) == x.value(lane) * factor - low
+          or not y.fits(lane)
+      }
+    } by {
+      wrapped_product(x.value(lane) - x.low, factor, size)
+    }
+
     xs = rebased(edit code, x, x.low).bits
     return of(low, multiply_bits(edit code, xs, constant_bits(factor, size), size), low, high)
   }
 
   (xs, ys) = (bits_above(edit code, x, 0, size), bits_above(edit code, y, 0, size))
   product = multiply_bits(edit code, xs, ys, size)
+  prove every lane: Signals {
+    if code.gives(lane) {
+      wrap(lane.number(product) + wrap(-low, size), size)
+        == wrap(x.value(lane) * y.value(lane) - low, size)
+    }
+  } by {
+    wrapped_product(x.value(lane), y.value(lane), size)
+    wrapped_sum(x.value(lane) * y.value(lane), -low, size)
+  }
+
   of(low, add_bits(edit code, product, constant_bits(-low, size), size), low, high)
+}
+
+// Returns twice the number, plus a bit.
+fn brought_down(edit code: Circuit, left: Binary, bit: Wire) -> Binary {
+  claim code.extends(old code)
+  claim every lane: Signals {
+    if code.gives(lane) and left.fits(lane) and left.value(lane) >= 0 {
+      result.shows(lane, 2 * left.value(lane) + Int(lane.at(bit)))
+    }
+  }
+
+  high = bits_above(edit code, left, 0, left.high.bit_width())
+  spec top = high
+  bits = [bit] + high
+  prove every lane: Signals {
+    lane.number(bits) == 2 * lane.number(top) + Int(lane.at(bit))
+  } by {
+    signals.split(lane, bits, 1, top.size)
+    prove bits[1..] == top
+  }
+
+  of(0, bits, 0, 2 * left.high + 1)
+}
+
+// Takes the divisor from a number that's less than twice that, if it can. Returns whether it did,
+// and what's left.
+fn take_once(edit code: Circuit, left: Binary, divisor: Binary) -> (Wire, Binary) {
+  claim code.extends(old code)
+  claim every lane: Signals {
+    (had, unit) = (left.value(lane), divisor.value(lane))
+    if code.gives(lane) and left.fits(lane) and divisor.fits(lane) and 0 <= had < 2 * unit {
+      lane.at(result.0) == (had >= unit)
+        and result.1.shows(lane, if had >= unit { had - unit } else { had })
+    }
+  }
+
+  if left.high < divisor.low { return (off, left) }
+  size = max(left.high, divisor.high).bit_width()
+  had = bits_above(edit code, left, 0, size)
+  taken = code.sum(had, inverted(edit code, bits_above(edit code, divisor, 0, size)), on)
+  bits = select_bits(edit code, taken[size], taken[..size], had)
+  (taken[size], of(0, bits, 0, min(left.high, divisor.high - 1)))
 }
 
 // Long division. The divisor's bits can't all be off.
 fn divide_bits(edit code: Circuit, xs: [Wire], divisor: Binary) -> List<Wire> {
+  proved require divisor.low >= 1
+  claim code.extends(old code)
+  claim every lane: Signals {
+    if code.gives(lane) and divisor.fits(lane) {
+      lane.number(result) == over(lane.number(xs), divisor.value(lane))
+    }
+  }
+
   var quotient = List.filled(xs.size, off), left = constant(0)
   for at in reverse 0..xs.size {
-    left =
-      of(0, [xs[at]] + bits_above(edit code, left, 0, left.high.bit_width()), 0, 2 * left.high + 1)
-    if left.high < divisor.low { continue }
-    size = max(left.high, divisor.high).bit_width()
-    had = bits_above(edit code, left, 0, size)
-    taken = code.sum(had, inverted(edit code, bits_above(edit code, divisor, 0, size)), on)
-    quotient[at] = taken[size]
-    bits = List.filled_by(size, bit => code.select(taken[size], taken[bit], had[bit]))
-    left = of(0, bits, 0, min(left.high, divisor.high - 1))
+    invariant code.extends(old code) and quotient.size == xs.size
+    invariant every lane: Signals {
+      if code.gives(lane) and divisor.fits(lane) {
+        left.fits(lane)
+          and is_divided(lane, xs, quotient, at, divisor.value(lane), left.value(lane))
+      }
+    }
+
+    spec before = quotient
+    spec had = left
+    (bit, rest) = take_once(edit code, brought_down(edit code, left, xs[at]), divisor)
+    quotient[at] = bit
+    left = rest
+    prove every lane: Signals {
+      if code.gives(lane) and divisor.fits(lane) {
+        is_divided(lane, xs, quotient, at, divisor.value(lane), left.value(lane))
+      }
+    } by {
+      next_digit(lane, xs, before, at, bit, divisor.value(lane), had.value(lane), left.value(lane))
+    }
   }
 
   quotient
 }
 
+fn shifted_down(bits: [Wire], divisor: Int) -> List<Wire> {
+  proved require divisor >= 1, divisor.is_power_of_two()
+  claim every lane: Signals { lane.number(result) == over(lane.number(bits), divisor) }
+
+  shift = divisor.trailing_zeros()
+  prove divisor == 1 << shift
+  prove every lane: Signals {
+    lane.number(bits[min(shift, bits.size)..]) == over(lane.number(bits), divisor)
+  } by {
+    high_bits(lane, bits, shift)
+  }
+
+  bits[min(shift, bits.size)..]
+}
+
 // Rounds down.
 pub fn divide(edit code: Circuit, x: Binary, y: Binary) -> Binary {
   require y.low >= 1
+  claim code.extends(old code)
+  claim every lane: Signals {
+    if code.gives(lane) and x.fits(lane) and y.fits(lane) {
+      result.shows(lane, over(x.value(lane), y.value(lane)))
+    }
+  }
 
   low = min(x.low.floor_div(y.low), x.low.floor_div(y.high))
   high = max(x.high.floor_div(y.low), x.high.floor_div(y.high))
+  prove every lane: Signals {
+    if x.fits(lane) and y.fits(lane) { low <= over(x.value(lane), y.value(lane)) <= high }
+  } by {
+    quotient_is_between(x, y, lane)
+  }
+
   if y.known() is some(divisor) {
-    xs = rebased(edit code, x, x.base.floor_div(divisor) * divisor).bits
-    bits: List<Wire> = if divisor.is_power_of_two() {
-      xs[min(divisor.trailing_zeros(), xs.size)..]
+    base = x.base.floor_div(divisor)
+    prove every lane: Signals {
+      base + over(x.value(lane) - base * divisor, divisor) == over(x.value(lane), divisor)
+    } by {
+      whole_times(x.value(lane), divisor, base)
+    }
+
+    xs = rebased(edit code, x, base * divisor).bits
+    bits = if divisor.is_power_of_two() {
+      shifted_down(xs, divisor)
     } else {
       divide_bits(edit code, xs, y)
     }
 
-    return of(x.base.floor_div(divisor), bits, low, high)
+    return of(base, bits, low, high)
   }
 
   // Below 0, x / y is -1 - (-1 - x) / y.
+  prove every lane: Signals {
+    if y.fits(lane) {
+      over(x.value(lane), y.value(lane)) == -1 - over(-1 - x.value(lane), y.value(lane))
+    }
+  } by {
+    mirror(x.value(lane), y.value(lane))
+  }
+
   is_negative = less(edit code, x, constant(0))
   mirrored = negated(edit code, x).plus(-1).within(0, -1 - x.low)
   size = select(edit code, is_negative, mirrored, x.within(0, x.high))
-  bits = divide_bits(edit code, rebased(edit code, size, 0).bits, y)
-  quotient = of(0, bits, 0, size.high / y.low)
+  quotient = divide_size(edit code, size, y)
   select(edit code, is_negative, negated(edit code, quotient).plus(-1), quotient).within(low, high)
+}
+
+// Divides a number that isn't below 0.
+fn divide_size(edit code: Circuit, size: Binary, y: Binary) -> Binary {
+  proved require y.low >= 1
+  claim code.extends(old code)
+  claim every lane: Signals {
+    if code.gives(lane) and size.fits(lane) and y.fits(lane) {
+      result.shows(lane, over(size.value(lane), y.value(lane)))
+    }
+  }
+
+  bits = divide_bits(edit code, rebased(edit code, size, 0).bits, y)
+  prove every lane: Signals {
+    if size.fits(lane) and y.fits(lane) {
+      over(size.value(lane), y.value(lane)) <= size.high / y.low
+    }
+  } by {
+    quotient_is_between(size, y, lane)
+    ranges.for_larger_divisor(size.high, y.low, y.high)
+  }
+
+  of(0, bits, 0, size.high / y.low)
 }
 
 // Takes `loss` from a number that's at least 1. Returns whether anything is left, and if so what.

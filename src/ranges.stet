@@ -66,7 +66,7 @@ proof fn corners_are_extreme(operator: Operator, left: Range, right: Range, x: I
   }
 }
 
-proof fn for_larger_divisor(x: Int, small: Int, large: Int) {
+pub proof fn for_larger_divisor(x: Int, small: Int, large: Int) {
   require 1 <= small <= large
   claim if x >= 0 { x.floor_div(large) <= x.floor_div(small) }
   claim if x < 0 { x.floor_div(large) >= x.floor_div(small) }
