@@ -156,13 +156,71 @@ inline fn Program.run_gates(self, edit rows: [Row], from: Int, to: Int) {
   }
 }
 
+// What a battle's bits come to in one column of a sum, with what the earlier columns carry.
+spec fn column_total(gates: [Gate], from: Int, at: Int, rows: [Row], lane: Lane) -> Int {
+  claim 0 <= result <= 3
+
+  if not (0 <= from <= at < gates.size) { return 0 }
+  carry = if at == from {
+    Int(bit_at(rows, gates[from].c(), lane))
+  } else {
+    column_total(gates, from, at - 1, rows, lane) / 2
+  }
+
+  second = bit_at(rows, gates[at].b(), lane) != bit_at(rows, gates[from].d(), lane)
+  Int(bit_at(rows, gates[at].a(), lane)) + Int(second) + carry
+}
+
+spec fn is_unwritten(gates: [Gate], from: Int, to: Int, place: Int) -> Bool {
+  every at in 0..gates.size { not (from <= at < to) or gates[at].out != place }
+}
+
+// Says that no column reads a row that an earlier one has written.
+spec fn keeps_inputs(gates: [Gate], from: Int, to: Int) -> Bool {
+  every at in 0..gates.size {
+    if from <= at < to {
+      is_unwritten(gates, from, at, gates[at].a()) and is_unwritten(gates, from, at, gates[at].b())
+    }
+  }
+}
+
+// Says that each column's row has its bit of the sum, unless a later column has reused that row.
+spec fn has_added(gates: [Gate], from: Int, to: Int, now: [Row], was: [Row]) -> Bool {
+  every lane: Lane {
+    every at in 0..gates.size {
+      if from <= at < to and is_unwritten(gates, at + 1, to, gates[at].out) {
+        Int(bit_at(now, gates[at].out, lane)) == column_total(gates, from, at, was, lane) % 2
+      }
+    }
+  }
+}
+
 inline fn Program.add(self, edit rows: [Row], from: Int, to: Int) {
   require rows.size >= @rows, 0 <= from < to <= @gates.size
   claim row.same_but(rows, old rows, lane_dice.size, rows.size)
+  claim every place in 0..rows.size {
+    if is_unwritten(@gates, from, to, place) { rows[place] == (old rows)[place] }
+  }
+
+  claim if keeps_inputs(@gates, from, to) { has_added(@gates, from, to, rows, old rows) }
 
   var carry = copy rows[@gates[from].c()]
   flip = copy rows[@gates[from].d()]
   for at in from..to {
+    invariant row.same_but(rows, old rows, lane_dice.size, rows.size)
+    invariant every place in 0..rows.size {
+      if is_unwritten(@gates, from, at, place) { rows[place] == (old rows)[place] }
+    }
+
+    invariant if keeps_inputs(@gates, from, to) { has_added(@gates, from, at, rows, old rows) }
+    invariant every lane: Lane {
+      if at == from {
+        row.bit(carry, lane) == bit_at(old rows, @gates[from].c(), lane)
+      } else if keeps_inputs(@gates, from, to) {
+        row.digit(carry, lane) == column_total(@gates, from, at - 1, old rows, lane) / 2
+      }
+    }
+
     column = @gates[at]
     rows[column.out] = row.add(rows[column.a()], row.differ(rows[column.b()], flip), edit carry)
   }
