@@ -414,7 +414,7 @@ fn multiply_bits(edit code: Circuit, xs: [Wire], ys: [Wire], size: Int) -> List<
   total
 }
 
-fn zeros(size: Size) -> List<Wire> {
+pub fn zeros(size: Size) -> List<Wire> {
   claim result.size == size
   claim every lane: Signals { lane.number(result) == 0 } by { all_off(lane, result, size) }
 

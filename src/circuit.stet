@@ -87,6 +87,21 @@ pub spec fn Circuit.leaves(self, lane: Signals, place: Int) -> Bool {
   }
 }
 
+// The battle's number in `size` rows, likewise.
+pub spec fn Circuit.number_left(self, lane: Signals, first: Int, size: Int) -> Int {
+  claim 0 <= result < 1 << max(size, 0)
+
+  if size <= 0 { return 0 }
+  @number_left(lane, first, size - 1) + row.worth(@leaves(lane, first + size - 1), size - 1)
+}
+
+// Says that none but these of the battle's rows would end up differently.
+pub spec fn Circuit.same_but(self, was: Circuit, lane: Signals, first: Int, size: Int) -> Bool {
+  every place: Int {
+    first <= place < first + size or @leaves(lane, place) == was.leaves(lane, place)
+  }
+}
+
 // The circuit takes its own rows from `first` on. The second of them has to be turned on.
 pub fn Circuit.new(first: Place) -> Circuit {
   var circuit = Circuit { constants: first, kept: first + 2, free: first + 2 }
@@ -143,10 +158,53 @@ pub fn Circuit.read(edit self, place: Place) -> Wire {
 }
 
 pub fn Circuit.read_bits(edit self, first: Place, size: Int) -> List<Wire> {
-  List.filled_by(size, bit => @read(first + u32(bit)))
+  claim @extends(old self), result.size == size
+  claim every lane: Signals {
+    if @gives(lane) {
+      lane.number(result) == (old self).number_left(lane, first, size)
+    }
+  }
+
+  var bits = List.filled(size, off)
+  for at in 0..size {
+    invariant @extends(old self) and bits.size == size
+    invariant every lane: Signals {
+      if @gives(lane) {
+        lane.low(bits, at) == (old self).number_left(lane, first, at)
+      }
+    }
+
+    bits[at] = @read(first + u32(at))
+  }
+
+  bits
 }
 
-pub fn Circuit.write(edit self, place: Place, wire: Wire) { @writes[place] = wire }
+pub fn Circuit.write(edit self, place: Place, wire: Wire) {
+  claim @follows(old self)
+  claim every lane: Signals {
+    @leaves(lane, place) == lane.at(wire) and @same_but(old self, lane, place, 1)
+  }
+
+  @writes[place] = wire
+}
+
+pub fn Circuit.write_bits(edit self, first: Place, bits: [Wire]) {
+  claim @follows(old self)
+  claim every lane: Signals {
+    @number_left(lane, first, bits.size) == lane.number(bits)
+      and @same_but(old self, lane, first, bits.size)
+  }
+
+  for at, bit in bits {
+    invariant @follows(old self)
+    invariant every lane: Signals {
+      @number_left(lane, first, at) == lane.low(bits, at) and @same_but(old self, lane, first, at)
+    }
+
+    @write(first + u32(at), bit)
+  }
+}
 
 fn Fetch.size(self) -> Int {
   match self {

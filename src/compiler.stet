@@ -11,6 +11,7 @@ import ./layout { Gauge, Layout, Track }
 import ./matchup { Matchup, Seat, Side }
 import ./program { Program }
 import ./row { Place }
+import ./signals { Signals }
 import ./targets { Column }
 
 // The steps before `lap` roll initiative. The rest are a lap: each hero's turn, then each
@@ -96,16 +97,63 @@ fn Compiler.lap(edit self) {
 }
 
 fn Compiler.round(edit self, earliest: Int) -> Binary {
+  claim @code.extends(old @code)
+  claim every lane: Signals {
+    round = round_in(old @code, @layout, lane)
+    if @code.gives(lane) and earliest <= round <= @matchup.round_limit { result.shows(lane, round) }
+  }
+
   binary.of(0, @code.read_bits(@layout.round, @layout.round_bits), earliest, @matchup.round_limit)
 }
 
+spec fn round_in(code: Circuit, layout: Layout, lane: Signals) -> Int {
+  code.number_left(lane, layout.round, layout.round_bits)
+}
+
 fn Compiler.begin_round(edit self, mask: Wire) {
+  require @layout.running < @layout.round, 0 <= @layout.round_bits < 63
+  require @matchup.round_limit < 1 << @layout.round_bits
+
+  // A battle that's due a round stops if it has had its last, and otherwise counts one more.
+  claim every lane: Signals {
+    (round, limit) = (round_in(old @code, @layout, lane), @matchup.round_limit)
+    goes_on = (old @code).leaves(lane, @layout.running) and not (lane.at(mask) and round == limit)
+    if @code.gives(lane) and round <= limit {
+      @code.leaves(lane, @layout.running) == goes_on
+        and round_in(@code, @layout, lane) == round + Int(goes_on and lane.at(mask))
+    }
+  }
+
+  // Nobody falls by that, so a fight that's undecided is left a draw.
+  claim every lane: Signals {
+    every place: Int {
+      place == @layout.running
+        or @layout.round <= place < @layout.round + @layout.round_bits
+        or @code.leaves(lane, place) == (old @code).leaves(lane, place)
+    }
+  }
+
   at_limit = binary.at_most(edit @code, binary.constant(@matchup.round_limit), @round(0))
   running = @code.unless(@code.read(@layout.running), @code.both(mask, at_limit))
   @code.write(@layout.running, running)
-  bits = @code.read_bits(@layout.round, @layout.round_bits)
-  next = @code.sum(bits, List.filled(bits.size, off), @code.both(running, mask))
-  for at in 0..bits.size { @code.write(@layout.round + u32(at), next[at]) }
+  prove every lane: Signals {
+    round_in(@code, @layout, lane) == round_in(old @code, @layout, lane)
+  }
+
+  count_up(edit @code, @layout.round, @layout.round_bits, @code.both(running, mask))
+}
+
+fn count_up(edit code: Circuit, first: Place, size: Int, mask: Wire) {
+  claim code.follows(old code)
+  claim every lane: Signals { code.same_but(old code, lane, first, size) }
+  claim every lane: Signals {
+    sum = (old code).number_left(lane, first, size) + Int(lane.at(mask))
+    if code.gives(lane) and sum < 1 << size { code.number_left(lane, first, size) == sum }
+  }
+
+  next = code.sum(code.read_bits(first, size), binary.zeros(size), mask)
+  prove every lane: Signals { lane.number(next[..size]) == lane.low(next, size) }
+  code.write_bits(first, next[..size])
 }
 
 fn Compiler.turn(edit self, actor: Seat) {
@@ -147,9 +195,39 @@ fn Compiler.each_turn(edit self, actor: Seat, actions: [Action], has_it: Place) 
   @code.end_skip(skip)
 }
 
+// The battle's count in a gauge, if the block were to end now.
+spec fn count_in(code: Circuit, gauge: Gauge, lane: Signals) -> Int {
+  if code.leaves(lane, gauge.first) {
+    1 + code.number_left(lane, gauge.first + 1, gauge.bits())
+  } else {
+    0
+  }
+}
+
 fn Compiler.count_down(edit self, gauge: Gauge, mask: Place) {
+  // The count drops by 1 in the mask's battles, unless it's 0, and nothing else changes.
+  claim @code.follows(old @code)
+  claim every lane: Signals { @code.same_but(old @code, lane, gauge.first, gauge.size()) }
+  claim every lane: Signals {
+    if @code.gives(lane) {
+      count_in(@code, gauge, lane)
+        == max(count_in(old @code, gauge, lane) - Int((old @code).leaves(lane, mask)), 0)
+    }
+  }
+
   var borrow = @code.read(mask)
-  for place in gauge.first + 1..gauge.first + u32(gauge.size()) {
+  for at in 0..gauge.bits() {
+    invariant @code.follows(old @code)
+    invariant every lane: Signals { @code.same_but(old @code, lane, gauge.first + 1, at) }
+    invariant every lane: Signals {
+      if @code.gives(lane) {
+        @code.number_left(lane, gauge.first + 1, at) - row.worth(lane.at(borrow), at)
+          == (old @code).number_left(lane, gauge.first + 1, at)
+            - Int((old @code).leaves(lane, mask))
+      }
+    }
+
+    place = gauge.first + 1 + u32(at)
     bit = @code.read(place)
     @code.write(place, @code.differ(bit, borrow))
     borrow = @code.unless(borrow, bit)

@@ -140,3 +140,12 @@ proof fn sums_join(
     top * unit + unit <= 1 << xs.size
   }
 }
+
+pub proof fn same_number_left(now: Circuit, was: Circuit, lane: Signals, first: Int, size: Int) {
+  about now.number_left(lane, first, size), was.number_left(lane, first, size)
+  claim if every place in first..first + size {
+    now.leaves(lane, place) == was.leaves(lane, place)
+  } {
+    now.number_left(lane, first, size) == was.number_left(lane, first, size)
+  }
+}
