@@ -133,7 +133,7 @@ fn inverted(edit code: Circuit, bits: [Wire]) -> List<Wire> {
   inverses
 }
 
-fn select_bits(edit code: Circuit, mask: Wire, yes: [Wire], no: [Wire]) -> List<Wire> {
+pub fn select_bits(edit code: Circuit, mask: Wire, yes: [Wire], no: [Wire]) -> List<Wire> {
   proved require yes.size == no.size
   claim code.extends(old code), result.size == yes.size
   claim every lane: Signals {

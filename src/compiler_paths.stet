@@ -15,8 +15,41 @@ data Cell { subject: Subject, part: Part }
 // gets it under another name.
 data Change { mask: Wire, is_on: Wire = on, value: Binary, is_echo: Bool = false }
 
+spec fn is_made(change: Change?, lane: Signals) -> Bool {
+  change is some(own) and lane.at(own.mask)
+}
+
+// Says that in this battle, one change is made just if the other is, and does the same.
+spec fn acts_as(change: Change?, other: Change?, lane: Signals) -> Bool {
+  if not is_made(other, lane) { return not is_made(change, lane) }
+  (some(own), some(model)) = (change, other) else return false
+  lane.at(own.mask)
+    and lane.at(own.is_on) == lane.at(model.is_on)
+    and (not model.value.fits(lane) or own.value.shows(lane, model.value.value(lane)))
+}
+
+spec fn is_in_range(change: Change?, lane: Signals) -> Bool {
+  if change is some(own) and lane.at(own.mask) { own.value.fits(lane) } else { true }
+}
+
+spec fn changed(number: Int, change: Change?, lane: Signals) -> Int {
+  if change is some(own) and lane.at(own.mask) { own.value.value(lane) } else { number }
+}
+
 // `rolls` is the most that any of its lanes has made in this block.
 data Path { mask: Wire = on, rolls: Int = 0, changes: Map<Cell, Change> = Map() }
+
+// What the path leaves of a fighter's hit points. The fallen stay so.
+spec fn Path.hp_after(self, subject: Subject, had: Int, lane: Signals) -> Int {
+  healed = changed(had, @changes.get(Cell { subject, part: :hp }), lane)
+  harm = changed(0, @changes.get(Cell { subject, part: :harm }), lane)
+  if had == 0 { 0 } else { max(healed - harm, 0) }
+}
+
+spec fn Path.is_hp_in_range(self, subject: Subject, lane: Signals) -> Bool {
+  is_in_range(@changes.get(Cell { subject, part: :hp }), lane)
+    and is_in_range(@changes.get(Cell { subject, part: :harm }), lane)
+}
 
 fn Compiler.side(self, subject: Subject) -> Side {
   match subject {
@@ -59,6 +92,21 @@ fn Compiler.is_on(edit self, cell: Cell, path: Path) -> Wire {
 }
 
 fn Compiler.value(edit self, cell: Cell, path: Path) -> Binary {
+  claim @code.extends(old @code)
+  claim every lane: Signals {
+    latest = path.changes.get(cell)
+    if @code.gives(lane) and is_in_range(latest, lane) {
+      if cell.part is :harm {
+        result.shows(lane, changed(0, latest, lane))
+      } else if cell.part is :hp
+          and cell.subject is :seat(seat)
+          and @layout.bodies.get(seat) is some(body) {
+        hp = count_in(old @code, body.hp, lane)
+        if 1 <= hp <= body.hp.most { result.shows(lane, changed(hp, latest, lane)) }
+      }
+    }
+  }
+
   was = if cell.part is not :harm and @gauge(cell) is some(gauge) {
     binary.of(1, @code.read_bits(gauge.first + 1, gauge.bits()), 1, gauge.most)
   } else {
@@ -71,6 +119,17 @@ fn Compiler.value(edit self, cell: Cell, path: Path) -> Binary {
 
 // Returns whether a fighter that began the block standing still is, and if so its hit points.
 fn Compiler.health(edit self, subject: Subject, path: Path) -> (Wire, Binary) {
+  claim @code.extends(old @code)
+  claim every lane: Signals {
+    if subject is :seat(seat) and @layout.bodies.get(seat) is some(body) {
+      had = count_in(old @code, body.hp, lane)
+      left = path.hp_after(subject, had, lane)
+      if @code.gives(lane) and 1 <= had <= body.hp.most and path.is_hp_in_range(subject, lane) {
+        lane.at(result.0) == (left > 0) and (left == 0 or result.1.shows(lane, left))
+      }
+    }
+  }
+
   hp = @value(Cell { subject, part: :hp }, path)
   harm = @value(Cell { subject, part: :harm }, path)
   binary.reduced(edit @code, hp, harm)
@@ -78,6 +137,13 @@ fn Compiler.health(edit self, subject: Subject, path: Path) -> (Wire, Binary) {
 
 // Returns the change that's `yes` where the condition holds, and `no` elsewhere.
 fn Compiler.choose(edit self, condition: Wire, yes: Change?, no: Change?) -> Change {
+  claim @code.extends(old @code)
+  claim every lane: Signals {
+    if @code.gives(lane) {
+      acts_as(result, if lane.at(condition) { yes } else { no }, lane)
+    }
+  }
+
   mask = @code.select(condition, yes?.mask else off, no?.mask else off)
   if yes is some(one) and no is some(other) {
     return Change {
@@ -135,14 +201,89 @@ fn Compiler.join(edit self, condition: Wire, yes: Path, no: Path) -> Map<Cell, C
   joined
 }
 
-// Ends the block, and writes what these paths have changed. No lane is in two of them.
-fn Compiler.commit(edit self, paths: [Path]) {
-  var all = Path {}
-  for path in paths {
-    for cell, change in path.changes {
-      all.changes[cell] = @choose(path.mask, change, all.changes.get(cell))
+// Returns one path with the changes of them all. No lane is in two of them.
+fn Compiler.merge(edit self, paths: [Path]) -> Path {
+  // A battle that takes none of the paths gets none of their changes.
+  claim every lane: Signals {
+    if @code.gives(lane) and every path in paths { not lane.at(path.mask) } { result.spares(lane) }
+  }
+
+  // One that takes a path gets just that path's.
+  claim every lane: Signals {
+    every at, path in paths {
+      if @code.gives(lane) and is_only_path(paths, at, lane) { result.acts_as(path, lane) }
     }
   }
+
+  var all = Path {}
+  for _done, path in paths {
+    invariant every lane: Signals {
+      if @code.gives(lane) and every at in 0.._done { not lane.at(paths[at].mask) } {
+        all.spares(lane)
+      }
+    }
+
+    invariant every lane: Signals {
+      every at in 0.._done {
+        if @code.gives(lane) and is_only_path(paths, at, lane) { all.acts_as(paths[at], lane) }
+      }
+    }
+
+    @add_path(edit all, path)
+  }
+
+  all
+}
+
+spec fn is_only_path(paths: [Path], taken: Int, lane: Signals) -> Bool {
+  every at, path in paths { lane.at(path.mask) == (at == taken) }
+}
+
+spec fn Path.spares(self, lane: Signals) -> Bool {
+  every cell: Cell { not is_made(@changes.get(cell), lane) }
+}
+
+spec fn Path.acts_as(self, other: Path, lane: Signals) -> Bool {
+  every cell: Cell { acts_as(@changes.get(cell), other.changes.get(cell), lane) }
+}
+
+fn Compiler.add_path(edit self, edit all: Path, path: Path) {
+  claim @code.extends(old @code)
+  claim every lane: Signals {
+    every cell: Cell {
+      is_taken = lane.at(path.mask) and path.changes.has(cell)
+      if @code.gives(lane) {
+        acts_as(
+          all.changes.get(cell),
+          if is_taken { path.changes.get(cell) } else { (old all).changes.get(cell) },
+          lane,
+        )
+      }
+    }
+  }
+
+  for cell, change in path.changes {
+    invariant @code.extends(old @code)
+    invariant every lane: Signals {
+      every other: Cell {
+        is_taken = lane.at(path.mask) and path.changes.has(other) and not _rest.has(other)
+        if @code.gives(lane) {
+          acts_as(
+            all.changes.get(other),
+            if is_taken { path.changes.get(other) } else { (old all).changes.get(other) },
+            lane,
+          )
+        }
+      }
+    }
+
+    all.changes[cell] = @choose(path.mask, change, all.changes.get(cell))
+  }
+}
+
+// Ends the block, and writes what these paths have changed. No lane is in two of them.
+fn Compiler.commit(edit self, paths: [Path]) {
+  all = @merge(paths)
 
   // All the new values are worked out before any is written.
   var writes = List<(Place, Wire)>(), scatters = List<program.Step>(), settled = List<Subject>()
@@ -179,28 +320,80 @@ fn Compiler.commit(edit self, paths: [Path]) {
   for step in scatters { @code.step(step) }
 }
 
+// What a battle's count would be if these were written to the gauge: all its rows, or the first.
+spec fn count_after(code: Circuit, gauge: Gauge, bits: [Wire], lane: Signals) -> Int {
+  if not lane.bit(bits, 0) { return 0 }
+  1
+    + if bits.size == 1 {
+      code.number_left(lane, gauge.first + 1, gauge.bits())
+    } else {
+      lane.number(bits[1..])
+    }
+}
+
 // These two return the lanes in which a gauge has changed, and what to write to its rows.
 fn Compiler.new_health(edit self, subject: Subject, gauge: Gauge, all: Path) -> (Wire, List<Wire>) {
+  spec healing = all.changes.get(Cell { subject, part: :hp })
+  spec harm = all.changes.get(Cell { subject, part: :harm })
+  claim every lane: Signals {
+    if @code.gives(lane) {
+      lane.at(result.0) == (is_made(healing, lane) or is_made(harm, lane))
+    }
+  }
+
+  // Each battle takes its own healing and harm, if it has any.
+  claim every lane: Signals {
+    had = count_in(old @code, gauge, lane)
+    left = all.hp_after(subject, had, lane)
+    if subject is :seat(seat) and @layout.bodies.get(seat)?.hp == gauge {
+      if @code.gives(lane) and max(had, left) <= gauge.most and all.is_hp_in_range(subject, lane) {
+        count_after(old @code, gauge, result.1, lane) == left
+      }
+    }
+  }
+
   healed = all.changes.get(Cell { subject, part: :hp })?.mask else off
   harmed = all.changes.get(Cell { subject, part: :harm })?.mask else off
   if harmed != off { _ = @hurt.push_unique(@side(subject)) }
   (is_standing, hp) = @health(subject, all)
   was_standing = if subject is :seat(_) { @code.read(gauge.first) } else { on }
   bits = binary.bits_above(edit @code, hp, 1, gauge.bits())
-  (@code.either(healed, harmed), [@code.both(was_standing, is_standing)] + bits)
+  (@code.either(healed, harmed), gauge_rows(@code.both(was_standing, is_standing), bits))
 }
 
 fn Compiler.new_timer(edit self, cell: Cell, gauge: Gauge, change: Change) -> (Wire, List<Wire>) {
-  var bits: List<Wire> = [change.is_on]
-  if change.is_on != off {
-    bits += binary.bits_above(edit @code, change.value, 1, gauge.bits())
-  }
-
-  if cell.subject is :seat(_) {
-    for at, edit bit in bits {
-      bit = @code.select(change.mask, bit, @code.read(gauge.first + u32(at)))
+  // The change's own battles get its value, and in the others a seat's timer stays as it was.
+  claim result.0 == change.mask
+  claim every lane: Signals {
+    (count, turns) = (count_after(old @code, gauge, result.1, lane), change.value.value(lane))
+    if @code.gives(lane) {
+      if not lane.at(change.mask) {
+        cell.subject is :picked(_) or count == count_in(old @code, gauge, lane)
+      } else if not lane.at(change.is_on) {
+        count == 0
+      } else if 1 <= turns <= gauge.most {
+        count == turns
+      }
     }
   }
 
-  (change.mask, bits)
+  var is_on = change.is_on, bits = List<Wire>()
+  if is_on != off {
+    bits = binary.bits_above(edit @code, change.value, 1, gauge.bits())
+  }
+
+  if cell.subject is :seat(_) {
+    is_on = @code.select(change.mask, is_on, @code.read(gauge.first))
+    bits =
+      binary.select_bits(edit @code, change.mask, bits, @code.read_bits(gauge.first + 1, bits.size))
+  }
+
+  (change.mask, gauge_rows(is_on, bits))
+}
+
+fn gauge_rows(is_on: Wire, bits: [Wire]) -> List<Wire> {
+  claim result.size == 1 + bits.size, result[0] == is_on
+  claim every lane: Signals { lane.number(result[1..]) == lane.number(bits) }
+
+  [is_on] + bits
 }

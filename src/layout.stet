@@ -11,7 +11,7 @@ import ./targets { Column }
 // A count from 0 to `most`, such as hit points or an effect's turns. Its first row is on if it's
 // above 0. If so the rest have one less than the count, and if not they may have anything. So
 // nothing has to stop at 0, and "is standing" or "has" reads one row.
-pub data Gauge { first: Place, most: Int }
+pub data Gauge { first: Place, most: Int } where most >= 1
 
 pub fn Gauge.bits(self) -> Int { (@most - 1).bit_width() }
 pub fn Gauge.size(self) -> Int { 1 + @bits() }
