@@ -6,7 +6,7 @@
 part proofs/moving_dice, proofs/drawn_words, proofs/sure_faces
 
 import ./dice { Dice, Sides }
-import ./row { Lane, Place, Row, bit_at, same_but, value }
+import ./row { Lane, Place, Row, bit_at, has_bit, same_but, value, word_at }
 
 // `drawn` has the word that each lane would draw next, and `product` has 33 bits of a multiple of
 // it. Each is followed by rows that stay off, so that reading from further along shifts it right.
@@ -22,8 +22,6 @@ const b = state + 32
 const c_and_a = state + 64
 const d = state + 96
 pub const size = state + 128
-
-spec fn word_at(rows: [Row], first: Int, lane: Lane) -> u32 { u32(value(rows, first, 32, lane)) }
 
 // The plain dice that a lane's rows stand for.
 pub spec fn dice_in(rows: [Row], lane: Lane) -> Dice {

@@ -1,5 +1,7 @@
 // A row holds one bit for each of many battles, in that battle's lane. A number takes a row for
 // each of its bits, so small numbers cost little, and one vector instruction serves 512 battles.
+part proofs/lane_words
+
 import masks
 
 // Rows twice as wide spread the cost of decoding a step, but lose as much by outgrowing the cache.
@@ -42,6 +44,10 @@ pub spec fn value(rows: [Row], first: Int, size: Int, lane: Lane) -> Int {
 
   if size <= 0 { return 0 }
   value(rows, first, size - 1, lane) + worth(bit_at(rows, first + size - 1, lane), size - 1)
+}
+
+pub spec fn word_at(rows: [Row], first: Int, lane: Lane) -> u32 {
+  u32(value(rows, first, 32, lane))
 }
 
 pub spec fn worth(is_set: Bool, position: Int) -> Int {
@@ -267,6 +273,7 @@ pub fn is_on(row: Row, lane: Lane) -> Bool {
 // Returns a row that's on in its first `lanes` lanes.
 pub fn first_lanes(lanes: Int) -> Row {
   require 0 <= lanes <= width
+  claim every lane: Lane { bit(result, lane) == (lane < lanes) }
 
   of(k => u32((1 << ((lanes - k + words - 1) / words)) - 1))
 }
@@ -296,32 +303,134 @@ pub fn number(bits: [Row], lane: Lane) -> Int {
   total
 }
 
+type Position = Int where 0 <= it < 32
+
+pub spec fn has_bit(word: u32, at: Int) -> Bool {
+  opaque
+  0 <= at < 32 and (word >> at) & 1 == 1
+}
+
+// The bits in the low half of each pair of groups of this size.
+inline fn low_halves(size: Int) -> u32 {
+  match size {
+    16 => 0x0000_ffff
+    8 => 0x00ff_00ff
+    4 => 0x0f0f_0f0f
+    2 => 0x3333_3333
+    else => 0x5555_5555
+  }
+}
+
 // Swaps the high `size` bits of each pair of such groups in x with the low ones in y.
-inline fn exchange(edit x: Row, edit y: Row, size: Int, low: u32) {
+inline fn exchange(edit x: Row, edit y: Row, size: Int) {
+  claim is_exchanged(x, y, old x, old y, size)
+
   (from_x, from_y) = (of(k => x[k] >> size), of(k => y[k] <<% size))
-  x = select([low; words], x, from_y)
-  y = select([low; words], from_x, y)
+  x = select([low_halves(size); words], x, from_y)
+  y = select([low_halves(size); words], from_x, y)
+}
+
+// Transposes the bytes of four words.
+inline fn transpose_bytes(edit part: [Row; 4]) {
+  claim every k: Word {
+    every i in 0..4 {
+      every at: Position {
+        has_bit(part[i][k], at) == has_bit((old part)[at / 8][k], 8 * i + at % 8)
+      }
+    }
+  }
+
+  exchange(edit part[0], edit part[2], 16)
+  exchange(edit part[1], edit part[3], 16)
+  spec halves = part
+  exchange(edit part[0], edit part[1], 8)
+  exchange(edit part[2], edit part[3], 8)
+  proof bytes_are_transposed(part, halves, old part)
+}
+
+// Transposes the bits of eight words, in each of their bytes.
+inline fn transpose_bits(edit part: [Row; 8]) {
+  claim every k: Word {
+    every i in 0..8 {
+      every at: Position {
+        has_bit(part[i][k], at) == has_bit((old part)[at % 8][k], at / 8 * 8 + i)
+      }
+    }
+  }
+
+  exchange(edit part[0], edit part[4], 4)
+  exchange(edit part[1], edit part[5], 4)
+  exchange(edit part[2], edit part[6], 4)
+  exchange(edit part[3], edit part[7], 4)
+  spec nibbles = part
+
+  exchange(edit part[0], edit part[2], 2)
+  exchange(edit part[1], edit part[3], 2)
+  exchange(edit part[4], edit part[6], 2)
+  exchange(edit part[5], edit part[7], 2)
+  spec pairs = part
+
+  exchange(edit part[0], edit part[1], 1)
+  exchange(edit part[2], edit part[3], 1)
+  exchange(edit part[4], edit part[5], 1)
+  exchange(edit part[6], edit part[7], 1)
+  proof bits_are_transposed(part, pairs, nibbles, old part)
 }
 
 // Turns 32 rows into a word for each lane, at `rows[lane / words][lane % words]`, or back again.
 pub simd fn transpose(edit rows: [Row]) {
   require rows.size == 32
-
-  for first in 0..8 {
-    var a = rows[first], b = rows[first + 8], c = rows[first + 16], d = rows[first + 24]
-    exchange(edit a, edit c, 16, 0x0000_ffff)
-    exchange(edit b, edit d, 16, 0x0000_ffff)
-    exchange(edit a, edit b, 8, 0x00ff_00ff)
-    exchange(edit c, edit d, 8, 0x00ff_00ff)
-    (rows[first], rows[first + 8], rows[first + 16], rows[first + 24]) = (a, b, c, d)
+  claim every lane: Lane {
+    rows[lane / words][lane % words] == word_at(old rows, 0, lane)
+  } by {
+    is_turned(old rows, rows, lane)
   }
 
-  for first in 0..32 by 8 {
+  claim every lane: Lane {
+    (old rows)[lane / words][lane % words] == word_at(rows, 0, lane)
+  } by {
+    is_turned(rows, old rows, lane)
+  }
+
+  for first in 0..8 {
+    invariant every i: Position { i % 8 < first or rows[i] == (old rows)[i] }
+    invariant every k: Word {
+      every i: Position {
+        every at: Position {
+          i % 8 >= first
+            or has_bit(rows[i][k], at)
+              == has_bit((old rows)[at / 8 * 8 + i % 8][k], i / 8 * 8 + at % 8)
+        }
+      }
+    }
+
+    var part = [rows[first], rows[first + 8], rows[first + 16], rows[first + 24]]
+    transpose_bytes(edit part)
+    for i in 0..4 { rows[first + 8 * i] = part[i] }
+  }
+
+  spec halfway = rows
+  for group in 0..4 {
+    invariant every i: Position { i / 8 < group or rows[i] == halfway[i] }
+    invariant every k: Word {
+      every i: Position {
+        every at: Position {
+          i / 8 >= group
+            or has_bit(rows[i][k], at)
+              == has_bit(halfway[i / 8 * 8 + at % 8][k], at / 8 * 8 + i % 8)
+        }
+      }
+    }
+
     var part = [off; 8]
-    for i in 0..8 { part[i] = rows[first + i] }
-    for i in 0..4 { exchange(edit part[i], edit part[i + 4], 4, 0x0f0f_0f0f) }
-    for i in [0, 1, 4, 5] { exchange(edit part[i], edit part[i + 2], 2, 0x3333_3333) }
-    for i in [0, 2, 4, 6] { exchange(edit part[i], edit part[i + 1], 1, 0x5555_5555) }
-    for i in 0..8 { rows[first + i] = part[i] }
+    for i in 0..8 { part[i] = rows[8 * group + i] }
+    transpose_bits(edit part)
+    for i in 0..8 { rows[8 * group + i] = part[i] }
+  }
+
+  prove every k: Word {
+    every i: Position {
+      every at: Position { has_bit(rows[i][k], at) == has_bit((old rows)[at][k], i) }
+    }
   }
 }

@@ -56,36 +56,19 @@ spec fn is_bit_moved(now: [Row], was: [Row], mask: Row, i: Int) -> Bool {
   }
 }
 
-spec fn is_set(word: u32, i: Int) -> Bool { 0 <= i < 32 and (word >> i) & 1 == 1 }
-
 spec fn bits_of(dice: Dice, i: Int) -> (Bool, Bool, Bool, Bool) {
   opaque
-  (is_set(dice.a, i), is_set(dice.b, i), is_set(dice.c ^ dice.a, i), is_set(dice.d, i))
-}
-
-proof fn bit_of_sum(word: u32, low: Int, is_on: Bool, high: Int, i: Int) {
-  require 0 <= i < 32, 0 <= low < 1 << i, high >= 0
-  require word == low + row.worth(is_on, i) + high * (1 << (i + 1))
-  claim is_set(word, i) == is_on by { cases i }
-}
-
-proof fn bit_of_word(rows: [Row], first: Int, i: Int, lane: Lane) {
-  require 0 <= i < 32
-  claim is_set(word_at(rows, first, lane), i) == bit_at(rows, first + i, lane)
-
-  row.split_value(rows, first, i + 1, 31 - i, lane)
-  (low, high) = (value(rows, first, i, lane), value(rows, first + i + 1, 31 - i, lane))
-  bit_of_sum(word_at(rows, first, lane), low, bit_at(rows, first + i, lane), high, i)
+  (has_bit(dice.a, i), has_bit(dice.b, i), has_bit(dice.c ^ dice.a, i), has_bit(dice.d, i))
 }
 
 proof fn bits_of_dice(rows: [Row], i: Int, lane: Lane) {
   require 0 <= i < 32
   claim bits_of(dice_in(rows, lane), i) == bits_at(rows, i, lane)
 
-  bit_of_word(rows, a, i, lane)
-  bit_of_word(rows, b, i, lane)
-  bit_of_word(rows, c_and_a, i, lane)
-  bit_of_word(rows, d, i, lane)
+  row.bit_of_word(rows, a, i, lane)
+  row.bit_of_word(rows, b, i, lane)
+  row.bit_of_word(rows, c_and_a, i, lane)
+  row.bit_of_word(rows, d, i, lane)
 }
 
 proof fn bits_of_next(dice: Dice, i: Int) {
@@ -100,18 +83,14 @@ proof fn bits_of_next(dice: Dice, i: Int) {
   claim now.3 == (turned.3 != turned.1)
 }
 
-proof fn same_words(x: u32, y: u32) {
-  claim if every i in 0..32 { is_set(x, i) == is_set(y, i) } { x == y }
-}
-
 proof fn same_dice(x: Dice, y: Dice) {
   require every i in 0..32 { bits_of(x, i) == bits_of(y, i) }
   claim x == y
 
-  same_words(x.a, y.a)
-  same_words(x.b, y.b)
-  same_words(x.c ^ x.a, y.c ^ y.a)
-  same_words(x.d, y.d)
+  row.same_words(x.a, y.a)
+  row.same_words(x.b, y.b)
+  row.same_words(x.c ^ x.a, y.c ^ y.a)
+  row.same_words(x.d, y.d)
 }
 
 proof fn lane_is_moved(now: [Row], was: [Row], mask: Row, lane: Lane) {
