@@ -270,8 +270,7 @@ fn difference_in_run(
 ) -> Difference? {
   var found = List<Difference>(), awaited = Set.of(List.filled_by(count, at => first + at))
   fight(compiled, seed, first, count, (batch, ended) => {
-    var lanes = List<Lane>()
-    row.each_lane(ended, lane => lanes.push(lane))
+    lanes = row.lanes_on(ended)
     differs = parallel.map(
       lanes,
       lane => batch.ending(lane) != plain.fight(matchup, Dice(seed, batch.battle(lane))),

@@ -11,7 +11,7 @@ const few = 64
 fn endings(matchup: Matchup, seed: u64, battles: Int = few, first: Int = 1) -> List<Ending> {
   var found = List<(Int, Ending)>()
   fight(compiler.compile(matchup), seed, first, battles, (batch, lanes) => {
-    row.each_lane(lanes, lane => found.push((batch.battle(lane), batch.ending(lane))))
+    for lane in row.lanes_on(lanes) { found.push((batch.battle(lane), batch.ending(lane))) }
   })
 
   found.sort_by(pair => pair.0)

@@ -1,33 +1,82 @@
 // Holds battles that were taken out of a batch partway, until there are enough to fill one.
-import ./row { Lane, Row }
-
-type ShortLane = u16 where it < row.width
+import ./row { Lane, Row, word_at }
 
 // A battle's state is a word for each group of 32 rows. Each group has `capacity` words here.
 pub type Bench { capacity: Size, words: List<u32> = [], pub readonly size: Size = 0 }
 
 pub fn Bench.new(capacity: Size) -> Bench { Bench { capacity } }
 
+spec fn index(group: Int, slot: Int, capacity: Int) -> Int {
+  opaque
+  group * capacity + slot
+}
+
+// Says that a slot has the first `groups` words of the battle in this lane.
+spec fn Bench.holds(self, slot: Int, rows: [Row], lane: Lane, groups: Int) -> Bool {
+  every group in 0..groups {
+    @words.get(index(group, slot, @capacity)) == word_at(rows, 32 * group, lane)
+  }
+}
+
+// Says that the battles that were waiting are unchanged.
+spec fn Bench.keeps(self, was: Bench) -> Bool {
+  every group: Size {
+    every slot in 0..was.size {
+      at = index(group, slot, was.capacity)
+      if was.words.get(at) is some(word) { @words.get(at) == word }
+    }
+  }
+}
+
 // Takes the battles in these lanes, and leaves the rows scrambled.
-pub fn Bench.take_from(edit self, edit rows: [Row], take lanes: Row) {
-  var taken = List<ShortLane>()
-  taken.reserve(row.width)
-  row.each_lane(lanes, lane => taken.push(u16(lane)))
+pub fn Bench.take_from(edit self, edit rows: [Row], lanes: Row) {
+  // Each gets a slot of its own, after those that were waiting.
+  claim @size == old @size + row.all_on(lanes).size, @keeps(old self)
+  claim every at, lane in row.all_on(lanes) {
+    @holds(old @size + at, old rows, lane, rows.size / 32)
+  }
+
+  taken = row.lanes_on(lanes)
   if @size + taken.size > @capacity { panic("the caller empties the bench in time") }
 
   @words.grow_to(rows.size / 32 * @capacity, 0)
   for group in 0..rows.size / 32 {
-    edit turned = rows[32 * group..32 * group + 32]
-    row.transpose(edit turned)
-    first = group * @capacity + @size
-    copy_lanes(turned, taken, edit @words[first..first + taken.size])
+    invariant row.same_but(rows, old rows, 0, 32 * group) and @keeps(old self)
+    invariant every at, lane in taken { @holds(@size + at, old rows, lane, group) }
+
+    spec before = rows
+    row.transpose_at(edit rows, 32 * group)
+    prove every lane: Lane {
+      word_at(before, 32 * group, lane) == word_at(old rows, 32 * group, lane)
+    }
+
+    @put(group, rows[32 * group..32 * group + 32], taken)
   }
 
   @size += taken.size
 }
 
-fn copy_lanes(turned: [Row], lanes: [ShortLane], edit words: [u32]) {
+// Copies these lanes' words to a group's first free slots.
+inline fn Bench.put(edit self, group: Size, turned: [Row], lanes: [Lane]) {
+  proved require turned.size == 32, @size + lanes.size <= @capacity
+  claim every at, lane in lanes {
+    @words.get(index(group, @size + at, @capacity)) == turned[lane / row.words][lane % row.words]
+  }
+
+  claim every other: Size {
+    every slot in 0..@capacity {
+      at = index(other, slot, @capacity)
+      if other != group or slot < @size { @words.get(at) == (old @words).get(at) }
+    }
+  }
+
+  first = group * @capacity + @size
+  copy_lanes(turned, lanes, edit @words[first..first + lanes.size])
+}
+
+fn copy_lanes(turned: [Row], lanes: [Lane], edit words: [u32]) {
   require turned.size == 32, words.size == lanes.size
+  claim every at, lane in lanes { words[at] == turned[lane / row.words][lane % row.words] }
 
   for at, lane in lanes { words[at] = turned[lane / row.words][lane % row.words] }
 }
@@ -37,15 +86,46 @@ fn copy_lanes(turned: [Row], lanes: [ShortLane], edit words: [u32]) {
 pub simd fn Bench.give_to(edit self, edit rows: [Row]) -> Int {
   require @capacity >= row.width
 
+  // The last slots are emptied, each into a lane of its own.
+  claim result == min(old @size, row.width), @size == old @size - result, @words == old @words
+  claim every lane: Lane {
+    if lane < result { @holds(@size + lane, rows, lane, rows.size / 32) }
+  }
+
   count = min(@size, row.width)
   @size -= count
   for group in 0..rows.size / 32 {
+    invariant every lane: Lane { @holds(@size + lane, rows, lane, group) }
+
     first = group * @capacity + @size
-    words = @words[first..first + row.width]
-    edit turned = rows[32 * group..32 * group + 32]
-    for j in 0..32 { turned[j] = row.of(k => words[j * row.words + k]) }
-    row.transpose(edit turned)
+    spec before = rows
+    spread(@words[first..first + row.width], edit rows, 32 * group)
+    prove every lane: Lane {
+      every done in 0..group {
+        word_at(rows, 32 * done, lane) == word_at(before, 32 * done, lane)
+      }
+    }
   }
 
   count
+}
+
+// Gives each lane its word, in the 32 rows at `first`.
+inline fn spread(words: [u32], edit rows: [Row], first: Size) {
+  require words.size == row.width, first + 32 <= rows.size
+  claim row.same_but(rows, old rows, first, 32)
+  claim every lane: Lane { word_at(rows, first, lane) == words[lane] }
+
+  for j in 0..32 {
+    invariant row.same_but(rows, old rows, first, j)
+    invariant every lane: Lane {
+      if lane / row.words < j {
+        rows[first + lane / row.words][lane % row.words] == words[lane]
+      }
+    }
+
+    rows[first + j] = row.of(k => words[j * row.words + k])
+  }
+
+  row.transpose_at(edit rows, first)
 }

@@ -3,12 +3,7 @@ import ./random_rows
 
 // Returns the state of each battle in these lanes.
 fn states(rows: [Row], lanes: Row) -> List<(Int, Int)> {
-  var found = List<(Int, Int)>()
-  row.each_lane(
-    lanes,
-    lane => found.push((row.number(rows[..32], lane), row.number(rows[32..], lane))),
-  )
-  found
+  row.lanes_on(lanes).map(lane => (row.number(rows[..32], lane), row.number(rows[32..], lane)))
 }
 
 test "every battle that's taken is given back once, unchanged" {

@@ -278,14 +278,39 @@ pub fn first_lanes(lanes: Int) -> Row {
   of(k => u32((1 << ((lanes - k + words - 1) / words)) - 1))
 }
 
-pub inline fn each_lane(row: Row, visit: fn(Lane)) {
+pub spec fn all_on(row: Row) -> [Lane] {
+  opaque
+
+  claim every lane: Lane { result.count_of(lane) == digit(row, lane) }
+
+  all_lanes().filter(lane => bit(row, lane))
+}
+
+// Lists the lanes that are on, each just once.
+pub fn lanes_on(row: Row) -> List<Lane> {
+  claim result == all_on(row)
+
+  var lanes = List<Lane>()
+  lanes.reserve(width)
   for k in 0..words {
+    invariant lanes == on_up_to(row, k - 1, 32)
+
     var left = row[k]
+    spec var done = 0
     while left != 0 {
-      visit(left.trailing_zeros() % 32 * words + k)
+      invariant 0 <= done <= 32 and left == bits_from(row[k], done)
+      invariant lanes == on_up_to(row, k, done)
+
+      proof next_lane(row, k, done)
+      lanes.push(left.trailing_zeros() % 32 * words + k)
+      spec done = left.trailing_zeros() + 1
       left &= left - 1
     }
+
+    proof next_lane(row, k, done)
   }
+
+  lanes
 }
 
 // Reads one lane's number, whose lowest bit is in the first row.
@@ -433,4 +458,19 @@ pub simd fn transpose(edit rows: [Row]) {
       every at: Position { has_bit(rows[i][k], at) == has_bit((old rows)[at][k], i) }
     }
   }
+}
+
+// Does that to the 32 rows at `first`.
+pub inline fn transpose_at(edit rows: [Row], first: Size) {
+  require first + 32 <= rows.size
+  claim same_but(rows, old rows, first, 32)
+  claim every lane: Lane {
+    rows[first + lane / words][lane % words] == word_at(old rows, first, lane)
+  }
+
+  claim every lane: Lane {
+    (old rows)[first + lane / words][lane % words] == word_at(rows, first, lane)
+  }
+
+  transpose(edit rows[first..first + 32])
 }

@@ -155,3 +155,44 @@ proof fn is_turned(rows: [Row], turned: [Row], lane: Lane) {
 
   same_words(turned[j][k], word_at(rows, 0, lane))
 }
+
+spec fn on_up_to(row: Row, k: Int, size: Int) -> [Lane] {
+  lanes_up_to(k, size).filter(lane => bit(row, lane))
+}
+
+spec fn bits_from(word: u32, at: Int) -> u32 {
+  if 0 <= at < 32 { (word >> at) <<% at } else { 0 }
+}
+
+proof fn lowest_bit(word: u32, at: Position) {
+  spec left = bits_from(word, at)
+  claim if has_bit(word, at) {
+    left != 0 and left.trailing_zeros() == at and left & (left - 1) == bits_from(word, at + 1)
+  } else {
+    left == bits_from(word, at + 1)
+  } by {
+    cases at
+  }
+}
+
+// The lowest bit that's left of a word is the next lane that's on.
+proof fn next_lane(row: Row, k: Word, done: Int) {
+  spec left = bits_from(row[k], done)
+  spec at = left.trailing_zeros()
+
+  require 0 <= done <= 32
+  decreases 32 - done
+
+  claim if left == 0 {
+    on_up_to(row, k, 32) == on_up_to(row, k, done)
+  } else {
+    left & (left - 1) == bits_from(row[k], at + 1)
+      and on_up_to(row, k, at + 1) == on_up_to(row, k, done) + [Lane(at * words + k)]
+  }
+
+  if done < 32 {
+    lowest_bit(row[k], done)
+    prove bit(row, done * words + k) == has_bit(row[k], done)
+    if not has_bit(row[k], done) { next_lane(row, k, done + 1) }
+  }
+}
