@@ -3,7 +3,7 @@
 // A face hardly ever depends on the low bits of the word that's drawn. So it's first worked out
 // from the high bits alone, and only if that leaves any lane in doubt is it done again with all of
 // them.
-part proofs/moving_dice, proofs/drawn_words, proofs/sure_faces
+part proofs/seeded_dice, proofs/moving_dice, proofs/drawn_words, proofs/sure_faces
 
 import ./dice { Dice, Sides }
 import ./row { Lane, Place, Row, bit_at, has_bit, same_but, value, word_at }
@@ -72,20 +72,69 @@ pub spec fn has_rolled(now: [Row], was: [Row], mask: Int) -> Bool {
 // Puts the dice in their lane, as words that are yet to be transposed.
 inline fn put(edit rows: [Row], j: Int, k: row.Word, own: Dice) {
   require rows.size >= size
+  proved require 0 <= j < 32
+  claim same_but(rows, old rows, state, 128), dice_put(rows, j, k) == own
+  claim every i in 0..32 {
+    every word: row.Word {
+      (i == j and word == k) or dice_put(rows, i, word) == dice_put(old rows, i, word)
+    }
+  }
 
   (rows[a + j][k], rows[b + j][k]) = (own.a, own.b)
   (rows[c_and_a + j][k], rows[d + j][k]) = (own.c ^ own.a, own.d)
 }
 
+spec fn first_dice(seed: u64, battle: Int) -> Dice {
+  opaque
+  Dice(seed, battle.clamp(0, Int.max_value()))
+}
+
 // Gives each lane the dice of battle `first` plus its tag. The tags are words yet to be transposed.
 pub simd fn seed(edit rows: [Row], seed: u64, first: Int, tags: [Row; 32]) {
   require rows.size >= size, 0 <= first <= Int.max_value() - (1 << 32)
-
-  for j in 0..32 {
-    for k in 0..row.words { put(edit rows, j, k, Dice(seed, first + tags[j][k])) }
+  claim same_but(rows, old rows, state, 128)
+  claim every lane: Lane {
+    dice_in(rows, lane) == first_dice(seed, first + tags[lane / row.words][lane % row.words])
   }
 
-  for word in state..size by 32 { row.transpose(edit rows[word..word + 32]) }
+  for j in 0..32 {
+    invariant same_but(rows, old rows, state, 128) and are_put(rows, seed, first, tags, j, 0)
+
+    for k in 0..row.words {
+      invariant same_but(rows, old rows, state, 128) and are_put(rows, seed, first, tags, j, k)
+
+      put(edit rows, j, k, Dice(seed, first + tags[j][k]))
+    }
+  }
+
+  turn_words(edit rows)
+}
+
+inline fn turn_words(edit rows: [Row]) {
+  require rows.size >= size
+  claim same_but(rows, old rows, state, 128)
+  claim every lane: Lane {
+    dice_in(rows, lane) == dice_put(old rows, lane / row.words, lane % row.words)
+  } by {
+    prove every word in 0..4 { is_turned(rows, old rows, word, lane) }
+    prove is_turned(rows, old rows, 0, lane) and is_turned(rows, old rows, 1, lane)
+    prove is_turned(rows, old rows, 2, lane) and is_turned(rows, old rows, 3, lane)
+  }
+
+  for word in 0..4 {
+    invariant same_but(rows, old rows, state, 32 * word)
+    invariant every lane: Lane {
+      every done in 0..word { is_turned(rows, old rows, done, lane) }
+    }
+
+    spec before = rows
+    row.transpose_at(edit rows, state + 32 * word)
+    prove every lane: Lane {
+      every done in 0..word {
+        word_at(rows, state + 32 * done, lane) == word_at(before, state + 32 * done, lane)
+      }
+    }
+  }
 }
 
 pub fn of(rows: [Row], lane: Lane) -> Dice {
