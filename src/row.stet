@@ -355,51 +355,78 @@ inline fn exchange(edit x: Row, edit y: Row, size: Int) {
   y = select([low_halves(size); words], from_x, y)
 }
 
-// Transposes the bytes of four words.
-inline fn transpose_bytes(edit part: [Row; 4]) {
+// Transposes the bytes of four words that are 8 rows apart.
+inline fn transpose_bytes(edit rows: [Row], first: Int) {
+  require rows.size == 32, 0 <= first < 8
+  claim every i: Position { i % 8 == first or rows[i] == (old rows)[i] }
   claim every k: Word {
-    every i in 0..4 {
+    every i: Position {
       every at: Position {
-        has_bit(part[i][k], at) == has_bit((old part)[at / 8][k], 8 * i + at % 8)
+        i % 8 != first
+          or has_bit(rows[i][k], at)
+            == has_bit((old rows)[at / 8 * 8 + i % 8][k], i / 8 * 8 + at % 8)
       }
     }
   }
 
-  exchange(edit part[0], edit part[2], 16)
-  exchange(edit part[1], edit part[3], 16)
-  spec halves = part
-  exchange(edit part[0], edit part[1], 8)
-  exchange(edit part[2], edit part[3], 8)
-  proof bytes_are_transposed(part, halves, old part)
+  var a = rows[first], b = rows[first + 8], c = rows[first + 16], d = rows[first + 24]
+  spec was = [a, b, c, d]
+  exchange(edit a, edit c, 16)
+  exchange(edit b, edit d, 16)
+  spec halves = [a, b, c, d]
+  exchange(edit a, edit b, 8)
+  exchange(edit c, edit d, 8)
+  spec now = [a, b, c, d]
+  (rows[first], rows[first + 8], rows[first + 16], rows[first + 24]) = (a, b, c, d)
+  proof bytes_are_transposed(now, halves, was)
+  prove every i: Position {
+    i % 8 != first or (rows[i] == now[i / 8] and (old rows)[i] == was[i / 8])
+  }
 }
 
 // Transposes the bits of eight words, in each of their bytes.
-inline fn transpose_bits(edit part: [Row; 8]) {
+inline fn transpose_bits(edit rows: [Row], group: Int) {
+  require rows.size == 32, 0 <= group < 4
+  claim every i: Position { i / 8 == group or rows[i] == (old rows)[i] }
   claim every k: Word {
-    every i in 0..8 {
+    every i: Position {
       every at: Position {
-        has_bit(part[i][k], at) == has_bit((old part)[at % 8][k], at / 8 * 8 + i)
+        i / 8 != group
+          or has_bit(rows[i][k], at)
+            == has_bit((old rows)[i / 8 * 8 + at % 8][k], at / 8 * 8 + i % 8)
       }
     }
   }
 
-  exchange(edit part[0], edit part[4], 4)
-  exchange(edit part[1], edit part[5], 4)
-  exchange(edit part[2], edit part[6], 4)
-  exchange(edit part[3], edit part[7], 4)
-  spec nibbles = part
+  edit part = rows[8 * group..8 * group + 8]
+  var a = part[0], b = part[1], c = part[2], d = part[3]
+  var e = part[4], f = part[5], g = part[6], h = part[7]
 
-  exchange(edit part[0], edit part[2], 2)
-  exchange(edit part[1], edit part[3], 2)
-  exchange(edit part[4], edit part[6], 2)
-  exchange(edit part[5], edit part[7], 2)
-  spec pairs = part
+  spec was = [a, b, c, d, e, f, g, h]
+  exchange(edit a, edit e, 4)
+  exchange(edit b, edit f, 4)
+  exchange(edit c, edit g, 4)
+  exchange(edit d, edit h, 4)
 
-  exchange(edit part[0], edit part[1], 1)
-  exchange(edit part[2], edit part[3], 1)
-  exchange(edit part[4], edit part[5], 1)
-  exchange(edit part[6], edit part[7], 1)
-  proof bits_are_transposed(part, pairs, nibbles, old part)
+  spec nibbles = [a, b, c, d, e, f, g, h]
+  exchange(edit a, edit c, 2)
+  exchange(edit b, edit d, 2)
+  exchange(edit e, edit g, 2)
+  exchange(edit f, edit h, 2)
+
+  spec pairs = [a, b, c, d, e, f, g, h]
+  exchange(edit a, edit b, 1)
+  exchange(edit c, edit d, 1)
+  exchange(edit e, edit f, 1)
+  exchange(edit g, edit h, 1)
+
+  spec now = [a, b, c, d, e, f, g, h]
+  (part[0], part[1], part[2], part[3]) = (a, b, c, d)
+  (part[4], part[5], part[6], part[7]) = (e, f, g, h)
+  proof bits_are_transposed(now, pairs, nibbles, was)
+  prove every i: Position {
+    i / 8 != group or (rows[i] == now[i % 8] and (old rows)[i] == was[i % 8])
+  }
 }
 
 // Turns 32 rows into a word for each lane, at `rows[lane / words][lane % words]`, or back again.
@@ -429,9 +456,7 @@ pub simd fn transpose(edit rows: [Row]) {
       }
     }
 
-    var part = [rows[first], rows[first + 8], rows[first + 16], rows[first + 24]]
-    transpose_bytes(edit part)
-    for i in 0..4 { rows[first + 8 * i] = part[i] }
+    transpose_bytes(edit rows, first)
   }
 
   spec halfway = rows
@@ -447,10 +472,7 @@ pub simd fn transpose(edit rows: [Row]) {
       }
     }
 
-    var part = [off; 8]
-    for i in 0..8 { part[i] = rows[8 * group + i] }
-    transpose_bits(edit part)
-    for i in 0..8 { rows[8 * group + i] = part[i] }
+    transpose_bits(edit rows, group)
   }
 
   prove every k: Word {

@@ -550,7 +550,7 @@ inline fn keep_records(
       row.value(own, 0, size, lane) == row.value(old rows, first, size, lane)
     }
 
-    is_good = if wants_most { is_at_least(own, best, size) } else { is_at_least(best, own, size) }
+    is_good = is_as_good(own, best, size, wants_most)
     kept = row.both(rows[masks + fighter], row.either(is_good, row.inverse(rows[group])))
     prove every lane: Lane {
       row.bit(kept, lane)
@@ -566,22 +566,27 @@ inline fn keep_records(
   }
 }
 
-inline fn is_at_least(xs: [Row], ys: [Row], size: Int) -> Row {
+inline fn is_as_good(own: [Row], best: [Row; most_rows], size: Int, wants_most: Bool) -> Row {
   claim every lane: Lane {
-    row.bit(result, lane) == (row.value(xs, 0, size, lane) >= row.value(ys, 0, size, lane))
+    row.bit(result, lane) == (lead(own, best, size, wants_most, lane) >= 0)
   }
 
   proof row.constants()
   var so_far = row.on
   for i in 0..size {
     invariant every lane: Lane {
-      row.bit(so_far, lane) == (row.value(xs, 0, i, lane) >= row.value(ys, 0, i, lane))
+      row.bit(so_far, lane) == (lead(own, best, i, wants_most, lane) >= 0)
     }
 
-    so_far = row.majority(xs[i], row.inverse(ys[i]), so_far)
+    (high, low) = if wants_most { (own[i], best[i]) } else { (best[i], own[i]) }
+    so_far = row.majority(high, row.inverse(low), so_far)
   }
 
   so_far
+}
+
+spec fn lead(xs: [Row], ys: [Row], size: Int, wants_most: Bool, lane: Lane) -> Int {
+  signed(row.value(xs, 0, size, lane) - row.value(ys, 0, size, lane), wants_most)
 }
 
 inline fn replace_where(mask: Row, edit number: [Row; most_rows], other: [Row], size: Int) {
