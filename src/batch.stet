@@ -77,8 +77,6 @@ simd fn by_initiative(lead: Int, seed: u64, first: Int, count: RunSize) -> List<
 
   var order = List.filled(count, u16(0)), front = 0
   for from in 0..count by row.words {
-    invariant is_listed(order, count, front, min(from, count))
-
     is_early = row.of(k => {
       var dice = Dice(seed, first + from + k)
       margin = lead + dice.roll(20) - dice.roll(20)
@@ -145,12 +143,9 @@ pub spec fn Batch.outcome(self, lane: Lane) -> Outcome {
 pub simd fn Batch.standing(self, side: Side) -> (Row, Row) {
   claim every lane: Lane { row.bit(result.0, lane) == @stands(side, lane) }
 
-  proof row.constants()
   var any = row.off, all = row.on
   seats = @compiled.layout.lineup(side).seats
-  for _done, seat in seats {
-    invariant every lane: Lane { row.bit(any, lane) == @has_survivor(seats[.._done], lane) }
-
+  for seat in seats {
     is_standing = @rows[@compiled.layout.bodies[seat].hp.first]
     (any, all) = (row.either(any, is_standing), row.both(all, is_standing))
   }

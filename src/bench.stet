@@ -44,12 +44,7 @@ pub fn Bench.take_from(edit self, edit rows: [Row], lanes: Row) {
     invariant row.same_but(rows, old rows, 0, 32 * group) and @keeps(old self)
     invariant every at, lane in taken { @holds(@size + at, old rows, lane, group) }
 
-    spec before = rows
     row.transpose_at(edit rows, 32 * group)
-    prove every lane: Lane {
-      word_at(before, 32 * group, lane) == word_at(old rows, 32 * group, lane)
-    }
-
     @put(group, rows[32 * group..32 * group + 32], taken)
   }
 
@@ -95,16 +90,8 @@ pub simd fn Bench.give_to(edit self, edit rows: [Row]) -> Int {
   count = min(@size, row.width)
   @size -= count
   for group in 0..rows.size / 32 {
-    invariant every lane: Lane { @holds(@size + lane, rows, lane, group) }
-
     first = group * @capacity + @size
-    spec before = rows
     spread(@words[first..first + row.width], edit rows, 32 * group)
-    prove every lane: Lane {
-      every done in 0..group {
-        word_at(rows, 32 * done, lane) == word_at(before, 32 * done, lane)
-      }
-    }
   }
 
   count
@@ -116,16 +103,7 @@ inline fn spread(words: [u32], edit rows: [Row], first: Size) {
   claim row.same_but(rows, old rows, first, 32)
   claim every lane: Lane { word_at(rows, first, lane) == words[lane] }
 
-  for j in 0..32 {
-    invariant row.same_but(rows, old rows, first, j)
-    invariant every lane: Lane {
-      if lane / row.words < j {
-        rows[first + lane / row.words][lane % row.words] == words[lane]
-      }
-    }
-
-    rows[first + j] = row.of(k => words[j * row.words + k])
-  }
+  for j in 0..32 { rows[first + j] = row.of(k => words[j * row.words + k]) }
 
   row.transpose_at(edit rows, first)
 }

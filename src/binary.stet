@@ -38,11 +38,7 @@ pub fn constant(value: Int) -> Binary { Binary { base: value, bits: [], low: val
 fn trim(edit bits: List<Wire>) {
   claim every lane: Signals { lane.number(bits) == lane.number(old bits) }
 
-  while bits.last() == off {
-    invariant every lane: Signals { lane.number(bits) == lane.number(old bits) }
-
-    _ = bits.pop()
-  }
+  while bits.last() == off { _ = bits.pop() }
 }
 
 // The caller knows that the number is in this range, in the lanes where it will be used.
@@ -122,7 +118,6 @@ fn inverted(edit code: Circuit, bits: [Wire]) -> List<Wire> {
 
   var inverses = List.filled(bits.size, off)
   for at, bit in bits {
-    invariant code.extends(old code) and inverses.size == bits.size
     invariant every lane: Signals {
       if code.gives(lane) { lane.low(inverses, at) == (1 << at) - 1 - lane.low(bits, at) }
     }
@@ -143,16 +138,7 @@ pub fn select_bits(edit code: Circuit, mask: Wire, yes: [Wire], no: [Wire]) -> L
   }
 
   var bits = List.filled(yes.size, off)
-  for at in 0..yes.size {
-    invariant code.extends(old code) and bits.size == yes.size
-    invariant every lane: Signals {
-      if code.gives(lane) {
-        lane.low(bits, at) == if lane.at(mask) { lane.low(yes, at) } else { lane.low(no, at) }
-      }
-    }
-
-    bits[at] = code.select(mask, yes[at], no[at])
-  }
+  for at in 0..yes.size { bits[at] = code.select(mask, yes[at], no[at]) }
 
   bits
 }
@@ -172,10 +158,6 @@ fn add_bits(edit code: Circuit, xs: [Wire], ys: [Wire], size: Int) -> List<Wire>
       == wrap(lane.number(xs) + lane.number(ys), size)
   } by {
     wrapped_sum(lane.number(xs), lane.number(ys), size)
-    if columns < size {
-      has_room(lane, xs, columns)
-      has_room(lane, ys, columns)
-    }
   }
 
   padded(code.sum(padded(xs, columns), padded(ys, columns), off), size)
@@ -390,7 +372,6 @@ fn multiply_bits(edit code: Circuit, xs: [Wire], ys: [Wire], size: Int) -> List<
 
   var total = List<Wire>()
   for shift, y in ys {
-    invariant code.extends(old code)
     invariant every lane: Signals {
       if code.gives(lane) { lane.number(total) == partial_product(lane, xs, ys, shift) }
     }
@@ -401,12 +382,6 @@ fn multiply_bits(edit code: Circuit, xs: [Wire], ys: [Wire], size: Int) -> List<
 
     if y == off { continue }
     part = shifted_up(select_bits(edit code, y, xs, zeros(xs.size)), shift)
-    prove every lane: Signals {
-      if code.gives(lane) {
-        lane.number(part) == if lane.bit(ys, shift) { doubled(lane.number(xs), shift) } else { 0 }
-      }
-    }
-
     total = add_bits(edit code, total, part, size)
     trim(edit total)
   }
@@ -416,7 +391,7 @@ fn multiply_bits(edit code: Circuit, xs: [Wire], ys: [Wire], size: Int) -> List<
 
 pub fn zeros(size: Size) -> List<Wire> {
   claim result.size == size
-  claim every lane: Signals { lane.number(result) == 0 } by { all_off(lane, result, size) }
+  claim every lane: Signals { lane.number(result) == 0 }
 
   List.filled(size, off)
 }
@@ -428,7 +403,6 @@ fn shifted_up(bits: [Wire], shift: Size) -> List<Wire> {
   prove every lane: Signals { lane.number(moved) == doubled(lane.number(bits), shift) } by {
     signals.split(lane, moved, shift, bits.size)
     all_off(lane, moved, shift)
-    prove moved[shift..] == bits
   }
 
   moved
@@ -450,7 +424,6 @@ pub fn multiply(edit code: Circuit, x: Binary, y: Binary) -> Binary {
   corners = [x.low * y.low, x.low * y.high, x.high * y.low, x.high * y.high]
   (low, high) = (corners.min() else 0, corners.max() else 0)
   size = (high - low).bit_width()
-  prove every at in 0..4 { low <= corners[at] <= high }
   prove every lane: Signals {
     if x.fits(lane) and y.fits(lane) { low <= x.value(lane) * y.value(lane) <= high }
   } by {
@@ -503,7 +476,6 @@ fn brought_down(edit code: Circuit, left: Binary, bit: Wire) -> Binary {
     lane.number(bits) == 2 * lane.number(top) + Int(lane.at(bit))
   } by {
     signals.split(lane, bits, 1, top.size)
-    prove bits[1..] == top
   }
 
   of(0, bits, 0, 2 * left.high + 1)
@@ -541,7 +513,6 @@ fn divide_bits(edit code: Circuit, xs: [Wire], divisor: Binary) -> List<Wire> {
 
   var quotient = List.filled(xs.size, off), left = constant(0)
   for at in reverse 0..xs.size {
-    invariant code.extends(old code) and quotient.size == xs.size
     invariant every lane: Signals {
       if code.gives(lane) and divisor.fits(lane) {
         left.fits(lane)
@@ -571,7 +542,6 @@ fn shifted_down(bits: [Wire], divisor: Int) -> List<Wire> {
   claim every lane: Signals { lane.number(result) == over(lane.number(bits), divisor) }
 
   shift = divisor.trailing_zeros()
-  prove divisor == 1 << shift
   prove every lane: Signals {
     lane.number(bits[min(shift, bits.size)..]) == over(lane.number(bits), divisor)
   } by {
@@ -603,8 +573,6 @@ pub fn divide(edit code: Circuit, x: Binary, y: Binary) -> Binary {
     base = x.base.floor_div(divisor)
     prove every lane: Signals {
       base + over(x.value(lane) - base * divisor, divisor) == over(x.value(lane), divisor)
-    } by {
-      whole_times(x.value(lane), divisor, base)
     }
 
     xs = rebased(edit code, x, base * divisor).bits
@@ -622,8 +590,6 @@ pub fn divide(edit code: Circuit, x: Binary, y: Binary) -> Binary {
     if y.fits(lane) {
       over(x.value(lane), y.value(lane)) == -1 - over(-1 - x.value(lane), y.value(lane))
     }
-  } by {
-    mirror(x.value(lane), y.value(lane))
   }
 
   is_negative = less(edit code, x, constant(0))

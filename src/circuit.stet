@@ -168,11 +168,6 @@ pub fn Circuit.read_bits(edit self, first: Place, size: Int) -> List<Wire> {
   var bits = List.filled(size, off)
   for at in 0..size {
     invariant @extends(old self) and bits.size == size
-    invariant every lane: Signals {
-      if @gives(lane) {
-        lane.low(bits, at) == (old self).number_left(lane, first, at)
-      }
-    }
 
     bits[at] = @read(first + u32(at))
   }
@@ -197,7 +192,6 @@ pub fn Circuit.write_bits(edit self, first: Place, bits: [Wire]) {
   }
 
   for at, bit in bits {
-    invariant @follows(old self)
     invariant every lane: Signals {
       @number_left(lane, first, at) == lane.low(bits, at) and @same_but(old self, lane, first, at)
     }

@@ -173,8 +173,6 @@ fn Circuit.add_steps(edit self, order: [Wire], fates: [Fate], rolls: Map<Wire, L
   start = @steps.size
   var unused = List<Place>(), copies = List<(Place, Place)>()
   for at, wire in order {
-    invariant are_computed(@nodes, order)
-
     inputs = @nodes[wire].rows_read()
     for index, input in inputs {
       is_scratch = @nodes[input].kind is not :held and fates[input].written_to is none

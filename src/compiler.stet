@@ -136,10 +136,6 @@ fn Compiler.begin_round(edit self, mask: Wire) {
   at_limit = binary.at_most(edit @code, binary.constant(@matchup.round_limit), @round(0))
   running = @code.unless(@code.read(@layout.running), @code.both(mask, at_limit))
   @code.write(@layout.running, running)
-  prove every lane: Signals {
-    round_in(@code, @layout, lane) == round_in(old @code, @layout, lane)
-  }
-
   count_up(edit @code, @layout.round, @layout.round_bits, @code.both(running, mask))
 }
 
@@ -217,7 +213,6 @@ fn Compiler.count_down(edit self, gauge: Gauge, mask: Place) {
 
   var borrow = @code.read(mask)
   for at in 0..gauge.bits() {
-    invariant @code.follows(old @code)
     invariant every lane: Signals { @code.same_but(old @code, lane, gauge.first + 1, at) }
     invariant every lane: Signals {
       if @code.gives(lane) {

@@ -263,7 +263,6 @@ fn Compiler.add_path(edit self, edit all: Path, path: Path) {
   }
 
   for cell, change in path.changes {
-    invariant @code.extends(old @code)
     invariant every lane: Signals {
       every other: Cell {
         is_taken = lane.at(path.mask) and path.changes.has(other) and not _rest.has(other)

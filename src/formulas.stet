@@ -91,8 +91,6 @@ fn formula(edit input: Tokens, scope: Scope, floor: Int, edit terms: Int) -> For
   offset = input.peek().offset
   var left = Formula { value: term(edit input, scope, edit terms), offset }
   while infix(input.peek().text) is some((rank, meaning)) and rank > floor {
-    invariant scope.may_roll or not left.value.rolls()
-
     symbol = input.next()
     right = formula(edit input, scope, rank, edit terms)
     value: Value = match meaning {

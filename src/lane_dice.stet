@@ -115,10 +115,6 @@ inline fn turn_words(edit rows: [Row]) {
   claim same_but(rows, old rows, state, 128)
   claim every lane: Lane {
     dice_in(rows, lane) == dice_put(old rows, lane / row.words, lane % row.words)
-  } by {
-    prove every word in 0..4 { is_turned(rows, old rows, word, lane) }
-    prove is_turned(rows, old rows, 0, lane) and is_turned(rows, old rows, 1, lane)
-    prove is_turned(rows, old rows, 2, lane) and is_turned(rows, old rows, 3, lane)
   }
 
   for word in 0..4 {
@@ -127,13 +123,7 @@ inline fn turn_words(edit rows: [Row]) {
       every done in 0..word { is_turned(rows, old rows, done, lane) }
     }
 
-    spec before = rows
     row.transpose_at(edit rows, state + 32 * word)
-    prove every lane: Lane {
-      every done in 0..word {
-        word_at(rows, state + 32 * done, lane) == word_at(before, state + 32 * done, lane)
-      }
-    }
   }
 }
 
@@ -160,7 +150,6 @@ inline fn guess(rows: [Row]) -> [Row; 32 - rough] {
     is_guess(value(result, 0, 32 - rough, lane), dice_in(rows, lane).word())
   }
 
-  proof row.constants()
   var high = [row.off; 32 - rough], inner = row.off, outer = row.off
   spec var sums = high
   for bit in rough..32 {
@@ -192,9 +181,6 @@ inline fn guess_word(edit rows: [Row]) {
 
   high = guess(rows)
   for bit in rough..32 { rows[drawn + bit] = high[bit - rough] }
-  prove every lane: Lane {
-    drawn_from(rows, rough, lane) == value(high, 0, 32 - rough, lane)
-  }
 }
 
 simd fn exact_word(edit rows: [Row]) {
@@ -208,7 +194,6 @@ simd fn exact_word(edit rows: [Row]) {
   for bit in 0..32 {
     invariant same_but(rows, old rows, drawn, 32)
     invariant is_sum_of(sums, 0, inner, old rows, a, old rows, d, bit)
-    invariant every done in 0..bit { rows[drawn + (done + 7) % 32] == sums[done] }
 
     rows[drawn + (bit + 7) % 32] = row.add(rows[a + bit], rows[d + bit], edit inner)
     spec sums[bit] = rows[drawn + (bit + 7) % 32]
@@ -216,7 +201,6 @@ simd fn exact_word(edit rows: [Row]) {
 
   spec turned = rows
   for bit in 0..32 {
-    invariant same_but(rows, turned, drawn, bit)
     invariant is_sum_of(rows, drawn, outer, old rows, a, turned, drawn, bit)
 
     rows[drawn + bit] = row.add(rows[a + bit], rows[drawn + bit], edit outer)
@@ -238,7 +222,6 @@ simd fn advance(edit rows: [Row], lanes: Place) {
   mask = copy rows[lanes]
   var early = [row.off; 5], mixed = row.differ(rows[d + 21], rows[b + 21])
   for step in 0..32 {
-    invariant same_but(rows, old rows, state, 128)
     invariant every i in 0..32 {
       if step_of(i) < step {
         is_bit_moved(rows, old rows, mask, i)
@@ -312,10 +295,8 @@ inline fn add_drawn(edit rows: [Row], from: Int, mask: Row, lowest: Int) {
       == sum_with_drawn(old rows, from, mask, lowest, 32 - lowest, lane)
   }
 
-  proof row.constants()
   var carry = row.off
   for bit in lowest..32 {
-    invariant same_but(rows, old rows, product, bit)
     invariant every lane: Lane {
       row.is_sum(
         rows,
@@ -346,19 +327,18 @@ inline fn scale(edit rows: [Row], sides: Sides, lowest: Int) -> Int {
   var left = sides >> sides.trailing_zeros(), from = drawn
   spec var shift = sides.trailing_zeros()
   spec var done = 1 << shift
-  proof first_set_bit(sides)
   prove every lane: Lane { is_scaled(rows, from, rows, lowest, done, shift, lane) } by {
     unscaled(rows, lowest, shift, lane)
   }
 
   while left > 1 {
-    invariant same_but(rows, old rows, product, 33)
     invariant if from == drawn {
       left == sides >> sides.trailing_zeros()
     } else {
       from == product and sides >> sides.trailing_zeros() > 1
     }
 
+    // `done` is the part of `sides` that has been multiplied in, and `left` has the rest.
     invariant is_split(sides, left, done, shift)
     invariant every lane: Lane { is_scaled(rows, from, old rows, lowest, done, shift, lane) }
 
@@ -379,7 +359,6 @@ inline fn scale(edit rows: [Row], sides: Sides, lowest: Int) -> Int {
     from = product
   }
 
-  proof last_set_bit(sides, left, done, shift)
   from
 }
 
@@ -422,14 +401,6 @@ simd fn find_face(edit rows: [Row], mask: Place, sides: Sides) -> Int {
     }
   }
 
-  prove every lane: Lane {
-    if bit_at(old rows, mask, lane) {
-      value(rows, first, face_bits(sides), lane) == dice_in(old rows, lane).face(sides)
-    }
-  } by {
-    face_fits(rows, first, dice_in(old rows, lane), sides, lane)
-  }
-
   first
 }
 
@@ -444,7 +415,6 @@ pub fn face(edit rows: [Row], out: Place, mask: Place, sides: Sides) {
   first = find_face(edit rows, mask, sides)
   spec found = rows
   for bit in 0..face_bits(sides) {
-    invariant same_but(rows, found, out, bit)
     invariant every done in 0..bit { rows.get(out + done) == found[first + done] }
 
     rows[out + bit] = rows[first + bit]
@@ -485,7 +455,6 @@ inline fn try_d8(edit out: [Row], high: [Row; 32 - rough]) -> Row {
   proved require out.size == 3
   claim is_sure(out, 0, high, result, :d8)
 
-  proof row.constants()
   var doubt = row.on
   for bit in lowest_sure - rough..high.size - 3 {
     invariant every lane: Lane {
@@ -512,7 +481,6 @@ inline fn try_face(edit out: [Row], high: [Row; 32 - rough], gap: Int) -> Row {
   first = high.size + 1 - out.size
   for bit in 0..high.size {
     invariant is_sum_of(sums, 0, carry, high, 0, high, gap, bit)
-    invariant every done in first..bit { out[done - first] == sums[done] }
     invariant every lane: Lane {
       row.bit(doubt, lane) == are_all_on(sums, lowest_sure - rough, min(bit, first), lane)
     }
@@ -528,10 +496,6 @@ inline fn try_face(edit out: [Row], high: [Row; 32 - rough], gap: Int) -> Row {
 
   out[out.size - 1] = carry
   spec sums[32 - rough] = carry
-  prove every lane: Lane {
-    value(sums, 0, 33 - rough, lane)
-      == value(high, 0, 32 - rough, lane) + value(high, gap, 32 - rough, lane)
-  }
 
   proof common_is_sure(out, sums, high, doubt, if gap == 1 { :d12 } else { :d20 })
   doubt
@@ -608,10 +572,7 @@ pub simd fn total(edit rows: [Row], out: Place, mask: Place, count: Int, sides: 
   bits = total_bits(count, sides)
   rows[out..out + bits].fill(row.off)
   proof dice_are_kept(rows, old rows)
-  prove every lane: Lane { value(rows, out, bits, lane) == 0 } by {
-    row.constants()
-    row.zero_value(rows, out, bits, lane)
-  }
+  prove every lane: Lane { value(rows, out, bits, lane) == 0 }
 
   for _done in 0..count {
     invariant keeps_from(size, rows, old rows, out, bits)
@@ -699,7 +660,6 @@ inline fn scale_by_own(edit rows: [Row], sides: Place, bits: Int, lowest: Int) {
 
   ones = copy rows[sides]
   for bit in lowest..32 {
-    invariant same_but(rows, old rows, product, bit)
     invariant every lane: Lane {
       value(rows, product + lowest, bit - lowest, lane)
         == if row.bit(ones, lane) { value(old rows, drawn + lowest, bit - lowest, lane) } else { 0 }
@@ -708,10 +668,8 @@ inline fn scale_by_own(edit rows: [Row], sides: Place, bits: Int, lowest: Int) {
     rows[product + bit] = row.both(rows[drawn + bit], ones)
   }
 
-  proof row.constants()
   rows[product + 32] = row.off
   for bit in 1..bits {
-    invariant same_but(rows, old rows, product, 33)
     invariant every lane: Lane {
       is_scaled(rows, product, old rows, lowest, value(old rows, sides, bit, lane), bit - 1, lane)
     }
@@ -748,9 +706,6 @@ pub simd fn roll_own_die(edit rows: [Row], mask: Place, sides: Place, bits: Int)
 
   guess_word(edit rows)
   spec guessed = rows
-  prove every lane: Lane {
-    value(guessed, sides, bits, lane) == value(old rows, sides, bits, lane)
-  }
 
   scale_by_own(edit rows, sides, bits, rough)
   first = product + 33 - bits
@@ -758,9 +713,6 @@ pub simd fn roll_own_die(edit rows: [Row], mask: Place, sides: Place, bits: Int)
     proof dice_are_kept(rows, old rows)
     exact_word(edit rows)
     spec exact = rows
-    prove every lane: Lane {
-      value(exact, sides, bits, lane) == value(old rows, sides, bits, lane)
-    }
 
     scale_by_own(edit rows, sides, bits, 0)
     prove every lane: Lane {
@@ -786,7 +738,6 @@ pub simd fn roll_own_die(edit rows: [Row], mask: Place, sides: Place, bits: Int)
     }
   }
 
-  prove shows_own(rows, first, bits, old rows, mask, sides)
   proof dice_are_kept(rows, old rows)
   advance(edit rows, mask)
   first

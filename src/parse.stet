@@ -32,8 +32,6 @@ fn Parser.file(edit self) -> Bestiary {
   var book = Bestiary {}, parties = List<List<Entry>>(), drafts = List<Draft>()
   @input.skip_line_ends()
   while @input.peek().kind is not :file_end {
-    invariant every ability in book.abilities { not ability.rolls_to_decide() }
-
     keyword = @input.next()
     sort = names.declared_by(keyword.text)
       else fail keyword.unexpected("damage, effect, ability, hero, monster, party or encounter")
@@ -167,8 +165,6 @@ fn Parser.ability(edit self, name: Token) -> Ability {
   var ability = Ability { name: name.text }, seen = Set<Text>()
   @input.skip_line_ends()
   while @input.peek().text is "basic" | "target" | "when" | "uses" | "cooldown" {
-    invariant not ability.rolls_to_decide()
-
     match @keyword(edit seen).text {
       "basic" => ability.is_basic = true
       "target" => ability.aim = @aim()

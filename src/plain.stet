@@ -86,8 +86,11 @@ fn Battle.play(edit self) -> Outcome {
   first = @roll_initiative()
   @note(:initiative(first))
   order = @matchup.seats(first) + @matchup.seats(first.other())
+
+  // A round has at least one turn.
   prove order.has(0)
   while @round < @matchup.round_limit {
+    // Both sides stand after each full round, so they still do if the limit is reached.
     invariant @round <= @matchup.round_limit and (@round == old @round or @is_undecided())
 
     @round += 1
@@ -152,9 +155,6 @@ fn Battle.standing(self, side: Side) -> Int {
       } else {
         max(seat - @matchup.hero_count, 0)
       }
-
-    invariant (count > 0)
-      == any done in 0..seat { @bodies[done].hp > 0 and @matchup.side_of(done) == side }
 
     count += Int(body.hp > 0 and @matchup.side_of(seat) == side)
   }
@@ -238,7 +238,6 @@ fn Battle.try_to_use(edit self, actor: Seat, slot: Size, id: AbilityId) -> Bool 
   candidates = @candidates(actor, ability)
   if candidates.is_empty() { return false }
 
-  prove candidates.has(candidates[0])
   targets = if ability.aim is some(aim) { @pick(aim, candidates) } else { candidates }
   @bodies[actor].times_used[slot] += 1
   if ability.cooldown is some(formula) {
@@ -426,11 +425,7 @@ fn Battle.number(edit self, number: Number, scene: Scene) -> Int {
     :stat(who, stat) => @stat(scene.seat(who), stat)
     :dice(count, sides) => {
       var total = 0
-      for _done in 0..count {
-        invariant _done <= total <= _done * sides
-
-        total += @dice.roll(sides)
-      }
+      for _ in 0..count { total += @dice.roll(sides) }
 
       total
     }

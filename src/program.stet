@@ -80,8 +80,6 @@ pub simd fn Program.run(self, edit rows: [Row], from: Int, to: Int) {
 
   var at = from
   while at < to {
-    invariant is_padded(rows)
-
     step = @steps[at]
     at += 1
     match step {
@@ -143,13 +141,6 @@ inline fn Program.run_gates(self, edit rows: [Row], from: Int, to: Int) {
   }
 
   for at in from..to {
-    invariant row.same_but(rows, old rows, lane_dice.size, rows.size)
-    invariant every lane: Lane {
-      every place in 0..rows.size {
-        bit_at(rows, place, lane) == bit_after(@gates, from, at, old rows, place, lane)
-      }
-    }
-
     gate = @gates[at]
     (a, b, c, d) = (rows[gate.a()], rows[gate.b()], rows[gate.c()], rows[gate.d()])
     rows[gate.out] = row.differ(row.both(row.differ(a, b), c), d)
@@ -207,7 +198,6 @@ inline fn Program.add(self, edit rows: [Row], from: Int, to: Int) {
   var carry = copy rows[@gates[from].c()]
   flip = copy rows[@gates[from].d()]
   for at in from..to {
-    invariant row.same_but(rows, old rows, lane_dice.size, rows.size)
     invariant every place in 0..rows.size {
       if is_unwritten(@gates, from, at, place) { rows[place] == (old rows)[place] }
     }

@@ -235,7 +235,7 @@ spec fn ones_below(word: u32, size: Int) -> Int {
 
 proof fn one_more_bit(word: u32, at: Int) {
   require 0 <= at < 32
-  claim ones_below(word, at + 1) == ones_below(word, at) + ((word >> at) & 1) by { cases at }
+  claim ones_below(word, at + 1) == ones_below(word, at) + ((word >> at) & 1)
 }
 
 proof fn word_is_counted(row: Row, k: Word, size: Int) {
@@ -246,7 +246,6 @@ proof fn word_is_counted(row: Row, k: Word, size: Int) {
   if size > 0 {
     word_is_counted(row, k, size - 1)
     one_more_bit(row[k], size - 1)
-    prove digit(row, (size - 1) * words + k) == (row[k] >> (size - 1)) & 1
   }
 }
 
@@ -379,9 +378,6 @@ inline fn transpose_bytes(edit rows: [Row], first: Int) {
   spec now = [a, b, c, d]
   (rows[first], rows[first + 8], rows[first + 16], rows[first + 24]) = (a, b, c, d)
   proof bytes_are_transposed(now, halves, was)
-  prove every i: Position {
-    i % 8 != first or (rows[i] == now[i / 8] and (old rows)[i] == was[i / 8])
-  }
 }
 
 // Transposes the bits of eight words, in each of their bytes.
@@ -424,9 +420,6 @@ inline fn transpose_bits(edit rows: [Row], group: Int) {
   (part[0], part[1], part[2], part[3]) = (a, b, c, d)
   (part[4], part[5], part[6], part[7]) = (e, f, g, h)
   proof bits_are_transposed(now, pairs, nibbles, was)
-  prove every i: Position {
-    i / 8 != group or (rows[i] == now[i % 8] and (old rows)[i] == was[i % 8])
-  }
 }
 
 // Turns 32 rows into a word for each lane, at `rows[lane / words][lane % words]`, or back again.

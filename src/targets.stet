@@ -49,7 +49,6 @@ pub simd fn any(edit rows: [Row], out: Place, mask: Place, column: Column) {
         and any fighter in 0..column.fighters { bit_at(old rows, column.place(fighter, 0), lane) })
   }
 
-  proof row.constants()
   var found = row.off
   for fighter in 0..column.fighters {
     invariant every lane: Lane {
@@ -89,7 +88,6 @@ inline fn gather_sized(edit rows: [Row], out: Place, masks: Place, column: Colum
     }
   }
 
-  proof row.constants()
   var found = [row.off; most_rows]
   for fighter in 0..column.fighters {
     invariant every lane: Lane {
@@ -102,18 +100,7 @@ inline fn gather_sized(edit rows: [Row], out: Place, masks: Place, column: Colum
 
     (mask, first) = (rows[masks + fighter], column.at(fighter))
     own = rows[first..first + n]
-    spec before = found
-    for i in 0..n {
-      invariant every j in i..n { found[j] == before[j] }
-      invariant every lane: Lane {
-        every j in 0..i {
-          row.bit(found[j], lane)
-            == (row.bit(before[j], lane) or (row.bit(mask, lane) and bit_at(rows, first + j, lane)))
-        }
-      }
-
-      found[i] = row.either(found[i], row.both(own[i], mask))
-    }
+    for i in 0..n { found[i] = row.either(found[i], row.both(own[i], mask)) }
   }
 
   edit answer = rows[out..Int(out) + n]
@@ -194,14 +181,11 @@ inline fn scatter_sized(
 
   for fighter in 0..column.fighters {
     invariant is_scattered(rows, old rows, column, n, masks, changed, from, fighter)
-    invariant same_but(rows, old rows, column.first, rows.size)
-    invariant every at in 0..rows.size {
-      if masks <= at < masks + column.fighters { rows[at] == (old rows)[at] }
-    }
 
     (is_target, first) = (copy rows[masks + fighter], column.at(fighter))
+
+    // The earlier fighters' rows end before this one's, so they keep their new values.
     prove every other in 0..fighter { column.place(other, n) <= first }
-    prove column.first <= first <= column.place(column.fighters - 1, 0)
     store_all(edit rows, first, n, values, changed, is_target)
   }
 }
@@ -228,22 +212,7 @@ inline fn store_all(
   }
 
   edit own = rows[first..first + n]
-  spec before = own
-  for i in 0..n {
-    invariant every j in i..n { own[j] == before[j] }
-    invariant every lane: Lane {
-      every j in 0..i {
-        row.bit(own[j], lane)
-          == if row.bit(mask, lane) and row.bit(also, lane) {
-            bit_at(values, j, lane)
-          } else {
-            row.bit(before[j], lane)
-          }
-      }
-    }
-
-    row.store(edit own[i], values[i], mask, also)
-  }
+  for i in 0..n { row.store(edit own[i], values[i], mask, also) }
 }
 
 // The rest of these only change the masks in the lanes of `group`.
@@ -265,17 +234,7 @@ pub simd fn offer(edit rows: [Row], masks: Place, group: Place, column: Column) 
   mask = copy rows[group]
   for fighter in 0..column.fighters {
     invariant same_but(rows, old rows, masks, fighter)
-    invariant every lane: Lane {
-      every done in 0..fighter {
-        bit_at(rows, masks + done, lane) == bit_at(
-          old rows,
-          if row.bit(mask, lane) { column.place(done, 0) } else { masks + done },
-          lane,
-        )
-      }
-    }
 
-    prove column.first <= column.place(fighter, 0) <= column.place(column.fighters - 1, 0)
     rows[masks + fighter] = row.select(mask, rows[column.at(fighter)], rows[masks + fighter])
   }
 }
@@ -304,19 +263,11 @@ pub simd fn keep_first(edit rows: [Row], masks: Place, group: Place, fighters: u
     }
   }
 
-  proof row.constants()
   var seen = row.off
   mask = copy rows[group]
   for next in Int(masks)..Int(masks) + fighters {
-    invariant same_but(rows, old rows, masks, next - masks)
     invariant every lane: Lane {
       row.bit(seen, lane) == (row.bit(mask, lane) and is_any_in(old rows, masks, next, lane))
-    }
-
-    invariant every lane: Lane {
-      every at in masks..next {
-        bit_at(rows, at, lane) == is_unrivaled(old rows, group, at, masks, at, lane)
-      }
     }
 
     keep_unless_seen(edit rows[next], edit seen, mask)
@@ -331,19 +282,11 @@ pub simd fn keep_last(edit rows: [Row], masks: Place, group: Place, fighters: u3
     }
   }
 
-  proof row.constants()
   var seen = row.off
   (mask, end) = (copy rows[group], Int(masks) + fighters)
   for next in reverse Int(masks)..end {
-    invariant same_but(rows, old rows, next, end - next)
     invariant every lane: Lane {
       row.bit(seen, lane) == (row.bit(mask, lane) and is_any_in(old rows, next, end, lane))
-    }
-
-    invariant every lane: Lane {
-      every at in next..end {
-        bit_at(rows, at, lane) == is_unrivaled(old rows, group, at, at + 1, end, lane)
-      }
     }
 
     keep_unless_seen(edit rows[next], edit seen, mask)
@@ -402,7 +345,6 @@ pub simd fn prefer(edit rows: [Row], masks: Place, group: Place, column: Column,
       }
     }
 
-    prove column.first <= column.place(fighter, 0) <= column.place(column.fighters - 1, 0)
     dropped = row.unless(found, row.differ(rows[column.at(fighter)], flip))
     rows[masks + fighter] = row.unless(rows[masks + fighter], dropped)
   }
@@ -521,13 +463,10 @@ inline fn keep_records(
   var best = [if wants_most { row.off } else { row.on }; most_rows]
   spec worst = if wants_most { 0 } else { 1 - (1 << size) }
   prove every lane: Lane { signed(row.value(best, 0, size, lane), wants_most) == worst } by {
-    row.zero_value(best, 0, size, lane)
     row.full_value(best, 0, size, lane)
   }
 
   for fighter in reverse 0..column.fighters {
-    invariant same_but(rows, old rows, masks + fighter, column.fighters - fighter)
-    invariant contest.has_kept_records(rows, fighter)
     invariant every lane: Lane {
       every later in fighter..column.fighters {
         if contest.has(later, lane) and bit_at(old rows, group, lane) {
@@ -571,13 +510,8 @@ inline fn is_as_good(own: [Row], best: [Row; most_rows], size: Int, wants_most: 
     row.bit(result, lane) == (lead(own, best, size, wants_most, lane) >= 0)
   }
 
-  proof row.constants()
   var so_far = row.on
   for i in 0..size {
-    invariant every lane: Lane {
-      row.bit(so_far, lane) == (lead(own, best, i, wants_most, lane) >= 0)
-    }
-
     (high, low) = if wants_most { (own[i], best[i]) } else { (best[i], own[i]) }
     so_far = row.majority(high, row.inverse(low), so_far)
   }
@@ -600,7 +534,6 @@ inline fn replace_where(mask: Row, edit number: [Row; most_rows], other: [Row], 
   }
 
   for i in 0..size {
-    invariant same_but(number, old number, 0, i)
     invariant every lane: Lane {
       every j in 0..i {
         bit_at(number, j, lane)
@@ -642,9 +575,6 @@ inline fn count_sized(edit rows: [Row], out: Place, column: Column, bits: Int) {
 
   proof row.constants()
   var total = [row.off; most_rows]
-  prove every lane: Lane { row.value(total, 0, bits, lane) == 0 } by {
-    row.zero_value(total, 0, bits, lane)
-  }
 
   for fighter in 0..column.fighters {
     invariant every lane: Lane {
@@ -655,7 +585,6 @@ inline fn count_sized(edit rows: [Row], out: Place, column: Column, bits: Int) {
     spec before = total
     spec one = carry
     for bit in 0..bits {
-      invariant same_but(total, before, 0, bit)
       invariant every lane: Lane {
         row.is_sum(
           total,
@@ -682,12 +611,6 @@ spec fn candidates_before(rows: [Row], masks: Place, fighter: Int, lane: Lane) -
 // Says that the mask is on for a candidate that has `place` others before it.
 spec fn is_nth(rows: [Row], masks: Place, fighter: Int, place: Int, lane: Lane) -> Bool {
   bit_at(rows, masks + fighter, lane) and candidates_before(rows, masks, fighter, lane) == place
-}
-
-proof fn same_candidates(now: [Row], was: [Row], masks: Place, fighters: Int, lane: Lane) {
-  require every at in masks..masks + fighters { now.get(at) == was.get(at) }
-  claim candidates_before(now, masks, fighters, lane)
-    == candidates_before(was, masks, fighters, lane)
 }
 
 // Rolls a die with a side for each candidate. It counts those at `spare`.
@@ -724,8 +647,6 @@ pub simd fn keep_random(edit rows: [Row], masks: Place, group: Place, fighters: 
       candidates_before(rows, masks, fighter, lane)
         == candidates_before(old rows, masks, fighter, lane)
     }
-  } by {
-    same_candidates(rows, old rows, masks, fighter, lane)
   }
 
   sized(fighters.bit_width(), bits => keep_nth(edit rows, masks, mask, fighters, face, bits))
@@ -746,7 +667,6 @@ inline fn keep_nth(edit rows: [Row], masks: Place, mask: Row, fighters: u32, fac
   }
 
   for fighter in 0..fighters {
-    invariant same_but(rows, old rows, masks, fighter)
     invariant has_kept_nth(rows, old rows, masks, mask, fighter, face, bits)
     invariant every lane: Lane {
       to_go =
@@ -796,7 +716,6 @@ inline fn take_one(edit number: [Row; most_rows], bits: Int, mask: Row) -> Row {
 
   var borrow = mask
   for bit in 0..bits {
-    invariant same_but(number, old number, 0, bit)
     invariant every lane: Lane {
       row.is_sum(
         old number,

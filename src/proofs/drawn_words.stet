@@ -43,15 +43,6 @@ proof fn two_carries_are_lost(dice: Dice) {
   )
 }
 
-proof fn parts_of_word(rows: [Row], first: Int, lane: Lane) {
-  claim value(rows, first + rough, 32 - rough, lane) == word_at(rows, first, lane) >> rough
-  claim value(rows, first + rough - 7, 32 - rough, lane) == middle(word_at(rows, first, lane))
-
-  row.split_value(rows, first, rough, 32 - rough, lane)
-  row.split_value(rows, first, 25, 7, lane)
-  row.split_value(rows, first, rough - 7, 32 - rough, lane)
-}
-
 proof fn sums_make_a_guess(
   rows: [Row],
   sums: [Row],
@@ -66,8 +57,6 @@ proof fn sums_make_a_guess(
 
   dice = dice_in(rows, lane)
   prove dice.a == word_at(rows, a, lane), dice.d == word_at(rows, d, lane)
-  parts_of_word(rows, a, lane)
-  parts_of_word(rows, d, lane)
   prove value(sums, 0, 32 - rough, lane) == (middle(dice.a) + middle(dice.d)) % guesses
   prove value(high, 0, 32 - rough, lane)
     == ((dice.a >> rough) + value(sums, 0, 32 - rough, lane)) % guesses

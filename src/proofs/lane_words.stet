@@ -4,7 +4,7 @@ part of row
 proof fn bit_of_sum(word: u32, low: Int, is_on: Bool, high: Int, i: Int) {
   require 0 <= i < 32, 0 <= low < 1 << i, high >= 0
   require word == low + worth(is_on, i) + high * (1 << (i + 1))
-  claim has_bit(word, i) == is_on by { cases i }
+  claim has_bit(word, i) == is_on
 }
 
 pub proof fn bit_of_word(rows: [Row], first: Int, i: Int, lane: Lane) {
@@ -26,14 +26,10 @@ proof fn exchanged(x: u32, y: u32, size: Int, at: Position) {
   require size is 1 | 2 | 4 | 8 | 16
 
   claim has_bit((low & x) | (~low & (y <<% size)), at)
-      == if at & size == 0 { has_bit(x, at) } else { has_bit(y, at - size) } by {
-    cases size, at
-  }
+    == if at & size == 0 { has_bit(x, at) } else { has_bit(y, at - size) }
 
   claim has_bit((low & (x >> size)) | (~low & y), at)
-      == if at & size == 0 { has_bit(x, at + size) } else { has_bit(y, at) } by {
-    cases size, at
-  }
+    == if at & size == 0 { has_bit(x, at + size) } else { has_bit(y, at) }
 }
 
 spec fn is_exchanged(x: Row, y: Row, old_x: Row, old_y: Row, size: Int) -> Bool {
@@ -83,12 +79,9 @@ proof fn came_from(
   claim cell(now, k, i, at) == cell(was, k, traded(i, gap, at, size), traded(at, size, i, gap))
 
   low = if i & gap == 0 { i } else { i - gap }
-  prove low >= 0 and low & gap == 0
   prove traded(i, gap, at, size) == if at & size == 0 { low } else { low + gap }
   prove traded(at, size, i, gap)
     == at - (if at & size == 0 { 0 } else { size }) + (if i & gap == 0 { 0 } else { size })
-  prove low + gap < was.size
-    and is_exchanged(now[low], now[low + gap], was[low], was[low + gap], size)
   rows_exchanged(now[low], now[low + gap], was[low], was[low + gap], size, k, at)
 }
 
@@ -150,7 +143,6 @@ proof fn is_turned(rows: [Row], turned: [Row], lane: Lane) {
     has_bit(turned[j][k], at) == has_bit(word_at(rows, 0, lane), at)
   } by {
     bit_of_word(rows, 0, at, lane)
-    prove has_bit(rows[at][k], j) == bit(rows[at], lane)
   }
 
   same_words(turned[j][k], word_at(rows, 0, lane))
@@ -170,8 +162,6 @@ proof fn lowest_bit(word: u32, at: Position) {
     left != 0 and left.trailing_zeros() == at and left & (left - 1) == bits_from(word, at + 1)
   } else {
     left == bits_from(word, at + 1)
-  } by {
-    cases at
   }
 }
 

@@ -103,7 +103,6 @@ proof fn lane_is_moved(now: [Row], was: [Row], mask: Row, lane: Lane) {
 
   prove every i in 0..32 { bits_of(dice_in(now, lane), i) == bits_of(after, i) } by {
     prove is_bit_moved(now, was, mask, i)
-    bits_of_dice(now, i, lane)
     bits_of_dice(was, i, lane)
     bits_of_dice(was, (i + 21) % 32, lane)
     if i >= 9 { bits_of_dice(was, i - 9, lane) }

@@ -49,7 +49,6 @@ proof fn wrapped_product(x: Int, y: Int, size: Int) {
   claim wrap(wrap(x, size) * wrap(y, size), size) == wrap(x * y, size)
 
   wrapped_factor(x, y, size)
-  wrapped_factor(wrap(y, size), x, size)
 }
 
 proof fn product_is_between(x: Binary, y: Binary, lane: Signals) {
@@ -61,8 +60,6 @@ proof fn product_is_between(x: Binary, y: Binary, lane: Signals) {
   claim least <= x.value(lane) * y.value(lane) <= most
 
   scaled_is_between(x.value(lane), x.low, x.high, y.value(lane))
-  scaled_is_between(y.value(lane), y.low, y.high, x.low)
-  scaled_is_between(y.value(lane), y.low, y.high, x.high)
 }
 
 proof fn scaled_is_between(x: Int, low: Int, high: Int, factor: Int) {
@@ -96,30 +93,6 @@ proof fn is_quotient(number: Int, divisor: Int, times: Int, left: Int) {
   claim over(number, divisor) == times
 }
 
-proof fn whole_times(number: Int, divisor: Int, times: Int) {
-  require divisor >= 1
-  claim times + over(number - times * divisor, divisor) == over(number, divisor)
-
-  is_quotient(
-    number - times * divisor,
-    divisor,
-    number.floor_div(divisor) - times,
-    number.floor_mod(divisor),
-  )
-}
-
-proof fn mirror(number: Int, divisor: Int) {
-  require divisor >= 1
-  claim over(number, divisor) == -1 - over(-1 - number, divisor)
-
-  is_quotient(
-    -1 - number,
-    divisor,
-    -1 - number.floor_div(divisor),
-    divisor - 1 - number.floor_mod(divisor),
-  )
-}
-
 proof fn high_bits(lane: Signals, bits: [Wire], shift: Int) {
   require 0 <= shift <= 64
   claim lane.number(bits[min(shift, bits.size)..]) == over(lane.number(bits), 1 << shift)
@@ -127,9 +100,6 @@ proof fn high_bits(lane: Signals, bits: [Wire], shift: Int) {
   if shift <= bits.size {
     signals.split(lane, bits, shift, bits.size - shift)
     is_quotient(lane.number(bits), 1 << shift, lane.number(bits[shift..]), lane.low(bits, shift))
-  } else {
-    has_room(lane, bits, shift)
-    is_quotient(lane.number(bits), 1 << shift, 0, lane.low(bits, shift))
   }
 }
 
@@ -160,7 +130,6 @@ proof fn lowest_bit(lane: Signals, bits: [Wire], at: Int) {
   claim lane.number(bits[at..]) == Int(lane.at(bits[at])) + 2 * lane.number(bits[at + 1..])
 
   signals.split(lane, bits[at..], 1, bits.size - at - 1)
-  prove bits[at..][1..] == bits[at + 1..]
 }
 
 proof fn next_digit(
@@ -182,5 +151,4 @@ proof fn next_digit(
 
   lowest_bit(lane, xs, at)
   lowest_bit(lane, quotient.with_item_at(at, bit), at)
-  prove quotient.with_item_at(at, bit)[at + 1..] == quotient[at + 1..]
 }

@@ -46,11 +46,6 @@ spec fn is_split(sides: Int, left: Int, done: Int, shift: Int) -> Bool {
     and sides == done + (left - 1) * (1 << shift)
 }
 
-proof fn first_set_bit(sides: Sides) {
-  spec shift = sides.trailing_zeros()
-  claim is_split(sides, sides >> shift, 1 << shift, shift) by { cases shift }
-}
-
 proof fn next_set_bit(sides: Sides, left: Int, done: Int, shift: Int) {
   spec gap = (left - 1).trailing_zeros()
 
@@ -59,22 +54,14 @@ proof fn next_set_bit(sides: Sides, left: Int, done: Int, shift: Int) {
   claim 1 <= gap, 0 <= shift, shift + gap < spare
   claim is_split(sides, left >> gap, done + (1 << (shift + gap)), shift + gap)
 
-  first_set_bit(left - 1)
   prove 1 <= gap < spare, 0 <= shift < spare
-  prove left - 1 == (left >> gap) * (1 << gap), (left >> gap) % 2 == 1 by { cases gap }
+  prove left - 1 == (left >> gap) * (1 << gap), (left >> gap) % 2 == 1
   shift_of_sum(shift, gap)
-}
-
-proof fn last_set_bit(sides: Sides, left: Int, done: Int, shift: Int) {
-  require is_split(sides, left, done, shift), left <= 1
-  claim done == sides, shift == sides.bit_width() - 1
 }
 
 proof fn unscaled(rows: [Row], lowest: Int, shift: Int, lane: Lane) {
   require is_padded(rows), 0 <= lowest <= rough, shift >= 0
   claim is_scaled(rows, drawn, rows, lowest, 1 << shift, shift, lane)
-
-  row.constants()
 }
 
 proof fn scaled_in_two_steps(word: Int, factor: Int, shift: Int, gap: Int, adds: Bool) {
@@ -82,17 +69,13 @@ proof fn scaled_in_two_steps(word: Int, factor: Int, shift: Int, gap: Int, adds:
   claim scaled_by(word, factor + row.worth(adds, shift + gap), shift + gap)
     == scaled_by(word, factor, shift) / (1 << gap) + if adds { word } else { 0 }
 
-  shift_of_sum(shift, gap)
   (extra, unit) = (if adds { word } else { 0 }, 1 << (shift + gap))
-  prove word * (factor + row.worth(adds, shift + gap)) == word * factor + extra * unit
   divided_twice(word * factor, extra, 1 << shift, 1 << gap, unit)
 }
 
 proof fn divided_twice(x: Int, extra: Int, one: Int, other: Int, both: Int) {
   require x >= 0, extra >= 0, one >= 1, other >= 1, both == one * other
   claim (x + extra * both) / both == x / one / other + extra
-
-  prove x / one / other == x / both
 }
 
 proof fn high_part(rows: [Row], first: Int, low: Int, high: Int, lane: Lane) {
@@ -161,11 +144,7 @@ proof fn margin_is_enough(high: Int, word: u32, sides: Int, bits: Int, face: Int
   claim word * sides / (1 << 32) == face
 
   prove face * guesses <= high * sides, (high + 3) * sides < (face + 1) * guesses by { cases bits }
-  if sides > 0 {
-    prove face < sides
-    prove high + 3 < guesses
-    prove high << rough <= word < (high + 3) << rough
-  }
+  if sides > 0 { prove high + 3 < guesses }
 }
 
 proof fn short_of_full(rows: [Row], first: Int, bits: Int, lane: Lane) {
@@ -203,21 +182,10 @@ proof fn guess_is_sure(
   }
 }
 
-proof fn face_fits(rows: [Row], first: Int, dice: Dice, sides: Sides, lane: Lane) {
-  claim if value(rows, first, sides.bit_width(), lane) == dice.face(sides) {
-    value(rows, first, face_bits(sides), lane) == dice.face(sides)
-  }
-
-  prove dice.face(sides) < sides <= 1 << face_bits(sides)
-  prove 0 <= sides.bit_width() - face_bits(sides) <= 1
-}
-
 proof fn total_fits(done: Int, count: Int, sides: Sides) {
   require 0 <= done < count < 1 << 16
   claim (done + 1) * (sides - 1) < 1 << total_bits(count, sides)
   claim face_bits(sides) <= total_bits(count, sides)
-
-  prove sides - 1 <= (done + 1) * (sides - 1) <= count * (sides - 1)
 }
 
 spec fn is_common_sum(sums: [Row], high: [Row], die: Common, lane: Lane) -> Bool {
@@ -228,13 +196,9 @@ spec fn is_common_sum(sums: [Row], high: [Row], die: Common, lane: Lane) -> Bool
 proof fn common_sum_is_scaled(sums: [Row], high: [Row], die: Common, lane: Lane) {
   require high.size == 32 - rough, is_common_sum(sums, high, die, lane)
   claim value(sums, 0, 33 - rough, lane)
-      == scaled_by(value(high, 0, 32 - rough, lane), die.sides, die.sides.bit_width() - 1) by {
-    cases die
-  }
+    == scaled_by(value(high, 0, 32 - rough, lane), die.sides, die.sides.bit_width() - 1)
 
-  prove value(high, 0, Int(die) + 32 - rough, lane) == value(high, 0, 32 - rough, lane) by {
-    cases die
-  }
+  prove value(high, 0, Int(die) + 32 - rough, lane) == value(high, 0, 32 - rough, lane)
 
   high_part(high, 0, Int(die), 32 - rough, lane)
 }
@@ -267,6 +231,5 @@ proof fn common_is_sure(out: [Row], sums: [Row], high: [Row], doubt: Row, die: C
       die.sides.bit_width(),
       lane,
     )
-    face_fits(sums, first, dice, die.sides, lane)
   }
 }

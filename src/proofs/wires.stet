@@ -70,8 +70,6 @@ proof fn columns_add(
     == lane.low(xs, done) + lane.low(ys, done) + Int(lane.at(inputs[2 * size]))
 
   prove has_column(nodes, first, inputs, done - 1)
-  node = nodes[first + done - 1]
-  prove obeys(lane, node.kind, node.inputs, first + done - 1)
   if done > 1 {
     columns_add(lane, nodes, inputs, bits, first, xs, ys, done - 1)
   }
@@ -129,11 +127,6 @@ proof fn sums_join(
   prove lane.low(low + high, at) == lane.low(low, at)
   shift_of_sum(at, more)
   (top, unit) = (lane.number(high), 1 << at)
-  prove lane.bit(low + high, xs.size) == (top >= 1 << more)
-  prove top * unit
-    == lane.low(xs[at..], more) * unit
-      + lane.low(ys[at..], more) * unit
-      + row.worth(lane.at(carried), at)
   prove if top >= 1 << more {
     top * unit >= 1 << xs.size
   } else {

@@ -27,21 +27,11 @@ proof fn wrapped_sum(x: Int, y: Int, size: Int) {
   }
 }
 
-proof fn has_room(lane: Signals, bits: [Wire], size: Int) {
-  require size >= bits.size
-  claim lane.low(bits, size) == lane.number(bits)
-  claim wrap(lane.number(bits), size) == lane.number(bits)
-
-  if size > bits.size { has_room(lane, bits, size - 1) }
-}
-
 proof fn low_is_wrapped(lane: Signals, bits: [Wire], size: Int) {
   require size >= 0
   claim lane.low(bits, size) == wrap(lane.number(bits), size)
 
-  if size >= bits.size {
-    has_room(lane, bits, size)
-  } else {
+  if size < bits.size {
     signals.split(lane, bits, size, bits.size - size)
     is_wrapped(lane.number(bits), size, lane.low(bits, size), lane.number(bits[size..]))
   }
@@ -51,15 +41,12 @@ proof fn same_low_bits(lane: Signals, bits: [Wire], kept: [Wire], size: Int) {
   require kept.size <= size, every at in 0..size { lane.bit(kept, at) == lane.bit(bits, at) }
   claim lane.number(kept) == wrap(lane.number(bits), size)
 
-  has_room(lane, kept, size)
   low_is_wrapped(lane, bits, size)
 }
 
 proof fn next_bit(number: Int, at: Int) {
   require 0 <= at < 64
-  claim wrap(number, at + 1) == wrap(number, at) + worth((number >> at) & 1 == 1, at) by {
-    cases at
-  }
+  claim wrap(number, at + 1) == wrap(number, at) + worth((number >> at) & 1 == 1, at)
 }
 
 proof fn spelled(lane: Signals, bits: [Wire], number: Int, size: Int) {
