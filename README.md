@@ -143,23 +143,77 @@ takes most of a second.
 
 ## What's proved, and what's tested
 
-Proved:
-- The step that writes to a picked target changes nothing in the battles where its mask is off, and
-  no row outside the run that it's given. Moving the dice on leaves the other battles' dice alone.
-  That these two do their jobs, that the compiler picks the right masks, and that the gates which
-  make every other change keep to them, is only tested.
-- The plain interpreter's dice always show a face from 1 to their number of sides.
-- For each arithmetic operator, the range that the overflow check works out holds every possible
-  answer. The ranges of stats, and the walk over a file's formulas, are only tested.
-- A tally's wins, losses and draws add up to its count of battles, since a draw is whatever isn't a
-  win. That the wins are right, and that this is the count you asked for, is only tested.
+**That a whole battle ends alike in both engines is only tested,** in outcome, rounds, hit points,
+effects and dice. That's tried on generated rule files, with and without the bench, and `verify`
+tries it on yours. Most of the parts are proved, as below, for calls that return. Nothing proves
+that the program can't panic. The longer proofs are in src/proofs/.
 
-Only tested:
-- Both engines end each battle alike, in outcome, rounds, hit points, effects and dice. That's tried
-  on generated rule files, and `verify` tries it on yours.
-- An ability whose condition is false changes nothing, and the combat rules give the endings that
-  were worked out by hand, draws at the limit among them.
-- The dice are fair, the margins match published ones, and the number of cores changes nothing.
+**False conditions**
+- Proved: in the plain interpreter, an ability that's tried is used just when it's ready and a
+  standing target meets its condition. Otherwise it changes nothing, not even the dice. The parser
+  lets no `when` roll dice. In the vector engine, a battle that's outside the masks of a block's
+  abilities gets none of their changes, and one that's inside one gets just that one's.
+- Only tested: what makes an ability ready and a condition true, and that the compiler turns the
+  mask off where the condition is false and rolls no dice there.
+
+**The round limit**
+- Proved: a plain battle never passes the limit, and only the last side standing wins. If both
+  stand, it's a draw, and the limit has been reached. In the vector engine, the gates that begin a
+  round stop a battle just when it has had its last, and make nobody fall. A battle that has ended
+  with both sides standing, or neither, is read as a draw.
+- Only tested: that those gates run once in each round, and that a battle stops when a side falls.
+
+**Counting**
+- Proved: a run's order lists each of its battles once. The bench gives each battle a slot of its
+  own, leaves the waiting ones alone, and empties each slot into a lane of its own. Each ending that's
+  handed to a tally is counted once, as a win, a loss or a draw by who is standing.
+- Checked on every run: a tally has as many battles as were asked for, or the program panics.
+- Only tested: the split into runs and the loop that starts, benches and ends battles, and so that
+  each battle ends just once. `verify` looks for that too. The average rounds and the rate at which
+  a hero falls are also only tested.
+
+**Dice**
+- Proved: the plain dice show a face from 1 to their sides, and each face's share of the generator's
+  words is even to within one word. A lane is seeded with the plain dice of its battle. They move on
+  as those do where a roll's mask is on, and stay as they are elsewhere. A face, a total and a random
+  pick's roll are what the plain dice would show, for every die and word, guessed or not.
+- Only tested: that the generator is xoshiro128++ and its rolls look independent, that branches
+  share their draws rightly, and that a die such as a d6 can be read from a d12's high bits.
+
+**Masked writes**
+- Proved: the step that writes to a picked target puts the value there in its own battles, and
+  changes no other bit of any battle. A gate, or a sum whose inputs aren't overwritten on the way,
+  gives each battle an answer from its own bits. The gates for a timer give it its new value in the
+  change's battles, and for a fixed fighter keep its count in the others. Those for a fixed fighter's
+  hit points give each battle just its own healing and harm. Both take for granted that the new count
+  has room. Counting down takes 1 in the mask's battles, stops at 0, and changes no other count.
+- Only tested: a picked target's new hit points, the changes that each action records, and that
+  the answers are written to the right rows.
+
+**Targets**
+- Proved: the steps for `first`, `last`, `weakest`, `strongest` and `random` keep the right candidate,
+  with ties going to the first, and leave other battles' candidates alone. Reading a target's rows
+  and counting who stands are right too.
+- Only tested: that the compiler chooses those steps rightly, and chains them for more than 1024 hp.
+
+**Arithmetic on bits**
+- Proved: the gates for `+ - * /`, `min`, `max` and the comparisons give the exact answer, within
+  the range that's worked out for it, if their inputs are within their own ranges. That includes the
+  shortcuts that leave gates out.
+- Only tested: the ranges of those inputs, the walk from a formula to its gates, and how a block's
+  gates are ordered, given rows and run as a list of steps.
+
+**Ranges**
+- Proved: a formula's range holds whatever the plain interpreter works out for it, for any of the
+  file's fighters under any effects. That takes for granted that hit points, the round, the sides and
+  the `let`s are within their own limits. A formula that passes the check has no operator that could
+  pass ±1,000,000,000 or divide by less than 1.
+- Only tested: the walk over a file's actions, and so that every formula is checked, and that every
+  cooldown and effect gets room for its longest time.
+
+**The rest is only tested:**
+- The combat rules give the endings that were worked out by hand.
+- The margins match published ones, and the number of cores changes nothing.
 - Planted pairs are flagged, while luck and unrelated boosts aren't. A pair that's given up partway
   couldn't have been flagged.
 - The campaign's report is the one that the first, simpler engine printed.
