@@ -49,6 +49,14 @@ test "the engines agree on numbers at the very limit" {
   expect difference_in(source, 1, few) is none
 }
 
+test "a small number can be added to itself and capped, again and again" {
+  var lines = "let v0 = max(0, d6 - 3)\n"
+  for at in 0..70 { lines += "let v{at + 1} = min(9, v{at} + v{at})\n" }
+  source = "ability echo \{ target first enemy; {lines} damage target v70 }; "
+    + `hero ann { hp 20; abilities echo }; encounter e { ann vs ann }`
+  expect difference_in(source, 1, few) is none
+}
+
 // Each formula comes to 9, and could come to no more. That takes a bit more than 8 would.
 test "a cooldown or an effect can last as long as its formula could make it" {
   formula = each(
