@@ -27,9 +27,15 @@ fn formula(edit rng: Rng, edit code: Circuit, rows: [Row], depth: Int) -> Sample
   if depth == 0 { return leaf(edit rng, edit code, rows) }
   left = formula(edit rng, edit code, rows, depth - 1)
   right = formula(edit rng, edit code, rows, rng.below(depth))
+  combined(rng.below(operations), edit code, left, right)
+}
+
+const operations = 10
+
+fn combined(operation: Int, edit code: Circuit, left: Sample, right: Sample) -> Sample {
   (x, y) = (left.number, right.number)
   (zero, one, seven) = (constant(0), constant(1), constant(7))
-  answer = match rng.below(10) {
+  answer = match operation {
     0 => left.with_each(right, add(edit code, x, y), (a, b) => a + b)
     1 => left.with_each(right, subtract(edit code, x, y), (a, b) => a - b)
     2 => left.with_each(right, multiply(edit code, x, y), (a, b) => a * b)
@@ -69,17 +75,56 @@ fn formula(edit rng: Rng, edit code: Circuit, rows: [Row], depth: Int) -> Sample
   if max(-answer.number.low, answer.number.high) > 1_000_000_000 { left } else { answer }
 }
 
-test "made-up formulas give the right answers, within their ranges" (seed: u64) {
+// Runs the gates of a sample, and expects its number to be right and within its range.
+fn check_sample(seed: u64, make: fn(edit Rng, edit Circuit, [Row]) -> Sample) {
   var rng = random.new(seed), code = Circuit(first + given)
   var rows = List.filled(first, row.off) + random_rows.list(edit rng, given) + [row.off, row.on]
   out = code.keep(32)
-  Sample { number, values } = formula(edit rng, edit code, rows, rng.between(1, 4))
+  Sample { number, values } = make(edit rng, edit code, rows)
   for at, bit in bits_above(edit code, number, number.low, 32) { code.write(out + u32(at), bit) }
   program = code.finish()
   rows.grow_to(program.rows, row.off)
   program.run(edit rows, 0, program.steps.size)
   expect values.all(value => number.low <= value <= number.high)
   expect random_rows.lanes.map(lane => number.low + row.number(rows[out..out + 32], lane)) == values
+}
+
+test "made-up formulas give the right answers, within their ranges" (seed: u64) {
+  check_sample(seed, (edit rng, edit code, rows) => {
+    formula(edit rng, edit code, rows, rng.between(1, 4))
+  })
+}
+
+fn Sample.capped(self, edit code: Circuit, low: Int, high: Int) -> Sample {
+  Sample {
+    number: least(edit code, most(edit code, @number, constant(low)), constant(high)),
+    values: @values.map(value => value.clamp(low, high)),
+  }
+}
+
+// A file can have any number of `let`s, so nothing may build up from one to the next.
+test "a number that's built on itself again and again stays right, and stays narrow" (seed: u64) {
+  check_sample(seed, (edit rng, edit code, rows) => {
+    start = leaf(edit rng, edit code, rows)
+    var sample = start.with_each(
+      start,
+      subtract(edit code, start.number, constant(start.values[0])),
+      (a, _) => a - start.values[0],
+    )
+
+    (other, low, high) = (copy sample, rng.between(-9, 0), rng.between(1, 9))
+    recipe = List.filled_by(rng.between(1, 3), _ => (rng.below(operations), rng.chance(0.7)))
+    for _ in 0..50 {
+      for (operation, is_with_itself) in recipe {
+        sample = combined(operation, edit code, sample, if is_with_itself { sample } else { other })
+      }
+
+      sample = sample.capped(edit code, low, high)
+      expect sample.number.bits.size <= 40
+    }
+
+    sample
+  })
 }
 
 test "negating a number again and again doesn't widen it" {
