@@ -214,6 +214,17 @@ pub fn rebased(edit code: Circuit, x: Binary, base: Int) -> Binary {
   Binary { ..x, base, bits: bits_above(edit code, x, base, (x.high - base).bit_width()) }
 }
 
+// `min` and `max` narrow a range and keep its base. Each sum or negation could then double the gap
+// between the two, until the base overflowed. So they first close a gap that has grown wide.
+fn tightened(edit code: Circuit, x: Binary) -> Binary {
+  claim code.extends(old code)
+  claim every lane: Signals {
+    if code.gives(lane) and x.fits(lane) { result.shows(lane, x.value(lane)) }
+  }
+
+  if x.low - x.base > 2 * (x.high - x.low) { rebased(edit code, x, x.low) } else { x }
+}
+
 pub fn add(edit code: Circuit, x: Binary, y: Binary) -> Binary {
   claim code.extends(old code)
   claim every lane: Signals {
@@ -224,8 +235,10 @@ pub fn add(edit code: Circuit, x: Binary, y: Binary) -> Binary {
 
   if y.known() is some(amount) { return x.plus(amount) }
   if x.known() is some(amount) { return y.plus(amount) }
-  (base, high) = (x.base + y.base, x.high + y.high)
-  of(base, add_bits(edit code, x.bits, y.bits, (high - base).bit_width()), x.low + y.low, high)
+  (first, second) = (tightened(edit code, x), tightened(edit code, y))
+  (base, high) = (first.base + second.base, x.high + y.high)
+  bits = add_bits(edit code, first.bits, second.bits, (high - base).bit_width())
+  of(base, bits, x.low + y.low, high)
 }
 
 pub fn negated(edit code: Circuit, x: Binary) -> Binary {
@@ -234,8 +247,7 @@ pub fn negated(edit code: Circuit, x: Binary) -> Binary {
     if code.gives(lane) and x.fits(lane) { result.shows(lane, -x.value(lane)) }
   }
 
-  // Each negation can leave the base further below the range, which would add a bit each time.
-  tight = if x.low - x.base > 2 * (x.high - x.low) { rebased(edit code, x, x.low) } else { x }
+  tight = tightened(edit code, x)
   base = -tight.base - ((1 << tight.bits.size) - 1)
   of(base, inverted(edit code, tight.bits), -x.high, -x.low)
 }
