@@ -2,6 +2,7 @@
 import server/scenarios { CommandResult, run_command, start_command, write_file }
 
 const cellar: Str = embed "../test/rules/cellar.rules"
+const pairs: Str = embed "../test/rules/pairs.rules"
 const swamp: Str = embed "../examples/swamp.rules"
 
 fn with_tool(scene: fn()) {
@@ -82,6 +83,16 @@ test "a report flags a pair that's lost without either half" with scenarios {
       expect run_command("report pair.rules {options}").stdout
         .ends_with("No combination stands out.\n")
     }
+  })
+}
+
+test "a report admits that a hopeless fight can't tell a pair from two boosts" with scenarios {
+  with_tool(() => {
+    write_file("hard.rules", pairs.replace("hp 140", "hp 170").replace("+ 18", "+ 40"))
+    expect run_command("report hard.rules -e batter -n 1000").stdout.lines().last_items(2) == [
+      "    They hardly ever win with neither, so two unrelated boosts could look like this too.",
+      "    To tell, try the pair in a closer fight.",
+    ]
   })
 }
 
