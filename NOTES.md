@@ -4,6 +4,9 @@
 - SPEC.md doesn't say what "much better together than their parts suggest" is. Here a combination
   is a pair of abilities on one side, and it's flagged when it wins 10 points more often than its
   parts suggest. README.md has the arithmetic. Three abilities that need each other show up as pairs.
+- Should a pair be flagged when its side hardly ever wins with neither? Win rates can't then tell a
+  real combination from two unrelated boosts. Here it's flagged, with a warning. Leaving it out would
+  end those false alarms, but would hide real pairs, such as the campaign's wail + drain.
 - SPEC.md says that an ability whose condition is false changes nothing. A condition that rolled
   dice would change the battle's later rolls, so the language refuses dice in a `when`.
 - SPEC.md says that finished battles sit idle. Here they do until half of their batch has ended, and
@@ -16,7 +19,8 @@
 3. The same file and seed give me the same report, on any machine and any number of cores.
 4. A fight that's undecided at the round limit is a draw, and every battle is counted exactly once.
 5. The dice are fair, and no number in a battle overflows or stops being whole.
-6. Luck, or two abilities that are each just good, isn't reported as a combination.
+6. Luck, or two abilities that are each just good, isn't reported as a combination. Where the win
+   rates can't tell, the report says so.
 7. A mistake in my file gets a message that says where it is, and never a crash or a report.
 
 ## Other rules that a user would notice

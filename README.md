@@ -118,7 +118,8 @@ the side also fights with neither. What *the parts suggest* is the highest of th
 the two gains added up, and of the gains added along the S-curve that win rates follow (probits). A
 pair is flagged if it beats that by the threshold, and still beats it with all four rates at the
 least favorable end of their margins. If a side wins nearly always without the pair, or nearly never
-with it, nothing can show, so test a pair in a close fight.
+with it, nothing can show. If it may win less than 0.1% with neither, even unrelated boosts can be
+flagged, and the report says so under the pair. So test a pair in a close fight.
 
 ## How it works
 
@@ -214,7 +215,7 @@ that the program can't panic. The longer proofs are in src/proofs/.
 **The rest is only tested:**
 - The combat rules give the endings that were worked out by hand.
 - The margins match published ones, and the number of cores changes nothing.
-- Planted pairs are flagged, while luck and unrelated boosts aren't. A pair that's given up partway
-  couldn't have been flagged.
-- The campaign's report is the one that the first, simpler engine printed.
+- Planted pairs are flagged, and luck isn't. Boosts that just add along the S-curve are only flagged
+  with that warning. A pair that's given up partway couldn't have been flagged.
+- The campaign's rates and pairs are the ones that the first, simpler engine printed.
 - Mistakes get a message with their place.

@@ -78,6 +78,8 @@ test "a report flags a pair that's lost without either half" with scenarios {
       "  OVERPOWERED? soak + zap: +99.9 points for the heroes",
       "    They win 100.0% with both, where the parts suggest 0.1%:",
       "    0.0% with just soak, 0.0% with just zap, 0.0% with neither.",
+      "    They hardly ever win with neither, so two unrelated boosts could look like this too.",
+      "    To tell, try the pair in a closer fight.",
     ]
     for options in ["-n 3", "-n 100 --threshold 100"] {
       expect run_command("report pair.rules {options}").stdout
@@ -93,6 +95,9 @@ test "a report admits that a hopeless fight can't tell a pair from two boosts" w
       "    They hardly ever win with neither, so two unrelated boosts could look like this too.",
       "    To tell, try the pair in a closer fight.",
     ]
+
+    write_file("close.rules", pairs)
+    expect run_command("report close.rules -e burn -n 2000").stdout.ends_with("with neither.\n")
   })
 }
 

@@ -75,6 +75,10 @@ fn worth_table(book: Bestiary, study: Study) -> Text {
   indented_table(rows, [:left, :right, :right, :right])
 }
 
+const doubt =
+  "    They hardly ever win with neither, so two unrelated boosts could look like this too.\n"
+    + "    To tell, try the pair in a closer fight.\n"
+
 fn warning(book: Bestiary, side: Side, combination: Combination) -> Text {
   (first, second) =
     (book.abilities[combination.first].name, book.abilities[combination.second].name)
@@ -85,6 +89,7 @@ fn warning(book: Bestiary, side: Side, combination: Combination) -> Text {
     + "    {percent(trial.first.value)} with just {first},"
     + " {percent(trial.second.value)} with just {second},"
     + " {percent(trial.neither.value)} with neither.\n"
+    + if trial.is_off_the_curve() { doubt } else { "" }
 }
 
 pub fn abilities(book: Bestiary, studies: [Study]) -> Text {

@@ -45,6 +45,10 @@ fn Trial.is_beyond_luck(self) -> Bool {
 
 pub fn Trial.is_flagged(self, threshold: F64) -> Bool { @gain() >= threshold and @is_beyond_luck() }
 
+// A side may be further behind than `lead` allows for, and then the parts suggest too little. Such
+// a pair is still flagged, since a real combination can have just the same rates.
+pub fn Trial.is_off_the_curve(self) -> Bool { @neither.low < rarest }
+
 // No pair is expected to do worse than one of its parts. So an ability can only be in a flagged
 // pair if the side does at least `threshold` worse without it.
 pub fn could_be_flagged(with_it: Rate, without: Rate, threshold: F64) -> Bool {
