@@ -27,6 +27,8 @@ test "a gain has to reach the threshold, and be measured on enough battles" {
     and not trial([40, 40, 40, 70], 100).is_flagged(0.1)
 }
 
+test "a gain of exactly the threshold is flagged" { expect trial([50, 50, 50, 60]).is_flagged(0.1) }
+
 test "luck alone flags fewer than one pair in 500, even with no threshold" {
   var rng = random.new(1), flagged = 0
   for _ in 0..1000 {
