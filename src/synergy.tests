@@ -29,6 +29,18 @@ test "a gain has to reach the threshold, and be measured on enough battles" {
 
 test "a gain of exactly the threshold is flagged" { expect trial([50, 50, 50, 60]).is_flagged(0.1) }
 
+test "one win decides whether a pair reaches the threshold, shortcuts and all" (seed: u64) {
+  var rng = random.new(seed)
+  (battles, points) = (10.pow(rng.between(6, 9)), rng.between(1, 50))
+  (wins, threshold) = (rng.between(battles / 100, battles / 2), F64(points) / 100.0)
+  needed = wins + points * battles / 100
+  (part, enough, too_few) = (Rate(wins, battles), Rate(needed, battles), Rate(needed - 1, battles))
+  expect trial_of([part, part, part, enough]).is_flagged(threshold)
+  expect not trial_of([part, part, part, too_few]).is_flagged(threshold)
+  expect could_be_flagged(enough, part, threshold)
+  expect fewest_wins_to_flag(part, part, enough, threshold, battles) <= wins
+}
+
 test "luck alone flags fewer than one pair in 500, even with no threshold" {
   var rng = random.new(1), flagged = 0
   for _ in 0..1000 {
