@@ -43,7 +43,12 @@ fn Trial.is_beyond_luck(self) -> Bool {
   @both.low > max(expected(@neither.low, @first.high, @second.high), @neither.high)
 }
 
-pub fn Trial.is_flagged(self, threshold: F64) -> Bool { @gain() >= threshold and @is_beyond_luck() }
+// Rounding can leave a gain of exactly the threshold just short of it, as with 0.6 - 0.5.
+fn reaches(gain: F64, threshold: F64) -> Bool { gain >= threshold - 1e-12 }
+
+pub fn Trial.is_flagged(self, threshold: F64) -> Bool {
+  reaches(@gain(), threshold) and @is_beyond_luck()
+}
 
 // A side may be further behind than `lead` allows for, and then the parts suggest too little. Such
 // a pair is still flagged, since a real combination can have just the same rates.
@@ -52,7 +57,7 @@ pub fn Trial.is_off_the_curve(self) -> Bool { @neither.low < rarest }
 // No pair is expected to do worse than one of its parts. So an ability can only be in a flagged
 // pair if the side does at least `threshold` worse without it.
 pub fn could_be_flagged(with_it: Rate, without: Rate, threshold: F64) -> Bool {
-  with_it.value - without.value >= threshold
+  reaches(with_it.value - without.value, threshold)
 }
 
 // The fewer battles a side wins with neither ability, the more is expected of it with both. So this

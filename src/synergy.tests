@@ -79,7 +79,7 @@ test "no pair is flagged with fewer than the fewest wins" (
 
   fewest = fewest_wins_to_flag(rate.first, rate.second, rate.both, threshold, 255)
   for wins in 0..fewest {
-    expect Trial { ..rate, neither: Rate(wins, 255) }.gain() < threshold
+    expect not reaches(Trial { ..rate, neither: Rate(wins, 255) }.gain(), threshold)
   }
 }
 
