@@ -33,6 +33,12 @@ for name in duel rematch; do "$PROGRAM" report duel.rules -n 2100000 --no-combos
 expect_exit 0 "$PROGRAM" report duel.rules -n 2100000 --no-combos
 { cat duel; echo; cat rematch; } | diff - out
 
+# A replay is told as it goes, so even the longest battle's start can be read.
+echo 'hero idler { hp 1; each turn { let x = 1000d6 } }' > endless.rules
+echo 'encounter wait { idler vs idler; rounds 1000000000 }' >> endless.rules
+timeout 20 "$PROGRAM" replay endless.rules wait | head -n 5 > out
+expect_text out 'Round 2'
+
 expect_exit 2 "$PROGRAM" replay missing duel
 expect_text err 'no such file or folder'
 
