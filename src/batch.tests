@@ -2,6 +2,7 @@ import random
 import ./cases
 import ./parse
 import ./random_rules
+import ./story
 import ./targets
 
 // The plain interpreter is slow, so most tests only fight this many battles.
@@ -161,7 +162,12 @@ test "a run is ordered by who will go first" {
     "hero a \{ hp 1; initiative {lead} }; hero b \{ hp 1 }; encounter e \{ a vs b; rounds 1 }"
   )
   order = by_initiative(lead, 7, 3, count)
-  firsts = order.map(at => plain.replay(Matchup(book, book.encounters[0]), Dice(7, 3 + at)).0[0])
+  firsts = order.map(at => {
+    var told = List<story.Event>()
+    _ = plain.replay(Matchup(book, book.encounters[0]), Dice(7, 3 + at), turn => told.extend(turn))
+    told[0]
+  })
+
   expect order.sorted() == List.filled_by(count, at => u16(at))
   expect firsts.map(event => event is :initiative(:monsters)).is_sorted()
 }

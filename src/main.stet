@@ -85,8 +85,10 @@ fn choose(book: Bestiary, name: Str?) -> List<Encounter> {
   chosen
 }
 
+fn lost_output(cause: io.Error) -> Failure { failure(:lost_output, "output was lost: {cause}") }
+
 fn print(text: Str) {
-  io.with_stdout(add => add(text)) catch e { fail failure(:lost_output, "output was lost: {e}") }
+  io.with_stdout(add => add(text)) catch e { fail lost_output(e) }
 }
 
 // Encounters are fought side by side, so that no core waits for another. But a long report should
@@ -122,8 +124,13 @@ fn report_on(book: Bestiary, encounter: Encounter, plan: Plan, no_combos: Bool) 
 
 fn print_replay(book: Bestiary, name: Str, options: Replay) {
   matchup = Matchup(book, choose(book, name)[0])
-  (events, ending) = plain.replay(matchup, Dice(options.seed, options.battle))
-  print(story.tell(matchup, events, ending))
+  (names, dice) = (story.labels(matchup), Dice(options.seed, options.battle))
+  io.with_stdout(add => {
+    ending = plain.replay(matchup, dice, events => add(story.tell(matchup, names, events)))
+    add(story.tell_ending(names, ending))
+  }) catch e {
+    fail lost_output(e)
+  }
 }
 
 fn complaint(difference: batch.Difference, encounter: Str) -> Text {

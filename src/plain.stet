@@ -55,13 +55,17 @@ pub fn fight(matchup: Matchup, dice: Dice) -> Ending {
   battle.ending(outcome)
 }
 
-pub fn replay(matchup: Matchup, dice: Dice) -> (List<Event>, Ending) {
+// Fights the same battle, and hands what happens to `tell`.
+pub fn replay<E>(matchup: Matchup, dice: Dice, tell: fn([Event]) fails E) -> Ending {
   require matchup.round_limit >= 1
-  claim is_fair_end(matchup, result.1.outcome, result.1.rounds, result.1.hp)
+  claim if succeeds {
+    is_fair_end(matchup, result.outcome, result.rounds, result.hp)
+  }
 
   var battle = Battle { ..Battle(matchup, dice), events: [] }
   outcome = battle.play()
-  (battle.events else [], battle.ending(outcome))
+  tell(battle.events else [])
+  battle.ending(outcome)
 }
 
 fn Battle.new(matchup: Matchup, dice: Dice) -> Battle {

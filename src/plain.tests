@@ -24,6 +24,21 @@ test "`and` and `or` only roll if they have to" {
   expect dice_after.map(dice => dice == dice_after[0]) == [true, true, true, false]
 }
 
+test "a replay hands over each round before the next begins, and ends as the fight does" (
+  seed: u64,
+) {
+  var rng = random.new(seed), rounds = 0
+  book = parse.bestiary(random_rules.file(edit rng))
+  matchup = Matchup(book, book.encounters[0])
+  ending = replay(matchup, Dice(seed, 1), events => {
+    begun = events.count(event => event is :round(_))
+    expect begun <= 1
+    rounds += begun
+  })
+
+  expect ending == fight(matchup, Dice(seed, 1)) and rounds == ending.rounds
+}
+
 // A range that's 1 too narrow seldom costs a bit, so comparing the engines would seldom show it.
 test "no hit points, effect or cooldown outgrow the room that the vector engine has for them" (
   seed: u64,

@@ -15,7 +15,7 @@ pub type Event =
   | loses(Seat, EffectId)
 
 // Fighters who share a name are numbered, as in rat#2.
-fn labels(matchup: Matchup) -> List<Text> {
+pub fn labels(matchup: Matchup) -> List<Text> {
   var seen = Map<Text, Int>()
   matchup.fighters.map(fighter => {
     seen.increment(fighter.name)
@@ -52,8 +52,8 @@ fn Event.phrase(self, matchup: Matchup, names: [Text]) -> Text {
   }
 }
 
-pub fn tell(matchup: Matchup, events: [Event], ending: Ending) -> Text {
-  names = labels(matchup)
+// The events have to be those of whole turns.
+pub fn tell(matchup: Matchup, names: [Text], events: [Event]) -> Text {
   var story = "", at = 0
   while at < events.size {
     cause = events[at]
@@ -72,6 +72,10 @@ pub fn tell(matchup: Matchup, events: [Event], ending: Ending) -> Text {
     story.add("\n")
   }
 
+  story
+}
+
+pub fn tell_ending(names: [Text], ending: Ending) -> Text {
   result = match ending.outcome {
     :heroes_win => "The heroes win"
     :monsters_win => "The monsters win"
@@ -79,5 +83,5 @@ pub fn tell(matchup: Matchup, events: [Event], ending: Ending) -> Text {
   }
 
   hp = List.filled_by(names.size, seat => "{names[seat]} {ending.hp[seat]}").join(", ")
-  story + "{result} after {ending.rounds.with_noun("round")}. Hit points: {hp}.\n"
+  "{result} after {ending.rounds.with_noun("round")}. Hit points: {hp}.\n"
 }
