@@ -39,6 +39,5 @@
 - A worth's margin is the sum of its two rates' margins, which errs on the wide side. Rates within
   0.1% of never or always count as 0.1% or 99.9% on the S-curve.
 - Only the first mistake in a file is reported, and a file with no encounters is a mistake.
-- `replay` holds its whole story in memory, at a few hundred bytes a round or more.
 - `report` prints its encounters in groups, when a whole group is done. That's 40 at a time at 100,000
   battles, and one at a time above 2 million.

@@ -51,11 +51,11 @@ pub fn fight(matchup: Matchup, dice: Dice) -> Ending {
   claim is_fair_end(matchup, result.outcome, result.rounds, result.hp)
 
   var battle = Battle(matchup, dice)
-  outcome = battle.play()
+  outcome = battle.play(_ => {})
   battle.ending(outcome)
 }
 
-// Fights the same battle, and hands what happens to `tell`.
+// Fights the same battle, and hands what happens to `tell`, a turn at a time.
 pub fn replay<E>(matchup: Matchup, dice: Dice, tell: fn([Event]) fails E) -> Ending {
   require matchup.round_limit >= 1
   claim if succeeds {
@@ -63,8 +63,7 @@ pub fn replay<E>(matchup: Matchup, dice: Dice, tell: fn([Event]) fails E) -> End
   }
 
   var battle = Battle { ..Battle(matchup, dice), events: [] }
-  outcome = battle.play()
-  tell(battle.events else [])
+  outcome = battle.play(tell)
   battle.ending(outcome)
 }
 
@@ -83,9 +82,11 @@ fn Battle.note(edit self, event: Event) {
   if edit @events is some(events) { events.push(event) }
 }
 
-fn Battle.play(edit self) -> Outcome {
+fn Battle.play<E>(edit self, tell: fn([Event]) fails E) -> Outcome {
   proved require @round < @matchup.round_limit
-  claim is_fair_end(old @matchup, result, @round, @bodies.map(body => body.hp))
+  claim if succeeds {
+    is_fair_end(old @matchup, result, @round, @bodies.map(body => body.hp))
+  }
 
   first = @roll_initiative()
   @note(:initiative(first))
@@ -103,6 +104,11 @@ fn Battle.play(edit self) -> Outcome {
       invariant _done == 0 or @is_undecided()
 
       if @is_standing(seat) { @take_turn(seat) }
+      if edit @events is some(events) {
+        tell(events)
+        events.clear()
+      }
+
       match (@standing(:heroes) > 0, @standing(:monsters) > 0) {
         (true, true) => {}
         (true, false) => return :heroes_win

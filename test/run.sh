@@ -42,5 +42,12 @@ expect_text out 'Round 2'
 expect_exit 2 "$PROGRAM" replay missing duel
 expect_text err 'no such file or folder'
 
+if [ -w /dev/full ]; then
+  for command in 'replay endless.rules wait' 'report duel.rules' 'verify duel.rules -n 1'; do
+    expect_exit 3 sh -c 'timeout 20 "$0" $1 > /dev/full' "$PROGRAM" "$command"
+    expect_text err 'output was lost'
+  done
+fi
+
 expect_exit 0 "$PROGRAM" --help
 expect_text out usage
