@@ -22,4 +22,8 @@ test "a mistake is shown in its line" {
   expect explained("a → b").starts_with("bog.rules:1:3: the character U+2192 means nothing")
 }
 
+test "the mark allows for letters that are two columns wide" {
+  expect explained("hero 巨人 !").lines()[1..] == ["  hero 巨人 !", "            ^"]
+}
+
 test "any text gives tokens or a mistake" (source: Text) { expect explained(source) != "" }
