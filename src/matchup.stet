@@ -28,7 +28,9 @@ pub fn Matchup.side_of(self, seat: Seat) -> Side {
 }
 
 pub fn Matchup.seats(self, side: Side) -> List<Seat> {
-  claim every seat: Seat { result.has(seat) == (seat < @fighters.size and @side_of(seat) == side) }
+  claim every seat: Seat {
+    result.has(seat) == (seat < @fighters.size and @side_of(seat) == side)
+  }
 
   List.filled_by(@fighters.size, seat => Seat(seat)).filter(seat => @side_of(seat) == side)
 }

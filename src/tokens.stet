@@ -133,6 +133,6 @@ pub fn Mistake.explain(self, file_name: Str, source: Str) -> Text {
   before = later else earlier
   (after, _) = source[@offset..].cut('\n')
   line = "{before}{after.trim_end()}".replace("\t", " ")
-  mark = " ".repeat(before.char_count()) + "^"
+  mark = " ".repeat(unicode.display_width(before.replace("\t", " "))) + "^"
   "{file_name}:{place.line}:{place.column}: {@message}\n  {line}\n  {mark}"
 }
