@@ -74,6 +74,15 @@ pub simd fn gather(edit rows: [Row], out: Place, masks: Place, column: Column, s
     }
   }
 
+  // An effect's column only spans those who could have it, so any other target has to read as off.
+  claim every lane: Lane {
+    every i in 0..size {
+      if every fighter in 0..column.fighters { not bit_at(old rows, masks + fighter, lane) } {
+        not bit_at(rows, out + i, lane)
+      }
+    }
+  }
+
   sized(size, n => gather_sized(edit rows, out, masks, column, n))
 }
 
