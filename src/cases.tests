@@ -65,6 +65,15 @@ pub fn tactics() -> List<Case> {
       50, 100, 4,
     ]),
     duel("target every ally; damage target allies + 10 * enemies", "2 post", 1, [29, 100, 100]),
+    // The imp picks itself, and is only counted out once when it falls.
+    duel(
+      "when 1 > 2",
+      "post, imp",
+      1,
+      [50, 99, 0],
+      `monster imp { hp 5; abilities burst }; ability burst { target weakest ally; `
+        + `damage target 5; if allies == 1 { let witness = d6 } }`,
+    ),
     duel(first + "uses 2; damage target 10", "post", 5, [50, 77]),
     duel(first + "cooldown 2; damage target 10", "post", 7, [50, 66]),
     duel(first + "when round == 2 or round >= 4; damage target 10", "post", 4, [50, 78]),
@@ -141,6 +150,16 @@ pub fn effects() -> List<Case> {
       2,
       [50, 82],
       `effect oil { weak fire; power -3 }`,
+    ),
+    // Each effect brings on the next.
+    duel(
+      once + "apply itch to target for 1",
+      "post",
+      1,
+      [50, 90],
+      `effect itch { each turn { apply rash to self for 1 } }; `
+        + `effect rash { each turn { apply burn to self for 1 } }; `
+        + burn,
     ),
     // A fighter's own `each turn` comes before its effects'.
     duel(

@@ -34,6 +34,24 @@ test "a replay tells the battle" with scenarios {
   })
 }
 
+test "a replay tells the report's battle of that number and seed" with scenarios {
+  with_tool(() => {
+    write_file(
+      "toss.rules",
+      `ability kill { target first enemy; damage target 1 }; `
+        + `hero ann { hp 1; abilities kill }; encounter toss { ann vs ann }`,
+    )
+
+    var wins = 0
+    for battle in 1..=12 {
+      told = run_command("replay toss.rules toss --seed 7 --battle {battle}").stdout
+      wins += Int(told.contains("The heroes win"))
+      reported = run_command("report toss.rules --seed 7 -n {battle} --no-combos").stdout
+      expect reported.lines()[4].contains(" {rates.percent(F64(wins) / F64(battle))} ")
+    }
+  })
+}
+
 test "a report covers each encounter" with scenarios {
   with_tool(() => {
     expect run_command("report cellar.rules -n 100 --no-combos").stdout.lines() == [

@@ -19,6 +19,21 @@ test "a planted combination is found, on either side" {
   expect studied(0, :monsters).worths.is_empty()
 }
 
+test "the pair that gains the most comes first" {
+  // The spark always needs oil, and half the time it needs a fan too.
+  kit = parse.bestiary(
+    `effect oiled {}; effect fanned {}; monster door { hp 1 }; `
+      + `ability fan { uses 1; apply fanned to self for 9 }; `
+      + `ability oil { uses 1; apply oiled to self for 9 }; `
+      + `ability spark { target first enemy; uses 1; `
+      + `if self has oiled and (self has fanned or d2 == 1) { damage target 1 } }; `
+      + `hero ann { hp 1; abilities fan, oil, spark }; encounter e { ann vs door; rounds 3 }`
+  )
+  plan = Plan { seed: 1, battles: 2000, threshold: 0.1 }
+  flagged = of(Matchup(kit, kit.encounters[0]), :heroes, Rate(2000, 2000), plan).flagged
+  expect flagged.size == 3 and (flagged[0].first, flagged[0].second) == (1, 2)
+}
+
 test "two unrelated boosts aren't flagged, though their gains more than add up" {
   study = studied(1, :heroes)
   [one, other] = study.worths else panic("a basic ability is never taken away")
