@@ -39,5 +39,7 @@
 - A worth's margin is the sum of its two rates' margins, which errs on the wide side. Rates within
   0.1% of never or always count as 0.1% or 99.9% on the S-curve.
 - Only the first mistake in a file is reported, and a file with no encounters is a mistake.
+- A file that isn't UTF-8 counts as one that can't be read, so its message has no line number.
+- `verify` fights each encounter as it's written, and not with abilities taken away as `report` does.
 - `report` prints its encounters in groups, when a whole group is done. That's 40 at a time at 100,000
   battles, and one at a time above 2 million.
