@@ -1,16 +1,7 @@
 # Notes
 
 ## Open questions
-- SPEC.md doesn't say what "much better together than their parts suggest" is. Here a combination
-  is a pair of abilities on one side, and it's flagged when it wins 10 points more often than its
-  parts suggest. README.md has the arithmetic. Three abilities that need each other show up as pairs.
-- Should a pair be flagged when its side hardly ever wins with neither? Win rates can't then tell a
-  real combination from two unrelated boosts. Here it's flagged, with a warning. Leaving it out would
-  end those false alarms, but would hide real pairs, such as the campaign's wail + drain.
-- SPEC.md says that an ability whose condition is false changes nothing. A condition that rolled
-  dice would change the battle's later rolls, so the language refuses dice in a `when`.
-- SPEC.md says that finished battles sit idle. Here they do until half of their batch has ended, and
-  then the others are regrouped into full batches. I read that as allowed, and it changes no result.
+None.
 
 ## Rules that must always hold
 1. A battle ends exactly as it would if it were fought alone, by the plain interpreter, whichever
@@ -22,8 +13,19 @@
 6. Luck, or two abilities that are each just good, isn't reported as a combination. Where the win
    rates can't tell, the report says so.
 7. A mistake in my file gets a message that says where it is, and never a crash or a report.
+8. Each row and each pair of a sweep is exactly what `report` gives for the file edited by hand to
+   that setting, whatever else is swept beside it. My file is never changed.
+9. If any setting of a sweep would be refused as a file, no battle is fought.
 
 ## Other rules that a user would notice
+- A combination is a pair of abilities on one side. It's flagged when it wins more often than its
+  parts suggest by the threshold, 10 points by default. README.md has the arithmetic. Three abilities
+  that need each other show up as pairs.
+- A pair is flagged even if its side hardly ever wins with neither, and then it has a warning that
+  two unrelated boosts could look the same.
+- A `when` can't roll dice, since a false condition would then change the battle's later rolls.
+- Finished battles sit idle until half of their batch has ended, and then the others are regrouped
+  into full batches. That changes no result.
 - Battle N of a seed starts with the same dice in every encounter and with any abilities taken away.
   So adding or reordering encounters changes no other encounter's results.
 - Damage or healing below 0 counts as 0, healing stops at `hp`, and an effect for less than 1 turn
@@ -43,3 +45,12 @@
 - `verify` fights each encounter as it's written, and not with abilities taken away as `report` does.
 - `report` prints its encounters in groups, when a whole group is done. That's 40 at a time at 100,000
   battles, and one at a time above 2 million.
+- `sweep` prints nothing until every setting is fought. Its values are written without commas.
+- A sweep's value may have a `+`. One that's listed twice counts once toward the 1,000 settings. A
+  number that doesn't fit in 64 bits counts as malformed.
+- A count below 0 is a refused setting. A cooldown below 0 is allowed, as it is in a file.
+- Any of the file's effects can be swept, even one that nobody in the encounter applies.
+- A fighter's `count` is that of its own entry in the `vs` line, and leaves any party's alone.
+- A refused setting's place is in the file as it's written. `sweep` looks for a mistake in the file,
+  then at the encounter, each knob in turn, the number of settings, and each setting in turn.
+- In a sweep, two gains tie if they differ only by floating-point error, as 60% - 50% and 80% - 70% do.
