@@ -111,12 +111,20 @@ pub data Fighter {
   abilities: List<AbilityId> = [],  // The fighter uses the first that it can.
 }
 
-pub data Encounter {
-  name: Text,
-  heroes: List<FighterId>,
-  monsters: List<FighterId>,
-  round_limit: Int,
+// A fighter or a party on a `vs` line, as in `2 patrol`. A fighter is its own only member.
+pub data Group { name: Text, count: Int, members: List<FighterId> }
+
+// Returns a side's fighters, in the order that they act.
+pub fn lineup(groups: [Group]) -> List<FighterId> {
+  var fighters = List<FighterId>()
+  for group in groups {
+    for _ in 0..group.count { fighters.extend(group.members) }
+  }
+
+  fighters
 }
+
+pub data Encounter { name: Text, heroes: List<Group>, monsters: List<Group>, round_limit: Int }
 
 pub data Bestiary {
   kinds: List<Text> = [],

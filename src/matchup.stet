@@ -1,5 +1,5 @@
 // Who fights whom, and how a battle ended. This is all that the two engines have in common.
-import ./bestiary { Bestiary, EffectId, Encounter, Fighter, Team }
+import ./bestiary { Bestiary, EffectId, Encounter, Fighter, Team, lineup }
 import ./dice { Dice }
 
 pub type Side = heroes | monsters
@@ -15,8 +15,9 @@ pub data Matchup {
 }
 
 pub fn Matchup.new(book: Bestiary, encounter: Encounter) -> Matchup {
-  fighters = (encounter.heroes + encounter.monsters).map(id => book.fighters[id])
-  Matchup { book, fighters, hero_count: encounter.heroes.size, round_limit: encounter.round_limit }
+  heroes = lineup(encounter.heroes)
+  fighters = (heroes + lineup(encounter.monsters)).map(id => book.fighters[id])
+  Matchup { book, fighters, hero_count: heroes.size, round_limit: encounter.round_limit }
 }
 
 pub fn Side.other(self) -> Side {

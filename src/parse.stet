@@ -1,7 +1,8 @@
 // Parses a whole rule file.
 import ./actions { end_line, has_line }
 import ./bestiary {
-  Ability, Aim, Bestiary, Effect, Encounter, Fighter, FighterId, Pick, Team, Traits, max_side,
+  Ability, Aim, Bestiary, Effect, Encounter, Fighter, FighterId, Group, Pick, Team, Traits, lineup,
+  max_side,
 }
 import ./formulas { Scope }
 import ./names { Names }
@@ -57,8 +58,8 @@ fn Parser.file(edit self) -> Bestiary {
   for draft in drafts {
     book.encounters.push(Encounter {
       name: draft.name,
-      heroes: lineup(draft.heroes, parties),
-      monsters: lineup(draft.monsters, parties),
+      heroes: side(draft.heroes, parties),
+      monsters: side(draft.monsters, parties),
       round_limit: draft.round_limit,
     })
   }
@@ -227,21 +228,22 @@ fn Parser.encounter(edit self, name: Token) -> Draft {
   Draft { name: name.text, heroes, monsters, round_limit }
 }
 
-fn lineup(entries: [Entry], parties: [List<Entry>]) -> List<FighterId> {
-  var fighters = List<FighterId>()
+fn side(entries: [Entry], parties: [List<Entry>]) -> List<Group> {
+  var groups = List<Group>(), fighters = 0
   for entry in entries {
     members: List<FighterId> = if entry.is_party {
-      lineup(parties[entry.id], [])
+      lineup(side(parties[entry.id], []))
     } else {
       [entry.id]
     }
 
-    if fighters.size + entry.count * members.size > max_side {
+    fighters += entry.count * members.size
+    if fighters > max_side {
       fail entry.name.mistake("a side can have at most {max_side} fighters")
     }
 
-    for _ in 0..entry.count { fighters.extend(members) }
+    groups.push(Group { name: entry.name.text, count: entry.count, members })
   }
 
-  fighters
+  groups
 }

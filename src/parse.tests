@@ -30,9 +30,18 @@ test "declarations come in any order" {
     each_turn: [:heal(:actor, :literal(5))],
   }
 
-  expect book.encounters == [
-    Encounter { name: "ford", heroes: [0, 0], monsters: [1, 2, 2], round_limit: 30 },
-    Encounter { name: "brawl", heroes: [2], monsters: [0, 0, 0, 0], round_limit: 7 },
+  fights = book.encounters.map(
+    fight => (fight.name, lineup(fight.heroes), lineup(fight.monsters), fight.round_limit)
+  )
+  expect fights == [("ford", [0, 0], [1, 2, 2], 30), ("brawl", [2], [0, 0, 0, 0], 7)]
+}
+
+test "an encounter keeps the entries of its `vs` line" {
+  ford = bestiary(sample).encounters[0]
+  expect ford.heroes == [Group { name: "pair", count: 1, members: [0, 0] }]
+  expect ford.monsters == [
+    Group { name: "troll", count: 1, members: [1] },
+    Group { name: "rat", count: 2, members: [2] },
   ]
 }
 
