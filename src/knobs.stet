@@ -1,0 +1,167 @@
+// The numbers of a file that a sweep can change, and what the file says once they're changed.
+import ./bestiary {
+  AbilityId, Bestiary, EffectId, Encounter, FighterId, Group, Traits, lineup, max_number, max_side,
+}
+import ./grid { Setting }
+import ./matchup { Side }
+import ./ranges
+
+// `offset` is the place in the file that it's about, if there is one.
+pub data Refusal { reason: Text, offset: Size? = none }
+
+// Puts the knob or the setting that's refused before the reason.
+pub fn Refusal.about(self, subject: Str) -> Refusal {
+  Refusal { ..self, reason: "{subject}: {@reason}" }
+}
+
+type Bonus = armor | attack | power
+
+type Field =
+  | hp(FighterId)
+  | initiative(FighterId)
+  | fighter_bonus(FighterId, Bonus)
+  | effect_bonus(EffectId, Bonus)
+  | uses(AbilityId)
+  | cooldown(AbilityId)
+  | count(Side, group: Size)
+
+pub type Knob { pub readonly name: Text, field: Field, pub readonly values: List<Int> }
+
+// A file and the encounter that's swept. A count changes only this copy of the encounter.
+pub data Fight { book: Bestiary, encounter: Encounter }
+
+// Reads arguments such as `troll.hp=50..120:30`.
+pub fn Fight.knobs(self, arguments: [Text]) -> List<Knob> {
+  var knobs = List<Knob>()
+  for argument in arguments {
+    knob = @knob(argument) catch refusal { fail refusal.about(argument) }
+    if knobs.any(earlier => earlier.field == knob.field) {
+      fail Refusal { reason: "{knob.name} is given twice" }
+    }
+
+    knobs.push(knob)
+  }
+
+  knobs
+}
+
+fn Fight.knob(self, argument: Str) -> Knob {
+  shapeless = Refusal { reason: "expected NAME.FIELD=VALUES, as in troll.hp=50..120:10" }
+  (name, some(list)) = argument.cut('=') else fail shapeless
+  (owner, some(word)) = name.cut('.') else fail shapeless
+  field = if word == "count" { @count_of(owner) } else { @line_of(owner, word) }
+  values = grid.values(list) catch problem { fail Refusal { reason: problem.message } }
+  Knob { name, field, values }
+}
+
+fn Fight.count_of(self, owner: Str) -> Field {
+  var found = List<Field>()
+  for at, group in @encounter.heroes {
+    if group.name == owner { found.push(:count(:heroes, at)) }
+  }
+
+  for at, group in @encounter.monsters {
+    if group.name == owner { found.push(:count(:monsters, at)) }
+  }
+
+  if found is [only] { return only }
+  fail Refusal {
+    reason: "the `vs` line of {@encounter.name} has to name `{owner}` once, not {found.size} times",
+  }
+}
+
+fn Fight.line_of(self, owner: Str, word: Str) -> Field {
+  cast = lineup(@encounter.heroes) + lineup(@encounter.monsters)
+  if @book.fighters.find_where(fighter => fighter.name == owner) is some(id) {
+    if not cast.has(id) {
+      fail Refusal { reason: "`{owner}` isn't in {@encounter.name}" }
+    }
+
+    if word == "hp" { return :hp(id) }
+    if word == "initiative" { return :initiative(id) }
+    if Bonus.from_name(word) is some(bonus) { return :fighter_bonus(id, bonus) }
+    fail Refusal { reason: "a fighter's knobs are hp, armor, attack, power, initiative and count" }
+  }
+
+  if @book.effects.find_where(effect => effect.name == owner) is some(id) {
+    if Bonus.from_name(word) is some(bonus) { return :effect_bonus(id, bonus) }
+    fail Refusal { reason: "an effect's knobs are armor, attack and power" }
+  }
+
+  if @book.abilities.find_where(ability => ability.name == owner) is some(id) {
+    if not cast.any(fighter => @book.fighters[fighter].abilities.has(id)) {
+      fail Refusal { reason: "nobody in {@encounter.name} has `{owner}`" }
+    }
+
+    if word == "uses" { return :uses(id) }
+    if word == "cooldown" { return :cooldown(id) }
+    fail Refusal { reason: "an ability's knobs are uses and cooldown" }
+  }
+
+  fail Refusal { reason: "no fighter, effect or ability is named `{owner}`" }
+}
+
+// Returns what the parser would make of the file edited to this setting, and fails where it would.
+// One knob can make up for another, so the sides and the formulas are checked once all are set.
+pub fn Fight.edited(self, knobs: [Knob], setting: Setting) -> Fight {
+  require setting.size == knobs.size
+
+  var fight = copy self
+  for at, knob in knobs {
+    knob.check(setting[at])
+    fight.set(knob.field, setting[at])
+  }
+
+  check_side(fight.encounter.heroes)
+  check_side(fight.encounter.monsters)
+  ranges.check(fight.book) catch mistake {
+    fail Refusal { reason: mistake.message, offset: mistake.offset }
+  }
+
+  fight
+}
+
+fn Knob.check(self, value: Int) {
+  least = match @field {
+    :hp(_) | :uses(_) => 1
+    :count(_, _) => 0
+    :initiative(_) | :fighter_bonus(_, _) | :effect_bonus(_, _) | :cooldown(_) => -max_number
+  }
+
+  if value < least {
+    fail Refusal { reason: "{@name} has to be at least {least.with_commas()}" }
+  }
+
+  if value > max_number {
+    fail Refusal { reason: "a number can be at most {max_number.with_commas()}" }
+  }
+}
+
+fn check_side(groups: [Group]) {
+  fighters = groups.sum(group => group.count * group.members.size)
+  if fighters < 1 { fail Refusal { reason: "a side can't be empty" } }
+  if fighters > max_side {
+    fail Refusal { reason: "a side can have at most {max_side} fighters" }
+  }
+}
+
+fn Fight.set(edit self, field: Field, value: Int) {
+  match field {
+    :hp(id) => @book.fighters[id].max_hp = value
+    :initiative(id) => @book.fighters[id].initiative = value
+    :fighter_bonus(id, bonus) => set_bonus(edit @book.fighters[id].traits, bonus, value)
+    :effect_bonus(id, bonus) => set_bonus(edit @book.effects[id].traits, bonus, value)
+    :uses(id) => @book.abilities[id].uses = value
+    :cooldown(id) => @book.abilities[id].cooldown = :literal(value)
+    :count(:heroes, at) => @encounter.heroes[at].count = value
+    :count(:monsters, at) => @encounter.monsters[at].count = value
+  }
+}
+
+fn set_bonus(edit traits: Traits, bonus: Bonus, value: Int) {
+  match bonus {
+    :armor => traits.armor = value
+    :attack => traits.attack = value
+    :power => traits.power = value
+  }
+}
