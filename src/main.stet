@@ -6,6 +6,7 @@ import ./batch
 import ./bestiary { Bestiary, Encounter }
 import ./compiler
 import ./dice { Dice }
+import ./knobs { Fight }
 import ./matchup { Matchup, Side }
 import ./parse
 import ./plain
@@ -13,16 +14,28 @@ import ./rates { Rate }
 import ./report
 import ./story
 import ./study { Plan }
+import ./sweep
 import ./tally
+import ./tokens { Mistake }
 
 // Plays out battles between the heroes and monsters of a rule file.
 type Command =
   | report(file: cli.File, Report)  // report win rates and overpowered pairs
+  // try values, as in troll.hp=50..90:10
+  | sweep(file: cli.File, encounter: Text, knobs: Knobs, Sweep)
   | replay(file: cli.File, encounter: Text, Replay)  // tell one battle blow by blow
   | verify(file: cli.File, Verify)  // check the vector engine against the plain interpreter
 
 data Report {
   encounter: Text?,            // report only this encounter
+  battles: Positive = 10_000,  // how many battles to fight in each matchup
+  seed: u64 = 1,               // what the dice start from
+  threshold: Points = 10,      // flag a pair that beats its parts by N points
+  no_combos: Bool,             // report only the win rates
+}
+
+data Sweep {
+  want: Points = 50,           // look for the setting where the heroes win N% of the battles
   battles: Positive = 10_000,  // how many battles to fight in each matchup
   seed: u64 = 1,               // what the dice start from
   threshold: Points = 10,      // flag a pair that beats its parts by N points
@@ -41,6 +54,7 @@ data Verify {
 
 type Positive = Int where it >= 1
 type Points = Int where 0 <= it <= 100
+type Knobs = List<Text> where it.size > 0
 
 Command is cli.Cli
 
@@ -48,6 +62,7 @@ Report is cli.Cli {
   encounter as "-e --encounter NAME", battles as "-n --battles"
 }
 
+Sweep is cli.Cli { battles as "-n --battles" }
 Replay is cli.Cli
 Verify is cli.Cli { battles as "-n --battles" }
 
@@ -64,13 +79,18 @@ fn failure(trouble: Trouble, message: Str) -> Failure {
   Failure { trouble, message: "balance: {message}" }
 }
 
-fn load(file: cli.File) -> Bestiary {
+fn read_source(file: cli.File) -> Text {
   contents = io.read_text(file.path()) catch e { fail failure(:usage, "{e}") }
-  source = contents.trim_prefix("\u{feff}")
+  contents.trim_prefix("\u{feff}")
+}
+
+fn parsed(file: cli.File, source: Str) -> Bestiary {
   parse.bestiary(source) catch mistake {
     fail Failure { trouble: :mistake, message: mistake.explain(file.text(), source) }
   }
 }
+
+fn load(file: cli.File) -> Bestiary { parsed(file, read_source(file)) }
 
 // Returns the encounter with this name, or all of them if there's no name.
 fn choose(book: Bestiary, name: Str?) -> List<Encounter> {
@@ -95,13 +115,12 @@ fn print(text: Str) {
 // be printed as it goes, so their own matchups only add up to this many battles at a time.
 const battles_at_once = 4_000_000
 
-fn print_report(book: Bestiary, options: Report) {
-  plan = Plan {
-    seed: options.seed,
-    battles: options.battles,
-    threshold: F64(options.threshold) / 100.0,
-  }
+fn plan_of(seed: u64, battles: Positive, threshold: Points) -> Plan {
+  Plan { seed, battles, threshold: F64(threshold) / 100.0 }
+}
 
+fn print_report(book: Bestiary, options: Report) {
+  plan = plan_of(options.seed, options.battles, options.threshold)
   var separator = ""
   for group in choose(book, options.encounter).chunks(max(battles_at_once / plan.battles, 1)) {
     reports = parallel.map(group, encounter => report_on(book, encounter, plan, options.no_combos))
@@ -120,6 +139,23 @@ fn report_on(book: Bestiary, encounter: Encounter, plan: Plan, no_combos: Bool) 
     side => study.of(matchup, side, Rate(full.wins(side), full.battles), plan),
   )
   summary + report.abilities(book, studies)
+}
+
+fn checked_sweep(file: cli.File, name: Str, arguments: [Text]) -> sweep.Sweep {
+  source = read_source(file)
+  book = parsed(file, source)
+  encounter = choose(book, name)[0]
+  sweep.Sweep(Fight { book, encounter }, arguments) catch refusal {
+    offset = refusal.offset else fail failure(:usage, refusal.reason)
+    mistake = Mistake { offset, message: refusal.reason }
+    fail Failure { trouble: :usage, message: mistake.explain(file.text(), source) }
+  }
+}
+
+fn print_sweep(swept: sweep.Sweep, options: Sweep) {
+  samples = swept.fight(plan_of(options.seed, options.battles, options.threshold))
+  print(report.sweep_table(swept, samples, options.battles))
+  print(report.sweep_closest(swept, samples, options.want))
 }
 
 fn print_replay(book: Bestiary, name: Str, options: Replay) {
@@ -157,6 +193,8 @@ fn verify(book: Bestiary, options: Verify) {
 fn run(command: Command) {
   match command {
     :report(file, options) => print_report(load(file), options)
+    :sweep(file, name, arguments, options) =>
+      print_sweep(checked_sweep(file, name, arguments), options)
     :replay(file, name, options) => print_replay(load(file), name, options)
     :verify(file, options) => verify(load(file), options)
   }

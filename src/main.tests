@@ -2,6 +2,7 @@
 import server/scenarios { CommandResult, run_command, start_command, write_file }
 
 const cellar: Str = embed "../test/rules/cellar.rules"
+const den: Str = embed "../test/rules/den.rules"
 const pairs: Str = embed "../test/rules/pairs.rules"
 const swamp: Str = embed "../examples/swamp.rules"
 
@@ -9,7 +10,7 @@ fn with_tool(scene: fn()) {
   scenarios.run(
     main,
     autostart: false,
-    files: [("cellar.rules", cellar), ("swamp.rules", swamp)],
+    files: [("cellar.rules", cellar), ("den.rules", den), ("swamp.rules", swamp)],
     scene,
   )
 }
@@ -116,6 +117,109 @@ test "a report admits that a hopeless fight can't tell a pair from two boosts" w
 
     write_file("close.rules", pairs)
     expect run_command("report close.rules -e burn -n 2000").stdout.ends_with("with neither.\n")
+  })
+}
+
+// Returns the lines of a sweep that has to succeed.
+fn swept(arguments: Str) -> List<Text> {
+  ran = run_command("sweep {arguments}")
+  expect ran.exit_code == 0 and ran.stderr == "" and ran.stdout.ends_with("\n")
+  ran.stdout.lines().map(line => "{line}")
+}
+
+test "a sweep has a row for each setting" with scenarios {
+  with_tool(() => {
+    arguments = "patrol.count=2,1,2 rat.count=0..1 dazed.attack=-6,0"
+    expect swept("den.rules den {arguments} -n 1000 --seed 7 --no-combos") == [
+      "den: 8 settings, 1,000 battles each",
+      "",
+      "  patrol.count  rat.count  dazed.attack  heroes win  margin   draw  a hero falls  rounds  verdict",
+      "             1          0            -6       25.3%    ±2.8  47.7%         54.1%    10.6  a fair fight",
+      "             1          0             0       51.5%    ±3.1  27.9%         43.8%     9.3  the heroes are favored",
+      "             1          1            -6       10.8%    ±2.1  44.9%         69.8%    10.2  the monsters are favored",
+      "             1          1             0       28.9%    ±2.9  34.3%         60.0%     9.9  a fair fight",
+      "             2          0            -6       99.4%    ±0.8   0.6%          7.9%     5.3  a pushover",
+      "             2          0             0      100.0%    ±0.4   0.0%          2.4%     3.8  a pushover",
+      "             2          1            -6       96.3%    ±1.4   3.6%         16.8%     6.6  a pushover",
+      "             2          1             0       99.9%    ±0.5   0.0%          5.5%     4.6  a pushover",
+      "",
+      "  Closest to 50%: patrol.count=1 rat.count=0 dazed.attack=0, where the heroes win 51.5%.",
+    ]
+  })
+}
+
+test "a tie for the closest goes to the earlier row" with scenarios {
+  with_tool(() => {
+    write_file(
+      "duel.rules",
+      `ability jab { basic; target first enemy; damage target 3 + self.power }; `
+        + `hero duelist { hp 6; initiative 30; abilities jab }; `
+        + `monster thug { hp 6; abilities jab }; `
+        + `encounter alley { duelist vs thug }`,
+    )
+    expect swept("duel.rules alley thug.hp=3..9:3 thug.power=0,3 -n 1 --no-combos") == [
+      "alley: 6 settings, 1 battle each",
+      "",
+      "  thug.hp  thug.power  heroes win  margin  draw  a hero falls  rounds  verdict",
+      "        3           0      100.0%   ±79.4  0.0%          0.0%     1.0  a pushover",
+      "        3           3      100.0%   ±79.4  0.0%          0.0%     1.0  a pushover",
+      "        6           0      100.0%   ±79.4  0.0%          0.0%     2.0  a pushover",
+      "        6           3        0.0%   ±79.4  0.0%        100.0%     1.0  a massacre",
+      "        9           0        0.0%   ±79.4  0.0%        100.0%     2.0  a massacre",
+      "        9           3        0.0%   ±79.4  0.0%        100.0%     1.0  a massacre",
+      "",
+      "  Closest to 50%: thug.hp=3 thug.power=0, where the heroes win 100.0%.",
+    ]
+  })
+}
+
+test "a sweep says when every setting is strictly above or below" with scenarios {
+  with_tool(() => {
+    for (hp, want, last) in [
+      (1, 99, "  Every setting is above 99%."),
+      (1, 100, "  Closest to 100%: rat.hp=1, where the heroes win 100.0%."),
+      (9000, 1, "  Every setting is below 1%."),
+      (9000, 0, "  Closest to 0%: rat.hp=9000, where the heroes win 0.0%."),
+    ] {
+      lines = swept("cellar.rules cellar rat.hp={hp} -n 10 --want {want} --no-combos")
+      expect lines[0] == "cellar: 1 setting, 10 battles each" and lines.last() == last
+    }
+  })
+}
+
+test "a sweep that's refused prints only why" with scenarios {
+  with_tool(() => {
+    for (arguments, why) in [
+      ("den ogre.count=0..1 rat.count=0..2", "ogre.count=0 rat.count=0: a side can't be empty"),
+      ("split rat.count=1..3", "rat.count=1..3: the `vs` line of split has to name `rat` once"),
+      ("attic rat.hp=1", "no encounter is named `attic`"),
+      ("den", "KNOB"),
+      ("den rat.hp=1 --want 101", "--want must be 0 to 100"),
+    ] {
+      ran = run_command("sweep den.rules {arguments} -n 100")
+      expect ran.exit_code == 2 and ran.stdout == "" and ran.stderr.contains(why)
+    }
+
+    // The knob would mend this mistake, but the file is judged as it's written.
+    write_file("dead.rules", den.replace("hp 5", "hp 0"))
+    expect run_command("sweep dead.rules den rat.hp=5").exit_code == 1
+  })
+}
+
+test "a setting that could overflow a formula is shown with its place" with scenarios {
+  with_tool(() => {
+    crush = `ability crush { basic; target first enemy; damage target self.hp * self.hp / 500 }`
+    write_file(
+      "crush.rules",
+      "{crush}\n"
+        + `hero knight { hp 40; abilities crush }; monster troll { hp 84; abilities crush }; `
+        + `encounter bridge { knight vs troll }`,
+    )
+    expect run_command("sweep crush.rules bridge troll.hp=84,40000,50000 -n 100") == CommandResult {
+      exit_code: 2,
+      stderr: "crush.rules:1:66: troll.hp=40000: this could reach 1,600,000,000,"
+        + " but numbers must stay within ±1,000,000,000\n  {crush}\n  {" ".repeat(65)}^\n",
+    }
   })
 }
 

@@ -1,9 +1,10 @@
-// Words the results of an encounter.
+// Words the results of an encounter, or of a sweep.
 import unicode
 import ./bestiary { Bestiary }
 import ./matchup { Matchup, Side }
 import ./rates { Rate, margin_text, percent }
 import ./study { Combination, Study }
+import ./sweep { Sample, Sweep }
 import ./tally { Tally }
 
 // Lists a side as the file would, as in "troll, 2 rat".
@@ -35,6 +36,8 @@ fn indented_table(rows: [List<Text>], alignments: [unicode.Align]) -> Text {
   unicode.format_table(rows, alignments).lines().map(line => "  {line}\n").join("")
 }
 
+fn mean_rounds(tally: Tally) -> Text { (F64(tally.rounds) / F64(tally.battles)).to_fixed(1) }
+
 pub fn summary(name: Str, matchup: Matchup, tally: Tally) -> Text {
   counts = [
     ("heroes win", tally.hero_wins),
@@ -48,10 +51,9 @@ pub fn summary(name: Str, matchup: Matchup, tally: Tally) -> Text {
     [label, percent(rate.value), margin_text(rate.margin())]
   })
 
-  mean_rounds = (F64(tally.rounds) / F64(tally.battles)).to_fixed(1)
   "{name}: {verdict(tally.hero_wins, tally.monster_wins, tally.draws)}\n"
     + "  {roster(matchup, :heroes)} vs {roster(matchup, :monsters)}\n"
-    + "  {tally.battles.with_noun("battle")}, lasting {mean_rounds} rounds on average"
+    + "  {tally.battles.with_noun("battle")}, lasting {mean_rounds(tally)} rounds on average"
     + " (the limit is {matchup.round_limit.with_commas()})\n\n"
     + indented_table(rows, [:left, :right, :right])
 }
@@ -103,5 +105,46 @@ pub fn abilities(book: Bestiary, studies: [Study]) -> Text {
   }
 
   if studies.all(study => study.flagged.is_empty()) { text += "\n  No combination stands out.\n" }
+  text
+}
+
+const sweep_columns: List<Text> = [
+  "heroes win", "margin", "draw", "a hero falls", "rounds", "verdict",
+]
+
+fn sweep_cells(tally: Tally) -> List<Text> {
+  wins = Rate(tally.hero_wins, tally.battles)
+  [
+    percent(wins.value),
+    margin_text(wins.margin()),
+    percent(Rate(tally.draws, tally.battles).value),
+    percent(Rate(tally.costly, tally.battles).value),
+    mean_rounds(tally),
+    verdict(tally.hero_wins, tally.monster_wins, tally.draws),
+  ]
+}
+
+pub fn sweep_table(swept: Sweep, samples: [Sample], battles: Int) -> Text {
+  heading = swept.knobs.map(knob => knob.name) + sweep_columns
+  var rows: List<List<Text>> = [heading]
+  for sample in samples {
+    rows.push(sample.setting.map(value => "{value}") + sweep_cells(sample.tally))
+  }
+
+  "{swept.written.encounter.name}: {samples.size.with_noun("setting")},"
+    + " {battles.with_noun("battle")} each\n\n"
+    + indented_table(rows, List.filled(heading.size - 1, unicode.Align.right))
+}
+
+pub fn sweep_closest(swept: Sweep, samples: [Sample], want: Int) -> Text {
+  best = samples[sweep.closest(samples, want)]
+  wins = percent(Rate(best.tally.hero_wins, best.tally.battles).value)
+  var text = "\n  Closest to {want}%: {swept.label(best.setting)}, where the heroes win {wins}.\n"
+  if samples.all(sample => sample.excess(want) > 0) {
+    text += "  Every setting is above {want}%.\n"
+  } else if samples.all(sample => sample.excess(want) < 0) {
+    text += "  Every setting is below {want}%.\n"
+  }
+
   text
 }
