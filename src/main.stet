@@ -134,11 +134,7 @@ fn report_on(book: Bestiary, encounter: Encounter, plan: Plan, no_combos: Bool) 
   full = tally.of(matchup, plan.seed, plan.battles)
   summary = report.summary(encounter.name, matchup, full)
   if no_combos { return summary }
-  studies = parallel.map(
-    Side.all,
-    side => study.of(matchup, side, Rate(full.wins(side), full.battles), plan),
-  )
-  summary + report.abilities(book, studies)
+  summary + report.abilities(book, study.of_each_side(matchup, full, plan))
 }
 
 fn checked_sweep(file: cli.File, name: Str, arguments: [Text]) -> sweep.Sweep {
@@ -153,9 +149,11 @@ fn checked_sweep(file: cli.File, name: Str, arguments: [Text]) -> sweep.Sweep {
 }
 
 fn print_sweep(swept: sweep.Sweep, options: Sweep) {
-  samples = swept.fight(plan_of(options.seed, options.battles, options.threshold))
+  plan = plan_of(options.seed, options.battles, options.threshold)
+  samples = swept.fight(plan, options.no_combos)
   print(report.sweep_table(swept, samples, options.battles))
   print(report.sweep_closest(swept, samples, options.want))
+  if not options.no_combos { print(report.sweep_pairs(swept, samples)) }
 }
 
 fn print_replay(book: Bestiary, name: Str, options: Replay) {

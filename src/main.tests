@@ -5,6 +5,7 @@ const cellar: Str = embed "../test/rules/cellar.rules"
 const den: Str = embed "../test/rules/den.rules"
 const pairs: Str = embed "../test/rules/pairs.rules"
 const swamp: Str = embed "../examples/swamp.rules"
+const trolls: Str = embed "../test/rules/trolls.rules"
 
 fn with_tool(scene: fn()) {
   scenarios.run(
@@ -157,7 +158,7 @@ test "a tie for the closest goes to the earlier row" with scenarios {
         + `monster thug { hp 6; abilities jab }; `
         + `encounter alley { duelist vs thug }`,
     )
-    expect swept("duel.rules alley thug.hp=3..9:3 thug.power=0,3 -n 1 --no-combos") == [
+    expect swept("duel.rules alley thug.hp=3..9:3 thug.power=0,3 -n 1") == [
       "alley: 6 settings, 1 battle each",
       "",
       "  thug.hp  thug.power  heroes win  margin  draw  a hero falls  rounds  verdict",
@@ -169,6 +170,8 @@ test "a tie for the closest goes to the earlier row" with scenarios {
       "        9           3        0.0%   ±79.4  0.0%        100.0%     1.0  a massacre",
       "",
       "  Closest to 50%: thug.hp=3 thug.power=0, where the heroes win 100.0%.",
+      "",
+      "  No combination stands out.",
     ]
   })
 }
@@ -184,6 +187,79 @@ test "a sweep says when every setting is strictly above or below" with scenarios
       lines = swept("cellar.rules cellar rat.hp={hp} -n 10 --want {want} --no-combos")
       expect lines[0] == "cellar: 1 setting, 10 battles each" and lines.last() == last
     }
+  })
+}
+
+test "a sweep finds a pair that shows at only one setting" with scenarios {
+  with_tool(() => {
+    write_file("trolls.rules", trolls)
+    expect swept("trolls.rules two troll.count=1..3 troll.hp=50..120:30 -n 500 --want 70") == [
+      "two: 9 settings, 500 battles each",
+      "",
+      "  troll.count  troll.hp  heroes win  margin  draw  a hero falls  rounds  verdict",
+      "            1        50       99.2%    ±1.3  0.0%         13.4%     2.2  a pushover",
+      "            1        80       94.4%    ±2.4  0.0%         18.6%     3.4  a pushover",
+      "            1       110       87.8%    ±3.2  0.0%         21.4%     4.3  the heroes are favored",
+      "            2        50       72.0%    ±4.1  0.0%         57.6%     5.2  the heroes are favored",
+      "            2        80       48.4%    ±4.4  0.0%         75.8%     7.4  a fair fight",
+      "            2       110       11.2%    ±3.1  0.0%         97.2%     9.0  the monsters are favored",
+      "            3        50       40.0%    ±4.4  0.0%         80.0%     5.5  a fair fight",
+      "            3        80        4.0%    ±2.1  0.0%         98.4%     5.2  a massacre",
+      "            3       110        0.0%    ±0.8  0.0%        100.0%     4.5  a massacre",
+      "",
+      "  Closest to 70%: troll.count=2 troll.hp=50, where the heroes win 72.0%.",
+      "",
+      "  OVERPOWERED? hold + execute: +31.4 points for the heroes",
+      "    They win 48.4% with both, where the parts suggest 17.0%:",
+      "    17.0% with just hold, 4.0% with just execute, 4.0% with neither.",
+      "    Flagged in 1 of 9 settings, and shown at troll.count=2 troll.hp=80.",
+    ]
+  })
+}
+
+test "a sweep shows a pair where it gains most" with scenarios {
+  with_tool(() => {
+    write_file("door.rules", pairs)
+    expect swept("door.rules burn door.hp=160,80..120:20 -n 2000") == [
+      "burn: 4 settings, 2,000 battles each",
+      "",
+      "  door.hp  heroes win  margin  draw  a hero falls  rounds  verdict",
+      "       80      100.0%    ±0.2  0.0%          0.0%     4.7  a pushover",
+      "      100      100.0%    ±0.2  0.0%          0.0%     5.6  a pushover",
+      "      120      100.0%    ±0.2  0.0%          0.0%     6.5  a pushover",
+      "      160       98.0%    ±0.8  2.0%          0.0%     8.3  a pushover",
+      "",
+      "  Closest to 50%: door.hp=160, where the heroes win 98.0%.",
+      "  Every setting is above 50%.",
+      "",
+      "  OVERPOWERED? oil + spark: +76.4 points for the heroes",
+      "    They win 100.0% with both, where the parts suggest 23.6%:",
+      "    23.6% with just oil, 23.6% with just spark, 23.6% with neither.",
+      "    Flagged in 3 of 4 settings, and shown at door.hp=120.",
+    ]
+    expect swept("door.rules burn door.hp=120,160 -n 2000 --threshold 80").last_items(2) == [
+      "    To tell, try the pair in a closer fight.",
+      "    Flagged in 1 of 2 settings, and shown at door.hp=160.",
+    ]
+  })
+}
+
+test "a sweep replaces a rolled cooldown, and adds a limit on uses" with scenarios {
+  with_tool(() => {
+    expect swept("den.rules den roar.cooldown=0..4:4 salve.uses=1,9 -n 1000 --want 90") == [
+      "den: 4 settings, 1,000 battles each",
+      "",
+      "  roar.cooldown  salve.uses  heroes win  margin   draw  a hero falls  rounds  verdict",
+      "              0           1       19.8%    ±2.6   0.5%         86.5%     7.7  the monsters are favored",
+      "              0           9        6.6%    ±1.8  58.8%         45.7%    10.4  a stalemate",
+      "              4           1       15.1%    ±2.4   1.6%         91.7%     7.2  the monsters are favored",
+      "              4           9        8.3%    ±1.9  25.3%         81.8%     8.6  the monsters are favored",
+      "",
+      "  Closest to 90%: roar.cooldown=0 salve.uses=1, where the heroes win 19.8%.",
+      "  Every setting is below 90%.",
+      "",
+      "  No combination stands out.",
+    ]
   })
 }
 

@@ -94,6 +94,8 @@ fn warning(book: Bestiary, side: Side, combination: Combination) -> Text {
     + if trial.is_off_the_curve() { doubt } else { "" }
 }
 
+const no_combination = "\n  No combination stands out.\n"
+
 pub fn abilities(book: Bestiary, studies: [Study]) -> Text {
   var text = ""
   for study in studies {
@@ -104,7 +106,7 @@ pub fn abilities(book: Bestiary, studies: [Study]) -> Text {
     for combination in study.flagged { text += "\n" + warning(book, study.side, combination) }
   }
 
-  if studies.all(study => study.flagged.is_empty()) { text += "\n  No combination stands out.\n" }
+  if studies.all(study => study.flagged.is_empty()) { text += no_combination }
   text
 }
 
@@ -147,4 +149,16 @@ pub fn sweep_closest(swept: Sweep, samples: [Sample], want: Int) -> Text {
   }
 
   text
+}
+
+pub fn sweep_pairs(swept: Sweep, samples: [Sample]) -> Text {
+  var text = ""
+  for finding in sweep.findings(samples) {
+    shown = finding.shown
+    text += "\n" + warning(swept.written.book, shown.side, shown.pair)
+    text += "    Flagged in {finding.settings.with_commas()} of {samples.size.with_noun("setting")},"
+      + " and shown at {swept.label(samples[shown.row].setting)}.\n"
+  }
+
+  if text.is_empty() { no_combination } else { text }
 }

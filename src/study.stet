@@ -4,7 +4,7 @@ import ./bestiary { AbilityId }
 import ./matchup { Matchup, Side }
 import ./rates { Rate }
 import ./synergy { Trial }
-import ./tally
+import ./tally { Tally }
 
 pub data Plan { seed: u64, battles: Int, threshold: F64 }
 
@@ -70,4 +70,9 @@ pub fn of(matchup: Matchup, side: Side, full: Rate, plan: Plan) -> Study {
     .filter_map(combination => combination)
   flagged.sort_by(combination => -combination.trial.gain())
   Study { side, full, worths: worths.sorted_by(worth => worth.without.value), flagged }
+}
+
+// `full` is how the matchup went with nothing taken away. The heroes' study comes first.
+pub fn of_each_side(matchup: Matchup, full: Tally, plan: Plan) -> List<Study> {
+  parallel.map(Side.all, side => of(matchup, side, Rate(full.wins(side), full.battles), plan))
 }

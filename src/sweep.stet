@@ -1,9 +1,10 @@
 // Fights an encounter at every setting of some knobs, and picks out what's worth showing.
 import parallel
+import ./bestiary { AbilityId }
 import ./grid { Setting }
 import ./knobs { Fight, Knob, Refusal }
-import ./matchup { Matchup }
-import ./study { Plan }
+import ./matchup { Matchup, Side }
+import ./study { Combination, Plan }
 import ./tally { Tally }
 
 // There's only a Sweep once all of its settings have been checked.
@@ -34,17 +35,22 @@ pub fn Sweep.label(self, setting: Setting) -> Text {
   List.filled_by(@knobs.size, at => "{@knobs[at].name}={setting[at]}").join(" ")
 }
 
-// How the battles went at one setting.
-pub data Sample { setting: Setting, tally: Tally }
+// How the battles went at one setting, and the pairs that `report` would flag there, in its order.
+pub data Sample { setting: Setting, tally: Tally, flagged: List<(Side, Combination)> = [] }
 
-pub fn Sweep.fight(self, plan: Plan) -> List<Sample> {
-  parallel.map(@settings, setting => @sample(setting, plan))
+pub fn Sweep.fight(self, plan: Plan, no_combos: Bool) -> List<Sample> {
+  parallel.map(@settings, setting => @sample(setting, plan, no_combos))
 }
 
-fn Sweep.sample(self, setting: Setting, plan: Plan) -> Sample {
+fn Sweep.sample(self, setting: Setting, plan: Plan, no_combos: Bool) -> Sample {
   // The file is edited again, since a large one shouldn't be kept a thousand times.
   fight = @written.edited(@knobs, setting) catch _ { panic("every setting has been checked") }
-  Sample { setting, tally: tally.of(Matchup(fight.book, fight.encounter), plan.seed, plan.battles) }
+  matchup = Matchup(fight.book, fight.encounter)
+  full = tally.of(matchup, plan.seed, plan.battles)
+  if no_combos { return Sample { setting, tally: full } }
+  studies = study.of_each_side(matchup, full, plan)
+  flagged = studies.flat_map(found => found.flagged.map(pair => (found.side, pair)))
+  Sample { setting, tally: full, flagged }
 }
 
 // Returns how far the heroes' win rate is above `want` percent. That's in points times battles, so
@@ -54,4 +60,45 @@ pub fn Sample.excess(self, want: Int) -> Int { 100 * @tally.hero_wins - want * @
 // Returns the position of the first sample that's closest to `want` percent.
 pub fn closest(samples: [Sample], want: Int) -> Size {
   samples.find_min_by(sample => sample.excess(want).abs()) else panic("a sweep has a setting")
+}
+
+// A pair as it was flagged in one row. `rank` is its position among that row's pairs.
+pub data Sighting { side: Side, pair: Combination, row: Size, rank: Size }
+
+// Leaving a fighter out can change which of the two abilities is named first.
+fn Sighting.identity(self) -> (Side, AbilityId, AbilityId) {
+  (@side, min(@pair.first, @pair.second), max(@pair.first, @pair.second))
+}
+
+fn Sighting.is_clearer_than(self, other: Sighting) -> Bool {
+  (own, rival) = (@pair.trial, other.pair.trial)
+  if own.is_off_the_curve() != rival.is_off_the_curve() { return rival.is_off_the_curve() }
+  own.gains_more_than(rival)
+}
+
+fn Sighting.is_listed_before(self, other: Sighting) -> Bool {
+  if @side != other.side { return @side is :heroes }
+  if @pair.trial.gains_more_than(other.pair.trial) { return true }
+  if other.pair.trial.gains_more_than(@pair.trial) { return false }
+  (@row, @rank) < (other.row, other.rank)
+}
+
+// `settings` is how many of them have the pair flagged for that side.
+pub data Finding { shown: Sighting, settings: Int }
+
+// Returns each side's flagged pairs, each once, in the order that they're listed.
+pub fn findings(samples: [Sample]) -> List<Finding> {
+  var by_pair = Map<(Side, AbilityId, AbilityId), Finding>()
+  for row, sample in samples {
+    for rank, (side, pair) in sample.flagged {
+      seen = Sighting { side, pair, row, rank }
+      edit finding = by_pair.get_or_insert(seen.identity(), Finding { shown: seen, settings: 0 })
+      finding.settings += 1
+      if seen.is_clearer_than(finding.shown) { finding.shown = seen }
+    }
+  }
+
+  var listed = by_pair.values()
+  listed.sort_with((one, other) => one.shown.is_listed_before(other.shown))
+  listed
 }

@@ -46,6 +46,8 @@ fn Trial.is_beyond_luck(self) -> Bool {
 // Rounding can leave a gain of exactly the threshold just short of it, as with 0.6 - 0.5.
 fn reaches(gain: F64, threshold: F64) -> Bool { gain >= threshold - 1e-12 }
 
+pub fn Trial.gains_more_than(self, other: Trial) -> Bool { not reaches(other.gain(), @gain()) }
+
 pub fn Trial.is_flagged(self, threshold: F64) -> Bool {
   reaches(@gain(), threshold) and @is_beyond_luck()
 }
