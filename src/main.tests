@@ -1,5 +1,7 @@
 // These tests run the real main on a simulated machine.
+import random
 import server/scenarios { CommandResult, run_command, start_command, write_file }
+import ./by_hand { pairs_in, subject_of }
 
 const cellar: Str = embed "../test/rules/cellar.rules"
 const den: Str = embed "../test/rules/den.rules"
@@ -295,6 +297,44 @@ test "a setting that could overflow a formula is shown with its place" with scen
       exit_code: 2,
       stderr: "crush.rules:1:66: troll.hp=40000: this could reach 1,600,000,000,"
         + " but numbers must stay within ±1,000,000,000\n  {crush}\n  {" ".repeat(65)}^\n",
+    }
+  })
+}
+
+test "a sweep says what report does of each file edited by hand" (seed: u64) with scenarios {
+  var rng = random.new(seed)
+  dials = by_hand.some_dials(edit rng)
+  options = "-n 200 --seed {seed} --threshold {rng.below(30)}"
+  with_tool(() => {
+    write_file("pool.rules", by_hand.edited_file(Map()))
+    arguments = dials.map(dial => "{dial.name}={dial.values.map(value => "{value}").join(",")}")
+    ran = run_command("sweep pool.rules pool {arguments.join(" ")} {options}")
+
+    var rows = List<Text>(), flags = List<(Text, Text)>()
+    for setting in by_hand.settings_of(dials) {
+      label = setting.map(((name, value)) => "{name}={value}").join(" ")
+      write_file("edited.rules", by_hand.edited_file(Map.of_pairs(setting)))
+      reported = run_command("report edited.rules {options}")
+      if reported.exit_code != 0 {
+        expect reported.exit_code == 1
+        expect ran.exit_code == 2 and ran.stdout == "" and ran.stderr.contains(" {label}: ")
+        return
+      }
+
+      values = setting.map(((_, value)) => "{value}").join(" ")
+      rows.push("{values} {by_hand.row_from(reported.stdout)}")
+      for pair in pairs_in(reported.stdout) { flags.push((pair, label)) }
+    }
+
+    expect ran.stdout.lines()[3..3 + rows.size].map(line => line.words().list().join(" ")) == rows
+
+    shown = pairs_in(ran.stdout)
+    expect shown.map(pair => subject_of(pair)).sorted()
+      == Set.of(flags.map(flag => subject_of(flag.0))).keys().sorted()
+    for paragraph in shown {
+      alike = flags.filter(flag => subject_of(flag.0) == subject_of(paragraph))
+      count = "Flagged in {alike.size} of {rows.size.with_noun("setting")}"
+      expect alike.any(((pair, label)) => paragraph == "{pair}\n    {count}, and shown at {label}.")
     }
   })
 }
