@@ -43,7 +43,8 @@ expect_exit 2 "$PROGRAM" replay missing duel
 expect_text err 'no such file or folder'
 
 if [ -w /dev/full ]; then
-  for command in 'replay endless.rules wait' 'report duel.rules' 'verify duel.rules -n 1'; do
+  for command in 'replay endless.rules wait' 'report duel.rules' 'verify duel.rules -n 1' \
+    'sweep duel.rules duel post.hp=1..3'; do
     expect_exit 3 sh -c 'timeout 20 "$0" $1 > /dev/full' "$PROGRAM" "$command"
     expect_text err 'output was lost'
   done
