@@ -29,6 +29,10 @@ fn item_values(item: Str) -> List<Int> {
 
 // Reads a comma list, and returns its values from low to high, each once.
 pub fn values(text: Str) -> List<Int> {
+  claim if succeeds {
+    every at in 1..result.size { result[at - 1] < result[at] }
+  }
+
   var found = List<Int>()
   for item in text.split(',') {
     found = (found + item_values(item)).sorted()
@@ -39,12 +43,24 @@ pub fn values(text: Str) -> List<Int> {
   found
 }
 
+spec fn product_of_sizes(choices: [List<Int>]) -> Int {
+  last = choices.last() else return 1
+  product_of_sizes(choices[..choices.size - 1]) * last.size
+}
+
 // Returns each way to take one value from every list, with the first list changing slowest.
 pub fn settings(choices: [List<Int>]) -> List<Setting> {
+  claim if succeeds {
+    result.size == product_of_sizes(choices) and result.size <= 1000
+  }
+
   var all: List<Setting> = [[]]
-  for choice in choices {
-    if all.size * choice.size > max_settings { fail Problem.too_many }
-    all = all.flat_map(start => choice.map(value => start + [value]))
+  for _done, choice in choices {
+    invariant all.size == product_of_sizes(choices[.._done]) and all.size <= 1000
+
+    count = all.size * choice.size
+    if count > max_settings { fail Problem.too_many }
+    all = List.filled_by(count, at => all[at / choice.size] + [choice[at % choice.size]])
   }
 
   all

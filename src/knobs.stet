@@ -105,9 +105,25 @@ fn Fight.line_of(self, owner: Str, word: Str) -> Field {
 // One knob can make up for another, so the sides and the formulas are checked once all are set.
 pub fn Fight.edited(self, knobs: [Knob], setting: Setting) -> Fight {
   require setting.size == knobs.size
+  claim if succeeds { 1 <= headcount(result.encounter.heroes) <= 100 }
+  claim if succeeds { 1 <= headcount(result.encounter.monsters) <= 100 }
+
+  // Each knob gets its own value whatever is swept beside it, and what isn't swept stays as
+  // written.
+  claim if succeeds and are_distinct(knobs) {
+    every at, knob in knobs { result.number_in(knob.field) == setting[at] }
+  }
+
+  claim if succeeds { result.differs_only_in(knobs, self) }
 
   var fight = copy self
   for at, knob in knobs {
+    invariant if are_distinct(knobs) {
+      every done in 0..at { fight.number_in(knobs[done].field) == setting[done] }
+    }
+
+    invariant fight.differs_only_in(knobs, self)
+
     knob.check(setting[at])
     fight.set(knob.field, setting[at])
   }
@@ -137,6 +153,8 @@ fn Knob.check(self, value: Int) {
   }
 }
 
+spec fn headcount(groups: [Group]) -> Int { groups.sum(group => group.count * group.members.size) }
+
 fn check_side(groups: [Group]) {
   fighters = groups.sum(group => group.count * group.members.size)
   if fighters < 1 { fail Refusal { reason: "a side can't be empty" } }
@@ -145,7 +163,52 @@ fn check_side(groups: [Group]) {
   }
 }
 
+spec fn bonus_in(traits: Traits, bonus: Bonus) -> Int {
+  match bonus {
+    :armor => traits.armor
+    :attack => traits.attack
+    :power => traits.power
+  }
+}
+
+// The number that the file has in this field, if it has a plain one.
+spec fn Fight.number_in(self, field: Field) -> Int? {
+  match field {
+    :hp(id) => @book.fighters.get(id)?.max_hp
+    :initiative(id) => @book.fighters.get(id)?.initiative
+    :fighter_bonus(id, bonus) => bonus_in((try @book.fighters.get(id)).traits, bonus)
+    :effect_bonus(id, bonus) => bonus_in((try @book.effects.get(id)).traits, bonus)
+    :uses(id) => (try @book.abilities.get(id)).uses
+    :cooldown(id) => if (try @book.abilities.get(id)).cooldown is some(:literal(turns)) {
+      turns
+    } else {
+      none
+    }
+    :count(:heroes, at) => @encounter.heroes.get(at)?.count
+    :count(:monsters, at) => @encounter.monsters.get(at)?.count
+  }
+}
+
+spec fn are_distinct(knobs: [Knob]) -> Bool {
+  every at, knob in knobs {
+    every earlier in 0..at { knobs[earlier].field != knob.field }
+  }
+}
+
+spec fn Fight.differs_only_in(self, knobs: [Knob], written: Fight) -> Bool {
+  every field: Field {
+    @number_in(field) == written.number_in(field) or any knob in knobs { knob.field == field }
+  }
+}
+
 fn Fight.set(edit self, field: Field, value: Int) {
+  claim @number_in(field) == value
+
+  // Turning one knob never moves another.
+  claim every other: Field {
+    other == field or @number_in(other) == (old self).number_in(other)
+  }
+
   match field {
     :hp(id) => @book.fighters[id].max_hp = value
     :initiative(id) => @book.fighters[id].initiative = value

@@ -1,5 +1,6 @@
 // Fights an encounter at every setting of some knobs, and picks out what's worth showing.
 import parallel
+import ./batch
 import ./bestiary { AbilityId }
 import ./grid { Setting }
 import ./knobs { Fight, Knob, Refusal }
@@ -15,6 +16,10 @@ pub type Sweep {
 }
 
 pub fn Sweep.new(take written: Fight, arguments: [Text]) -> Sweep {
+  // It fights no battle, and doesn't carry on past a setting that's refused.
+  claim batch.fight never called
+  claim if succeeds { Fight.edited never failed _ }
+
   found = written.knobs(arguments)
   settings = grid.settings(found.map(knob => knob.values)) catch problem {
     fail Refusal { reason: problem.message }
@@ -57,8 +62,17 @@ fn Sweep.sample(self, setting: Setting, plan: Plan, no_combos: Bool) -> Sample {
 // it's exact, and only compares samples of one sweep.
 pub fn Sample.excess(self, want: Int) -> Int { 100 * @tally.hero_wins - want * @tally.battles }
 
+spec fn Sample.distance(self, want: Int) -> Int {
+  (won, wanted) = (@tally.hero_wins * 100, @tally.battles * want)
+  max(won, wanted) - min(won, wanted)
+}
+
 // Returns the position of the first sample that's closest to `want` percent.
 pub fn closest(samples: [Sample], want: Int) -> Size {
+  claim result < samples.size
+  claim every sample in samples { samples[result].distance(want) <= sample.distance(want) }
+  claim every sample in samples[..result] { samples[result].distance(want) < sample.distance(want) }
+
   samples.find_min_by(sample => sample.excess(want).abs()) else panic("a sweep has a setting")
 }
 
