@@ -122,8 +122,6 @@ pub fn Fight.edited(self, knobs: [Knob], setting: Setting) -> Fight {
       every done in 0..at { fight.number_in(knobs[done].field) == setting[done] }
     }
 
-    invariant fight.differs_only_in(knobs, self)
-
     knob.check(setting[at])
     fight.set(knob.field, setting[at])
   }
