@@ -34,11 +34,12 @@ troll_in_the_rain: a pushover
 | Command | What it does |
 |-|-|
 | `report FILE` | Reports every encounter, or one with `-e NAME`. `-n` sets the battles per matchup (10,000), `--threshold` the points that flag a pair (10), and `--no-combos` leaves out the abilities. |
+| `sweep FILE ENCOUNTER KNOB=VALUES...` | Fights one encounter at every setting of some of its numbers, as below. It takes `report`'s `-n`, `--threshold` and `--no-combos`, and `--want` sets the heroes' wanted win rate (50). |
 | `replay FILE ENCOUNTER` | Tells one of the report's battles blow by blow. `--battle N` says which. |
 | `verify FILE` | Fights `-n` battles of each encounter in both engines, and checks that each ends just once, and alike. |
 
-Each takes `--seed N`. The exit code is 1 for a mistake in the file, 2 for a wrong argument or a file
-that can't be read, 3 if output was lost, and 4 if `verify` finds a difference.
+Each takes `--seed N`. The exit code is 1 for a mistake in the file, 2 for a wrong argument, a refused
+sweep or a file that can't be read, 3 if output was lost, and 4 if `verify` finds a difference.
 
 ## The rule language
 
@@ -120,6 +121,50 @@ pair is flagged if it beats that by the threshold, and still beats it with all f
 least favorable end of their margins. If a side wins nearly always without the pair, or nearly never
 with it, nothing can show. If it may win less than 0.1% with neither, even unrelated boosts can be
 flagged, and the report says so under the pair. So test a pair in a close fight.
+
+## Sweeping a fight's numbers
+
+```sh
+tmp/balance sweep test/rules/trolls.rules two troll.count=1..3 troll.hp=50,80 --want 70
+```
+```text
+two: 6 settings, 10,000 battles each
+
+  troll.count  troll.hp  heroes win  margin  draw  a hero falls  rounds  verdict
+            1        50       99.0%    ±0.3  0.0%         12.9%     2.2  a pushover
+            1        80       95.6%    ±0.5  0.0%         16.2%     3.3  a pushover
+            2        50       70.2%    ±1.0  0.0%         56.1%     5.2  the heroes are favored
+            2        80       48.2%    ±1.0  0.0%         77.1%     7.4  a fair fight
+            3        50       41.8%    ±1.0  0.0%         80.6%     5.4  a fair fight
+            3        80        4.5%    ±0.5  0.0%         98.3%     5.1  a massacre
+
+  Closest to 70%: troll.count=2 troll.hp=50, where the heroes win 70.2%.
+
+  OVERPOWERED? hold + execute: +32.5 points for the heroes
+    They win 48.2% with both, where the parts suggest 15.7%:
+    15.7% with just hold, 4.5% with just execute, 4.5% with neither.
+    Flagged in 2 of 6 settings, and shown at troll.count=2 troll.hp=80.
+```
+
+| A knob is NAME.FIELD, for | Fields |
+|-|-|
+| a fighter in the encounter | `hp`, `armor`, `attack`, `power`, `initiative` |
+| an effect | `armor`, `attack`, `power` |
+| an ability that one of those fighters has | `uses`, `cooldown` |
+| a fighter or party that the `vs` line names exactly once | `count`, where 0 leaves it out |
+
+Any value but a count replaces or adds that line of the declaration, so it reaches both sides. The
+file itself isn't changed.
+
+- **Values** are a comma list of whole numbers and inclusive ranges, such as `-2..2,5` or
+  `40..100:25` (40, 65, 90). They're tried from low to high, each once, with the first knob changing
+  slowest. There can be at most 1,000 settings.
+- **Each row** is what `report` gives for the file edited to that setting. If any such file would be
+  refused, nothing is fought, and the message names the first such setting.
+- **The closest** goes by the heroes' exact share of all battles, draws included.
+- **A pair** is listed once for each side that has it flagged. It's shown where it gains most, but any
+  setting without the warning about unrelated boosts is preferred. The heroes' pairs come first, and
+  then larger gains. Here and for the closest, a tie goes to the earlier row.
 
 ## How it works
 
@@ -211,6 +256,16 @@ that the program can't panic. The longer proofs are in src/proofs/.
   pass ±1,000,000,000 or divide by less than 1.
 - Only tested: the walk over a file's actions, and so that every formula is checked, and that every
   cooldown and effect gets room for its longest time.
+
+**Sweeps**
+- Proved: if no two knobs are for one field, each gets its own value in a setting, whatever is swept
+  beside it. Every other number that a knob could change stays as written. A setting that's accepted
+  has 1 to 100 fighters on each side. There are as many settings as ways to combine the values, and
+  at most 1,000. The vector engine fights no battle while they're checked, and one that's refused
+  stops the sweep. The row that's picked as closest is the earliest of those nearest the wanted rate.
+- Only tested: reading knobs and values, the settings' order, that each is checked and is refused just
+  when the edited file would be, the wording, and which pairs are shown and in what order. That rows
+  and pairs equal `report`'s is tested too, by editing a file's text for generated sweeps.
 
 **The rest is only tested:**
 - The combat rules give the endings that were worked out by hand.
