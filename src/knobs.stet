@@ -1,6 +1,7 @@
 // The numbers of a file that a sweep can change, and what the file says once they're changed.
 import ./bestiary {
-  AbilityId, Bestiary, EffectId, Encounter, FighterId, Group, Traits, lineup, max_number, max_side,
+  AbilityId, Bestiary, EffectId, Encounter, FighterId, Group, Number, Traits, lineup, max_number,
+  max_side,
 }
 import ./grid { Setting }
 import ./matchup { Side }
@@ -111,7 +112,7 @@ pub fn Fight.edited(self, knobs: [Knob], setting: Setting) -> Fight {
   // Each knob gets its own value whatever is swept beside it, and what isn't swept stays as
   // written.
   claim if succeeds and are_distinct(knobs) {
-    every at, knob in knobs { result.number_in(knob.field) == setting[at] }
+    every at, knob in knobs { result.number_in(knob.field) == Number.literal(setting[at]) }
   }
 
   claim if succeeds { result.differs_only_in(knobs, self) }
@@ -119,7 +120,9 @@ pub fn Fight.edited(self, knobs: [Knob], setting: Setting) -> Fight {
   var fight = copy self
   for at, knob in knobs {
     invariant if are_distinct(knobs) {
-      every done in 0..at { fight.number_in(knobs[done].field) == setting[done] }
+      every done in 0..at {
+        fight.number_in(knobs[done].field) == Number.literal(setting[done])
+      }
     }
 
     knob.check(setting[at])
@@ -169,21 +172,17 @@ spec fn bonus_in(traits: Traits, bonus: Bonus) -> Int {
   }
 }
 
-// The number that the file has in this field, if it has a plain one.
-spec fn Fight.number_in(self, field: Field) -> Int? {
+// What the file has in this field. Only a cooldown can be a formula.
+spec fn Fight.number_in(self, field: Field) -> Number? {
   match field {
-    :hp(id) => @book.fighters.get(id)?.max_hp
-    :initiative(id) => @book.fighters.get(id)?.initiative
-    :fighter_bonus(id, bonus) => bonus_in((try @book.fighters.get(id)).traits, bonus)
-    :effect_bonus(id, bonus) => bonus_in((try @book.effects.get(id)).traits, bonus)
-    :uses(id) => (try @book.abilities.get(id)).uses
-    :cooldown(id) => if (try @book.abilities.get(id)).cooldown is some(:literal(turns)) {
-      turns
-    } else {
-      none
-    }
-    :count(:heroes, at) => @encounter.heroes.get(at)?.count
-    :count(:monsters, at) => @encounter.monsters.get(at)?.count
+    :hp(id) => :literal((try @book.fighters.get(id)).max_hp)
+    :initiative(id) => :literal((try @book.fighters.get(id)).initiative)
+    :fighter_bonus(id, bonus) => :literal(bonus_in((try @book.fighters.get(id)).traits, bonus))
+    :effect_bonus(id, bonus) => :literal(bonus_in((try @book.effects.get(id)).traits, bonus))
+    :uses(id) => :literal(try (try @book.abilities.get(id)).uses)
+    :cooldown(id) => (try @book.abilities.get(id)).cooldown
+    :count(:heroes, at) => :literal((try @encounter.heroes.get(at)).count)
+    :count(:monsters, at) => :literal((try @encounter.monsters.get(at)).count)
   }
 }
 
@@ -200,7 +199,7 @@ spec fn Fight.differs_only_in(self, knobs: [Knob], written: Fight) -> Bool {
 }
 
 fn Fight.set(edit self, field: Field, value: Int) {
-  claim @number_in(field) == value
+  claim @number_in(field) == Number.literal(value)
 
   // Turning one knob never moves another.
   claim every other: Field {
