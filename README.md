@@ -259,13 +259,15 @@ that the program can't panic. The longer proofs are in src/proofs/.
 
 **Sweeps**
 - Proved: if no two knobs are for one field, each gets its own value in a setting, whatever is swept
-  beside it. Every other number that a knob could change stays as written. A setting that's accepted
-  has 1 to 100 fighters on each side. There are as many settings as ways to combine the values, and
-  at most 1,000. The vector engine fights no battle while they're checked, and one that's refused
-  stops the sweep. The row that's picked as closest is the earliest of those nearest the wanted rate.
+  beside it. Every other number that a knob could change stays as written. An accepted setting's
+  counts add up to 1 to 100 fighters on each side. There are as many settings as ways to combine the
+  values, and at most 1,000. The vector engine fights no battle while they're checked, and one that's
+  refused stops the sweep. The row that's picked as closest is the earliest of those nearest the
+  wanted rate.
 - Only tested: reading knobs and values, the settings' order, that each is checked and is refused just
-  when the edited file would be, the wording, and which pairs are shown and in what order. That rows
-  and pairs equal `report`'s is tested too, by editing a file's text for generated sweeps.
+  when the edited file would be, lining up the fighters from their counts, the wording, and which
+  pairs are shown and in what order. That rows and pairs equal `report`'s is tested too, by editing a
+  file's text for generated sweeps.
 
 **The rest is only tested:**
 - The combat rules give the endings that were worked out by hand.
