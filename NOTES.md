@@ -1,7 +1,10 @@
 # Notes
 
 ## Open questions
-None.
+- Should an ability roll its `chance` when no target meets its `when`? The request for `chance` has it
+  roll whenever it has uses left and isn't cooling down. But that roll would change the battle's later
+  dice, against rule 2 and SPEC.md. So there it doesn't roll. That decides which rolls a seed's
+  battles get, and not how often an ability is used.
 
 ## Rules that must always hold
 1. A battle ends exactly as it would if it were fought alone, by the plain interpreter, whichever
@@ -16,6 +19,10 @@ None.
 8. Each row and each pair of a sweep is exactly what `report` gives for the file edited by hand to
    that setting, whatever else is swept beside it. My file is never changed.
 9. If any setting of a sweep would be refused as a file, no battle is fought.
+10. A fighter who passes over an ability by its `chance` spends none of its uses, and starts no
+    cooldown.
+11. A file without a `chance` line gets the same answers as before there was one, and is no slower.
+    `chance 100` is the same as no line, and rolls nothing.
 
 ## Other rules that a user would notice
 - A combination is a pair of abilities on one side. It's flagged when it wins more often than its
@@ -34,8 +41,11 @@ None.
   even if someone falls partway. A fighter who falls to an `each turn` does nothing more.
 - An effect that a fighter puts on itself also covers the rest of the turn in progress. `immune`
   stops an effect from being applied, but doesn't remove one that's there.
-- Dice are rolled from left to right, and `and` and `or` skip their right side when they can. A random
-  target is rolled first, then the cooldown, then the actions.
+- Dice are rolled from left to right, and `and` and `or` skip their right side when they can. A chance
+  is rolled first, then a random target, then the cooldown, then the actions.
+- A `chance` is one d100, however many targets there are. `replay` prints no line for a pass, and a
+  fighter who passes over all that it could use "has no ability to use".
+- A `chance` is written in digits alone, so `+30` is a mistake. `chance` can still be used as a name.
 - The overflow check allows for any fighter under all of the file's effects at once, and ignores
   conditions. So it can refuse a formula that no battle would break. `min` and `max` get past that.
 - A worth's margin is the sum of its two rates' margins, which errs on the wide side. Rates within
@@ -48,7 +58,8 @@ None.
 - `sweep` prints nothing until every setting is fought. Its values are written without commas.
 - A sweep's value may have a `+`. One that's listed twice counts once toward the 1,000 settings. A
   number that doesn't fit in 64 bits counts as malformed.
-- A count below 0 is a refused setting. A cooldown below 0 is allowed, as it is in a file.
+- A count below 0, or a chance outside 1 to 100, is a refused setting. A cooldown below 0 is allowed,
+  as it is in a file.
 - Any of the file's effects can be swept, even one that nobody in the encounter applies.
 - A fighter's `count` is that of its own entry in the `vs` line, and leaves any party's alone.
 - A refused setting's place is in the file as it's written. `sweep` looks for a mistake in the file,
