@@ -60,7 +60,7 @@ fn action(edit input: Tokens, edit scope: Scope, depth: Int) -> Action {
       :remove(effect, formulas.who(input.next(), scope))
     }
     "if" => branch(edit input, scope, depth + 1)
-    "basic" | "target" | "when" | "uses" | "cooldown" =>
+    "basic" | "target" | "when" | "uses" | "cooldown" | "chance" =>
       fail keyword.mistake("`{keyword.text}` belongs at the top of an ability, before its actions")
     else => fail keyword.unexpected("damage, heal, apply, remove, let or if")
   }

@@ -224,6 +224,66 @@ test "an ability whose condition is false changes nothing, not even the dice" (s
   expect plain.fight(armed, Dice(seed, 1)) == plain.fight(without, Dice(seed, 1))
 }
 
+// Returns the endings of three rounds in which only Ann acts, and expects both engines to give
+// them. She tries `move` before she jabs.
+fn endings_with(move: Str) -> List<Ending> {
+  book = parse.bestiary(
+    "ability move \{ {move} }; "
+      + `ability jab { target last enemy; damage target 1 }; monster post { hp 99 }; `
+      + `hero ann { hp 9; initiative 99; abilities move, jab }; encounter e { ann vs 2 post; rounds 3 }`
+  )
+  matchup = Matchup(book, book.encounters[0])
+  found = endings(matchup, 1)
+  expect found == List.filled_by(few, at => plain.fight(matchup, Dice(1, at + 1)))
+  found
+}
+
+test "a chance is one d100, and a pass spends no use and starts no cooldown" {
+  (chance, when) = (each(1, 30, 64, 99), each("", "when round > 0", "when target.hp > 0"))
+  (limit, uses, cooldown) = each(("", 3, 0), ("uses 1", 1, 0), ("cooldown 1", 3, 1))
+  move = "target every enemy; {when}; {limit}; chance {chance}; damage target 10"
+  for at, ending in endings_with(move) {
+    var dice = Dice(1, at + 1), moves = 0, ready_in_round = 1
+    _ = (dice.roll(20), dice.roll(20))  // These are for initiative.
+    for round in 1..=3 {
+      if moves < uses and round >= ready_in_round and dice.roll(100) <= chance {
+        (moves, ready_in_round) = (moves + 1, round + cooldown + 1)
+      }
+    }
+
+    jabs = 3 - moves
+    expect ending.hp == [9, 99 - 10 * moves, 99 - 10 * moves - jabs] and ending.dice == dice
+  }
+}
+
+test "a chance is rolled before a random target, the cooldown and the actions" {
+  move = "target random enemy; when round == 1; cooldown d4; chance 50; damage target d20"
+  for at, ending in endings_with(move) {
+    var dice = Dice(1, at + 1), hp: List<Int> = [9, 99, 97]
+    _ = (dice.roll(20), dice.roll(20))
+    if dice.roll(100) <= 50 {
+      target = dice.roll(2)
+      _ = dice.roll(4)
+      hp[target] -= dice.roll(20)
+    } else {
+      hp[2] -= 1
+    }
+
+    expect ending.hp == hp and ending.dice == dice
+  }
+}
+
+test "a chance of 100 rolls nothing" {
+  move = "target random enemy; uses 2; damage target d6"
+  expect endings_with("chance 100; {move}") == endings_with(move)
+}
+
+test "a chance isn't rolled if the condition is false" {
+  when = each("1 > 2", "self.hp > 9", "target.hp > 99")
+  expect endings_with("target first enemy; when {when}; chance 50; damage target 10")
+    == endings_with("when 1 > 2")
+}
+
 test "a battle isn't touched by an ability that only its neighbors use" {
   // `smite` needs a luck roll of 6, which about a sixth of the lanes get.
   book = parse.bestiary(

@@ -91,6 +91,10 @@ pub data Effect { name: Text, offset: Size, traits: Traits }
 pub type Pick = first | last | weakest | strongest | random | every
 pub data Aim { pick: Pick, team: Team }
 
+// The highest roll of a d100 on which an ability is used. One that's `certain` rolls nothing.
+pub type Chance = Int where 1 <= it <= certain
+pub const certain = 100
+
 pub data Ability {
   name: Text,
   is_basic: Bool = false,  // The search for combinations never takes a basic ability away.
@@ -98,6 +102,7 @@ pub data Ability {
   when: Condition? = none,
   uses: Int? = none,
   cooldown: Number? = none,
+  chance: Chance = certain,
   actions: List<Action> = [],
 }
 

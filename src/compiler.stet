@@ -4,6 +4,7 @@ part compiler_actions, compiler_paths
 
 import ./bestiary {
   Ability, Action, Aim, Condition, EffectId, Fighter, KindId, Number, Pick, Stat, Team, Traits, Who,
+  certain,
 }
 import ./binary { Binary }
 import ./circuit { Circuit, Wire, off, on }
@@ -258,7 +259,7 @@ fn Compiler.decide(edit self, actor: Seat) -> List<Choice> {
   body = layout.bodies[actor]
   skips = @has_trait(:seat(actor), Path {}, traits => traits.skips_turn)
   var undecided = @code.unless(@code.both(@code.read(@playing), @code.read(body.hp.first)), skips)
-  var choices = List<Choice>()
+  var choices = List<Choice>(), path = Path {}
   for slot in 0..body.uses.size {
     var ready = undecided
     if body.uses[slot] is some(uses) { ready = @code.both(ready, @code.read(uses.first)) }
@@ -275,6 +276,7 @@ fn Compiler.decide(edit self, actor: Seat) -> List<Choice> {
         choices.any(earlier => earlier.has_candidates and earlier.side == choice.side),
       )
       undecided = @code.read(@undecided)
+      path = Path {}  // That began a new block, which has no rolls yet.
     } else {
       // Both sides have somebody standing, so there's always a target.
       scene = Scene { actor, target: choice.target }
@@ -283,11 +285,22 @@ fn Compiler.decide(edit self, actor: Seat) -> List<Choice> {
       @code.write(choice.used, used)
     }
 
+    @roll_chance(choice, edit path)
     undecided = @code.unless(undecided, @code.read(choice.used))
     choices.push(choice)
   }
 
   choices
+}
+
+// Turns `used` off in the battles that pass over the ability. Only those where it's on roll, so a
+// false condition leaves the dice alone.
+fn Compiler.roll_chance(edit self, choice: Choice, edit path: Path) {
+  if choice.ability.chance == certain { return }
+  usable = @code.read(choice.used)
+  rolled = @roll(edit path, usable, 1, 100)
+  is_lucky = binary.at_most(edit @code, rolled, binary.constant(choice.ability.chance))
+  @code.write(choice.used, @code.both(usable, is_lucky))
 }
 
 fn choice_of(matchup: Matchup, actor: Seat, slot: Size, used: Place) -> Choice {

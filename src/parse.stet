@@ -1,8 +1,8 @@
 // Parses a whole rule file.
 import ./actions { end_line, has_line }
 import ./bestiary {
-  Ability, Aim, Bestiary, Effect, Encounter, Fighter, FighterId, Group, Pick, Team, Traits, lineup,
-  max_side,
+  Ability, Aim, Bestiary, Chance, Effect, Encounter, Fighter, FighterId, Group, Pick, Team, Traits,
+  lineup, max_side,
 }
 import ./formulas { Scope }
 import ./names { Names }
@@ -88,6 +88,12 @@ fn Parser.positive(edit self) -> Int {
   value
 }
 
+fn Parser.chance(edit self) -> Chance {
+  token = @input.next()
+  if token.text.to_int() is some(value) and Chance.of(value) is some(chance) { return chance }
+  fail token.unexpected("a whole number from 1 to 100")
+}
+
 fn Parser.ids(edit self, sort: names.Sort) -> List<Size> {
   var ids = List<Size>()
   loop {
@@ -165,7 +171,7 @@ fn Parser.ability(edit self, name: Token) -> Ability {
 
   var ability = Ability { name: name.text }, seen = Set<Text>()
   @input.skip_line_ends()
-  while @input.peek().text is "basic" | "target" | "when" | "uses" | "cooldown" {
+  while @input.peek().text is "basic" | "target" | "when" | "uses" | "cooldown" | "chance" {
     match @keyword(edit seen).text {
       "basic" => ability.is_basic = true
       "target" => ability.aim = @aim()
@@ -174,6 +180,7 @@ fn Parser.ability(edit self, name: Token) -> Ability {
         ability.when = formulas.condition(edit @input, scope)
       }
       "uses" => ability.uses = @positive()
+      "chance" => ability.chance = @chance()
       else => {
         scope = Scope { names: @names }
         ability.cooldown = formulas.number(edit @input, scope)

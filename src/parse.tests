@@ -64,6 +64,44 @@ test "mistakes in declarations" {
   expect mistake_in(`party a { a }`) == "10: expected a hero or a monster, but `a` is a party"
 }
 
+test "a chance can be anywhere at an ability's top, and is 100 without the line" {
+  var lines: List<Text> = ["basic", "target first enemy", "when round > 1", "uses 2", "cooldown 1"]
+  without = bestiary("ability a \{ {lines.join("; ")} }").abilities[0]
+  chance = each(1, 30, 100)
+  lines.insert(each(0..6), "chance {chance}")
+  expect without.chance == 100
+  expect bestiary("ability a \{ {lines.join("; ")} }").abilities == [Ability { ..without, chance }]
+}
+
+test "a chance is one plain whole number from 1 to 100" {
+  for word in ["0", "101", "99999999999999999999", "d100", "round"] {
+    expect mistake_in("ability a \{ chance {word} }")
+      == "19: expected a whole number from 1 to 100, but found `{word}`"
+  }
+
+  for rest in ["", "-5", "+30", "(30)", "\n30"] {
+    expect mistake_in("ability a \{ chance {rest}}").starts_with("19: expected a whole number from")
+  }
+
+  for rest in ["+1", ".5", "%", ",40"] {
+    expect mistake_in("ability a \{ chance 30{rest} }").starts_with("21: ")
+  }
+
+  expect mistake_in(`ability a { chance 100; chance 100 }`) == "24: `chance` is given twice"
+  expect mistake_in(`ability a { heal self 1; chance 30 }`)
+    == "25: `chance` belongs at the top of an ability, before its actions"
+}
+
+test "`chance` can still be a name" {
+  source = each(
+    `damage chance; ability a { chance 5; damage self 1 chance }`,
+    `effect chance {}; ability a { when self has chance; chance 5; remove chance from self }`,
+    `ability chance { chance 5; let chance = d4; heal self chance }`,
+    `hero chance { hp 1 }; encounter e { chance vs 2 chance }`,
+  )
+  expect mistake_in(source) == "no mistake"
+}
+
 test "a side has 1 to 100 fighters" {
   start = "hero a \{ hp 1 }; party p \{ 50 a }; encounter e \{ a vs "
   expect mistake_in("{start}2 p }") == "no mistake"

@@ -2,6 +2,7 @@
 // vector engine is checked against it, so keep it obvious and share no rule between the two.
 import ./bestiary {
   Ability, AbilityId, Action, Aim, Condition, EffectId, KindId, Number, Stat, Team, Traits, Who,
+  certain,
 }
 import ./dice { Dice }
 import ./matchup { Ending, Lingering, Matchup, Outcome, Seat, Side }
@@ -222,7 +223,7 @@ fn Battle.take_turn(edit self, actor: Seat) {
   for edit turns in @bodies[actor].effects { turns = max(turns - 1, 0) }
 }
 
-// Uses the first ability that's ready and has a target that meets its condition.
+// Uses the first ability that's ready, has a target that meets its condition, and makes its chance.
 fn Battle.act(edit self, actor: Seat) {
   matchup = @matchup
   for slot, id in matchup.fighters[actor].abilities {
@@ -234,19 +235,25 @@ fn Battle.act(edit self, actor: Seat) {
 
 fn Battle.try_to_use(edit self, actor: Seat, slot: Size, id: AbilityId) -> Bool {
   spec tried = (old @matchup).book.abilities[id]
+  spec is_usable = (old self).is_ready(actor, slot, tried)
+    and any target: Seat { (old self).is_candidate(actor, tried, target) }
+  spec is_lucky = tried.chance == 100 or (old @dice).face(100) + 1 <= tried.chance
+  claim tried.rolls_to_decide() or result == (is_usable and is_lucky)
 
   // An ability whose condition is false isn't used, and then changes nothing, not even the dice.
-  claim tried.rolls_to_decide()
-    or result
-      == ((old self).is_ready(actor, slot, tried)
-        and any target: Seat { (old self).is_candidate(actor, tried, target) })
-  claim result or tried.rolls_to_decide() or identical(self, old self)
+  claim is_usable or tried.rolls_to_decide() or identical(self, old self)
+
+  // One that's passed over costs one roll and nothing else: no use, no cooldown and no event.
+  claim if is_usable and not result and not tried.rolls_to_decide() {
+    identical(self, Battle { ..old self, dice: (old @dice).moved_on() })
+  }
 
   matchup = @matchup
   ability = matchup.book.abilities[id]
   if not @is_ready(actor, slot, ability) { return false }
   candidates = @candidates(actor, ability)
   if candidates.is_empty() { return false }
+  if ability.chance < certain and @dice.roll(100) > ability.chance { return false }
 
   targets = if ability.aim is some(aim) { @pick(aim, candidates) } else { candidates }
   @bodies[actor].times_used[slot] += 1

@@ -120,6 +120,12 @@ pub fn ability(edit rng: Rng, name: Str, also_when: Str? = none) -> Text {
     lines.push("cooldown {number(edit rng, Place { has_target: false })}")
   }
 
+  if rng.chance(0.3) {
+    percent =
+      one_of(edit rng, ["1", "99", "100", "50", "{rng.between(1, 100)}", "{rng.between(1, 100)}"])
+    lines.insert(rng.below(lines.size + 1), "chance {percent}")
+  }
+
   "ability {name} \{\n{lines.join("\n")}\n{actions(edit rng, place)}\n}\n"
 }
 
