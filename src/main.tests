@@ -3,8 +3,11 @@ import random
 import server/scenarios { CommandResult, run_command, start_command, write_file }
 import ./by_hand { pairs_in, subject_of }
 
+const bog: Str = embed "../test/rules/bog.rules"
+const cave: Str = embed "../test/rules/cave.rules"
 const cellar: Str = embed "../test/rules/cellar.rules"
 const den: Str = embed "../test/rules/den.rules"
+const duel: Str = embed "../test/rules/duel.rules"
 const pairs: Str = embed "../test/rules/pairs.rules"
 const swamp: Str = embed "../examples/swamp.rules"
 const trolls: Str = embed "../test/rules/trolls.rules"
@@ -120,6 +123,111 @@ test "a report admits that a hopeless fight can't tell a pair from two boosts" w
 
     write_file("close.rules", pairs)
     expect run_command("report close.rules -e burn -n 2000").stdout.ends_with("with neither.\n")
+  })
+}
+
+test "a hag who wails on three turns in ten is easier than one who always does" with scenarios {
+  with_tool(() => {
+    write_file("bog.rules", bog)
+    expect run_command("report bog.rules -n 2001").stdout.lines() == [
+      "bog: the heroes are favored",
+      "  3 guard vs hag",
+      "  2,001 battles, lasting 5.5 rounds on average (the limit is 30)",
+      "",
+      "  heroes win    86.7%  ±1.6",
+      "  monsters win  13.3%  ±1.6",
+      "  draw           0.0%  ±0.2",
+      "  a hero falls  48.6%  ±2.2",
+      "",
+      "  monsters' ability  wins without it  worth",
+      "  wail                          1.1%  +12.2  ±2.2",
+      "",
+      "  No combination stands out.",
+    ]
+
+    write_file("bog.rules", bog.replace("chance 30;", each("chance 100;", "")))
+    expect run_command("report bog.rules -n 1001").stdout.lines() == [
+      "bog: the heroes are favored",
+      "  3 guard vs hag",
+      "  1,001 battles, lasting 5.5 rounds on average (the limit is 30)",
+      "",
+      "  heroes win    73.8%  ±2.9",
+      "  monsters win  26.2%  ±2.9",
+      "  draw           0.0%  ±0.4",
+      "  a hero falls  67.5%  ±3.0",
+      "",
+      "  monsters' ability  wins without it  worth",
+      "  wail                          0.8%  +25.4  ±3.6",
+      "",
+      "  No combination stands out.",
+    ]
+  })
+}
+
+test "a replay has no line for a pass, unless nothing is left to use" with scenarios {
+  with_tool(() => {
+    write_file("duel.rules", duel)
+    expect run_command("replay duel.rules duel --battle 3").stdout.lines() == [
+      "The heroes go first.",
+      "Round 1",
+      "  fencer uses jab on wolf: wolf takes 3 damage (27 left)",
+      "  wolf uses bite on fencer: fencer takes 1 damage (19 left)",
+      "Round 2",
+      "  fencer uses jab on wolf: wolf takes 3 damage (24 left)",
+      "  wolf uses bite on fencer: fencer takes 6 damage (13 left)",
+      "Round 3",
+      "  fencer uses jab on wolf: wolf takes 4 damage (20 left)",
+      "  wolf uses bite on fencer: fencer takes 1 damage (12 left)",
+      "Round 4",
+      "  fencer uses lunge on wolf: wolf takes 7 damage (13 left)",
+      "  wolf has no ability to use",
+      "Round 5",
+      "  fencer uses jab on wolf: wolf takes 1 damage (12 left)",
+      "  wolf uses bite on fencer: fencer takes 6 damage (6 left)",
+      "Round 6",
+      "  fencer uses lunge on wolf: wolf takes 10 damage (2 left)",
+      "  wolf has no ability to use",
+      "Round 7",
+      "  fencer uses jab on wolf: wolf takes 1 damage (1 left)",
+      "  wolf uses bite on fencer: fencer takes 6 damage and falls",
+      "The monsters win after 7 rounds. Hit points: fencer 0, wolf 1.",
+    ]
+  })
+}
+
+test "a fighter can have several chances, and one of them can be named so" with scenarios {
+  with_tool(() => {
+    write_file("cave.rules", cave)
+    expect run_command("report cave.rules -n 1501 --seed 7").stdout.lines() == [
+      "cave: a pushover",
+      "  3 scout vs 3 imp",
+      "  1,501 battles, lasting 9.3 rounds on average (the limit is 12)",
+      "",
+      "  heroes win    82.7%  ±2.0",
+      "  monsters win   7.8%  ±1.5",
+      "  draw           9.5%  ±1.6",
+      "  a hero falls  38.2%  ±2.5",
+      "",
+      "  heroes' ability  wins without it  worth",
+      "  mend                       65.2%  +17.5  ±4.5",
+      "  spark                      88.3%   -5.7  ±3.8",
+      "",
+      "  monsters' ability  wins without it  worth",
+      "  spark                        16.2%   -8.4  ±3.5",
+      "  chance                       16.3%   -8.5  ±3.5",
+      "",
+      "  No combination stands out.",
+    ]
+  })
+}
+
+test "a chance above 100 is a mistake, with its place" with scenarios {
+  with_tool(() => {
+    write_file("bog.rules", bog.replace("chance 30", "chance 101"))
+    ran = run_command("report bog.rules")
+    expect ran.exit_code == 1 and ran.stdout == ""
+    expect ran.stderr.lines()[0]
+      == "bog.rules:3:51: expected a whole number from 1 to 100, but found `101`"
   })
 }
 
