@@ -23,6 +23,8 @@ const all_dials: List<Dial> = [
   dial("wet.power", "", [-1, 0, 2, -2]),
   dial("soak.uses", "uses 1", [1, 2, 1_000_000_000, 0]),
   dial("soak.cooldown", "cooldown d2", [-3, 0, 2, 1_000_000_001]),
+  dial("soak.chance", "chance 80", [1, 45, 100, 101]),
+  dial("jab.chance", "", [1, 70, 100, 0]),
   dial("zap.uses", "", [1, 2, 5, -1]),
   dial("zap.cooldown", "", [-1, 0, 1, 1_000_000_000]),
 ]
@@ -32,8 +34,14 @@ const all_dials: List<Dial> = [
 pub fn edited_file(setting: Map<Text, Int>) -> Text {
   var text = `
     effect wet { <wet.armor>; <wet.attack>; <wet.power> }
-    ability jab { basic; target random enemy; if hits { damage target d4 + self.power } }
-    ability soak { target every enemy; <soak.uses>; <soak.cooldown>; apply wet to target for 4 }
+    ability jab {
+      basic; target random enemy; <jab.chance>
+      if hits { damage target d4 + self.power }
+    }
+    ability soak {
+      target every enemy; <soak.uses>; <soak.cooldown>; <soak.chance>
+      apply wet to target for 4
+    }
     ability zap {
       target weakest enemy; when target has wet; <zap.uses>; <zap.cooldown>
       damage target d6 + self.hp * self.hp / 200 + 2 / (2 + self.power)

@@ -1,7 +1,7 @@
 // The numbers of a file that a sweep can change, and what the file says once they're changed.
 import ./bestiary {
-  AbilityId, Bestiary, EffectId, Encounter, FighterId, Group, Number, Traits, lineup, max_number,
-  max_side,
+  AbilityId, Bestiary, Chance, EffectId, Encounter, FighterId, Group, Number, Traits, certain,
+  lineup, max_number, max_side,
 }
 import ./grid { Setting }
 import ./matchup { Side }
@@ -24,6 +24,7 @@ type Field =
   | effect_bonus(EffectId, Bonus)
   | uses(AbilityId)
   | cooldown(AbilityId)
+  | chance(AbilityId)
   | count(Side, group: Size)
 
 pub type Knob { pub readonly name: Text, field: Field, pub readonly values: List<Int> }
@@ -96,7 +97,8 @@ fn Fight.line_of(self, owner: Str, word: Str) -> Field {
 
     if word == "uses" { return :uses(id) }
     if word == "cooldown" { return :cooldown(id) }
-    fail Refusal { reason: "an ability's knobs are uses and cooldown" }
+    if word == "chance" { return :chance(id) }
+    fail Refusal { reason: "an ability's knobs are uses, cooldown and chance" }
   }
 
   fail Refusal { reason: "no fighter, effect or ability is named `{owner}`" }
@@ -140,13 +142,17 @@ pub fn Fight.edited(self, knobs: [Knob], setting: Setting) -> Fight {
 
 fn Knob.check(self, value: Int) {
   least = match @field {
-    :hp(_) | :uses(_) => 1
+    :hp(_) | :uses(_) | :chance(_) => 1
     :count(_, _) => 0
     :initiative(_) | :fighter_bonus(_, _) | :effect_bonus(_, _) | :cooldown(_) => -max_number
   }
 
   if value < least {
     fail Refusal { reason: "{@name} has to be at least {least.with_commas()}" }
+  }
+
+  if @field is :chance(_) and value > certain {
+    fail Refusal { reason: "{@name} can be at most {certain}" }
   }
 
   if value > max_number {
@@ -181,6 +187,7 @@ spec fn Fight.number_in(self, field: Field) -> Number? {
     :effect_bonus(id, bonus) => :literal(bonus_in((try @book.effects.get(id)).traits, bonus))
     :uses(id) => :literal(try (try @book.abilities.get(id)).uses)
     :cooldown(id) => (try @book.abilities.get(id)).cooldown
+    :chance(id) => :literal((try @book.abilities.get(id)).chance)
     :count(:heroes, at) => :literal((try @encounter.heroes.get(at)).count)
     :count(:monsters, at) => :literal((try @encounter.monsters.get(at)).count)
   }
@@ -213,6 +220,7 @@ fn Fight.set(edit self, field: Field, value: Int) {
     :effect_bonus(id, bonus) => set_bonus(edit @book.effects[id].traits, bonus, value)
     :uses(id) => @book.abilities[id].uses = value
     :cooldown(id) => @book.abilities[id].cooldown = :literal(value)
+    :chance(id) => @book.abilities[id].chance = Chance(value)
     :count(:heroes, at) => @encounter.heroes[at].count = value
     :count(:monsters, at) => @encounter.monsters[at].count = value
   }

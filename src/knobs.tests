@@ -34,6 +34,7 @@ test "a value replaces or adds its line" {
     ("cursed.armor=1", `cursed {}`, `cursed { armor 1 }`),
     ("roar.cooldown=3", "cooldown d4", "cooldown 3"),
     ("roar.uses=2", "cooldown d4", "cooldown d4; uses 2"),
+    ("roar.chance=30", "cooldown d4", "cooldown d4; chance 30"),
   )
 
   // The padding keeps the rest of the file at the same offsets.
@@ -55,7 +56,7 @@ test "a knob that's refused is named" {
     ("patrol.hp=1", "no fighter, effect or ability is named `patrol`"),
     ("ogre.max_hp=1", "a fighter's knobs are hp, armor, attack, power, initiative and count"),
     ("dazed.hp=1", "an effect's knobs are armor, attack and power"),
-    ("roar.power=1", "an ability's knobs are uses and cooldown"),
+    ("roar.power=1", "an ability's knobs are uses, cooldown and chance"),
     ("witch.hp=1", "`witch` isn't in den"),
     ("hex.uses=1", "nobody in den has `hex`"),
     ("scout.count=1", "the `vs` line of den has to name `scout` once, not 0 times"),
@@ -76,6 +77,10 @@ test "a setting is refused just where the edited file would be" {
     ("rat.hp=0", "rat.hp has to be at least 1"),
     ("rat.count=0 rat.hp=0", "rat.hp has to be at least 1"),
     ("roar.uses=0", "roar.uses has to be at least 1"),
+    ("roar.chance=1 salve.chance=100", "allowed"),
+    ("roar.chance=0", "roar.chance has to be at least 1"),
+    ("roar.chance=101", "roar.chance can be at most 100"),
+    ("roar.chance=1000000001", "roar.chance can be at most 100"),
     ("rat.count=-1", "rat.count has to be at least 0"),
     ("rat.initiative=-1000000001", "rat.initiative has to be at least -1,000,000,000"),
     ("patrol.count=9223372036854775807", "a number can be at most 1,000,000,000"),

@@ -373,6 +373,39 @@ test "a sweep replaces a rolled cooldown, and adds a limit on uses" with scenari
   })
 }
 
+test "a sweep adds or replaces a chance" with scenarios {
+  with_tool(() => {
+    write_file("bog.rules", bog.replace("chance 30;", each("", "chance 30;")))
+    expect swept("bog.rules bog wail.chance=1,25..100:25 -n 1001 --want 85") == [
+      "bog: 5 settings, 1,001 battles each",
+      "",
+      "  wail.chance  heroes win  margin  draw  a hero falls  rounds  verdict",
+      "            1       99.4%    ±0.8  0.0%         23.2%     5.2  a pushover",
+      "           25       89.2%    ±2.1  0.0%         45.5%     5.4  the heroes are favored",
+      "           50       79.5%    ±2.7  0.0%         62.3%     5.5  the heroes are favored",
+      "           75       73.8%    ±2.9  0.0%         68.0%     5.6  the heroes are favored",
+      "          100       73.8%    ±2.9  0.0%         67.5%     5.5  the heroes are favored",
+      "",
+      "  Closest to 85%: wail.chance=25, where the heroes win 89.2%.",
+      "",
+      "  No combination stands out.",
+    ]
+  })
+}
+
+test "a chance outside 1 to 100 is a refused setting" with scenarios {
+  with_tool(() => {
+    write_file("bog.rules", bog)
+    for (values, why) in [
+      ("0..100:50", "wail.chance=0: wail.chance has to be at least 1"),
+      ("99..102", "wail.chance=101: wail.chance can be at most 100"),
+    ] {
+      expect run_command("sweep bog.rules bog wail.chance={values}")
+        == CommandResult { exit_code: 2, stderr: "balance: {why}\n" }
+    }
+  })
+}
+
 test "a sweep that's refused prints only why" with scenarios {
   with_tool(() => {
     for (arguments, why) in [
