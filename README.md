@@ -80,6 +80,7 @@ unless it ends with a comma, `(`, `+ - * /`, `and`, `or` or `vs`.
 | | `when CONDITION` | Only targets that meet it are considered. It can't roll dice. |
 | | `uses N` | For each fighter, in each battle. |
 | | `cooldown NUMBER` | The fighter can't use it in its next so many turns. |
+| | `chance N` | It's only used if a d100 shows N or less. N is a plain number from 1 to 100, and 100 rolls nothing. |
 | | `basic` | The report never takes it away. Mark ordinary attacks so. |
 | an encounter | `HEROES vs MONSTERS` | Each is a list of fighters and parties, with counts. Anyone can be on either side. |
 | | `rounds N` | The round limit, 30 by default. |
@@ -103,6 +104,8 @@ unless it ends with a comma, `(`, `+ - * /`, `and`, `or` or `vs`.
 2. A turn starts with the fighter's own `each turn`, and then its effects', in the file's order.
 3. It then uses its first ability that has uses left, isn't cooling down, and has a standing target
    that meets the `when`. Ties go to whoever is listed first. `every` runs the actions once for each.
+   If that ability has a `chance`, the fighter first rolls for it. On a higher roll it passes over the
+   ability, which spends no use and starts no cooldown, and tries its next one in the same turn.
 4. Its effects then each lose a turn. So `for 2` covers the bearer's next two turns. Applying an
    effect again keeps the longer time.
 5. A fighter at 0 hp has fallen for good. After each turn, a side with nobody standing has lost. If
@@ -150,7 +153,7 @@ two: 6 settings, 10,000 battles each
 |-|-|
 | a fighter in the encounter | `hp`, `armor`, `attack`, `power`, `initiative` |
 | an effect | `armor`, `attack`, `power` |
-| an ability that one of those fighters has | `uses`, `cooldown` |
+| an ability that one of those fighters has | `uses`, `cooldown`, `chance` |
 | a fighter or party that the `vs` line names exactly once | `count`, where 0 leaves it out |
 
 Any value but a count replaces or adds that line of the declaration, so it reaches both sides. The
@@ -194,13 +197,17 @@ effects and dice. That's tried on generated rule files, with and without the ben
 tries it on yours. Most of the parts are proved, as below, for calls that return. Nothing proves
 that the program can't panic. The longer proofs are in src/proofs/.
 
-**False conditions**
-- Proved: in the plain interpreter, an ability that's tried is used just when it's ready and a
-  standing target meets its condition. Otherwise it changes nothing, not even the dice. The parser
-  lets no `when` roll dice. In the vector engine, a battle that's outside the masks of a block's
-  abilities gets none of their changes, and one that's inside one gets just that one's.
+**False conditions and chances**
+- Proved: in the plain interpreter, an ability that's tried is used just when it's ready, a standing
+  target meets its condition, and the next d100 would show its chance or less. If it isn't ready or
+  has no such target, it changes nothing, not even the dice. If it's passed over by its chance, the
+  dice move on by one roll and nothing else changes, so no use is spent and no cooldown starts. The
+  parser lets no `when` roll dice. In the vector engine, a battle that's outside the masks of a
+  block's abilities gets none of their changes, and one that's inside one gets just that one's.
 - Only tested: what makes an ability ready and a condition true, and that the compiler turns the
-  mask off where the condition is false and rolls no dice there.
+  mask off where the condition is false and rolls no dice there. So are reading a `chance` line, the
+  order of a used ability's rolls, that `chance 100` rolls nothing, that the next ability is tried
+  after a pass, and all that the vector engine does with a chance.
 
 **The round limit**
 - Proved: a plain battle never passes the limit, and only the last side standing wins. If both
