@@ -192,85 +192,90 @@ takes most of a second.
 
 ## What's proved, and what's tested
 
+There are two engines. `report` and `sweep` use only the *vector engine*, which fights each battle in
+a *lane* of its own. A *mask* says which lanes a step applies to. `replay` uses the *plain
+interpreter*, and `verify` compares the two.
+
 **That a whole battle ends alike in both engines is only tested,** in outcome, rounds, hit points,
-effects and dice. That's tried on generated rule files, with and without the bench, and `verify`
-tries it on yours. Most of the parts are proved, as below, for calls that return. Nothing proves
-that the program can't panic. The longer proofs are in src/proofs/.
+effects and dice. That's tried on generated rule files, and `verify` tries it on yours. So a proof
+about the plain interpreter doesn't cover a report.
+
+Many of the parts are proved, as below. **That the compiler joins the vector engine's parts rightly is
+only tested:** which steps and gates it picks, their order, and the masks and rows that it gives them.
+Nothing proves that the program can't panic. The longer proofs are in src/proofs/.
 
 **False conditions and chances**
-- Proved: in the plain interpreter, an ability that's tried is used just when it's ready, a standing
-  target meets its condition, and the next d100 would show its chance or less. If it isn't ready or
-  has no such target, it changes nothing, not even the dice. If it's passed over by its chance, the
-  dice move on by one roll and nothing else changes, so no use is spent and no cooldown starts. The
-  parser lets no `when` roll dice. In the vector engine, a battle that's outside the masks of a
-  block's abilities gets none of their changes, and one that's inside one gets just that one's.
-- Only tested: what makes an ability ready and a condition true, and that the compiler turns the
-  mask off where the condition is false and rolls no dice there. So are reading a `chance` line, the
-  order of a used ability's rolls, that `chance 100` rolls nothing, that the next ability is tried
-  after a pass, and all that the vector engine does with a chance.
+- Proved: no `when` can roll dice.
+- Proved, in the plain interpreter: an ability that's tried is used just when it's ready, a standing
+  target meets its condition, and it makes its chance. If it isn't ready or has no such target, it
+  changes nothing, not even the dice. If it's passed over by its chance, the dice move on by one roll
+  and nothing else changes, so no use is spent and no cooldown starts.
+- Proved, in the vector engine: when several abilities' changes are merged, a battle gets those of
+  the one whose mask it's in, or none. That doesn't cover spending uses or rolling dice.
+- Only tested, in the vector engine: that a false condition changes nothing, and all that it does with
+  a chance.
+- Only tested, in both: what makes an ability ready and a condition true, reading a `chance` line, the
+  order of the rolls, that `chance 100` rolls nothing, and that the next ability is tried after a pass.
 
 **The round limit**
-- Proved: a plain battle never passes the limit, and only the last side standing wins. If both
-  stand, it's a draw, and the limit has been reached. In the vector engine, the gates that begin a
-  round stop a battle just when it has had its last, and make nobody fall. A battle that has ended
-  with both sides standing, or neither, is read as a draw.
-- Only tested: that those gates run once in each round, and that a battle stops when a side falls.
+- Proved, in the plain interpreter: a battle never passes the limit, and only the last side standing
+  wins. If both stand, it's a draw, and the limit has been reached.
+- Proved, in the vector engine: beginning a round stops a battle just when it has had its last, and
+  makes nobody fall. A battle that has ended with both sides standing, or neither, is a draw.
+- Only tested: that the vector engine begins each round once, and stops a battle when a side falls.
 
 **Counting**
-- Proved: a run's order lists each of its battles once. The bench gives each battle a slot of its
-  own, leaves the waiting ones alone, and empties each slot into a lane of its own. Each ending that's
-  handed to a tally is counted once, as a win, a loss or a draw by who is standing.
-- Checked on every run: a tally has as many battles as were asked for, or the program panics.
-- Only tested: the split into runs and the loop that starts, benches and ends battles, and so that
-  each battle ends just once. `verify` looks for that too. The average rounds and the rate at which
-  a hero falls are also only tested.
+- Proved: a battle that the engine reports as ended is counted once, as a win, a loss or a draw by who
+  is standing. Sorting battles by who goes first loses none and repeats none. A battle that waits for
+  a fuller batch is stored and brought back unchanged.
+- Checked on every run: as many battles are counted as were asked for, or the program panics.
+- Only tested: that each battle is started and ended just once, which `verify` also looks for. So are
+  the average rounds, the rate at which a hero falls, and the printed percentages and verdicts.
 
 **Dice**
-- Proved: the plain dice show a face from 1 to their sides, and each face's share of the generator's
-  words is even to within one word. A lane is seeded with the plain dice of its battle. They move on
-  as those do where a roll's mask is on, and stay as they are elsewhere. A face, a total and a random
-  pick's roll are what the plain dice would show, for every die and word, guessed or not.
+- Proved: a die shows a face from 1 to its sides. Each face gets an even share of the generator's 2^32
+  outputs, to within one. A lane starts with the same dice as its battle has in the plain interpreter.
+  A step that rolls shows what those dice would, and moves them on only in its mask's battles.
 - Only tested: that the generator is xoshiro128++ and its rolls look independent, that branches
   share their draws rightly, and that a die such as a d6 can be read from a d12's high bits.
 
-**Masked writes**
-- Proved: the step that writes to a picked target puts the value there in its own battles, and
-  changes no other bit of any battle. A gate, or a sum whose inputs aren't overwritten on the way,
-  gives each battle an answer from its own bits. The gates for a timer give it its new value in the
-  change's battles, and for a fixed fighter keep its count in the others. Those for a fixed fighter's
-  hit points give each battle just its own healing and harm. Both take for granted that the new count
-  has room. Counting down takes 1 in the mask's battles, stops at 0, and changes no other count.
-- Only tested: a picked target's new hit points, the changes that each action records, and that
-  the answers are written to the right rows.
+**Changing one battle and not its neighbors, in the vector engine**
+- Proved: a write to a picked target reaches it in the mask's battles, and changes nothing else. A
+  gate gives each battle an answer from its own bits. So does a sum, if its inputs aren't overwritten
+  on the way. Counting down takes 1 in the mask's battles, stops at 0, and changes no other count.
+- Proved, if the new number has room: setting an effect or a cooldown gives it its new time. For a
+  fighter that isn't picked, such as `self`, the other battles keep their old time, and each battle
+  gets just its own healing and harm.
+- Only tested: a picked target's new hit points, and the changes that each action asks for.
 
 **Targets**
-- Proved: the steps for `first`, `last`, `weakest`, `strongest` and `random` keep the right candidate,
-  with ties going to the first, and leave other battles' candidates alone. Reading a target's rows
-  and counting who stands are right too.
-- Only tested: that the compiler chooses those steps rightly, and chains them for more than 1024 hp.
+- Proved, in the vector engine: the steps for `first`, `last`, `weakest`, `strongest` and `random`
+  keep the right candidate, with ties going to the first, and leave other battles' candidates alone.
+  The steps that fetch a target's stored hit points and effects, and count who stands, are right too.
+- Only tested: who is a candidate, `weakest` and `strongest` above 1024 hp, and the plain
+  interpreter's picks. So is what a formula gets for a stat, or for `allies` and `enemies`, which
+  have to allow for anyone who fell earlier in the same ability.
 
 **Arithmetic on bits**
 - Proved: the gates for `+ - * /`, `min`, `max` and the comparisons give the exact answer, within
   the range that's worked out for it, if their inputs are within their own ranges. That includes the
   shortcuts that leave gates out.
-- Only tested: the ranges of those inputs, the walk from a formula to its gates, and how a block's
-  gates are ordered, given rows and run as a list of steps.
+- Only tested: that the inputs are within those ranges.
 
 **Ranges**
-- Proved: a formula's range holds whatever the plain interpreter works out for it, for any of the
-  file's fighters under any effects. That takes for granted that hit points, the round, the sides and
-  the `let`s are within their own limits. A formula that passes the check has no operator that could
-  pass ±1,000,000,000 or divide by less than 1.
-- Only tested: the walk over a file's actions, and so that every formula is checked, and that every
-  cooldown and effect gets room for its longest time.
+- Proved: in a formula that passes the overflow check, no operator can pass ±1,000,000,000 or divide
+  by less than 1. The check allows for whatever the plain interpreter works out, for any of the file's
+  fighters under any effects. That takes for granted that hit points, the round, the sides and the
+  `let`s are within their own limits.
+- Only tested: that every formula is checked, and that every cooldown and effect gets room for its
+  longest time.
 
 **Sweeps**
 - Proved: if no two knobs are for one field, each gets its own value in a setting, whatever is swept
   beside it. Every other number that a knob could change stays as written. An accepted setting's
   counts add up to 1 to 100 fighters on each side. There are as many settings as ways to combine the
-  values, and at most 1,000. The vector engine fights no battle while they're checked, and one that's
-  refused stops the sweep. The row that's picked as closest is the earliest of those nearest the
-  wanted rate.
+  values, and at most 1,000. The vector engine fights no battle while the settings are checked, and a
+  refused setting stops the sweep. The closest row is the earliest of those nearest the wanted rate.
 - Only tested: reading knobs and values, the settings' order, that each is checked and is refused just
   when the edited file would be, lining up the fighters from their counts, the wording, and which
   pairs are shown and in what order. That rows and pairs equal `report`'s is tested too, by editing a
@@ -279,7 +284,9 @@ that the program can't panic. The longer proofs are in src/proofs/.
 **The rest is only tested:**
 - The combat rules give the endings that were worked out by hand.
 - The margins match published ones, and the number of cores changes nothing.
-- Planted pairs are flagged, and luck isn't. Boosts that just add along the S-curve are only flagged
-  with that warning. A pair that's given up partway couldn't have been flagged.
+- Planted pairs are flagged, and luck isn't. A pair that's given up partway couldn't have been flagged.
+- Unrelated boosts are never flagged without a warning, if their win rates follow the S-curve. Where a
+  side can also win by a fluke, such as an instant kill, they can be (bug 1 in REVIEWS.md).
 - The campaign's rates and pairs are the ones that the first, simpler engine printed.
-- Mistakes get a message with their place.
+- Mistakes get a message with their place. But a missing or extra brace can be blamed on an earlier
+  line that uses a name declared after the brace (bug 2 in REVIEWS.md).
