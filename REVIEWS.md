@@ -76,3 +76,87 @@ as they're written, since they declare each name before they use it.
   real bestiary: 100 against 100 of the swamp's fighters take 1 s.
 - **Should names allow combining marks?** `राक्षस`, `ยักษ์` and a `café` with a separate accent are
   refused, as in "the character U+093E means nothing here". `鬼` works.
+
+## 2027-01-07, at 2a02301
+
+Two more bugs, numbered after the two above, since the code is the same. Again neither is in how a
+battle is fought.
+
+### What I tried
+- 12,000 generated files of another shape: up to 25 effects and 10 abilities a fighter, many of them
+  aimed at allies, dice of any size, and numbers around powers of two. `verify` passed on each, a
+  quarter of them at 1,700 battles, and `report` never panicked.
+- Seven rolls whose exact odds are known. The margins held the true rate for 94% or more of 400 seeds,
+  and 50 million battles gave it to the printed digit. So did 4.4 billion battles of one of them.
+- 400 ordinary fights with two unrelated damage boosts, each at 20 values of the monsters' `hp`. None
+  had the pair flagged without the warning.
+- The campaign under valgrind, which has no AVX-512. The report was the same, byte for byte.
+- A bestiary of 3,000 fighters and 3,000 encounters (15 s with `--no-combos`), an ability of 3,000
+  lines, 3,000 chained `let`s, a d100 table of `else if`s, and the same file twice over.
+- Options that are repeated, malformed or at the ends of their ranges.
+
+### Bug 3: boosts in two separate duels are called overpowered, with no warning
+```text
+ability sword { basic; target first enemy; when target.power == self.power; if hits { damage target d8 + 2 } }
+ability smite { target first enemy; when target.power == self.power; if hits { damage target d8 + 8 } }
+ability stab { target first enemy; when target.power == self.power; if hits { damage target d8 + 8 } }
+hero paladin { hp 30; armor 14; attack 8; power 1; abilities smite, sword }
+hero rogue { hp 30; armor 14; attack 8; power 2; abilities stab, sword }
+monster ogre { hp 50; armor 12; attack 8; power 1; initiative 20; abilities sword }
+monster orc { hp 50; armor 12; attack 8; power 2; initiative 20; abilities sword }
+encounter duels { paladin, rogue vs ogre, orc }
+encounter one { paladin vs ogre }
+```
+**Right answer:** no flag, or the warning about unrelated boosts, by rule 6 of NOTES.md. The paladin
+only ever fights the ogre, and the rogue the orc, so neither ability can help the other. The heroes
+need both duels, and their rates are just the products of one duel's. At `-n 1000000`, `one` is won
+67.9% of the time with `smite` and 9.4% without. `duels` is won 46.1% with both abilities, 6.4% with
+either and 0.9% with neither.
+
+**What `report` did:**
+```text
+  OVERPOWERED? smite + stab: +21.7 points for the heroes
+    They win 46.8% with both, where the parts suggest 25.1%:
+    6.6% with just smite, 6.8% with just stab, 1.0% with neither.
+```
+Seeds 1 to 10 all give +19 or more, with no warning. `sweep FILE duels ogre.hp=40..60:10
+orc.hp=40..60:10` flags the pair in 9 of 9 settings. This breaks the same rule as bug 1, but nobody
+here can win by a fluke, which is the only such case that README.md names. So try a fix on both files.
+
+### Bug 4: a cooldown that reads the target is refused, for a false reason
+```text
+ability stomp {
+  target first enemy
+  cooldown target.power
+  damage target d6
+}
+hero ox { hp 9; power 2; abilities stomp }
+encounter e { ox vs ox }
+```
+**Right answer:** a report, or else a message that a cooldown can't read the target. README.md has
+`cooldown NUMBER`, and `target.power` is one of its numbers. It says that `each turn` has no target,
+but neither it nor NOTES.md says that of a cooldown.
+
+**What `report` did:** it asked for the line that's just above, and exited with 1.
+```text
+c.rules:3:12: there's no `target` line above this
+```
+
+### For the owner to decide
+- **Should a pair be flagged for turning losses into draws?** Give the swamp's troll `hp 1000`. In
+  `troll_in_the_rain` it then wins 14.8% of the battles, and the rest are draws. Without either
+  `downpour` or `frost_ray`, it wins 100.0%. So the pair makes it helpless, which is what SPEC.md asks
+  about. But only the heroes' wins are measured, so each spell is worth +0.0, and the report says "No
+  combination stands out."
+- **Should `for 1` in an `each turn` cover two turns?** A fighter with `each turn { if d2 == 1 { apply
+  stunned to self for 1 } }`, where `stunned` has `skips turn`, lost 7,489 of 10,000 turns. Its designer
+  would expect half. That follows NOTES.md, since the effect covers this turn and the next. But
+  README.md only says that `for 2` covers the next two turns, and `for 0` does nothing.
+- **Should a very high `rounds` get a warning?** A designer may use one to mean "to the death". Taking
+  an ability away can then leave a fight that nobody can win, such as a knight who outheals a ghost
+  that he can't hurt. With `rounds 1000000`, a fight of 6 rounds on average took 18 s to report, and
+  0.004 s with `--no-combos`. The time grows with the limit, so the largest would take hours, with
+  nothing printed.
+- **Does "the first mistake", in NOTES.md, mean the earliest in the file?** It isn't always. With
+  `hero h { hp }` on line 1 and `hero g { hp 3! }` on line 2, the message is about line 2. It's still a
+  real mistake.
