@@ -8,6 +8,9 @@ const cave: Str = embed "../test/rules/cave.rules"
 const cellar: Str = embed "../test/rules/cellar.rules"
 const den: Str = embed "../test/rules/den.rules"
 const duel: Str = embed "../test/rules/duel.rules"
+const duels: Str = embed "../test/rules/duels.rules"
+const ford: Str = embed "../test/rules/ford.rules"
+const lucky: Str = embed "../test/rules/lucky.rules"
 const pairs: Str = embed "../test/rules/pairs.rules"
 const swamp: Str = embed "../examples/swamp.rules"
 const trolls: Str = embed "../test/rules/trolls.rules"
@@ -123,6 +126,58 @@ test "a report admits that a hopeless fight can't tell a pair from two boosts" w
 
     write_file("close.rules", pairs)
     expect run_command("report close.rules -e burn -n 2000").stdout.ends_with("with neither.\n")
+  })
+}
+
+test "boosts beside a fluke win are flagged with a warning" with scenarios {
+  with_tool(() => {
+    write_file("lucky.rules", lucky)
+    expect run_command("report lucky.rules -n 4000").stdout.lines() == [
+      "lucky: a fair fight",
+      "  tank, paladin, rogue vs giant",
+      "  4,000 battles, lasting 9.2 rounds on average (the limit is 30)",
+      "",
+      "  heroes win    53.6%  ±1.6",
+      "  monsters win  46.4%  ±1.6",
+      "  draw           0.0%  ±0.1",
+      "  a hero falls  80.5%  ±1.3",
+      "",
+      "  heroes' ability  wins without it  worth",
+      "  stab                       10.7%  +43.0  ±2.6",
+      "  smite                      12.4%  +41.2  ±2.7",
+      "",
+      "  OVERPOWERED? smite + stab: +37.4 points for the heroes",
+      "    They win 53.6% with both, where the parts suggest 16.2%:",
+      "    10.7% with just smite, 12.4% with just stab, 7.9% with neither.",
+      "    Each also helps alone, so two unrelated boosts could look like this too.",
+      "    To tell, see in a replay whether one sets up the other.",
+    ]
+  })
+}
+
+test "boosts in separate duels are flagged with a warning" with scenarios {
+  with_tool(() => {
+    write_file("duels.rules", duels)
+    expect run_command("report duels.rules -n 2000").stdout.lines() == [
+      "duels: the heroes are favored",
+      "  paladin, rogue vs ogre, orc",
+      "  2,000 battles, lasting 16.2 rounds on average (the limit is 30)",
+      "",
+      "  heroes win    46.3%  ±2.2",
+      "  monsters win  10.1%  ±1.4",
+      "  draw          43.6%  ±2.2",
+      "  a hero falls  53.8%  ±2.2",
+      "",
+      "  heroes' ability  wins without it  worth",
+      "  smite                       5.5%  +40.7  ±3.3",
+      "  stab                        6.1%  +40.2  ±3.4",
+      "",
+      "  OVERPOWERED? smite + stab: +25.5 points for the heroes",
+      "    They win 46.3% with both, where the parts suggest 20.8%:",
+      "    6.1% with just smite, 5.5% with just stab, 1.0% with neither.",
+      "    Each also helps alone, so two unrelated boosts could look like this too.",
+      "    To tell, see in a replay whether one sets up the other.",
+    ]
   })
 }
 
@@ -350,6 +405,28 @@ test "a sweep shows a pair where it gains most" with scenarios {
     expect swept("door.rules burn door.hp=120,160 -n 2000 --threshold 80").last_items(2) == [
       "    To tell, try the pair in a closer fight.",
       "    Flagged in 1 of 2 settings, and shown at door.hp=160.",
+    ]
+  })
+}
+
+test "a sweep shows a pair where it has neither warning" with scenarios {
+  with_tool(() => {
+    write_file("ford.rules", ford)
+    expect swept("ford.rules ford witch.power=0..2 -n 2000") == [
+      "ford: 3 settings, 2,000 battles each",
+      "",
+      "  witch.power  heroes win  margin  draw  a hero falls  rounds  verdict",
+      "            0       72.3%    ±2.1  0.0%         33.4%    10.5  the heroes are favored",
+      "            1       77.3%    ±1.9  0.0%         28.3%     9.5  the heroes are favored",
+      "            2       80.2%    ±1.9  0.0%         25.1%     8.6  the heroes are favored",
+      "",
+      "  Closest to 50%: witch.power=0, where the heroes win 72.3%.",
+      "  Every setting is above 50%.",
+      "",
+      "  OVERPOWERED? douse + frost: +71.5 points for the heroes",
+      "    They win 72.3% with both, where the parts suggest 0.8%:",
+      "    0.8% with just douse, 0.4% with just frost, 0.4% with neither.",
+      "    Flagged in 3 of 3 settings, and shown at witch.power=0.",
     ]
   })
 }
