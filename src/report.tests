@@ -16,10 +16,19 @@ test "each verdict's edges" {
   expect verdict(50, 50, 100) == "a stalemate" and verdict(0, 0, 1) == "a stalemate"
 }
 
-// The rate of a side that's this many standard deviations ahead.
-fn rate_at(lead: F64, battles: Int) -> Rate {
-  odds = 0.5 * (-lead / 2.0.sqrt()).erfc()
+// The odds of a side that's this many standard deviations ahead.
+fn odds_at(lead: F64) -> F64 { 0.5 * (-lead / 2.0.sqrt()).erfc() }
+
+fn measured(odds: F64, battles: Int) -> Rate {
   Rate((odds * F64(battles)).round().to_int_clamped(0, battles), battles)
+}
+
+fn rate_at(lead: F64, battles: Int) -> Rate { measured(odds_at(lead), battles) }
+
+const tools = parse.bestiary(`ability ram {}; ability crowbar {}`)
+
+fn paragraph(trial: Trial) -> Text {
+  warning(tools, :heroes, Combination { first: 0, second: 1, trial })
 }
 
 // Each boost adds its own amount to the side's lead, whether or not the other is there.
@@ -35,8 +44,38 @@ test "unrelated boosts are never passed off as a combination" (seed: u64) {
   }
 
   if trial.is_flagged(0.0) {
-    book = parse.bestiary(`ability ram {}; ability crowbar {}`)
-    expect warning(book, :heroes, Combination { first: 0, second: 1, trial })
-      .contains("unrelated boosts could look like this")
+    expect paragraph(trial).contains("unrelated boosts could look like this")
+  }
+}
+
+// Unrelated boosts can have any rates at all, as when the side also wins by flukes, or has to win
+// two separate duels. So this assumes nothing about how their gains add up.
+test "boosts that each win more alone get a warning, however they add up" (seed: u64) {
+  var rng = random.new(seed)
+  battles = 10.pow(rng.between(1, 9))
+  neither = rng.below(battles / each(1, 10))
+  [first, second, both] = List.filled_by(3, _ => Rate(rng.between(neither + 1, battles), battles))
+    else panic("there are three")
+  trial = Trial { neither: Rate(neither, battles), first, second, both }
+  expect paragraph(trial).count("unrelated boosts could look like this") == 1
+}
+
+test "one win decides whether each helps alone, and a hopeless side gets only its own warning" {
+  battles = each(10_000, 1_000_000_000_000)
+  (neither, one, other) = (each(1, battles / 5), each(-1, 0, 1), each(-1, 0, 1))
+  trial = Trial {
+    neither: Rate(neither, battles),
+    first: Rate(neither + one, battles),
+    second: Rate(neither + other, battles),
+    both: Rate(battles, battles),
+  }
+
+  advice = paragraph(trial).lines()[3..].join("\n")
+  if neither == 1 {
+    expect advice.starts_with("    They hardly ever win") and advice.ends_with("a closer fight.")
+  } else if one == 1 and other == 1 {
+    expect advice.starts_with("    Each also helps alone") and advice.ends_with("up the other.")
+  } else {
+    expect advice == ""
   }
 }

@@ -55,6 +55,22 @@ test "a setting without the warning is preferred, and sets the pair's place in t
   ]) == ["heroes 2+3 in 2, at 1", "heroes 0+1 in 3, at 1"]
 }
 
+// A pair whose side wins `neither` percent with neither, and 1% more with each ability alone.
+fn boosts(neither: Int, both: Int) -> Combination {
+  pair = pair_of(0, 1, neither + 1, both)
+  Combination { ..pair, trial: Trial { ..pair.trial, neither: Rate(neither * 100, 10_000) } }
+}
+
+test "neither warning is preferred to the other, and a setting with none is preferred to both" {
+  (less, more) = each((boosts(20, 50), boosts(0, 90)), (boosts(0, 50), boosts(20, 90)))
+  var rows: List<List<(Side, Combination)>> = [[(:heroes, less)], [(:heroes, more)]]
+  expect found_in(rows) == ["heroes 0+1 in 2, at 1"]
+
+  at = each(0..3)
+  rows.insert(at, [(:heroes, pair_of(0, 1, 20, 35))])
+  expect found_in(rows) == ["heroes 0+1 in 3, at {at}"]
+}
+
 test "equal gains go by row and then by the report's order, however they round" {
   (one, other) = (each(10, 30, 50, 70), each(10, 30, 50, 70))
   expect found_in([
