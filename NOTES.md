@@ -14,7 +14,7 @@
 4. A fight that's undecided at the round limit is a draw, and every battle is counted exactly once.
 5. The dice are fair, and no number in a battle overflows or stops being whole.
 6. Luck, or two abilities that are each just good, isn't reported as a combination. Where the win
-   rates can't tell, the report says so.
+   rates can't tell, the report says so, within the limits that README.md gives.
 7. A mistake in my file gets a message that says where it is, and never a crash or a report.
 8. Each row and each pair of a sweep is exactly what `report` gives for the file edited by hand to
    that setting, whatever else is swept beside it. My file is never changed.
@@ -28,8 +28,8 @@
 - A combination is a pair of abilities on one side. It's flagged when it wins more often than its
   parts suggest by the threshold, 10 points by default. README.md has the arithmetic. Three abilities
   that need each other show up as pairs.
-- A pair is flagged even if its side hardly ever wins with neither, and then it has a warning that
-  two unrelated boosts could look the same.
+- If a sweep's pair has a warning wherever it's flagged, it's shown where it gains most, whichever of
+  the two warnings that setting has.
 - A `when` can't roll dice, since a false condition would then change the battle's later rolls.
 - Finished battles sit idle until half of their batch has ended, and then the others are regrouped
   into full batches. That changes no result.

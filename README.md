@@ -122,8 +122,16 @@ the side also fights with neither. What *the parts suggest* is the highest of th
 the two gains added up, and of the gains added along the S-curve that win rates follow (probits). A
 pair is flagged if it beats that by the threshold, and still beats it with all four rates at the
 least favorable end of their margins. If a side wins nearly always without the pair, or nearly never
-with it, nothing can show. If it may win less than 0.1% with neither, even unrelated boosts can be
-flagged, and the report says so under the pair. So test a pair in a close fight.
+with it, nothing can show. So test a pair in a close fight.
+
+Win rates can't always tell a combination from two unrelated boosts, so a flagged pair gets the first
+of these warnings that applies:
+- *They hardly ever win with neither:* the side may win less than 0.1% that way. Try a closer fight.
+- *Each also helps alone:* the side wins more battles with each ability alone than with neither, even
+  if only by one. See in a replay whether one sets up the other.
+
+Unrelated boosts that each win nothing extra alone can still be flagged without a warning. So can a
+pair in which just one wins nothing extra.
 
 ## Sweeping a fight's numbers
 
@@ -166,7 +174,7 @@ file itself isn't changed.
   refused, nothing is fought, and the message names the first such setting.
 - **The closest** goes by the heroes' exact share of all battles, draws included.
 - **A pair** is listed once for each side that has it flagged. It's shown where it gains most, but any
-  setting without the warning about unrelated boosts is preferred. The heroes' pairs come first, and
+  setting with neither warning about unrelated boosts is preferred. The heroes' pairs come first, and
   then larger gains. Here and for the closest, a tie goes to the earlier row.
 
 ## How it works
@@ -285,8 +293,8 @@ Nothing proves that the program can't panic. The longer proofs are in src/proofs
 - The combat rules give the endings that were worked out by hand.
 - The margins match published ones, and the number of cores changes nothing.
 - Planted pairs are flagged, and luck isn't. A pair that's given up partway couldn't have been flagged.
-- Unrelated boosts are never flagged without a warning, if their win rates follow the S-curve. Where a
-  side can also win by a fluke, such as an instant kill, they can be (bug 1 in REVIEWS.md).
+- Unrelated boosts are never flagged without a warning, if each wins more alone than the side does
+  with neither, or if their win rates follow the S-curve.
 - The campaign's rates and pairs are the ones that the first, simpler engine printed.
 - Mistakes get a message with their place. But a missing or extra brace can be blamed on an earlier
   line that uses a name declared after the brace (bug 2 in REVIEWS.md).

@@ -5,6 +5,7 @@ import ./matchup { Matchup, Side }
 import ./rates { Rate, margin_text, percent }
 import ./study { Combination, Study }
 import ./sweep { Sample, Sweep }
+import ./synergy { Doubt }
 import ./tally { Tally }
 
 // Lists a side as the file would, as in "troll, 2 rat".
@@ -77,9 +78,14 @@ fn worth_table(book: Bestiary, study: Study) -> Text {
   indented_table(rows, [:left, :right, :right, :right])
 }
 
-const doubt =
-  "    They hardly ever win with neither, so two unrelated boosts could look like this too.\n"
-    + "    To tell, try the pair in a closer fight.\n"
+fn caveat(doubt: Doubt) -> Text {
+  (reason, advice) = match doubt {
+    :off_the_curve => ("They hardly ever win with neither", "try the pair in a closer fight")
+    :each_helps => ("Each also helps alone", "see in a replay whether one sets up the other")
+  }
+
+  "    {reason}, so two unrelated boosts could look like this too.\n    To tell, {advice}.\n"
+}
 
 fn warning(book: Bestiary, side: Side, combination: Combination) -> Text {
   (first, second) =
@@ -91,7 +97,7 @@ fn warning(book: Bestiary, side: Side, combination: Combination) -> Text {
     + "    {percent(trial.first.value)} with just {first},"
     + " {percent(trial.second.value)} with just {second},"
     + " {percent(trial.neither.value)} with neither.\n"
-    + if trial.is_off_the_curve() { doubt } else { "" }
+    + if trial.doubt() is some(doubt) { caveat(doubt) } else { "" }
 }
 
 const no_combination = "\n  No combination stands out.\n"

@@ -86,7 +86,7 @@ fn Sighting.identity(self) -> (Side, AbilityId, AbilityId) {
 
 fn Sighting.is_clearer_than(self, other: Sighting) -> Bool {
   (own, rival) = (@pair.trial, other.pair.trial)
-  if own.is_off_the_curve() != rival.is_off_the_curve() { return rival.is_off_the_curve() }
+  if (own.doubt() is none) != (rival.doubt() is none) { return own.doubt() is none }
   own.gains_more_than(rival)
 }
 

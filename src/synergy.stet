@@ -52,9 +52,17 @@ pub fn Trial.is_flagged(self, threshold: F64) -> Bool {
   reaches(@gain(), threshold) and @is_beyond_luck()
 }
 
-// A side may be further behind than `lead` allows for, and then the parts suggest too little. Such
-// a pair is still flagged, since a real combination can have just the same rates.
-pub fn Trial.is_off_the_curve(self) -> Bool { @neither.low < rarest }
+// Why two unrelated boosts could have a flagged pair's rates. It's still flagged, since a real
+// combination can have them too.
+pub type Doubt =
+  | off_the_curve  // The side may be further behind than `lead` allows for.
+  | each_helps     // Gains needn't add along the curve, as when the side has two duels to win.
+
+// The four rates are shares of the same number of battles, so they compare as their counts do.
+pub fn Trial.doubt(self) -> Doubt? {
+  if @neither.low < rarest { return :off_the_curve }
+  if min(@first.value, @second.value) > @neither.value { :each_helps } else { none }
+}
 
 // No pair is expected to do worse than one of its parts. So an ability can only be in a flagged
 // pair if the side does at least `threshold` worse without it.
