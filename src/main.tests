@@ -181,6 +181,33 @@ test "boosts in separate duels are flagged with a warning" with scenarios {
   })
 }
 
+test "a pair that only turns losses into draws doesn't get the all-clear" with scenarios {
+  with_tool(() => {
+    write_file("swamp.rules", swamp.replace("hp 112", "hp 1000"))
+    expect run_command("report swamp.rules -e troll_in_the_rain -n 500").stdout.lines() == [
+      "troll_in_the_rain: a stalemate",
+      "  knight, rainmaker, ice_witch vs swamp_troll",
+      "  500 battles, lasting 28.3 rounds on average (the limit is 30)",
+      "",
+      "  heroes win     0.0%  ±0.8",
+      "  monsters win  15.4%  ±3.5",
+      "  draw          84.6%  ±3.5",
+      "  a hero falls  21.0%  ±3.8",
+      "",
+      "  heroes' ability  wins without it  worth",
+      "  second_wind                 0.0%   +0.0  ±1.6",
+      "  downpour                    0.0%   +0.0  ±1.6",
+      "  frost_ray                   0.0%   +0.0  ±1.6",
+      "",
+      "  monsters' ability  wins without it  worth",
+      "  bog_breath                   10.4%   +5.0  ±6.5",
+      "",
+      "  No combination stands out.",
+      "  A one-sided or mostly drawn fight can hide one. To tell, try a closer fight.",
+    ]
+  })
+}
+
 test "a hag who wails on three turns in ten is easier than one who always does" with scenarios {
   with_tool(() => {
     write_file("bog.rules", bog)
@@ -272,6 +299,7 @@ test "a fighter can have several chances, and one of them can be named so" with 
       "  chance                       16.3%   -8.5  ±3.5",
       "",
       "  No combination stands out.",
+      "  A one-sided or mostly drawn fight can hide one. To tell, try a closer fight.",
     ]
   })
 }
@@ -428,6 +456,24 @@ test "a sweep shows a pair where it has neither warning" with scenarios {
       "    0.8% with just douse, 0.4% with just frost, 0.4% with neither.",
       "    Flagged in 3 of 3 settings, and shown at witch.power=0.",
     ]
+  })
+}
+
+test "a sweep of only very easy and hopeless fights doesn't give the all-clear" with scenarios {
+  with_tool(() => {
+    expect swept("swamp.rules troll_in_the_rain swamp_troll.hp=20 swamp_troll.count=1,20 -n 500")
+      == [
+        "troll_in_the_rain: 2 settings, 500 battles each",
+        "",
+        "  swamp_troll.hp  swamp_troll.count  heroes win  margin  draw  a hero falls  rounds  verdict",
+        "              20                  1      100.0%    ±0.8  0.0%          3.2%     2.2  a pushover",
+        "              20                 20        0.0%    ±0.8  0.0%        100.0%     1.0  a massacre",
+        "",
+        "  Closest to 50%: swamp_troll.hp=20 swamp_troll.count=1, where the heroes win 100.0%.",
+        "",
+        "  No combination stands out.",
+        "  A one-sided or mostly drawn fight can hide one. To tell, try a closer fight.",
+      ]
   })
 }
 
