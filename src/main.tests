@@ -208,6 +208,62 @@ test "a pair that only turns losses into draws doesn't get the all-clear" with s
   })
 }
 
+const all_clear = "  No combination stands out.\n"
+const unsure = "  A one-sided or mostly drawn fight can hide one. To tell, try a closer fight.\n"
+
+// The abilities do nothing. Ann falls as often as her power says, and otherwise Bo does, unless he
+// has more hit points than there are rounds.
+fn idlers(power: Int, hp: Int, ann: Str, bo: Str) -> Text {
+  `ability a {}; ability b {}; ability c { basic }; ability d { basic }; `
+    + "hero ann \{ hp 1; power {power}; initiative 99; abilities {ann}; "
+    + `each turn { if d100 <= self.power { damage self 1 } } }; `
+    + "monster bo \{ hp {hp}; abilities {bo}; each turn \{ damage self 1 } }; "
+    + `monster cy { hp 1; abilities a; each turn { damage self 1 } }; `
+    + `encounter e { ann vs bo, cy; rounds 1 }`
+}
+
+test "the all-clear is only given where a pair could show, or there is none" with scenarios {
+  (power, hp, verdict, could_show) = each(
+    (2, 1, "a pushover", false),
+    (22, 1, "the heroes are favored", true),
+    (50, 1, "a fair fight", true),
+    (78, 1, "the monsters are favored", true),
+    (98, 1, "a massacre", false),
+    (20, 2, "a stalemate", false),
+  )
+
+  with_tool(() => {
+    for (ann, bo, has_a_pair) in [
+      ("c, d", "c", false),
+      ("b, c, d", "a, c", false),
+      ("a, b", "c", true),
+      ("c", "b", true),
+    ] {
+      write_file("e.rules", idlers(power, hp, ann, bo))
+      ending = if has_a_pair and not could_show { all_clear + unsure } else { all_clear }
+      for command in ["report e.rules -n 400", "sweep e.rules e ann.armor=1,2 -n 400"] {
+        printed = run_command(command).stdout
+        expect printed.contains(verdict) and printed.ends_with(ending)
+        expect not run_command("{command} --no-combos").stdout.contains(unsure)
+      }
+    }
+  })
+}
+
+test "one setting where a pair could show, or there is none, clears a sweep" with scenarios {
+  with_tool(() => {
+    write_file("e.rules", idlers(2, 1, "c", "b"))
+    for (knob, ending) in [
+      ("ann.power=2,98", all_clear + unsure),
+      ("ann.power=2,50,98", all_clear),
+      ("cy.count=1,2", all_clear + unsure),
+      ("cy.count=0..2", all_clear),
+    ] {
+      expect run_command("sweep e.rules e {knob} -n 400").stdout.ends_with(ending)
+    }
+  })
+}
+
 test "a hag who wails on three turns in ten is easier than one who always does" with scenarios {
   with_tool(() => {
     write_file("bog.rules", bog)
@@ -574,7 +630,7 @@ test "a sweep says what report does of each file edited by hand" (seed: u64) wit
     arguments = dials.map(dial => "{dial.name}={dial.values.map(value => "{value}").join(",")}")
     ran = run_command("sweep pool.rules pool {arguments.join(" ")} {options}")
 
-    var rows = List<Text>(), flags = List<(Text, Text)>()
+    var rows = List<Text>(), flags = List<(Text, Text)>(), is_always_unsure = true
     for setting in by_hand.settings_of(dials) {
       label = setting.map(((name, value)) => "{name}={value}").join(" ")
       write_file("edited.rules", by_hand.edited_file(Map.of_pairs(setting)))
@@ -588,9 +644,11 @@ test "a sweep says what report does of each file edited by hand" (seed: u64) wit
       values = setting.map(((_, value)) => "{value}").join(" ")
       rows.push("{values} {by_hand.row_from(reported.stdout)}")
       for pair in pairs_in(reported.stdout) { flags.push((pair, label)) }
+      if not reported.stdout.contains(unsure) { is_always_unsure = false }
     }
 
     expect ran.stdout.lines()[3..3 + rows.size].map(line => line.words().list().join(" ")) == rows
+    expect ran.stdout.contains(unsure) == is_always_unsure
 
     shown = pairs_in(ran.stdout)
     expect shown.map(pair => subject_of(pair)).sorted()
