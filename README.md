@@ -121,8 +121,13 @@ An ability's *worth* is how far its side's win rate drops when nobody on that si
 the side also fights with neither. What *the parts suggest* is the highest of those three rates, of
 the two gains added up, and of the gains added along the S-curve that win rates follow (probits). A
 pair is flagged if it beats that by the threshold, and still beats it with all four rates at the
-least favorable end of their margins. If a side wins nearly always without the pair, or nearly never
-with it, nothing can show. So test a pair in a close fight.
+least favorable end of their margins.
+
+If a side wins nearly always without a pair, or nearly never with it, nothing can show. So in a
+pushover, a massacre or a stalemate, "No combination stands out" comes with advice to try a closer
+fight, if a side has two or more different abilities that aren't `basic`. In any fight:
+- Only wins are measured, so a pair that turns losses into draws isn't flagged.
+- A spare ability that does the same job can hide a pair, since the side falls back on it.
 
 Win rates can't always tell a combination from two unrelated boosts, so a flagged pair gets the first
 of these warnings that applies:
@@ -176,6 +181,8 @@ file itself isn't changed.
 - **A pair** is listed once for each side that has it flagged. It's shown where it gains most, but any
   setting with neither warning about unrelated boosts is preferred. The heroes' pairs come first, and
   then larger gains. Here and for the closest, a tie goes to the earlier row.
+- **The advice to try a closer fight** follows "No combination stands out" only if `report` would give
+  it at every setting.
 
 ## How it works
 
@@ -295,6 +302,7 @@ Nothing proves that the program can't panic. The longer proofs are in src/proofs
 - Planted pairs are flagged, and luck isn't. A pair that's given up partway couldn't have been flagged.
 - Unrelated boosts are never flagged without a warning, if each wins more alone than the side does
   with neither, or if their win rates follow the S-curve.
+- The advice to try a closer fight is given for just the verdicts and abilities that call for it.
 - The campaign's rates and pairs are the ones that the first, simpler engine printed.
 - Mistakes get a message with their place. But a missing or extra brace can be blamed on an earlier
   line that uses a name declared after the brace (bug 2 in REVIEWS.md).

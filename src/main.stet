@@ -134,7 +134,7 @@ fn report_on(book: Bestiary, encounter: Encounter, plan: Plan, no_combos: Bool) 
   full = tally.of(matchup, plan.seed, plan.battles)
   summary = report.summary(encounter.name, matchup, full)
   if no_combos { return summary }
-  summary + report.abilities(book, study.of_each_side(matchup, full, plan))
+  summary + report.abilities(book, full, study.of_each_side(matchup, full, plan))
 }
 
 fn checked_sweep(file: cli.File, name: Str, arguments: [Text]) -> sweep.Sweep {

@@ -15,6 +15,9 @@ const pairs: Str = embed "../test/rules/pairs.rules"
 const swamp: Str = embed "../examples/swamp.rules"
 const trolls: Str = embed "../test/rules/trolls.rules"
 
+const all_clear = "  No combination stands out.\n"
+const unsure = "  A one-sided or mostly drawn fight can hide one. To tell, try a closer fight.\n"
+
 fn with_tool(scene: fn()) {
   scenarios.run(
     main,
@@ -110,8 +113,7 @@ test "a report flags a pair that's lost without either half" with scenarios {
       "    To tell, try the pair in a closer fight.",
     ]
     for options in ["-n 3", "-n 100 --threshold 100"] {
-      expect run_command("report pair.rules {options}").stdout
-        .ends_with("No combination stands out.\n")
+      expect run_command("report pair.rules {options}").stdout.ends_with(all_clear + unsure)
     }
   })
 }
@@ -207,9 +209,6 @@ test "a pair that only turns losses into draws doesn't get the all-clear" with s
     ]
   })
 }
-
-const all_clear = "  No combination stands out.\n"
-const unsure = "  A one-sided or mostly drawn fight can hide one. To tell, try a closer fight.\n"
 
 // The abilities do nothing. Ann falls as often as her power says, and otherwise Bo does, unless he
 // has more hit points than there are rounds.

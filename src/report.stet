@@ -19,19 +19,30 @@ fn roster(matchup: Matchup, side: Side) -> Text {
   runs.map(((name, count)) => if count == 1 { name } else { "{count} {name}" }).join(", ")
 }
 
+table Verdict      | text: Str                  | can_hide_a_pair: Bool {
+  pushover         | "a pushover"               | true
+  heroes_favored   | "the heroes are favored"   | false
+  fair             | "a fair fight"             | false
+  monsters_favored | "the monsters are favored" | false
+  massacre         | "a massacre"               | true
+  stalemate        | "a stalemate"              | true
+}
+
 // Judges a fight by the heroes' share of the battles that somebody won.
-fn verdict(hero_wins: Int, monster_wins: Int, draws: Int) -> Str {
+fn verdict(hero_wins: Int, monster_wins: Int, draws: Int) -> Verdict {
   decided = hero_wins + monster_wins
-  if draws >= decided { return "a stalemate" }
+  if draws >= decided { return :stalemate }
   lead = (hero_wins - monster_wins).abs() * 100
-  if lead <= 30 * decided { return "a fair fight" }
+  if lead <= 30 * decided { return :fair }
   match (hero_wins > monster_wins, lead > 80 * decided) {
-    (true, true) => "a pushover"
-    (true, false) => "the heroes are favored"
-    (false, false) => "the monsters are favored"
-    (false, true) => "a massacre"
+    (true, true) => :pushover
+    (true, false) => :heroes_favored
+    (false, false) => :monsters_favored
+    (false, true) => :massacre
   }
 }
+
+fn verdict_on(tally: Tally) -> Verdict { verdict(tally.hero_wins, tally.monster_wins, tally.draws) }
 
 fn indented_table(rows: [List<Text>], alignments: [unicode.Align]) -> Text {
   unicode.format_table(rows, alignments).lines().map(line => "  {line}\n").join("")
@@ -52,7 +63,7 @@ pub fn summary(name: Str, matchup: Matchup, tally: Tally) -> Text {
     [label, percent(rate.value), margin_text(rate.margin())]
   })
 
-  "{name}: {verdict(tally.hero_wins, tally.monster_wins, tally.draws)}\n"
+  "{name}: {verdict_on(tally).text}\n"
     + "  {roster(matchup, :heroes)} vs {roster(matchup, :monsters)}\n"
     + "  {tally.battles.with_noun("battle")}, lasting {mean_rounds(tally)} rounds on average"
     + " (the limit is {matchup.round_limit.with_commas()})\n\n"
@@ -100,9 +111,20 @@ fn warning(book: Bestiary, side: Side, combination: Combination) -> Text {
     + if trial.doubt() is some(doubt) { caveat(doubt) } else { "" }
 }
 
-const no_combination = "\n  No combination stands out.\n"
+fn could_hide_a_pair(full: Tally, has_pairs: Bool) -> Bool {
+  has_pairs and verdict_on(full).can_hide_a_pair
+}
 
-pub fn abilities(book: Bestiary, studies: [Study]) -> Text {
+fn no_combination(could_be_hidden: Bool) -> Text {
+  var text = "\n  No combination stands out.\n"
+  if could_be_hidden {
+    text += "  A one-sided or mostly drawn fight can hide one. To tell, try a closer fight.\n"
+  }
+
+  text
+}
+
+pub fn abilities(book: Bestiary, full: Tally, studies: [Study]) -> Text {
   var text = ""
   for study in studies {
     if not study.worths.is_empty() { text += "\n" + worth_table(book, study) }
@@ -112,7 +134,10 @@ pub fn abilities(book: Bestiary, studies: [Study]) -> Text {
     for combination in study.flagged { text += "\n" + warning(book, study.side, combination) }
   }
 
-  if studies.all(study => study.flagged.is_empty()) { text += no_combination }
+  if studies.all(study => study.flagged.is_empty()) {
+    text += no_combination(could_hide_a_pair(full, study.has_pairs(studies)))
+  }
+
   text
 }
 
@@ -128,7 +153,7 @@ fn sweep_cells(tally: Tally) -> List<Text> {
     percent(Rate(tally.draws, tally.battles).value),
     percent(Rate(tally.costly, tally.battles).value),
     mean_rounds(tally),
-    verdict(tally.hero_wins, tally.monster_wins, tally.draws),
+    verdict_on(tally).text,
   ]
 }
 
@@ -166,5 +191,6 @@ pub fn sweep_pairs(swept: Sweep, samples: [Sample]) -> Text {
       + " and shown at {swept.label(samples[shown.row].setting)}.\n"
   }
 
-  if text.is_empty() { no_combination } else { text }
+  if not text.is_empty() { return text }
+  no_combination(samples.all(sample => could_hide_a_pair(sample.tally, sample.has_pairs)))
 }

@@ -3,7 +3,7 @@ import ./parse
 import ./synergy { Trial }
 
 test "each verdict's edges" {
-  expect [91, 90, 66, 65, 35, 34, 10, 9].map(wins => verdict(wins, 100 - wins, 99)) == [
+  expect [91, 90, 66, 65, 35, 34, 10, 9].map(wins => verdict(wins, 100 - wins, 99).text) == [
     "a pushover",
     "the heroes are favored",
     "the heroes are favored",
@@ -13,7 +13,7 @@ test "each verdict's edges" {
     "the monsters are favored",
     "a massacre",
   ]
-  expect verdict(50, 50, 100) == "a stalemate" and verdict(0, 0, 1) == "a stalemate"
+  expect verdict(50, 50, 100).text == "a stalemate" and verdict(0, 0, 1).text == "a stalemate"
 }
 
 // The odds of a side that's this many standard deviations ahead.

@@ -76,3 +76,6 @@ pub fn of(matchup: Matchup, side: Side, full: Rate, plan: Plan) -> Study {
 pub fn of_each_side(matchup: Matchup, full: Tally, plan: Plan) -> List<Study> {
   parallel.map(Side.all, side => of(matchup, side, Rate(full.wins(side), full.battles), plan))
 }
+
+// Returns whether some side has two abilities that can be taken away, flagged or not.
+pub fn has_pairs(studies: [Study]) -> Bool { studies.any(study => study.worths.size >= 2) }

@@ -41,7 +41,12 @@ pub fn Sweep.label(self, setting: Setting) -> Text {
 }
 
 // How the battles went at one setting, and the pairs that `report` would flag there, in its order.
-pub data Sample { setting: Setting, tally: Tally, flagged: List<(Side, Combination)> = [] }
+pub data Sample {
+  setting: Setting,
+  tally: Tally,
+  flagged: List<(Side, Combination)> = [],
+  has_pairs: Bool = false,  // Whether any pair was looked at.
+}
 
 pub fn Sweep.fight(self, plan: Plan, no_combos: Bool) -> List<Sample> {
   parallel.map(@settings, setting => @sample(setting, plan, no_combos))
@@ -55,7 +60,7 @@ fn Sweep.sample(self, setting: Setting, plan: Plan, no_combos: Bool) -> Sample {
   if no_combos { return Sample { setting, tally: full } }
   studies = study.of_each_side(matchup, full, plan)
   flagged = studies.flat_map(found => found.flagged.map(pair => (found.side, pair)))
-  Sample { setting, tally: full, flagged }
+  Sample { setting, tally: full, flagged, has_pairs: study.has_pairs(studies) }
 }
 
 // Returns how far the heroes' win rate is above `want` percent. That's in points times battles, so
