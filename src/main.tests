@@ -369,6 +369,31 @@ test "a chance above 100 is a mistake, with its place" with scenarios {
   })
 }
 
+test "a missing or extra brace is blamed where it first shows" with scenarios {
+  (braces, message) = each(
+    ("}", "4:1: expected damage, heal, apply, remove, let or if, but found `monster`"),
+    (
+      "} } }",
+      "3:74: expected damage, effect, ability, hero, monster, party or encounter, but found `}`",
+    ),
+  )
+
+  with_tool(() => {
+    write_file(
+      "crypt.rules",
+      [
+        `encounter crypt { scout vs ghoul }`,
+        `hero scout { hp 20; abilities club }`,
+        `ability club { basic; target first enemy; if hits { damage target d8 ` + braces,
+        `monster ghoul { hp 22; abilities club }` + "\n",
+      ].join("\n"),
+    )
+    ran = run_command("report crypt.rules")
+    expect ran.exit_code == 1 and ran.stdout == ""
+    expect ran.stderr.lines()[0] == "crypt.rules:{message}"
+  })
+}
+
 // Returns the lines of a sweep that has to succeed.
 fn swept(arguments: Str) -> List<Text> {
   ran = run_command("sweep {arguments}")
