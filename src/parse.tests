@@ -1,3 +1,5 @@
+import random { Rng }
+
 const sample: Str = embed "../test/rules/unordered.rules"
 
 test "declarations come in any order" {
@@ -111,4 +113,84 @@ test "a side has 1 to 100 fighters" {
 
   expect mistake_in("{start}0 a }").ends_with("this has to be at least 1")
   expect mistake_in("{start}}").ends_with("but found `}`")
+}
+
+// Each sort of name is used, in each place where it could be taken for a declaration's keyword. A
+// letter between < and > stands for a name.
+const declarations: List<Text> = [
+  "damage <a> , <b>",
+  "damage <c> , \n <d>",
+  "damage <e>",
+  "effect <f> \{ resists <a> , <e> ; each turn \{ damage self d4 <c> } }",
+  "effect <g> \{ \n immune <b> , <f> \n }",
+  "ability <h> \{ \n target first enemy \n let hero = d6 \n damage target hero <d> \n"
+    + " if target has <f> \{ damage self 1 } else \{ \n apply <g> to target for hero \n } \n }",
+  "ability <i> \{ if self has <g> \{ remove <f> from self } }",
+  "hero <j> \{ hp 9 ; abilities <h> , <i> }",
+  "monster <k> \{ \n hp 9 \n weak <a> \n }",
+  "party <l> \{ <j> }",
+  "party <m> \{ \n <k> , 2 <j> \n }",
+  "encounter <n> \{ <l> vs <k> }",
+  "encounter <o> \{ \n <j> \n vs <m> \n rounds 3 \n }",
+]
+
+// Returns a valid file, with its declarations in any order, and the language's own words as names.
+fn jumbled_file(edit rng: Rng) -> Text {
+  var source = " " + rng.sample(declarations, declarations.size).join(" \n ") + " "
+  words = "damage effect ability hero monster party encounter self target hp turn if else to rounds"
+  for at, name in rng.sample(words.words().list(), 15) {
+    source = source.replace("<{"abcdefghijklmno"[at..at + 1]}>", name)
+  }
+
+  source
+}
+
+test "a valid file declares just its own names, each with its place in its list" (seed: u64) {
+  var rng = random.new(seed)
+  source = jumbled_file(edit rng)
+  (book, all) = (bestiary(source), Tokens(source).all)
+  known = Names(all)
+  lists: List<(names.Sort, List<Text>)> = [
+    (:kind, book.kinds),
+    (:effect, book.effects.map(effect => effect.name)),
+    (:ability, book.abilities.map(ability => ability.name)),
+    (:fighter, book.fighters.map(fighter => fighter.name)),
+    (:encounter, book.encounters.map(encounter => encounter.name)),
+  ]
+
+  for (sort, list) in lists {
+    for token in all {
+      id: Size? = known.id(token, sort) catch _ { none }
+      expect id == list.find(token.text)
+    }
+  }
+}
+
+// What a parser says of `broken` if it's told all the names beforehand, as though each were
+// declared before it's used. The two files have their words at the same offsets.
+fn mistake_knowing_names(broken: Str, valid: Str) -> Text {
+  {
+    var parser = Parser { input: Tokens(broken), names: Names(Tokens(valid).all) }
+    _ = parser.file()
+    "no mistake"
+  } catch mistake {
+    "{mistake.offset}: {mistake.message}"
+  }
+}
+
+test "a wrong brace or a lost line break is never blamed on a name that's declared" (seed: u64) {
+  var rng = random.new(seed)
+  valid = jumbled_file(edit rng)
+  for at, byte in valid.bytes {
+    slips: List<Text> = match byte {
+      ' ' => ["\{", "}"]
+      '{' | '}' | '\n' => [" "]
+      else => []
+    }
+
+    for slip in slips {
+      broken = valid[..at] + slip + valid[at + 1..]
+      expect mistake_in(broken) == mistake_knowing_names(broken, valid)
+    }
+  }
 }
