@@ -15,7 +15,8 @@
 5. The dice are fair, and no number in a battle overflows or stops being whole.
 6. Luck, or two abilities that are each just good, isn't reported as a combination. Where the win
    rates can't tell, the report says so, within the limits that README.md gives.
-7. A mistake in my file gets a message that says where it is, and never a crash or a report.
+7. A mistake in my file gets a message that names a real mistake and says where it is, and never a
+   crash or a report.
 8. Each row and each pair of a sweep is exactly what `report` gives for the file edited by hand to
    that setting, whatever else is swept beside it. My file is never changed.
 9. If any setting of a sweep would be refused as a file, no battle is fought.
@@ -50,7 +51,10 @@
   conditions. So it can refuse a formula that no battle would break. `min` and `max` get past that.
 - A worth's margin is the sum of its two rates' margins, which errs on the wide side. Rates within
   0.1% of never or always count as 0.1% or 99.9% on the S-curve.
-- Only the first mistake in a file is reported, and a file with no encounters is a mistake.
+- Only one mistake in a file is reported, and it needn't be the earliest. A file with no encounters is
+  a mistake.
+- A declaration with a misspelled keyword declares nothing, so an earlier use of its name is told that
+  nothing has that name. A `}` that ends a fighter before its `hp` line shows as a missing `hp` line.
 - A file that isn't UTF-8 counts as one that can't be read, so its message has no line number.
 - `verify` fights each encounter as it's written, and not with abilities taken away as `report` does.
 - `report` prints its encounters in groups, when a whole group is done. That's 40 at a time at 100,000

@@ -304,5 +304,5 @@ Nothing proves that the program can't panic. The longer proofs are in src/proofs
   with neither, or if their win rates follow the S-curve.
 - The advice to try a closer fight is given for just the verdicts and abilities that call for it.
 - The campaign's rates and pairs are the ones that the first, simpler engine printed.
-- Mistakes get a message with their place. But a missing or extra brace can be blamed on an earlier
-  line that uses a name declared after the brace (bug 2 in REVIEWS.md).
+- Mistakes get a message with their place. A missing or extra brace is blamed where it first shows,
+  whatever the order of the declarations.

@@ -66,6 +66,34 @@ test "mistakes in declarations" {
   expect mistake_in(`party a { a }`) == "10: expected a hero or a monster, but `a` is a party"
 }
 
+test "a broken or repeated declaration is blamed, and not an earlier use of its name" {
+  for (rest, message) in [
+    ("damage fire,\nhero a \{ hp 1 }", "35: expected the end of the line, but found `a`"),
+    (
+      `effect e { weak self }; damage self hero a { hp 1 }`,
+      "53: expected the end of the line, but found `hero`",
+    ),
+    (
+      `effect e { weak party }; damage } hero, party; hero a { hp 1 }`,
+      "49: expected a name, but found `}`",
+    ),
+    (`hero big a { hp 1 }`, "26: expected `\{`, but found `a`"),
+    (`effect a {}; hero a { hp 1 }`, "35: `a` is already the name of an effect"),
+    (`ability b { damage a 1 }; hero a { hp 1 }`, "36: expected `self` or `target`, but found `a`"),
+  ] {
+    expect mistake_in(`party p { 10 a };` + rest) == message
+  }
+}
+
+test "`vs` can still be a name" {
+  source = each(
+    `encounter e { vs vs 2 vs }; hero vs { hp 1 }`,
+    `effect e { weak vs }; damage vs, fire`,
+    `effect e { weak vs }; damage vs`,
+  )
+  expect mistake_in(source) == "no mistake"
+}
+
 test "a chance can be anywhere at an ability's top, and is 100 without the line" {
   var lines: List<Text> = ["basic", "target first enemy", "when round > 1", "uses 2", "cooldown 1"]
   without = bestiary("ability a \{ {lines.join("; ")} }").abilities[0]
