@@ -394,6 +394,19 @@ test "a missing or extra brace is blamed where it first shows" with scenarios {
   })
 }
 
+test "a cooldown that reads the target is told that it can't" with scenarios {
+  with_tool(() => {
+    write_file(
+      "stomp.rules",
+      "ability stomp \{\n  target first enemy\n  cooldown target.power\n  damage target d6\n}\n"
+        + "hero ox \{ hp 9; power 2; abilities stomp }\nencounter e \{ ox vs ox }\n",
+    )
+    ran = run_command("report stomp.rules")
+    expect ran.exit_code == 1 and ran.stdout == ""
+    expect ran.stderr.lines()[0] == "stomp.rules:3:12: a cooldown can't read the target"
+  })
+}
+
 // Returns the lines of a sweep that has to succeed.
 fn swept(arguments: Str) -> List<Text> {
   ran = run_command("sweep {arguments}")
