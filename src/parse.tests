@@ -222,3 +222,49 @@ test "a wrong brace or a lost line break is never blamed on a name that's declar
     }
   }
 }
+
+// Each way to use the target, with a ^ where it does so.
+const target_numbers: List<Text> = ["^target.power", "1 + min(d4, ^target.hp)"]
+const target_conditions: List<Text> = ["^hits", "not ^target has held", "1 < ^target.armor"]
+
+fn target_actions() -> List<Text> {
+  direct: List<Text> = [
+    "damage ^target 1",
+    "heal ^target 1",
+    "apply held to ^target for 1",
+    "remove held from ^target",
+  ]
+
+  direct
+    + target_numbers.flat_map(number => ["let x = {number}", "damage self {number}"])
+    + target_conditions.map(condition => "if {condition} \{}")
+    + direct.map(action => "if round > 1 \{} else \{ {action} }")
+}
+
+// Returns the message about a file, which has to be for the place that's marked.
+fn told_at_mark(marked: Str) -> Text {
+  source = `effect held {}; ` + marked
+  (place, message) = mistake_in(source.replace("^", "")).cut(':')
+  expect place.to_int() == source.find('^')
+  (message else "").trim()
+}
+
+test "a `target` line is only asked for where it would mend the file" {
+  for action in target_actions() {
+    expect told_at_mark("ability a \{ {action} }").contains("`target` line above")
+    expect mistake_in(
+      "effect held \{}; ability a \{ target first enemy; {action.replace("^", "")} }"
+    ) == "no mistake"
+
+    for owner in ["effect e \{", "hero h \{ hp 1;"] {
+      expect told_at_mark("{owner} each turn \{ {action} } }") == "`each turn` has no target"
+    }
+  }
+
+  for formula in target_numbers + target_conditions {
+    for (above, below) in [("", ""), ("target first enemy", ""), ("", "target first enemy")] {
+      expect told_at_mark("ability a \{ {above}; cooldown {formula}; {below} }")
+        == "a cooldown can't read the target"
+    }
+  }
+}
