@@ -79,7 +79,7 @@ unless it ends with a comma, `(`, `+ - * /`, `and`, `or` or `vs`.
 | an ability's top | `target PICK enemy`, `target PICK ally` | `first`, `last`, `weakest` or `strongest` by current hp, `random` or `every`. Allies include itself. Without this line there's only `self`. |
 | | `when CONDITION` | Only targets that meet it are considered. It can't roll dice. |
 | | `uses N` | For each fighter, in each battle. |
-| | `cooldown NUMBER` | The fighter can't use it in its next so many turns. |
+| | `cooldown NUMBER` | The fighter can't use it in its next so many turns. The number can't read the target. |
 | | `chance N` | It's only used if a d100 shows N or less. N is a plain number from 1 to 100, and 100 rolls nothing. |
 | | `basic` | The report never takes it away. Mark ordinary attacks so. |
 | an encounter | `HEROES vs MONSTERS` | Each is a list of fighters and parties, with counts. Anyone can be on either side. |

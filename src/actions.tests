@@ -5,7 +5,7 @@ const declared = Names(Tokens("damage fire, cold\neffect held \{}").all)
 
 fn parsed(lines: Str) -> List<Action> {
   var input = Tokens("\{{lines}}")
-  block(edit input, Scope { names: declared, has_target: true })
+  block(edit input, Scope { names: declared, target: :picked })
 }
 
 fn mistake_in(lines: Str) -> Text {

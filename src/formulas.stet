@@ -9,13 +9,11 @@ pub const max_dice = 1000
 // Everything that walks a formula is recursive, so this keeps it within the stack.
 pub const max_terms = 200
 
+// Whether a formula has a target, or else why it hasn't.
+pub type Target = picked | no_line_above | in_cooldown | in_each_turn
+
 // What a formula may refer to in the place where it stands.
-pub data Scope {
-  names: read Names,
-  locals: List<Text> = [],
-  has_target: Bool = false,
-  may_roll: Bool = true,
-}
+pub data Scope { names: read Names, target: Target, locals: List<Text> = [], may_roll: Bool = true }
 
 // A `let` can't take one of these as its name.
 pub const reserved: List<Text> = [
@@ -162,6 +160,18 @@ fn check_may_roll(token: Token, scope: Scope) {
   }
 }
 
+fn check_has_target(token: Token, scope: Scope) {
+  why: Str = match scope.target {
+    :picked => return
+    :no_line_above if token.text == "hits" => "`hits` needs a `target` line above it"
+    :no_line_above => "there's no `target` line above this"
+    :in_cooldown => "a cooldown can't read the target"
+    :in_each_turn => "`each turn` has no target"
+  }
+
+  fail token.mistake(why)
+}
+
 fn roll(token: Token, scope: Scope) -> Number {
   check_may_roll(token, scope)
   (before, after) = token.text.cut('d')
@@ -178,7 +188,7 @@ fn roll(token: Token, scope: Scope) -> Number {
 // `hits` is short for `d20 + self.attack >= target.armor`.
 fn attack_roll(token: Token, scope: Scope) -> Condition {
   check_may_roll(token, scope)
-  if not scope.has_target { fail token.mistake("`hits` needs a `target` line above it") }
+  check_has_target(token, scope)
 
   total = Number.arithmetic(:add, :dice(1, 20), :stat(:actor, :attack), token.offset)
   :compare(:at_least, total, :stat(:target, :armor))
@@ -187,7 +197,7 @@ fn attack_roll(token: Token, scope: Scope) -> Condition {
 pub fn who(token: Token, scope: Scope) -> Who {
   if token.text == "self" { return :actor }
   if token.text != "target" { fail token.unexpected("`self` or `target`") }
-  if not scope.has_target { fail token.mistake("there's no `target` line above this") }
+  check_has_target(token, scope)
   :target
 }
 

@@ -23,8 +23,8 @@ fn Condition.shape(self) -> Text {
 }
 
 // Returns a condition's shape, or the mistake in it.
-fn parsed(source: Str, has_target: Bool = true, may_roll: Bool = true) -> Text {
-  scope = Scope { names: declared, locals: ["bite", "roll"], has_target, may_roll }
+fn parsed(source: Str, target: Target = :picked, may_roll: Bool = true) -> Text {
+  scope = Scope { names: declared, locals: ["bite", "roll"], target, may_roll }
   {
     var input = Tokens(source)
     condition(edit input, scope).shape()
@@ -56,8 +56,8 @@ test "names have to mean the right thing" {
   expect parsed("claw > 1") == "0: no `let` names `claw`"
   expect parsed("self.luck > 1")
     == "5: expected hp, max_hp, armor, attack or power, but found `luck`"
-  expect parsed("target.hp > 1", has_target: false) == "0: there's no `target` line above this"
-  expect parsed("hits", has_target: false) == "0: `hits` needs a `target` line above it"
+  expect parsed("target.hp > 1", target: :no_line_above) == "0: there's no `target` line above this"
+  expect parsed("hits", target: :no_line_above) == "0: `hits` needs a `target` line above it"
 }
 
 test "a `when` can't roll" {

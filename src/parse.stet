@@ -127,7 +127,7 @@ fn Parser.trait_line(edit self, keyword: Token, edit traits: Traits) -> Bool {
     }
     "each" => {
       @input.need("turn")
-      traits.each_turn = actions.block(edit @input, Scope { names: @names })
+      traits.each_turn = actions.block(edit @input, Scope { names: @names, target: :in_each_turn })
     }
     else => return false
   }
@@ -166,6 +166,10 @@ fn Parser.fighter(edit self, name: Token) -> Fighter {
   fighter
 }
 
+fn target_of(ability: Ability) -> formulas.Target {
+  if ability.aim is none { :no_line_above } else { :picked }
+}
+
 fn Parser.ability(edit self, name: Token) -> Ability {
   claim if succeeds { not result.rolls_to_decide() }
 
@@ -176,13 +180,13 @@ fn Parser.ability(edit self, name: Token) -> Ability {
       "basic" => ability.is_basic = true
       "target" => ability.aim = @aim()
       "when" => {
-        scope = Scope { names: @names, has_target: ability.aim is not none, may_roll: false }
+        scope = Scope { names: @names, target: target_of(ability), may_roll: false }
         ability.when = formulas.condition(edit @input, scope)
       }
       "uses" => ability.uses = @positive()
       "chance" => ability.chance = @chance()
       else => {
-        scope = Scope { names: @names }
+        scope = Scope { names: @names, target: :in_cooldown }
         ability.cooldown = formulas.number(edit @input, scope)
       }
     }
@@ -191,7 +195,7 @@ fn Parser.ability(edit self, name: Token) -> Ability {
     @input.skip_line_ends()
   }
 
-  scope = Scope { names: @names, has_target: ability.aim is not none }
+  scope = Scope { names: @names, target: target_of(ability) }
   ability.actions = actions.rest_of_block(edit @input, scope)
   ability
 }
