@@ -739,6 +739,22 @@ test "each trouble has its message and its exit code" with scenarios {
   })
 }
 
+test "a file that's saved as Latin-1 is a mistake, with its place" with scenarios {
+  with_tool(() => {
+    write_file("latin.rules", concat(["damage fire\n# caf", [0xe9], "\n", cellar]))
+    command = each(
+      "report latin.rules",
+      "sweep latin.rules cellar rat.hp=1",
+      "replay latin.rules cellar",
+      "verify latin.rules",
+    )
+    expect run_command(command) == CommandResult {
+      exit_code: 1,
+      stderr: "latin.rules:2:6: it isn't UTF-8 text\n  # caf\u{fffd}\n       ^\n",
+    }
+  })
+}
+
 test "a reader that goes away ends the tool with 141" with scenarios {
   with_tool(() => {
     process = start_command("replay cellar.rules cellar")
