@@ -755,6 +755,28 @@ test "a file that's saved as Latin-1 is a mistake, with its place" with scenario
   })
 }
 
+test "the first bad byte is placed by its line and letter, whatever is around it" (
+  before: Text,
+  after: List<u8>,
+) with scenarios {
+  good = each("", "é\r\n\t鬼 ") + before.replace("\u{feff}", "")
+  line = good.count("\n") + 1
+  column = good.char_list().reversed().find('\n') else good.char_count()
+
+  // A stray byte, a letter that's cut short, an overlong one and a surrogate.
+  bad_bytes: List<List<u8>> = [[0x80], [0xff], [0xe9, ' '], [0xc0, 0xaf], [0xed, 0xa0, 0x80]]
+  with_tool(() => {
+    for mark in ["", "\u{feff}"] {
+      for bad in bad_bytes.map(bytes => bytes + after) + [[0xe2, 0x82]] {
+        write_file("bad.rules", concat([mark, good, bad]))
+        ran = run_command("report bad.rules")
+        expect ran.exit_code == 1 and ran.stdout == ""
+        expect ran.stderr.starts_with("bad.rules:{line}:{column + 1}: it isn't UTF-8 text\n")
+      }
+    }
+  })
+}
+
 test "a reader that goes away ends the tool with 141" with scenarios {
   with_tool(() => {
     process = start_command("replay cellar.rules cellar")
