@@ -55,7 +55,7 @@
   a mistake.
 - A declaration with a misspelled keyword declares nothing, so an earlier use of its name is told that
   nothing has that name. A `}` that ends a fighter before its `hp` line shows as a missing `hp` line.
-- A file that isn't UTF-8 counts as one that can't be read, so its message has no line number.
+- A column counts letters and not bytes, and leaves out a byte-order mark.
 - `verify` fights each encounter as it's written, and not with abilities taken away as `report` does.
 - `report` prints its encounters in groups, when a whole group is done. That's 40 at a time at 100,000
   battles, and one at a time above 2 million.

@@ -64,7 +64,8 @@ encounter crypt { patrol vs 3 ghoul; rounds 20 }
 ```
 
 Declarations come in any order, and each name means one thing. A line ends at a line break or `;`,
-unless it ends with a comma, `(`, `+ - * /`, `and`, `or` or `vs`.
+unless it ends with a comma, `(`, `+ - * /`, `and`, `or` or `vs`. The file is UTF-8, and a byte that
+isn't is a mistake, even in a comment.
 
 | In | Line | Meaning |
 |-|-|-|

@@ -80,8 +80,15 @@ fn failure(trouble: Trouble, message: Str) -> Failure {
 }
 
 fn read_source(file: cli.File) -> Text {
-  contents = io.read_text(file.path()) catch e { fail failure(:usage, "{e}") }
-  contents.trim_prefix("\u{feff}")
+  contents = io.read(file.path()) catch e { fail failure(:usage, "{e}") }
+  bytes = contents.strip_prefix("\u{feff}") else contents
+  source = bytes.utf8_lossy()
+  if bytes.find_invalid_utf8() is some(offset) {
+    mistake = Mistake { offset, message: "it isn't UTF-8 text" }
+    fail Failure { trouble: :mistake, message: mistake.explain(file.text(), source) }
+  }
+
+  source
 }
 
 fn parsed(file: cli.File, source: Str) -> Bestiary {
