@@ -1,10 +1,7 @@
 # Notes
 
 ## Open questions
-- Should an ability roll its `chance` when no target meets its `when`? The request for `chance` has it
-  roll whenever it has uses left and isn't cooling down. But that roll would change the battle's later
-  dice, against rule 2 and SPEC.md. So there it doesn't roll. That decides which rolls a seed's
-  battles get, and not how often an ability is used.
+None.
 
 ## Rules that must always hold
 1. A battle ends exactly as it would if it were fought alone, by the plain interpreter, whichever
@@ -24,6 +21,7 @@
     cooldown.
 11. A file without a `chance` line gets the same answers as before there was one, and is no slower.
     `chance 100` is the same as no line, and rolls nothing.
+12. An ability rolls its `chance` only if a standing target meets its `when`.
 
 ## Other rules that a user would notice
 - A combination is a pair of abilities on one side. It's flagged when it wins more often than its
@@ -40,8 +38,7 @@
   isn't applied. The fallen can't be healed, hurt or given effects.
 - A block of actions runs to its end, and `every` goes through all the targets that it began with,
   even if someone falls partway. A fighter who falls to an `each turn` does nothing more.
-- An effect that a fighter puts on itself also covers the rest of the turn in progress. `immune`
-  stops an effect from being applied, but doesn't remove one that's there.
+- `immune` stops an effect from being applied, but doesn't remove one that's there.
 - Dice are rolled from left to right, and `and` and `or` skip their right side when they can. A chance
   is rolled first, then a random target, then the cooldown, then the actions.
 - A `chance` is one d100, however many targets there are. `replay` prints no line for a pass, and a

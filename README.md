@@ -107,8 +107,9 @@ isn't is a mistake, even in a comment.
    that meets the `when`. Ties go to whoever is listed first. `every` runs the actions once for each.
    If that ability has a `chance`, the fighter first rolls for it. On a higher roll it passes over the
    ability, which spends no use and starts no cooldown, and tries its next one in the same turn.
-4. Its effects then each lose a turn. So `for 2` covers the bearer's next two turns. Applying an
-   effect again keeps the longer time.
+4. Its effects then each lose a turn. So `for 2` covers the bearer's next two turns. One that a
+   fighter puts on itself also covers the rest of that turn, so `apply … for 1` in an `each turn`
+   covers that turn and the next. Applying an effect again keeps the longer time.
 5. A fighter at 0 hp has fallen for good. After each turn, a side with nobody standing has lost. If
    both have, or the round limit passes, it's a draw.
 

@@ -151,6 +151,15 @@ pub fn effects() -> List<Case> {
       [50, 82],
       `effect oil { weak fire; power -3 }`,
     ),
+    // One turn, applied as a turn starts, covers that turn and the next.
+    duel(
+      "when 1 > 2",
+      "imp",
+      5,
+      [47, 4],
+      `effect stun { skips turn }; monster imp { hp 9; abilities jab; `
+        + `each turn { if round == 2 { apply stun to self for 1 } } }`,
+    ),
     // Each effect brings on the next.
     duel(
       once + "apply itch to target for 1",
