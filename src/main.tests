@@ -7,28 +7,23 @@ const bog: Str = embed "../test/rules/bog.rules"
 const cave: Str = embed "../test/rules/cave.rules"
 const cellar: Str = embed "../test/rules/cellar.rules"
 const den: Str = embed "../test/rules/den.rules"
-const duel: Str = embed "../test/rules/duel.rules"
-const duels: Str = embed "../test/rules/duels.rules"
+const fencer: Str = embed "../test/rules/fencer.rules"
 const ford: Str = embed "../test/rules/ford.rules"
 const lucky: Str = embed "../test/rules/lucky.rules"
 const pairs: Str = embed "../test/rules/pairs.rules"
+const separate_duels: Str = embed "../test/rules/separate_duels.rules"
 const swamp: Str = embed "../examples/swamp.rules"
 const trolls: Str = embed "../test/rules/trolls.rules"
 
 const all_clear = "  No combination stands out.\n"
 const unsure = "  A one-sided or mostly drawn fight can hide one. To tell, try a closer fight.\n"
 
-fn with_tool(scene: fn()) {
-  scenarios.run(
-    main,
-    autostart: false,
-    files: [("cellar.rules", cellar), ("den.rules", den), ("swamp.rules", swamp)],
-    scene,
-  )
-}
+// The machine starts with no files, so each test writes the ones that it uses.
+fn with_tool(scene: fn()) { scenarios.run(main, autostart: false, scene) }
 
 test "a replay tells the battle" with scenarios {
   with_tool(() => {
+    write_file("cellar.rules", cellar)
     expect run_command("replay cellar.rules cellar").stdout.lines() == [
       "The heroes go first.",
       "Round 1",
@@ -67,6 +62,7 @@ test "a replay tells the report's battle of that number and seed" with scenarios
 
 test "a report covers each encounter" with scenarios {
   with_tool(() => {
+    write_file("cellar.rules", cellar)
     expect run_command("report cellar.rules -n 100 --no-combos").stdout.lines() == [
       "cellar: a pushover",
       "  ann vs 2 rat",
@@ -93,13 +89,13 @@ test "a report covers each encounter" with scenarios {
 test "a report flags a pair that's lost without either half" with scenarios {
   with_tool(() => {
     write_file(
-      "pair.rules",
+      "pool.rules",
       `effect wet {}; ability soak { target first enemy; uses 1; apply wet to target for 9 }; `
         + `ability zap { target first enemy; if target has wet { damage target 5 } }; `
         + `ability gloat { when round > 99 }; monster eel { hp 9 }; `
         + `hero ann { hp 9; abilities gloat, soak, zap }; encounter pool { ann vs eel }`,
     )
-    expect run_command("report pair.rules -n 100").stdout.lines()[8..] == [
+    expect run_command("report pool.rules -n 100").stdout.lines()[8..] == [
       "",
       "  heroes' ability  wins without it   worth",
       "  soak                        0.0%  +100.0  ±7.4",
@@ -113,7 +109,7 @@ test "a report flags a pair that's lost without either half" with scenarios {
       "    To tell, try the pair in a closer fight.",
     ]
     for options in ["-n 3", "-n 100 --threshold 100"] {
-      expect run_command("report pair.rules {options}").stdout.ends_with(all_clear + unsure)
+      expect run_command("report pool.rules {options}").stdout.ends_with(all_clear + unsure)
     }
   })
 }
@@ -126,8 +122,8 @@ test "a report admits that a hopeless fight can't tell a pair from two boosts" w
       "    To tell, try the pair in a closer fight.",
     ]
 
-    write_file("close.rules", pairs)
-    expect run_command("report close.rules -e burn -n 2000").stdout.ends_with("with neither.\n")
+    write_file("pairs.rules", pairs)
+    expect run_command("report pairs.rules -e burn -n 2000").stdout.ends_with("with neither.\n")
   })
 }
 
@@ -159,8 +155,8 @@ test "boosts beside a fluke win are flagged with a warning" with scenarios {
 
 test "boosts in separate duels are flagged with a warning" with scenarios {
   with_tool(() => {
-    write_file("duels.rules", duels)
-    expect run_command("report duels.rules -n 2000").stdout.lines() == [
+    write_file("separate_duels.rules", separate_duels)
+    expect run_command("report separate_duels.rules -n 2000").stdout.lines() == [
       "duels: the heroes are favored",
       "  paladin, rogue vs ogre, orc",
       "  2,000 battles, lasting 16.2 rounds on average (the limit is 30)",
@@ -185,8 +181,8 @@ test "boosts in separate duels are flagged with a warning" with scenarios {
 
 test "a pair that only turns losses into draws doesn't get the all-clear" with scenarios {
   with_tool(() => {
-    write_file("swamp.rules", swamp.replace("hp 112", "hp 1000"))
-    expect run_command("report swamp.rules -e troll_in_the_rain -n 500").stdout.lines() == [
+    write_file("tough.rules", swamp.replace("hp 112", "hp 1000"))
+    expect run_command("report tough.rules -e troll_in_the_rain -n 500").stdout.lines() == [
       "troll_in_the_rain: a stalemate",
       "  knight, rainmaker, ice_witch vs swamp_troll",
       "  500 battles, lasting 28.3 rounds on average (the limit is 30)",
@@ -303,8 +299,8 @@ test "a hag who wails on three turns in ten is easier than one who always does" 
 
 test "a replay has no line for a pass, unless nothing is left to use" with scenarios {
   with_tool(() => {
-    write_file("duel.rules", duel)
-    expect run_command("replay duel.rules duel --battle 3").stdout.lines() == [
+    write_file("fencer.rules", fencer)
+    expect run_command("replay fencer.rules duel --battle 3").stdout.lines() == [
       "The heroes go first.",
       "Round 1",
       "  fencer uses jab on wolf: wolf takes 3 damage (27 left)",
@@ -365,7 +361,7 @@ test "a chance above 100 is a mistake, with its place" with scenarios {
     ran = run_command("report bog.rules")
     expect ran.exit_code == 1 and ran.stdout == ""
     expect ran.stderr.lines()[0]
-      == "bog.rules:3:51: expected a whole number from 1 to 100, but found `101`"
+      == "bog.rules:4:51: expected a whole number from 1 to 100, but found `101`"
   })
 }
 
@@ -416,6 +412,7 @@ fn swept(arguments: Str) -> List<Text> {
 
 test "a sweep has a row for each setting" with scenarios {
   with_tool(() => {
+    write_file("den.rules", den)
     arguments = "patrol.count=2,1,2 rat.count=0..1 dazed.attack=-6,0"
     expect swept("den.rules den {arguments} -n 1000 --seed 7 --no-combos") == [
       "den: 8 settings, 1,000 battles each",
@@ -438,13 +435,13 @@ test "a sweep has a row for each setting" with scenarios {
 test "a tie for the closest goes to the earlier row" with scenarios {
   with_tool(() => {
     write_file(
-      "duel.rules",
+      "alley.rules",
       `ability jab { basic; target first enemy; damage target 3 + self.power }; `
         + `hero duelist { hp 6; initiative 30; abilities jab }; `
         + `monster thug { hp 6; abilities jab }; `
         + `encounter alley { duelist vs thug }`,
     )
-    expect swept("duel.rules alley thug.hp=3..9:3 thug.power=0,3 -n 1") == [
+    expect swept("alley.rules alley thug.hp=3..9:3 thug.power=0,3 -n 1") == [
       "alley: 6 settings, 1 battle each",
       "",
       "  thug.hp  thug.power  heroes win  margin  draw  a hero falls  rounds  verdict",
@@ -464,6 +461,7 @@ test "a tie for the closest goes to the earlier row" with scenarios {
 
 test "a sweep says when every setting is strictly above or below" with scenarios {
   with_tool(() => {
+    write_file("cellar.rules", cellar)
     for (hp, want, last) in [
       (1, 99, "  Every setting is above 99%."),
       (1, 100, "  Closest to 100%: rat.hp=1, where the heroes win 100.0%."),
@@ -505,8 +503,8 @@ test "a sweep finds a pair that shows at only one setting" with scenarios {
 
 test "a sweep shows a pair where it gains most" with scenarios {
   with_tool(() => {
-    write_file("door.rules", pairs)
-    expect swept("door.rules burn door.hp=160,80..120:20 -n 2000") == [
+    write_file("pairs.rules", pairs)
+    expect swept("pairs.rules burn door.hp=160,80..120:20 -n 2000") == [
       "burn: 4 settings, 2,000 battles each",
       "",
       "  door.hp  heroes win  margin  draw  a hero falls  rounds  verdict",
@@ -523,7 +521,7 @@ test "a sweep shows a pair where it gains most" with scenarios {
       "    23.6% with just oil, 23.6% with just spark, 23.6% with neither.",
       "    Flagged in 3 of 4 settings, and shown at door.hp=120.",
     ]
-    expect swept("door.rules burn door.hp=120,160 -n 2000 --threshold 80").last_items(2) == [
+    expect swept("pairs.rules burn door.hp=120,160 -n 2000 --threshold 80").last_items(2) == [
       "    To tell, try the pair in a closer fight.",
       "    Flagged in 1 of 2 settings, and shown at door.hp=160.",
     ]
@@ -554,6 +552,7 @@ test "a sweep shows a pair where it has neither warning" with scenarios {
 
 test "a sweep of only very easy and hopeless fights doesn't give the all-clear" with scenarios {
   with_tool(() => {
+    write_file("swamp.rules", swamp)
     expect swept("swamp.rules troll_in_the_rain swamp_troll.hp=20 swamp_troll.count=1,20 -n 500")
       == [
         "troll_in_the_rain: 2 settings, 500 battles each",
@@ -572,6 +571,7 @@ test "a sweep of only very easy and hopeless fights doesn't give the all-clear" 
 
 test "a sweep replaces a rolled cooldown, and adds a limit on uses" with scenarios {
   with_tool(() => {
+    write_file("den.rules", den)
     expect swept("den.rules den roar.cooldown=0..4:4 salve.uses=1,9 -n 1000 --want 90") == [
       "den: 4 settings, 1,000 battles each",
       "",
@@ -624,6 +624,7 @@ test "a chance outside 1 to 100 is a refused setting" with scenarios {
 
 test "a sweep that's refused prints only why" with scenarios {
   with_tool(() => {
+    write_file("den.rules", den)
     for (arguments, why) in [
       ("den ogre.count=0..1 rat.count=0..2", "ogre.count=0 rat.count=0: a side can't be empty"),
       ("split rat.count=1..3", "rat.count=1..3: the `vs` line of split has to name `rat` once"),
@@ -663,9 +664,9 @@ test "a sweep says what report does of each file edited by hand" (seed: u64) wit
   dials = by_hand.some_dials(edit rng)
   options = "-n 200 --seed {seed} --threshold {rng.below(30)}"
   with_tool(() => {
-    write_file("pool.rules", by_hand.edited_file(Map()))
+    write_file("written.rules", by_hand.edited_file(Map()))
     arguments = dials.map(dial => "{dial.name}={dial.values.map(value => "{value}").join(",")}")
-    ran = run_command("sweep pool.rules pool {arguments.join(" ")} {options}")
+    ran = run_command("sweep written.rules pool {arguments.join(" ")} {options}")
 
     var rows = List<Text>(), flags = List<(Text, Text)>(), is_always_unsure = true
     for setting in by_hand.settings_of(dials) {
@@ -700,6 +701,7 @@ test "a sweep says what report does of each file edited by hand" (seed: u64) wit
 
 test "the engines agree on the example bestiary" with scenarios {
   with_tool(() => {
+    write_file("swamp.rules", swamp)
     agreed = ["troll_bridge", "troll_in_the_rain", "rat_nest", "hag_hut"].map(
       name => "{name}: both engines agree on 70 battles\n"
     )
@@ -718,6 +720,7 @@ test "verify says what went wrong with a battle" {
 
 test "each trouble has its message and its exit code" with scenarios {
   with_tool(() => {
+    write_file("cellar.rules", cellar)
     write_file("typo.rules", "\u{feff}hero ann \{\r\n  hp 9\r\n  abilities kik\r\n}\r\n")
     expect run_command("replay typo.rules e") == CommandResult {
       exit_code: 1,
@@ -779,6 +782,7 @@ test "the first bad byte is placed by its line and letter, whatever is around it
 
 test "a reader that goes away ends the tool with 141" with scenarios {
   with_tool(() => {
+    write_file("cellar.rules", cellar)
     process = start_command("replay cellar.rules cellar")
     process.close_output()
     expect process.wait_for_exit(1m) == 141

@@ -1,3 +1,4 @@
+# One ability has a chance. Tests change or remove that line, and sweep it.
 ability sword { basic; target weakest enemy; if hits { damage target d8 + 3 } }
 ability claw { basic; target random enemy; if hits { damage target 2d6 + 2 } }
 ability wail { target every enemy; uses 2; chance 30; damage target 2d6 }

@@ -1,3 +1,4 @@
+# Several abilities of one fighter have a chance, and the word is also used as a name.
 damage fire
 effect dazed { attack -5 }
 effect burning { each turn { damage self d4 fire } }

@@ -1,3 +1,4 @@
+# For sweeps. It has something for each kind of knob, and `split` lists one fighter twice.
 effect dazed { attack -2 }
 ability club { basic; target random enemy; if hits { damage target d8 + self.power } }
 ability roar { target every enemy; cooldown d4; damage target d4; apply dazed to target for 2 }

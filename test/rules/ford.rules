@@ -1,3 +1,5 @@
+# A real pair. Frost only helps alone once the witch has some power, so a sweep of that has
+# settings with a warning and without one.
 effect soaked { armor -1 }
 effect frozen { skips turn }
 ability staff { basic; target first enemy; if hits { damage target d6 } }

@@ -1,3 +1,4 @@
+# Two unrelated boosts that get flagged, since the tank can win by a fluke without either.
 ability sword { basic; target first enemy; if hits { damage target d8 + 2 } }
 ability vorpal { basic; target first enemy; if d100 == 100 { damage target 999 } else if hits { damage target d8 + 2 } }
 ability smite { target first enemy; if hits { damage target d8 + 8 } }

@@ -1,3 +1,4 @@
+# A full party for larger sweeps. Its pair, hold and execute, only shows in some of the fights.
 damage fire
 effect held { skips turn; armor -5 }
 effect blessed { attack +2 }

@@ -1,3 +1,4 @@
+# For the parser. Names are used before they're declared, and lines are broken in several ways.
 encounter ford { pair vs
   troll, 2 rat }
 party pair {

@@ -1,3 +1,5 @@
+# Two unrelated boosts that get flagged, since the heroes have to win two separate duels.
+# Each fighter only attacks the enemy who has the same power.
 ability sword { basic; target first enemy; when target.power == self.power; if hits { damage target d8 + 2 } }
 ability smite { target first enemy; when target.power == self.power; if hits { damage target d8 + 8 } }
 ability stab { target first enemy; when target.power == self.power; if hits { damage target d8 + 8 } }
