@@ -10,7 +10,6 @@ import ./knobs { Fight }
 import ./matchup { Matchup, Side }
 import ./parse
 import ./plain
-import ./rates { Rate }
 import ./report
 import ./story
 import ./study { Plan }

@@ -7,7 +7,6 @@ const bog: Str = embed "../test/rules/bog.rules"
 const cave: Str = embed "../test/rules/cave.rules"
 const cellar: Str = embed "../test/rules/cellar.rules"
 const den: Str = embed "../test/rules/den.rules"
-const fencer: Str = embed "../test/rules/fencer.rules"
 const ford: Str = embed "../test/rules/ford.rules"
 const lucky: Str = embed "../test/rules/lucky.rules"
 const pairs: Str = embed "../test/rules/pairs.rules"
@@ -19,46 +18,7 @@ const all_clear = "  No combination stands out.\n"
 const unsure = "  A one-sided or mostly drawn fight can hide one. To tell, try a closer fight.\n"
 
 // The machine starts with no files, so each test writes the ones that it uses.
-fn with_tool(scene: fn()) { scenarios.run(main, autostart: false, scene) }
-
-test "a replay tells the battle" with scenarios {
-  with_tool(() => {
-    write_file("cellar.rules", cellar)
-    expect run_command("replay cellar.rules cellar").stdout.lines() == [
-      "The heroes go first.",
-      "Round 1",
-      "  ann uses torch on rat#1: rat#1 gets burning for 3 turns, rat#1 gets dazed for 1 turn",
-      "  rat#1 has burning: rat#1 takes 2 fire (2 left)",
-      "  rat#1 loses the turn",
-      "  rat#2 uses bite on ann: ann takes 3 damage (9 left)",
-      "Round 2",
-      "  ann uses rest: ann heals 3 (12 left)",
-      "  rat#1 has burning: rat#1 takes 2 fire and falls",
-      "  rat#2 uses bite on ann: ann takes 3 damage (9 left)",
-      "Round 3",
-      "  ann uses kick on rat#2: rat#2 takes 4 damage and falls",
-      "The heroes win after 3 rounds. Hit points: ann 9, rat#1 0, rat#2 0.",
-    ]
-  })
-}
-
-test "a replay tells the report's battle of that number and seed" with scenarios {
-  with_tool(() => {
-    write_file(
-      "toss.rules",
-      `ability kill { target first enemy; damage target 1 }; `
-        + `hero ann { hp 1; abilities kill }; encounter toss { ann vs ann }`,
-    )
-
-    var wins = 0
-    for battle in 1..=12 {
-      told = run_command("replay toss.rules toss --seed 7 --battle {battle}").stdout
-      wins += Int(told.contains("The heroes win"))
-      reported = run_command("report toss.rules --seed 7 -n {battle} --no-combos").stdout
-      expect reported.lines()[4].contains(" {rates.percent(F64(wins) / F64(battle))} ")
-    }
-  })
-}
+pub fn with_tool(scene: fn()) { scenarios.run(main, autostart: false, scene) }
 
 test "a report covers each encounter" with scenarios {
   with_tool(() => {
@@ -297,37 +257,6 @@ test "a hag who wails on three turns in ten is easier than one who always does" 
   })
 }
 
-test "a replay has no line for a pass, unless nothing is left to use" with scenarios {
-  with_tool(() => {
-    write_file("fencer.rules", fencer)
-    expect run_command("replay fencer.rules duel --battle 3").stdout.lines() == [
-      "The heroes go first.",
-      "Round 1",
-      "  fencer uses jab on wolf: wolf takes 3 damage (27 left)",
-      "  wolf uses bite on fencer: fencer takes 1 damage (19 left)",
-      "Round 2",
-      "  fencer uses jab on wolf: wolf takes 3 damage (24 left)",
-      "  wolf uses bite on fencer: fencer takes 6 damage (13 left)",
-      "Round 3",
-      "  fencer uses jab on wolf: wolf takes 4 damage (20 left)",
-      "  wolf uses bite on fencer: fencer takes 1 damage (12 left)",
-      "Round 4",
-      "  fencer uses lunge on wolf: wolf takes 7 damage (13 left)",
-      "  wolf has no ability to use",
-      "Round 5",
-      "  fencer uses jab on wolf: wolf takes 1 damage (12 left)",
-      "  wolf uses bite on fencer: fencer takes 6 damage (6 left)",
-      "Round 6",
-      "  fencer uses lunge on wolf: wolf takes 10 damage (2 left)",
-      "  wolf has no ability to use",
-      "Round 7",
-      "  fencer uses jab on wolf: wolf takes 1 damage (1 left)",
-      "  wolf uses bite on fencer: fencer takes 6 damage and falls",
-      "The monsters win after 7 rounds. Hit points: fencer 0, wolf 1.",
-    ]
-  })
-}
-
 test "a fighter can have several chances, and one of them can be named so" with scenarios {
   with_tool(() => {
     write_file("cave.rules", cave)
@@ -352,54 +281,6 @@ test "a fighter can have several chances, and one of them can be named so" with 
       "  No combination stands out.",
       "  A one-sided or mostly drawn fight can hide one. To tell, try a closer fight.",
     ]
-  })
-}
-
-test "a chance above 100 is a mistake, with its place" with scenarios {
-  with_tool(() => {
-    write_file("bog.rules", bog.replace("chance 30", "chance 101"))
-    ran = run_command("report bog.rules")
-    expect ran.exit_code == 1 and ran.stdout == ""
-    expect ran.stderr.lines()[0]
-      == "bog.rules:4:51: expected a whole number from 1 to 100, but found `101`"
-  })
-}
-
-test "a missing or extra brace is blamed where it first shows" with scenarios {
-  (braces, message) = each(
-    ("}", "4:1: expected damage, heal, apply, remove, let or if, but found `monster`"),
-    (
-      "} } }",
-      "3:74: expected damage, effect, ability, hero, monster, party or encounter, but found `}`",
-    ),
-  )
-
-  with_tool(() => {
-    write_file(
-      "crypt.rules",
-      [
-        `encounter crypt { scout vs ghoul }`,
-        `hero scout { hp 20; abilities club }`,
-        `ability club { basic; target first enemy; if hits { damage target d8 ` + braces,
-        `monster ghoul { hp 22; abilities club }` + "\n",
-      ].join("\n"),
-    )
-    ran = run_command("report crypt.rules")
-    expect ran.exit_code == 1 and ran.stdout == ""
-    expect ran.stderr.lines()[0] == "crypt.rules:{message}"
-  })
-}
-
-test "a cooldown that reads the target is told that it can't" with scenarios {
-  with_tool(() => {
-    write_file(
-      "stomp.rules",
-      "ability stomp \{\n  target first enemy\n  cooldown target.power\n  damage target d6\n}\n"
-        + "hero ox \{ hp 9; power 2; abilities stomp }\nencounter e \{ ox vs ox }\n",
-    )
-    ran = run_command("report stomp.rules")
-    expect ran.exit_code == 1 and ran.stdout == ""
-    expect ran.stderr.lines()[0] == "stomp.rules:3:12: a cooldown can't read the target"
   })
 }
 
@@ -739,44 +620,6 @@ test "each trouble has its message and its exit code" with scenarios {
     }
 
     expect run_command("replay cellar.rules cellar --battle 0").exit_code == 2
-  })
-}
-
-test "a file that's saved as Latin-1 is a mistake, with its place" with scenarios {
-  with_tool(() => {
-    write_file("latin.rules", concat(["damage fire\n# caf", [0xe9], "\n", cellar]))
-    command = each(
-      "report latin.rules",
-      "sweep latin.rules cellar rat.hp=1",
-      "replay latin.rules cellar",
-      "verify latin.rules",
-    )
-    expect run_command(command) == CommandResult {
-      exit_code: 1,
-      stderr: "latin.rules:2:6: it isn't UTF-8 text\n  # caf\u{fffd}\n       ^\n",
-    }
-  })
-}
-
-test "the first bad byte is placed by its line and letter, whatever is around it" (
-  before: Text,
-  after: List<u8>,
-) with scenarios {
-  good = each("", "é\r\n\t鬼 ") + before.replace("\u{feff}", "")
-  line = good.count("\n") + 1
-  column = good.char_list().reversed().find('\n') else good.char_count()
-
-  // A stray byte, a letter that's cut short, an overlong one and a surrogate.
-  bad_bytes: List<List<u8>> = [[0x80], [0xff], [0xe9, ' '], [0xc0, 0xaf], [0xed, 0xa0, 0x80]]
-  with_tool(() => {
-    for mark in ["", "\u{feff}"] {
-      for bad in bad_bytes.map(bytes => bytes + after) + [[0xe2, 0x82]] {
-        write_file("bad.rules", concat([mark, good, bad]))
-        ran = run_command("report bad.rules")
-        expect ran.exit_code == 1 and ran.stdout == ""
-        expect ran.stderr.starts_with("bad.rules:{line}:{column + 1}: it isn't UTF-8 text\n")
-      }
-    }
   })
 }
 
