@@ -1,10 +1,12 @@
 // A slow model of `sweep`: a designer who edits the file's text for each setting, runs `report` on
 // it, and copies out what that says. It shares no code with the sweep.
 import random { Rng }
+import server/scenarios { run_command, write_file }
+import ../main { unsure, with_tool }
 
 // A knob, the line or count that the file has for it, and some values to try. The last value is
 // often one that gets the file refused.
-pub data Dial { name: Text, written: Text, values: List<Int> }
+data Dial { name: Text, written: Text, values: List<Int> }
 
 fn dial(name: Str, written: Str, values: List<Int>) -> Dial { Dial { name, written, values } }
 
@@ -31,7 +33,7 @@ const all_dials: List<Dial> = [
 
 // Returns the file with these knobs' lines replaced or added. Bo is on both sides, and lists soak
 // and zap the other way round from Ann.
-pub fn edited_file(setting: Map<Text, Int>) -> Text {
+fn edited_file(setting: Map<Text, Int>) -> Text {
   var text = `
     effect wet { <wet.armor>; <wet.attack>; <wet.power> }
     ability jab {
@@ -63,7 +65,7 @@ pub fn edited_file(setting: Map<Text, Int>) -> Text {
 }
 
 // Picks one to three knobs, with one or two values each, from low to high.
-pub fn some_dials(edit rng: Rng) -> List<Dial> {
+fn some_dials(edit rng: Rng) -> List<Dial> {
   var picked = rng.sample(all_dials, rng.between(1, 3))
   for edit one in picked {
     if rng.chance(0.7) { _ = one.values.pop() }
@@ -73,7 +75,7 @@ pub fn some_dials(edit rng: Rng) -> List<Dial> {
   picked
 }
 
-pub fn settings_of(dials: [Dial]) -> List<List<(Text, Int)>> {
+fn settings_of(dials: [Dial]) -> List<List<(Text, Int)>> {
   first = dials.first() else return [[]]
   var all = List<List<(Text, Int)>>()
   for value in first.values {
@@ -86,18 +88,58 @@ pub fn settings_of(dials: [Dial]) -> List<List<(Text, Int)>> {
 fn word_of(line: Str, at: Int) -> Text { line.words().get(at) else panic("the line is too short") }
 
 // Returns the results that a sweep's row has, with one space between them.
-pub fn row_from(report: Str) -> Text {
+fn row_from(report: Str) -> Text {
   lines = report.lines()
   "{word_of(lines[4], 2)} {word_of(lines[4], 3)} {word_of(lines[6], 1)} {word_of(lines[7], 3)}"
     + " {word_of(lines[2], 3)} {lines[0].trim_prefix("pool: ")}"
 }
 
 // Returns the paragraphs about flagged pairs, from a report or a sweep.
-pub fn pairs_in(output: Str) -> List<Text> {
+fn pairs_in(output: Str) -> List<Text> {
   output.split_text("\n\n").map(part => "{part.trim()}").filter(part => part.starts_with("OVERP"))
 }
 
 // Returns a paragraph's side and abilities, in an order that doesn't depend on its wording.
-pub fn subject_of(pair: Str) -> List<Text> {
+fn subject_of(pair: Str) -> List<Text> {
   [1, 3, 8].map(at => word_of(pair, at).replace(":", "")).sorted()
+}
+
+test "a sweep says what report does of each file edited by hand" (seed: u64) with scenarios {
+  var rng = random.new(seed)
+  dials = some_dials(edit rng)
+  options = "-n 200 --seed {seed} --threshold {rng.below(30)}"
+  with_tool(() => {
+    write_file("written.rules", edited_file(Map()))
+    arguments = dials.map(dial => "{dial.name}={dial.values.map(value => "{value}").join(",")}")
+    ran = run_command("sweep written.rules pool {arguments.join(" ")} {options}")
+
+    var rows = List<Text>(), flags = List<(Text, Text)>(), is_always_unsure = true
+    for setting in settings_of(dials) {
+      label = setting.map(((name, value)) => "{name}={value}").join(" ")
+      write_file("edited.rules", edited_file(Map.of_pairs(setting)))
+      reported = run_command("report edited.rules {options}")
+      if reported.exit_code != 0 {
+        expect reported.exit_code == 1
+        expect ran.exit_code == 2 and ran.stdout == "" and ran.stderr.contains(" {label}: ")
+        return
+      }
+
+      values = setting.map(((_, value)) => "{value}").join(" ")
+      rows.push("{values} {row_from(reported.stdout)}")
+      for pair in pairs_in(reported.stdout) { flags.push((pair, label)) }
+      if not reported.stdout.contains(unsure) { is_always_unsure = false }
+    }
+
+    expect ran.stdout.lines()[3..3 + rows.size].map(line => line.words().list().join(" ")) == rows
+    expect ran.stdout.contains(unsure) == is_always_unsure
+
+    shown = pairs_in(ran.stdout)
+    expect shown.map(pair => subject_of(pair)).sorted()
+      == Set.of(flags.map(flag => subject_of(flag.0))).keys().sorted()
+    for paragraph in shown {
+      alike = flags.filter(flag => subject_of(flag.0) == subject_of(paragraph))
+      count = "Flagged in {alike.size} of {rows.size.with_noun("setting")}"
+      expect alike.any(((pair, label)) => paragraph == "{pair}\n    {count}, and shown at {label}.")
+    }
+  })
 }
