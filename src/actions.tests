@@ -1,16 +1,17 @@
 import ./bestiary { Condition }
+import ./helpers { message_for }
 import ./names { Names }
 
-const declared = Names(Tokens("damage fire, cold\neffect held \{}").all)
+const declarations = `damage fire, cold; effect held {}`
+const declared = Names(Tokens(declarations).all)
 
 fn parsed(lines: Str) -> List<Action> {
   var input = Tokens("\{{lines}}")
   block(edit input, Scope { names: declared, target: :picked })
 }
 
-fn mistake_in(lines: Str) -> Text {
-  _ = parsed(lines) catch mistake { return mistake.message }
-  "no mistake"
+fn message_for_lines(lines: Str) -> Text {
+  message_for("{declarations}; ability move \{ target first enemy; {lines}}")
 }
 
 test "each kind of line" {
@@ -40,22 +41,24 @@ test "`else` may be on the next line, and may hold another `if`" {
 test "a `let` lasts until its block ends" {
   expect parsed("if hits \{ let a = 1 }; let b = 2; let a = b; heal self a")[2..]
     == [Action.let(:local(0)), :heal(:actor, :local(1))]
-  expect mistake_in("if hits \{ let a = 1 }; heal self a") == "no `let` names `a`"
-  expect mistake_in("let a = a") == "no `let` names `a`"
-  expect mistake_in("let a = 1; if hits \{ let a = 2 }") == "`a` already means something here"
-  expect mistake_in("let round = 1") == "`round` already means something here"
+  expect message_for_lines("if hits \{ let a = 1 }; heal self a") == "no `let` names `a`"
+  expect message_for_lines("let a = a") == "no `let` names `a`"
+  expect message_for_lines("let a = 1; if hits \{ let a = 2 }")
+    == "`a` already means something here"
+  expect message_for_lines("let round = 1") == "`round` already means something here"
 }
 
 test "mistakes in lines" {
-  expect mistake_in("hurt self 1")
+  expect message_for_lines("hurt self 1")
     == "expected damage, heal, apply, remove, let or if, but found `hurt`"
-  expect mistake_in("heal self 1; uses 2")
+  expect message_for_lines("heal self 1; uses 2")
     == "`uses` belongs at the top of an ability, before its actions"
-  expect mistake_in("damage 3") == "expected `self` or `target`, but found `3`"
-  expect mistake_in("damage self 3 held") == "expected a kind of damage, but `held` is an effect"
-  expect mistake_in("heal self 1 2") == "expected the end of the line, but found `2`"
-  expect mistake_in("apply held to self") == "expected `for`, but found `}`"
-  expect mistake_in("if hits \{") == "expected `}`, but found the end of the file"
-  expect mistake_in(each("if hits \{", "if hits \{} else ").repeat(101))
+  expect message_for_lines("damage 3") == "expected `self` or `target`, but found `3`"
+  expect message_for_lines("damage self 3 held")
+    == "expected a kind of damage, but `held` is an effect"
+  expect message_for_lines("heal self 1 2") == "expected the end of the line, but found `2`"
+  expect message_for_lines("apply held to self") == "expected `for`, but found `}`"
+  expect message_for_lines("if hits \{") == "expected `}`, but found the end of the file"
+  expect message_for_lines(each("if hits \{", "if hits \{} else ").repeat(101))
     == "`if` and `else if` can nest at most 100 deep"
 }

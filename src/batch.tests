@@ -1,5 +1,6 @@
 import random
-import ./cases
+import ./helpers { first_matchup }
+import ./known_endings
 import ./parse
 import ./random_rules
 import ./story
@@ -21,9 +22,9 @@ fn endings(matchup: Matchup, seed: u64, battles: Int = few, first: Int = 1) -> L
 }
 
 test "battles end as they were worked out by hand" {
-  case = each(cases.all())
+  case = each(known_endings.all())
   book = parse.bestiary(case.source)
-  matchup = Matchup(book, book.encounters[0])
+  matchup = first_matchup(book)
   ending = endings(matchup, 1)[5]
   expect (ending.outcome, ending.rounds, ending.hp) == (case.outcome, case.rounds, case.hp)
   expect ending == plain.fight(matchup, Dice(1, 6))
@@ -31,7 +32,7 @@ test "battles end as they were worked out by hand" {
 
 fn difference_in(source: Str, seed: u64, battles: Int) -> Difference? {
   book = parse.bestiary(source)
-  matchup = Matchup(book, book.encounters[0])
+  matchup = first_matchup(book)
   first_difference(matchup, compiler.compile(matchup), seed, battles)
 }
 
@@ -87,7 +88,7 @@ test "a cooldown or an effect can last as long as its formula could make it" {
   book = parse.bestiary(source)
 
   // She hexes in rounds 1 and 11, so the wall has had two or three turns since.
-  for ending in endings(Matchup(book, book.encounters[0]), 1, 4) {
+  for ending in endings(first_matchup(book), 1, 4) {
     expect ending.effects.last()?.turns is some(6 | 7)
   }
 
@@ -108,7 +109,7 @@ test "battles that wait on the bench end as they would have, and each just once"
       + `ability jab { target weakest enemy; if hits { damage target d6 } }; `
       + `hero ann { hp 9; armor 9; abilities cut, jab }; encounter e { ann vs 2 ann; rounds 6 }`
   )
-  matchup = Matchup(book, book.encounters[0])
+  matchup = first_matchup(book)
   battles = each(size + 1, 4 * size - 7)
   expect endings(matchup, 1, battles)
     == List.filled_by(battles, at => plain.fight(matchup, Dice(1, at + 1)))
@@ -117,7 +118,7 @@ test "battles that wait on the bench end as they would have, and each just once"
 test "a made-up file's battles end the same if they have to wait on the bench" (seed: u64) {
   var rng = random.new(seed)
   book = parse.bestiary(random_rules.file(edit rng) + random_rules.sudden_end)
-  var matchup = Matchup(book, book.encounters[0])
+  var matchup = first_matchup(book)
   if rng.chance(0.5) {
     matchup.fighters.insert(0, book.fighters[book.fighters.size - 1])
     matchup.hero_count = 1
@@ -164,7 +165,7 @@ test "a run is ordered by who will go first" {
   order = by_initiative(lead, 7, 3, count)
   firsts = order.map(at => {
     var told = List<story.Event>()
-    _ = plain.replay(Matchup(book, book.encounters[0]), Dice(7, 3 + at), turn => told.extend(turn))
+    _ = plain.replay(first_matchup(book), Dice(7, 3 + at), turn => told.extend(turn))
     told[0]
   })
 
@@ -174,7 +175,7 @@ test "a run is ordered by who will go first" {
 
 test "a difference is noticed" {
   book = parse.bestiary(`hero a { hp 1 }; encounter e { a vs a; rounds 2 }`)
-  matchup = Matchup(book, book.encounters[0])
+  matchup = first_matchup(book)
   shorter = compiler.compile(Matchup { ..matchup, round_limit: 1 })
   expect first_difference(matchup, shorter, 1, 3 * size)
     == Difference { battle: 1, fault: :ends_differently }
@@ -183,7 +184,7 @@ test "a difference is noticed" {
 // Compares the engines on a duel, with one more step that copies a row as each batch starts.
 fn difference_if_copied(battles: Int, to_and_from: fn(Compiled) -> (u32, u32)) -> Difference? {
   book = parse.bestiary(`hero a { hp 1 }; encounter e { a vs a; rounds 2 }`)
-  matchup = Matchup(book, book.encounters[0])
+  matchup = first_matchup(book)
   var compiled = compiler.compile(matchup)
   (to, from) = to_and_from(compiled)
   source = targets.Column { first: from, stride: 1, fighters: 1 }
@@ -214,7 +215,7 @@ test "an ability whose condition is false changes nothing, not even the dice" (s
   // The compiler can't tell that this condition is always false.
   source = random_rules.file(edit rng) + random_rules.ability(edit rng, "dud", "self.hp < 0")
   book = parse.bestiary(source)
-  without = Matchup(book, book.encounters[0])
+  without = first_matchup(book)
   var armed = copy without
   for edit fighter in armed.fighters {
     fighter.abilities.insert(rng.below(fighter.abilities.size), book.abilities.size - 1)
@@ -232,7 +233,7 @@ fn endings_with(move: Str) -> List<Ending> {
       + `ability jab { target last enemy; damage target 1 }; monster post { hp 99 }; `
       + `hero ann { hp 9; initiative 99; abilities move, jab }; encounter e { ann vs 2 post; rounds 3 }`
   )
-  matchup = Matchup(book, book.encounters[0])
+  matchup = first_matchup(book)
   found = endings(matchup, 1)
   expect found == List.filled_by(few, at => plain.fight(matchup, Dice(1, at + 1)))
   found
@@ -293,7 +294,7 @@ test "a battle isn't touched by an ability that only its neighbors use" {
       + `each turn { if round == 1 and d6 == 6 { apply lucky to self for 99 } } }; `
       + `monster orc { hp 9; abilities jab }; encounter e { ann vs 2 orc }`
   )
-  armed = Matchup(book, book.encounters[0])
+  armed = first_matchup(book)
   var without = copy armed
   _ = without.fighters[0].abilities.remove(0)
   (with_smite, without_smite) = (endings(armed, 1), endings(without, 1))

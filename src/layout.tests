@@ -1,11 +1,12 @@
 import random
+import ./helpers { first_matchup }
 import ./parse
 import ./random_rules
 
 test "gauges share no rows, and only hit points and uses start full" (seed: u64) {
   var rng = random.new(seed)
   book = parse.bestiary(random_rules.file(edit rng))
-  matchup = Matchup(book, book.encounters[0])
+  matchup = first_matchup(book)
   layout = Layout(matchup)
   var rows = List.filled(layout.end, row.off), free = layout.round + layout.round_bits
   for place in layout.starts_on { rows[place] = row.on }

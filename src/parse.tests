@@ -1,4 +1,5 @@
 import random { Rng }
+import ./helpers { mistake_in }
 
 const sample: Str = embed "../test/rules/unordered.rules"
 
@@ -45,11 +46,6 @@ test "an encounter keeps the entries of its `vs` line" {
     Group { name: "troll", count: 1, members: [1] },
     Group { name: "rat", count: 2, members: [2] },
   ]
-}
-
-fn mistake_in(source: Str) -> Text {
-  _ = bestiary(source) catch mistake { return "{mistake.offset}: {mistake.message}" }
-  "no mistake"
 }
 
 test "mistakes in declarations" {

@@ -1,13 +1,14 @@
 import random
-import ./cases
+import ./helpers { first_matchup }
+import ./known_endings
 import ./layout { Layout }
 import ./parse
 import ./random_rules
 
 test "battles end as they were worked out by hand" {
-  case = each(cases.all())
+  case = each(known_endings.all())
   book = parse.bestiary(case.source)
-  ending = fight(Matchup(book, book.encounters[0]), Dice(1, 1))
+  ending = fight(first_matchup(book), Dice(1, 1))
   expect (ending.outcome, ending.rounds, ending.hp) == (case.outcome, case.rounds, case.hp)
 }
 
@@ -17,7 +18,7 @@ test "`and` and `or` only roll if they have to" {
       book = parse.bestiary(
         "hero a \{ hp 1; each turn \{ if {condition} \{} } }; encounter e \{ a vs a; rounds 1 }"
       )
-      fight(Matchup(book, book.encounters[0]), Dice(1, 1)).dice
+      fight(first_matchup(book), Dice(1, 1)).dice
     }
   )
 
@@ -29,7 +30,7 @@ test "a replay hands over each round before the next begins, and ends as the fig
 ) {
   var rng = random.new(seed), rounds = 0
   book = parse.bestiary(random_rules.file(edit rng))
-  matchup = Matchup(book, book.encounters[0])
+  matchup = first_matchup(book)
   ending = replay(matchup, Dice(seed, 1), events => {
     begun = events.count(event => event is :round(_))
     expect begun <= 1
@@ -45,7 +46,7 @@ test "no hit points, effect or cooldown outgrow the room that the vector engine 
 ) {
   var rng = random.new(seed)
   book = parse.bestiary(random_rules.file(edit rng))
-  matchup = Matchup(book, book.encounters[0])
+  matchup = first_matchup(book)
   rooms = Layout(matchup).bodies
   for number in 1..=8 {
     var battle = Battle(matchup, Dice(seed, number))

@@ -1,29 +1,27 @@
-import ./parse
+import ./helpers { message_for }
 
 const cast = `hero giant { hp 50000; power 7 }; effect weary { power -10 }; `
 
-fn mistake_in(source: Str) -> Text {
-  _ = parse.bestiary(cast + source) catch mistake { return mistake.message }
-  "no mistake"
+fn message_for_formula(formula: Str) -> Text {
+  message_for(cast + "ability a \{ heal self {formula} }")
 }
 
-fn mistake_in_formula(formula: Str) -> Text { mistake_in("ability a \{ heal self {formula} }") }
-
 test "a formula that could overflow is refused" {
-  expect mistake_in_formula("self.hp * 20000") == "no mistake"
-  expect mistake_in_formula("min(self.hp, 100) * self.hp") == "no mistake"
-  expect mistake_in_formula("self.hp * self.hp")
+  expect message_for_formula("self.hp * 20000") == "no mistake"
+  expect message_for_formula("min(self.hp, 100) * self.hp") == "no mistake"
+  expect message_for_formula("self.hp * self.hp")
     == "this could reach 2,500,000,000, but numbers must stay within ±1,000,000,000"
-  expect mistake_in_formula("-1000000000 + self.power")
+  expect message_for_formula("-1000000000 + self.power")
     .starts_with("this could reach -1,000,000,003")
-  expect mistake_in_formula("1000d1000 * 1001").starts_with("this could reach 1,001,000,000")
+  expect message_for_formula("1000d1000 * 1001").starts_with("this could reach 1,001,000,000")
 }
 
 test "a divisor has to be at least 1" {
-  expect mistake_in_formula("self.hp * 100 / self.max_hp / d4 / round") == "no mistake"
-  expect mistake_in_formula("12 / max(1, enemies)") == "no mistake"
-  expect mistake_in_formula("12 / enemies") == "this could divide by 0. Divide by max(1, …) instead"
-  expect mistake_in_formula("12 / self.power").starts_with("this could divide by -3.")
+  expect message_for_formula("self.hp * 100 / self.max_hp / d4 / round") == "no mistake"
+  expect message_for_formula("12 / max(1, enemies)") == "no mistake"
+  expect message_for_formula("12 / enemies")
+    == "this could divide by 0. Divide by max(1, …) instead"
+  expect message_for_formula("12 / self.power").starts_with("this could divide by -3.")
 }
 
 test "every place that holds a formula is checked" {
@@ -35,13 +33,13 @@ test "every place that holds a formula is checked" {
     `effect a { each turn { if 1 > 1 / 0 {} } }`,
     `hero a { hp 1; each turn { if 1 > 2 { heal self 1 / 0 } } }`,
   )
-  expect mistake_in(source).starts_with("this could divide by 0.")
+  expect message_for(cast + source).starts_with("this could divide by 0.")
 }
 
 test "effects and round limits count" {
-  expect mistake_in(`effect a { power 999999994 }`)
+  expect message_for(cast + `effect a { power 999999994 }`)
     .starts_with("with this effect, power could reach 1,000,000,001")
-  expect mistake_in(
-    `ability a { heal self round * round }; encounter e { giant vs giant; rounds 40000 }`
+  expect message_for(
+    cast + `ability a { heal self round * round }; encounter e { giant vs giant; rounds 40000 }`
   ).starts_with("this could reach 1,600,000,000")
 }

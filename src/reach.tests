@@ -1,9 +1,9 @@
 import ./bestiary { Bestiary }
+import ./helpers { first_matchup }
 import ./parse
 
 fn reached(book: Bestiary) -> List<List<(EffectId, Int)>> {
-  possible_effects(Matchup(book, book.encounters[0]))
-    .map(own => own.map((id, turns) => (id, turns)))
+  possible_effects(first_matchup(book)).map(own => own.map((id, turns) => (id, turns)))
 }
 
 test "effects reach their targets, and the effects that those bring follow" {

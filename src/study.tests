@@ -1,3 +1,4 @@
+import ./helpers { first_matchup }
 import ./parse
 
 const source: Str = embed "../test/rules/pairs.rules"
@@ -30,7 +31,7 @@ test "the pair that gains the most comes first" {
       + `hero ann { hp 1; abilities fan, oil, spark }; encounter e { ann vs door; rounds 3 }`
   )
   plan = Plan { seed: 1, battles: 2000, threshold: 0.1 }
-  flagged = of(Matchup(kit, kit.encounters[0]), :heroes, Rate(2000, 2000), plan).flagged
+  flagged = of(first_matchup(kit), :heroes, Rate(2000, 2000), plan).flagged
   expect flagged.size == 3 and (flagged[0].first, flagged[0].second) == (1, 2)
 }
 
@@ -42,10 +43,7 @@ test "two unrelated boosts aren't flagged, though their gains more than add up" 
 }
 
 test "an ability is only taken from the side that's studied" {
-  mirror = Matchup {
-    ..Matchup(book, book.encounters[0]),
-    fighters: [book.fighters[0], book.fighters[0]],
-  }
+  mirror = Matchup { ..first_matchup(book), fighters: [book.fighters[0], book.fighters[0]] }
 
   plan = Plan { seed: 1, battles: 64, threshold: 0.1 }
   expect win_rate_without(mirror, :heroes, [0, 1, 2], plan).value == 0.0

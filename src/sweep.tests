@@ -1,3 +1,4 @@
+import ./helpers { first_matchup }
 import ./parse
 import ./rates { Rate }
 import ./synergy { Trial }
@@ -31,7 +32,7 @@ fn pair_of(first: AbilityId, second: AbilityId, apart: Int, both: Int) -> Combin
 }
 
 fn found_in(rows: List<List<(Side, Combination)>>) -> List<Text> {
-  unused = tally.of(Matchup(den, den.encounters[0]), 1, 1)
+  unused = tally.of(first_matchup(den), 1, 1)
   findings(rows.map(flagged => Sample { setting: [], tally: unused, flagged })).map(finding => {
     Sighting { side, pair, row, .. } = finding.shown
     "{side.name} {pair.first}+{pair.second} in {finding.settings}, at {row}"

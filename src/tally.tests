@@ -1,5 +1,6 @@
 import random
 import ./dice { Dice }
+import ./helpers { first_matchup }
 import ./parse
 import ./plain
 import ./random_rules
@@ -7,7 +8,7 @@ import ./random_rules
 test "a tally is what fighting the battles one by one would give" (seed: u64, extra: u8) {
   var rng = random.new(seed)
   book = parse.bestiary(random_rules.file(edit rng))
-  matchup = Matchup(book, book.encounters[0])
+  matchup = first_matchup(book)
   endings = List.filled_by(1 + Int(extra), at => plain.fight(matchup, Dice(seed, at + 1)))
   expect of(matchup, seed, endings.size) == Tally {
     battles: endings.size,
@@ -25,7 +26,7 @@ fn duel(ann: Str, bo: Str) -> Tally {
       + `ability swing { target first enemy; if hits { damage target 1 } }; `
       + "hero ann \{ hp 1; {ann} }; monster bo \{ hp 1; {bo} }"
   )
-  of(Matchup(book, book.encounters[0]), 3, 20_000)
+  of(first_matchup(book), 3, 20_000)
 }
 
 // Each of these allows three standard errors.
@@ -47,7 +48,7 @@ test "a tally of several runs is that of its batches, fought one at a time" {
     `ability jab { target first enemy; damage target d4 - 1 }; hero ann { hp 3; abilities jab }; `
       + `encounter e { ann vs ann; rounds 3 }`
   )
-  compiled = compiler.compile(Matchup(book, book.encounters[0]))
+  compiled = compiler.compile(first_matchup(book))
   battles = 2 * longest_run + 77
   var expected = Tally {}
   for skipped in 0..battles by batch.size {
@@ -63,7 +64,7 @@ test "wins are counted in full, unless there are too few" {
     `ability kill { target first enemy; damage target 1 }; hero ann { hp 1; abilities kill }; `
       + `encounter e { ann vs ann }`
   )
-  (matchup, battles) = (Matchup(book, book.encounters[0]), each(1, 5000))
+  (matchup, battles) = (first_matchup(book), each(1, 5000))
   wins = of(matchup, 1, battles).monster_wins
   fewest = each(0, wins - 1, wins, wins + 1, battles * 3 / 4, battles)
   expect wins_if_at_least(matchup, :monsters, fewest, 1, battles)
