@@ -90,3 +90,37 @@ test "the first bad byte is placed by its line and letter, whatever is around it
     }
   })
 }
+
+test "each command refuses a file with a mistake, and gives its place" with scenarios {
+  start = "hero ann \{ hp 9; abilities jab }\nencounter alley \{ ann vs ann }\n"
+  jab = "ability jab \{ basic; target first enemy; damage target d6 }\n"
+  (rest, message) = each(
+    (jab + `effect ann { armor 1 }`, "4:8: `ann` is already the name of a hero or a monster"),
+    (
+      "ability jab \{\n  target first enemy\n  damage target d6\n  cooldown 2\n}",
+      "6:3: `cooldown` belongs at the top of an ability, before its actions",
+    ),
+    (
+      jab + "party band \{ 50 ann }\nencounter war \{ ann vs 2 band, ann }",
+      "5:32: a side can have at most 100 fighters",
+    ),
+    (
+      `ability jab { target every enemy; damage target 12 / enemies }`,
+      "3:52: this could divide by 0. Divide by max(1, …) instead",
+    ),
+  )
+
+  with_tool(() => {
+    write_file("slip.rules", "{start}{rest}\n")
+    for command in [
+      "report slip.rules",
+      "sweep slip.rules alley ann.hp=1",
+      "replay slip.rules alley",
+      "verify slip.rules",
+    ] {
+      ran = run_command(command)
+      expect ran.exit_code == 1 and ran.stdout == ""
+      expect ran.stderr.lines()[0] == "slip.rules:{message}"
+    }
+  })
+}

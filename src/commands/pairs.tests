@@ -6,6 +6,7 @@ const lucky: Str = embed "../../test/rules/lucky.rules"
 const pairs: Str = embed "../../test/rules/pairs.rules"
 const separate_duels: Str = embed "../../test/rules/separate_duels.rules"
 const swamp: Str = embed "../../examples/swamp.rules"
+const web: Str = embed "../../test/rules/web.rules"
 
 test "a report flags a pair that's lost without either half" with scenarios {
   with_tool(() => {
@@ -177,5 +178,47 @@ test "one setting where a pair could show, or there is none, clears a sweep" wit
     ] {
       expect run_command("sweep e.rules e {knob} -n 400").stdout.ends_with(ending)
     }
+  })
+}
+
+test "the monsters' pair is flagged where they win, and hidden where they don't" with scenarios {
+  with_tool(() => {
+    write_file("web.rules", web)
+    expect run_command("report web.rules -n 1200").stdout.lines() == [
+      "lair: a pushover",
+      "  2 guard vs spider",
+      "  1,200 battles, lasting 5.4 rounds on average (the limit is 30)",
+      "",
+      "  heroes win    95.8%  ±1.3",
+      "  monsters win   4.2%  ±1.3",
+      "  draw           0.0%  ±0.4",
+      "  a hero falls  14.2%  ±2.1",
+      "",
+      "  monsters' ability  wins without it  worth",
+      "  web                           0.0%   +4.2  ±1.7",
+      "  drain                         0.0%   +4.2  ±1.7",
+      "",
+      "  No combination stands out.",
+      "  A one-sided or mostly drawn fight can hide one. To tell, try a closer fight.",
+      "",
+      "nest: a massacre",
+      "  guard vs 2 spider",
+      "  1,200 battles, lasting 2.0 rounds on average (the limit is 2)",
+      "",
+      "  heroes win     0.0%  ±0.4",
+      "  monsters win  97.3%  ±1.1",
+      "  draw           2.7%  ±1.1",
+      "  a hero falls  97.3%  ±1.1",
+      "",
+      "  monsters' ability  wins without it  worth",
+      "  web                           0.0%  +97.3  ±1.4",
+      "  drain                         0.0%  +97.3  ±1.4",
+      "",
+      "  OVERPOWERED? web + drain: +97.2 points for the monsters",
+      "    They win 97.3% with both, where the parts suggest 0.1%:",
+      "    0.0% with just web, 0.0% with just drain, 0.0% with neither.",
+      "    They hardly ever win with neither, so two unrelated boosts could look like this too.",
+      "    To tell, try the pair in a closer fight.",
+    ]
   })
 }

@@ -5,6 +5,7 @@ import ../rates
 
 const cellar: Str = embed "../../test/rules/cellar.rules"
 const fencer: Str = embed "../../test/rules/fencer.rules"
+const tomb: Str = embed "../../test/rules/tomb.rules"
 
 test "a replay tells the battle" with scenarios {
   with_tool(() => {
@@ -72,6 +73,40 @@ test "a replay has no line for a pass, unless nothing is left to use" with scena
       "  fencer uses jab on wolf: wolf takes 1 damage (1 left)",
       "  wolf uses bite on fencer: fencer takes 6 damage and falls",
       "The monsters win after 7 rounds. Hit points: fencer 0, wolf 1.",
+    ]
+  })
+}
+
+test "a replay tells of each target of an `every`, even after its user has fallen" with scenarios {
+  with_tool(() => {
+    write_file("tomb.rules", tomb)
+    expect run_command("replay tomb.rules tomb").stdout.lines() == [
+      "The heroes go first.",
+      "Round 1",
+      "  mage uses torch on mummy: mummy gets burning for 2 turns",
+      "  mage uses torch on imp#1: nothing happens",
+      "  mage uses torch on imp#2: nothing happens",
+      "  mage uses torch on troll: troll gets burning for 2 turns",
+      "  mummy has burning: mummy takes 6 fire (14 left)",
+      "  mummy uses jab on mage: mage takes 2 damage (17 left)",
+      "  imp#1 uses jab on mage: mage takes 2 damage (15 left)",
+      "  imp#2 uses jab on mage: mage takes 2 damage (13 left)",
+      "  troll has burning: troll takes 3 fire (6 left)",
+      "  troll uses douse: troll loses burning",
+      "Round 2",
+      "  mage uses frost on mummy: mummy takes 2 cold (12 left), mummy gets frozen for 1 turn",
+      "  mummy has burning: mummy takes 6 fire (6 left)",
+      "  mummy loses the turn",
+      "  imp#1 uses jab on mage: mage takes 2 damage (11 left)",
+      "  imp#2 uses jab on mage: mage takes 2 damage (9 left)",
+      "  troll starts a turn: troll heals 1 (7 left)",
+      "  troll has no ability to use",
+      "Round 3",
+      "  mage uses blast on mummy: mummy takes 9 damage and falls, mage takes 3 damage (6 left)",
+      "  mage uses blast on imp#1: imp#1 takes 9 damage and falls, mage takes 3 damage (3 left)",
+      "  mage uses blast on imp#2: imp#2 takes 9 damage and falls, mage takes 3 damage and falls",
+      "  mage uses blast on troll: troll takes 9 damage and falls",
+      "It's a draw after 3 rounds. Hit points: mage 0, mummy 0, imp#1 0, imp#2 0, troll 0.",
     ]
   })
 }

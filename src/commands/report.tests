@@ -96,3 +96,50 @@ test "a fighter can have several chances, and one of them can be named so" with 
     ]
   })
 }
+
+test "a file can have keywords as names, a byte-order mark and CR LF" with scenarios {
+  lines: List<Text> = [
+    `encounter encounter { hero vs 2 monster; rounds 6 }`,
+    `party party {`,
+    `  hero`,
+    `}`,
+    `encounter rematch { party, hero vs monster }`,
+    `hero hero { hp 15; armor 10; attack 3; abilities ability }`,
+    `monster monster { hp 8; armor 11; weak damage; abilities ability }`,
+    `ability ability {`,
+    `  basic`,
+    `  target random enemy`,
+    `  if hits {`,
+    `    damage target d6 damage`,
+    `  }`,
+    `}`,
+    `damage damage`,
+  ]
+
+  with_tool(() => {
+    write_file("words.rules", "\u{feff}" + lines.join("\r\n") + "\r\n")
+    expect run_command("report words.rules -n 700").stdout.lines() == [
+      "encounter: the heroes are favored",
+      "  hero vs 2 monster",
+      "  700 battles, lasting 3.8 rounds on average (the limit is 6)",
+      "",
+      "  heroes win    62.7%  ±3.7",
+      "  monsters win  32.1%  ±3.6",
+      "  draw           5.1%  ±1.9",
+      "  a hero falls  32.1%  ±3.6",
+      "",
+      "  No combination stands out.",
+      "",
+      "rematch: a pushover",
+      "  2 hero vs monster",
+      "  700 battles, lasting 1.5 rounds on average (the limit is 30)",
+      "",
+      "  heroes win    100.0%  ±0.6",
+      "  monsters win    0.0%  ±0.6",
+      "  draw            0.0%  ±0.6",
+      "  a hero falls    0.0%  ±0.6",
+      "",
+      "  No combination stands out.",
+    ]
+  })
+}

@@ -218,7 +218,7 @@ test "a sweep adds or replaces a chance" with scenarios {
 
 test "a chance outside 1 to 100 is a refused setting" with scenarios {
   with_tool(() => {
-    write_file("bog.rules", bog)
+    write_file("bog.rules", bog.replace("chance 30;", each("", "chance 30;")))
     for (values, why) in [
       ("0..100:50", "wail.chance=0: wail.chance has to be at least 1"),
       ("99..102", "wail.chance=101: wail.chance can be at most 100"),
