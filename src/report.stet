@@ -5,7 +5,7 @@ import ./matchup { Matchup, Side }
 import ./rates { Rate, margin_text, percent }
 import ./study { Combination, Study }
 import ./sweep { Sample, Sweep }
-import ./synergy { Doubt }
+import ./synergy { Warning }
 import ./tally { Tally }
 
 // Lists a side as the file would, as in "troll, 2 rat".
@@ -89,8 +89,8 @@ fn worth_table(book: Bestiary, study: Study) -> Text {
   indented_table(rows, [:left, :right, :right, :right])
 }
 
-fn caveat(doubt: Doubt) -> Text {
-  (reason, advice) = match doubt {
+fn warning_lines(warning: Warning) -> Text {
+  (reason, advice) = match warning {
     :off_the_curve => ("They hardly ever win with neither", "try the pair in a closer fight")
     :each_helps => ("Each also helps alone", "see in a replay whether one sets up the other")
   }
@@ -98,7 +98,7 @@ fn caveat(doubt: Doubt) -> Text {
   "    {reason}, so two unrelated boosts could look like this too.\n    To tell, {advice}.\n"
 }
 
-fn warning(book: Bestiary, side: Side, combination: Combination) -> Text {
+fn flagged_pair(book: Bestiary, side: Side, combination: Combination) -> Text {
   (first, second) =
     (book.abilities[combination.first].name, book.abilities[combination.second].name)
   trial = combination.trial
@@ -108,7 +108,7 @@ fn warning(book: Bestiary, side: Side, combination: Combination) -> Text {
     + "    {percent(trial.first.value)} with just {first},"
     + " {percent(trial.second.value)} with just {second},"
     + " {percent(trial.neither.value)} with neither.\n"
-    + if trial.doubt() is some(doubt) { caveat(doubt) } else { "" }
+    + if trial.warning() is some(warning) { warning_lines(warning) } else { "" }
 }
 
 fn could_hide_a_pair(full: Tally, has_pairs: Bool) -> Bool {
@@ -131,7 +131,7 @@ pub fn abilities(book: Bestiary, full: Tally, studies: [Study]) -> Text {
   }
 
   for study in studies {
-    for combination in study.flagged { text += "\n" + warning(book, study.side, combination) }
+    for combination in study.flagged { text += "\n" + flagged_pair(book, study.side, combination) }
   }
 
   if studies.all(study => study.flagged.is_empty()) {
@@ -186,7 +186,7 @@ pub fn sweep_pairs(swept: Sweep, samples: [Sample]) -> Text {
   var text = ""
   for finding in sweep.findings(samples) {
     shown = finding.shown
-    text += "\n" + warning(swept.written.book, shown.side, shown.pair)
+    text += "\n" + flagged_pair(swept.written.book, shown.side, shown.pair)
     text += "    Flagged in {finding.settings.with_commas()} of {samples.size.with_noun("setting")},"
       + " and shown at {swept.label(samples[shown.row].setting)}.\n"
   }

@@ -28,7 +28,7 @@ fn rate_at(lead: F64, battles: Int) -> Rate { measured(odds_at(lead), battles) }
 const tools = parse.bestiary(`ability ram {}; ability crowbar {}`)
 
 fn paragraph(trial: Trial) -> Text {
-  warning(tools, :heroes, Combination { first: 0, second: 1, trial })
+  flagged_pair(tools, :heroes, Combination { first: 0, second: 1, trial })
 }
 
 // Each boost adds its own amount to the side's lead, whether or not the other is there.

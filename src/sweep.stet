@@ -91,7 +91,7 @@ fn Sighting.identity(self) -> (Side, AbilityId, AbilityId) {
 
 fn Sighting.is_clearer_than(self, other: Sighting) -> Bool {
   (own, rival) = (@pair.trial, other.pair.trial)
-  if (own.doubt() is none) != (rival.doubt() is none) { return own.doubt() is none }
+  if (own.warning() is none) != (rival.warning() is none) { return own.warning() is none }
   own.gains_more_than(rival)
 }
 

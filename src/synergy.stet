@@ -54,12 +54,12 @@ pub fn Trial.is_flagged(self, threshold: F64) -> Bool {
 
 // Why two unrelated boosts could have a flagged pair's rates. It's still flagged, since a real
 // combination can have them too.
-pub type Doubt =
+pub type Warning =
   | off_the_curve  // The side may be further behind than `lead` allows for.
   | each_helps     // Gains needn't add along the curve, as when the side has two duels to win.
 
 // The four rates are shares of the same number of battles, so they compare as their counts do.
-pub fn Trial.doubt(self) -> Doubt? {
+pub fn Trial.warning(self) -> Warning? {
   if @neither.low < rarest { return :off_the_curve }
   if min(@first.value, @second.value) > @neither.value { :each_helps } else { none }
 }
