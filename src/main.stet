@@ -7,14 +7,13 @@ import ./bestiary { Bestiary, Encounter }
 import ./compiler
 import ./dice { Dice }
 import ./knobs { Fight }
-import ./matchup { Matchup, Side }
+import ./matchup { Matchup }
 import ./parse
 import ./plain
 import ./report
 import ./story
 import ./study { Plan }
 import ./sweep
-import ./tally
 import ./tokens { Mistake }
 
 // Plays out battles between the heroes and monsters of a rule file.
@@ -121,26 +120,18 @@ fn print(text: Str) {
 // be printed as it goes, so their own matchups only add up to this many battles at a time.
 const battles_at_once = 4_000_000
 
-fn plan_of(seed: u64, battles: Positive, threshold: Points) -> Plan {
-  Plan { seed, battles, threshold: F64(threshold) / 100.0 }
+fn plan_of(seed: u64, battles: Positive, threshold: Points, no_combos: Bool) -> Plan {
+  Plan { seed, battles, threshold: F64(threshold) / 100.0, no_combos }
 }
 
 fn print_report(book: Bestiary, options: Report) {
-  plan = plan_of(options.seed, options.battles, options.threshold)
+  plan = plan_of(options.seed, options.battles, options.threshold, options.no_combos)
   var separator = ""
   for group in choose(book, options.encounter).chunks(max(battles_at_once / plan.battles, 1)) {
-    reports = parallel.map(group, encounter => report_on(book, encounter, plan, options.no_combos))
+    reports = parallel.map(group, one => report.of_encounter(book, one, study.of(book, one, plan)))
     print(separator + reports.join("\n"))
     separator = "\n"
   }
-}
-
-fn report_on(book: Bestiary, encounter: Encounter, plan: Plan, no_combos: Bool) -> Text {
-  matchup = Matchup(book, encounter)
-  full = tally.of(matchup, plan.seed, plan.battles)
-  summary = report.summary(encounter.name, matchup, full)
-  if no_combos { return summary }
-  summary + report.abilities(book, full, study.of_each_side(matchup, full, plan))
 }
 
 fn checked_sweep(file: cli.File, name: Str, arguments: [Text]) -> sweep.Sweep {
@@ -155,11 +146,11 @@ fn checked_sweep(file: cli.File, name: Str, arguments: [Text]) -> sweep.Sweep {
 }
 
 fn print_sweep(swept: sweep.Sweep, options: Sweep) {
-  plan = plan_of(options.seed, options.battles, options.threshold)
-  samples = swept.fight(plan, options.no_combos)
+  samples =
+    swept.fight(plan_of(options.seed, options.battles, options.threshold, options.no_combos))
   print(report.sweep_table(swept, samples, options.battles))
   print(report.sweep_closest(swept, samples, options.want))
-  if not options.no_combos { print(report.sweep_pairs(swept, samples)) }
+  print(report.sweep_pairs(swept, samples))
 }
 
 fn print_replay(book: Bestiary, name: Str, options: Replay) {

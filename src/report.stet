@@ -1,18 +1,18 @@
 // Words the results of an encounter, or of a sweep.
 import unicode
-import ./bestiary { Bestiary }
-import ./matchup { Matchup, Side }
+import ./bestiary { Bestiary, Encounter, Group, lineup }
+import ./matchup { Side }
 import ./rates { Rate, margin_text, percent }
-import ./study { Combination, Study }
+import ./study { Combination, SideStudy, Study }
 import ./sweep { Sample, Sweep }
 import ./synergy { Warning }
 import ./tally { Tally }
 
 // Lists a side as the file would, as in "troll, 2 rat".
-fn roster(matchup: Matchup, side: Side) -> Text {
+fn roster(book: Bestiary, side: [Group]) -> Text {
   var runs = List<(Text, Int)>()
-  for seat in matchup.seats(side) {
-    name = matchup.fighters[seat].name
+  for id in lineup(side) {
+    name = book.fighters[id].name
     if edit runs.last() is some(run) and run.0 == name { run.1 += 1 } else { runs.push((name, 1)) }
   }
 
@@ -50,7 +50,7 @@ fn indented_table(rows: [List<Text>], alignments: [unicode.Align]) -> Text {
 
 fn mean_rounds(tally: Tally) -> Text { (F64(tally.rounds) / F64(tally.battles)).to_fixed(1) }
 
-pub fn summary(name: Str, matchup: Matchup, tally: Tally) -> Text {
+fn summary(book: Bestiary, encounter: Encounter, tally: Tally) -> Text {
   counts = [
     ("heroes win", tally.hero_wins),
     ("monsters win", tally.monster_wins),
@@ -63,10 +63,10 @@ pub fn summary(name: Str, matchup: Matchup, tally: Tally) -> Text {
     [label, percent(rate.value), margin_text(rate.margin())]
   })
 
-  "{name}: {verdict_on(tally).text}\n"
-    + "  {roster(matchup, :heroes)} vs {roster(matchup, :monsters)}\n"
+  "{encounter.name}: {verdict_on(tally).text}\n"
+    + "  {roster(book, encounter.heroes)} vs {roster(book, encounter.monsters)}\n"
     + "  {tally.battles.with_noun("battle")}, lasting {mean_rounds(tally)} rounds on average"
-    + " (the limit is {matchup.round_limit.with_commas()})\n\n"
+    + " (the limit is {encounter.round_limit.with_commas()})\n\n"
     + indented_table(rows, [:left, :right, :right])
 }
 
@@ -75,7 +75,7 @@ fn points(difference: F64) -> Text {
   if difference < 0.0 and size != "0.0" { "-{size}" } else { "+{size}" }
 }
 
-fn worth_table(book: Bestiary, study: Study) -> Text {
+fn worth_table(book: Bestiary, study: SideStudy) -> Text {
   var rows: List<List<Text>> = [["{study.side.name}' ability", "wins without it", "worth"]]
   for worth in study.worths {
     rows.push([
@@ -111,34 +111,30 @@ fn flagged_pair(book: Bestiary, side: Side, combination: Combination) -> Text {
     + if trial.warning() is some(warning) { warning_lines(warning) } else { "" }
 }
 
-fn could_hide_a_pair(full: Tally, has_pairs: Bool) -> Bool {
-  has_pairs and verdict_on(full).can_hide_a_pair
+fn could_hide_a_pair(study: Study) -> Bool {
+  study.has_pairs() and verdict_on(study.tally).can_hide_a_pair
 }
 
-fn no_combination(could_be_hidden: Bool) -> Text {
+// Says that none of these studies has flagged a pair, unless one has or the abilities were left
+// out. A report has one study, and a sweep has one for each setting.
+fn all_clear(studies: [Study]) -> Text {
+  if studies.any(study => study.sides.is_empty() or not study.flagged().is_empty()) { return "" }
   var text = "\n  No combination stands out.\n"
-  if could_be_hidden {
+  if studies.all(study => could_hide_a_pair(study)) {
     text += "  A one-sided or mostly drawn fight can hide one. To tell, try a closer fight.\n"
   }
 
   text
 }
 
-pub fn abilities(book: Bestiary, full: Tally, studies: [Study]) -> Text {
-  var text = ""
-  for study in studies {
-    if not study.worths.is_empty() { text += "\n" + worth_table(book, study) }
+pub fn of_encounter(book: Bestiary, encounter: Encounter, study: Study) -> Text {
+  var text = summary(book, encounter, study.tally)
+  for side in study.sides {
+    if not side.worths.is_empty() { text += "\n" + worth_table(book, side) }
   }
 
-  for study in studies {
-    for combination in study.flagged { text += "\n" + flagged_pair(book, study.side, combination) }
-  }
-
-  if studies.all(study => study.flagged.is_empty()) {
-    text += no_combination(could_hide_a_pair(full, study.has_pairs(studies)))
-  }
-
-  text
+  for (side, pair) in study.flagged() { text += "\n" + flagged_pair(book, side, pair) }
+  text + all_clear([study])
 }
 
 const sweep_columns: List<Text> = [
@@ -161,7 +157,7 @@ pub fn sweep_table(swept: Sweep, samples: [Sample], battles: Int) -> Text {
   heading = swept.knobs.map(knob => knob.name) + sweep_columns
   var rows: List<List<Text>> = [heading]
   for sample in samples {
-    rows.push(sample.setting.map(value => "{value}") + sweep_cells(sample.tally))
+    rows.push(sample.setting.map(value => "{value}") + sweep_cells(sample.study.tally))
   }
 
   "{swept.written.encounter.name}: {samples.size.with_noun("setting")},"
@@ -171,7 +167,7 @@ pub fn sweep_table(swept: Sweep, samples: [Sample], battles: Int) -> Text {
 
 pub fn sweep_closest(swept: Sweep, samples: [Sample], want: Int) -> Text {
   best = samples[sweep.closest(samples, want)]
-  wins = percent(Rate(best.tally.hero_wins, best.tally.battles).value)
+  wins = percent(Rate(best.study.tally.hero_wins, best.study.tally.battles).value)
   var text = "\n  Closest to {want}%: {swept.label(best.setting)}, where the heroes win {wins}.\n"
   if samples.all(sample => sample.excess(want) > 0) {
     text += "  Every setting is above {want}%.\n"
@@ -191,6 +187,5 @@ pub fn sweep_pairs(swept: Sweep, samples: [Sample]) -> Text {
       + " and shown at {swept.label(samples[shown.row].setting)}.\n"
   }
 
-  if not text.is_empty() { return text }
-  no_combination(samples.all(sample => could_hide_a_pair(sample.tally, sample.has_pairs)))
+  text + all_clear(samples.map(sample => sample.study))
 }

@@ -1,19 +1,43 @@
-// Measures what a side's abilities are worth, alone and in pairs, by fighting without them.
+// Fights an encounter, and measures what each side's abilities are worth, alone and in pairs, by
+// fighting without them.
 import parallel
-import ./bestiary { AbilityId }
+import ./bestiary { AbilityId, Bestiary, Encounter }
 import ./matchup { Matchup, Side }
 import ./rates { Rate }
 import ./synergy { Trial }
 import ./tally { Tally }
 
-pub data Plan { seed: u64, battles: Int, threshold: F64 }
+pub data Plan { seed: u64, battles: Int, threshold: F64, no_combos: Bool = false }
 
 // `without` is the side's win rate when none of its fighters has the ability.
 pub data Worth { ability: AbilityId, without: Rate }
 pub data Combination { first: AbilityId, second: AbilityId, trial: Trial }
 
 // Both lists have their most striking item first.
-pub data Study { side: Side, full: Rate, worths: List<Worth>, flagged: List<Combination> }
+pub data SideStudy { side: Side, full: Rate, worths: List<Worth>, flagged: List<Combination> }
+
+// All that's found out about an encounter, for a report or for one setting of a sweep. `tally` is
+// how it went with nothing taken away. `sides` has the heroes first, and is empty with `no_combos`.
+pub data Study { tally: Tally, sides: List<SideStudy> }
+
+pub fn of(book: Bestiary, encounter: Encounter, plan: Plan) -> Study {
+  matchup = Matchup(book, encounter)
+  full = tally.of(matchup, plan.seed, plan.battles)
+  if plan.no_combos { return Study { tally: full, sides: [] } }
+  sides = parallel.map(
+    Side.all,
+    side => of_side(matchup, side, Rate(full.wins(side), full.battles), plan),
+  )
+  Study { tally: full, sides }
+}
+
+// Returns both sides' flagged pairs, in the order that a report lists them.
+pub fn Study.flagged(self) -> List<(Side, Combination)> {
+  @sides.flat_map(own => own.flagged.map(pair => (own.side, pair)))
+}
+
+// Returns whether some side has two abilities that can be taken away, flagged or not.
+pub fn Study.has_pairs(self) -> Bool { @sides.any(own => own.worths.size >= 2) }
 
 fn optional_abilities(matchup: Matchup, side: Side) -> List<AbilityId> {
   known = Set.of(matchup.seats(side).flat_map(seat => matchup.fighters[seat].abilities))
@@ -53,7 +77,7 @@ fn flag(
 }
 
 // `full` is the side's win rate with all that it has.
-pub fn of(matchup: Matchup, side: Side, full: Rate, plan: Plan) -> Study {
+fn of_side(matchup: Matchup, side: Side, full: Rate, plan: Plan) -> SideStudy {
   worths = parallel.map(optional_abilities(matchup, side), ability => Worth {
     ability,
     without: win_rate_without(matchup, side, [ability], plan),
@@ -69,13 +93,5 @@ pub fn of(matchup: Matchup, side: Side, full: Rate, plan: Plan) -> Study {
     .map(pairs, ((one, other)) => flag(matchup, side, full, one, other, plan))
     .filter_map(combination => combination)
   flagged.sort_by(combination => -combination.trial.gain())
-  Study { side, full, worths: worths.sorted_by(worth => worth.without.value), flagged }
+  SideStudy { side, full, worths: worths.sorted_by(worth => worth.without.value), flagged }
 }
-
-// `full` is how the matchup went with nothing taken away. The heroes' study comes first.
-pub fn of_each_side(matchup: Matchup, full: Tally, plan: Plan) -> List<Study> {
-  parallel.map(Side.all, side => of(matchup, side, Rate(full.wins(side), full.battles), plan))
-}
-
-// Returns whether some side has two abilities that can be taken away, flagged or not.
-pub fn has_pairs(studies: [Study]) -> Bool { studies.any(study => study.worths.size >= 2) }

@@ -4,13 +4,12 @@ import ./parse
 const source: Str = embed "../test/rules/pairs.rules"
 const book = parse.bestiary(source)
 
-fn studied(encounter: Int, side: Side) -> Study {
-  matchup = Matchup(book, book.encounters[encounter])
+fn studied(encounter: Int, side: Side) -> SideStudy {
   plan = Plan { seed: 1, battles: 2000, threshold: 0.1 }
-  of(matchup, side, win_rate_without(matchup, side, [], plan), plan)
+  of(book, book.encounters[encounter], plan).sides[Int(side)]
 }
 
-fn Study.pairs(self) -> List<Text> {
+fn SideStudy.pairs(self) -> List<Text> {
   @flagged.map(pair => "{book.abilities[pair.first].name} + {book.abilities[pair.second].name}")
 }
 
@@ -31,7 +30,7 @@ test "the pair that gains the most comes first" {
       + `hero ann { hp 1; abilities fan, oil, spark }; encounter e { ann vs door; rounds 3 }`
   )
   plan = Plan { seed: 1, battles: 2000, threshold: 0.1 }
-  flagged = of(first_matchup(kit), :heroes, Rate(2000, 2000), plan).flagged
+  flagged = of_side(first_matchup(kit), :heroes, Rate(2000, 2000), plan).flagged
   expect flagged.size == 3 and (flagged[0].first, flagged[0].second) == (1, 2)
 }
 

@@ -4,9 +4,8 @@ import ./batch
 import ./bestiary { AbilityId }
 import ./grid { Setting }
 import ./knobs { Fight, Knob, Refusal }
-import ./matchup { Matchup, Side }
-import ./study { Combination, Plan }
-import ./tally { Tally }
+import ./matchup { Side }
+import ./study { Combination, Plan, Study }
 
 // There's only a Sweep once all of its settings have been checked.
 pub type Sweep {
@@ -40,35 +39,26 @@ pub fn Sweep.label(self, setting: Setting) -> Text {
   List.filled_by(@knobs.size, at => "{@knobs[at].name}={setting[at]}").join(" ")
 }
 
-// How the battles went at one setting, and the pairs that `report` would flag there, in its order.
-pub data Sample {
-  setting: Setting,
-  tally: Tally,
-  flagged: List<(Side, Combination)> = [],
-  has_pairs: Bool = false,  // Whether any pair was looked at.
+pub data Sample { setting: Setting, study: Study }
+
+pub fn Sweep.fight(self, plan: Plan) -> List<Sample> {
+  parallel.map(@settings, setting => @sample(setting, plan))
 }
 
-pub fn Sweep.fight(self, plan: Plan, no_combos: Bool) -> List<Sample> {
-  parallel.map(@settings, setting => @sample(setting, plan, no_combos))
-}
-
-fn Sweep.sample(self, setting: Setting, plan: Plan, no_combos: Bool) -> Sample {
+fn Sweep.sample(self, setting: Setting, plan: Plan) -> Sample {
   // The file is edited again, since a large one shouldn't be kept a thousand times.
   fight = @written.edited(@knobs, setting) catch _ { panic("every setting has been checked") }
-  matchup = Matchup(fight.book, fight.encounter)
-  full = tally.of(matchup, plan.seed, plan.battles)
-  if no_combos { return Sample { setting, tally: full } }
-  studies = study.of_each_side(matchup, full, plan)
-  flagged = studies.flat_map(found => found.flagged.map(pair => (found.side, pair)))
-  Sample { setting, tally: full, flagged, has_pairs: study.has_pairs(studies) }
+  Sample { setting, study: study.of(fight.book, fight.encounter, plan) }
 }
 
 // Returns how far the heroes' win rate is above `want` percent. That's in points times battles, so
 // it's exact, and only compares samples of one sweep.
-pub fn Sample.excess(self, want: Int) -> Int { 100 * @tally.hero_wins - want * @tally.battles }
+pub fn Sample.excess(self, want: Int) -> Int {
+  100 * @study.tally.hero_wins - want * @study.tally.battles
+}
 
 spec fn Sample.distance(self, want: Int) -> Int {
-  (won, wanted) = (@tally.hero_wins * 100, @tally.battles * want)
+  (won, wanted) = (@study.tally.hero_wins * 100, @study.tally.battles * want)
   max(won, wanted) - min(won, wanted)
 }
 
@@ -109,7 +99,7 @@ pub data Finding { shown: Sighting, settings: Int }
 pub fn findings(samples: [Sample]) -> List<Finding> {
   var by_pair = Map<(Side, AbilityId, AbilityId), Finding>()
   for row, sample in samples {
-    for rank, (side, pair) in sample.flagged {
+    for rank, (side, pair) in sample.study.flagged() {
       seen = Sighting { side, pair, row, rank }
       edit finding = by_pair.get_or_insert(seen.identity(), Finding { shown: seen, settings: 0 })
       finding.settings += 1

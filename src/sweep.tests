@@ -2,6 +2,7 @@ import ./helpers { first_matchup }
 import ./parse
 import ./rates { Rate }
 import ./synergy { Trial }
+import ./tally
 
 const source: Str = embed "../test/rules/den.rules"
 const den = parse.bestiary(source)
@@ -31,9 +32,20 @@ fn pair_of(first: AbilityId, second: AbilityId, apart: Int, both: Int) -> Combin
   Combination { first, second, trial }
 }
 
+// A sample with these pairs flagged. Its rates don't matter.
+fn sample_with(flagged: [(Side, Combination)]) -> Sample {
+  sides = Side.all.map(side => study.SideStudy {
+    side,
+    full: Rate(1, 1),
+    worths: [],
+    flagged: flagged.filter(pair => pair.0 == side).map(pair => pair.1),
+  })
+
+  Sample { setting: [], study: Study { tally: tally.of(first_matchup(den), 1, 1), sides } }
+}
+
 fn found_in(rows: List<List<(Side, Combination)>>) -> List<Text> {
-  unused = tally.of(first_matchup(den), 1, 1)
-  findings(rows.map(flagged => Sample { setting: [], tally: unused, flagged })).map(finding => {
+  findings(rows.map(flagged => sample_with(flagged))).map(finding => {
     Sighting { side, pair, row, .. } = finding.shown
     "{side.name} {pair.first}+{pair.second} in {finding.settings}, at {row}"
   })
