@@ -1,5 +1,9 @@
 // The names that a file declares. They're collected before it's parsed, so that declarations can
 // come in any order.
+//
+// A broken file is searched too, and there this errs toward too many names. Otherwise the parser
+// would blame a use of a name that's declared below the real mistake. What only serves such a file
+// says so.
 import ./tokens { Token }
 
 pub table Sort | noun: Str {
@@ -25,59 +29,100 @@ pub data Meaning { sort: Sort, id: Size, offset: Size }
 
 // A name has at most one meaning of each sort, in the file's order. Only a file with a mistake can
 // give it more than one.
-pub type Names { meanings: Map<Text, List<Meaning>> = Map(), counts: Map<Sort, Size> = Map() }
+pub type Names { meanings: Map<Text, List<Meaning>> }
+
+pub fn Names.new(all: [Token]) -> Names {
+  var meanings = Map<Text, List<Meaning>>(), counts = Map<Sort, Size>()
+  for heading in headings(all) {
+    edit count = counts.get_or_insert(heading.sort, 0)
+    for token in all[heading.start..heading.end] {
+      if token.kind is not :word { continue }
+      edit known = meanings.get_or_insert(token.text, [])
+      if known.any(meaning => meaning.sort == heading.sort) { continue }
+      known.push(Meaning { sort: heading.sort, id: count, offset: token.offset })
+      count += 1
+    }
+  }
+
+  Names { meanings }
+}
+
+// The positions of the tokens that name what a keyword declares, as `ann` does in `hero ann { … }`
+// and `fire, cold` does in `damage fire, cold`.
+data Heading { sort: Sort, start: Size, end: Size }
+
+fn headings(all: [Token]) -> List<Heading> {
+  keywords = declaring_keywords(all)
+  var found = List<Heading>(), last_ends = Map<Sort, Size>()
+  for at, sort in keywords {
+    // Only in a broken file: an earlier heading of this sort runs on, and has these names already.
+    if last_ends.get(sort) is some(end) and at < end { continue }
+
+    heading = Heading { sort, start: at + 1, end: heading_end(all, keywords, at) }
+    last_ends[sort] = heading.end
+    found.push(heading)
+  }
+
+  found
+}
+
+// A heading ends with its line, or at its block's `{`. Kinds have no block.
+fn heading_end(all: [Token], keywords: Map<Size, Sort>, keyword: Size) -> Size {
+  has_block = keywords[keyword] is not :kind
+
+  // Only in a broken file: a heading runs on while a keyword or a comma still lacks its name.
+  var lacks_name = true
+  for at in keyword + 1..all.size {
+    token = all[at]
+    if not lacks_name and (token.kind is :line_end or (has_block and token.text == "\{")) {
+      return at
+    }
+
+    if token.kind is :word { lacks_name = keywords.has(at) }
+    if token.text == "," { lacks_name = true }
+  }
+
+  all.size
+}
+
+// Returns the position of each keyword that begins a declaration, with the sort that it declares.
+// The same words can be names, and `damage` can be an action.
+fn declaring_keywords(all: [Token]) -> Map<Size, Sort> {
+  var found = Map<Size, Sort>(), depth = 0
+  for at, token in all {
+    if token.text == "\{" { depth += 1 }
+    if token.text == "}" { depth -= 1 }
+    sort = declared_by(token.text) else continue
+    [next, after, ..] = all[at + 1..] else continue
+    starts_line = at == 0 or is_break(all[at - 1])
+    if (starts_line and depth == 0) or is_stray_declaration(starts_line, next, after) {
+      found[at] = sort
+    }
+  }
+
+  found
+}
 
 fn is_break(token: Token) -> Bool {
   token.kind is :line_end | :file_end or token.text is "\{" | "}"
 }
 
-// Returns the sort that this token starts to declare, if it's a keyword that's used as one. That
-// may be in what seems to be a block, since a brace may be missing or extra.
-fn declaration_at(all: [Token], at: Size, is_in_block: Bool) -> Sort? {
-  sort = try declared_by(all[at].text)
-  [next, after, ..] = all[at + 1..] else return none
-  if next.kind is :word and after.text == "\{" { return sort }
-  if at > 0 and not is_break(all[at - 1]) { return none }
-
-  // A block's own lines can start with a keyword too: `damage self 1`, or for a fighter who's named
-  // `hero`, a roster such as `hero`, `hero, rat` or `hero vs rat`.
-  fits_a_block = next.kind is not :word
-    or (next.text is "self" | "target" | "vs" and not is_break(after) and after.text != ",")
-  if is_in_block and fits_a_block { none } else { sort }
+// Only in a broken file: a lost line break can leave a declaration in the middle of a line, and a
+// missing or extra brace can leave it in what seems to be a block. `next` and `after` are the two
+// tokens that follow its keyword.
+fn is_stray_declaration(starts_line: Bool, next: Token, after: Token) -> Bool {
+  if next.kind is :word and after.text == "\{" { return true }
+  starts_line and not is_block_line(next, after)
 }
 
-// Finds the words that follow a declaring keyword. In a valid file, those are just its names. In
-// any other it errs toward too many, so that the parser gets as far as what's really wrong.
-pub fn Names.new(all: [Token]) -> Names {
-  var names = Names {}, declaring = List<Sort>(), needs_name = false, depth = 0
-  for at, token in all {
-    if token.text == "\{" { depth += 1 }
-    if token.text == "}" { depth -= 1 }
-    if token.kind is :word {
-      for sort in declaring { names.add(token, sort) }
-      needs_name = false
-    } else if token.text == "," {
-      needs_name = true
-    } else if not needs_name {
-      if token.kind is :line_end { declaring.clear() }
-      if token.text == "\{" { declaring.retain(sort => sort is :kind) }  // Kinds have no block.
-    }
+// Returns whether a line that starts with a keyword, and then these two, could belong to a block.
+fn is_block_line(next: Token, after: Token) -> Bool {
+  // It's a roster such as `hero` or `hero, rat`, for a fighter who's named `hero`.
+  if next.kind is not :word { return true }
 
-    if declaration_at(all, at, is_in_block: depth != 0) is some(sort) {
-      declaring.push_unique(sort)
-      needs_name = true
-    }
-  }
-
-  names
-}
-
-fn Names.add(edit self, token: Token, sort: Sort) {
-  edit known = @meanings.get_or_insert(token.text, [])
-  if known.any(meaning => meaning.sort == sort) { return }
-  edit count = @counts.get_or_insert(sort, 0)
-  known.push(Meaning { sort, id: count, offset: token.offset })
-  count += 1
+  // It's `damage self 1` or `hero vs rat`, unless it ends as a name would, as in
+  // `damage self, fire`.
+  next.text is "self" | "target" | "vs" and not is_break(after) and after.text != ","
 }
 
 // Checks the name in a declaration.
