@@ -5,6 +5,9 @@ import ./tokens { Tokens }
 
 pub const max_nesting = 100
 
+// The first words of the lines that belong at the top of an ability, before its actions.
+pub type TopLine = basic | target | when | uses | cooldown | chance
+
 // Moves to the next line of a block, or past its closing brace, and returns whether there's a line.
 pub fn has_line(edit input: Tokens) -> Bool {
   input.skip_line_ends()
@@ -35,6 +38,10 @@ pub fn rest_of_block(edit input: Tokens, outer: Scope, depth: Int = 0) -> List<A
 
 fn action(edit input: Tokens, edit scope: Scope, depth: Int) -> Action {
   keyword = input.next()
+  if TopLine.from_name(keyword.text) is not none {
+    fail keyword.mistake("`{keyword.text}` belongs at the top of an ability, before its actions")
+  }
+
   match keyword.text {
     "let" => binding(edit input, edit scope)
     "damage" => {
@@ -60,8 +67,6 @@ fn action(edit input: Tokens, edit scope: Scope, depth: Int) -> Action {
       :remove(effect, formulas.who(input.next(), scope))
     }
     "if" => branch(edit input, scope, depth + 1)
-    "basic" | "target" | "when" | "uses" | "cooldown" | "chance" =>
-      fail keyword.mistake("`{keyword.text}` belongs at the top of an ability, before its actions")
     else => fail keyword.unexpected("damage, heal, apply, remove, let or if")
   }
 }

@@ -8,6 +8,15 @@ pub const max_number = 1_000_000_000
 // A matchup compiles to steps for each fighter against each other, so its size is their square.
 pub const max_side = 100
 
+// Returns why a side can't have this many fighters, or none if it can.
+pub fn side_problem(fighters: Int) -> Text? {
+  claim (result is none) == (1 <= fighters <= max_side)
+
+  if fighters < 1 { return "a side can't be empty" }
+  if fighters > max_side { return "a side can have at most {max_side} fighters" }
+  none
+}
+
 // Each of these is a position among the file's declarations of that sort.
 pub type KindId = Size
 pub type EffectId = Size

@@ -1,7 +1,7 @@
 // The numbers of a file that a sweep can change, and what the file says once they're changed.
 import ./bestiary {
   AbilityId, Bestiary, Chance, EffectId, Encounter, FighterId, Group, Number, Traits, certain,
-  lineup, max_number, max_side,
+  lineup, max_number, side_problem,
 }
 import ./grid { Setting }
 import ./matchup { Side }
@@ -140,23 +140,26 @@ pub fn Fight.edited(self, knobs: [Knob], setting: Setting) -> Fight {
   fight
 }
 
-fn Knob.check(self, value: Int) {
-  least = match @field {
-    :hp(_) | :uses(_) | :chance(_) => 1
-    :count(_, _) => 0
-    :initiative(_) | :fighter_bonus(_, _) | :effect_bonus(_, _) | :cooldown(_) => -max_number
+// Returns the least and the most that a file can have in this field.
+fn Field.limits(self) -> (Int, Int) {
+  match self {
+    :chance(_) => (1, certain)
+    :hp(_) | :uses(_) => (1, max_number)
+    :count(_, _) => (0, max_number)
+    :initiative(_) | :fighter_bonus(_, _) | :effect_bonus(_, _) | :cooldown(_) =>
+      (-max_number, max_number)
   }
+}
 
+fn Knob.check(self, value: Int) {
+  (least, most) = @field.limits()
   if value < least {
     fail Refusal { reason: "{@name} has to be at least {least.with_commas()}" }
   }
 
-  if @field is :chance(_) and value > certain {
-    fail Refusal { reason: "{@name} can be at most {certain}" }
-  }
-
-  if value > max_number {
-    fail Refusal { reason: "a number can be at most {max_number.with_commas()}" }
+  if value > most {
+    subject: Str = if most == max_number { "a number" } else { @name }
+    fail Refusal { reason: "{subject} can be at most {most.with_commas()}" }
   }
 }
 
@@ -164,10 +167,7 @@ spec fn headcount(groups: [Group]) -> Int { groups.sum(group => group.count * gr
 
 fn check_side(groups: [Group]) {
   fighters = groups.sum(group => group.count * group.members.size)
-  if fighters < 1 { fail Refusal { reason: "a side can't be empty" } }
-  if fighters > max_side {
-    fail Refusal { reason: "a side can have at most {max_side} fighters" }
-  }
+  if side_problem(fighters) is some(reason) { fail Refusal { reason } }
 }
 
 spec fn bonus_in(traits: Traits, bonus: Bonus) -> Int {

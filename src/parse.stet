@@ -1,8 +1,8 @@
 // Parses a whole rule file.
-import ./actions { end_line, has_line }
+import ./actions { TopLine, end_line, has_line }
 import ./bestiary {
   Ability, Aim, Bestiary, Chance, Effect, Encounter, Fighter, FighterId, Group, Pick, Team, Traits,
-  lineup, max_side,
+  lineup, side_problem,
 }
 import ./formulas { Scope }
 import ./names { Names }
@@ -175,17 +175,18 @@ fn Parser.ability(edit self, name: Token) -> Ability {
 
   var ability = Ability { name: name.text }, seen = Set<Text>()
   @input.skip_line_ends()
-  while @input.peek().text is "basic" | "target" | "when" | "uses" | "cooldown" | "chance" {
-    match @keyword(edit seen).text {
-      "basic" => ability.is_basic = true
-      "target" => ability.aim = @aim()
-      "when" => {
+  while TopLine.from_name(@input.peek().text) is some(line) {
+    _ = @keyword(edit seen)
+    match line {
+      :basic => ability.is_basic = true
+      :target => ability.aim = @aim()
+      :when => {
         scope = Scope { names: @names, target: target_of(ability), may_roll: false }
         ability.when = formulas.condition(edit @input, scope)
       }
-      "uses" => ability.uses = @positive()
-      "chance" => ability.chance = @chance()
-      else => {
+      :uses => ability.uses = @positive()
+      :chance => ability.chance = @chance()
+      :cooldown => {
         scope = Scope { names: @names, target: :in_cooldown }
         ability.cooldown = formulas.number(edit @input, scope)
       }
@@ -249,10 +250,7 @@ fn side(entries: [Entry], parties: [List<Entry>]) -> List<Group> {
     }
 
     fighters += entry.count * members.size
-    if fighters > max_side {
-      fail entry.name.mistake("a side can have at most {max_side} fighters")
-    }
-
+    if side_problem(fighters) is some(problem) { fail entry.name.mistake(problem) }
     groups.push(Group { name: entry.name.text, count: entry.count, members })
   }
 
