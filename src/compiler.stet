@@ -244,10 +244,6 @@ type Choice {
   has_candidates: Bool,
 }
 
-fn side_of(matchup: Matchup, actor: Seat, team: Team) -> Side {
-  if team is :allies { matchup.side_of(actor) } else { matchup.side_of(actor).other() }
-}
-
 fn Compiler.masks_of(self, side: Side) -> Column {
   seats = @layout.lineup(side).seats
   Column { first: @masks + u32(seats[0]), stride: 1, fighters: u32(seats.size) }
@@ -305,7 +301,7 @@ fn Compiler.roll_chance(edit self, choice: Choice, edit path: Path) {
 
 fn choice_of(matchup: Matchup, actor: Seat, slot: Size, used: Place) -> Choice {
   ability = matchup.book.abilities[matchup.fighters[actor].abilities[slot]]
-  side = side_of(matchup, actor, ability.aim?.team else Team.allies)
+  side = matchup.side_of_team(actor, ability.aim?.team else Team.allies)
   seats: List<Seat> = if ability.aim is none { [actor] } else { matchup.seats(side) }
   is_open = seats.size > 1
   Choice {

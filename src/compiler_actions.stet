@@ -288,7 +288,7 @@ fn Compiler.number(edit self, number: Number, scene: Scene, edit path: Path, mas
     :round => @round(1)
     :dice(count, sides) => @roll(edit path, mask, count, sides)
     :stat(who, stat) => @stat(scene.subject(who), stat, scene, path)
-    :standing(team) => @standing(side_of(@matchup, scene.actor, team), scene, path)
+    :standing(team) => @standing(@matchup.side_of_team(scene.actor, team), scene, path)
     :arithmetic(operator, left, right, _) => {
       x = @number(left, scene, edit path, mask)
       y = @number(right, scene, edit path, mask)

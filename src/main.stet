@@ -77,22 +77,24 @@ fn failure(trouble: Trouble, message: Str) -> Failure {
   Failure { trouble, message: "balance: {message}" }
 }
 
+// A failure that shows its place in the file.
+fn failure_at(trouble: Trouble, mistake: Mistake, file: cli.File, source: Str) -> Failure {
+  Failure { trouble, message: mistake.explain(file.text(), source) }
+}
+
 fn read_source(file: cli.File) -> Text {
   contents = io.read(file.path()) catch e { fail failure(:usage, "{e}") }
   bytes = contents.strip_prefix("\u{feff}") else contents
   source = bytes.utf8_lossy()
   if bytes.find_invalid_utf8() is some(offset) {
-    mistake = Mistake { offset, message: "it isn't UTF-8 text" }
-    fail Failure { trouble: :mistake, message: mistake.explain(file.text(), source) }
+    fail failure_at(:mistake, Mistake { offset, message: "it isn't UTF-8 text" }, file, source)
   }
 
   source
 }
 
 fn parsed(file: cli.File, source: Str) -> Bestiary {
-  parse.bestiary(source) catch mistake {
-    fail Failure { trouble: :mistake, message: mistake.explain(file.text(), source) }
-  }
+  parse.bestiary(source) catch mistake { fail failure_at(:mistake, mistake, file, source) }
 }
 
 fn load(file: cli.File) -> Bestiary { parsed(file, read_source(file)) }
@@ -140,8 +142,7 @@ fn checked_sweep(file: cli.File, name: Str, arguments: [Text]) -> sweep.Sweep {
   encounter = choose(book, name)[0]
   sweep.Sweep(Fight { book, encounter }, arguments) catch refusal {
     offset = refusal.offset else fail failure(:usage, refusal.reason)
-    mistake = Mistake { offset, message: refusal.reason }
-    fail Failure { trouble: :usage, message: mistake.explain(file.text(), source) }
+    fail failure_at(:usage, Mistake { offset, message: refusal.reason }, file, source)
   }
 }
 

@@ -36,8 +36,13 @@ pub fn Matchup.seats(self, side: Side) -> List<Seat> {
   List.filled_by(@fighters.size, seat => Seat(seat)).filter(seat => @side_of(seat) == side)
 }
 
+// Returns the side that has this fighter's allies, or its enemies.
+pub fn Matchup.side_of_team(self, seat: Seat, team: Team) -> Side {
+  if team is :allies { @side_of(seat) } else { @side_of(seat).other() }
+}
+
 pub fn Matchup.team_of(self, seat: Seat, team: Team) -> List<Seat> {
-  @seats(if team is :allies { @side_of(seat) } else { @side_of(seat).other() })
+  @seats(@side_of_team(seat, team))
 }
 
 pub type Outcome = heroes_win | monsters_win | draw
