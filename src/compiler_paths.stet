@@ -285,38 +285,63 @@ fn Compiler.commit(edit self, paths: [Path]) {
   all = @merge(paths)
 
   // All the new values are worked out before any is written.
-  var writes = List<(Place, Wire)>(), scatters = List<program.Step>(), settled = List<Subject>()
-  for cell, change in all.changes {
-    is_health = cell.part is :hp | :harm
-    if change.is_echo or change.mask == off or (is_health and settled.has(cell.subject)) {
-      continue
-    }
-
+  var writes = List<(Place, Wire)>(), scatters = List<program.Step>()
+  for cell in all.cells_to_write() {
     gauge = @gauge(cell) else panic("only a cell that has a gauge is changed")
-    (mask, bits) = if is_health {
-      settled.push(cell.subject)
+    (mask, bits) = if cell.part is :hp {
       @new_health(cell.subject, gauge, all)
     } else {
-      @new_timer(cell, gauge, change)
+      @new_timer(cell, gauge, all.changes[cell])
     }
 
     for at, bit in bits { writes.push((gauge.first + u32(at), bit)) }
     if cell.subject is :picked(side) {
       when = @code.spare(1)
       writes.push((when, mask))
-      track = @track(side, cell.part) else panic("its gauge came from this")
-      for at in 0..bits.size by targets.most_rows {
-        column = Column { ..track.column, first: track.column.first + u32(at) }
-        (size, masks) =
-          (min(bits.size - at, targets.most_rows), @masks_of(side).first + track.skipped)
-        scatters.push(:scatter(column, u8(size), masks, when, gauge.first + u32(at)))
-      }
+      scatters.append(@scatter_steps(side, cell.part, gauge.first, bits.size, when))
     }
   }
 
   for (place, wire) in writes { @code.write(place, wire) }
   @code.end_block()
   for step in scatters { @code.step(step) }
+}
+
+// Returns a cell for each gauge that the path changes, which leaves out the echoes. A fighter's
+// healing and harm share a gauge, so its `hp` stands for both.
+fn Path.cells_to_write(self) -> List<Cell> {
+  var cells = List<Cell>()
+  for cell, change in @changes {
+    if change.is_echo or change.mask == off { continue }
+    if cell.part is :hp | :harm {
+      _ = cells.push_unique(Cell { ..cell, part: :hp })
+    } else {
+      cells.push(cell)
+    }
+  }
+
+  cells
+}
+
+// Returns the steps that copy `size` rows at `from` back to the side's picked fighter, in the lanes
+// where `when` is on. One step only moves so many rows.
+fn Compiler.scatter_steps(
+  self,
+  side: Side,
+  part: Part,
+  from: Place,
+  size: Size,
+  when: Place,
+) -> List<program.Step> {
+  track = @track(side, part) else panic("a picked fighter's gauge comes from its track")
+  masks = @masks_of(side).first + track.skipped
+  var steps = List<program.Step>()
+  for at in 0..size by targets.most_rows {
+    column = Column { ..track.column, first: track.column.first + u32(at) }
+    steps.push(:scatter(column, u8(min(size - at, targets.most_rows)), masks, when, from + u32(at)))
+  }
+
+  steps
 }
 
 // What a battle's count would be if these were written to the gauge: all its rows, or the first.
