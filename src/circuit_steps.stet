@@ -2,6 +2,8 @@
 // the rows stay in the processor's nearest cache.
 part of circuit
 
+import arrays
+
 // Ends the block, and adds a step after it.
 pub fn Circuit.step(edit self, step: Step) {
   @end_block()
@@ -170,52 +172,69 @@ fn Circuit.add_fetches(edit self, fates: [Fate]) {
 fn Circuit.add_steps(edit self, order: [Wire], fates: [Fate], rolls: Map<Wire, List<Step>>) {
   proved require are_computed(@nodes, order)
 
+  copies = @assign_rows(order, fates)
   start = @steps.size
-  var unused = List<Place>(), copies = List<(Place, Place)>()
-  for at, wire in order {
-    inputs = @nodes[wire].rows_read()
-    for index, input in inputs {
-      is_scratch = @nodes[input].kind is not :held and fates[input].written_to is none
-      if is_scratch and fates[input].last_read == at + 1 and inputs.find(input) == index {
-        unused.push(@nodes[input].place)
-      }
-    }
-
-    (a, b) = (@nodes[inputs[0]].place, @nodes[inputs[1]].place)
-    (c, d) = (@nodes[inputs[2]].place, @nodes[inputs[3]].place)
-    if rolls.get(wire) is some(steps) {
-      for step in steps {
-        @steps.push(match step {
-          :face(out, _, sides) => :face(out, a, sides)
-          :draw(out, _, wanted) => :draw(out, a, wanted)
-          :total(out, _, count, sides) => :total(out, a, count, sides)
-          else => step
-        })
-      }
-
-      continue
-    }
-
-    fate = fates[wire]
-    is_in_place = fate.written_to is some(place) and @last_read(place, fates) <= at + 1
-    out = if is_in_place and fate.written_to is some(place) {
-      place
+  for wire in order {
+    node = @nodes[wire]
+    [a, b, c, d] = arrays.map(node.rows_read(), input => @nodes[input].place)
+    if node.kind is :roll {
+      for step in rolls[wire] { @steps.push(with_mask(step, a)) }
     } else {
-      unused.pop() else @spare(1)
+      @add_gate(node.kind, Gate(node.place, a, b, c, d), start)
     }
-
-    if fate.written_to is some(place) {
-      if not is_in_place { copies.push((place, out)) }
-    } else if fate.last_read == 0 {
-      unused.push(out)
-    }
-
-    @nodes[wire].place = out
-    @add_gate(@nodes[wire].kind, Gate(out, a, b, c, d), start)
   }
 
   zero = @constants
   for (to, from) in copies { @add_gate(:gate, Gate(to, zero, zero, zero, from), start) }
+}
+
+// Gives each gate the row for its answer. That's the row that it's written to, unless the old value
+// is still to be read. Then it gets a scratch row, and this returns a (to, from) to copy at the
+// end.
+fn Circuit.assign_rows(edit self, order: [Wire], fates: [Fate]) -> List<(Place, Place)> {
+  var unused = List<Place>(), copies = List<(Place, Place)>()
+  for at, wire in order {
+    position = at + 1
+    @free_inputs(wire, position, fates, edit unused)
+    if @nodes[wire].kind is :roll { continue }
+
+    fate = fates[wire]
+    if fate.written_to is some(place) and @last_read(place, fates) <= position {
+      @nodes[wire].place = place
+      continue
+    }
+
+    scratch = unused.pop() else @spare(1)
+    @nodes[wire].place = scratch
+    if fate.written_to is some(place) {
+      copies.push((place, scratch))
+    } else if fate.last_read == 0 {
+      unused.push(scratch)
+    }
+  }
+
+  copies
+}
+
+// Adds to `unused` each scratch row that this node is the last to read.
+fn Circuit.free_inputs(self, wire: Wire, position: Int, fates: [Fate], edit unused: List<Place>) {
+  inputs = @nodes[wire].rows_read()
+  for index, input in inputs {
+    is_scratch = @nodes[input].kind is not :held and fates[input].written_to is none
+    if is_scratch and fates[input].last_read == position and inputs.find(input) == index {
+      unused.push(@nodes[input].place)
+    }
+  }
+}
+
+// Fills in a roll's mask, now that it has a row.
+fn with_mask(roll: Step, mask: Place) -> Step {
+  match roll {
+    :face(out, _, sides) => :face(out, mask, sides)
+    :draw(out, _, wanted) => :draw(out, mask, wanted)
+    :total(out, _, count, sides) => :total(out, mask, count, sides)
+    else => roll
+  }
 }
 
 // Lengthens the last step's run if it can. Steps before `start` may be jumped over, so they can't.
