@@ -80,6 +80,9 @@ simd fn by_initiative(lead: Int, seed: u64, first: Int, count: RunSize) -> List<
     is_early = row.of(k => {
       var dice = Dice(seed, first + from + k)
       margin = lead + dice.roll(20) - dice.roll(20)
+
+      // The heroes begin if they're ahead, or are tied and the coin shows 1. The coin's side of
+      // this is 0 or 1, so it only matters when the doubled margin is 0. That needs no branch.
       u32(Int(2 * margin >= dice.roll(2) - 1))
     })
 
@@ -214,6 +217,11 @@ pub fn Batch.ending(self, lane: Lane) -> Ending {
   }
 }
 
+// The runs are dealt into at most this many parts, for the cores to take. It's far more than there
+// are cores, so that they finish together, and it bounds the totals that have to be kept and
+// joined. No answer depends on it.
+const most_parts = 256
+
 // Splits the battles into even runs of at most `longest`, and folds those on all cores. `add` gets
 // how many battles come before its run, and how many are in it.
 pub inline fn fold_runs<T: Owned + Copy>(
@@ -226,7 +234,7 @@ pub inline fn fold_runs<T: Owned + Copy>(
   length = battles.ceil_div(battles.ceil_div(longest)).round_up(size)
   parallel.fold(
     battles.ceil_div(length),
-    256,
+    most_parts,
     nothing,
     (edit total, run) => add(edit total, run * length, min(length, battles - run * length)),
     join,

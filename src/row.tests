@@ -16,7 +16,6 @@ test "a transpose gives each lane its number, and a second one undoes it" (seed:
 
 test "lanes are counted and visited" {
   lanes = each(0, 1, 31, 32, 33, width - 1, width)
-  var visited = List<Int>()
   visited = lanes_on(first_lanes(lanes))
   expect visited.sorted() == List.filled_by(lanes, lane => lane)
   expect count(first_lanes(lanes)) == lanes and is_any_on(first_lanes(lanes)) == (lanes > 0)

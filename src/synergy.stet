@@ -43,8 +43,11 @@ fn Trial.is_beyond_luck(self) -> Bool {
   @both.low > max(expected(@neither.low, @first.high, @second.high), @neither.high)
 }
 
-// Rounding can leave a gain of exactly the threshold just short of it, as with 0.6 - 0.5.
-fn reaches(gain: F64, threshold: F64) -> Bool { gain >= threshold - 1e-12 }
+// Rounding can leave a gain of exactly the threshold just short of it, as with 0.6 - 0.5. So a gain
+// may fall short by this much. It's kept tiny, since it decides which pairs are flagged.
+const rounding_slack = 1e-12
+
+fn reaches(gain: F64, threshold: F64) -> Bool { gain >= threshold - rounding_slack }
 
 pub fn Trial.gains_more_than(self, other: Trial) -> Bool { not reaches(other.gain(), @gain()) }
 
@@ -70,8 +73,12 @@ pub fn could_be_flagged(with_it: Rate, without: Rate, threshold: F64) -> Bool {
   reaches(with_it.value - without.value, threshold)
 }
 
+// The search below mustn't rule out a pair that `reaches` would accept, and its own sums are
+// rounded too. So it allows far more than `rounding_slack`. Too much only costs some battles.
+const search_slack = 1e-9
+
 // The fewer battles a side wins with neither ability, the more is expected of it with both. So this
-// returns a count of wins below which the pair can't be flagged. It leaves room for rounding.
+// returns a count of wins below which the pair can't be flagged.
 pub fn fewest_wins_to_flag(
   first: Rate,
   second: Rate,
@@ -83,7 +90,7 @@ pub fn fewest_wins_to_flag(
   while low < high {
     middle = low + (high - low) / 2
     gain = both.value - expected(F64(middle) / F64(battles), first.value, second.value)
-    if gain < threshold - 1e-9 { low = middle + 1 } else { high = middle }
+    if gain < threshold - search_slack { low = middle + 1 } else { high = middle }
   }
 
   low

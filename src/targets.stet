@@ -40,7 +40,7 @@ inline fn sized(size: Int, work: fn(Int)) {
   }
 }
 
-// Returns the lanes in which any of the fighters' first rows is on.
+// Sets `out` to the lanes of `mask` in which any of the fighters' first rows is on.
 pub simd fn any(edit rows: [Row], out: Place, mask: Place, column: Column) {
   claim same_but(rows, old rows, out, 1)
   claim every lane: Lane {
@@ -59,6 +59,65 @@ pub simd fn any(edit rows: [Row], out: Place, mask: Place, column: Column) {
   }
 
   rows[out] = row.both(found, rows[mask])
+}
+
+// How many of a column's first `fighters` have their first row on.
+spec fn how_many(rows: [Row], first: Int, stride: Int, fighters: Int, lane: Lane) -> Int {
+  claim 0 <= result <= max(fighters, 0)
+
+  if fighters <= 0 { return 0 }
+  how_many(rows, first, stride, fighters - 1, lane)
+    + Int(bit_at(rows, first + (fighters - 1) * stride, lane))
+}
+
+// Counts the fighters whose first row is on, in `fighters.bit_width()` rows at `out`.
+pub simd fn count(edit rows: [Row], out: Place, column: Column) {
+  claim same_but(rows, old rows, out, column.fighters.bit_width())
+  claim every lane: Lane {
+    row.value(rows, out, column.fighters.bit_width(), lane)
+      == how_many(old rows, column.first, column.stride, column.fighters, lane)
+  }
+
+  sized(column.fighters.bit_width(), bits => count_sized(edit rows, out, column, bits))
+}
+
+inline fn count_sized(edit rows: [Row], out: Place, column: Column, bits: Int) {
+  proved require 1 <= bits <= most_rows, column.fighters < 1 << bits
+  claim same_but(rows, old rows, out, bits)
+  claim every lane: Lane {
+    row.value(rows, out, bits, lane)
+      == how_many(old rows, column.first, column.stride, column.fighters, lane)
+  }
+
+  proof row.constants()
+  var total = [row.off; most_rows]
+
+  for fighter in 0..column.fighters {
+    invariant every lane: Lane {
+      row.value(total, 0, bits, lane) == how_many(rows, column.first, column.stride, fighter, lane)
+    }
+
+    var carry = copy rows[column.at(fighter)]
+    spec before = total
+    spec one = carry
+    for bit in 0..bits {
+      invariant every lane: Lane {
+        row.is_sum(
+          total,
+          0,
+          bit,
+          carry,
+          row.value(before, 0, bit, lane) + row.digit(one, lane),
+          lane,
+        )
+      }
+
+      total[bit] = row.add(row.off, total[bit], edit carry)
+    }
+  }
+
+  edit answer = rows[out..Int(out) + bits]
+  for bit in 0..bits { answer[bit] = total[bit] }
 }
 
 // Copies the target's rows to `out`.
@@ -224,7 +283,8 @@ inline fn store_all(
   for i in 0..n { row.store(edit own[i], values[i], mask, also) }
 }
 
-// The rest of these only change the masks in the lanes of `group`.
+// The rest of these offer candidates and pick among them. Each leaves the masks as they were
+// outside the lanes of `group`.
 
 // Makes candidates of the fighters whose first row is on.
 pub simd fn offer(edit rows: [Row], masks: Place, group: Place, column: Column) {
@@ -554,65 +614,6 @@ inline fn replace_where(mask: Row, edit number: [Row; most_rows], other: [Row], 
   }
 }
 
-// How many of a column's first `fighters` have their first row on.
-spec fn how_many(rows: [Row], first: Int, stride: Int, fighters: Int, lane: Lane) -> Int {
-  claim 0 <= result <= max(fighters, 0)
-
-  if fighters <= 0 { return 0 }
-  how_many(rows, first, stride, fighters - 1, lane)
-    + Int(bit_at(rows, first + (fighters - 1) * stride, lane))
-}
-
-// Counts the fighters whose first row is on, in `fighters.bit_width()` rows.
-pub simd fn count(edit rows: [Row], out: Place, column: Column) {
-  claim same_but(rows, old rows, out, column.fighters.bit_width())
-  claim every lane: Lane {
-    row.value(rows, out, column.fighters.bit_width(), lane)
-      == how_many(old rows, column.first, column.stride, column.fighters, lane)
-  }
-
-  sized(column.fighters.bit_width(), bits => count_sized(edit rows, out, column, bits))
-}
-
-inline fn count_sized(edit rows: [Row], out: Place, column: Column, bits: Int) {
-  proved require 1 <= bits <= most_rows, column.fighters < 1 << bits
-  claim same_but(rows, old rows, out, bits)
-  claim every lane: Lane {
-    row.value(rows, out, bits, lane)
-      == how_many(old rows, column.first, column.stride, column.fighters, lane)
-  }
-
-  proof row.constants()
-  var total = [row.off; most_rows]
-
-  for fighter in 0..column.fighters {
-    invariant every lane: Lane {
-      row.value(total, 0, bits, lane) == how_many(rows, column.first, column.stride, fighter, lane)
-    }
-
-    var carry = copy rows[column.at(fighter)]
-    spec before = total
-    spec one = carry
-    for bit in 0..bits {
-      invariant every lane: Lane {
-        row.is_sum(
-          total,
-          0,
-          bit,
-          carry,
-          row.value(before, 0, bit, lane) + row.digit(one, lane),
-          lane,
-        )
-      }
-
-      total[bit] = row.add(row.off, total[bit], edit carry)
-    }
-  }
-
-  edit answer = rows[out..Int(out) + bits]
-  for bit in 0..bits { answer[bit] = total[bit] }
-}
-
 spec fn candidates_before(rows: [Row], masks: Place, fighter: Int, lane: Lane) -> Int {
   how_many(rows, masks, 1, fighter, lane)
 }
@@ -622,7 +623,9 @@ spec fn is_nth(rows: [Row], masks: Place, fighter: Int, place: Int, lane: Lane) 
   bit_at(rows, masks + fighter, lane) and candidates_before(rows, masks, fighter, lane) == place
 }
 
-// Rolls a die with a side for each candidate. It counts those at `spare`.
+// Rolls a die with a side for each candidate, and keeps the one that it shows. So this also moves
+// the dice on in the lanes of `group`, and overwrites the rows at `spare` with the candidates'
+// count.
 pub simd fn keep_random(edit rows: [Row], masks: Place, group: Place, fighters: u32, spare: Place) {
   require lane_dice.size <= masks, Int(masks) + fighters <= spare, lane_dice.size <= group < spare
   proved require lane_dice.is_padded(rows)
