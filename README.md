@@ -305,6 +305,6 @@ Nothing proves that the program can't panic. The longer proofs are in src/proofs
 - Unrelated boosts are never flagged without a warning, if each wins more alone than the side does
   with neither, or if their win rates follow the S-curve.
 - The advice to try a closer fight is given for just the verdicts and abilities that call for it.
-- The campaign's rates and pairs are the ones that the first, simpler engine printed.
+- The campaign's report stays the same from one version to the next, by a recorded checksum.
 - Mistakes get a message with their place. A missing or extra brace is blamed where it first shows,
   whatever the order of the declarations.
