@@ -192,6 +192,8 @@ fn Circuit.add_steps(edit self, order: [Wire], fates: [Fate], rolls: Map<Wire, L
 // is still to be read. Then it gets a scratch row, and this returns a (to, from) to copy at the
 // end.
 fn Circuit.assign_rows(edit self, order: [Wire], fates: [Fate]) -> List<(Place, Place)> {
+  proved require are_computed(@nodes, order)
+
   var unused = List<Place>(), copies = List<(Place, Place)>()
   for at, wire in order {
     position = at + 1
