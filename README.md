@@ -4,6 +4,9 @@ Is the new swamp troll a fair fight, or does one pair of spells make it helpless
 heroes and abilities in a rule file. `balance` plays out each encounter thousands of times, reports
 the win rates, and flags pairs of abilities that do much better together than their parts suggest.
 
+To try it, build the program from this folder, and have it report on one encounter of the example
+bestiary. Leave out `-e` and its name to get them all.
+
 ```sh
 stet build -o tmp/balance
 tmp/balance report examples/swamp.rules -e troll_in_the_rain
@@ -30,6 +33,10 @@ troll_in_the_rain: a pushover
     They win 93.7% with both, where the parts suggest 47.4%:
     47.4% with just downpour, 22.7% with just frost_ray, 47.3% with neither.
 ```
+
+The heroes win this fight 93.7% of the time, but less than half of the time if they lose either
+`downpour` or `frost_ray`, and the two are flagged as a pair. [Reading the report](#reading-the-report)
+explains each number. To test your own monsters, copy examples/swamp.rules and edit it.
 
 | Command | What it does |
 |-|-|
@@ -142,26 +149,30 @@ pair in which just one wins nothing extra.
 
 ## Sweeping a fight's numbers
 
+A sweep fights one encounter again and again with some of its numbers changed, to find a setting that
+gives the win rate you want. Each number that it changes is a *knob*. This one tries one troll and
+two, each with three amounts of hit points.
+
 ```sh
-tmp/balance sweep test/rules/trolls.rules two troll.count=1..3 troll.hp=50,80 --want 70
+tmp/balance sweep examples/swamp.rules troll_in_the_rain swamp_troll.count=1..2 swamp_troll.hp=20..50:15
 ```
 ```text
-two: 6 settings, 10,000 battles each
+troll_in_the_rain: 6 settings, 10,000 battles each
 
-  troll.count  troll.hp  heroes win  margin  draw  a hero falls  rounds  verdict
-            1        50       99.0%    ±0.3  0.0%         12.9%     2.2  a pushover
-            1        80       95.6%    ±0.5  0.0%         16.2%     3.3  a pushover
-            2        50       70.2%    ±1.0  0.0%         56.1%     5.2  the heroes are favored
-            2        80       48.2%    ±1.0  0.0%         77.1%     7.4  a fair fight
-            3        50       41.8%    ±1.0  0.0%         80.6%     5.4  a fair fight
-            3        80        4.5%    ±0.5  0.0%         98.3%     5.1  a massacre
+  swamp_troll.count  swamp_troll.hp  heroes win  margin  draw  a hero falls  rounds  verdict
+                  1              20       99.8%    ±0.2  0.0%          4.2%     2.2  a pushover
+                  1              35       99.2%    ±0.2  0.0%          5.3%     3.1  a pushover
+                  1              50       98.1%    ±0.3  0.0%          5.9%     3.9  a pushover
+                  2              20       61.9%    ±1.0  0.0%         57.9%     5.5  a fair fight
+                  2              35       31.5%    ±1.0  0.0%         77.7%     7.2  the monsters are favored
+                  2              50       15.2%    ±0.8  0.0%         90.0%     7.9  the monsters are favored
 
-  Closest to 70%: troll.count=2 troll.hp=50, where the heroes win 70.2%.
+  Closest to 50%: swamp_troll.count=2 swamp_troll.hp=20, where the heroes win 61.9%.
 
-  OVERPOWERED? hold + execute: +32.5 points for the heroes
-    They win 48.2% with both, where the parts suggest 15.7%:
-    15.7% with just hold, 4.5% with just execute, 4.5% with neither.
-    Flagged in 2 of 6 settings, and shown at troll.count=2 troll.hp=80.
+  OVERPOWERED? downpour + frost_ray: +11.5 points for the heroes
+    They win 15.2% with both, where the parts suggest 3.8%:
+    1.9% with just downpour, 0.3% with just frost_ray, 3.8% with neither.
+    Flagged in 1 of 6 settings, and shown at swamp_troll.count=2 swamp_troll.hp=50.
 ```
 
 | A knob is NAME.FIELD, for | Fields |
@@ -207,7 +218,30 @@ AVX2 only. On one core, 400,000 of the swamp's battles take about 0.05 s, agains
 interpreter. Up to 512 battles cost about as much as one, so a lone battle of a million rounds
 takes most of a second.
 
+`stet test` runs the tests, and `stet prove` proves the claims. Most modules have their tests beside
+them. Those in src/commands/ run whole commands on the files in test/rules/, and with `--scripts`, the
+scripts in test/ run the built program at full size.
+
 ## What's proved, and what's tested
+
+**A report's numbers are tested, and not proved from start to finish.** Some of the rules behind them
+are proved, which means that the compiler has checked them for every possible input.
+
+- It's proved that a die only shows its own faces, and that each face gets an even share of the four
+  billion random numbers, to within one. That the rolls look random is only tested.
+- It's proved that when the program sees a battle end, it counts that once, as a win, a loss or a draw
+  by who is left standing. That each battle is started and ended just once is only tested.
+- It's proved that a `when` can't roll dice. In the battles that `replay` tells, it's also proved that
+  an ability whose condition is false changes nothing, and that a fight that's undecided at the round
+  limit is a draw. That a report's battles keep those two rules throughout is only tested.
+- It's only tested that a report's battles end as `replay` tells them. Run `verify` to try that on
+  your own file.
+- It's only tested that the combat rules are as this page gives them, and that the margins, verdicts,
+  flagged pairs and messages about mistakes are right. So is that a sweep's rows match `report`'s.
+
+The rest of this section gives the details, for programmers.
+
+### The details
 
 There are two engines. `report` and `sweep` use only the *vector engine*, which fights each battle in
 a *lane* of its own. A *mask* says which lanes a step applies to. `replay` uses the *plain
