@@ -54,7 +54,9 @@ data Heading { sort: Sort, start: Size, end: Size }
 fn headings(all: [Token]) -> List<Heading> {
   keywords = declaring_keywords(all)
   var found = List<Heading>(), last_ends = Map<Sort, Size>()
-  for at, sort in keywords {
+  for at, keyword in keywords {
+    sort = keyword else continue
+
     // Only in a broken file: an earlier heading of this sort runs on, and has these names already.
     if last_ends.get(sort) is some(end) and at < end { continue }
 
@@ -67,8 +69,8 @@ fn headings(all: [Token]) -> List<Heading> {
 }
 
 // A heading ends with its line, or at its block's `{`. Kinds have no block.
-fn heading_end(all: [Token], keywords: Map<Size, Sort>, keyword: Size) -> Size {
-  has_block = keywords[keyword] is not :kind
+fn heading_end(all: [Token], keywords: [Sort?], keyword: Size) -> Size {
+  has_block = keywords[keyword] != Sort.kind
 
   // Only in a broken file: a heading runs on while a keyword or a comma still lacks its name.
   var lacks_name = true
@@ -78,17 +80,17 @@ fn heading_end(all: [Token], keywords: Map<Size, Sort>, keyword: Size) -> Size {
       return at
     }
 
-    if token.kind is :word { lacks_name = keywords.has(at) }
+    if token.kind is :word { lacks_name = keywords[at] is not none }
     if token.text == "," { lacks_name = true }
   }
 
   all.size
 }
 
-// Returns the position of each keyword that begins a declaration, with the sort that it declares.
-// The same words can be names, and `damage` can be an action.
-fn declaring_keywords(all: [Token]) -> Map<Size, Sort> {
-  var found = Map<Size, Sort>(), depth = 0
+// Returns, for each token, the sort that it declares if it's the keyword of a declaration. The same
+// words can be names, and `damage` can be an action.
+fn declaring_keywords(all: [Token]) -> List<Sort?> {
+  var found: List<Sort?> = List.filled(all.size, none), depth = 0
   for at, token in all {
     if token.text == "\{" { depth += 1 }
     if token.text == "}" { depth -= 1 }
