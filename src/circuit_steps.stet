@@ -2,8 +2,6 @@
 // the rows stay in the processor's nearest cache.
 part of circuit
 
-import arrays
-
 // Ends the block, and adds a step after it.
 pub fn Circuit.step(edit self, step: Step) {
   @end_block()
@@ -176,7 +174,9 @@ fn Circuit.add_steps(edit self, order: [Wire], fates: [Fate], rolls: Map<Wire, L
   start = @steps.size
   for wire in order {
     node = @nodes[wire]
-    [a, b, c, d] = arrays.map(node.rows_read(), input => @nodes[input].place)
+    inputs = node.rows_read()
+    (a, b) = (@nodes[inputs[0]].place, @nodes[inputs[1]].place)
+    (c, d) = (@nodes[inputs[2]].place, @nodes[inputs[3]].place)
     if node.kind is :roll {
       for step in rolls[wire] { @steps.push(with_mask(step, a)) }
     } else {
