@@ -29,80 +29,72 @@ pub data Meaning { sort: Sort, id: Size, offset: Size }
 
 // A name has at most one meaning of each sort, in the file's order. Only a file with a mistake can
 // give it more than one.
-pub type Names { meanings: Map<Text, List<Meaning>> }
+pub type Names { meanings: Map<Text, List<Meaning>> = Map() }
 
+// A declaration's *heading* is the tokens after its keyword that name what it declares, as `ann`
+// does in `hero ann { … }`, and `fire, cold` does in `damage fire, cold`.
 pub fn Names.new(all: [Token]) -> Names {
-  var meanings = Map<Text, List<Meaning>>(), counts = Map<Sort, Size>()
-  for heading in headings(all) {
-    edit count = counts.get_or_insert(heading.sort, 0)
-    for token in all[heading.start..heading.end] {
-      if token.kind is not :word { continue }
-      edit known = meanings.get_or_insert(token.text, [])
-      if known.any(meaning => meaning.sort == heading.sort) { continue }
-      known.push(Meaning { sort: heading.sort, id: count, offset: token.offset })
-      count += 1
+  var names = Names {}, counts = Map<Sort, Size>(), last_ends = Map<Sort, Size>()
+  var cursor = Cursor { all }
+  while cursor.at < all.size {
+    declared = cursor.declaration()
+    cursor.advance()
+    sort = declared else continue
+
+    // Only in a broken file: an earlier heading of this sort runs on, and has these names already.
+    if last_ends.get(sort) is some(end) and cursor.at <= end { continue }
+
+    last_ends[sort] = heading_end(cursor, sort)
+    for token in all[cursor.at..last_ends[sort]] {
+      if token.kind is :word { names.add(token, sort, edit counts.get_or_insert(sort, 0)) }
     }
   }
 
-  Names { meanings }
+  names
 }
 
-// The positions of the tokens that name what a keyword declares, as `ann` does in `hero ann { … }`
-// and `fire, cold` does in `damage fire, cold`.
-data Heading { sort: Sort, start: Size, end: Size }
+// `count` is how many names this sort has so far.
+fn Names.add(edit self, token: Token, sort: Sort, edit count: Size) {
+  edit known = @meanings.get_or_insert(token.text, [])
+  if known.any(meaning => meaning.sort == sort) { return }
+  known.push(Meaning { sort, id: count, offset: token.offset })
+  count += 1
+}
 
-fn headings(all: [Token]) -> List<Heading> {
-  keywords = declaring_keywords(all)
-  var found = List<Heading>(), last_ends = Map<Sort, Size>()
-  for at, keyword in keywords {
-    sort = keyword else continue
+// A position among the tokens, and how many blocks are open there.
+type Cursor { all: [Token], at: Size = 0, depth: Int = 0 }
 
-    // Only in a broken file: an earlier heading of this sort runs on, and has these names already.
-    if last_ends.get(sort) is some(end) and at < end { continue }
-
-    heading = Heading { sort, start: at + 1, end: heading_end(all, keywords, at) }
-    last_ends[sort] = heading.end
-    found.push(heading)
-  }
-
-  found
+fn Cursor.advance(edit self) {
+  if @all[@at].text == "\{" { @depth += 1 }
+  if @all[@at].text == "}" { @depth -= 1 }
+  @at += 1
 }
 
 // A heading ends with its line, or at its block's `{`. Kinds have no block.
-fn heading_end(all: [Token], keywords: [Sort?], keyword: Size) -> Size {
-  has_block = keywords[keyword] != Sort.kind
+fn heading_end(start: Cursor, sort: Sort) -> Size {
+  var cursor = copy start
 
   // Only in a broken file: a heading runs on while a keyword or a comma still lacks its name.
   var lacks_name = true
-  for at in keyword + 1..all.size {
-    token = all[at]
-    if not lacks_name and (token.kind is :line_end or (has_block and token.text == "\{")) {
-      return at
-    }
-
-    if token.kind is :word { lacks_name = keywords[at] is not none }
+  for token in start.all[start.at..] {
+    is_end = token.kind is :line_end or (sort is not :kind and token.text == "\{")
+    if is_end and not lacks_name { break }
+    if token.kind is :word { lacks_name = cursor.declaration() is not none }
     if token.text == "," { lacks_name = true }
+    cursor.advance()
   }
 
-  all.size
+  cursor.at
 }
 
-// Returns, for each token, the sort that it declares if it's the keyword of a declaration. The same
+// Returns the sort that the token here declares, if it's the keyword of a declaration. The same
 // words can be names, and `damage` can be an action.
-fn declaring_keywords(all: [Token]) -> List<Sort?> {
-  var found: List<Sort?> = List.filled(all.size, none), depth = 0
-  for at, token in all {
-    if token.text == "\{" { depth += 1 }
-    if token.text == "}" { depth -= 1 }
-    sort = declared_by(token.text) else continue
-    [next, after, ..] = all[at + 1..] else continue
-    starts_line = at == 0 or is_break(all[at - 1])
-    if (starts_line and depth == 0) or is_stray_declaration(starts_line, next, after) {
-      found[at] = sort
-    }
-  }
-
-  found
+fn Cursor.declaration(self) -> Sort? {
+  sort = try declared_by(@all[@at].text)
+  [next, after, ..] = @all[@at + 1..] else return none
+  starts_line = @at == 0 or is_break(@all[@at - 1])
+  if starts_line and @depth == 0 { return sort }
+  if is_stray_declaration(starts_line, next, after) { sort } else { none }
 }
 
 fn is_break(token: Token) -> Bool {
